@@ -1,0 +1,39 @@
+# Notes
+
+## Open questions
+The brief leaves these open. Each line says what the app does today.
+- **What if an owner wants none of the three outcomes?** An account manager can record "keep it until", for up to a year. The next longest idle model takes its place on the list.
+- **Does a missed collection still count as promised space?** No. From the day after its date it counts for nothing, and its owner is listed to be chased.
+- **When is freed space used up?** When the chief says that a piece of new work has moved in. What's left over counts toward the next. Entering a model uses none, since it may have been there for years.
+- **May the chief record a permission?** No, so scrapping takes two accounts. An administrator gives out the roles, and is trusted not to give one person both.
+
+## Rules that must always hold
+Who may see and do what:
+- Only invited people get in. They can all see the clients' names, the models, the owners' answers and the space.
+- Only an **account manager** records an owner's answer: a new test, a promised collection, permission to scrap, or a wish to keep the model.
+- Only account managers see or write clients' contact details and the notes of calls.
+- Only the **workshop chief** enters a model and its shelf length, or the space needed for new work.
+- Only the workshop chief marks a model scrapped or collected.
+- Account managers and the chief keep the list of clients.
+- An **administrator** invites people and gives out roles, and can do none of the jobs above.
+
+About models:
+- No model is scrapped without its owner's recorded permission.
+- Booking a test cancels that permission, even if the chief's screen is older.
+- No model is marked collected unless its owner promised to collect it.
+- An owner's answer can't be moved to another model or another owner.
+- A model is never erased, and one that has left never changes again.
+- Every change to a model is in its history, under the name of whoever made it. History is never rewritten.
+
+About space:
+- Promised space is counted apart from space that's really free. No model counts as both.
+- The call list has the longest idle models, enough of them to free the space that's still missing, and stops there.
+
+## Other rules
+- Dates are those of the Netherlands. Lengths are metres of shelf, to the centimetre.
+- A model is idle from the day of its last test. Of two that are equally idle, the longer is listed first.
+- A model has one answer at a time, and a new one replaces the last. Canceling a test doesn't bring a permission back.
+- A booked model stays off the list until the chief marks its test done, or a manager withdraws the booking.
+- Any account manager may act for any client, so that colleagues can cover for each other.
+- No two clients share a name, and no two models on the shelves share a number, whatever the capitals.
+- The chief can strike out a model that was entered by mistake, if it has no answer. That frees no space.
