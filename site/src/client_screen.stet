@@ -1,0 +1,26 @@
+// One client's page in the book.
+import ../../src/account
+import ../../src/clients
+import ./client_forms { ClientEditor }
+import ./layout { Shell }
+import ./wording
+
+view ClientScreen(id: Text) at "/clients/{id}" in Shell {
+  live me = await Server.account.me()
+  live client = await Server.clients.one(id)
+  var is_editing = false
+
+  <title>{@client.details.name}</title>
+  <header>
+    <hgroup>
+      <h1>{@client.details.name}</h1>
+      <p>{wording.dotted([@client.details.place, wording.looked_after_by(@client.manager)])}</p>
+    </hgroup>
+    if @me.may_keep_clients {
+      <button on.click={@is_editing = true}>"Edit client"</button>
+    }
+  </header>
+  if @is_editing {
+    <ClientEditor id={id} saved={@client} on.close={@is_editing = false}/>
+  }
+}

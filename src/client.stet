@@ -1,0 +1,10 @@
+// What's saved about a client, who owns models.
+
+// A form shows the message that follows each `where`.
+pub type Name = Text
+  where not it.is_blank() and it.char_count() <= 100, "Enter a name of up to 100 characters."
+
+pub type ShortText = Text where it.char_count() <= 100, "Keep this to 100 characters."
+
+// `manager_id` is the account manager who usually calls them.
+pub data Client { name: Name, place: ShortText = "", manager_id: Text? = none }

@@ -1,0 +1,82 @@
+// The list of clients.
+import calls { Edit }
+import fields
+import unicode
+import server/backend { Tx, User }
+import ./access
+import ./account
+import ./client { Client, Name, ShortText }
+import ./roles
+import ./state { State }
+
+pub data ListedClient { key id: Text, name: Text, place: Text, manager: Text }
+
+pub ListedClient is fields.Fields
+
+pub data ClientDetails { name: Name, place: ShortText = "", manager_id: Text? = none }
+
+fn ClientDetails.new(saved: Client) -> ClientDetails {
+  ClientDetails { name: saved.name, place: saved.place, manager_id: saved.manager_id }
+}
+
+fn ClientDetails.to_save(self) -> Client {
+  Client { name: @name, place: @place, manager_id: @manager_id }
+}
+
+pub data ClientPage { details: ClientDetails, manager: Text }
+
+export query list(user: User, db: State) -> List<ListedClient> {
+  access.clients(db, user).map(((id, saved)) => ListedClient {
+    id,
+    name: saved.name,
+    place: saved.place,
+    manager: manager_name(db, saved),
+  })
+}
+
+export query one(user: User, db: State, id: Text) -> ClientPage {
+  saved = access.find_client(db, user, id)
+  ClientPage { details: ClientDetails(saved), manager: manager_name(db, saved) }
+}
+
+pub fn manager_name(db: State, saved: Client) -> Text {
+  if saved.manager_id is some(id) { account.name_of(db, id) } else { "" }
+}
+
+export mutation add(user: User, edit db: State, edit tx: Tx, details: ClientDetails) -> Text {
+  access.permit(user, :keep_clients)
+  id = tx.new_id()
+  check_name_is_free(db, id, details.name)
+  check_is_manager(tx, details.manager_id)
+  db.clients.insert(id, details.to_save())
+  id
+}
+
+export mutation update(
+  user: User,
+  edit db: State,
+  edit tx: Tx,
+  id: Text,
+  change: Edit<ClientDetails>,
+) -> ClientDetails {
+  access.permit(user, :keep_clients)
+  saved = access.find_client(db, user, id)
+  details = change.over(ClientDetails(saved))
+  check_name_is_free(db, id, details.name)
+  if details.manager_id != saved.manager_id { check_is_manager(tx, details.manager_id) }
+  db.clients.put(id, details.to_save())
+  details
+}
+
+fn check_name_is_free(db: State, id: Str, name: Str) {
+  if db.clients.find(it => it.name, unicode.name_key(name)) is some((other_id, _))
+      and other_id != id {
+    fail calls.invalid("There's already a client with that name.", field: "name")
+  }
+}
+
+fn check_is_manager(tx: Tx, manager_id: Text?) {
+  id = manager_id else return
+  if tx.members.get(id) is some(member) and roles.is_active_manager(member) { return }
+  fail calls.invalid("That person isn't an account manager.", field: "manager_id")
+}
