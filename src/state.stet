@@ -5,6 +5,8 @@ import server/members
 import server/saved_state
 import server/store
 import ./client { Client, Name }
+import ./model { Model, Version }
+import ./model_rules
 import ./roles { rank }
 
 pub data ClientIndexes { name: store.Index<Text> }
@@ -13,13 +15,35 @@ pub ClientIndexes is store.Indexes<Text, Client> {
   fn add_keys(edit self, _id: Text, row: Client) { @name.add_unique(unicode.name_key(row.name)) }
 }
 
+pub data ModelIndexes { owner: store.Index<Text>, shelved_number: store.Index<Text> }
+
+pub ModelIndexes is store.Indexes<Text, Model> {
+  fn add_keys(edit self, _id: Text, row: Model) {
+    @owner.add(row.details.owner_id)
+
+    // A model that was collected may come back, and is then entered again under its old number.
+    if row.status is not :gone(_, _) {
+      @shelved_number.add_unique(unicode.name_key(row.details.number))
+    }
+  }
+}
+
 pub type State {
   // By user id. Show these to others, and not email addresses.
   pub names: store.Table<Text, Name> = store.Table(),
   pub clients: store.Table<Text, Client, store.InMemory, ClientIndexes> = store.Table(),
+  pub models: store.Table<Text, Model, store.InMemory, ModelIndexes> = store.Table(),
+  pub history: store.Table<(Text, Int), Version> = store.Table(),  // by model id and revision
 }
 
 pub State is store.Tables
+
+// Every change to a model goes through here, which adds it to the model's history.
+pub fn State.save_model(edit self, tx: saved_state.Tx, id: Str, changed: Model) {
+  saved = Model { ..changed, revision: changed.revision + 1 }
+  @history.insert((id, saved.revision), Version { model: saved, at: tx.now, author_id: tx.user_id })
+  @models.put(id, saved)
+}
 
 pub const database = saved_state.Database<State>.new()
 
@@ -41,7 +65,7 @@ pub State is saved_state.Stored {
   // This runs after every change, and if a rule is broken, nothing is saved. Each `proved require`
   // shows that no mutation can break that rule.
   fn rules(before: State, after: State, edit tx: saved_state.Tx) {
-    State { names, clients } = after
+    State { names, clients, models, history } = after
     role = roles.with_rank(tx.role)
 
     only_own_name = names.all_changes(before.names, (member_id, _, _) => member_id == tx.user_id)
@@ -50,5 +74,68 @@ pub State is saved_state.Stored {
     clients_are_kept =
       clients.all_changes(before.clients, (_, _, row) => row is not none and role is not :admin)
     tx.guard_rule("managers and the chief keep the clients, and erase none", clients_are_kept)
+
+    scrapping = models.all_changes(
+      before.models,
+      (_, was, now) => model_rules.scrapping_is_permitted(was, now, role),
+    )
+    kept_scrapping = tx.keeps_rule("only the chief scraps, and only with permission", scrapping)
+    proved require kept_scrapping
+
+    collecting = models.all_changes(
+      before.models,
+      (_, was, now) => model_rules.collection_was_promised(was, now),
+    )
+    kept_collecting = tx.keeps_rule("only a promised model is collected", collecting)
+    proved require kept_collecting
+
+    answering = models.all_changes(
+      before.models,
+      (_, was, now) => model_rules.answers_come_from_managers(was, now, role),
+    )
+    kept_answering = tx.keeps_rule("only account managers record answers", answering)
+    proved require kept_answering
+
+    shelving = models.all_changes(
+      before.models,
+      (_, was, now) => model_rules.shelves_are_the_chiefs(was, now, role),
+    )
+    kept_shelving = tx.keeps_rule("only the chief enters a model or marks it gone", shelving)
+    proved require kept_shelving
+
+    same_hull = models.all_changes(
+      before.models,
+      (_, was, now) => model_rules.answer_stays_with_its_hull(was, now),
+    )
+    kept_same_hull = tx.keeps_rule("an answer stays with its model and owner", same_hull)
+    proved require kept_same_hull
+
+    past = models.all_changes(before.models, (_, was, now) => model_rules.the_past_stays(was, now))
+    kept_past = tx.keeps_rule("no model is erased, or changed once it has left", past)
+    proved require kept_past
+
+    recording = models.all_changes(before.models, (id, _, now) => {
+      saved = now else return true
+      history.get((id, saved.revision)) is some(version)
+        and version.model == saved
+        and version.author_id == tx.user_id
+    })
+
+    kept_recording = tx.keeps_rule("each change to a model is in its history", recording)
+    proved require kept_recording
+
+    kept_history =
+      tx.keeps_rule("history is never rewritten", history.all_old_rows(before.history, _ => false))
+    proved require kept_history
+  }
+
+  // No client is ever erased, so only a model's owner has to be tested.
+  fn invariants(before: State, after: State, edit checks: saved_state.Checks) {
+    has_owner = after.models.all_new_values(
+      before.models,
+      row => row.details.owner_id,
+      id => after.clients.has(id),
+    )
+    checks.guard_rule("a model's owner is in the book", has_owner)
   }
 }

@@ -1,6 +1,8 @@
 // These tests break each rule on purpose. The mutations never do, so nothing else would notice if a
 // rule were weakened or removed.
 import ../share/job_titles { Role }
+import ../share/status { Status }
+import ./model { Details, ferry, march_1, says }
 
 fn sample_state() -> State {
   var sample = State {}
@@ -11,7 +13,7 @@ fn sample_state() -> State {
 
 // Whether the rules let someone make this edit. Their id is their role's name.
 fn is_allowed(role: Role, before: State, make_edit: fn(edit State)) -> Bool {
-  var after = copy before, tx = saved_state.fake_tx(role.name, Moment.epoch(), rank(role))
+  var after = copy before, tx = tx_of(role)
   make_edit(edit after)
   saved_state.run_rules(before, after, edit tx)
   tx.broken_rule is none
@@ -31,4 +33,90 @@ test "account managers and the chief keep the list of clients, and nobody erases
   renamed = Client { name: "Maas Lines" }
   expect who_may(sample_state(), db => db.clients.put("maas", renamed)) == [:manager, :chief]
   expect who_may(sample_state(), db => db.clients.remove("maas")).is_empty()
+}
+
+// ## Models
+
+const permitted = Status.answered(says(:scrap))
+const booked = Status.answered(says(:new_test(march_1)))
+const promised = Status.answered(says(:collect(march_1)))
+const scrapped = Status.gone(:scrapped, march_1)
+
+fn with_ferry(status: Status) -> State {
+  var sample = sample_state()
+  sample.models.insert("ferry", ferry(status))
+  sample
+}
+
+fn tx_of(role: Role) -> saved_state.Tx {
+  saved_state.fake_tx(role.name, Moment.epoch(), rank(role))
+}
+
+// The roles that may save `changed` over a ferry that has this status.
+fn who_may_save(status: Status, changed: Model) -> List<Role> {
+  Role.all.filter(
+    role => is_allowed(role, with_ferry(status), db => db.save_model(tx_of(role), "ferry", changed))
+  )
+}
+
+test "only the chief scraps, and only with permission" {
+  expect who_may_save(permitted, ferry(scrapped)) == [:chief]
+  expect who_may_save(each(Status.idle, booked, promised), ferry(scrapped)).is_empty()
+  expect not is_allowed(
+    :chief,
+    sample_state(),
+    db => db.save_model(tx_of(:chief), "new", ferry(scrapped)),
+  )
+}
+
+test "only the chief marks a model collected, and only if that was promised" {
+  collected = ferry(:gone(:collected, march_1))
+  expect who_may_save(promised, collected) == [:chief]
+  expect who_may_save(each(Status.idle, booked, permitted), collected).is_empty()
+}
+
+test "only account managers record answers, or withdraw them" {
+  expect who_may_save(each(Status.idle, booked), ferry(permitted)) == [:manager]
+  expect who_may_save(each(permitted, promised), ferry()) == [:manager]
+  expect who_may_save(booked, ferry(:gone(:struck_out, march_1))).is_empty()
+}
+
+test "only the chief changes a model's length, or strikes it out" {
+  expect who_may_save(:idle, Model { details: Details { ..ferry().details, length: 7 } })
+    == [:chief]
+  expect who_may_save(:idle, ferry(:gone(:struck_out, march_1))) == [:chief]
+}
+
+test "a permission can't be moved to another model or owner" {
+  saved = ferry().details
+  details = each(
+    Details { ..saved, number: "M-2" },
+    Details { ..saved, ship: "Tug" },
+    Details { ..saved, owner_id: "fjord" },
+  )
+  expect who_may_save(:idle, Model { details }) == [:chief]
+  expect who_may_save(permitted, Model { details, status: each(permitted, scrapped) }).is_empty()
+}
+
+test "no model is erased, or changed once it has left" {
+  expect who_may(with_ferry(:idle), db => db.models.remove("ferry")).is_empty()
+  expect who_may_save(scrapped, ferry(each(Status.idle, booked))).is_empty()
+}
+
+test "a change to a model is in its history, under the right name, for good" {
+  expect who_may(with_ferry(:idle), db => db.models.put("ferry", ferry(booked))).is_empty()
+  expect not is_allowed(
+    :manager,
+    with_ferry(:idle),
+    db => db.save_model(tx_of(:chief), "ferry", ferry(booked)),
+  )
+
+  var before = sample_state()
+  before.save_model(tx_of(:chief), "ferry", ferry())
+  expect who_may(before, db => db.history.remove(("ferry", 1))).is_empty()
+}
+
+test "a model's owner is in the book" {
+  expect who_may_save(:idle, Model { details: Details { ..ferry().details, owner_id: "nobody" } })
+    .is_empty()
 }
