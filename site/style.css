@@ -14,6 +14,28 @@
 .whoami a { display: flex; gap: .6rem; align-items: center; color: inherit; text-decoration: none }
 .whoami small { display: block; color: var(--muted-foreground) }
 .short-form { max-width: 28rem }
+.field-pair { display: grid; grid-template-columns: 1fr 1fr; gap: 1rem }
+
+/* A standing has one color, on its badge and its hull. Amber is promised, and green is freed. */
+:root { --promised: light-dark(#a85b00, #f3b04e); --freed: light-dark(#16724a, #5fd09a) }
+.is-idle, .is-struck_out { --tint: light-dark(#566573, #a3b1bd) }
+.is-booked { --tint: light-dark(#1763b0, #7db8f5) }
+.is-kept { --tint: light-dark(#7047a8, #c0a2ee) }
+.is-to_collect, .is-to_scrap { --tint: var(--promised) }
+.is-overdue { --tint: light-dark(#b8282c, #f78f8f) }
+.is-collected, .is-scrapped { --tint: var(--freed) }
+
+.standing {
+  width: fit-content; padding: .15em .65em; border-radius: 1em;
+  font-size: .8rem; font-weight: 600; white-space: nowrap;
+  color: var(--tint); background: color-mix(in srgb, var(--tint) 10%, transparent);
+}
+.hull { fill: color-mix(in srgb, var(--tint) 24%, var(--background)); stroke: var(--tint) }
+.hull path { stroke-width: 1.25; stroke-linejoin: round; vector-effect: non-scaling-stroke }
+.hull .waterline { stroke-dasharray: 3 3; opacity: .5 }
+.model-summary { display: flex; flex-wrap: wrap; gap: 1.5rem 2.5rem; align-items: center }
+.model-summary > .hull { width: 18rem; max-width: 100%; height: 4rem }
+.model-summary > .stack { flex: 1 1 16rem; --gap: .6rem }
 
 .sign-in { width: 100%; max-width: 24rem; margin-inline: auto }
 .signed-out { visibility: hidden }

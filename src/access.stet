@@ -4,6 +4,7 @@ import calls
 import server/backend { User }
 import ../share/job_titles { Role }
 import ./client { Client }
+import ./model { Model }
 import ./roles
 import ./state { State }
 
@@ -32,4 +33,14 @@ pub fn clients(db: State, _user: User) -> List<(Text, Client)> { db.clients.all(
 
 pub fn find_client(db: State, _user: User, id: Str) -> Client {
   db.clients.get(id) else fail calls.not_found("That client isn't in the book.")
+}
+
+pub fn models(db: State, _user: User) -> List<(Text, Model)> { db.models.all().to_list() }
+
+pub fn models_of(db: State, _user: User, owner_id: Str) -> List<(Text, Model)> {
+  db.models.all_with_key(it => it.owner, owner_id).to_list()
+}
+
+pub fn find_model(db: State, _user: User, id: Str) -> Model {
+  db.models.get(id) else fail calls.not_found("That model isn't in the book.")
 }

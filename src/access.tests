@@ -1,8 +1,10 @@
+import calls { Edit }
 import server/access_test { Customer }
-import server/scenarios { anonymous }
+import server/scenarios { TestClient, anonymous }
 import server/two_worlds
 import ./account { joined, signed_in }
 import ./main { play }
+import ./models { add_client, ferry_of }
 import ./people { invited }
 
 // This fails if someone can use what isn't for their role, or anything once they've left. It finds
@@ -31,10 +33,11 @@ test "only an administrator can tell what a colleague's email address is" with s
 const for_everyone = """
   /_calls/account/* /_calls/reset/* /_calls/session /_calls/sign_out
   /_calls/clients/list /_calls/clients/one
+  /_calls/models/list /_calls/models/one /_calls/models/owned_by
   """
 
 const for_managers = "/_calls/clients/*"
-const for_chiefs = "/_calls/clients/*"
+const for_chiefs = "/_calls/clients/* /_calls/models/*"
 const for_admins = "/_calls/people/*"
 
 fn all_but(routes: Str) -> Text { "/_calls/* except {for_everyone} {routes}" }
@@ -44,6 +47,7 @@ fn set_up_users(name: Str) -> Customer {
   (manager, signed_out, admin) = (joined(name), joined("old-{name}"), signed_in("admin"))
   expect signed_out.post("/_calls/sign_out", "").status() == 204
   ((chief, _), (leaver, leaver_id)) = (invited("chief-{name}", :chief), invited("left-{name}"))
+  do_each_job(name, chief)
   Customer {
     people: [copy manager, copy chief],
     staff: [copy admin],
@@ -56,4 +60,12 @@ fn set_up_users(name: Str) -> Customer {
     ],
     leavers: [(leaver, admin.new_call(Server.people.set_disabled(leaver_id, true)))],
   }
+}
+
+// The access test learns from these calls how to make each of them work.
+fn do_each_job(name: Str, chief: TestClient) {
+  owner_id = add_client(chief, name)
+  entered = ferry_of(owner_id, number: name)
+  id = chief.send(Server.models.add(entered))
+  _ = chief.send(Server.models.correct(id, Edit.of(entered, entered)))
 }

@@ -6,6 +6,8 @@ import ./layout { Lobby, Shell }
 import ./account_screen
 import ./client_screen
 import ./clients_screen
+import ./model_screen
+import ./models_screen
 import ./people_screen
 import ./reset_screens
 import ./sign_in { SignInForm }

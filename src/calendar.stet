@@ -1,0 +1,13 @@
+import time { Date }
+import tzdata
+
+// The date at the laboratory.
+pub fn today(now: Moment) -> Date {
+  zone = tzdata.load("Europe/Amsterdam") else panic("that zone is built in")
+  zone.to_local(now).date
+}
+
+test "the day changes at midnight in the Netherlands" {
+  expect "{today(time.parse("2027-03-01T22:59:00Z") else never)}" == "2027-03-01"
+  expect "{today(time.parse("2027-03-01T23:00:00Z") else never)}" == "2027-03-02"
+}

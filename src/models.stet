@@ -1,0 +1,92 @@
+// The register of models, which the workshop chief keeps.
+import calls { Edit }
+import time { Date }
+import unicode
+import server/backend { Now, Tx, User }
+import ../share/lengths { ModelLength }
+import ./access
+import ./calendar { today }
+import ./client { Name, ShortText }
+import ./model { Details, Model, ModelNumber }
+import ./shown_model { ShownModel }
+import ./state { State }
+
+pub data ModelForm {
+  number: ModelNumber,
+  ship: Name,
+  owner_id: Text?,
+  length: ModelLength,
+  rack: ShortText = "",
+  last_tested: Date,
+}
+
+fn ModelForm.new(details: Details) -> ModelForm {
+  Details { number, ship, owner_id, length, rack, last_tested } = details
+  ModelForm { number, ship, owner_id, length, rack, last_tested }
+}
+
+// This has the models that have left too.
+export query list(user: User, db: State, now: Now) -> List<ShownModel> {
+  shown_model.all(db, user, today(now))
+}
+
+export query owned_by(user: User, db: State, now: Now, id: Text) -> List<ShownModel> {
+  day = today(now)
+  owned = access.models_of(db, user, id)
+    .map(((model_id, saved)) => shown_model.show(db, user, model_id, saved, day))
+  owned.sorted_by(shown => (shown.status is :gone(_, _), shown.last_tested))
+}
+
+pub data ModelPage { model: ShownModel, form: ModelForm }
+
+export query one(user: User, db: State, now: Now, id: Text) -> ModelPage {
+  saved = access.find_model(db, user, id)
+  ModelPage {
+    model: shown_model.show(db, user, id, saved, today(now)),
+    form: ModelForm(saved.details),
+  }
+}
+
+export mutation add(user: User, edit db: State, edit tx: Tx, entered: ModelForm) -> Text {
+  access.permit(user, :run_workshop)
+  enter(edit db, edit tx, entered)
+}
+
+pub fn enter(edit db: State, edit tx: Tx, entered: ModelForm) -> Text {
+  id = tx.new_id()
+  new_model = Model(checked_details(db, id, entered), today(tx.now))
+  db.save_model(tx, id, new_model)
+  id
+}
+
+export mutation correct(
+  user: User,
+  edit db: State,
+  edit tx: Tx,
+  id: Text,
+  change: Edit<ModelForm>,
+) -> ModelForm {
+  access.permit(user, :run_workshop)
+  saved = access.find_model(db, user, id)
+  details = checked_details(db, id, change.over(ModelForm(saved.details)))
+  if details != saved.details {
+    db.save_model(tx, id, saved.corrected(details, today(tx.now)))
+  }
+
+  ModelForm(details)
+}
+
+fn checked_details(db: State, id: Str, entered: ModelForm) -> Details {
+  ModelForm { number, ship, length, rack, last_tested, .. } = entered
+  owner_id = entered.owner_id else ""
+  if not db.clients.has(owner_id) {
+    fail calls.invalid("Choose the owner from the clients.", field: "owner_id")
+  }
+
+  if db.models.find(it => it.shelved_number, unicode.name_key(number)) is some((other_id, _))
+      and other_id != id {
+    fail calls.invalid("Another model on the shelves has that number.", field: "number")
+  }
+
+  Details { number, ship, owner_id, length, rack, last_tested }
+}

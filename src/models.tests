@@ -1,0 +1,91 @@
+import test_tabs { css }
+import server/scenarios { TestClient, kill, start, wait }
+import ./account { signed_in }
+import ./clients { ClientDetails }
+import ./main { play }
+import ./model { date }
+import ./team { chief, manager }
+
+pub fn add_client(user: TestClient, name: Str) -> Text {
+  user.send(Server.clients.add(ClientDetails { name }))
+}
+
+pub fn ferry_of(
+  owner_id: Str,
+  number: Str = "M-1",
+  length: ModelLength = 6.5,
+  tested: Str = "2020-05-01",
+) -> ModelForm {
+  ModelForm {
+    number,
+    ship: "Ferry",
+    owner_id: Text(owner_id),
+    length,
+    rack: "A",
+    last_tested: date(tested),
+  }
+}
+
+// Enters M-1 for Maas Ferries, and returns its id.
+pub fn add_ferry(kees: TestClient) -> Text {
+  kees.send(Server.models.add(ferry_of(add_client(kees, "Maas Ferries"))))
+}
+
+pub fn shown(user: TestClient, id: Str) -> ShownModel { user.send(Server.models.one(id)).model }
+
+test "the chief enters a model once, despite a slip and a lost reply, and corrects it"
+    with scenarios, test_tabs {
+  play(() => {
+    kees = chief()
+    _ = add_client(kees, "Maas Ferries")
+    tab = kees.open_tab("/models")
+    tab.click("Enter a model")
+    tab.type("Model number", "M-1")
+    tab.type("Rack", "B")
+    tab.type("Ship", "Ferry")
+    tab.type("Owner", "Maas Ferries")
+    tab.type("Shelf length (m)", "650")
+    tab.type("Date of last test", "2020-05-02")
+    tab.click("Save")
+    expect tab.is_visible("Enter a length from 0.01 to 50 metres.")
+    tab.type("Shelf length (m)", "6.5")
+    tab.set_network(:lost_reply(1))
+    tab.click("Save")
+    wait(45s)
+    expect tab.texts(css("tbody td"))
+      == ["M-1 Ferry", "Maas Ferries", "B", "6.50 m", "2 May 2020", "Idle"]
+
+    tab.click("M-1 Ferry")
+    tab.click("Correct details")
+    tab.type("Shelf length (m)", "7.25")
+    tab.click("Save")
+    expect tab.texts(css("dd")) == ["7.25 m", "Rack B", "2 May 2020", "6 years 9 months ago"]
+  })
+}
+
+test "only the chief enters or corrects a model" with scenarios {
+  play(() => {
+    id = add_ferry(chief())
+    for other in [manager(), signed_in("admin")] {
+      saved = other.send(Server.models.one(id)).form
+      changed = ModelForm { ..saved, number: "M-2" }
+      expect other.send(Server.models.add(changed)) fails e
+        and e.message == "Only the workshop chief can do that."
+      expect other.send(Server.models.correct(id, Edit.of(saved, changed))) fails e
+        and e.kind is :forbidden
+    }
+  })
+}
+
+test "a model needs a number of its own and a known owner, after a restart too" with scenarios {
+  play(() => {
+    kees = chief()
+    owner_id = shown(kees, add_ferry(kees)).owner_id
+    kill()
+    start([])
+    expect kees.send(Server.models.add(ferry_of(owner_id, number: "m-1 "))) fails e
+      and e.message == "Another model on the shelves has that number."
+    expect kees.send(Server.models.add(ferry_of("nobody", number: "M-2"))) fails e
+      and e.message == "Choose the owner from the clients."
+  })
+}

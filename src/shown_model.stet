@@ -1,0 +1,51 @@
+// A model as the page is shown it.
+import fields
+import time { Date }
+import server/backend { User }
+import ../share/lengths { ModelLength }
+import ../share/status { Standing, Status }
+import ./access
+import ./model { Model }
+import ./state { State }
+
+// The version of a model that someone was looking at when they decided something about it.
+pub data Stamp { id: Text, revision: Int }
+
+pub data ShownModel {
+  key id: Text,
+  stamp: Stamp,
+  number: Text,
+  ship: Text,
+  owner_id: Text,
+  owner: Text,
+  length: ModelLength,
+  rack: Text,
+  last_tested: Date,
+  idle_months: Int,
+  status: Status,
+  standing: Standing,
+}
+
+pub ShownModel is fields.Fields
+
+pub fn show(db: State, user: User, id: Str, saved: Model, today: Date) -> ShownModel {
+  details = saved.details
+  ShownModel {
+    id,
+    stamp: Stamp { id, revision: saved.revision },
+    number: details.number,
+    ship: details.ship,
+    owner_id: details.owner_id,
+    owner: access.find_client(db, user, details.owner_id).name,
+    length: details.length,
+    rack: details.rack,
+    last_tested: details.last_tested,
+    idle_months: details.last_tested.months_until(today),
+    status: saved.status,
+    standing: saved.status.standing(today),
+  }
+}
+
+pub fn all(db: State, user: User, today: Date) -> List<ShownModel> {
+  access.models(db, user).map(((id, saved)) => show(db, user, id, saved, today))
+}
