@@ -36,6 +36,22 @@
 .model-summary { display: flex; flex-wrap: wrap; gap: 1.5rem 2.5rem; align-items: center }
 .model-summary > .hull { width: 18rem; max-width: 100%; height: 4rem }
 .model-summary > .stack { flex: 1 1 16rem; --gap: .6rem }
+.outlook { font: 1.25rem var(--font-heading) }
+
+.model-list { list-style: none; margin: 0; padding: 0 }
+.model-list > li { display: flex; flex-wrap: wrap; gap: .5rem 1rem; align-items: center; padding-block: .7rem }
+.model-list > li + li { border-top: 1px solid var(--border) }
+.model-list .hull { flex: none; width: 3.5rem; height: 1.1rem }
+.model-text { flex: 1 1 9rem; min-width: 0; overflow-wrap: anywhere }
+.model-text a { font-weight: 600; color: inherit; text-decoration: none }
+.model-text a:hover { text-decoration: underline }
+.model-text small { display: block; color: var(--muted-foreground) }
+.model-text b { font-weight: 500; color: var(--tint) }
+.actions { margin-inline-start: auto; --gap: .4rem }
+
+.choices { display: grid; grid-template-columns: 1fr 1fr; gap: .5rem; padding: 0; border: 0 }
+.choices label { padding: .7rem; border: 1px solid var(--border); border-radius: var(--radius) }
+.choices label:has(:checked) { border-color: var(--primary); background: var(--accent) }
 
 .sign-in { width: 100%; max-width: 24rem; margin-inline: auto }
 .signed-out { visibility: hidden }

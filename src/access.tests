@@ -3,6 +3,7 @@ import server/access_test { Customer }
 import server/scenarios { TestClient, anonymous }
 import server/two_worlds
 import ./account { joined, signed_in }
+import ./answers { answer_for, seen_now }
 import ./main { play }
 import ./models { add_client, ferry_of }
 import ./people { invited }
@@ -36,7 +37,7 @@ const for_everyone = """
   /_calls/models/list /_calls/models/one /_calls/models/owned_by
   """
 
-const for_managers = "/_calls/clients/*"
+const for_managers = "/_calls/clients/* /_calls/answers/*"
 const for_chiefs = "/_calls/clients/* /_calls/models/*"
 const for_admins = "/_calls/people/*"
 
@@ -47,7 +48,7 @@ fn set_up_users(name: Str) -> Customer {
   (manager, signed_out, admin) = (joined(name), joined("old-{name}"), signed_in("admin"))
   expect signed_out.post("/_calls/sign_out", "").status() == 204
   ((chief, _), (leaver, leaver_id)) = (invited("chief-{name}", :chief), invited("left-{name}"))
-  do_each_job(name, chief)
+  do_each_job(name, manager, chief)
   Customer {
     people: [copy manager, copy chief],
     staff: [copy admin],
@@ -63,9 +64,11 @@ fn set_up_users(name: Str) -> Customer {
 }
 
 // The access test learns from these calls how to make each of them work.
-fn do_each_job(name: Str, chief: TestClient) {
+fn do_each_job(name: Str, manager: TestClient, chief: TestClient) {
   owner_id = add_client(chief, name)
   entered = ferry_of(owner_id, number: name)
   id = chief.send(Server.models.add(entered))
   _ = chief.send(Server.models.correct(id, Edit.of(entered, entered)))
+  answer_for(manager, id, :scrap)
+  manager.send(Server.answers.withdraw(seen_now(manager, id)))
 }

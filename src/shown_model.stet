@@ -1,4 +1,5 @@
 // A model as the page is shown it.
+import calls { Seen }
 import fields
 import time { Date }
 import server/backend { User }
@@ -10,6 +11,11 @@ import ./state { State }
 
 // The version of a model that someone was looking at when they decided something about it.
 pub data Stamp { id: Text, revision: Int }
+
+pub fn check_is_current(seen: Seen<Stamp>, saved: Model) {
+  message = "Someone has changed {saved.details.number} since you looked. Check it, and try again."
+  seen.check_unchanged(Stamp { id: seen.value.id, revision: saved.revision }, message: message)
+}
 
 pub data ShownModel {
   key id: Text,

@@ -1,13 +1,16 @@
 // One client's page in the book.
 import ../../src/account
 import ../../src/clients
+import ../../src/models
 import ./client_forms { ClientEditor }
 import ./layout { Shell }
+import ./model_list { ModelList }
 import ./wording
 
 view ClientScreen(id: Text) at "/clients/{id}" in Shell {
   live me = await Server.account.me()
   live client = await Server.clients.one(id)
+  live owned = await Server.models.owned_by(id)
   var is_editing = false
 
   <title>{@client.details.name}</title>
@@ -20,6 +23,10 @@ view ClientScreen(id: Text) at "/clients/{id}" in Shell {
       <button on.click={@is_editing = true}>"Edit client"</button>
     }
   </header>
+  <section>
+    <h2>"Their models"</h2>
+    <ModelList models={@owned} me={@me} empty="The workshop hasn't entered a model of theirs."/>
+  </section>
   if @is_editing {
     <ClientEditor id={id} saved={@client} on.close={@is_editing = false}/>
   }

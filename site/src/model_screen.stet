@@ -3,6 +3,7 @@ import locale
 import ../../src/account
 import ../../src/models
 import ./layout { Shell }
+import ./model_actions { ModelActions }
 import ./model_forms { ModelEditor }
 import ./model_parts { Hull, StandingBadge }
 import ./wording
@@ -27,7 +28,12 @@ view ModelScreen(id: Text) at "/models/{id}" in Shell {
     <Hull standing={@model.standing}/>
     <div class="stack">
       <StandingBadge standing={@model.standing}/>
+      <p class="outlook">{wording.outlook(@model)}</p>
+      if @model.status is :answered(answer) and not answer.remark.is_blank() {
+        <p class="muted">{answer.remark}</p>
+      }
     </div>
+    <ModelActions model={@model} me={@me}/>
   </div>
   <dl class="stats">
     <div>

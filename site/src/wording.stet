@@ -1,5 +1,7 @@
 // Phrases that several screens use.
+import locale
 import ../../share/lengths { Metres }
+import ../../share/status { Answer }
 import ../../src/shown_model { ShownModel }
 
 // Joins the parts that aren't blank, as in "Rotterdam · Rack A".
@@ -15,6 +17,25 @@ pub fn model_name(model: ShownModel) -> Text { "{model.number} {model.ship}" }
 
 pub fn rack(name: Str) -> Text {
   if name.is_blank() { "No rack" } else { "Rack {name}" }
+}
+
+// Where a model stands, in a line.
+pub fn outlook(model: ShownModel) -> Text {
+  match model.status {
+    :gone(_, day) => "{model.standing.label} on {locale.date(day)}"
+    :answered(answer) if model.standing is :overdue => "{promise(answer)}, and overdue"
+    :answered(answer) if model.standing is not :idle => promise(answer)
+    else => "Idle for {months(model.idle_months)}"
+  }
+}
+
+pub fn promise(answer: Answer) -> Text {
+  match answer.decision {
+    :new_test(day) => "Test on {locale.date(day)}"
+    :collect(limit) => "To be collected by {locale.date(limit)}"
+    :scrap => "{answer.given_by} gave permission to scrap"
+    :keep(limit) => "Kept until {locale.date(limit)}"
+  }
 }
 
 pub fn months(count: Int) -> Text {

@@ -1,0 +1,72 @@
+// The dialog in which an account manager records what an owner has said about a model.
+import calls
+import time { Date }
+import widgets/dialog { Dialog }
+import ../../share/status { Answer, Decision, Remark, Speaker }
+import ../../src/shown_model { ShownModel }
+import ./form_parts { Field, SaveOrCancel }
+import ./wording
+
+table Choice | label: Str           | date_label: Str? {
+  new_test   | "Book a new test"    | "Day of the test"
+  collect    | "They'll collect it" | "Collected by"
+  scrap      | "We may scrap it"    | none
+  keep       | "Keep it for now"    | "Keep until"
+}
+
+fn decision_of(choice: Choice, day: Date?) -> Decision {
+  match (choice, day) {
+    (:scrap, _) => :scrap
+    (_, none) => fail calls.invalid("Choose a date.", field: "day")
+    (:new_test, some(planned)) => :new_test(planned)
+    (:collect, some(limit)) => :collect(limit)
+    (:keep, some(limit)) => :keep(limit)
+  }
+}
+
+pub view AnswerForm(model: ShownModel, on.answer: Answer, on.close) {
+  var choice = Choice.new_test
+
+  fn send(day: Date?, given_by: Speaker, remark: Remark) {
+    await on.answer(Answer { decision: decision_of(@choice, day), given_by, remark })
+  }
+
+  <Dialog aria-label="The owner's answer" on.close={on.close()}>
+    <form key={model.id} on.submit={await send(form)}>
+      <hgroup><h2>{wording.model_name(model)}</h2><p>"What did {model.owner} say?"</p></hgroup>
+      <fieldset class="choices" aria-label="Their answer">
+        for option in Choice.all {
+          <label>
+            <input
+              type="radio"
+              name="choice"
+              value={option.name}
+              checked={@choice == option}
+              on.change={@choice = option}
+            />
+            {option.label}
+          </label>
+        }
+      </fieldset>
+      if model.standing is :to_scrap and @choice is not :scrap {
+        <p class="alert warning">"This cancels the permission to scrap it."</p>
+      } else if model.standing is :booked and @choice is not :new_test {
+        <p class="alert warning">"This cancels the test that's booked."</p>
+      }
+      if @choice.date_label is some(label) {
+        <Field label={label} name="day" type="date" required/>
+      }
+      <Field label="Who told you?" name="given_by" required/>
+      <div>
+        <label>
+          "Remark for the workshop"
+          <textarea
+            name="remark"
+            placeholder="Such as: by email, and save the propeller."
+          ></textarea>
+        </label>
+      </div>
+      <SaveOrCancel save="Record it" on.cancel={on.close()}/>
+    </form>
+  </Dialog>
+}

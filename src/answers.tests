@@ -1,0 +1,82 @@
+import test_tabs { css }
+import server/scenarios { TestClient, wait }
+import ../share/status { Decision }
+import ./account { signed_in }
+import ./main { play }
+import ./model { march_1, says }
+import ./models { add_ferry, shown }
+import ./team { chief, manager }
+
+pub fn seen_now(user: TestClient, id: Str) -> Seen<Stamp> { Seen.of(shown(user, id).stamp) }
+
+pub fn answer_for(user: TestClient, id: Str, decision: Decision) {
+  user.send(Server.answers.record(seen_now(user, id), says(decision)))
+}
+
+test "a manager records each kind of answer, and withdraws it" with scenarios, test_tabs {
+  (choice, date_label, outlook) = each(
+    ("Book a new test", "Day of the test", "Test on 9 Apr 2027"),
+    ("They'll collect it", "Collected by", "To be collected by 9 Apr 2027"),
+    ("We may scrap it", "", "Mrs Visser gave permission to scrap"),
+    ("Keep it for now", "Keep until", "Kept until 9 Apr 2027"),
+  )
+  play(() => {
+    anouk = manager()
+    tab = anouk.open_tab("/clients/{shown(anouk, add_ferry(chief())).owner_id}")
+    tab.click("Record answer for M-1")
+    tab.click(choice)
+    if date_label != "" { tab.type(date_label, "2027-04-09") }
+    tab.type("Who told you?", "Mrs Visser")
+    tab.click("Record it")
+    expect tab.texts(css(".model-list b")) == [outlook]
+    tab.click("Withdraw answer for M-1")
+    tab.click("Withdraw it")
+    expect tab.texts(css(".model-list b")) == ["Idle for 6 years 10 months"]
+  })
+}
+
+test "the form warns that a booking cancels a permission, and refuses a past date"
+    with scenarios, test_tabs {
+  play(() => {
+    (anouk, id) = (manager(), add_ferry(chief()))
+    answer_for(anouk, id, :scrap)
+    tab = anouk.open_tab("/models/{id}")
+    tab.click("Record answer for M-1")
+    expect tab.is_visible("This cancels the permission to scrap it.")
+    tab.type("Day of the test", "2027-02-28")
+    tab.type("Who told you?", "Mr Smit")
+    tab.click("Record it")
+    expect tab.is_visible("That date has already passed.")
+      and tab.value("Who told you?") == "Mr Smit"
+  })
+}
+
+test "a permission that arrives late doesn't undo a colleague's booking" with scenarios, test_tabs {
+  play(() => {
+    (bram, id) = (manager("Bram"), add_ferry(chief()))
+    tab = manager().open_tab("/models/{id}")
+    tab.click("Record answer for M-1")
+    tab.click("We may scrap it")
+    tab.type("Who told you?", "Mr Smit")
+    tab.set_network(:late_request(5s))
+    tab.click("Record it")
+    answer_for(bram, id, :new_test(march_1))
+    wait(20s)
+    expect tab.screen().contains("Someone has changed M-1 since you looked.")
+    expect shown(bram, id).standing == :booked
+  })
+}
+
+test "neither the chief nor an administrator records or withdraws an answer" with scenarios {
+  play(() => {
+    kees = chief()
+    id = add_ferry(kees)
+    answer_for(manager(), id, :new_test(march_1))
+    for other in [kees, signed_in("admin")] {
+      expect answer_for(other, id, :scrap) fails e
+        and e.message == "Only an account manager can do that."
+      expect other.send(Server.answers.withdraw(seen_now(other, id))) fails e
+        and e.kind is :forbidden
+    }
+  })
+}
