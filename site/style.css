@@ -46,6 +46,7 @@
 .model-text a { font-weight: 600; color: inherit; text-decoration: none }
 .model-text a:hover { text-decoration: underline }
 .model-text small { display: block; color: var(--muted-foreground) }
+.model-text .remark { font-style: italic }
 .model-text b { font-weight: 500; color: var(--tint) }
 .actions { margin-inline-start: auto; --gap: .4rem }
 

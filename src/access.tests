@@ -5,8 +5,10 @@ import server/two_worlds
 import ./account { joined, signed_in }
 import ./answers { answer_for, seen_now }
 import ./main { play }
+import ./model { march_1 }
 import ./models { add_client, ferry_of }
 import ./people { invited }
+import ./workshop
 
 // This fails if someone can use what isn't for their role, or anything once they've left. It finds
 // each export by itself. The whole laboratory works in one book, so its rows are shared.
@@ -38,7 +40,7 @@ const for_everyone = """
   """
 
 const for_managers = "/_calls/clients/* /_calls/answers/*"
-const for_chiefs = "/_calls/clients/* /_calls/models/*"
+const for_chiefs = "/_calls/clients/* /_calls/models/* /_calls/workshop/*"
 const for_admins = "/_calls/people/*"
 
 fn all_but(routes: Str) -> Text { "/_calls/* except {for_everyone} {routes}" }
@@ -71,4 +73,6 @@ fn do_each_job(name: Str, manager: TestClient, chief: TestClient) {
   _ = chief.send(Server.models.correct(id, Edit.of(entered, entered)))
   answer_for(manager, id, :scrap)
   manager.send(Server.answers.withdraw(seen_now(manager, id)))
+  answer_for(manager, id, :new_test(march_1))
+  chief.send(Server.workshop.mark(seen_now(chief, id), :tested))
 }

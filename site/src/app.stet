@@ -11,6 +11,7 @@ import ./models_screen
 import ./people_screen
 import ./reset_screens
 import ./sign_in { SignInForm }
+import ./workshop_screen
 
 const config = site.Config {}
 

@@ -6,10 +6,14 @@ import ../../src/account { Me }
 import ../../src/answers
 import ../../src/shown_model { ShownModel }
 import ./answer_form { AnswerForm }
+import ./chief_actions { MarkButton, next_mark }
 
 pub view ModelActions(model: ShownModel, me: Me) {
   if model.status is :gone(_, _) { return }
   if me.may_contact_owners { <ManagerActions model={model}/> }
+  if me.may_run_workshop and next_mark(model.standing) is some(mark) {
+    <div class="actions"><MarkButton model={model} mark={mark}/></div>
+  }
 }
 
 view ManagerActions(model: ShownModel) {

@@ -25,6 +25,9 @@ view ModelRow(model: ShownModel, me: Me, shows_owner: Bool) {
         <b>{wording.outlook(model)}</b>
         " · {wording.dotted([@owner, wording.rack(model.rack)])}"
       </small>
+      if model.status is :answered(answer) and not answer.remark.is_blank() {
+        <small class="remark">{answer.remark}</small>
+      }
     </div>
     <span class="number">{wording.metres(model.length)}</span>
     <ModelActions model={model} me={me}/>

@@ -2,6 +2,7 @@
 import locale
 import ../../src/account
 import ../../src/models
+import ./chief_actions { MarkButton }
 import ./layout { Shell }
 import ./model_actions { ModelActions }
 import ./model_forms { ModelEditor }
@@ -21,6 +22,7 @@ view ModelScreen(id: Text) at "/models/{id}" in Shell {
       <p>"Stored for " <a href="/clients/{@model.owner_id}">{@model.owner}</a></p>
     </hgroup>
     if @me.may_run_workshop and @model.status is not :gone(_, _) {
+      if @model.status is :idle { <MarkButton model={@model} mark={:struck_out}/> }
       <button on.click={@is_editing = true}>"Correct details"</button>
     }
   </header>

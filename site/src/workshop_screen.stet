@@ -1,0 +1,40 @@
+// The work that owners' answers have left for the workshop.
+import time { Date }
+import ../../src/account
+import ../../src/models
+import ../../src/shown_model { ShownModel }
+import ../../src/workshop { Mark }
+import ./chief_actions { next_mark }
+import ./layout { Shell }
+import ./model_list { ModelList }
+
+table Queue   | mark: Mark | title: Str              | empty: Str {
+  scrapping   | :scrapped  | "Cleared for scrapping" | "No owner's permission is waiting."
+  collections | :collected | "Collections"           | "No owner has promised to collect."
+  tests       | :tested    | "Booked tests"          | "No stored model is booked for the tank."
+}
+
+view WorkshopScreen() at "/workshop" in Shell {
+  live me = await Server.account.me()
+  live all = await Server.models.list()
+  live soonest_first = @all.sorted_by(model => due_date(model))
+
+  <title>"Workshop"</title>
+  <header>
+    <hgroup><h1>"Workshop"</h1><p>"Space is only free once the hull has left."</p></hgroup>
+  </header>
+  for queue in Queue.all {
+    waiting = @soonest_first.filter(model => next_mark(model.standing) == queue.mark)
+    <section class="queue-{queue.name}">
+      <h2>{queue.title}</h2>
+      <ModelList models={waiting} me={@me} shows_owner={true} empty={queue.empty}/>
+    </section>
+  }
+}
+
+fn due_date(model: ShownModel) -> Date {
+  match model.status.decision() {
+    some(:new_test(day)) | some(:collect(day)) => day
+    else => model.last_tested
+  }
+}

@@ -1,0 +1,145 @@
+import calls { Edit }
+import tasks
+import test_tabs { css }
+import server/scenarios { becomes_true, kill, start, wait }
+import ../share/status { Decision, Standing }
+import ./account { signed_in }
+import ./answers { answer_for, seen_now }
+import ./main { play }
+import ./model { march_1, says }
+import ./models { ModelForm, add_ferry, ferry_of, shown }
+import ./team { chief, manager }
+
+test "the chief carries out each kind of answer" with scenarios, test_tabs {
+  (decision, queue, button, standing) = each(
+    (Decision.scrap, "scrapping", "Mark M-1 scrapped", Standing.scrapped),
+    (Decision.collect(march_1), "collections", "Mark M-1 collected", Standing.collected),
+    (Decision.new_test(march_1), "tests", "Mark M-1 tested", Standing.idle),
+  )
+  play(() => {
+    kees = chief()
+    id = add_ferry(kees)
+    answer_for(manager(), id, decision)
+    tab = kees.open_tab("/workshop")
+    expect tab.texts(css(".queue-{queue} a")) == ["M-1 Ferry"]
+      and tab.count(css(".model-list li")) == 1
+    expect not tab.is_visible("Record answer for M-1")
+    tab.click(button)
+    tab.click("Yes, mark it")
+    expect tab.count(css(".model-list li")) == 0 and shown(kees, id).standing == standing
+  })
+}
+
+test "a booking stops a chief whose screen hasn't heard of it" with scenarios, test_tabs {
+  play(() => {
+    (kees, anouk) = (chief(), manager())
+    id = add_ferry(kees)
+    answer_for(anouk, id, :scrap)
+    tab = kees.open_tab("/workshop")
+    tab.click("Mark M-1 scrapped")
+    tab.set_network(:late_request(5s))
+    tab.click("Yes, mark it")
+    answer_for(anouk, id, :new_test(march_1))
+    warning = "Don't scrap M-1. A test has been booked, which cancels any permission."
+    wait(20s)
+    expect tab.screen().contains(warning)
+    expect shown(kees, id).standing == :booked
+  })
+}
+
+test "a booking takes away the question from a chief whose screen does hear of it"
+    with scenarios, test_tabs {
+  play(() => {
+    (kees, anouk) = (chief(), manager())
+    id = add_ferry(kees)
+    answer_for(anouk, id, :scrap)
+    tab = kees.open_tab("/workshop")
+    tab.click("Mark M-1 scrapped")
+    answer_for(anouk, id, :new_test(march_1))
+    expect becomes_true(
+      15s,
+      () => tab.screen().contains("This page changed before you could answer"),
+    )
+    expect not tab.is_visible("Yes, mark it") and tab.texts(css(".queue-tests a")) == ["M-1 Ferry"]
+  })
+}
+
+test "of a booking and a scrapping at the same moment, exactly one stands" with scenarios {
+  play(() => {
+    (kees, anouk) = (chief(), manager())
+    id = add_ferry(kees)
+    answer_for(anouk, id, :scrap)
+    seen = seen_now(kees, id)
+    simulate(only: [], () => {
+      is_saved = tasks.map_index(2, i => {
+        reply = if i == 0 {
+          kees.post_call(Server.workshop.mark(seen, :scrapped))
+        } else {
+          anouk.post_call(Server.answers.record(seen, says(:new_test(march_1))))
+        }
+
+        reply.status() == 200
+      })
+
+      expect is_saved[0] != is_saved[1]
+      expect shown(kees, id).standing
+        == if is_saved[0] { Standing.scrapped } else { Standing.booked }
+    })
+  })
+}
+
+test "a permission doesn't come back when the booking is withdrawn, or after a restart"
+    with scenarios {
+  play(() => {
+    (kees, anouk) = (chief(), manager())
+    id = add_ferry(kees)
+    answer_for(anouk, id, :scrap)
+    old_screen = seen_now(kees, id)
+    answer_for(anouk, id, :new_test(march_1))
+    anouk.send(Server.answers.withdraw(seen_now(anouk, id)))
+    kill()
+    start([])
+    for seen in [old_screen, seen_now(kees, id)] {
+      expect kees.send(Server.workshop.mark(seen, :scrapped)) fails e
+        and e.message == "Don't scrap M-1. There's no permission from its owner."
+    }
+  })
+}
+
+test "nobody but the chief is offered scrapping, or can ask for it" with scenarios, test_tabs {
+  play(() => {
+    (anouk, id) = (manager(), add_ferry(chief()))
+    answer_for(anouk, id, :scrap)
+    other = if each(true, false) { anouk } else { signed_in("admin") }
+    tab = other.open_tab("/workshop")
+    expect tab.is_visible("M-1 Ferry") and not tab.is_visible("Mark M-1 scrapped")
+    expect other.send(Server.workshop.mark(seen_now(other, id), :scrapped)) fails e
+      and e.message == "Only the workshop chief can do that."
+  })
+}
+
+test "the chief can't pass a permission to another hull by renumbering" with scenarios {
+  play(() => {
+    kees = chief()
+    id = add_ferry(kees)
+    answer_for(manager(), id, :scrap)
+    saved = kees.send(Server.models.one(id)).form
+    renumbering = Edit.of(saved, ModelForm { ..saved, number: "M-2" })
+    expect kees.send(Server.models.correct(id, renumbering)) fails e
+      and e.message.contains("withdraw the answer first")
+    _ = kees.send(Server.models.correct(id, Edit.of(saved, ModelForm { ..saved, rack: "C" })))
+    expect shown(kees, id).standing == :to_scrap
+  })
+}
+
+test "a model that's struck out gives up its number" with scenarios, test_tabs {
+  play(() => {
+    kees = chief()
+    id = add_ferry(kees)
+    tab = kees.open_tab("/models/{id}")
+    tab.click("Mark M-1 as a mistake")
+    tab.click("Yes, mark it")
+    expect tab.is_visible("Struck out on 1 Mar 2027")
+    _ = kees.send(Server.models.add(ferry_of(shown(kees, id).owner_id)))
+  })
+}
