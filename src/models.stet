@@ -54,6 +54,7 @@ export mutation add(user: User, edit db: State, edit tx: Tx, entered: ModelForm)
 
 pub fn enter(edit db: State, edit tx: Tx, entered: ModelForm) -> Text {
   id = tx.new_id()
+  if db.models.has(id) { panic("a new id is already in use") }
   new_model = Model(checked_details(db, id, entered), today(tx.now))
   db.save_model(tx, id, new_model)
   id

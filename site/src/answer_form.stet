@@ -32,6 +32,7 @@ pub view AnswerForm(model: ShownModel, on.answer: Answer, on.close) {
   }
 
   <Dialog aria-label="The owner's answer" on.close={on.close()}>
+    // allow(unchecked-edit): The fields start blank, and the caller sends the version that was seen.
     <form key={model.id} on.submit={await send(form)}>
       <hgroup><h2>{wording.model_name(model)}</h2><p>"What did {model.owner} say?"</p></hgroup>
       <fieldset class="choices" aria-label="Their answer">

@@ -3,7 +3,7 @@ import calls
 import widgets/dialog
 import widgets/toasts
 import ../../share/status { Standing }
-import ../../src/shown_model { ShownModel }
+import ../../src/shown_model { ShownModel, Stamp }
 import ../../src/workshop { Mark }
 import ./wording
 
@@ -22,20 +22,21 @@ table word_for(mark: Mark) -> Str {
 }
 
 pub view MarkButton(model: ShownModel, mark: Mark) {
+  live decision = calls.deciding_on(model.stamp)
+
   <button
     class="small"
     class.danger={mark is :scrapped}
     class.ghost={mark is :struck_out}
     aria-label="Mark {model.number} {word_for(mark)}"
-    on.click={confirm_and_mark(model, mark)}
+    on.click={confirm_and_mark(model, @decision.seen, mark)}
   >
     "Mark {word_for(mark)}"
   </button>
 }
 
-// The question quotes the model as it's passed here, so that's the version which the server is
-// given to check. A refusal stays until it's dismissed, since it may be all that saves a hull.
-action confirm_and_mark(model: ShownModel, mark: Mark) {
+// A refusal stays until it's dismissed, since it may be all that saves a hull.
+action confirm_and_mark(model: ShownModel, seen: calls.Seen<Stamp>, mark: Mark) {
   skip if running for model
 
   question = "Mark {wording.model_name(model)} {word_for(mark)}?"
@@ -49,7 +50,7 @@ action confirm_and_mark(model: ShownModel, mark: Mark) {
     return
   }
 
-  await Server.workshop.mark(calls.Seen.of(model.stamp), mark) catch refusal {
+  await Server.workshop.mark(seen, mark) catch refusal {
     toasts.show(refusal.message, kind: :error, duration: 0s)
     return
   }

@@ -1,0 +1,83 @@
+// How much shelf space is still missing, and whose models have to go to free it.
+import time { Date }
+import ../share/lengths { Metres }
+import ../share/status { Standing, Status }
+import ./shown_model { ShownModel }
+
+pub data Balance {
+  needed: Metres,
+  freed: Metres,     // The hulls have left, and no new work has moved in yet.
+  promised: Metres,  // The hulls are still here.
+  missing: Metres,
+}
+
+table is_freed(standing: Standing) -> Bool {
+  :scrapped or :collected => true
+  _                       => false
+}
+
+table is_promised(standing: Standing) -> Bool {
+  :to_scrap or :to_collect => true
+  _                        => false
+}
+
+// `reused` is the freed space that new work has already moved into.
+pub fn balance(models: [ShownModel], needed: Metres, reused: Metres) -> Balance {
+  claim result.missing >= 0 and result.freed + result.promised + result.missing >= needed
+  claim result.missing == 0 or result.freed + result.promised + result.missing == needed
+
+  freed = total_length(models.filter(model => is_freed(model.standing))) - reused
+  promised = total_length(models.filter(model => is_promised(model.standing)))
+  Balance { needed, freed, promised, missing: max(0, needed - freed - promised) }
+}
+
+// A hull that's still on a shelf never counts as freed, and one that has left never as promised.
+pub proof fn promised_is_not_freed(current: Status, today: Date) {
+  claim is_freed(current.standing(today)) == (current is :gone(:scrapped, _) | :gone(:collected, _))
+  claim is_promised(current.standing(today)) == match current.decision() {
+    some(:scrap) => true
+    some(:collect(limit)) => not (limit < today)
+    else => false
+  }
+}
+
+pub fn total_length(models: [ShownModel]) -> Metres { models.sum(model => model.length) }
+
+// The idle models, in the order in which their owners should be asked.
+pub fn longest_idle_first(models: [ShownModel]) -> List<ShownModel> {
+  claim is_permutation(result, models.filter(model => model.standing == :idle))
+  claim every i in 1..result.size {
+    result[i - 1].last_tested.day_number() <= result[i].last_tested.day_number()
+  }
+
+  var idle = models.filter(model => model.standing == :idle)
+  idle.sort_by(model => (model.last_tested.day_number(), -model.length.units))
+  idle
+}
+
+// How many from the front of the queue it takes to free `missing`, or all of them if that's too
+// few.
+pub fn count_to_ask(queue: [ShownModel], missing: Metres) -> Size {
+  claim result <= queue.size
+  claim result == queue.size or queue[..result].sum(model => model.length) >= missing
+
+  // Nobody is bothered once those before them would free enough.
+  claim every fewer in 0..result { queue[..fewer].sum(model => model.length) < missing }
+
+  var found: Metres = 0
+  for count, next in queue {
+    if found >= missing { return count }
+    found += next.length
+  }
+
+  queue.size
+}
+
+pub fn to_ask(models: [ShownModel], missing: Metres) -> List<ShownModel> {
+  claim every model in result { model.standing == :idle }
+  claim if missing <= 0 { result.is_empty() }
+
+  var queue = longest_idle_first(models)
+  queue.truncate(count_to_ask(queue, missing))
+  queue
+}
