@@ -38,17 +38,34 @@
 .model-summary > .stack { flex: 1 1 16rem; --gap: .6rem }
 .outlook { font: 1.25rem var(--font-heading) }
 
-.model-list { list-style: none; margin: 0; padding: 0 }
-.model-list > li { display: flex; flex-wrap: wrap; gap: .5rem 1rem; align-items: center; padding-block: .7rem }
-.model-list > li + li { border-top: 1px solid var(--border) }
+.model-list, .needs { list-style: none; margin: 0; padding: 0 }
+:is(.model-list, .needs) > li { display: flex; flex-wrap: wrap; gap: .5rem 1rem; align-items: center; padding-block: .7rem }
+:is(.model-list, .needs) > li + li { border-top: 1px solid var(--border) }
 .model-list .hull { flex: none; width: 3.5rem; height: 1.1rem }
-.model-text { flex: 1 1 9rem; min-width: 0; overflow-wrap: anywhere }
-.model-text a { font-weight: 600; color: inherit; text-decoration: none }
-.model-text a:hover { text-decoration: underline }
-.model-text small { display: block; color: var(--muted-foreground) }
-.model-text .remark { font-style: italic }
-.model-text b { font-weight: 500; color: var(--tint) }
+.row-text { flex: 1 1 9rem; min-width: 0; overflow-wrap: anywhere }
+.row-text a { font-weight: 600; color: inherit; text-decoration: none }
+.row-text a:hover { text-decoration: underline }
+.row-text small { display: block; color: var(--muted-foreground) }
+.row-text .remark { font-style: italic }
+.row-text b { font-weight: 500; color: var(--tint) }
 .actions { margin-inline-start: auto; --gap: .4rem }
+
+.gauge { display: grid; gap: 1.25rem }
+.gauge dl { display: grid; grid-template-columns: repeat(auto-fit, minmax(8.5rem, 1fr)); gap: 1rem; margin: 0 }
+.gauge dd { margin: 0; font-size: .85rem }
+.gauge dt { display: flex; gap: .45rem; align-items: center; font-weight: 600; color: inherit }
+.gauge dt::before { content: ""; width: .8rem; height: .8rem; border-radius: 2px; background: var(--fill) }
+.gauge .needed dt::before { width: 3px; background: var(--foreground) }
+.gauge .figure { font: 600 1.9rem/1.3 var(--font-heading); color: var(--tint) }
+.gauge .freed { --tint: var(--freed); --fill: var(--freed) }
+.gauge .promised {
+  --tint: var(--promised);
+  --fill: repeating-linear-gradient(-45deg, #d98a1c 0 3px, #f8dfb4 3px 7px);
+}
+.gauge .missing { --fill: var(--border) }
+.gauge-bar { position: relative; display: flex; height: 1.25rem; background: var(--border) }
+.gauge-bar span { background: var(--fill); transition: width .4s }
+.gauge-bar i { position: absolute; inset-block: -.35rem; width: 3px; background: var(--foreground) }
 
 .choices { display: grid; grid-template-columns: 1fr 1fr; gap: .5rem; padding: 0; border: 0 }
 .choices label { padding: .7rem; border: 1px solid var(--border); border-radius: var(--radius) }

@@ -5,6 +5,7 @@ import server/backend { User }
 import ../share/job_titles { Role }
 import ./client { Client }
 import ./model { Model }
+import ./need { Need }
 import ./roles
 import ./state { State }
 
@@ -43,4 +44,15 @@ pub fn models_of(db: State, _user: User, owner_id: Str) -> List<(Text, Model)> {
 
 pub fn find_model(db: State, _user: User, id: Str) -> Model {
   db.models.get(id) else fail calls.not_found("That model isn't in the book.")
+}
+
+pub fn needs(db: State, _user: User) -> List<(Text, Need)> { db.needs.all().to_list() }
+
+// ## What's for the chief
+
+pub fn need_to_change(db: State, user: User, id: Str) -> Need {
+  permit(user, :run_workshop)
+  saved = db.needs.get(id) else fail calls.not_found("That work has been removed.")
+  if saved.reused is not none { fail calls.invalid("{saved.title} has already moved in.") }
+  saved
 }

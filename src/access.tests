@@ -1,4 +1,4 @@
-import calls { Edit }
+import calls { Edit, Seen }
 import server/access_test { Customer }
 import server/scenarios { TestClient, anonymous }
 import server/two_worlds
@@ -8,6 +8,7 @@ import ./main { play }
 import ./model { march_1 }
 import ./models { add_client, ferry_of }
 import ./people { invited }
+import ./space { add_need }
 import ./workshop
 
 // This fails if someone can use what isn't for their role, or anything once they've left. It finds
@@ -36,11 +37,11 @@ test "only an administrator can tell what a colleague's email address is" with s
 const for_everyone = """
   /_calls/account/* /_calls/reset/* /_calls/session /_calls/sign_out
   /_calls/clients/list /_calls/clients/one
-  /_calls/models/list /_calls/models/one /_calls/models/owned_by
+  /_calls/models/list /_calls/models/one /_calls/models/owned_by /_calls/space/overview
   """
 
 const for_managers = "/_calls/clients/* /_calls/answers/*"
-const for_chiefs = "/_calls/clients/* /_calls/models/* /_calls/workshop/*"
+const for_chiefs = "/_calls/clients/* /_calls/models/* /_calls/space/* /_calls/workshop/*"
 const for_admins = "/_calls/people/*"
 
 fn all_but(routes: Str) -> Text { "/_calls/* except {for_everyone} {routes}" }
@@ -75,4 +76,9 @@ fn do_each_job(name: Str, manager: TestClient, chief: TestClient) {
   manager.send(Server.answers.withdraw(seen_now(manager, id)))
   answer_for(manager, id, :new_test(march_1))
   chief.send(Server.workshop.mark(seen_now(chief, id), :tested))
+
+  waiting = add_need(chief, 4)
+  _ = chief.send(Server.space.update(waiting.id, Edit.of(waiting.form, waiting.form)))
+  chief.send(Server.space.move_in(Seen.of(waiting)))
+  chief.send(Server.space.remove(Seen.of(add_need(chief, 5))))
 }

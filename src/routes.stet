@@ -8,6 +8,7 @@ import ./clients
 import ./models
 import ./people
 import ./reset
+import ./space
 import ./state { database }
 import ./workshop
 
@@ -26,6 +27,7 @@ pub fn add(edit router: backend.Router) {
   models.add_routes(edit router)
   people.add_routes(edit router)
   reset.add_routes(edit router)
+  space.add_routes(edit router)
   workshop.add_routes(edit router)
   backend.add_sign_out(edit router, database)
   router.background(() => account_mail.send_codes(database))

@@ -7,6 +7,7 @@ import server/store
 import ./client { Client, Name }
 import ./model { Model, Version }
 import ./model_rules
+import ./need { Need }
 import ./roles { rank }
 
 pub data ClientIndexes { name: store.Index<Text> }
@@ -34,6 +35,7 @@ pub type State {
   pub clients: store.Table<Text, Client, store.InMemory, ClientIndexes> = store.Table(),
   pub models: store.Table<Text, Model, store.InMemory, ModelIndexes> = store.Table(),
   pub history: store.Table<(Text, Int), Version> = store.Table(),  // by model id and revision
+  pub needs: store.Table<Text, Need> = store.Table(),
 }
 
 pub State is store.Tables
@@ -65,7 +67,7 @@ pub State is saved_state.Stored {
   // This runs after every change, and if a rule is broken, nothing is saved. Each `proved require`
   // shows that no mutation can break that rule.
   fn rules(before: State, after: State, edit tx: saved_state.Tx) {
-    State { names, clients, models, history } = after
+    State { names, clients, models, history, needs } = after
     role = roles.with_rank(tx.role)
 
     only_own_name = names.all_changes(before.names, (member_id, _, _) => member_id == tx.user_id)
@@ -127,6 +129,10 @@ pub State is saved_state.Stored {
     kept_history =
       tx.keeps_rule("history is never rewritten", history.all_old_rows(before.history, _ => false))
     proved require kept_history
+
+    planning = needs.all_changes(before.needs, (_, _, _) => role is :chief)
+    kept_planning = tx.keeps_rule("only the chief says what space is needed", planning)
+    proved require kept_planning
   }
 
   // No client is ever erased, so only a model's owner has to be tested.

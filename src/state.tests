@@ -35,6 +35,11 @@ test "account managers and the chief keep the list of clients, and nobody erases
   expect who_may(sample_state(), db => db.clients.remove("maas")).is_empty()
 }
 
+test "only the chief says what space is needed" {
+  dredger = Need { title: "Dredger", length: 9, due: march_1 }
+  expect who_may(sample_state(), db => db.needs.put("dredger", dredger)) == [:chief]
+}
+
 // ## Models
 
 const permitted = Status.answered(says(:scrap))

@@ -19,7 +19,7 @@ view ModelRow(model: ShownModel, me: Me, shows_owner: Bool) {
 
   <li tabindex="-1" class="is-{model.standing.name}">
     <Hull standing={model.standing}/>
-    <div class="model-text">
+    <div class="row-text">
       <a href="/models/{model.id}">{wording.model_name(model)}</a>
       <small>
         <b>{wording.outlook(model)}</b>

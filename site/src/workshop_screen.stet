@@ -1,12 +1,16 @@
-// The work that owners' answers have left for the workshop.
+// The space that new work needs, and the jobs that owners' answers have left for the workshop.
+import icons { Icon }
 import time { Date }
 import ../../src/account
 import ../../src/models
 import ../../src/shown_model { ShownModel }
+import ../../src/space
 import ../../src/workshop { Mark }
 import ./chief_actions { next_mark }
 import ./layout { Shell }
 import ./model_list { ModelList }
+import ./needs_list { NeedsList, NewNeed }
+import ./space_gauge { SpaceGauge }
 
 table Queue   | mark: Mark | title: Str              | empty: Str {
   scrapping   | :scrapped  | "Cleared for scrapping" | "No owner's permission is waiting."
@@ -18,11 +22,24 @@ view WorkshopScreen() at "/workshop" in Shell {
   live me = await Server.account.me()
   live all = await Server.models.list()
   live soonest_first = @all.sorted_by(model => due_date(model))
+  live overview = await Server.space.overview()
+  var is_asking = false
 
   <title>"Workshop"</title>
   <header>
     <hgroup><h1>"Workshop"</h1><p>"Space is only free once the hull has left."</p></hgroup>
+    if @me.may_run_workshop {
+      <button class="primary" on.click={@is_asking = true}>
+        <Icon name={icons.plus}/>"Ask for space"
+      </button>
+    }
   </header>
+  if @is_asking { <NewNeed on.close={@is_asking = false}/> }
+  <SpaceGauge balance={@overview.balance}/>
+  <section>
+    <h2>"New work"</h2>
+    <NeedsList overview={@overview} may_change={@me.may_run_workshop}/>
+  </section>
   for queue in Queue.all {
     waiting = @soonest_first.filter(model => next_mark(model.standing) == queue.mark)
     <section class="queue-{queue.name}">

@@ -1,0 +1,81 @@
+// The space that new work needs, and how much of it has been found.
+import calls { Edit, Seen }
+import time { Date }
+import server/backend { Now, Tx, User }
+import ../share/lengths { NeededLength }
+import ./access
+import ./calendar { today }
+import ./client { Name }
+import ./need { Need }
+import ./planning { Balance }
+import ./shown_model { ShownModel }
+import ./state { State }
+
+pub data NeedForm { title: Name, length: NeededLength, due: Date }
+pub data ShownNeed { key id: Text, form: NeedForm }
+
+// `needs` has the work that's still waiting, soonest first.
+pub data Overview { balance: Balance, needs: List<ShownNeed>, today: Date }
+
+fn ShownNeed.new(id: Str, saved: Need) -> ShownNeed {
+  ShownNeed { id, form: NeedForm { title: saved.title, length: saved.length, due: saved.due } }
+}
+
+fn NeedForm.to_save(self) -> Need { Need { title: @title, length: @length, due: @due } }
+
+export query overview(user: User, db: State, now: Now) -> Overview {
+  waiting = access.needs(db, user).filter(((_, saved)) => saved.reused is none)
+  Overview {
+    balance: balance_of(db, user, shown_model.all(db, user, today(now))),
+    needs: waiting.map(((id, saved)) => ShownNeed(id, saved)).sorted_by(shown => shown.form.due),
+    today: today(now),
+  }
+}
+
+pub fn balance_of(db: State, user: User, models: [ShownModel]) -> Balance {
+  needs = access.needs(db, user).map(((_, saved)) => saved)
+  needed = needs.filter(saved => saved.reused is none).sum(saved => saved.length)
+  planning.balance(models, needed, needs.sum(saved => saved.reused else 0))
+}
+
+export mutation add(user: User, edit db: State, edit tx: Tx, entered: NeedForm) {
+  access.permit(user, :run_workshop)
+  check_is_ahead(entered.due, today(tx.now))
+  db.needs.insert(tx.new_id(), entered.to_save())
+}
+
+export mutation update(
+  user: User,
+  edit db: State,
+  now: Now,
+  id: Text,
+  change: Edit<NeedForm>,
+) -> NeedForm {
+  saved = access.need_to_change(db, user, id)
+  entered = change.over(ShownNeed(id, saved).form)
+  if entered.due != saved.due { check_is_ahead(entered.due, today(now)) }
+  db.needs.put(id, entered.to_save())
+  entered
+}
+
+export mutation remove(user: User, edit db: State, seen: Seen<ShownNeed>) {
+  id = seen.value.id
+  seen.check_unchanged(ShownNeed(id, access.need_to_change(db, user, id)))
+  db.needs.remove(id)
+}
+
+// The work takes what it needs of the space that's really free, and none that's only promised. If
+// that's too little, the chief has found the rest somewhere else.
+export mutation move_in(user: User, edit db: State, now: Now, seen: Seen<ShownNeed>) {
+  id = seen.value.id
+  saved = access.need_to_change(db, user, id)
+  seen.check_unchanged(ShownNeed(id, saved))
+  freed = balance_of(db, user, shown_model.all(db, user, today(now))).freed
+  db.needs.put(id, Need { ..saved, reused: min(freed, saved.length) })
+}
+
+fn check_is_ahead(due: Date, day: Date) {
+  if due < day {
+    fail calls.invalid("That date has already passed.", field: "due")
+  }
+}

@@ -1,0 +1,112 @@
+import test_tabs { BrowserTab, css }
+import server/scenarios { TestClient, wait }
+import ./account { signed_in }
+import ./answers { answer_for, seen_now }
+import ./main { play }
+import ./model { date, march_1 }
+import ./models { add_ferry }
+import ./team { chief, manager }
+import ./workshop
+
+pub fn add_need(kees: TestClient, length: NeededLength, title: Str = "Dredger") -> ShownNeed {
+  kees.send(Server.space.add(NeedForm { title, length, due: march_1 }))
+  copy (kees.send(Server.space.overview()).needs.last() else never)
+}
+
+// Needed, freed, promised and still to find.
+pub fn figures(tab: BrowserTab) -> Text { tab.texts(css(".figure")).join(", ") }
+
+fn bar(tab: BrowserTab) -> List<Text?> {
+  [tab.attribute(css("span.freed"), "style"), tab.attribute(css("span.promised"), "style")]
+}
+
+test "space goes from missing to promised, and is only freed when the hull leaves"
+    with scenarios, test_tabs {
+  play(() => {
+    (kees, anouk) = (chief(), manager())
+    (id, tab) = (add_ferry(kees), kees.open_tab("/workshop"))
+    tab.click("Ask for space")
+    tab.type("Project", "Dredger")
+    tab.type("Shelf length (m)", "10")
+    tab.type("Needed by", "2027-05-01")
+    tab.click("Save")
+    expect figures(tab) == "10.00 m, 0.00 m, 0.00 m, 10.00 m"
+
+    answer_for(anouk, id, :scrap)
+    wait(10s)
+    expect figures(tab) == "10.00 m, 0.00 m, 6.50 m, 3.50 m"
+    expect bar(tab) == ["width: 0%;", "width: 65%;"]
+
+    tab.click("Mark M-1 scrapped")
+    tab.set_network(:lost_reply(1))
+    tab.click("Yes, mark it")
+    wait(45s)
+    expect figures(tab) == "10.00 m, 6.50 m, 0.00 m, 3.50 m"
+    expect bar(tab) == ["width: 65%;", "width: 0%;"]
+  })
+}
+
+test "work that moves in uses up freed space, and leaves the rest for the next"
+    with scenarios, test_tabs {
+  play(() => {
+    kees = chief()
+    id = add_ferry(kees)
+    answer_for(manager(), id, :scrap)
+    kees.send(Server.space.move_in(Seen.of(add_need(kees, 1))))  // Nothing is free yet.
+    kees.send(Server.workshop.mark(seen_now(kees, id), :scrapped))
+    _ = (add_need(kees, 4), add_need(kees, 5, title: "Tug"))
+
+    tab = kees.open_tab("/workshop")
+    tab.click("Move in Dredger")
+    tab.click("Yes, it has")
+    expect figures(tab) == "5.00 m, 2.50 m, 0.00 m, 2.50 m"
+    tab.click("Move in Tug")
+    expect tab.screen().contains("Only 2.50 m has been freed.")
+    tab.click("Yes, it has")
+    expect figures(tab) == "0.00 m, 0.00 m, 0.00 m, 0.00 m"
+  })
+}
+
+test "late work can still be edited, and removed" with scenarios, test_tabs {
+  play(() => {
+    kees = chief()
+    _ = add_need(kees, 4)
+    wait(24h)
+    tab = kees.open_tab("/workshop")
+    tab.click("Edit Dredger")
+    tab.type("Shelf length (m)", "8.2")
+    tab.click("Save")
+    expect tab.is_visible("Was needed by 1 Mar 2027")
+      and tab.texts(css(".needs .number")) == ["8.20 m"]
+    tab.click("Remove Dredger")
+    tab.click("Remove it")
+    expect tab.is_visible("No new work is waiting for space.")
+  })
+}
+
+test "work can't move in twice, or be asked for in the past" with scenarios {
+  play(() => {
+    kees = chief()
+    seen = Seen.of(add_need(kees, 4))
+    kees.send(Server.space.move_in(seen))
+    expect kees.send(Server.space.move_in(seen)) fails e
+      and e.message == "Dredger has already moved in."
+    expect kees.send(Server.space.remove(seen)) fails e and e.kind is :invalid
+    late = NeedForm { title: "Tug", length: 3, due: date("2027-02-28") }
+    expect kees.send(Server.space.add(late)) fails e
+      and e.message == "That date has already passed."
+  })
+}
+
+test "only the chief changes the space that's needed" with scenarios {
+  play(() => {
+    waiting = add_need(chief(), 4)
+    (seen, change) = (Seen.of(waiting), Edit.of(waiting.form, waiting.form))
+    for other in [manager(), signed_in("admin")] {
+      expect other.send(Server.space.add(waiting.form)) fails e and e.kind is :forbidden
+      expect other.send(Server.space.update(waiting.id, change)) fails e and e.kind is :forbidden
+      expect other.send(Server.space.remove(seen)) fails e and e.kind is :forbidden
+      expect other.send(Server.space.move_in(seen)) fails e and e.kind is :forbidden
+    }
+  })
+}
