@@ -67,6 +67,12 @@
 .gauge-bar span { background: var(--fill); transition: width .4s }
 .gauge-bar i { position: absolute; inset-block: -.35rem; width: 3px; background: var(--foreground) }
 
+.calls { display: grid; gap: 1rem }
+.calls > * { margin: 0 }
+.call { padding-bottom: .4rem }
+.call > header { display: flex; flex-wrap: wrap; gap: .5rem 1rem; align-items: start }
+.call .model-list { margin-top: .8rem; border-top: 1px solid var(--border) }
+
 .choices { display: grid; grid-template-columns: 1fr 1fr; gap: .5rem; padding: 0; border: 0 }
 .choices label { padding: .7rem; border: 1px solid var(--border); border-radius: var(--radius) }
 .choices label:has(:checked) { border-color: var(--primary); background: var(--accent) }

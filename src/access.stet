@@ -28,6 +28,8 @@ pub fn permit(user: User, job: Job) {
   if not may(user, job) { fail calls.forbidden(job.refusal) }
 }
 
+pub fn looks_after(user: User, owner: Client) -> Bool { owner.manager_id == user.id }
+
 // ## What everyone who is signed in may read
 
 pub fn clients(db: State, _user: User) -> List<(Text, Client)> { db.clients.all().to_list() }

@@ -36,7 +36,7 @@ test "only an administrator can tell what a colleague's email address is" with s
 // What a role may use comes after `except`, so that a route that's added later is tested too.
 const for_everyone = """
   /_calls/account/* /_calls/reset/* /_calls/session /_calls/sign_out
-  /_calls/clients/list /_calls/clients/one
+  /_calls/clients/list /_calls/clients/one /_calls/call_list/current
   /_calls/models/list /_calls/models/one /_calls/models/owned_by /_calls/space/overview
   """
 

@@ -4,6 +4,7 @@ import server/http
 import ./account
 import ./account_mail
 import ./answers
+import ./call_list
 import ./clients
 import ./models
 import ./people
@@ -23,6 +24,7 @@ pub fn config() -> http.Config {
 pub fn add(edit router: backend.Router) {
   account.add_routes(edit router)
   answers.add_routes(edit router)
+  call_list.add_routes(edit router)
   clients.add_routes(edit router)
   models.add_routes(edit router)
   people.add_routes(edit router)

@@ -2,8 +2,9 @@
 // import that file here.
 import calls { CallError }
 import site
-import ./layout { Lobby, Shell }
+import ./layout { Lobby }
 import ./account_screen
+import ./calls_screen
 import ./client_screen
 import ./clients_screen
 import ./model_screen
@@ -26,5 +27,3 @@ view ErrorPage(error: CallError) at else in Lobby {
     <a href="/">"Back to the book"</a>
   }
 }
-
-view Home() at "/" in Shell { <h1>"Welcome"</h1> }

@@ -42,6 +42,7 @@ pub view Shell(children: view()) in Layout {
     <header>
       <a class="brand" href="/"><Icon name={icons.ship}/>"Your Hull Is Still Here"</a>
       <nav>
+        <NavLink section=""><Icon name={icons.phone}/>"Call list"</NavLink>
         <NavLink section="workshop"><Icon name={icons.hammer}/>"Workshop"</NavLink>
         <NavLink section="models"><Icon name={icons.sailboat}/>"Models"</NavLink>
         <NavLink section="clients"><Icon name={icons.book_user}/>"Clients"</NavLink>

@@ -1,0 +1,74 @@
+// The first screen: how much space is missing, and whom to call about it.
+import ../../src/account { Me }
+import ../../src/call_list { Call, CallList }
+import ./layout { Shell }
+import ./model_list { ModelList }
+import ./space_gauge { SpaceGauge }
+import ./wording { metres }
+
+view CallsScreen(edit only_mine: Bool = false) at "/" in Shell {
+  live me = await Server.account.me()
+  live list = await Server.call_list.current()
+  live shows_all = not (@only_mine and @me.may_contact_owners)
+  live to_ask = @list.to_ask.filter(call => @shows_all or call.is_mine)
+  live to_chase = @list.to_chase.filter(call => @shows_all or call.is_mine)
+
+  <title>"Call list"</title>
+  <header>
+    <hgroup><h1>"Call list"</h1><p>{summary(@list)}</p></hgroup>
+    if @me.may_contact_owners {
+      <label>
+        <input type="checkbox" role="switch" checked={edit @only_mine}/>"Only my clients"
+      </label>
+    }
+  </header>
+  <SpaceGauge balance={@list.balance}/>
+  if @list.shortfall > 0 {
+    <p class="alert warning">
+      "Even if every idle model goes, {metres(@list.shortfall)} will still be missing."
+    </p>
+  }
+  if not @to_chase.is_empty() {
+    <section class="calls to-chase">
+      <h2>"Missed collections"</h2>
+      for call in @to_chase { <CallCard call={call} me={@me}/> }
+    </section>
+  }
+  <section class="calls to-ask">
+    <h2>"Owners to ask, longest idle first"</h2>
+    for call in @to_ask { <CallCard call={call} me={@me}/> }
+    if @to_ask.is_empty() { <p class="empty">{why_empty(@list)}</p> }
+  </section>
+}
+
+view CallCard(call: Call, me: Me) {
+  <article class="card call">
+    <header>
+      <div class="row-text">
+        <h3><a href="/clients/{call.client_id}">{call.name}</a></h3>
+        <small>{wording.dotted([call.place, wording.looked_after_by(call.manager)])}</small>
+      </div>
+      <span class="badge">"Would free {metres(call.length)}"</span>
+    </header>
+    <ModelList models={call.models} me={me}/>
+  </article>
+}
+
+fn summary(list: CallList) -> Text {
+  if list.to_ask.is_empty() {
+    return "The longest idle models are listed here when space is short."
+  }
+
+  owners = list.to_ask.size.with_noun("owner", "owners")
+  models = list.to_ask.sum(call => call.models.size).with_noun("model", "models")
+  "Ask {owners} about {models} to find {metres(list.balance.missing)}."
+}
+
+fn why_empty(list: CallList) -> Text {
+  balance = list.balance
+  if not list.to_ask.is_empty() { return "None of the owners on the list is your client." }
+  if balance.needed == 0 { return "The workshop chief hasn't asked for any space." }
+  if balance.missing > 0 { return "There are no idle models to ask about." }
+  if balance.freed >= balance.needed { return "Enough space has been freed." }
+  "Enough is promised, but {metres(balance.needed - balance.freed)} has yet to be cleared."
+}
