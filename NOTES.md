@@ -37,3 +37,4 @@ About space:
 - Any account manager may act for any client, so that colleagues can cover for each other.
 - No two clients share a name, and no two models on the shelves share a number, whatever the capitals.
 - The chief can strike out a model that was entered by mistake, if it has no answer. That frees no space.
+- The newest note on a client may set a day to call back. They're listed from that day until the next note.

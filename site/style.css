@@ -69,9 +69,21 @@
 
 .calls { display: grid; gap: 1rem }
 .calls > * { margin: 0 }
-.call { padding-bottom: .4rem }
+.call { display: grid; gap: .7rem }
 .call > header { display: flex; flex-wrap: wrap; gap: .5rem 1rem; align-items: start }
-.call .model-list { margin-top: .8rem; border-top: 1px solid var(--border) }
+.call .model-list { margin-bottom: -.7rem; border-top: 1px solid var(--border) }
+.call .note { padding: .5rem .75rem; border-radius: var(--radius); background: var(--muted) }
+.note p { margin: 0; white-space: pre-line }
+.contact { gap: .3rem 1.25rem }
+.contact > * { display: inline-flex; gap: .4rem; align-items: center; overflow-wrap: anywhere }
+
+.timeline { list-style: none; margin: 0; padding: 0 0 0 .3rem }
+.timeline > li { position: relative; margin: 0; padding: 0 0 1rem 1.2rem; border-left: 2px solid var(--border) }
+.timeline > li:last-child { border-color: transparent }
+.timeline > li::before {
+  content: ""; position: absolute; top: .35rem; left: -6px; width: 10px; height: 10px;
+  border-radius: 50%; background: var(--tint, var(--primary));
+}
 
 .choices { display: grid; grid-template-columns: 1fr 1fr; gap: .5rem; padding: 0; border: 0 }
 .choices label { padding: .7rem; border: 1px solid var(--border); border-radius: var(--radius) }

@@ -2,8 +2,9 @@
 // test the user themselves.
 import calls
 import server/backend { User }
+import server/private_rows { Private }
 import ../share/job_titles { Role }
-import ./client { Client }
+import ./client { CallNote, Client, Contact }
 import ./model { Model }
 import ./need { Need }
 import ./roles
@@ -57,4 +58,26 @@ pub fn need_to_change(db: State, user: User, id: Str) -> Need {
   saved = db.needs.get(id) else fail calls.not_found("That work has been removed.")
   if saved.reused is not none { fail calls.invalid("{saved.title} has already moved in.") }
   saved
+}
+
+// ## What's for account managers
+
+pub fn unlock<T>(user: User, stored: Private<T>) -> read T? {
+  from stored
+
+  claim if result is not none { roles.with_rank(user.role) is :manager }
+
+  if not may(user, :contact_owners) { return none }
+  stored.read(private_rows.read_as(stored.owner))
+}
+
+// This is blank if nothing has been entered, and none if the user may not know either way.
+pub fn contact(db: State, user: User, client_id: Str) -> Contact? {
+  stored = db.contacts.get(client_id) else Private(client_id, Contact {})
+  copy try unlock(user, stored)
+}
+
+pub fn newest_notes(db: State, user: User, client_id: Str, limit: Int) -> List<CallNote> {
+  stored = db.notes.all().under(client_id).reversed().limit(limit).values()
+  stored.filter_map(note => some(copy try unlock(user, note)))
 }

@@ -4,6 +4,8 @@ import server/scenarios { TestClient, anonymous }
 import server/two_worlds
 import ./account { joined, signed_in }
 import ./answers { answer_for, seen_now }
+import ./contacts { ContactForm }
+import ./laboratory { Laboratory }
 import ./main { play }
 import ./model { march_1 }
 import ./models { add_client, ferry_of }
@@ -33,14 +35,31 @@ test "only an administrator can tell what a colleague's email address is" with s
   })
 }
 
+test "only account managers can tell what's in a client's file" with scenarios {
+  set_time_limit(5m)
+  two_worlds.run(play, worlds => {
+    lab = Laboratory()
+    _ = add_need(lab.kees, 5)
+    _ = worlds.secretly(
+      owner: lab.anouk,
+      outsiders: [copy lab.kees, signed_in("admin"), anonymous()],
+      () => {
+        entered = ContactForm { person: "Mrs Visser" }
+        _ = lab.anouk.send(Server.contacts.update(lab.maas, Edit.of(ContactForm {}, entered)))
+        lab.anouk.post_call(Server.contacts.add_note(lab.maas, "They plan a new ship.", march_1))
+      },
+    )
+  })
+}
+
 // What a role may use comes after `except`, so that a route that's added later is tested too.
 const for_everyone = """
   /_calls/account/* /_calls/reset/* /_calls/session /_calls/sign_out
-  /_calls/clients/list /_calls/clients/one /_calls/call_list/current
+  /_calls/clients/list /_calls/clients/one /_calls/call_list/current /_calls/contacts/file
   /_calls/models/list /_calls/models/one /_calls/models/owned_by /_calls/space/overview
   """
 
-const for_managers = "/_calls/clients/* /_calls/answers/*"
+const for_managers = "/_calls/clients/* /_calls/answers/* /_calls/contacts/*"
 const for_chiefs = "/_calls/clients/* /_calls/models/* /_calls/space/* /_calls/workshop/*"
 const for_admins = "/_calls/people/*"
 

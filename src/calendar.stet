@@ -1,3 +1,5 @@
+// The laboratory's calendar.
+import calls
 import time { Date }
 import tzdata
 
@@ -5,6 +7,13 @@ import tzdata
 pub fn today(now: Moment) -> Date {
   zone = tzdata.load("Europe/Amsterdam") else panic("that zone is built in")
   zone.to_local(now).date
+}
+
+// Refuses a date before today, with a message at the form's `field`.
+pub fn check_is_ahead(chosen: Date, current: Date, field: Str) {
+  if chosen < current {
+    fail calls.invalid("That date has already passed.", field: field)
+  }
 }
 
 test "the day changes at midnight in the Netherlands" {

@@ -4,6 +4,7 @@ import calls
 import time { Date }
 import ../share/lengths { ModelLength }
 import ../share/status { Answer, Decision, Status }
+import ./calendar
 import ./client { Name, ShortText }
 
 pub type ModelNumber = Text
@@ -152,10 +153,7 @@ fn check_date(decision: Decision, today: Date) {
     :collect(limit) | :keep(limit) => (limit, 12)
   }
 
-  if day < today {
-    fail calls.invalid("That date has already passed.", field: "day")
-  }
-
+  calendar.check_is_ahead(day, today, "day")
   if today.plus_months(months) is some(latest) and day > latest {
     fail calls.invalid("Choose a date within {months} months.", field: "day")
   }

@@ -6,6 +6,7 @@ import ./account_mail
 import ./answers
 import ./call_list
 import ./clients
+import ./contacts
 import ./models
 import ./people
 import ./reset
@@ -26,6 +27,7 @@ pub fn add(edit router: backend.Router) {
   answers.add_routes(edit router)
   call_list.add_routes(edit router)
   clients.add_routes(edit router)
+  contacts.add_routes(edit router)
   models.add_routes(edit router)
   people.add_routes(edit router)
   reset.add_routes(edit router)

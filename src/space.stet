@@ -4,7 +4,7 @@ import time { Date }
 import server/backend { Now, Tx, User }
 import ../share/lengths { NeededLength }
 import ./access
-import ./calendar { today }
+import ./calendar { check_is_ahead, today }
 import ./client { Name }
 import ./need { Need }
 import ./planning { Balance }
@@ -40,7 +40,7 @@ pub fn balance_of(db: State, user: User, models: [ShownModel]) -> Balance {
 
 export mutation add(user: User, edit db: State, edit tx: Tx, entered: NeedForm) {
   access.permit(user, :run_workshop)
-  check_is_ahead(entered.due, today(tx.now))
+  check_is_ahead(entered.due, today(tx.now), "due")
   db.needs.insert(tx.new_id(), entered.to_save())
 }
 
@@ -53,7 +53,7 @@ export mutation update(
 ) -> NeedForm {
   saved = access.need_to_change(db, user, id)
   entered = change.over(ShownNeed(id, saved).form)
-  if entered.due != saved.due { check_is_ahead(entered.due, today(now)) }
+  if entered.due != saved.due { check_is_ahead(entered.due, today(now), "due") }
   db.needs.put(id, entered.to_save())
   entered
 }
@@ -72,10 +72,4 @@ export mutation move_in(user: User, edit db: State, now: Now, seen: Seen<ShownNe
   seen.check_unchanged(ShownNeed(id, saved))
   freed = balance_of(db, user, shown_model.all(db, user, today(now))).freed
   db.needs.put(id, Need { ..saved, reused: min(freed, saved.length) })
-}
-
-fn check_is_ahead(due: Date, day: Date) {
-  if due < day {
-    fail calls.invalid("That date has already passed.", field: "due")
-  }
 }

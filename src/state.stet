@@ -2,9 +2,10 @@
 // synced to a log on disk before the reply is sent.
 import unicode
 import server/members
+import server/private_rows { Private }
 import server/saved_state
 import server/store
-import ./client { Client, Name }
+import ./client { CallNote, Client, Contact, Name }
 import ./model { Model, Version }
 import ./model_rules
 import ./need { Need }
@@ -36,6 +37,10 @@ pub type State {
   pub models: store.Table<Text, Model, store.InMemory, ModelIndexes> = store.Table(),
   pub history: store.Table<(Text, Int), Version> = store.Table(),  // by model id and revision
   pub needs: store.Table<Text, Need> = store.Table(),
+
+  // These are by client id, and only access.stet can look inside them.
+  pub contacts: store.Table<Text, Private<Contact>> = store.Table(),
+  pub notes: store.Table<(Text, Text), Private<CallNote>> = store.Table(),
 }
 
 pub State is store.Tables
@@ -67,7 +72,7 @@ pub State is saved_state.Stored {
   // This runs after every change, and if a rule is broken, nothing is saved. Each `proved require`
   // shows that no mutation can break that rule.
   fn rules(before: State, after: State, edit tx: saved_state.Tx) {
-    State { names, clients, models, history, needs } = after
+    State { names, clients, models, history, needs, contacts, notes } = after
     role = roles.with_rank(tx.role)
 
     only_own_name = names.all_changes(before.names, (member_id, _, _) => member_id == tx.user_id)
@@ -133,6 +138,11 @@ pub State is saved_state.Stored {
     planning = needs.all_changes(before.needs, (_, _, _) => role is :chief)
     kept_planning = tx.keeps_rule("only the chief says what space is needed", planning)
     proved require kept_planning
+
+    calling = contacts.all_changes(before.contacts, (_, _, _) => role is :manager)
+      and notes.all_changes(before.notes, (_, _, _) => role is :manager)
+    kept_calling = tx.keeps_rule("only account managers write contacts and notes", calling)
+    proved require kept_calling
   }
 
   // No client is ever erased, so only a model's owner has to be tested.

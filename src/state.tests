@@ -40,6 +40,14 @@ test "only the chief says what space is needed" {
   expect who_may(sample_state(), db => db.needs.put("dredger", dredger)) == [:chief]
 }
 
+test "only account managers write contacts and notes" {
+  note = CallNote { text: "Hello", at: Moment.epoch(), author_id: "manager", call_back: none }
+  expect who_may(sample_state(), db => db.notes.put(("maas", "1"), Private("maas", note)))
+    == [:manager]
+  expect who_may(sample_state(), db => db.contacts.put("maas", Private("maas", Contact {})))
+    == [:manager]
+}
+
 // ## Models
 
 const permitted = Status.answered(says(:scrap))

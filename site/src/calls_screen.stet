@@ -1,6 +1,8 @@
 // The first screen: how much space is missing, and whom to call about it.
 import ../../src/account { Me }
 import ../../src/call_list { Call, CallList }
+import ./client_file { Note }
+import ./contact_parts { ContactLinks }
 import ./layout { Shell }
 import ./model_list { ModelList }
 import ./space_gauge { SpaceGauge }
@@ -11,6 +13,7 @@ view CallsScreen(edit only_mine: Bool = false) at "/" in Shell {
   live list = await Server.call_list.current()
   live shows_all = not (@only_mine and @me.may_contact_owners)
   live to_ask = @list.to_ask.filter(call => @shows_all or call.is_mine)
+  live to_call_back = @list.to_call_back.filter(call => @shows_all or call.is_mine)
   live to_chase = @list.to_chase.filter(call => @shows_all or call.is_mine)
 
   <title>"Call list"</title>
@@ -27,6 +30,12 @@ view CallsScreen(edit only_mine: Bool = false) at "/" in Shell {
     <p class="alert warning">
       "Even if every idle model goes, {metres(@list.shortfall)} will still be missing."
     </p>
+  }
+  if not @to_call_back.is_empty() {
+    <section class="calls to-call-back">
+      <h2>"Due to be called back"</h2>
+      for call in @to_call_back { <CallCard call={call} me={@me}/> }
+    </section>
   }
   if not @to_chase.is_empty() {
     <section class="calls to-chase">
@@ -48,9 +57,15 @@ view CallCard(call: Call, me: Me) {
         <h3><a href="/clients/{call.client_id}">{call.name}</a></h3>
         <small>{wording.dotted([call.place, wording.looked_after_by(call.manager)])}</small>
       </div>
-      <span class="badge">"Would free {metres(call.length)}"</span>
+      if call.length > 0 {
+        <span class="badge">"Would free {metres(call.length)}"</span>
+      }
     </header>
-    <ModelList models={call.models} me={me}/>
+    if call.file is some(file) {
+      <ContactLinks contact={file.contact} models={call.models} sender={me.name}/>
+      if file.notes.first() is some(note) { <Note note={note} is_newest={true}/> }
+    }
+    if not call.models.is_empty() { <ModelList models={call.models} me={me}/> }
   </article>
 }
 

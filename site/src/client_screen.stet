@@ -1,7 +1,9 @@
 // One client's page in the book.
 import ../../src/account
 import ../../src/clients
+import ../../src/contacts
 import ../../src/models
+import ./client_file { ClientFileSection }
 import ./client_forms { ClientEditor }
 import ./layout { Shell }
 import ./model_list { ModelList }
@@ -11,6 +13,7 @@ view ClientScreen(id: Text) at "/clients/{id}" in Shell {
   live me = await Server.account.me()
   live client = await Server.clients.one(id)
   live owned = await Server.models.owned_by(id)
+  live file = await Server.contacts.file(id)
   var is_editing = false
 
   <title>{@client.details.name}</title>
@@ -27,6 +30,9 @@ view ClientScreen(id: Text) at "/clients/{id}" in Shell {
     <h2>"Their models"</h2>
     <ModelList models={@owned} me={@me} empty="The workshop hasn't entered a model of theirs."/>
   </section>
+  if @file is some(file) {
+    <ClientFileSection id={id} file={file} owned={@owned} sender={@me.name}/>
+  }
   if @is_editing {
     <ClientEditor id={id} saved={@client} on.close={@is_editing = false}/>
   }

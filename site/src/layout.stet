@@ -42,12 +42,12 @@ pub view Shell(children: view()) in Layout {
     <header>
       <a class="brand" href="/"><Icon name={icons.ship}/>"Your Hull Is Still Here"</a>
       <nav>
-        <NavLink section=""><Icon name={icons.phone}/>"Call list"</NavLink>
-        <NavLink section="workshop"><Icon name={icons.hammer}/>"Workshop"</NavLink>
-        <NavLink section="models"><Icon name={icons.sailboat}/>"Models"</NavLink>
-        <NavLink section="clients"><Icon name={icons.book_user}/>"Clients"</NavLink>
+        <NavLink href="/"><Icon name={icons.phone}/>"Call list"</NavLink>
+        <NavLink href="/workshop"><Icon name={icons.hammer}/>"Workshop"</NavLink>
+        <NavLink href="/models"><Icon name={icons.sailboat}/>"Models"</NavLink>
+        <NavLink href="/clients"><Icon name={icons.book_user}/>"Clients"</NavLink>
         if @me.role is :admin {
-          <NavLink section="people"><Icon name={icons.users}/>"People"</NavLink>
+          <NavLink href="/people"><Icon name={icons.users}/>"People"</NavLink>
         }
       </nav>
       <div class="row whoami">
@@ -66,10 +66,10 @@ pub view Shell(children: view()) in Layout {
   <toasts.ToastList/>
 }
 
-view NavLink(section: Str, children: view()) {
-  live is_current = (router.segments().first() else "") == section
+view NavLink(href: Href, children: view()) {
+  live is_current = "/{router.segments().first() else ""}" == "{href}"
 
-  <a href="/{section}" aria-current={if @is_current { "page" }}>
+  <a href={href} aria-current={if @is_current { "page" }}>
     children()
   </a>
 }

@@ -1,0 +1,71 @@
+// A client's contact details, with links that ring them or start a letter.
+import editing { Draft }
+import icons { Icon }
+import locale
+import widgets/dialog { Dialog }
+import ../../src/contacts { ContactForm }
+import ../../src/shown_model { ShownModel }
+import ./form_parts { Field, SaveOrCancel }
+import ./wording
+
+// The letter asks about `models`, and is signed by `sender`.
+pub view ContactLinks(contact: ContactForm, models: List<ShownModel>, sender: Str) {
+  <div class="row contact">
+    if contact == ContactForm {} { <span class="muted">"No contact details yet"</span> }
+    if not contact.person.is_blank() { <span><Icon name={icons.user}/>{contact.person}</span> }
+    if not contact.phone.is_blank() {
+      <a href={Href.tel(contact.phone)}><Icon name={icons.phone}/>{contact.phone}</a>
+    }
+    if contact.email is some(email) {
+      <a href={mail_link("{email}", contact.person, models, sender)}>
+        <Icon name={icons.mail}/>"{email}"
+      </a>
+    }
+  </div>
+}
+
+fn mail_link(address: Str, person: Str, models: [ShownModel], sender: Str) -> Href {
+  if models.is_empty() { return "mailto:{address}" }
+  subject: Text = "Your hull is still here"
+  "mailto:{address}?subject={subject}&body={letter(person, models, sender)}"
+}
+
+fn letter(person: Str, models: [ShownModel], sender: Str) -> Text {
+  greeting = if person.is_blank() { "Sir or Madam" } else { person }
+  lines: List<Text> = models.map(
+    model => "- {wording.model_name(model)}, last tested on {locale.date(model.last_tested)}"
+  )
+  """
+    Dear {greeting},
+
+    We're still storing the following for you:
+    {lines.join("\n")}
+
+    Would you like to book a new test, arrange a collection, or give us permission to scrap?
+    We scrap nothing without your permission.
+
+    Kind regards,
+    {sender}
+    """
+}
+
+pub view ContactEditor(id: Text, contact: ContactForm, on.close) {
+  var draft = Draft.of(contact)
+
+  <Dialog aria-label="Contact details" on.close={on.close()}>
+    <form
+      edits={edit @draft}
+      key={id}
+      on.submit={
+        await Server.contacts.update(id, form)
+        on.close()
+      }
+    >
+      <h2>"Contact details"</h2>
+      <Field label="Person to ask for" value={edit @draft.person} autofocus/>
+      <Field label="Phone" type="tel" value={edit @draft.phone}/>
+      <Field label="Email" type="email" value={edit @draft.email}/>
+      <SaveOrCancel on.cancel={on.close()}/>
+    </form>
+  </Dialog>
+}

@@ -1,0 +1,68 @@
+import test_tabs { css }
+import server/scenarios { wait }
+import ./account { signed_in }
+import ./laboratory { Laboratory }
+import ./main { play }
+import ./space { add_need }
+
+test "the call list has a client's number, and a letter about just their listed models"
+    with scenarios, test_tabs {
+  play(() => {
+    lab = Laboratory()
+    _ = add_need(lab.kees, 5)
+    tab = lab.anouk.open_tab("/clients/{lab.maas}")
+    tab.click("Edit contact")
+    tab.type("Person to ask for", "Mrs Visser")
+    tab.type("Phone", "+31 10 555 0101")
+    tab.type("Email", "visser@example.com")
+    tab.click("Save")
+    tab.click("Call list")
+    expect tab.attribute("+31 10 555 0101", "href") == "tel:+31105550101"
+    link = tab.attribute("visser@example.com", "href") else ""
+    expect link.starts_with(
+      "mailto:visser@example.com?subject=Your%20hull%20is%20still%20here&body=Dear%20Mrs%20Visser"
+    )
+    expect link.contains("M-4") and not link.contains("M-3")
+  })
+}
+
+test "a reminder comes up on its day, and the next note ends it" with scenarios, test_tabs {
+  play(() => {
+    lab = Laboratory()
+    (tab, list) = (lab.anouk.open_tab("/clients/{lab.maas}"), lab.anouk.open_tab("/"))
+    tab.type("What was said?", "She's at sea.")
+    tab.type("Call back on (optional)", "2027-02-28")
+    tab.click("Add note")
+    expect tab.is_visible("That date has already passed.")
+    tab.type("Call back on (optional)", "2027-03-02")
+    tab.click("Add note")
+    list.reload()
+    expect list.count(css(".to-call-back")) == 0
+    tab.close()
+    list.close()
+
+    wait(24h)
+    next_day = lab.anouk.open_tab("/")
+    expect next_day.texts(css(".to-call-back .note p")) == ["She's at sea."]
+    expect lab.kees.open_tab("/").count(css(".to-call-back")) == 0
+    next_day.click("Maas Ferries")
+    next_day.type("What was said?", "She'll ask the board.")
+    next_day.click("Add note")
+    expect next_day.texts(css(".note p")) == ["She'll ask the board.", "She's at sea."]
+    next_day.click("Call list")
+    expect next_day.count(css(".to-call-back")) == 0
+  })
+}
+
+test "only account managers read or write a client's file" with scenarios {
+  play(() => {
+    lab = Laboratory()
+    change = Edit.of(ContactForm {}, ContactForm { person: "Mr Smit" })
+    for other in [copy lab.kees, signed_in("admin")] {
+      expect other.send(Server.contacts.file(lab.maas)) is none
+      expect other.send(Server.contacts.update(lab.maas, change)) fails e and e.kind is :forbidden
+      expect other.send(Server.contacts.add_note(lab.maas, "Hello", none)) fails e
+        and e.kind is :forbidden
+    }
+  })
+}
