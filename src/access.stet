@@ -5,7 +5,7 @@ import server/backend { User }
 import server/private_rows { Private }
 import ../share/job_titles { Role }
 import ./client { CallNote, Client, Contact }
-import ./model { Model }
+import ./model { Model, Version }
 import ./need { Need }
 import ./roles
 import ./state { State }
@@ -47,6 +47,11 @@ pub fn models_of(db: State, _user: User, owner_id: Str) -> List<(Text, Model)> {
 
 pub fn find_model(db: State, _user: User, id: Str) -> Model {
   db.models.get(id) else fail calls.not_found("That model isn't in the book.")
+}
+
+// The oldest comes first.
+pub fn versions(db: State, _user: User, model_id: Str) -> List<Version> {
+  db.history.all().under(model_id).values()
 }
 
 pub fn needs(db: State, _user: User) -> List<(Text, Need)> { db.needs.all().to_list() }

@@ -57,6 +57,7 @@ const for_everyone = """
   /_calls/account/* /_calls/reset/* /_calls/session /_calls/sign_out
   /_calls/clients/list /_calls/clients/one /_calls/call_list/current /_calls/contacts/file
   /_calls/models/list /_calls/models/one /_calls/models/owned_by /_calls/space/overview
+  /_calls/history/of_model
   """
 
 const for_managers = "/_calls/clients/* /_calls/answers/* /_calls/contacts/*"

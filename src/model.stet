@@ -20,8 +20,14 @@ pub data Details {
   last_tested: Date,
 }
 
-// `revision` counts the times that it has been saved.
-pub data Model { details: Details, status: Status = :idle, revision: Int = 0 }
+// `revision` counts the times that it has been saved, and `times_tested` its tests since it was
+// entered.
+pub data Model {
+  details: Details,
+  status: Status = :idle,
+  times_tested: Int = 0,
+  revision: Int = 0,
+}
 
 // A line of a model's history: how it was saved, when, and by whom.
 pub data Version { model: Model, at: Moment, author_id: Text }
@@ -94,7 +100,12 @@ pub fn Model.tested(self, today: Date) -> Model {
     fail calls.invalid("No test is booked for {@details.number}.")
   }
 
-  Model { ..self, details: Details { ..@details, last_tested: today }, status: :idle }
+  Model {
+    ..self,
+    details: Details { ..@details, last_tested: today },
+    status: :idle,
+    times_tested: @times_tested + 1,
+  }
 }
 
 pub fn Model.struck_out(self, today: Date) -> Model {

@@ -7,6 +7,7 @@ import ./answers
 import ./call_list
 import ./clients
 import ./contacts
+import ./history
 import ./models
 import ./people
 import ./reset
@@ -28,6 +29,7 @@ pub fn add(edit router: backend.Router) {
   call_list.add_routes(edit router)
   clients.add_routes(edit router)
   contacts.add_routes(edit router)
+  history.add_routes(edit router)
   models.add_routes(edit router)
   people.add_routes(edit router)
   reset.add_routes(edit router)

@@ -1,17 +1,20 @@
 // One model's page in the book.
 import locale
 import ../../src/account
+import ../../src/history
 import ../../src/models
 import ./chief_actions { MarkButton }
 import ./layout { Shell }
 import ./model_actions { ModelActions }
 import ./model_forms { ModelEditor }
+import ./model_history { ModelHistory }
 import ./model_parts { Hull, StandingBadge }
 import ./wording
 
 view ModelScreen(id: Text) at "/models/{id}" in Shell {
   live me = await Server.account.me()
   live page = await Server.models.one(id)
+  live events = await Server.history.of_model(id)
   live model = @page.model
   var is_editing = false
 
@@ -49,6 +52,7 @@ view ModelScreen(id: Text) at "/models/{id}" in Shell {
       <dd>"{wording.months(@model.idle_months)} ago"</dd>
     </div>
   </dl>
+  <section><h2>"History"</h2><ModelHistory events={@events}/></section>
   if @is_editing {
     <ModelEditor saved={@page} on.close={@is_editing = false}/>
   }

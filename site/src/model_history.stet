@@ -1,0 +1,41 @@
+// A model's history, in words.
+import locale
+import ../../share/status { Answer }
+import ../../src/history { Change, Event }
+
+pub view ModelHistory(events: List<Event>) {
+  <ol class="timeline">
+    for entry in events {
+      <li class="row-text note">
+        <p>{describe(entry.change)}</p>
+        if entry.change is :answered(answer, _) and not answer.remark.is_blank() {
+          <small class="remark">{answer.remark}</small>
+        }
+        <small>"{entry.author}, {locale.date_time(entry.at)}"</small>
+      </li>
+    }
+  </ol>
+}
+
+fn describe(change: Change) -> Text {
+  match change {
+    :entered => "Entered in the book."
+    :corrected(differences) => "Changed {locale.list(differences)}."
+    :answered(answer, false) => what_they_said(answer)
+    :answered(answer, true) => "{what_they_said(answer)} That canceled the permission to scrap."
+    :withdrawn => "The owner's answer was withdrawn."
+    :tested => "Tested, and back on its shelf."
+    :left(:scrapped) => "Scrapped."
+    :left(:collected) => "Collected by its owner."
+    :left(:struck_out) => "Struck out as a mistake."
+  }
+}
+
+fn what_they_said(answer: Answer) -> Text {
+  match answer.decision {
+    :new_test(day) => "{answer.given_by} booked a test for {locale.date(day)}."
+    :collect(limit) => "{answer.given_by} promised to collect it by {locale.date(limit)}."
+    :scrap => "{answer.given_by} gave permission to scrap it."
+    :keep(limit) => "{answer.given_by} asked us to keep it until {locale.date(limit)}."
+  }
+}

@@ -1,0 +1,40 @@
+import calls { Edit }
+import test_tabs { css }
+import server/scenarios
+import ./answers { answer_for, seen_now }
+import ./main { play }
+import ./model { march_1 }
+import ./models { ModelForm, add_ferry }
+import ./team { chief, manager }
+import ./workshop
+
+test "a model's page tells its whole story, and who recorded each part" with scenarios, test_tabs {
+  play(() => {
+    (kees, anouk) = (chief(), manager())
+    id = add_ferry(kees)
+    answer_for(anouk, id, :scrap)
+    saved = kees.send(Server.models.one(id)).form
+    _ = kees.send(Server.models.correct(id, Edit.of(saved, ModelForm { ..saved, length: 7 })))
+    answer_for(anouk, id, :new_test(march_1))
+    kees.send(Server.workshop.mark(seen_now(kees, id), :tested))
+    answer_for(anouk, id, :new_test(march_1))
+    anouk.send(Server.answers.withdraw(seen_now(anouk, id)))
+    answer_for(anouk, id, :collect(march_1))
+    kees.send(Server.workshop.mark(seen_now(kees, id), :collected))
+
+    tab = kees.open_tab("/models/{id}")
+    expect tab.texts(css(".timeline p")) == [
+      "Collected by its owner.",
+      "Mrs Visser promised to collect it by 1 Mar 2027.",
+      "The owner's answer was withdrawn.",
+      "Mrs Visser booked a test for 1 Mar 2027.",
+      "Tested, and back on its shelf.",
+      "Mrs Visser booked a test for 1 Mar 2027. That canceled the permission to scrap.",
+      "Changed the length from 6.50 m to 7.00 m.",
+      "Mrs Visser gave permission to scrap it.",
+      "Entered in the book.",
+    ]
+    authors = tab.texts(css(".timeline small")).map(line => Text(line.cut(',').0))
+    expect authors.join(" ") == "Kees Anouk Anouk Anouk Kees Anouk Kees Anouk Kees"
+  })
+}
