@@ -14,6 +14,8 @@
 .whoami a { display: flex; gap: .6rem; align-items: center; color: inherit; text-decoration: none }
 .whoami small { display: block; color: var(--muted-foreground) }
 .short-form { max-width: 28rem }
+.import { width: 40rem }
+.import textarea { min-height: 9rem; max-height: 45vh; font-family: monospace; white-space: pre }
 .field-pair { display: grid; grid-template-columns: 1fr 1fr; gap: 1rem }
 
 /* A standing has one color, on its badge and its hull. Amber is promised, and green is freed. */

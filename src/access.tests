@@ -5,6 +5,7 @@ import server/two_worlds
 import ./account { joined, signed_in }
 import ./answers { answer_for, seen_now }
 import ./contacts { ContactForm }
+import ./importing { headings }
 import ./laboratory { Laboratory }
 import ./main { play }
 import ./model { march_1 }
@@ -61,7 +62,10 @@ const for_everyone = """
   """
 
 const for_managers = "/_calls/clients/* /_calls/answers/* /_calls/contacts/*"
-const for_chiefs = "/_calls/clients/* /_calls/models/* /_calls/space/* /_calls/workshop/*"
+
+const for_chiefs =
+  "/_calls/clients/* /_calls/models/* /_calls/space/* /_calls/workshop/* /_calls/importing/*"
+
 const for_admins = "/_calls/people/*"
 
 fn all_but(routes: Str) -> Text { "/_calls/* except {for_everyone} {routes}" }
@@ -96,6 +100,11 @@ fn do_each_job(name: Str, manager: TestClient, chief: TestClient) {
   manager.send(Server.answers.withdraw(seen_now(manager, id)))
   answer_for(manager, id, :new_test(march_1))
   chief.send(Server.workshop.mark(seen_now(chief, id), :tested))
+  answer_for(manager, id, :collect(march_1))
+  chief.send(Server.workshop.mark(seen_now(chief, id), :collected))
+  mistake_id = chief.send(Server.models.add(entered))
+  chief.send(Server.workshop.mark(seen_now(chief, mistake_id), :struck_out))
+  _ = chief.send(Server.importing.paste("{headings}{name}-2;Tug;{name};2;2020-01-02"))
 
   waiting = add_need(chief, 4)
   _ = chief.send(Server.space.update(waiting.id, Edit.of(waiting.form, waiting.form)))

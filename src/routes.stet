@@ -8,6 +8,7 @@ import ./call_list
 import ./clients
 import ./contacts
 import ./history
+import ./importing
 import ./models
 import ./people
 import ./reset
@@ -30,6 +31,7 @@ pub fn add(edit router: backend.Router) {
   clients.add_routes(edit router)
   contacts.add_routes(edit router)
   history.add_routes(edit router)
+  importing.add_routes(edit router)
   models.add_routes(edit router)
   people.add_routes(edit router)
   reset.add_routes(edit router)

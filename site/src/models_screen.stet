@@ -5,6 +5,7 @@ import extra/data_table { DataTable, FilterOption }
 import ../../share/status { Standing }
 import ../../src/account
 import ../../src/models
+import ./import_form { ImportForm }
 import ./layout { Shell }
 import ./model_forms { NewModel }
 import ./model_parts { StandingBadge }
@@ -25,11 +26,13 @@ view ModelsScreen() at "/models" in Shell {
   live table =
     data_table.table(@rows, row => row.id, @columns, default_sort: "standing,last_tested")
   var is_adding = false
+  var is_importing = false
 
   <title>"Models"</title>
   <header>
     <hgroup><h1>"Models"</h1><p>"Every hull that's on the shelves, or once was."</p></hgroup>
     if @me.may_run_workshop {
+      <button class="ghost" on.click={@is_importing = true}>"Import a list"</button>
       <button class="primary" on.click={@is_adding = true}>
         <Icon name={icons.plus}/>"Enter a model"
       </button>
@@ -46,5 +49,6 @@ view ModelsScreen() at "/models" in Shell {
       }
     }
   </DataTable>
+  if @is_importing { <ImportForm on.close={@is_importing = false}/> }
   if @is_adding { <NewModel on.close={@is_adding = false}/> }
 }

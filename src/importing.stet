@@ -1,0 +1,33 @@
+// Enters many models at once, for a workshop that has kept them in a spreadsheet.
+import calls
+import unicode
+import server/backend { Tx, User }
+import ./access
+import ./client { Client, Name }
+import ./models { ModelForm }
+import ./sheet
+import ./state { State }
+
+// Enters all of the rows or none, and returns how many there were.
+export mutation paste(user: User, edit db: State, edit tx: Tx, text: Text) -> Int {
+  access.permit(user, :run_workshop)
+  rows = sheet.read_rows(text)
+  for row in rows {
+    owner_id = find_or_add_client(edit db, edit tx, row.owner)
+    _ = models.enter(edit db, edit tx, ModelForm {
+      ..row.entered,
+      owner_id,
+    }) catch calls.CallError(refusal) {
+      fail sheet.problem(row.line, refusal.message)
+    }
+  }
+
+  rows.size
+}
+
+fn find_or_add_client(edit db: State, edit tx: Tx, name: Name) -> Text {
+  if db.clients.find(it => it.name, unicode.name_key(name)) is some((id, _)) { return id }
+  new_id = tx.new_id()
+  db.clients.insert(new_id, Client { name })
+  new_id
+}

@@ -1,0 +1,50 @@
+import test_tabs { css }
+import server/scenarios
+import ./clients
+import ./main { play }
+import ./models { add_client }
+import ./team { chief, manager }
+
+pub const headings = "Number;Ship;Owner;Length;Last tested\n"
+
+test "the chief pastes a Dutch sheet, and its owners are found or added" with scenarios, test_tabs {
+  play(() => {
+    kees = chief()
+    _ = add_client(kees, "Maas Ferries")
+    tab = kees.open_tab("/models")
+    tab.click("Import a list")
+    pasted = "{headings}M-1;Ferry;maas ferries;6,5;4-3-2019\n;;;;\nM-2;Tug;Fjord;2.4;2020-01-02"
+    tab.type("Rows from a spreadsheet", pasted.replace(";", each(";", "\t")))
+    tab.click("Import")
+    expect tab.texts(css("tbody td")).join("|")
+      == "M-1 Ferry|Maas Ferries||6.50 m|4 Mar 2019|Idle|M-2 Tug|Fjord||2.40 m|2 Jan 2020|Idle"
+  })
+}
+
+test "one bad row stops the whole import, and is pointed out" with scenarios {
+  play(() => {
+    kees = chief()
+    for (row, reason) in [
+      ("M-2;Tug;Fjord;240;2020-01-02", "“240” won't do under “length”."),
+      ("M-2;Tug;Fjord;2;1/2/2020", "“1/2/2020” won't do under “last tested”."),
+      ("M-2;Tug;Fjord;2;1-2-20", "Write the year of the last test in full."),
+      ("m-1;Tug;Fjord;2;2020-01-02", "Another model on the shelves has that number."),
+      ("M-2;Tug", "It doesn't fit the columns of the first line."),
+    ] {
+      expect kees.send(
+        Server.importing.paste("{headings}M-1;Ferry;Maas;6;2019-03-04\n{row}")
+      ) fails e and e.message == "Line 3: {reason} Nothing was imported."
+    }
+
+    expect kees.send(Server.models.list()).is_empty()
+      and kees.send(Server.clients.list()).is_empty()
+  })
+}
+
+test "an import needs its headings, and the chief" with scenarios {
+  play(() => {
+    expect chief().send(Server.importing.paste("M-1;Ferry")) fails e
+      and e.message.contains("no column called “number”")
+    expect manager().send(Server.importing.paste(headings)) fails e and e.kind is :forbidden
+  })
+}

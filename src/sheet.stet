@@ -1,0 +1,70 @@
+// Reads a list of models that was pasted from a spreadsheet, whether Dutch or English.
+import calls
+import csv
+import time { Date }
+import unicode
+import ../share/lengths { Metres, ModelLength }
+import ./client { Name, ShortText }
+import ./model { ModelNumber }
+import ./models { ModelForm }
+
+// `entered` has no owner yet, since the sheet only has their name.
+pub data Row { line: Int, owner: Name, entered: ModelForm }
+
+const columns: [Str] = ["number", "ship", "owner", "length", "last tested"]
+
+pub fn read_rows(text: Str) -> List<Row> {
+  parse(text) catch csv.ParseError(error) {
+    fail problem(error.line, "It doesn't fit the columns of the first line.")
+  }
+}
+
+pub fn problem(line: Int, message: Str) -> calls.CallError {
+  calls.invalid("Line {line}: {message} Nothing was imported.", field: "text")
+}
+
+fn parse(text: Str) -> List<Row> {
+  var reader = csv.named_reader(text, csv.guess_separator(text)), rows = List<Row>()
+  reader.rename_columns(name => name.trim().lower_ascii())
+  for column in columns {
+    if not reader.names.has(column) { fail problem(1, "There's no column called “{column}”.") }
+  }
+
+  while reader.next() {
+    if reader.row.any(cell => not cell.is_blank()) { rows.push(row_at(reader)) }
+  }
+
+  rows
+}
+
+fn row_at(reader: csv.Reader) -> Row {
+  Row {
+    line: reader.line,
+    owner: read_cell(reader, "owner", text => Name.of(text)),
+    entered: ModelForm {
+      number: read_cell(reader, "number", text => ModelNumber.of(text)),
+      ship: read_cell(reader, "ship", text => Name.of(text)),
+      owner_id: none,
+      length: read_cell(reader, "length", read_length),
+      rack: read_cell(reader, "rack", text => ShortText.of(text)),
+      last_tested: read_cell(reader, "last tested", read_date),
+    },
+  }
+}
+
+fn read_cell<T: Owned>(reader: csv.Reader, column: Str, read_as: fn(Str) -> T?) -> T {
+  text = unicode.trim(reader.get(column) else "")
+  read_as(text)
+    else fail problem(reader.line, "“{text.first_bytes(40)}” won't do under “{column}”.")
+}
+
+fn read_length(text: Str) -> ModelLength? {
+  ModelLength.of(try Metres.read(text.replace(",", ".")))
+}
+
+// Reads 2019-03-04, or 4-3-2019 as the Dutch write it. Slashes leave the order in doubt.
+fn read_date(text: Str) -> Date? {
+  [first, month, last] = text.split('-').list() else return none
+  (year, day) = if first.size == 4 { (first, last) } else { (last, first) }
+  Date.of(try year.to_int(), try month.to_int(), try day.to_int())
+}
