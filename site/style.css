@@ -87,6 +87,26 @@
   border-radius: 50%; background: var(--tint, var(--primary));
 }
 
+.rack { display: grid; gap: .25rem }
+.rack > .row-text { display: flex; gap: .75rem; align-items: baseline }
+
+/* Each row of hulls is 5rem high, and the background draws a plank along the foot of each. */
+.shelf {
+  display: flex; flex-wrap: wrap; column-gap: .75rem; padding-inline: .75rem; min-width: 0;
+  border-inline: 5px solid var(--border);
+  background: repeating-linear-gradient(transparent 0 4.6rem, light-dark(#c9ad85, #6b5940) 4.6rem 5rem);
+}
+.shelf a {
+  display: flex; flex-direction: column; justify-content: end;
+  height: 5rem; max-width: 100%; padding-bottom: .35rem;
+  font-size: .8rem; color: inherit; text-decoration: none;
+}
+.shelf span { max-width: 100% }
+.shelf .hull { display: block; width: 100%; height: 2.1rem; transition: translate .15s }
+.shelf a:hover .hull { translate: 0 -2px }
+.shelf .listed .hull { fill: var(--primary); stroke: var(--primary) }
+.standing.listed { color: var(--primary-foreground); background: var(--primary) }
+
 .choices { display: grid; grid-template-columns: 1fr 1fr; gap: .5rem; padding: 0; border: 0 }
 .choices label { padding: .7rem; border: 1px solid var(--border); border-radius: var(--radius) }
 .choices label:has(:checked) { border-color: var(--primary); background: var(--accent) }

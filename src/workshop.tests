@@ -5,9 +5,11 @@ import server/scenarios { becomes_true, kill, start, wait }
 import ../share/status { Decision, Standing }
 import ./account { signed_in }
 import ./answers { answer_for, seen_now }
+import ./laboratory { Laboratory }
 import ./main { play }
 import ./model { march_1, says }
 import ./models { ModelForm, add_ferry, ferry_of, shown }
+import ./space { add_need }
 import ./team { chief, manager }
 
 test "the chief carries out each kind of answer" with scenarios, test_tabs {
@@ -141,5 +143,24 @@ test "a model that's struck out gives up its number" with scenarios, test_tabs {
     tab.click("Yes, mark it")
     expect tab.is_visible("Struck out on 1 Mar 2027")
     _ = kees.send(Server.models.add(ferry_of(shown(kees, id).owner_id)))
+  })
+}
+
+test "the shelves show each hull to scale, until it has really left" with scenarios, test_tabs {
+  play(() => {
+    lab = Laboratory()
+    _ = add_need(lab.kees, 13)
+    answer_for(lab.anouk, lab.id(:tanker), :scrap)
+    answer_for(lab.anouk, lab.id(:yacht), :scrap)
+    lab.kees.send(Server.workshop.mark(seen_now(lab.kees, lab.id(:yacht)), :scrapped))
+
+    tab = lab.kees.open_tab("/shelves")
+    expect tab.is_visible("3 hulls on 18.10 m of shelf")
+    expect tab.texts(css(".rack h2")) == ["Rack A", "Rack B"]
+    expect tab.texts(css(".rack small"))
+      == ["2 hulls on 15.70 m of shelf", "1 hull on 2.40 m of shelf"]
+    expect tab.texts(css(".shelf a")) == ["M-2", "M-4", "M-3"]
+    expect tab.texts(css(".shelf .listed")) == ["M-4"] and tab.count(css(".hull.is-to_scrap")) == 1
+    expect tab.attribute(css(".shelf .listed span"), "style") == "width: 195px;"
   })
 }

@@ -11,6 +11,7 @@ import ./model_screen
 import ./models_screen
 import ./people_screen
 import ./reset_screens
+import ./shelves_screen
 import ./sign_in { SignInForm }
 import ./workshop_screen
 

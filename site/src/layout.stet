@@ -44,6 +44,7 @@ pub view Shell(children: view()) in Layout {
       <nav>
         <NavLink href="/"><Icon name={icons.phone}/>"Call list"</NavLink>
         <NavLink href="/workshop"><Icon name={icons.hammer}/>"Workshop"</NavLink>
+        <NavLink href="/shelves"><Icon name={icons.warehouse}/>"Shelves"</NavLink>
         <NavLink href="/models"><Icon name={icons.sailboat}/>"Models"</NavLink>
         <NavLink href="/clients"><Icon name={icons.book_user}/>"Clients"</NavLink>
         if @me.role is :admin {
