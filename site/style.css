@@ -4,7 +4,7 @@
 
 :root { --font-heading: "Iowan Old Style", Charter, Georgia, serif }
 
-.lobby { max-width: 28rem; padding-top: 12vh }
+.lobby { max-width: 28rem; margin-inline: auto; padding: 12vh 1rem }
 .lobby > hgroup { display: grid; justify-items: center; text-align: center }
 .lobby > hgroup svg { width: 3rem; height: 3rem; color: var(--primary-text) }
 .lobby-name { font: 600 1.75rem var(--font-heading); color: var(--foreground) }
@@ -13,6 +13,8 @@
 .whoami { flex-wrap: nowrap; justify-content: space-between }
 .whoami a { display: flex; gap: .6rem; align-items: center; color: inherit; text-decoration: none }
 .whoami small { display: block; color: var(--muted-foreground) }
+main section { border-top: 1px solid var(--border) }
+dialog [role=combobox] { width: 100% }
 .short-form { max-width: 28rem }
 .import { width: 40rem }
 .import textarea { min-height: 9rem; max-height: 45vh; font-family: monospace; white-space: pre }
@@ -50,7 +52,7 @@
 .row-text small { display: block; color: var(--muted-foreground) }
 .row-text .remark { font-style: italic }
 .row-text b { font-weight: 500; color: var(--tint) }
-.actions { margin-inline-start: auto; --gap: .4rem }
+.actions { display: flex; justify-content: end; min-width: 7.5rem; margin-inline-start: auto; --gap: .4rem }
 
 .gauge { display: grid; gap: 1.25rem }
 .gauge dl { display: grid; grid-template-columns: repeat(auto-fit, minmax(8.5rem, 1fr)); gap: 1rem; margin: 0 }
@@ -71,11 +73,14 @@
 
 .calls { display: grid; gap: 1rem }
 .calls > * { margin: 0 }
-.call { display: grid; gap: .7rem }
+.call { display: grid; gap: .6rem }
+.call > * { margin: 0; padding: 0 }
+.call h3 { margin: 0; font: 600 1.2rem var(--font-heading) }
 .call > header { display: flex; flex-wrap: wrap; gap: .5rem 1rem; align-items: start }
 .call .model-list { margin-bottom: -.7rem; border-top: 1px solid var(--border) }
 .call .note { padding: .5rem .75rem; border-radius: var(--radius); background: var(--muted) }
 .note p { margin: 0; white-space: pre-line }
+.file-columns { --column-width: 20rem; --gap: 2rem; padding-top: .75rem }
 .contact { gap: .3rem 1.25rem }
 .contact > * { display: inline-flex; gap: .4rem; align-items: center; overflow-wrap: anywhere }
 
@@ -87,7 +92,7 @@
   border-radius: 50%; background: var(--tint, var(--primary));
 }
 
-.rack { display: grid; gap: .25rem }
+.rack { display: grid; gap: .25rem; padding-top: .75rem }
 .rack > .row-text { display: flex; gap: .75rem; align-items: baseline }
 
 /* Each row of hulls is 5rem high, and the background draws a plank along the foot of each. */
@@ -101,6 +106,7 @@
   height: 5rem; max-width: 100%; padding-bottom: .35rem;
   font-size: .8rem; color: inherit; text-decoration: none;
 }
+.shelf small { line-height: 1.1; color: var(--tint) }
 .shelf span { max-width: 100% }
 .shelf .hull { display: block; width: 100%; height: 2.1rem; transition: translate .15s }
 .shelf a:hover .hull { translate: 0 -2px }

@@ -157,9 +157,10 @@ test "the shelves show each hull to scale, until it has really left" with scenar
     tab = lab.kees.open_tab("/shelves")
     expect tab.is_visible("3 hulls on 18.10 m of shelf")
     expect tab.texts(css(".rack h2")) == ["Rack A", "Rack B"]
-    expect tab.texts(css(".rack small"))
+    expect tab.texts(css(".rack h2 + small"))
       == ["2 hulls on 15.70 m of shelf", "1 hull on 2.40 m of shelf"]
-    expect tab.texts(css(".shelf a")) == ["M-2", "M-4", "M-3"]
+    expect tab.texts(css(".shelf b")) == ["M-2", "M-4", "M-3"]
+    expect tab.texts(css(".shelf small")) == ["May be scrapped"]
     expect tab.texts(css(".shelf .listed")) == ["M-4"] and tab.count(css(".hull.is-to_scrap")) == 1
     expect tab.attribute(css(".shelf .listed span"), "style") == "width: 195px;"
   })

@@ -15,9 +15,9 @@ pub view ClientFileSection(id: Text, file: ClientFile, owned: List<ShownModel>, 
       <button class="small" on.click={@is_editing = true}>"Edit contact"</button>
     </header>
     <ContactLinks contact={file.contact} models={@unsettled} sender={sender}/>
-    <div class="columns">
+    <div class="columns file-columns">
       <NoteForm id={id}/>
-      <ol class="timeline wide">
+      <ol class="timeline">
         for i, note in file.notes key i { <li><Note note={note} is_newest={i == 0}/></li> }
         if file.notes.is_empty() { <li class="muted">"No calls have been noted yet."</li> }
       </ol>

@@ -22,7 +22,7 @@ view ModelScreen(id: Text) at "/models/{id}" in Shell {
   <header>
     <hgroup>
       <h1>{wording.model_name(@model)}</h1>
-      <p>"Stored for " <a href="/clients/{@model.owner_id}">{@model.owner}</a></p>
+      <p>"Owned by " <a href="/clients/{@model.owner_id}">{@model.owner}</a></p>
     </hgroup>
     if @me.may_run_workshop and @model.status is not :gone(_, _) {
       if @model.status is :idle { <MarkButton model={@model} mark={:struck_out}/> }

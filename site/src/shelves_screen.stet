@@ -44,6 +44,7 @@ view ShelvedHull(model: ShownModel, is_listed: Bool) {
     data-tip={wording.dotted([model.ship, model.owner, metres(model.length), wording.outlook(model)])}
   >
     <b>{model.number}</b>
+    if model.standing is not :idle { <small class="is-{model.standing.name}">{model.standing.label}</small> }
     <span style.width="{model.length.units * pixels_per_metre / 100}px"><Hull standing={model.standing}/></span>
   </a>
 }
