@@ -33,7 +33,7 @@ About space:
 - Dates are those of the Netherlands. Lengths are metres of shelf, to the centimetre.
 - A model is idle from the day of its last test. Of two that are equally idle, the longer is listed first.
 - A model has one answer at a time, and a new one replaces the last. Canceling a test doesn't bring a permission back.
-- A booked model stays off the list until the chief marks its test done, or a manager withdraws the booking.
+- A booked model stays off the list until the chief marks its test done, on or after its day, or a manager withdraws the booking.
 - Any account manager may act for any client, so that colleagues can cover for each other.
 - No two clients share a name, and no two models on the shelves share a number, whatever the capitals.
 - The chief can strike out a model that was entered by mistake, if it has no answer. That frees no space.

@@ -96,8 +96,12 @@ pub fn Model.collected(self, today: Date) -> Model {
 // Its idle time starts again.
 pub fn Model.tested(self, today: Date) -> Model {
   @check_is_here()
-  if @status.decision() is not some(:new_test(_)) {
-    fail calls.invalid("No test is booked for {@details.number}.")
+  some(:new_test(day)) =
+    @status.decision() else fail calls.invalid("No test is booked for {@details.number}.")
+  if day > today {
+    fail calls.invalid(
+      "The test of {@details.number} is still to come. If it was run early, have an account manager book it for today."
+    )
   }
 
   Model {

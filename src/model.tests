@@ -78,3 +78,8 @@ test "a promise holds through its last day, and no longer" {
   next_day = date("2027-03-02")
   expect collecting.standing(next_day) == :overdue and keeping.standing(next_day) == :idle
 }
+
+test "a slip of the chief's can't end a booking before its day" {
+  booked = ferry(:answered(says(:new_test(date("2027-03-02")))))
+  expect booked.tested(march_1) fails e and e.message.contains("is still to come")
+}
