@@ -76,6 +76,9 @@ pub fn count_to_ask(queue: [ShownModel], missing: Metres) -> Size {
 pub fn to_ask(models: [ShownModel], missing: Metres) -> List<ShownModel> {
   claim every model in result { model.standing == :idle }
   claim if missing <= 0 { result.is_empty() }
+  claim result.size == models.count(model => model.standing == :idle)
+    or result.sum(model => model.length) >= missing
+  claim every fewer in 0..result.size { result[..fewer].sum(model => model.length) < missing }
 
   var queue = longest_idle_first(models)
   queue.truncate(count_to_ask(queue, missing))

@@ -63,7 +63,9 @@ view CallCard(call: Call, me: Me) {
     </header>
     if call.file is some(file) {
       <ContactLinks contact={file.contact} models={call.models} sender={me.name}>
-        <a class="end" href="/clients/{call.client_id}" aria-label="Note a call to {call.name}">"Note a call"</a>
+        <a class="end" href="/clients/{call.client_id}" aria-label="Note a call to {call.name}">
+          "Note a call"
+        </a>
       </ContactLinks>
       if file.notes.first() is some(note) { <Note note={note} is_newest={true}/> }
     }

@@ -9,7 +9,12 @@ import ./form_parts { Field, SaveOrCancel }
 import ./wording
 
 // The letter asks about `models`, and is signed by `sender`.
-pub view ContactLinks(contact: ContactForm, models: List<ShownModel>, sender: Str, children: view()) {
+pub view ContactLinks(
+  contact: ContactForm,
+  models: List<ShownModel>,
+  sender: Str,
+  children: view(),
+) {
   <div class="row contact">
     if contact == ContactForm {} { <span class="muted">"No contact details yet"</span> }
     if not contact.person.is_blank() { <span><Icon name={icons.user}/>{contact.person}</span> }

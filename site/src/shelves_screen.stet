@@ -21,16 +21,22 @@ view ShelvesScreen() at "/shelves" in Shell {
 
   <title>"Shelves"</title>
   <header><hgroup><h1>"Shelves"</h1><p>{contents(@shelved)}</p></hgroup></header>
-  if @shelved.is_empty() { <p class="empty">"The shelves are empty. The workshop chief enters hulls under Models."</p> }
+  if @shelved.is_empty() {
+    <p class="empty">"The shelves are empty. The workshop chief enters hulls under Models."</p>
+  }
   <div class="row legend">
     if not @listed_ids.is_empty() { <span class="standing listed">"On the call list"</span> }
-    for standing in Standing.all if @shelved.any(model => model.standing == standing) { <StandingBadge standing={standing}/> }
+    for standing in Standing.all if @shelved.any(model => model.standing == standing) {
+      <StandingBadge standing={standing}/>
+    }
   </div>
   for rack in by_rack(@shelved) {
     <div class="rack">
       <div class="row-text"><h2>{rack.name}</h2><small>{contents(rack.models)}</small></div>
       <div class="shelf">
-        for model in rack.models { <ShelvedHull model={model} is_listed={@listed_ids.has(model.id)}/> }
+        for model in rack.models {
+          <ShelvedHull model={model} is_listed={@listed_ids.has(model.id)}/>
+        }
       </div>
     </div>
   }
@@ -41,17 +47,29 @@ view ShelvedHull(model: ShownModel, is_listed: Bool) {
   <a
     href="/models/{model.id}"
     class.listed={is_listed}
-    data-tip={wording.dotted([model.ship, model.owner, metres(model.length), wording.outlook(model)])}
+    data-tip={wording.dotted([
+      model.ship,
+      model.owner,
+      metres(model.length),
+      wording.outlook(model),
+    ])}
   >
     <b>{model.number}</b>
-    if model.standing is not :idle { <small class="is-{model.standing.name}">{model.standing.label}</small> }
-    <span style.width="{model.length.units * pixels_per_metre / 100}px"><Hull standing={model.standing}/></span>
+    if model.standing is not :idle {
+      <small class="is-{model.standing.name}">{model.standing.label}</small>
+    }
+    <span style.width="{model.length.units * pixels_per_metre / 100}px">
+      <Hull standing={model.standing}/>
+    </span>
   </a>
 }
 
 fn by_rack(shelved: [ShownModel]) -> List<Rack> {
   var groups = Map<Text, List<ShownModel>>()
-  for model in shelved { groups.get_or_insert(wording.rack(model.rack.trim()), []).push(model) }
+  for model in shelved {
+    groups.get_or_insert(wording.rack(model.rack.trim()), []).push(model)
+  }
+
   var racks = groups.map((name, held) => Rack { name, models: held })
   locale.sort_by(edit racks, rack => rack.name)
   racks

@@ -45,7 +45,9 @@ view WorkshopScreen() at "/workshop" in Shell {
     <section class="queue-{queue.name}">
       <h2>{queue.title}</h2>
       if queue is :scrapping and @me.may_run_workshop and not waiting.is_empty() {
-        <p class="muted">"Mark a hull before you cut it up. That checks that its permission still stands."</p>
+        <p class="muted">
+          "Mark a hull before you cut it up. That checks that its permission still stands."
+        </p>
       }
       <ModelList models={waiting} me={@me} shows_owner={true} empty={queue.empty}/>
     </section>
