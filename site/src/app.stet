@@ -15,7 +15,8 @@ import ./shelves_screen
 import ./sign_in { SignInForm }
 import ./workshop_screen
 
-const config = site.Config {}
+// The browser draws every screen, so that dates are written day first.
+const config = site.Config { render: :in_browser }
 
 // This takes a screen's place if there's no such address, or if a query that the screen awaits is
 // refused.

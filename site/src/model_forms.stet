@@ -76,7 +76,7 @@ view ModelFields(edit draft: Draft<ModelForm>, owner: combobox.Option? = none) {
     </label>
   </div>
   <div class="field-pair">
-    <Field label="Shelf length (m)" inputmode="decimal" value={edit @draft.length} required/>
+    <Field label="Shelf length (m)" type="number" step="0.01" value={edit @draft.length} required/>
     <Field label="Date of last test" type="date" value={edit @draft.last_tested} required/>
   </div>
 }

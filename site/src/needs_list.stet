@@ -124,7 +124,7 @@ view NeedFields(edit draft: Draft<NeedForm>) {
   </hgroup>
   <Field label="Project" value={edit @draft.title} required autofocus/>
   <div class="field-pair">
-    <Field label="Shelf length (m)" inputmode="decimal" value={edit @draft.length} required/>
+    <Field label="Shelf length (m)" type="number" step="0.01" value={edit @draft.length} required/>
     <Field label="Needed by" type="date" value={edit @draft.due} required/>
   </div>
 }
