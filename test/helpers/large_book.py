@@ -1,0 +1,80 @@
+"""Imports 5,000 models into the built server, and compares its call list with a plain sort."""
+import datetime, json, os, pathlib, random, re, socket, subprocess, sys, tempfile, time
+import urllib.request
+
+with socket.socket() as probe:
+    probe.bind(("127.0.0.1", 0))
+    PORT = probe.getsockname()[1]
+SITE = f"http://127.0.0.1:{PORT}"
+PASSWORD = "a-long-password"
+browser = urllib.request.build_opener(
+    urllib.request.ProxyHandler({}), urllib.request.HTTPCookieProcessor()
+)
+
+
+def call(route, **arguments):
+    headers = {"content-type": "application/json", "origin": SITE}
+    request = urllib.request.Request(f"{SITE}/_calls/{route}", json.dumps(arguments).encode(), headers)
+    return json.load(browser.open(request, timeout=60))
+
+
+def wait_for(find):
+    for _ in range(300):
+        if found := find():
+            return found
+        time.sleep(0.1)
+    sys.exit("The server took too long.")
+
+
+def is_listening():
+    with socket.socket() as client:
+        return client.connect_ex(("127.0.0.1", PORT)) == 0
+
+
+def become_chief(log):
+    call("account/sign_in", email="admin@example.com", password=PASSWORD)
+    call("people/invite", name="Kees", email="kees@example.com", role="chief")
+    link = wait_for(lambda: re.search(r"/reset#([\w.-]+)", log.read_text()))
+    call("reset/set_password", code=link[1], password=PASSWORD)
+    call("account/sign_in", email="kees@example.com", password=PASSWORD)
+
+
+def check_call_list():
+    chance = random.Random(1)
+    days = chance.sample(range(9000), 5000)
+    models = [(day, f"M-{i}", chance.randint(100, 1200)) for i, day in enumerate(days)]
+    rows = ["Number,Ship,Owner,Length,Last tested"]
+    for day, number, centimetres in models:
+        tested = datetime.date(1995, 1, 1) + datetime.timedelta(day)
+        rows.append(f"{number},Ship,Owner {day % 400},{centimetres / 100:.2f},{tested}")
+    assert call("importing/paste", text="\n".join(rows)) == 5000
+    call("space/add", entered={"title": "New hall", "length": 1000, "due": "2100-01-01"})
+
+    expected, missing = set(), 100_000
+    for _, number, centimetres in sorted(models):
+        if missing > 0:
+            expected.add(number)
+        missing -= centimetres
+
+    start = time.monotonic()
+    owners = call("call_list/current")["to_ask"]
+    print(f"The call list took {time.monotonic() - start:.3f} s.")
+    assert {model["number"] for owner in owners for model in owner["models"]} == expected
+
+
+with tempfile.TemporaryDirectory() as folder:
+    log = pathlib.Path(folder, "log")
+    settings = dict(
+        PORT=str(PORT), DATA=f"{folder}/data", SMTP="log",
+        ADMIN_EMAIL="admin@example.com", ADMIN_PASSWORD=PASSWORD,
+    )
+    server = subprocess.Popen(
+        [sys.argv[1]], env=os.environ | settings, stdout=log.open("w"), stderr=subprocess.STDOUT
+    )
+    try:
+        wait_for(is_listening)
+        become_chief(log)
+        check_call_list()
+    finally:
+        server.terminate()
+        server.wait()
