@@ -7,9 +7,9 @@ import ./account { signed_in }
 import ./answers { answer_for, seen_now }
 import ./laboratory { Laboratory }
 import ./main { play }
-import ./model { march_1, says }
+import ./model { date, march_1, says }
 import ./models { ModelForm, add_ferry, ferry_of, shown }
-import ./space { add_need }
+import ./space { NeedForm, add_need }
 import ./team { chief, manager }
 
 test "the chief carries out each kind of answer" with scenarios, test_tabs {
@@ -163,5 +163,37 @@ test "the shelves show each hull to scale, until it has really left" with scenar
     expect tab.texts(css(".shelf small")) == ["May be scrapped"]
     expect tab.texts(css(".shelf .listed")) == ["M-4"] and tab.count(css(".hull.is-to_scrap")) == 1
     expect tab.attribute(css(".shelf .listed span"), "style") == "width: 195px;"
+  })
+}
+
+test "the chief has to look again if the permission isn't the one that they saw" with scenarios {
+  play(() => {
+    (kees, anouk) = (chief(), manager())
+    id = add_ferry(kees)
+    answer_for(anouk, id, :scrap)
+    old_screen = seen_now(kees, id)
+    answer_for(anouk, id, :new_test(march_1))
+    answer_for(anouk, id, :scrap)
+    expect kees.send(Server.workshop.mark(old_screen, :scrapped)) fails e
+      and e.code == "changed_elsewhere"
+    kees.send(Server.workshop.mark(seen_now(kees, id), :scrapped))
+  })
+}
+
+test "the workshop's jobs are soonest first, and a client's models longest idle first"
+    with scenarios, test_tabs {
+  play(() => {
+    lab = Laboratory()
+    answer_for(lab.anouk, lab.id(:tanker), :collect(date("2027-06-01")))
+    answer_for(lab.anouk, lab.id(:tug), :collect(date("2027-04-01")))
+    lab.kees.send(Server.space.add(NeedForm { title: "Barge", length: 2, due: date("2027-09-01") }))
+    _ = add_need(lab.kees, 9)
+
+    tab = lab.kees.open_tab("/workshop")
+    expect tab.texts(css(".queue-collections a")) == ["M-3 tug", "M-2 tanker"]
+    expect tab.texts(css(".needs strong")) == ["Dredger", "Barge"]
+    tab.visit("/clients/{lab.maas}")
+    expect tab.texts(css(".model-list a")) == ["M-4 ferry", "M-3 tug"]
+    expect tab.texts(css(".model-list .number")) == ["6.50 m", "2.40 m"]
   })
 }
