@@ -8,7 +8,7 @@ A towing tank's client book. The workshop chief enters the stored ship models an
 
 Sign in at http://127.0.0.1:8081, and under People invite a workshop chief and an account manager. `stet run` prints the mail with their links. To try it with some hulls, sign in as the chief, paste docs/example-models.csv into Models → Import a list, and ask for 30 m under Workshop. Any administrator can demote or disable another.
 
-`stet test` runs the tests, and `stet prove` the proofs. The tests and `--watch` need Node 22.15 or later.
+`stet test` runs the tests, and `stet prove` the proofs. The tests and `--watch` need Node 22.15 or later, and `stet test --scripts` needs Python 3 too.
 
 ## What's proved
 
@@ -28,7 +28,7 @@ For the functions that decide (src/model.stet, src/planning.stet and src/access.
 
 ## What's only tested
 
-Adding up the metres, using up freed space, grouping the list by owner, reminders, imports, signing in, and everything that the page shows. So is what happens between people: an old screen, two at once, a lost reply, a restart, and that no reply hints at a client's file. That names and numbers are unique, that a model's owner exists, and who may edit clients are checked on every change.
+That the list is cut from the front of that queue, adding up the metres, using up freed space, grouping the list by owner, reminders, imports, signing in, and everything that the page shows. So is what happens between people: an old screen, two at once, a lost reply, a restart, and that no reply hints at a client's file. That names and numbers are unique, that a model's owner exists, and who may edit clients are checked on every change.
 
 ## The code
 

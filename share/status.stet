@@ -33,6 +33,10 @@ pub table Standing | label: Str {
 }
 
 pub fn Status.standing(self, today: Date) -> Standing {
+  // The call list goes by this, so nobody is asked about a model that's booked, promised or gone.
+  claim (result == :idle)
+    == (self is :idle or (@decision() is some(:keep(limit)) and limit < today))
+
   match self {
     :idle => :idle
     :answered(answer) => match answer.decision {

@@ -11,6 +11,11 @@ pub table rank(role: Role) -> Int {
 }
 
 pub fn with_rank(saved: Int) -> Role {
+  // The rules and the code both call this, so only this claim would notice a mistake in it.
+  claim every role: Role {
+    if saved == rank(role) { result == role }
+  }
+
   if saved >= rank(:admin) { :admin } else if saved >= rank(:chief) { :chief } else { :manager }
 }
 
