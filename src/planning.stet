@@ -43,11 +43,18 @@ pub proof fn promised_is_not_freed(current: Status, today: Date) {
 
 pub fn total_length(models: [ShownModel]) -> Metres { models.sum(model => model.length) }
 
+// Whether `first` may be asked about ahead of `second`: it has been idle for longer, or for as long
+// and it's no shorter.
+pub spec fn may_come_before(first: ShownModel, second: ShownModel) -> Bool {
+  first.last_tested < second.last_tested
+    or (first.last_tested == second.last_tested and first.length >= second.length)
+}
+
 // The idle models, in the order in which their owners should be asked.
 pub fn longest_idle_first(models: [ShownModel]) -> List<ShownModel> {
   claim is_permutation(result, models.filter(model => model.standing == :idle))
-  claim every i in 1..result.size {
-    result[i - 1].last_tested.day_number() <= result[i].last_tested.day_number()
+  claim every j in 0..result.size {
+    every i in 0..j { may_come_before(result[i], result[j]) }
   }
 
   var idle = models.filter(model => model.standing == :idle)
@@ -75,6 +82,22 @@ pub fn count_to_ask(queue: [ShownModel], missing: Metres) -> Size {
 
 pub fn to_ask(models: [ShownModel], missing: Metres) -> List<ShownModel> {
   claim every model in result { model.standing == :idle }
+
+  // No model is made up or listed twice.
+  claim every model in result { result.count_of(model) <= models.count_of(model) }
+
+  // The list is in order, and no idle model that's left off it should have been on it instead.
+  claim every j in 0..result.size {
+    every i in 0..j { may_come_before(result[i], result[j]) }
+  }
+
+  claim every spared in models {
+    if spared.standing == :idle and not result.has(spared) {
+      every listed in result { may_come_before(listed, spared) }
+    }
+  }
+
+  // It frees enough if that can be done, and stops there.
   claim if missing <= 0 { result.is_empty() }
   claim result.size == models.count(model => model.standing == :idle)
     or result.sum(model => model.length) >= missing

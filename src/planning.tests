@@ -54,3 +54,9 @@ test "if every idle model isn't enough, all are listed, and no others" {
   expect asked_for(500) == ["oldest", "long", "short", "newest"]
   expect to_ask(others, 500).is_empty()
 }
+
+test "models that tie in both age and length keep the order they were entered in" {
+  twins = [hull("first", 3, 2018), hull("second", 3, 2018), hull("third", 3, 2018)]
+  expect to_ask(twins, 4).map(model => model.number) == ["first", "second"]
+  expect to_ask([], 4).is_empty()
+}
