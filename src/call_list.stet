@@ -6,6 +6,7 @@ import ./access
 import ./calendar { today }
 import ./clients
 import ./contacts { ClientFile }
+import ./ledger
 import ./planning { Balance, total_length }
 import ./shown_model { ShownModel }
 import ./space
@@ -32,6 +33,8 @@ pub data CallList {
 }
 
 export query current(user: User, db: State, now: Now) -> CallList {
+  claim if succeeds { ledger.is_true_balance(result.balance, db, today(now)) }
+
   models = shown_model.all(db, user, today(now))
   balance = space.balance_of(db, user, models)
   idle = planning.to_ask(models, balance.missing)

@@ -23,6 +23,12 @@ table is_promised(standing: Standing) -> Bool {
 
 // `reused` is the freed space that new work has already moved into.
 pub fn balance(models: [ShownModel], needed: Metres, reused: Metres) -> Balance {
+  // These don't call the tables above, so that one slip can't change both.
+  claim result.freed + reused
+    == models.sum(model => if model.standing is :scrapped | :collected { model.length } else { 0 })
+  claim result.promised
+    == models.sum(model => if model.standing is :to_scrap | :to_collect { model.length } else { 0 })
+  claim result.needed == needed
   claim result.missing >= 0 and result.freed + result.promised + result.missing >= needed
   claim result.missing == 0 or result.freed + result.promised + result.missing == needed
 

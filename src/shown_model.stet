@@ -34,7 +34,28 @@ pub data ShownModel {
 
 pub ShownModel is fields.Fields
 
+// Whether this says what's saved about the model, in all that a decision or a total depends on.
+pub spec fn ShownModel.is_true_to(self, id: Str, saved: Model, today: Date) -> Bool {
+  @id == id
+    and @stamp.id == id
+    and @stamp.revision == saved.revision
+    and @number == saved.details.number
+    and @owner_id == saved.details.owner_id
+    and @length == saved.details.length
+    and @last_tested == saved.details.last_tested
+    and @status == saved.status
+    and @standing == saved.status.standing(today)
+}
+
+// Whether `shown` has each of these rows once, and nothing else.
+pub spec fn are_true_to(shown: [ShownModel], rows: [(Text, Model)], today: Date) -> Bool {
+  shown.size == rows.size
+    and every i in 0..rows.size { shown[i].is_true_to(rows[i].0, rows[i].1, today) }
+}
+
 pub fn show(db: State, user: User, id: Str, saved: Model, today: Date) -> ShownModel {
+  claim if succeeds { result.is_true_to(id, saved, today) }
+
   details = saved.details
   ShownModel {
     id,
@@ -53,5 +74,7 @@ pub fn show(db: State, user: User, id: Str, saved: Model, today: Date) -> ShownM
 }
 
 pub fn all(db: State, user: User, today: Date) -> List<ShownModel> {
+  claim if succeeds { are_true_to(result, db.models.entries(), today) }
+
   access.models(db, user).map(((id, saved)) => show(db, user, id, saved, today))
 }

@@ -6,6 +6,7 @@ import ../share/lengths { NeededLength }
 import ./access
 import ./calendar { check_is_ahead, today }
 import ./client { Name }
+import ./ledger
 import ./need { Need }
 import ./planning { Balance }
 import ./shown_model { ShownModel }
@@ -24,6 +25,8 @@ fn ShownNeed.new(id: Str, saved: Need) -> ShownNeed {
 fn NeedForm.to_save(self) -> Need { Need { title: @title, length: @length, due: @due } }
 
 export query overview(user: User, db: State, now: Now) -> Overview {
+  claim if succeeds { ledger.is_true_balance(result.balance, db, today(now)) }
+
   waiting = access.needs(db, user).filter(((_, saved)) => saved.reused is none)
   Overview {
     balance: balance_of(db, user, shown_model.all(db, user, today(now))),
@@ -33,8 +36,16 @@ export query overview(user: User, db: State, now: Now) -> Overview {
 }
 
 pub fn balance_of(db: State, user: User, models: [ShownModel]) -> Balance {
+  claim every day: Date {
+    if shown_model.are_true_to(models, db.models.entries(), day) {
+      ledger.is_true_balance(result, db, day)
+    }
+  } by { ledger.totals_agree(models, db.models.entries(), day) }
+
   needs = access.needs(db, user).map(((_, saved)) => saved)
   needed = needs.filter(saved => saved.reused is none).sum(saved => saved.length)
+  prove needed.units == db.needs.entries().sum(((_, work)) => ledger.needed_by(work))
+  prove needs.sum(saved => saved.reused else 0).units == db.needs.entries().sum(((_, work)) => ledger.used_by(work))
   planning.balance(models, needed, needs.sum(saved => saved.reused else 0))
 }
 

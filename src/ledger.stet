@@ -1,0 +1,59 @@
+// The shelf space, worked out plainly from the saved rows. Claims and State's rules judge the code
+// by this, so it shares nothing with planning.stet or `Status.standing`. Lengths are in centimetres.
+import time { Date }
+import ./model { Model }
+import ./need { Need }
+import ./planning { Balance }
+import ./shown_model { ShownModel }
+import ./state { State }
+
+pub fn freed_by(saved: Model) -> Int {
+  if saved.status is :gone(:scrapped, _) | :gone(:collected, _) {
+    saved.details.length.units
+  } else {
+    0
+  }
+}
+
+pub fn used_by(work: Need) -> Int {
+  if work.reused is some(length) { length.units } else { 0 }
+}
+
+// What hulls have left behind, and no work has moved into.
+pub spec fn free_space(db: State) -> Int {
+  db.models.entries().sum(((_, saved)) => freed_by(saved))
+    - db.needs.entries().sum(((_, work)) => used_by(work))
+}
+
+pub spec fn promised_by(saved: Model, today: Date) -> Int {
+  :answered(answer) = saved.status else return 0
+  match answer.decision {
+    :scrap => saved.details.length.units
+    :collect(by) if today <= by => saved.details.length.units
+    else => 0
+  }
+}
+
+pub spec fn needed_by(work: Need) -> Int { if work.reused is none { work.length.units } else { 0 } }
+
+// Whether the four figures are the true ones.
+pub spec fn is_true_balance(shown: Balance, db: State, today: Date) -> Bool {
+  needed = db.needs.entries().sum(((_, work)) => needed_by(work))
+  promised = db.models.entries().sum(((_, saved)) => promised_by(saved, today))
+  shown.needed.units == needed
+    and shown.freed.units == free_space(db)
+    and shown.promised.units == promised
+    and shown.missing.units == max(0, needed - free_space(db) - promised)
+}
+
+// Adding up the models as they're shown gives the same totals as adding up their rows.
+pub proof fn totals_agree(shown: [ShownModel], rows: [(Text, Model)], today: Date) {
+  require shown_model.are_true_to(shown, rows, today)
+
+  claim shown.sum(it => if it.standing is :scrapped | :collected { it.length } else { 0 }).units
+    == rows.sum(((_, saved)) => freed_by(saved))
+  claim shown.sum(it => if it.standing is :to_scrap | :to_collect { it.length } else { 0 }).units
+    == rows.sum(((_, saved)) => promised_by(saved, today))
+
+  if rows.size > 0 { totals_agree(shown[..rows.size - 1], rows[..rows.size - 1], today) }
+}
