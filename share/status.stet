@@ -36,6 +36,7 @@ pub fn Status.standing(self, today: Date) -> Standing {
   // The call list goes by this, so nobody is asked about a model that's booked, promised or gone.
   claim (result == :idle)
     == (self is :idle or (@decision() is some(:keep(limit)) and limit < today))
+  claim (result == :overdue) == (@decision() is some(:collect(limit)) and limit < today)
 
   match self {
     :idle => :idle

@@ -35,6 +35,17 @@ pub data CallList {
 export query current(user: User, db: State, now: Now) -> CallList {
   claim if succeeds { ledger.is_true_balance(result.balance, db, today(now)) }
 
+  // The claims of `shown_model.all` and `planning.to_ask` say which models these are.
+  claim if succeeds and shown_model.all(db, user, today(now)) returns stored {
+    are_calls_about(result.to_ask, planning.to_ask(stored, result.balance.missing))
+      and are_calls_about(result.to_chase, stored.filter(model => model.standing is :overdue))
+  }
+
+  // If the list frees too little, it says by how much.
+  claim if succeeds {
+    result.shortfall == max(0, result.balance.missing - result.to_ask.sum(call => call.length))
+  }
+
   models = shown_model.all(db, user, today(now))
   balance = space.balance_of(db, user, models)
   idle = planning.to_ask(models, balance.missing)
@@ -47,15 +58,53 @@ export query current(user: User, db: State, now: Now) -> CallList {
   }
 }
 
+// Whether there's one call to each owner of a listed model, about just their listed models.
+spec fn are_calls_about(calls: [Call], listed: [ShownModel]) -> Bool {
+  calls.all_distinct(call => call.client_id)
+    and (every model in listed {
+      any call in calls { call.client_id == model.owner_id }
+    })
+    and every call in calls {
+      call.models == listed.filter(model => model.owner_id == call.client_id)
+        and not call.models.is_empty()
+        and call.length == call.models.sum(model => model.length)
+    }
+}
+
 // The owners come in the order of their first models.
 fn by_owner(db: State, user: User, listed: [ShownModel]) -> List<Call> {
-  var groups = Map<Text, List<ShownModel>>()
-  for model in listed { groups.get_or_insert(model.owner_id, []).push(model) }
+  claim if succeeds { are_calls_about(result, listed) }
+  claim if succeeds {
+    result.sum(call => call.length) == listed.sum(model => model.length)
+  }
 
-  groups.map((client_id, models) => call_about(db, user, client_id, models))
+  groups = listed.group_by(model => model.owner_id)
+  calls = groups.map((client_id, models) => call_about(db, user, client_id, models))
+  spec entries = groups.entry_list()
+  prove every i in 0..calls.size {
+    calls[i].client_id == entries[i].key
+      and identical(calls[i].models, entries[i].value)
+      and calls[i].length == entries[i].value.sum(model => model.length)
+  }
+
+  prove calls.all_distinct(call => call.client_id)
+  prove every model in listed {
+    any call in calls { call.client_id == model.owner_id }
+  }
+
+  proof sum_by_groups(listed, model => model.owner_id, groups, model => model.length.units)
+  prove calls.sum(call => call.length).units
+    == entries.sum(entry => entry.value.sum(model => model.length.units))
+  calls
 }
 
 fn call_about(db: State, user: User, client_id: Str, models: [ShownModel]) -> Call {
+  claim if succeeds {
+    result.client_id == client_id
+      and identical(result.models, models)
+      and result.length == models.sum(model => model.length)
+  }
+
   owner = access.find_client(db, user, client_id)
   Call {
     client_id,
