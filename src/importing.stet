@@ -4,6 +4,7 @@ import unicode
 import server/backend { Tx, User }
 import ./access
 import ./client { Client, Name }
+import ./ledger
 import ./models { ModelForm }
 import ./sheet
 import ./state { State }
@@ -13,6 +14,8 @@ export mutation paste(user: User, edit db: State, edit tx: Tx, text: Text) -> In
   access.permit(user, :run_workshop)
   rows = sheet.read_rows(text)
   for row in rows {
+    invariant ledger.free_space(db) == ledger.free_space(old db)
+
     owner_id = find_or_add_client(edit db, edit tx, row.owner)
     _ = models.enter(edit db, edit tx, ModelForm {
       ..row.entered,

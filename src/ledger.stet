@@ -25,6 +25,22 @@ pub spec fn free_space(db: State) -> Int {
     - db.needs.entries().sum(((_, work)) => used_by(work))
 }
 
+// This reads every model, so the rules only call it when work moves in.
+pub fn count_free_space(db: State) -> Int {
+  claim result == free_space(db)
+
+  db.models.all().to_list().sum(((_, saved)) => freed_by(saved))
+    - db.needs.all().to_list().sum(((_, work)) => used_by(work))
+}
+
+// Whether no row frees less space than it did, or uses more. This reads only those that changed.
+pub fn takes_no_space(before: State, after: State) -> Bool {
+  after.models.all_changes(before.models, (_, was, now) => (now.map(freed_by) else 0) >= (was.map(freed_by) else 0))
+    and after.needs.all_changes(before.needs, (_, was, now) => (now.map(used_by) else 0) <= (was.map(used_by) else 0))
+}
+
+pub proof fn a_new_book_has_no_free_space() { claim free_space(State {}) == 0 }
+
 pub spec fn promised_by(saved: Model, today: Date) -> Int {
   :answered(answer) = saved.status else return 0
   match answer.decision {

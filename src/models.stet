@@ -7,6 +7,7 @@ import ../share/lengths { ModelLength }
 import ./access
 import ./calendar { today }
 import ./client { Name, ShortText }
+import ./ledger
 import ./model { Details, Model, ModelNumber }
 import ./shown_model { ShownModel }
 import ./state { State }
@@ -53,6 +54,8 @@ export mutation add(user: User, edit db: State, edit tx: Tx, entered: ModelForm)
 }
 
 pub fn enter(edit db: State, edit tx: Tx, entered: ModelForm) -> Text {
+  claim ledger.free_space(db) == ledger.free_space(old db)
+
   id = tx.new_id()
   if db.models.has(id) { panic("a new id is already in use") }
   new_model = Model(checked_details(db, id, entered), today(tx.now))

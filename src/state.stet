@@ -6,6 +6,7 @@ import server/private_rows { Private }
 import server/saved_state
 import server/store
 import ./client { CallNote, Client, Contact, Name }
+import ./ledger
 import ./model { Model, Version }
 import ./model_rules
 import ./need { Need }
@@ -139,6 +140,19 @@ pub State is saved_state.Stored {
     kept_planning = tx.keeps_rule("only the chief says what space is needed", planning)
     proved require kept_planning
 
+    moved_in = needs.all_old_rows(before.needs, work => work.reused is none)
+    kept_moved_in = tx.keeps_rule("work that has moved in stays as it is", moved_in)
+    proved require kept_moved_in
+
+    using = needs.all_changes(before.needs, (_, _, now) => {
+      work = now else return true
+      taken = work.reused else return true
+      taken.units == min(work.length.units, ledger.count_free_space(before))
+    })
+
+    kept_using = tx.keeps_rule("work takes what it needs of the space that's really free", using)
+    proved require kept_using
+
     calling = contacts.all_changes(before.contacts, (_, _, _) => role is :manager)
       and notes.all_changes(before.notes, (_, _, _) => role is :manager)
     kept_calling = tx.keeps_rule("only account managers write contacts and notes", calling)
@@ -153,5 +167,18 @@ pub State is saved_state.Stored {
       id => after.clients.has(id),
     )
     checks.guard_rule("a model's owner is in the book", has_owner)
+
+    has_space = ledger.takes_no_space(before, after) or ledger.count_free_space(after) >= 0
+    kept_space = checks.keeps_rule("freed space is never below zero", has_space)
+    proved require kept_space
+
+    // A start comes from an empty State.
+    starts_with_space = before.models.size() > 0 or ledger.count_free_space(after) >= 0
+    checks.guard_rule("freed space doesn't start below zero", starts_with_space)
+
+    // Those two skip the count for most changes. This shows that they lose nothing by that.
+    proved require if has_space and starts_with_space and checks.have_passed() {
+      ledger.free_space(before) < 0 or ledger.free_space(after) >= 0
+    }
   }
 }

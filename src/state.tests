@@ -1,6 +1,7 @@
 // These tests break each rule on purpose. The mutations never do, so nothing else would notice if a
 // rule were weakened or removed.
 import ../share/job_titles { Role }
+import ../share/lengths { Metres, NeededLength }
 import ../share/status { Status }
 import ./model { Details, ferry, march_1, says }
 
@@ -132,4 +133,46 @@ test "a change to a model is in its history, under the right name, for good" {
 test "a model's owner is in the book" {
   expect who_may_save(:idle, Model { details: Details { ..ferry().details, owner_id: "nobody" } })
     .is_empty()
+}
+
+// ## Space
+
+fn dredger(length: NeededLength, reused: Metres? = none) -> Need {
+  Need { title: "Dredger", length, due: march_1, reused }
+}
+
+// The ferry is 6.5 m long.
+fn who_may_move_in(status: Status, length: NeededLength, reused: Metres) -> List<Role> {
+  who_may(with_ferry(status), db => db.needs.put("dredger", dredger(length, reused: reused)))
+}
+
+test "work takes what it needs of the freed space, and none that's only promised" {
+  expect who_may_move_in(scrapped, 4, 4) == [:chief]
+  expect who_may_move_in(scrapped, 9, 6.5) == [:chief]
+  expect who_may_move_in(scrapped, 9, 6.51).is_empty()
+  expect who_may_move_in(scrapped, 4, each(4.01, 3.99, -1)).is_empty()
+
+  frees_nothing = each(permitted, promised, Status.gone(:struck_out, march_1))
+  expect who_may_move_in(frees_nothing, 4, 0) == [:chief]
+  expect who_may_move_in(frees_nothing, 4, 4).is_empty()
+}
+
+test "work that has moved in stays as it is" {
+  var before = with_ferry(scrapped)
+  before.needs.put("dredger", dredger(2, reused: 2))
+  changed = each(dredger(2), dredger(1, reused: 1), Need { ..dredger(2, reused: 2), title: "Tug" })
+  expect who_may(before, db => db.needs.put("dredger", changed)).is_empty()
+  expect who_may(before, db => db.needs.remove("dredger")).is_empty()
+}
+
+fn who_may_move_both(length: NeededLength) -> List<Role> {
+  who_may(with_ferry(scrapped), db => {
+    db.needs.put("one", dredger(length, reused: length))
+    db.needs.put("two", dredger(length, reused: length))
+  })
+}
+
+test "two pieces of work can't share the same freed space" {
+  expect who_may_move_both(3.25) == [:chief]
+  expect who_may_move_both(3.26).is_empty()
 }
