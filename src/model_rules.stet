@@ -26,7 +26,7 @@ pub fn answers_come_from_managers(was: Model?, now: Model?, role: Role) -> Bool 
 }
 
 pub fn shelves_are_the_chiefs(was: Model?, now: Model?, role: Role) -> Bool {
-  role is :chief or (was?.details == now?.details and now?.status is not some(:gone(_, _)))
+  role is :chief or (was?.details == now?.details and was?.times_tested == now?.times_tested and now?.status is not some(:gone(_, _)))
 }
 
 pub fn answer_stays_with_its_hull(was: Model?, now: Model?) -> Bool {
@@ -39,4 +39,17 @@ pub fn answer_stays_with_its_hull(was: Model?, now: Model?) -> Bool {
 
 pub fn the_past_stays(was: Model?, now: Model?) -> Bool {
   now is not none and was?.status is not some(:gone(_, _))
+}
+
+// So a revision is never used twice, and a screen that shows one is out of date after any change.
+pub fn is_next_revision(was: Model?, now: Model?) -> Bool {
+  now?.revision == (was?.revision else 0) + 1
+}
+
+// Otherwise the history would show the model's answer again, under the name of whoever saved it.
+// An account manager may do just that, when an owner repeats what they said.
+pub fn is_a_real_change(was: Model?, now: Model?, role: Role) -> Bool {
+  was?.details != now?.details
+    or was?.status != now?.status
+    or (role is :manager and now?.status is some(:answered(_)))
 }

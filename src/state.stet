@@ -132,6 +132,30 @@ pub State is saved_state.Stored {
     kept_recording = tx.keeps_rule("each change to a model is in its history", recording)
     proved require kept_recording
 
+    backed = history.all_changes(before.history, (key, _, line) => {
+      version = line else return true
+      models.get(key.0) == version.model
+        and version.model.revision == key.1
+        and before.models.get(key.0)?.revision != key.1
+        and version.author_id == tx.user_id
+        and version.at == tx.now
+    })
+
+    kept_backed = tx.keeps_rule("a line of history is its author's change, made then", backed)
+    proved require kept_backed
+
+    counting =
+      models.all_changes(before.models, (_, was, now) => model_rules.is_next_revision(was, now))
+    kept_counting = tx.keeps_rule("each change to a model is its next revision", counting)
+    proved require kept_counting
+
+    changing = models.all_changes(
+      before.models,
+      (_, was, now) => model_rules.is_a_real_change(was, now, role),
+    )
+    kept_changing = tx.keeps_rule("a model is only saved when something has happened", changing)
+    proved require kept_changing
+
     kept_history =
       tx.keeps_rule("history is never rewritten", history.all_old_rows(before.history, _ => false))
     proved require kept_history

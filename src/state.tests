@@ -130,6 +130,48 @@ test "a change to a model is in its history, under the right name, for good" {
   expect who_may(before, db => db.history.remove(("ferry", 1))).is_empty()
 }
 
+test "a line of history needs a change behind it" {
+  var before = sample_state()
+  before.save_model(tx_of(:chief), "ferry", ferry())
+  (id, revision) = each(("ferry", 0), ("ferry", 2), ("tug", 1))
+  model = Model { ..ferry(each(Status.idle, permitted)), revision: each(1, revision) }
+  line = Version { model, at: Moment.epoch(), author_id: each("manager", "chief", "admin") }
+  expect who_may(before, db => db.history.put((id, revision), line)).is_empty()
+}
+
+test "a real change brings no second line with it, and isn't backdated" {
+  line = Version {
+    model: Model { ..ferry(booked), revision: 1 },
+    at: Moment.epoch(),
+    author_id: "manager",
+  }
+
+  (revision, forged) = each(
+    (1, Version { ..line, at: Moment.epoch() - 24h }),
+    (2, line),
+    (2, Version { ..line, author_id: "chief" }),
+  )
+  var saved = with_ferry(:idle)
+  expect is_allowed(:manager, saved, db => db.save_model(tx_of(:manager), "ferry", ferry(booked)))
+  expect not is_allowed(:manager, saved, db => {
+    db.save_model(tx_of(:manager), "ferry", ferry(booked))
+    db.history.put(("ferry", revision), forged)
+  })
+}
+
+test "a model isn't saved unchanged, unless a manager has heard the same answer again" {
+  expect who_may_save(:idle, ferry()).is_empty()
+  expect who_may_save(permitted, ferry(permitted)) == [:manager]
+}
+
+test "a manager can't pass off a withdrawn booking as a test" {
+  expect who_may_save(booked, Model { ..ferry(), times_tested: 1 }) == [:chief]
+}
+
+test "a change can't skip a revision, or go back to one" {
+  expect who_may_save(:idle, Model { ..ferry(booked), revision: each(-1, 1) }).is_empty()
+}
+
 test "a model's owner is in the book" {
   expect who_may_save(:idle, Model { details: Details { ..ferry().details, owner_id: "nobody" } })
     .is_empty()
