@@ -1,13 +1,34 @@
 // What owners say about their models, as account managers record it.
 import calls { Seen }
 import server/backend { Tx, User }
-import ../share/status { Answer }
+import ../share/status { Answer, Status }
 import ./access
 import ./calendar { today }
+import ./roles
 import ./shown_model { Stamp, check_is_current }
 import ./state { State }
 
 export mutation record(user: User, edit db: State, edit tx: Tx, seen: Seen<Stamp>, answer: Answer) {
+  spec id = seen.value.id
+  spec is_up_to_date = (old db).models.row(id) is some(was)
+    and was.status is not :gone(_, _)
+    and was.revision == seen.value.revision
+
+  // A manager whose screen is current can book a test for this year or the next, whatever the owner
+  // said before.
+  claim if is_up_to_date
+      and roles.with_rank(user.role) is :manager
+      and answer.decision is :new_test(day) {
+    succeeds or day < today(tx.now) or day.year > today(tx.now).year + 1
+  }
+
+  // It saves the answer that was given, on the model that was asked for and no other.
+  claim if succeeds {
+    is_up_to_date
+      and db.models.differs_only_at((old db).models, id)
+      and db.models.row(id)?.status == Status.answered(answer)
+  }
+
   access.permit(user, :contact_owners)
   saved = access.find_model(db, user, seen.value.id)
   changed = saved.answered(answer, today(tx.now))

@@ -1,5 +1,6 @@
 // The shelf space, worked out plainly from the saved rows. Claims and State's rules judge the code
-// by this, so it shares nothing with planning.stet or `Status.standing`. Lengths are in centimetres.
+// by this, so it shares nothing with planning.stet or `Status.standing`. Lengths are in
+// centimetres.
 import time { Date }
 import ./model { Model }
 import ./need { Need }
@@ -35,8 +36,14 @@ pub fn count_free_space(db: State) -> Int {
 
 // Whether no row frees less space than it did, or uses more. This reads only those that changed.
 pub fn takes_no_space(before: State, after: State) -> Bool {
-  after.models.all_changes(before.models, (_, was, now) => (now.map(freed_by) else 0) >= (was.map(freed_by) else 0))
-    and after.needs.all_changes(before.needs, (_, was, now) => (now.map(used_by) else 0) <= (was.map(used_by) else 0))
+  after.models.all_changes(
+    before.models,
+    (_, was, now) => (now.map(freed_by) else 0) >= (was.map(freed_by) else 0),
+  )
+    and after.needs.all_changes(
+      before.needs,
+      (_, was, now) => (now.map(used_by) else 0) <= (was.map(used_by) else 0),
+    )
 }
 
 pub proof fn a_new_book_has_no_free_space() { claim free_space(State {}) == 0 }
@@ -50,7 +57,9 @@ pub spec fn promised_by(saved: Model, today: Date) -> Int {
   }
 }
 
-pub spec fn needed_by(work: Need) -> Int { if work.reused is none { work.length.units } else { 0 } }
+pub spec fn needed_by(work: Need) -> Int {
+  if work.reused is none { work.length.units } else { 0 }
+}
 
 // Whether the four figures are the true ones.
 pub spec fn is_true_balance(shown: Balance, db: State, today: Date) -> Bool {
@@ -71,5 +80,7 @@ pub proof fn totals_agree(shown: [ShownModel], rows: [(Text, Model)], today: Dat
   claim shown.sum(it => if it.standing is :to_scrap | :to_collect { it.length } else { 0 }).units
     == rows.sum(((_, saved)) => promised_by(saved, today))
 
-  if rows.size > 0 { totals_agree(shown[..rows.size - 1], rows[..rows.size - 1], today) }
+  if rows.size > 0 {
+    totals_agree(shown[..rows.size - 1], rows[..rows.size - 1], today)
+  }
 }

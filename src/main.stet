@@ -13,12 +13,27 @@ import server/http
 import server/private_rows
 import server/saved_state
 import ./access
+import ./answers
+import ./booking_proof
+import ./importing
+import ./models
 import ./people
 import ./routes
 import ./state { database }
+import ./workshop
 
 // Only access.unlock can look inside a client's contact details or the note of a call.
 claim never uses private_rows.read_as except [access.unlock]
+
+// Before you add a mutation here, give it a case in booking_proof.stet.
+claim never uses state.State.save_model except [
+  answers.record,
+  answers.withdraw,
+  models.add,
+  models.correct,
+  importing.paste,
+  workshop.mark,
+]
 
 fn main() {
   system.private_file_modes()  // so that this machine's other users can't read what it saves

@@ -26,7 +26,10 @@ pub fn answers_come_from_managers(was: Model?, now: Model?, role: Role) -> Bool 
 }
 
 pub fn shelves_are_the_chiefs(was: Model?, now: Model?, role: Role) -> Bool {
-  role is :chief or (was?.details == now?.details and was?.times_tested == now?.times_tested and now?.status is not some(:gone(_, _)))
+  role is :chief
+    or (was?.details == now?.details
+      and was?.times_tested == now?.times_tested
+      and now?.status is not some(:gone(_, _)))
 }
 
 pub fn answer_stays_with_its_hull(was: Model?, now: Model?) -> Bool {

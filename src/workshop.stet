@@ -1,14 +1,38 @@
 // What the workshop chief has done with a model.
 import calls { Seen }
 import server/backend { Tx, User }
+import ../share/status { Status }
 import ./access
 import ./calendar { today }
+import ./roles
 import ./shown_model { Stamp, check_is_current }
 import ./state { State }
 
 pub type Mark = scrapped | collected | tested | struck_out
 
 export mutation mark(user: User, edit db: State, edit tx: Tx, seen: Seen<Stamp>, done: Mark) {
+  spec id = seen.value.id
+
+  // Scrapping works just when the chief asks, the permission stands, and their screen is current.
+  claim if done is :scrapped {
+    succeeds
+      == (roles.with_rank(user.role) is :chief
+        and (old db).models.row(id) is some(was)
+        and was.status.decision() is some(:scrap)
+        and was.revision == seen.value.revision)
+  }
+
+  // It marks the model that was asked for, as was asked, and no other.
+  claim if succeeds {
+    db.models.differs_only_at((old db).models, id)
+      and db.models.row(id)?.status == match done {
+        :scrapped => Status.gone(:scrapped, today(tx.now))
+        :collected => Status.gone(:collected, today(tx.now))
+        :tested => Status.idle
+        :struck_out => Status.gone(:struck_out, today(tx.now))
+      }
+  }
+
   access.permit(user, :run_workshop)
   (saved, day) = (access.find_model(db, user, seen.value.id), today(tx.now))
 
