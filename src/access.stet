@@ -26,6 +26,14 @@ table includes(role: Role, job: Job) -> Bool {
 pub fn may(user: User, job: Job) -> Bool { includes(roles.with_rank(user.role), job) }
 
 pub fn permit(user: User, job: Job) {
+  // Each job is open to everyone in its role, so the rules aren't kept by refusing them all.
+  spec role = roles.with_rank(user.role)
+  claim succeeds == match job {
+    :keep_clients => role is not :admin
+    :contact_owners => role is :manager
+    :run_workshop => role is :chief
+  }
+
   if not may(user, job) { fail calls.forbidden(job.refusal) }
 }
 

@@ -76,12 +76,23 @@ pub State is saved_state.Stored {
     State { names, clients, models, history, needs, contacts, notes } = after
     role = roles.with_rank(tx.role)
 
+    // A visitor's change, or a job's, has the rank 0, which is also an account manager's. This is a
+    // guard, since a proof doesn't know that a mutation which takes a User has a caller.
+    signed_in = tx.caller_id != ""
+      or (clients.all_changes(before.clients, (_, _, _) => false)
+        and models.all_changes(before.models, (_, _, _) => false)
+        and contacts.all_changes(before.contacts, (_, _, _) => false)
+        and notes.all_changes(before.notes, (_, _, _) => false))
+    tx.guard_rule("only someone who is signed in writes in the book", signed_in)
+
     only_own_name = names.all_changes(before.names, (member_id, _, _) => member_id == tx.user_id)
     tx.guard_rule("only an administrator sets someone else's name", only_own_name or role is :admin)
 
     clients_are_kept =
       clients.all_changes(before.clients, (_, _, row) => row is not none and role is not :admin)
-    tx.guard_rule("managers and the chief keep the clients, and erase none", clients_are_kept)
+    kept_clients =
+      tx.keeps_rule("managers and the chief keep the clients, and erase none", clients_are_kept)
+    proved require kept_clients
 
     scrapping = models.all_changes(
       before.models,
@@ -190,7 +201,8 @@ pub State is saved_state.Stored {
       row => row.details.owner_id,
       id => after.clients.has(id),
     )
-    checks.guard_rule("a model's owner is in the book", has_owner)
+    kept_owner = checks.keeps_rule("a model's owner is in the book", has_owner)
+    proved require kept_owner
 
     has_space = ledger.takes_no_space(before, after) or ledger.count_free_space(after) >= 0
     kept_space = checks.keeps_rule("freed space is never below zero", has_space)

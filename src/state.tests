@@ -36,6 +36,21 @@ test "account managers and the chief keep the list of clients, and nobody erases
   expect who_may(sample_state(), db => db.clients.remove("maas")).is_empty()
 }
 
+test "a visitor or a job doesn't pass for an account manager" {
+  before = with_ferry(:idle)
+  var after = copy before, tx = saved_state.fake_tx("", Moment.epoch())
+  note = CallNote { text: "Hello", at: Moment.epoch(), author_id: "", call_back: none }
+  match each(0..4) {
+    0 => after.save_model(tx, "ferry", ferry(permitted))
+    1 => after.clients.put("maas", Client { name: "Maas Lines" })
+    2 => after.contacts.put("maas", Private("maas", Contact {}))
+    else => after.notes.put(("maas", "1"), Private("maas", note))
+  }
+
+  saved_state.run_rules(before, after, edit tx)
+  expect tx.broken_rule?.text() == "only someone who is signed in writes in the book"
+}
+
 test "only the chief says what space is needed" {
   dredger = Need { title: "Dredger", length: 9, due: march_1 }
   expect who_may(sample_state(), db => db.needs.put("dredger", dredger)) == [:chief]
