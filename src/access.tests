@@ -1,7 +1,9 @@
 import calls { Edit, Seen }
+import test_tabs
 import server/access_test { Customer }
-import server/scenarios { TestClient, anonymous }
+import server/scenarios { TestClient, anonymous, wait }
 import server/two_worlds
+import ../share/job_titles { Role }
 import ./account { joined, signed_in }
 import ./answers { answer_for, seen_now }
 import ./contacts { ContactForm }
@@ -9,10 +11,11 @@ import ./importing { headings }
 import ./laboratory { Laboratory }
 import ./main { play }
 import ./model { march_1 }
-import ./models { add_client, ferry_of }
+import ./models { ModelForm, add_client, ferry_of }
 import ./people { invited }
 import ./space { add_need }
 import ./workshop
+import ./history
 
 // This fails if someone can use what isn't for their role, or anything once they've left. It finds
 // each export by itself. The whole laboratory works in one book, so its rows are shared.
@@ -21,18 +24,54 @@ test "each route is only for the roles that it's meant for" with scenarios {
   access_test.run(play, set_up_users, [:shared("/*")])
 }
 
-// The test above lets a `:shared` route send anything. This one plays a scene twice, changing only
+test "someone who has left can't use colleagues' ids, or hear more on an open page"
+    with scenarios, test_tabs {
+  play(() => {
+    (lab, (leaver, leaver_id)) =
+      (Laboratory(), invited("Bram", each(Role.manager, Role.chief, Role.admin)))
+    id = lab.id(:ferry)
+    answer_for(lab.anouk, id, :scrap)
+    (seen, tab) = (seen_now(leaver, id), leaver.open_tab("/models/{id}"))
+    expect tab.screen().contains("gave permission")
+
+    signed_in("admin").send(Server.people.set_disabled(leaver_id, true))
+    expect leaver.send(Server.models.one(id)) fails e and e.kind is :signed_out
+    expect leaver.send(Server.history.of_model(id)) fails e and e.kind is :signed_out
+    expect leaver.send(Server.contacts.file(lab.maas)) fails e and e.kind is :signed_out
+    expect leaver.send(Server.answers.withdraw(seen)) fails e and e.kind is :signed_out
+    expect leaver.send(Server.workshop.mark(seen, :scrapped)) fails e and e.kind is :signed_out
+
+    answer_for(lab.anouk, id, :new_test(march_1))
+    wait(90s)
+    expect not tab.screen().contains("booked")
+  })
+}
+
+test "a new role counts at once, in a session that's already open" with scenarios {
+  play(() => {
+    (lab, (bram, bram_id)) = (Laboratory(), invited("Bram"))
+    id = lab.id(:ferry)
+    expect bram.send(Server.contacts.file(lab.maas)) is not none
+    signed_in("admin").send(Server.people.set_role(bram_id, :chief))
+    expect bram.send(Server.contacts.file(lab.maas)) is none
+    expect answer_for(bram, id, :scrap) fails e and e.kind is :forbidden
+  })
+}
+
+// The access test lets a `:shared` route send anything. This one plays a scene twice, changing only
 // a secret, and fails if any route then sends an outsider something different.
 test "only an administrator can tell what a colleague's email address is" with scenarios {
   set_time_limit(5m)
   two_worlds.run(play, worlds => {
-    (admin, (bo, _)) = (signed_in("admin"), invited("bo"))
+    (admin, lab) = (signed_in("admin"), Laboratory())
     _ = worlds.secretly_either(
       owner: admin,
-      outsiders: [bo, anonymous()],
+      outsiders: [copy lab.anouk, copy lab.kees, anonymous()],
       () => admin.post_call(Server.people.invite("Ann", "ann@example.com", :manager)),
       () => admin.post_call(Server.people.invite("Ann", "amy@example.com", :manager)),
     )
+
+    send_hard_writes(lab, [copy lab.anouk, copy lab.kees, anonymous()])
   })
 }
 
@@ -50,7 +89,27 @@ test "only account managers can tell what's in a client's file" with scenarios {
         lab.anouk.post_call(Server.contacts.add_note(lab.maas, "They plan a new ship.", march_1))
       },
     )
+
+    send_hard_writes(lab, [copy lab.kees, signed_in("admin"), anonymous()])
   })
+}
+
+// two_worlds can't make up arguments for these three, so each outsider sends them in the scene. All
+// are about Maas Ferries, and each works for one role.
+fn send_hard_writes(lab: Laboratory, outsiders: [TestClient]) {
+  (id, row) = (lab.id(:ferry), "M-9;Barge;Maas Ferries;2;2020-01-02")
+  saved = lab.kees.send(Server.models.one(id)).form
+  change = Edit.of(saved, ModelForm { ..saved, rack: "C" })
+  for outsider in outsiders {
+    answer_for(lab.anouk, id, :scrap)
+    role = some(outsider.send(Server.account.me()).role) catch _ { none }
+    withdrawing = outsider.post_call(Server.answers.withdraw(seen_now(lab.anouk, id)))
+    correcting = outsider.post_call(Server.models.correct(id, change))
+    pasting = outsider.post_call(Server.importing.paste("{headings}{row}"))
+    expect (withdrawing.status() == 200) == (role == :manager)
+    expect (correcting.status() == 200) == (role == :chief)
+    expect (pasting.status() == 200) == (role == :chief)
+  }
 }
 
 // What a role may use comes after `except`, so that a route that's added later is tested too.
@@ -68,25 +127,40 @@ const for_chiefs =
 
 const for_admins = "/_calls/people/*"
 
+// Someone who has left may only do what a visitor may.
+const for_nobody: Text = """
+  /_calls/* except /_calls/account/join /_calls/account/sign_in /_calls/reset/* /_calls/session
+  /_calls/sign_out
+  """
+
+// Their browser still has its cookie.
+fn disabled(admin: TestClient, name: Str, role: Role) -> TestClient {
+  (client, id) = invited(name, role)
+  admin.send(Server.people.set_disabled(id, true))
+  client
+}
+
 fn all_but(routes: Str) -> Text { "/_calls/* except {for_everyone} {routes}" }
 
 // This is called twice, on one server.
 fn set_up_users(name: Str) -> Customer {
   (manager, signed_out, admin) = (joined(name), joined("old-{name}"), signed_in("admin"))
   expect signed_out.post("/_calls/sign_out", "").status() == 204
-  ((chief, _), (leaver, leaver_id)) = (invited("chief-{name}", :chief), invited("left-{name}"))
+  (chief, _) = invited("chief-{name}", :chief)
+
+  // These go under `refused`, since `leavers` aren't tried on a route that's `:shared`.
+  former = Role.all.map(role => (disabled(admin, "was-{role.name}-{name}", role), for_nobody))
   do_each_job(name, manager, chief)
   Customer {
     people: [copy manager, copy chief],
     staff: [copy admin],
     staff_only: [for_admins],
     refused: [
-      (signed_out, "/_calls/account/me"),
+      (signed_out, for_nobody),
       (manager, all_but(for_managers)),
       (chief, all_but(for_chiefs)),
       (copy admin, all_but(for_admins)),
-    ],
-    leavers: [(leaver, admin.new_call(Server.people.set_disabled(leaver_id, true)))],
+    ] + former,
   }
 }
 
