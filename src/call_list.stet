@@ -46,14 +46,18 @@ export query current(user: User, db: State, now: Now) -> CallList {
     result.shortfall == max(0, result.balance.missing - result.to_ask.sum(call => call.length))
   }
 
-  models = shown_model.all(db, user, today(now))
+  list_on(db, user, newest_files(db, user), today(now))
+}
+
+fn list_on(db: State, user: User, files: Files, day: Date) -> CallList {
+  models = shown_model.all(db, user, day)
   balance = space.balance_of(db, user, models)
   idle = planning.to_ask(models, balance.missing)
   CallList {
     balance,
-    to_ask: by_owner(db, user, idle),
-    to_chase: by_owner(db, user, models.filter(model => model.standing is :overdue)),
-    to_call_back: reminders(db, user, today(now)),
+    to_ask: by_owner(db, user, files, idle),
+    to_chase: by_owner(db, user, files, models.filter(model => model.standing is :overdue)),
+    to_call_back: reminders(db, user, files, day),
     shortfall: max(0, balance.missing - total_length(idle)),
   }
 }
@@ -72,14 +76,14 @@ spec fn are_calls_about(calls: [Call], listed: [ShownModel]) -> Bool {
 }
 
 // The owners come in the order of their first models.
-fn by_owner(db: State, user: User, listed: [ShownModel]) -> List<Call> {
+fn by_owner(db: State, user: User, files: Files, listed: [ShownModel]) -> List<Call> {
   claim if succeeds { are_calls_about(result, listed) }
   claim if succeeds {
     result.sum(call => call.length) == listed.sum(model => model.length)
   }
 
   groups = listed.group_by(model => model.owner_id)
-  calls = groups.map((client_id, models) => call_about(db, user, client_id, models))
+  calls = groups.map((client_id, models) => call_about(db, user, files, client_id, models))
   spec entries = groups.entry_list()
   prove every i in 0..calls.size {
     calls[i].client_id == entries[i].key
@@ -98,7 +102,7 @@ fn by_owner(db: State, user: User, listed: [ShownModel]) -> List<Call> {
   calls
 }
 
-fn call_about(db: State, user: User, client_id: Str, models: [ShownModel]) -> Call {
+fn call_about(db: State, user: User, files: Files, client_id: Str, models: [ShownModel]) -> Call {
   claim if succeeds {
     result.client_id == client_id
       and identical(result.models, models)
@@ -114,11 +118,25 @@ fn call_about(db: State, user: User, client_id: Str, models: [ShownModel]) -> Ca
     is_mine: access.looks_after(user, owner),
     models,
     length: total_length(models),
-    file: contacts.file_of(db, user, client_id, 1),
+    file: files.get(client_id),
   }
 }
 
-fn reminders(db: State, user: User, day: Date) -> List<Call> {
-  everyone = access.clients(db, user).map(((client_id, _)) => call_about(db, user, client_id, []))
-  everyone.filter(call => call.file is some(file) and file.is_call_due(day))
+fn reminders(db: State, user: User, files: Files, day: Date) -> List<Call> {
+  due = files.keys().filter(client_id => files[client_id].is_call_due(day))
+  due.map(client_id => call_about(db, user, files, client_id, []))
+}
+
+// Each client's file, by their id.
+type Files = Map<Text, ClientFile>
+
+// This is all that the call list reads of the files, and it's empty for anyone but a manager.
+fn newest_files(db: State, user: User) -> Files {
+  var files = Files()
+  if not access.may(user, :contact_owners) { return files }
+  for (client_id, _) in access.clients(db, user) {
+    if contacts.file_of(db, user, client_id, 1) is some(file) { files[client_id] = file }
+  }
+
+  files
 }

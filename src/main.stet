@@ -18,6 +18,7 @@ import ./booking_proof
 import ./importing
 import ./models
 import ./people
+import ./privacy_proof
 import ./routes
 import ./state { database }
 import ./workshop

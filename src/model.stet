@@ -96,7 +96,9 @@ pub fn Model.collected(self, today: Date) -> Model {
 // Its idle time starts again.
 pub fn Model.tested(self, today: Date) -> Model {
   claim succeeds == (@status.decision() is some(:new_test(planned)) and planned <= today)
-  claim if succeeds { result.status is :idle and result.details.last_tested == today }
+  claim if succeeds {
+    result.status is :idle and result.details.last_tested == today
+  }
 
   @check_is_here()
   some(:new_test(day)) =
