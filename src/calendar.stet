@@ -20,3 +20,8 @@ test "the day changes at midnight in the Netherlands" {
   expect "{today(time.parse("2027-03-01T22:59:00Z") else never)}" == "2027-03-01"
   expect "{today(time.parse("2027-03-01T23:00:00Z") else never)}" == "2027-03-02"
 }
+
+test "in summer it changes an hour sooner" {
+  expect "{today(time.parse("2027-07-01T21:59:00Z") else never)}" == "2027-07-01"
+  expect "{today(time.parse("2027-07-01T22:00:00Z") else never)}" == "2027-07-02"
+}

@@ -1,3 +1,4 @@
+import tasks
 import test_tabs { BrowserTab, css }
 import server/scenarios { TestClient, wait }
 import ./account { signed_in }
@@ -64,6 +65,30 @@ test "work that moves in uses up freed space, and leaves the rest for the next"
     expect tab.screen().contains("Only 2.50 m has been freed.")
     tab.click("Yes, it has")
     expect figures(tab) == "0.00 m, 0.00 m, 0.00 m, 0.00 m"
+  })
+}
+
+test "two chiefs who move work in at the same moment don't share the freed space" with scenarios {
+  play(() => {
+    chiefs = [chief(), chief("Piet")]
+    id = add_ferry(chiefs[0])
+    answer_for(manager(), id, :scrap)
+    chiefs[0].send(Server.workshop.mark(seen_now(chiefs[0], id), :scrapped))
+    (dredger, tug) = (add_need(chiefs[0], 4), add_need(chiefs[0], 5, title: "Tug"))
+    is_same_work = each(true, false)
+    waiting = [copy dredger, if is_same_work { dredger } else { tug }]
+    simulate(only: [], () => {
+      statuses = tasks.map_index(
+        2,
+        i => chiefs[i].post_call(Server.space.move_in(Seen.of(waiting[i]))).status(),
+      )
+      shown = chiefs[0].send(Server.space.overview()).balance
+      if is_same_work {
+        expect statuses.sorted() == [200, 400] and shown.freed == 2.5 and shown.needed == 5
+      } else {
+        expect statuses == [200, 200] and shown.freed == 0 and shown.needed == 0
+      }
+    })
   })
 }
 
