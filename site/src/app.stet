@@ -2,6 +2,7 @@
 // import that file here.
 import calls { CallError }
 import site
+import widgets/dialog
 import ./layout { Layout, Entrance }
 import ./account_screen
 import ./calls_screen
@@ -14,6 +15,12 @@ import ./reset_screens
 import ./shelves_screen
 import ./sign_in { SignInForm }
 import ./workshop_screen
+import ../../src/workshop
+import ../../src/space
+
+// These can't be undone, so the page asks first.
+claim before Server.workshop.mark(_, _) { dialog.confirm returned true }
+claim before Server.space.move_in(_) { dialog.confirm returned true }
 
 // The browser draws every screen, so that dates are written day first.
 const config = site.Config { render: :in_browser }
