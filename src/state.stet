@@ -208,7 +208,7 @@ pub State is saved_state.Stored {
     kept_space = checks.keeps_rule("freed space is never below zero", has_space)
     proved require kept_space
 
-    // A start comes from an empty State.
+    // A start comes from an empty State. The rule above covers it too, but a proof can't see that.
     starts_with_space = before.models.size() > 0 or ledger.count_free_space(after) >= 0
     checks.guard_rule("freed space doesn't start below zero", starts_with_space)
 

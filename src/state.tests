@@ -134,6 +134,8 @@ test "no model is erased, or changed once it has left" {
 
 test "a change to a model is in its history, under the right name, for good" {
   expect who_may(with_ferry(:idle), db => db.models.put("ferry", ferry(booked))).is_empty()
+  next = Model { ..ferry(booked), revision: 1 }
+  expect who_may(with_ferry(:idle), db => db.models.put("ferry", next)).is_empty()
   expect not is_allowed(
     :manager,
     with_ferry(:idle),
