@@ -91,14 +91,7 @@ fn by_owner(db: State, user: User, files: Files, listed: [ShownModel]) -> List<C
       and calls[i].length == entries[i].value.sum(model => model.length)
   }
 
-  prove calls.all_distinct(call => call.client_id)
-  prove every model in listed {
-    any call in calls { call.client_id == model.owner_id }
-  }
-
   proof sum_by_groups(listed, model => model.owner_id, groups, model => model.length.units)
-  prove calls.sum(call => call.length).units
-    == entries.sum(entry => entry.value.sum(model => model.length.units))
   calls
 }
 

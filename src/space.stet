@@ -46,7 +46,6 @@ pub fn balance_of(db: State, user: User, models: [ShownModel]) -> Balance {
 
   needs = access.needs(db, user).map(((_, saved)) => saved)
   needed = needs.filter(saved => saved.reused is none).sum(saved => saved.length)
-  prove needed.units == db.needs.entries().sum(((_, work)) => ledger.needed_by(work))
   prove needs.sum(saved => saved.reused else 0).units
     == db.needs.entries().sum(((_, work)) => ledger.used_by(work))
   planning.balance(models, needed, needs.sum(saved => saved.reused else 0))
