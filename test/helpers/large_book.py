@@ -62,6 +62,15 @@ def check_call_list():
     assert {model["number"] for owner in owners for model in owner["models"]} == expected
 
 
+def check_moving_in():
+    """The rules count every model when work moves in."""
+    [work] = call("space/overview")["needs"]
+    start = time.monotonic()
+    call("space/move_in", seen=work)
+    print(f"Moving in took {time.monotonic() - start:.3f} s.")
+    assert call("space/overview")["balance"] == dict(needed=0, freed=0, promised=0, missing=0)
+
+
 with tempfile.TemporaryDirectory() as folder:
     log = pathlib.Path(folder, "log")
     settings = dict(
@@ -75,6 +84,7 @@ with tempfile.TemporaryDirectory() as folder:
         wait_for(is_listening)
         become_chief(log)
         check_call_list()
+        check_moving_in()
     finally:
         server.terminate()
         server.wait()
