@@ -26,7 +26,7 @@ pub spec fn free_space(db: State) -> Int {
     - db.needs.entries().sum(((_, work)) => used_by(work))
 }
 
-// This reads every model, so the rules only call it when work moves in.
+// This reads every model, so the rules skip it unless work moves in or the book starts empty.
 pub fn count_free_space(db: State) -> Int {
   claim result == free_space(db)
 

@@ -22,6 +22,13 @@ export mutation mark(user: User, edit db: State, edit tx: Tx, seen: Seen<Stamp>,
         and was.revision == seen.value.revision)
   }
 
+  // A booking can't be ended before its day.
+  claim if succeeds and done is :tested {
+    (old db).models.row(id) is some(was)
+      and was.status.decision() is some(:new_test(planned))
+      and planned <= today(tx.now)
+  }
+
   // It marks the model that was asked for, as was asked, and no other.
   claim if succeeds {
     db.models.differs_only_at((old db).models, id)
