@@ -23,16 +23,19 @@ About models:
 - No model is marked collected unless its owner promised to collect it.
 - An owner's answer can't be moved to another model or another owner.
 - A model is never erased, and one that has left never changes again.
-- Every change to a model is in its history, under the name of whoever made it. History is never rewritten.
+- Every change to a model is in its history, under the name of whoever made it, and nothing else is. History is never rewritten.
 
 About space:
 - Promised space is counted apart from space that's really free. No model counts as both.
+- Freed space is never below zero, and work uses no more of it than was really free.
+- Work that has moved in stays as it is.
 - The call list has the longest idle models, enough of them to free the space that's still missing, and stops there.
 
 ## Other rules
 - Dates are those of the Netherlands. Lengths are metres of shelf, to the centimetre.
 - A model is idle from the day of its last test. Of two that are equally idle, the longer is listed first.
 - A model has one answer at a time, and a new one replaces the last. Canceling a test doesn't bring a permission back.
+- Recording the same answer again counts as a change, and gets its own line of history.
 - A booked model stays off the list until the chief marks its test done, on or after its day, or a manager withdraws the booking.
 - Any account manager may act for any client, so that colleagues can cover for each other.
 - No two clients share a name, and no two models on the shelves share a number, whatever the capitals.

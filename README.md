@@ -12,23 +12,47 @@ Sign in at http://127.0.0.1:8081, and under People invite a workshop chief and a
 
 ## What's proved
 
-For every mutation, including any that's added later (src/state.stet and src/model_rules.stet):
+For every mutation, including any that's added later (src/state.stet, src/model_rules.stet and src/ledger.stet):
 - A model is only marked scrapped by the chief, and only while its owner's permission stands.
 - It's only marked collected by the chief, and only if that was promised.
 - Only account managers record an owner's answer, or write contact details and notes.
 - Only the chief enters or corrects a model, or changes the space that's needed.
+- An administrator changes no client. No client is erased, and every model's owner is one.
 - A model's number, ship and client can't change while it keeps an answer. A client can still be renamed.
-- No model is erased, or changed once it has left. Each change is in its history under its author, and no line of history is changed.
+- No model is erased, or changed once it has left.
+- Each change to a model has one line of history, with its author and its time. Each new line has a change behind it, or a manager recording the same answer again. No line is ever changed.
+- Freed space is never below zero. Work that moves in takes its length, or all that's really free if that's less. It's never changed or removed afterward.
 
-For the functions that decide (src/model.stet, src/planning.stet and src/access.stet):
-- A model that has a permission can be scrapped, but not once a test is booked, nor after that booking is withdrawn.
-- The kinds of model that count as freed are exactly the scrapped and the collected. Those that count as promised are exactly the ones with a permission, or a collection that isn't overdue.
-- The call list has only idle models. It covers the missing space or has all of them, and stops as soon as it does. The queue that it's cut from has the longest idle first.
-- Only an account manager can open a client's saved contact details or notes.
+For the mutations that people call today (src/booking_proof.stet, src/answers.stet and src/workshop.stet):
+- Once a test is booked, no run of calls scraps the model or brings its permission back, whoever sends them and however old their screens are. It takes a new permission, from a screen that has seen the booking.
+- Scrapping works exactly when the chief asks, the permission stands and their screen is current. A manager whose screen is current can book a test for a model that's still here, from today to the end of next year.
+- An answer or a mark is saved as it was given, on that model and no other.
+- A test can only be marked done on or after its day.
+
+For the queries (src/call_list.stet, src/space.stet, src/planning.stet and src/privacy_proof.stet):
+- The four figures are those of the saved rows. Freed is the length of the scrapped and collected models, less what work has moved into. Promised is the length of those with a permission, or a collection that isn't overdue. No model counts as both.
+- The call list has only idle models, each once. None that's left off has been idle for longer than one that's on it, or for as long while being a longer hull.
+- It covers the missing space and stops as soon as it does, or else it has every idle model and says how much is still missing.
+- Each listed owner has one call, about just their listed models. The owners to chase are exactly those with an overdue collection.
+- Only an account manager can open a client's contact details or notes. For anyone else, no reply about the book, and no refusal, depends on them, or on whether there are any.
+
+On the page (site/src/app.stet), a model is only marked, and work only moved in, after a yes to a question.
+
+### Where the proofs stop
+- They trust Stet's store and its sign-in, which says who is calling and in what role. They take today's date from src/calendar.stet, which is only tested. They say nothing of a call that panics, which saves nothing.
+- The rules are about changes that this build makes. Of rows that were saved before, a start only tests that owners exist and that freed space isn't below zero.
+- The proofs on bookings and on privacy list the calls that they cover. The compiler objects to a new mutation that uses `State.save_model` until it's listed in src/main.stet, but a new query has to be added by hand. The two that list colleagues (`account.managers` and `people.list`) are only tested.
+
+## What's checked on every change
+
+Only someone who is signed in writes a client, a model or a client's file. That matters because the rules see a visitor or a job as having a manager's rank. Only an administrator sets someone else's name. Clients' names are unique, and so are the numbers of the models on the shelves.
 
 ## What's only tested
 
-That the list is cut from the front of that queue, adding up the metres, using up freed space, grouping the list by owner, reminders, imports, signing in, and everything that the page shows. So is what happens between people: an old screen, two at once, a lost reply, a restart, and that no reply hints at a client's file. That names and numbers are unique, that a model's owner exists, and who may edit clients are checked on every change.
+- The order of the owners on the call list, reminders, reading a pasted sheet, the limits on dates, signing in, and everything that the page shows.
+- That valid requests are accepted, beyond the two above. src/plain_book.tests compares the server with a plain book over random working days.
+- What happens between people: two at once, a lost reply, a restart, and that someone who has left is shut out of every route.
+- That no mutation's reply hints at a client's file, and that no reply gives a colleague's email address to anyone but an administrator.
 
 ## The code
 
