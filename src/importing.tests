@@ -48,3 +48,18 @@ test "an import needs its headings, and the chief" with scenarios {
     expect manager().send(Server.importing.paste(headings)) fails e and e.kind is :forbidden
   })
 }
+
+test "two ditto marks don't swallow the row between them" with scenarios {
+  play(() => {
+    kees = chief()
+    pasted = """
+      Number;Ship;Owner;Length;Rack;Last tested
+      M-1;Ferry;Maas;6,5;A;1-3-2019
+      M-2;Tug;Maas;2;";1-3-2010
+      M-3;Barge;Fjord;9;";1-3-2024
+      """
+    expect kees.send(Server.importing.paste(pasted.replace(";", "\t"))) fails e
+      and e.message.starts_with("Line 3: A quotation mark isn't closed in its cell.")
+    expect kees.send(Server.models.list()).is_empty()
+  })
+}
