@@ -1,0 +1,84 @@
+// Sheets with awkward cells, both as a spreadsheet copies them and as it saves them.
+import csv
+import ./model { date }
+
+table Awkward | text: Str {
+  ditto       | "\""
+  unclosed    | "\"Stella"
+  inches      | "Pipe 12\""
+  named       | "MV \"Stella\""
+  name_first  | "\"Stella\" ferry"
+  with_comma  | "Smith, Jones"
+}
+
+// The first line has the headings.
+type Sheet = List<List<Text>>
+
+// The cells that may hold any text, by line and column. The import doesn't read the last column.
+fn free_cells() -> List<(Int, Int)> {
+  var places: List<(Int, Int)> = [(0, 6)]
+  for line in 1..=3 {
+    for column in [1, 2, 4, 6] { places.push((line, column)) }
+  }
+
+  places
+}
+
+// Each model has a number, a length and a date of its own.
+fn plain_sheet() -> Sheet {
+  var sheet: Sheet = [["Number", "Ship", "Owner", "Length", "Rack", "Last tested", "Remark"]]
+  for i in 1..=3 {
+    sheet.push(["M-{i}", "Ferry", "Maas", "{i}", "A", "{2000 + i}-03-01", "Wood"])
+  }
+
+  sheet
+}
+
+// Every way to put these two into a plain sheet. More than two would nearly always be refused.
+fn sheets_with(first: Str, second: Str) -> List<Sheet> {
+  var sheets = List<Sheet>()
+  for (line, column) in free_cells() {
+    for (other_line, other_column) in free_cells() {
+      var sheet = plain_sheet()
+      sheet[line][column] = first
+      sheet[other_line][other_column] = second
+      sheets.push(sheet)
+    }
+  }
+
+  sheets
+}
+
+// The clipboard has each cell just as it is, with tabs between.
+fn copied(sheet: Sheet) -> Text { sheet.map(cells => cells.join("\t")).join("\n") }
+
+fn saved(sheet: Sheet, separator: csv.Separator) -> Text {
+  var writer = csv.Writer.for_programs(separator)
+  for cells in sheet { writer.write_row(cells) }
+  writer.take_text()
+}
+
+fn expect_same(rows: [Row], sheet: Sheet) {
+  expect rows.size == sheet.size - 1
+  for i, row in rows {
+    (cells, entered) = (sheet[i + 1], row.entered)
+    expect entered.number == cells[0] and entered.ship == cells[1] and row.owner == cells[2]
+    expect entered.length == Metres.read(cells[3]) and entered.rack == cells[4]
+    expect entered.last_tested == date(cells[5])
+  }
+}
+
+test "each copied line is read as a model of its own, or else the sheet is refused" {
+  for sheet in sheets_with(each(Awkward.all).text, each(Awkward.all).text) {
+    rows = read_rows(copied(sheet)) catch _ { continue }
+    expect_same(rows, sheet)
+  }
+}
+
+// So that the test above can't be passed by refusing every quotation mark or line break.
+test "a saved CSV file is read as it was written" {
+  separator: csv.Separator = each(',', ';', '\t')
+  for sheet in sheets_with(each(Awkward.all).text, "Wood, foam; wax\nNo rudder") {
+    expect_same(read_rows(saved(sheet, separator)), sheet)
+  }
+}
