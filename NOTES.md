@@ -41,4 +41,4 @@ About space:
 - No two clients share a name, and no two models on the shelves share a number, whatever the capitals.
 - The chief can strike out a model that was entered by mistake, if it has no answer. That frees no space.
 - The newest note on a client may set a day to call back. They're listed from that day until the next note.
-- An import enters all of its rows or none, and adds any owner who isn't a client yet.
+- An import enters all of its rows or none, and adds any owner who isn't a client yet. It refuses a sheet with no rows, or with a ditto mark (") in place of a value.

@@ -41,10 +41,12 @@ test "one bad row stops the whole import, and is pointed out" with scenarios {
   })
 }
 
-test "an import needs its headings, and the chief" with scenarios {
+test "an import needs its headings, a row, and the chief" with scenarios {
   play(() => {
-    expect chief().send(Server.importing.paste("M-1;Ferry")) fails e
+    kees = chief()
+    expect kees.send(Server.importing.paste("M-1;Ferry")) fails e
       and e.message.contains("no column called “number”")
+    expect kees.send(Server.importing.paste(headings)) fails e and e.message.contains("no rows")
     expect manager().send(Server.importing.paste(headings)) fails e and e.kind is :forbidden
   })
 }

@@ -24,17 +24,32 @@ pub fn problem(line: Int, message: Str) -> calls.CallError {
 }
 
 fn parse(text: Str) -> List<Row> {
-  var reader = csv.named_reader(text, csv.guess_separator(text)), rows = List<Row>()
+  separator = csv.guess_separator(text)
+  var reader = csv.named_reader(text, separator), rows = List<Row>()
+  check_is_one_row(reader.names, separator, 1)
   reader.rename_columns(name => name.trim().lower_ascii())
   for column in columns {
     if not reader.names.has(column) { fail problem(1, "There's no column called “{column}”.") }
   }
 
   while reader.next() {
+    check_is_one_row(reader.row, separator, reader.line)
     if reader.row.any(cell => not cell.is_blank()) { rows.push(row_at(reader)) }
   }
 
+  if rows.is_empty() { fail problem(1, "There are no rows under the headings.") }
   rows
+}
+
+const open_quote =
+  "A quotation mark isn't closed in its cell. If it means “the same as above”, write that out."
+
+// A spreadsheet copies a ditto mark as a bare ", which CSV takes for the start of a cell that runs
+// to the next one. A real cell may have several lines too, but they aren't each a whole row.
+fn check_is_one_row(cells: [Text], separator: csv.Separator, line: Int) {
+  lines = cells.join("{Char(separator)}").lines()
+  whole_rows = lines.count(it => it.split(separator).list().size >= cells.size)
+  if whole_rows > 1 { fail problem(line, open_quote) }
 }
 
 fn row_at(reader: csv.Reader) -> Row {
