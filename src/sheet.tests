@@ -82,3 +82,27 @@ test "a saved CSV file is read as it was written" {
     expect_same(read_rows(saved(sheet, separator)), sheet)
   }
 }
+
+test "a copied name may have quotation marks in it" {
+  cell = each(Awkward.inches, Awkward.named, Awkward.name_first)
+  for sheet in sheets_with(cell.text, Awkward.named.text) {
+    expect_same(read_rows(copied(sheet)), sheet)
+  }
+}
+
+test "a sheet that can't be read is refused for the real reason" {
+  (line, column, cell, reason) = each(
+    (2, 4, "\"", "Line 3: A quotation mark isn't closed in its cell."),
+    (0, 6, "ship", "Line 1: Two columns have the same heading."),
+    (2, 6, "Wood\tFoam", "Line 3: It doesn't fit the columns of the first line."),
+  )
+  var sheet = plain_sheet()
+  sheet[line][column] = cell
+  expect read_rows(copied(sheet)) fails e and e.message.starts_with(reason)
+}
+
+test "a heading is found despite a no-break space" {
+  var sheet = plain_sheet()
+  sheet[0][each(0..6)].add("\u{a0}")
+  expect_same(read_rows(copied(sheet)), sheet)
+}
