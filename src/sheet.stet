@@ -14,9 +14,18 @@ pub data Row { line: Int, owner: Name, entered: ModelForm }
 const columns: [Str] = ["number", "ship", "owner", "length", "last tested"]
 
 pub fn read_rows(text: Str) -> List<Row> {
-  parse(text) catch csv.ParseError(error) {
-    fail problem(error.line, "It doesn't fit the columns of the first line.")
-  }
+  parse(text) catch csv.ParseError(error) { fail problem(error.line, reason_for(error.kind)) }
+}
+
+const open_quote =
+  "A quotation mark isn't closed in its cell. If it means “the same as above”, write that out."
+
+table reason_for(kind: csv.ErrorKind) -> Str {
+  :wrong_cell_count                    => "It doesn't fit the columns of the first line."
+  :duplicate_column                    => "Two columns have the same heading."
+  :unclosed_quote or :text_after_quote => open_quote
+  :bare_quote                          => "Remove the space before its quotation mark."
+  else                                 => "It can't be read. Copy it from the spreadsheet again."
 }
 
 pub fn problem(line: Int, message: Str) -> calls.CallError {
@@ -25,9 +34,12 @@ pub fn problem(line: Int, message: Str) -> calls.CallError {
 
 fn parse(text: Str) -> List<Row> {
   separator = csv.guess_separator(text)
-  var reader = csv.named_reader(text, separator), rows = List<Row>()
+
+  // A spreadsheet doesn't quote a cell that it copies just because it has a quotation mark.
+  repaired = csv.repair(text, separator, csv.Leniency { quotes: :allow_stray })
+  var reader = csv.named_reader(repaired, separator), rows = List<Row>()
   check_is_one_row(reader.names, separator, 1)
-  reader.rename_columns(name => name.trim().lower_ascii())
+  reader.rename_columns(name => unicode.name_key(name))
   for column in columns {
     if not reader.names.has(column) { fail problem(1, "There's no column called “{column}”.") }
   }
@@ -40,9 +52,6 @@ fn parse(text: Str) -> List<Row> {
   if rows.is_empty() { fail problem(1, "There are no rows under the headings.") }
   rows
 }
-
-const open_quote =
-  "A quotation mark isn't closed in its cell. If it means “the same as above”, write that out."
 
 // A spreadsheet copies a ditto mark as a bare ", which CSV takes for the start of a cell that runs
 // to the next one. A real cell may have several lines too, but they aren't each a whole row.
