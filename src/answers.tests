@@ -2,9 +2,11 @@ import test_tabs { css }
 import server/scenarios { TestClient, wait }
 import ../share/status { Decision }
 import ./account { signed_in }
+import ./laboratory { Laboratory }
 import ./main { play }
 import ./model { march_1, says }
 import ./models { add_ferry, shown }
+import ./space { add_need }
 import ./team { chief, manager }
 
 pub fn seen_now(user: TestClient, id: Str) -> Seen<Stamp> { Seen.of(shown(user, id).stamp) }
@@ -78,5 +80,20 @@ test "neither the chief nor an administrator records or withdraws an answer" wit
       expect other.send(Server.answers.withdraw(seen_now(other, id))) fails e
         and e.kind is :forbidden
     }
+  })
+}
+
+test "a colleague's answer about another model doesn't close the form" with scenarios, test_tabs {
+  play(() => {
+    lab = Laboratory()
+    _ = add_need(lab.kees, 9)
+    tab = lab.anouk.open_tab("/")
+    tab.click("Record answer for M-2")
+    tab.type("Day of the test", "2027-04-09")
+    answer_for(manager("Bram"), lab.id(:yacht), :scrap)  // So M-2 is no longer needed.
+    wait(20s)
+    tab.type("Who told you?", "Mr Olsen")
+    tab.click("Record it")
+    expect shown(lab.anouk, lab.id(:tanker)).standing == :booked
   })
 }
