@@ -1,11 +1,13 @@
+import calls { Edit }
 import test_tabs { css }
 import server/scenarios { TestClient, wait }
 import ../share/status { Decision }
 import ./account { signed_in }
+import ./clients { ClientDetails }
 import ./laboratory { Laboratory }
 import ./main { play }
 import ./model { march_1, says }
-import ./models { add_ferry, shown }
+import ./models { add_ferry, ferry_of, shown }
 import ./space { add_need }
 import ./team { chief, manager }
 
@@ -95,5 +97,44 @@ test "a colleague's answer about another model doesn't close the form" with scen
     tab.type("Who told you?", "Mr Olsen")
     tab.click("Record it")
     expect shown(lab.anouk, lab.id(:tanker)).standing == :booked
+  })
+}
+
+// Each of these takes the tug off Anouk's call list, and leaves the tug itself as it was.
+type Meanwhile = other_promise | less_work | older_model | client_handed_over
+
+fn Meanwhile.happen(self, lab: Laboratory) {
+  match self {
+    :other_promise => answer_for(lab.anouk, lab.id(:yacht), :scrap)
+    :less_work =>
+      lab.kees.send(Server.space.remove(Seen.of(lab.kees.send(Server.space.overview()).needs[0])))
+    :older_model =>
+      _ = lab.kees.send(Server.models.add(ferry_of(lab.maas, number: "M-5", tested: "2001-01-01")))
+    :client_handed_over => {
+      saved = lab.kees.send(Server.clients.one(lab.maas)).details
+      change = Edit.of(saved, ClientDetails { ..saved, manager_id: none })
+      _ = lab.kees.send(Server.clients.update(lab.maas, change))
+    }
+  }
+}
+
+test "on any screen, an answer is saved as it was typed, whatever else changes meanwhile"
+    with scenarios, test_tabs {
+  set_time_limit(2m)
+  play(() => {
+    lab = Laboratory()
+    _ = add_need(lab.kees, 16)
+    id = lab.id(:tug)
+    screens: List<Text> = ["/?only_mine=true", "/clients/{lab.maas}", "/models/{id}", "/workshop"]
+    screen = screens[each(0..4)]
+    if screen == "/workshop" { answer_for(lab.anouk, id, :collect(march_1)) }
+    tab = lab.anouk.open_tab(screen)
+    tab.click("Record answer for M-3")
+    tab.type("Day of the test", "2027-03-01")
+    tab.type("Who told you?", "Mrs Visser")
+    each(Meanwhile.all).happen(lab)
+    wait(20s)
+    tab.click("Record it")
+    expect shown(lab.anouk, id).status == :answered(says(:new_test(march_1)))
   })
 }
