@@ -42,3 +42,4 @@ About space:
 - The chief can strike out a model that was entered by mistake, if it has no answer. That frees no space.
 - The newest note on a client may set a day to call back. They're listed from that day until the next note.
 - An import enters all of its rows or none, and adds any owner who isn't a client yet. It refuses a sheet with no rows, or with a ditto mark (") in place of a value.
+- The call list stands still behind an open answer form. If that model itself changes, the first press saves nothing and says so.

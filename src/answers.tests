@@ -1,7 +1,7 @@
 import calls { Edit }
 import test_tabs { css }
 import server/scenarios { TestClient, wait }
-import ../share/status { Decision }
+import ../share/status { Decision, Standing }
 import ./account { signed_in }
 import ./clients { ClientDetails }
 import ./laboratory { Laboratory }
@@ -136,5 +136,42 @@ test "on any screen, an answer is saved as it was typed, whatever else changes m
     wait(20s)
     tab.click("Record it")
     expect shown(lab.anouk, id).status == :answered(says(:new_test(march_1)))
+  })
+}
+
+test "a form on the call list hears of a booking, and the list catches up once it's closed"
+    with scenarios, test_tabs {
+  play(() => {
+    lab = Laboratory()
+    _ = add_need(lab.kees, 6)
+    (id, tab) = (lab.id(:ferry), lab.anouk.open_tab("/"))
+    tab.click("Record answer for M-4")
+    tab.click("We may scrap it")
+    tab.type("Who told you?", "Mr Smit")
+    answer_for(manager("Bram"), id, :new_test(march_1))
+    wait(20s)
+    expect tab.is_visible("This cancels the test that's booked.")
+    tab.click("Record it")
+    expect shown(lab.kees, id).standing == :booked
+
+    insists = each(true, false)
+    tab.click(if insists { "Record it" } else { "Cancel" })
+    expect shown(lab.kees, id).standing == if insists { Standing.to_scrap } else { Standing.booked }
+    expect tab.texts(css(".model-list a")).join(", ") == if insists { "" } else { "M-2 tanker" }
+  })
+}
+
+test "the call list doesn't stay still for a form that was left by going back"
+    with scenarios, test_tabs {
+  play(() => {
+    lab = Laboratory()
+    _ = add_need(lab.kees, 6)
+    tab = lab.anouk.open_tab("/")
+    tab.click("Maas Ferries")
+    tab.click("Record answer for M-4")
+    tab.back()
+    answer_for(lab.anouk, lab.id(:ferry), :new_test(march_1))
+    wait(20s)
+    expect tab.texts(css(".model-list a")) == ["M-2 tanker"]
   })
 }

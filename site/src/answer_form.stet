@@ -24,8 +24,17 @@ fn decision_of(choice: Choice, day: Date?) -> Decision {
   }
 }
 
+// The form is drawn in its model's row, so a list that could drop that row has to wait for it.
+pub var is_open = false
+
 pub view AnswerForm(model: ShownModel, on.answer: Answer, on.close) {
   var choice = Choice.new_test
+
+  task stay_open {
+    @is_open = true
+    closing = on_exit(() => @is_open = false)
+    await until false
+  }
 
   fn send(day: Date?, given_by: Speaker, remark: Remark) {
     await on.answer(Answer { decision: decision_of(@choice, day), given_by, remark })

@@ -1,6 +1,7 @@
 // The first screen: how much space is missing, and whom to call about it.
 import ../../src/account { Me }
 import ../../src/call_list { Call, CallList }
+import ./answer_form
 import ./client_file { Note }
 import ./contact_parts { ContactLinks }
 import ./layout { Shell }
@@ -10,11 +11,20 @@ import ./wording { metres }
 
 view CallsScreen(edit only_mine: Bool = false) at "/" in Shell {
   live me = await Server.account.me()
-  live list = await Server.call_list.current()
+  live newest = await Server.call_list.current()
+  var held: CallList? = none
+  live list = @held else @newest
   live shows_all = not (@only_mine and @me.may_contact_owners)
   live to_ask = @list.to_ask.filter(call => @shows_all or call.is_mine)
   live to_call_back = @list.to_call_back.filter(call => @shows_all or call.is_mine)
   live to_chase = @list.to_chase.filter(call => @shows_all or call.is_mine)
+
+  // A change to any model can take another off the list, and its open form would go with it.
+  task hold_list {
+    restart on answer_form.is_open
+
+    @held = if answer_form.is_open { @newest } else { none }
+  }
 
   <title>"Call list"</title>
   <header>

@@ -4,6 +4,7 @@ import widgets/dialog
 import widgets/toasts
 import ../../src/account { Me }
 import ../../src/answers
+import ../../src/models
 import ../../src/shown_model { ShownModel }
 import ./answer_form { AnswerForm }
 import ./chief_actions { MarkButton, next_mark }
@@ -17,8 +18,17 @@ pub view ModelActions(model: ShownModel, me: Me) {
 }
 
 view ManagerActions(model: ShownModel) {
-  live decision = calls.deciding_on(model.stamp)
   var is_answering = false
+
+  // The call list stands still while the form is open, so the model is then followed by itself.
+  var followed: ShownModel? = none
+  live current = if @followed is some(it) and it.stamp.revision > model.stamp.revision {
+    it
+  } else {
+    model
+  }
+
+  live decision = calls.deciding_on(@current.stamp)
 
   <div class="row actions">
     if model.status is :answered(_) {
@@ -48,8 +58,9 @@ view ManagerActions(model: ShownModel) {
     </button>
   </div>
   if @is_answering {
+    <FollowModel id={model.id} on.news={@followed = value}/>
     <AnswerForm
-      model={model}
+      model={@current}
       on.answer={
         await Server.answers.record(@decision.seen, value)
         toasts.show("The answer for {model.number} is recorded.", kind: :success)
@@ -57,5 +68,15 @@ view ManagerActions(model: ShownModel) {
       }
       on.close={@is_answering = false}
     />
+  }
+}
+
+view FollowModel(id: Text, on.news: ShownModel) {
+  live saved = Server.models.one(id)
+
+  task report {
+    restart on @saved
+
+    if @saved is some(saved) { on.news(saved.model) }
   }
 }
