@@ -110,6 +110,10 @@ test "only account managers record answers, or withdraw them" {
   expect who_may_save(booked, ferry(:gone(:struck_out, march_1))).is_empty()
 }
 
+test "a booking is only ended by a manager, or by the chief running the test" {
+  expect who_may_save(booked, ferry()) == [:manager]
+}
+
 test "only the chief changes a model's length, or strikes it out" {
   expect who_may_save(:idle, Model { details: Details { ..ferry().details, length: 7 } })
     == [:chief]
