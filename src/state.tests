@@ -114,6 +114,17 @@ test "a booking is only ended by a manager, or by the chief running the test" {
   expect who_may_save(booked, ferry()) == [:manager]
 }
 
+test "an answer that isn't carried out can only be changed by a manager" {
+  answers = [permitted, booked, promised, Status.answered(says(:keep(march_1)))]
+  others = [Status.idle, scrapped, :gone(:collected, march_1), :gone(:struck_out, march_1)]
+  (was, now, times_tested) = (each(answers), each(answers[..] + others), each(0, 1))
+  is_carried_out = (was == permitted and now == scrapped)
+    or (was == promised and now is :gone(:collected, _))
+    or (was == booked and now == :idle and times_tested == 1)
+  allowed = who_may_save(was, Model { ..ferry(now), times_tested })
+  expect allowed.has(:chief) == is_carried_out and not allowed.has(:admin)
+}
+
 test "only the chief changes a model's length, or strikes it out" {
   expect who_may_save(:idle, Model { details: Details { ..ferry().details, length: 7 } })
     == [:chief]
