@@ -19,7 +19,8 @@ pub fn answers_come_from_managers(was: Model?, now: Model?, role: Role) -> Bool 
   if role is :manager or was?.status == now?.status { return true }
   match (was?.status, now?.status) {
     (_, some(:answered(_))) => false
-    (some(:answered(answer)), some(:idle)) => answer.decision is :new_test(_)
+    (some(:answered(answer)), some(:idle)) =>
+      answer.decision is :new_test(_) and was?.times_tested != now?.times_tested
     (some(:answered(_)), some(:gone(:struck_out, _))) => false
     else => true
   }
