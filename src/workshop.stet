@@ -40,6 +40,11 @@ export mutation mark(user: User, edit db: State, edit tx: Tx, seen: Seen<Stamp>,
       }
   }
 
+  // So it frees the length that was entered, and no other.
+  claim if succeeds {
+    db.models.row(id)?.details.length == (old db).models.row(id)?.details.length
+  }
+
   access.permit(user, :run_workshop)
   (saved, day) = (access.find_model(db, user, seen.value.id), today(tx.now))
 
