@@ -42,3 +42,16 @@ test "an administrator can't add a client, and a stranger can't list them" with 
     expect anonymous().send(Server.clients.list()) fails e and e.kind is :signed_out
   })
 }
+
+test "the form says so if a client's manager never joined" with scenarios, test_tabs {
+  play(() => {
+    (admin, anouk) = (signed_in("admin"), manager())
+    admin.send(Server.people.invite("Bram", "bram@example.com", :manager))
+    bram_id = copy (admin.send(Server.people.list()).last() else never).id
+    id = anouk.send(Server.clients.add(ClientDetails { name: "Fjord", manager_id: bram_id }))
+    admin.send(Server.people.withdraw(bram_id))
+    tab = anouk.open_tab("/clients/{id}")
+    tab.click("Edit client")
+    expect tab.texts(css("option")) == ["Nobody yet", "Anouk", "Someone who never joined"]
+  })
+}
