@@ -60,7 +60,9 @@ view ClientFields(edit draft: Draft<ClientDetails>, saved: ClientPage? = none) {
       if saved is some(page)
           and page.details.manager_id is some(id)
           and not @managers.any(it => it.id == id) {
-        <option value={id}>{page.manager}</option>
+        <option value={id}>
+          if page.manager.is_empty() { "Someone who never joined" } else { "{page.manager}" }
+        </option>
       }
     </select>
   </label>
