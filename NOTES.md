@@ -1,16 +1,20 @@
 # Notes
 
 ## Open questions
-The brief leaves these open. Each line says what the app does today.
+The brief leaves these open. Each line says what the app does today. Decide the first three before the app goes into use, since each can do harm.
+- **Should renaming a client be limited?** Today the chief or any manager can give a client any unused name, and no history shows it. Their permissions to scrap then appear as those of the new name. It could be refused while a permission stands, or be put in each model's history.
+- **May one person both record a permission and scrap the model?** Not in one role. But a manager who is made chief can scrap on a permission that they recorded, and an administrator can invite themselves into both roles under other addresses. The history shows the accounts. The app could refuse to let a permission's author scrap, which would stop the first case only.
+- **Does a hull that comes back use up freed space?** No. Entering a model uses none, since it may have been there for years. So a collected hull that returns still counts as freed, and too few owners are asked until the chief asks for its space and moves it in. An old sheet can also enter a scrapped hull again, with no warning. The app could ask whenever a number has been used before.
+- **Which day is a test dated?** The day on which the chief marks it done, even if that's weeks after its booked day. The chief can correct that. The booked day could be used instead.
+- **Who calls the clients of a manager who has left?** They keep that manager until someone chooses another, so "Only my clients" hides them from everyone. They could be shown to all managers.
 - **What if an owner wants none of the three outcomes?** An account manager can record "keep it until", for up to a year. The next longest idle model takes its place on the list.
 - **Does a missed collection still count as promised space?** No. From the day after its date it counts for nothing, and its owner is listed to be chased.
-- **When is freed space used up?** When the chief says that a piece of new work has moved in. What's left over counts toward the next. Entering a model uses none, since it may have been there for years.
-- **May the chief record a permission?** No, so scrapping takes two accounts. An administrator gives out the roles, and is trusted not to give one person both.
+- **When is freed space used up?** When the chief says that a piece of new work has moved in. What's left over counts toward the next.
 
 ## Rules that must always hold
 Who may see and do what:
 - Only invited people get in. They can all see the clients' names, the models, the owners' answers and the space.
-- Only an **account manager** records an owner's answer: a new test, a promised collection, permission to scrap, or a wish to keep the model.
+- Only an **account manager** records an owner's answer: a new test, a promised collection, permission to scrap, or a wish to keep the model. Only they withdraw one.
 - Only account managers see or write clients' contact details and the notes of calls.
 - Only the **workshop chief** enters a model and its shelf length, or the space needed for new work.
 - Only the workshop chief marks a model scrapped or collected.
@@ -21,7 +25,7 @@ About models:
 - No model is scrapped without its owner's recorded permission.
 - Booking a test cancels that permission, even if the chief's screen is older.
 - No model is marked collected unless its owner promised to collect it.
-- An owner's answer can't be moved to another model or another owner.
+- An owner's answer can't be moved to another model or another client, though a client can be renamed.
 - A model is never erased, and one that has left never changes again.
 - Every change to a model is in its history, under the name of whoever made it, and nothing else is. History is never rewritten.
 
@@ -32,7 +36,7 @@ About space:
 - The call list has the longest idle models, enough of them to free the space that's still missing, and stops there.
 
 ## Other rules
-- Dates are those of the Netherlands. Lengths are metres of shelf, to the centimetre.
+- Dates are those of the Netherlands, but the times of notes and history follow the reader's clock. Lengths are metres of shelf, to the centimetre.
 - A model is idle from the day of its last test. Of two that are equally idle, the longer is listed first.
 - A model has one answer at a time, and a new one replaces the last. Canceling a test doesn't bring a permission back.
 - Recording the same answer again counts as a change, and gets its own line of history.
