@@ -2,7 +2,7 @@
 
 ## Open questions
 The brief leaves these open. Each line says what the app does today. Decide the first three before the app goes into use, since each can do harm.
-- **Should renaming a client be limited?** Today the chief or any manager can give a client any unused name, and no history shows it. Their permissions to scrap then appear as those of the new name. It could be refused while a permission stands, or be put in each model's history.
+- **Should renaming a client be limited?** Today the chief or any manager can give a client any unused name, and no history shows it. Any permission to scrap then seems to come from the new name. It could be refused while a permission stands, or be put in each model's history.
 - **May one person both record a permission and scrap the model?** Not in one role. But a manager who is made chief can scrap on a permission that they recorded, and an administrator can invite themselves into both roles under other addresses. The history shows the accounts. The app could refuse to let a permission's author scrap, which would stop the first case only.
 - **Does a hull that comes back use up freed space?** No. Entering a model uses none, since it may have been there for years. So a collected hull that returns still counts as freed, and too few owners are asked until the chief asks for its space and moves it in. An old sheet can also enter a scrapped hull again, with no warning. The app could ask whenever a number has been used before.
 - **Which day is a test dated?** The day on which the chief marks it done, even if that's weeks after its booked day. The chief can correct that. The booked day could be used instead.
