@@ -2,6 +2,8 @@ import test_tabs { css }
 import server/scenarios { TestClient, kill, start, wait }
 import ./account { signed_in }
 import ./clients { ClientDetails }
+import ./example { Example }
+import ./importing { headings }
 import ./main { play }
 import ./model { date }
 import ./team { chief, manager }
@@ -87,5 +89,34 @@ test "a model needs a number of its own and a known owner, after a restart too" 
       and e.message == "Another model on the shelves has that number."
     expect kees.send(Server.models.add(ferry_of("nobody", number: "M-2"))) fails e
       and e.message == "Choose the owner from the clients."
+  })
+}
+
+test "a number that was scrapped or collected isn't imported, or given to another model"
+    with scenarios {
+  play(() => {
+    book = Example()
+    book.mark("M-7655", :scrapped)
+    book.mark("M-7412", :collected)
+    for (number, how) in [("M-7655", "scrapped"), ("M-7412", "collected")] {
+      reason = "{number} was {how} on 1 March 2027"
+      rows = "M-1;Tug;Fjord;2;2020-01-02\n{number};Tug;Fjord;2;2020-01-02"
+      expect book.kees.send(Server.importing.paste("{headings}{rows}")) fails e
+        and e.message.starts_with("Line 3: {reason}")
+      renumbered = ModelForm { ..book.form("M-8920"), number: number.lower_ascii() }
+      expect book.correct("M-8920", renumbered) fails e and e.message.starts_with(reason)
+    }
+
+    expect book.kees.send(Server.models.add(ModelForm {
+      ..book.form("M-7655"),
+      number: "m-7655",
+    })) fails e and e.message.starts_with("M-7655 was scrapped on 1 March 2027")
+
+    expect book.kees.send(Server.models.list()).size == 16
+
+    book.mark("M-9304", :struck_out)
+    launch = "M-9304;Pilot launch;Scheepswerf De Kaap;2.10;2024-09-23"
+    expect book.kees.send(Server.importing.paste("{headings}{launch}")) == 1
+    expect book.space() == "17.20 freed, 0.00 promised, 0.00 missing"
   })
 }

@@ -1,0 +1,51 @@
+// The book in docs/example-models.csv, with Kees as chief, and Ann and Bo as account managers.
+import calls { Edit }
+import server/scenarios { TestClient }
+import ./answers { answer_for, seen_now }
+import ./model { march_1 }
+import ./models { ModelForm }
+import ./people { invited }
+import ./space
+import ./team { chief, manager }
+import ./workshop { Mark }
+import ./importing
+
+const example_sheet: Str = embed "../docs/example-models.csv"
+
+pub data Example { kees: TestClient, ann: TestClient, ann_id: Text, bo: TestClient }
+
+pub fn Example.new() -> Example {
+  (kees, (ann, ann_id)) = (chief(), invited("Ann"))
+  _ = kees.send(Server.importing.paste(example_sheet))
+  Example { kees, ann, ann_id, bo: manager("Bo") }
+}
+
+// The model that was last entered under this number.
+pub fn Example.id(self, number: Str) -> Text {
+  all = @kees.send(Server.models.list())
+  copy (all.last_where(it => it.number == number) else panic("there's no such model")).id
+}
+
+pub fn Example.form(self, number: Str) -> ModelForm {
+  @kees.send(Server.models.one(@id(number))).form
+}
+
+pub fn Example.correct(self, number: Str, entered: ModelForm) {
+  _ = @kees.send(Server.models.correct(@id(number), Edit.of(@form(number), entered)))
+}
+
+// Ann records the owner's answer first, if the mark needs one.
+pub fn Example.mark(self, number: Str, done: Mark) {
+  id = @id(number)
+  if done is :scrapped { answer_for(@ann, id, :scrap) }
+  if done is :collected {
+    answer_for(@ann, id, :collect(march_1.plus_months(1) else never))
+  }
+
+  @kees.send(Server.workshop.mark(seen_now(@kees, id), done))
+}
+
+pub fn Example.space(self) -> Text {
+  it = @kees.send(Server.space.overview()).balance
+  "{it.freed} freed, {it.promised} promised, {it.missing} missing"
+}
