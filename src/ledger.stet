@@ -2,6 +2,8 @@
 // by this, so it shares nothing with planning.stet or `Status.standing`. Lengths are in
 // centimetres.
 import time { Date }
+import unicode
+import ../share/status { Exit }
 import ./model { Model }
 import ./need { Need }
 import ./planning { Balance }
@@ -14,6 +16,19 @@ pub fn freed_by(saved: Model) -> Int {
   } else {
     0
   }
+}
+
+// Whether a model has left in this way, with a number that has this `unicode.name_key`.
+pub fn has_left(db: State, number: Str, exit: Exit) -> Bool {
+  claim result == any id: Text {
+    db.models.row(id) is some(saved)
+      and unicode.name_key(saved.details.number) == number
+      and saved.status is :gone(how, _)
+      and how == exit
+  }
+
+  former = db.models.all_with_key(it => it.former_number, number).to_list()
+  former.any(((_, saved)) => saved.status is :gone(how, _) and how == exit)
 }
 
 pub fn used_by(work: Need) -> Int {

@@ -1,8 +1,11 @@
 // What State.rules asks of each change to a model. `was` is none for a model that's being entered,
 // and `now` for one that's being erased. These share no code with the steps in model.stet, so that
 // one slip can't change both.
+import unicode
 import ../share/job_titles { Role }
+import ./ledger
 import ./model { Model }
+import ./state { State }
 
 pub fn scrapping_is_permitted(was: Model?, now: Model?, role: Role) -> Bool {
   if now?.status is not some(:gone(:scrapped, _)) { return true }
@@ -43,6 +46,15 @@ pub fn answer_stays_with_its_hull(was: Model?, now: Model?) -> Bool {
 
 pub fn the_past_stays(was: Model?, now: Model?) -> Bool {
   now is not none and was?.status is not some(:gone(_, _))
+}
+
+// A collected hull can come back, and is then entered anew. A scrapped one can't.
+pub fn number_may_be_used(was: Model?, now: Model?, before: State) -> Bool {
+  saved = now else return true
+  number = unicode.name_key(saved.details.number)
+  if was is some(earlier) and unicode.name_key(earlier.details.number) == number { return true }
+  not ledger.has_left(before, number, :scrapped)
+    and (was is none or not ledger.has_left(before, number, :collected))
 }
 
 // So a revision is never used twice, and a screen that shows one is out of date after any change.

@@ -18,15 +18,22 @@ pub ClientIndexes is store.Indexes<Text, Client> {
   fn add_keys(edit self, _id: Text, row: Client) { @name.add_unique(unicode.name_key(row.name)) }
 }
 
-pub data ModelIndexes { owner: store.Index<Text>, shelved_number: store.Index<Text> }
+pub data ModelIndexes {
+  owner: store.Index<Text>,
+  shelved_number: store.Index<Text>,
+  former_number: store.Index<Text>,
+}
 
 pub ModelIndexes is store.Indexes<Text, Model> {
   fn add_keys(edit self, _id: Text, row: Model) {
     @owner.add(row.details.owner_id)
 
     // A model that was collected may come back, and is then entered again under its old number.
-    if row.status is not :gone(_, _) {
-      @shelved_number.add_unique(unicode.name_key(row.details.number))
+    number = unicode.name_key(row.details.number)
+    if row.status is :gone(_, _) {
+      @former_number.add(number)
+    } else {
+      @shelved_number.add_unique(number)
     }
   }
 }
@@ -132,6 +139,14 @@ pub State is saved_state.Stored {
     past = models.all_changes(before.models, (_, was, now) => model_rules.the_past_stays(was, now))
     kept_past = tx.keeps_rule("no model is erased, or changed once it has left", past)
     proved require kept_past
+
+    numbering = models.all_changes(
+      before.models,
+      (_, was, now) => model_rules.number_may_be_used(was, now, before),
+    )
+    kept_numbering =
+      tx.keeps_rule("the number of a hull that has left isn't used for another", numbering)
+    proved require kept_numbering
 
     recording = models.all_changes(before.models, (id, _, now) => {
       saved = now else return true

@@ -2,7 +2,7 @@
 // rule were weakened or removed.
 import ../share/job_titles { Role }
 import ../share/lengths { Metres, NeededLength }
-import ../share/status { Status }
+import ../share/status { Exit, Status }
 import ./model { Details, ferry, march_1, says }
 
 fn sample_state() -> State {
@@ -145,6 +145,17 @@ test "a permission can't be moved to another model or owner" {
 test "no model is erased, or changed once it has left" {
   expect who_may(with_ferry(:idle), db => db.models.remove("ferry")).is_empty()
   expect who_may_save(scrapped, ferry(each(Status.idle, booked))).is_empty()
+}
+
+test "a scrapped model's number is never used again, and a collected one's only for a new entry" {
+  exit = each(Exit.all)
+  var before = with_ferry(:gone(exit, march_1))
+  before.models.insert("tug", Model { details: Details { ..ferry().details, number: "M-2" } })
+  again = Model { details: Details { ..ferry().details, number: each("M-1", "m-1 ") } }
+  expect is_allowed(:chief, before, db => db.save_model(tx_of(:chief), "new", again))
+    == (exit is not :scrapped)
+  expect is_allowed(:chief, before, db => db.save_model(tx_of(:chief), "tug", again))
+    == (exit is :struck_out)
 }
 
 test "a change to a model is in its history, under the right name, for good" {
