@@ -9,6 +9,9 @@ pub fn today(now: Moment) -> Date {
   zone.to_local(now).date
 }
 
+// For a refusal's message, as in "1 March 2027".
+pub fn in_words(date: Date) -> Text { "{date.day} {time.month_names[date.month - 1]} {date.year}" }
+
 // Refuses a date before today, with a message at the form's `field`.
 pub fn check_is_ahead(chosen: Date, current: Date, field: Str) {
   if chosen < current {

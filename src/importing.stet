@@ -4,6 +4,7 @@ import unicode
 import server/backend { Tx, User }
 import ./access
 import ./client { Client, Name }
+import ./departure
 import ./ledger
 import ./models { ModelForm }
 import ./sheet
@@ -15,12 +16,15 @@ export mutation paste(user: User, edit db: State, edit tx: Tx, text: Text) -> In
   rows = sheet.read_rows(text)
   for row in rows {
     invariant ledger.free_space(db) == ledger.free_space(old db)
+    invariant every id: Text {
+      if (old db).models.row(id) is some(saved) { db.models.row(id) == saved }
+    }
 
     owner_id = find_or_add_client(edit db, edit tx, row.owner)
-    _ = models.enter(edit db, edit tx, ModelForm {
-      ..row.entered,
-      owner_id,
-    }) catch calls.CallError(refusal) {
+    {
+      _ = models.enter(edit db, edit tx, ModelForm { ..row.entered, owner_id })
+      departure.check_not_collected(db, row.entered.number)
+    } catch calls.CallError(refusal) {
       fail sheet.problem(row.line, refusal.message)
     }
   }

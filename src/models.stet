@@ -7,6 +7,7 @@ import ../share/lengths { ModelLength }
 import ./access
 import ./calendar { today }
 import ./client { Name, ShortText }
+import ./departure
 import ./ledger
 import ./model { Details, Model, ModelNumber }
 import ./shown_model { ShownModel }
@@ -59,6 +60,7 @@ pub fn enter(edit db: State, edit tx: Tx, entered: ModelForm) -> Text {
   id = tx.new_id()
   if db.models.has(id) { panic("a new id is already in use") }
   new_model = Model(checked_details(db, id, entered), today(tx.now))
+  departure.check_not_scrapped(db, entered.number)
   db.save_model(tx, id, new_model)
   id
 }
@@ -73,6 +75,13 @@ export mutation correct(
   access.permit(user, :run_workshop)
   saved = access.find_model(db, user, id)
   details = checked_details(db, id, change.over(ModelForm(saved.details)))
+
+  // A hull that has come back shares its number with the model that was collected.
+  if unicode.name_key(details.number) != unicode.name_key(saved.details.number) {
+    departure.check_not_scrapped(db, details.number)
+    departure.check_not_collected(db, details.number)
+  }
+
   if details != saved.details {
     db.save_model(tx, id, saved.corrected(details, today(tx.now)))
   }
