@@ -15,7 +15,8 @@ pub fn latest(db: State, number: Str, exit: Exit) -> Departure? {
 
   former = db.models.all_with_key(it => it.former_number, unicode.name_key(number)).to_list()
   departures = former.filter_map(((model_id, saved)) => match saved.status {
-    :gone(how, day) if how == exit => some(Departure { model_id, number: saved.details.number, day })
+    :gone(how, day) if how == exit =>
+      some(Departure { model_id, number: saved.details.number, day })
     else => none
   })
 
