@@ -57,6 +57,17 @@ pub fn number_may_be_used(was: Model?, now: Model?, before: State) -> Bool {
     and (was is none or not ledger.has_left(before, number, :collected))
 }
 
+// It takes its length, or all that's really free if that's less.
+pub fn only_a_return_takes_space(was: Model?, now: Model?, before: State) -> Bool {
+  (none, some(entered)) = (was, now) else return true
+  taken = -ledger.freed_by(entered)
+  if ledger.has_left(before, unicode.name_key(entered.details.number), :collected) {
+    taken == min(entered.details.length.units, ledger.count_free_space(before))
+  } else {
+    taken == 0
+  }
+}
+
 // So a revision is never used twice, and a screen that shows one is out of date after any change.
 pub fn is_next_revision(was: Model?, now: Model?) -> Bool {
   now?.revision == (was?.revision else 0) + 1

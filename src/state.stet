@@ -203,6 +203,13 @@ pub State is saved_state.Stored {
     kept_using = tx.keeps_rule("work takes what it needs of the space that's really free", using)
     proved require kept_using
 
+    entering = models.all_changes(
+      before.models,
+      (_, was, now) => model_rules.only_a_return_takes_space(was, now, before),
+    )
+    kept_entering = tx.keeps_rule("a returned hull takes its space back, and no other", entering)
+    proved require kept_entering
+
     calling = contacts.all_changes(before.contacts, (_, _, _) => role is :manager)
       and notes.all_changes(before.notes, (_, _, _) => role is :manager)
     kept_calling = tx.keeps_rule("only account managers write contacts and notes", calling)
