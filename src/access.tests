@@ -94,21 +94,27 @@ test "only account managers can tell what's in a client's file" with scenarios {
   })
 }
 
-// two_worlds can't make up arguments for these three, so each outsider sends them in the scene. All
+// two_worlds can't make up arguments for these four, so each outsider sends them in the scene. All
 // are about Maas Ferries, and each works for one role.
 fn send_hard_writes(lab: Laboratory, outsiders: [TestClient]) {
   (id, row) = (lab.id(:ferry), "M-9;Barge;Maas Ferries;2;2020-01-02")
   saved = lab.kees.send(Server.models.one(id)).form
   change = Edit.of(saved, ModelForm { ..saved, rack: "C" })
+  tug = lab.kees.send(Server.models.one(lab.id(:tug))).form
+  answer_for(lab.anouk, lab.id(:tug), :collect(march_1))
+  lab.kees.send(Server.workshop.mark(seen_now(lab.kees, lab.id(:tug)), :collected))
+  collection = Seen.of(lab.kees.send(Server.models.last_collected(tug.number)))
   for outsider in outsiders {
     answer_for(lab.anouk, id, :scrap)
     role = some(outsider.send(Server.account.me()).role) catch _ { none }
     withdrawing = outsider.post_call(Server.answers.withdraw(seen_now(lab.anouk, id)))
     correcting = outsider.post_call(Server.models.correct(id, change))
     pasting = outsider.post_call(Server.importing.paste("{headings}{row}"))
+    returning = outsider.post_call(Server.models.bring_back(tug, collection))
     expect (withdrawing.status() == 200) == (role == :manager)
     expect (correcting.status() == 200) == (role == :chief)
     expect (pasting.status() == 200) == (role == :chief)
+    expect (returning.status() == 200) == (role == :chief)
   }
 }
 
@@ -176,7 +182,8 @@ fn do_each_job(name: Str, manager: TestClient, chief: TestClient) {
   chief.send(Server.workshop.mark(seen_now(chief, id), :tested))
   answer_for(manager, id, :collect(march_1))
   chief.send(Server.workshop.mark(seen_now(chief, id), :collected))
-  mistake_id = chief.send(Server.models.add(entered))
+  collection = Seen.of(chief.send(Server.models.last_collected(name)))
+  mistake_id = chief.send(Server.models.bring_back(entered, collection))
   chief.send(Server.workshop.mark(seen_now(chief, mistake_id), :struck_out))
   _ = chief.send(Server.importing.paste("{headings}{name}-2;Tug;{name};2;2020-01-02"))
 

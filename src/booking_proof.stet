@@ -4,6 +4,7 @@ import calls { Edit, Seen }
 import server/backend { Tx, User }
 import ../share/status { Answer }
 import ./answers
+import ./departure { Departure }
 import ./importing
 import ./models { ModelForm }
 import ./shown_model { Stamp }
@@ -16,6 +17,7 @@ pub type Mutation =
   | withdraw(Seen<Stamp>)
   | mark(Seen<Stamp>, Mark)
   | add(ModelForm)
+  | bring_back(ModelForm, Seen<Departure>)
   | correct(Text, Edit<ModelForm>)
   | paste(Text)
 
@@ -81,6 +83,7 @@ fn send(edit db: State, user: User, edit tx: Tx, mutation: Mutation, booked_from
     :withdraw(seen) => answers.withdraw(user, edit db, edit tx, seen)
     :mark(seen, done) => workshop.mark(user, edit db, edit tx, seen, done)
     :add(entered) => _ = models.add(user, edit db, edit tx, entered)
+    :bring_back(entered, seen) => _ = models.bring_back(user, edit db, edit tx, entered, seen)
     :correct(id, change) => _ = models.correct(user, edit db, edit tx, id, change)
     :paste(text) => _ = importing.paste(user, edit db, edit tx, text)
   }

@@ -10,7 +10,7 @@ import ./state { State }
 pub data Departure { model_id: Text, number: Text, day: Date }
 
 // The last model with this number to have left in this way.
-pub fn latest(db: State, number: Str, exit: Exit) -> Departure? {
+fn latest(db: State, number: Str, exit: Exit) -> Departure? {
   claim (result is not none) == ledger.has_left(db, unicode.name_key(number), exit)
 
   former = db.models.all_with_key(it => it.former_number, unicode.name_key(number)).to_list()
@@ -23,6 +23,10 @@ pub fn latest(db: State, number: Str, exit: Exit) -> Departure? {
   copy try departures.max_by(it => (it.day, it.model_id[..]))
 }
 
+pub fn last_collection(db: State, number: Str) -> Departure {
+  latest(db, number, :collected) else fail calls.not_found("No such model has been collected.")
+}
+
 pub fn check_not_scrapped(db: State, number: Str) {
   hull = latest(db, number, :scrapped) else return
   fail hull.refusal("scrapped", "Its number can't be used again.")
@@ -31,6 +35,7 @@ pub fn check_not_scrapped(db: State, number: Str) {
 pub fn check_not_collected(db: State, number: Str) {
   hull = latest(db, number, :collected) else return
   fail hull.refusal("collected", "If it has come back, enter it with “Enter a model”.")
+    .with_code("was_collected")
 }
 
 fn Departure.refusal(self, how: Str, advice: Str) -> calls.CallError {

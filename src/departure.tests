@@ -1,9 +1,14 @@
+import calls { Seen }
+import tasks
 import test_tabs { BrowserTab, css }
-import server/scenarios
+import server/scenarios { kill, start, wait }
+import ../share/lengths { ModelLength }
+import ./answers { answer_for }
 import ./example { Example }
 import ./main { play }
 import ./space { add_need }
-import ./models
+import ./models { ModelForm }
+import ./workshop { Mark }
 
 // Fills in the form with the old details of M-7412, and presses Save.
 fn enter_night_ferry(book: Example) -> BrowserTab {
@@ -43,5 +48,81 @@ test "a collected hull that comes back takes its space, once the chief has said 
     expect tab.screen().contains("gives back the 7.40 m that it took")
     tab.click("Yes, mark it")
     expect book.space() == "7.40 freed, 0.00 promised, 9.60 missing"
+  })
+}
+
+fn bring_back(book: Example, number: Str) -> Text {
+  collection = Seen.of(book.kees.send(Server.models.last_collected(number)))
+  book.kees.send(Server.models.bring_back(book.form(number), collection))
+}
+
+test "a return takes only what's really free, and a correction doesn't change what it took"
+    with scenarios, test_tabs {
+  play(() => {
+    book = Example()
+    book.mark("M-7412", :collected)
+    book.kees.send(Server.space.move_in(Seen.of(add_need(book.kees, 5))))
+    answer_for(book.ann, book.id("M-7655"), :scrap)
+    expect book.space() == "2.40 freed, 9.80 promised, 0.00 missing"
+    id = bring_back(book, "M-7412")
+    expect book.space() == "0.00 freed, 9.80 promised, 0.00 missing"
+    expect book.ann.open_tab("/models/{id}").texts(css(".timeline p"))
+      == ["Came back, and took 2.40 m of the freed space."]
+
+    length: ModelLength = each(7.4, 1)
+    book.correct("M-7412", ModelForm { ..book.form("M-7412"), number: "m-7412", length })
+    kill()
+    start([])
+    expect book.space() == "0.00 freed, 9.80 promised, 0.00 missing"
+    done = each(Mark.struck_out, Mark.collected, Mark.scrapped)
+    book.mark("m-7412", done)
+    freed = if done is :struck_out { "2.40" } else { "{length}" }
+    expect book.space() == "{freed} freed, 9.80 promised, 0.00 missing"
+  })
+}
+
+test "a yes only counts for the last collection, and not once the hull is back or scrapped"
+    with scenarios {
+  play(() => {
+    book = Example()
+    book.mark("M-7412", :collected)
+    first = Seen.of(book.kees.send(Server.models.last_collected("M-7412")))
+    late_yes = Server.models.bring_back(book.form("M-7412"), first)
+    _ = bring_back(book, "M-7412")
+    expect book.kees.send(late_yes) fails e
+      and e.message.starts_with("Another model on the shelves")
+    wait(24h)
+    book.mark("M-7412", :collected)
+    expect book.kees.send(late_yes) fails e and e.message.contains("collected again")
+    expect book.kees.send(Server.models.add(book.form("M-7412"))) fails e
+      and e.message.starts_with("M-7412 was collected on 2 March 2027.")
+    _ = bring_back(book, "M-7412")
+    book.mark("M-7412", :scrapped)
+    expect bring_back(book, "M-7412") fails e and e.message.starts_with("M-7412 was scrapped")
+    expect book.kees.send(
+      Server.models.bring_back(ModelForm { ..book.form("M-7412"), number: "M-1" }, first)
+    ) fails e and e.kind is :not_found
+  })
+}
+
+test "a return and new work at the same moment don't both get the freed space" with scenarios {
+  play(() => {
+    book = Example()
+    book.mark("M-7412", :collected)
+    work = Seen.of(add_need(book.kees, 5))
+    collection = Seen.of(book.kees.send(Server.models.last_collected("M-7412")))
+    coming_back = Server.models.bring_back(book.form("M-7412"), collection)
+    simulate(only: [], () => {
+      statuses = tasks.map_index(3, i => {
+        if i == 0 {
+          return book.kees.post_call(Server.space.move_in(work)).status()
+        }
+
+        book.kees.post_call(coming_back).status()
+      })
+
+      expect statuses[0] == 200 and statuses.count(it => it == 200) == 2
+      expect book.space() == "0.00 freed, 0.00 promised, 0.00 missing"
+    })
   })
 }

@@ -1,5 +1,6 @@
 // What has happened to a model, and who did it.
 import server/backend { User }
+import ../share/lengths { Metres }
 import ../share/status { Answer, Exit }
 import ./access
 import ./account
@@ -8,6 +9,7 @@ import ./state { State }
 
 pub type Change =
   | entered
+  | came_back(took: Metres)
   | corrected(differences: List<Text>)
   | answered(answer: Answer, cancels_permission: Bool)
   | withdrawn
@@ -25,11 +27,19 @@ export query of_model(user: User, db: State, id: Text) -> List<Event> {
       revision: version.model.revision,
       at: version.at,
       author: account.name_of(db, version.author_id),
-      change: if i == 0 { :entered } else { change_between(versions[i - 1].model, version.model) },
+      change: if i == 0 {
+        arrival(version.model)
+      } else {
+        change_between(versions[i - 1].model, version.model)
+      },
     })
   }
 
   events
+}
+
+fn arrival(first: Model) -> Change {
+  if first.took is some(length) { :came_back(length) } else { :entered }
 }
 
 fn change_between(was: Model, now: Model) -> Change {

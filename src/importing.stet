@@ -4,7 +4,6 @@ import unicode
 import server/backend { Tx, User }
 import ./access
 import ./client { Client, Name }
-import ./departure
 import ./ledger
 import ./models { ModelForm }
 import ./sheet
@@ -21,10 +20,10 @@ export mutation paste(user: User, edit db: State, edit tx: Tx, text: Text) -> In
     }
 
     owner_id = find_or_add_client(edit db, edit tx, row.owner)
-    {
-      _ = models.enter(edit db, edit tx, ModelForm { ..row.entered, owner_id })
-      departure.check_not_collected(db, row.entered.number)
-    } catch calls.CallError(refusal) {
+    _ = models.enter(edit db, edit tx, ModelForm {
+      ..row.entered,
+      owner_id,
+    }) catch calls.CallError(refusal) {
       fail sheet.problem(row.line, refusal.message)
     }
   }

@@ -10,11 +10,13 @@ import ./planning { Balance }
 import ./shown_model { ShownModel }
 import ./state { State }
 
+// This is below zero for a returned hull that's on the shelves.
 pub fn freed_by(saved: Model) -> Int {
-  if saved.status is :gone(:scrapped, _) | :gone(:collected, _) {
-    saved.details.length.units
-  } else {
-    0
+  taken = if saved.took is some(length) { length.units } else { 0 }
+  match saved.status {
+    :gone(:scrapped, _) | :gone(:collected, _) => saved.details.length.units - taken
+    :gone(:struck_out, _) => 0
+    else => -taken
   }
 }
 
@@ -35,13 +37,13 @@ pub fn used_by(work: Need) -> Int {
   if work.reused is some(length) { length.units } else { 0 }
 }
 
-// What hulls have left behind, and no work has moved into.
+// What hulls have left behind, and neither work nor a returned hull has taken.
 pub spec fn free_space(db: State) -> Int {
   db.models.entries().sum(((_, saved)) => freed_by(saved))
     - db.needs.entries().sum(((_, work)) => used_by(work))
 }
 
-// This reads every model, so the rules skip it unless work moves in or the book starts empty.
+// This reads every model, so the rules skip it unless space is taken or the book starts empty.
 pub fn count_free_space(db: State) -> Int {
   claim result == free_space(db)
 
@@ -91,6 +93,7 @@ pub proof fn totals_agree(shown: [ShownModel], rows: [(Text, Model)], today: Dat
   require shown_model.are_true_to(shown, rows, today)
 
   claim shown.sum(it => if it.standing is :scrapped | :collected { it.length } else { 0 }).units
+      - shown.sum(it => if it.standing is :struck_out { 0 } else { it.took }).units
     == rows.sum(((_, saved)) => freed_by(saved))
   claim shown.sum(it => if it.standing is :to_scrap | :to_collect { it.length } else { 0 }).units
     == rows.sum(((_, saved)) => promised_by(saved, today))

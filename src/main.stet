@@ -31,6 +31,7 @@ claim never uses state.State.save_model except [
   answers.record,
   answers.withdraw,
   models.add,
+  models.bring_back,
   models.correct,
   importing.paste,
   workshop.mark,

@@ -2,7 +2,7 @@
 // for access.stet. A step that's refused says why, in words for someone whose screen may be behind.
 import calls
 import time { Date }
-import ../share/lengths { ModelLength }
+import ../share/lengths { ModelLength, TakenLength }
 import ../share/status { Answer, Decision, Status }
 import ./calendar
 import ./client { Name, ShortText }
@@ -21,12 +21,13 @@ pub data Details {
 }
 
 // `revision` counts the times that it has been saved, and `times_tested` its tests since it was
-// entered.
+// entered. A collected hull that comes back is a new model, and only those have `took`.
 pub data Model {
   details: Details,
   status: Status = :idle,
   times_tested: Int = 0,
   revision: Int = 0,
+  took: TakenLength? = none,
 }
 
 // A line of a model's history: how it was saved, when, and by whom.

@@ -57,14 +57,15 @@ pub fn number_may_be_used(was: Model?, now: Model?, before: State) -> Bool {
     and (was is none or not ledger.has_left(before, number, :collected))
 }
 
-// It takes its length, or all that's really free if that's less.
+// It takes its length, or all that's really free if that's less, and nothing changes that later.
 pub fn only_a_return_takes_space(was: Model?, now: Model?, before: State) -> Bool {
-  (none, some(entered)) = (was, now) else return true
-  taken = -ledger.freed_by(entered)
-  if ledger.has_left(before, unicode.name_key(entered.details.number), :collected) {
-    taken == min(entered.details.length.units, ledger.count_free_space(before))
+  saved = now else return true
+  if was is some(earlier) { return saved.took == earlier.took }
+  if ledger.has_left(before, unicode.name_key(saved.details.number), :collected) {
+    saved.took is some(taken)
+      and taken.units == min(saved.details.length.units, ledger.count_free_space(before))
   } else {
-    taken == 0
+    saved.took is none
   }
 }
 

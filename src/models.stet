@@ -1,5 +1,5 @@
 // The register of models, which the workshop chief keeps.
-import calls { Edit }
+import calls { Edit, Seen }
 import time { Date }
 import unicode
 import server/backend { Now, Tx, User }
@@ -7,10 +7,11 @@ import ../share/lengths { ModelLength }
 import ./access
 import ./calendar { today }
 import ./client { Name, ShortText }
-import ./departure
+import ./departure { Departure }
 import ./ledger
 import ./model { Details, Model, ModelNumber }
 import ./shown_model { ShownModel }
+import ./space
 import ./state { State }
 
 pub data ModelForm {
@@ -49,6 +50,7 @@ export query one(user: User, db: State, now: Now, id: Text) -> ModelPage {
   }
 }
 
+// This refuses a collected model's number, and the page then asks whether the hull is back.
 export mutation add(user: User, edit db: State, edit tx: Tx, entered: ModelForm) -> Text {
   access.permit(user, :run_workshop)
   enter(edit db, edit tx, entered)
@@ -57,12 +59,48 @@ export mutation add(user: User, edit db: State, edit tx: Tx, entered: ModelForm)
 pub fn enter(edit db: State, edit tx: Tx, entered: ModelForm) -> Text {
   claim ledger.free_space(db) == ledger.free_space(old db)
 
+  (id, new_model) = checked_entry(db, edit tx, entered)
+  departure.check_not_collected(db, entered.number)
+  db.save_model(tx, id, new_model)
+  id
+}
+
+export query last_collected(user: User, db: State, number: Text) -> Departure {
+  access.permit(user, :run_workshop)
+  departure.last_collection(db, number)
+}
+
+// Enters a hull that has come back. `seen` is the collection that the chief was told of.
+export mutation bring_back(
+  user: User,
+  edit db: State,
+  edit tx: Tx,
+  entered: ModelForm,
+  seen: Seen<Departure>,
+) -> Text {
+  claim if succeeds {
+    ledger.free_space(db) == max(0, ledger.free_space(old db) - entered.length.units)
+  }
+
+  access.permit(user, :run_workshop)
+  (id, new_model) = checked_entry(db, edit tx, entered)
+  seen.check_unchanged(
+    departure.last_collection(db, entered.number),
+    message: "{entered.number} has been collected again since you were asked. Check it, and try again.",
+  )
+
+  freed = space.balance_of(db, user, shown_model.all(db, user, today(tx.now))).freed
+  db.save_model(tx, id, Model { ..new_model, took: min(freed, entered.length) })
+  id
+}
+
+// A model that's ready to be saved, and its id.
+fn checked_entry(db: State, edit tx: Tx, entered: ModelForm) -> (Text, Model) {
   id = tx.new_id()
   if db.models.has(id) { panic("a new id is already in use") }
   new_model = Model(checked_details(db, id, entered), today(tx.now))
   departure.check_not_scrapped(db, entered.number)
-  db.save_model(tx, id, new_model)
-  id
+  (id, new_model)
 }
 
 export mutation correct(

@@ -6,7 +6,7 @@ import ./shown_model { ShownModel }
 
 pub data Balance {
   needed: Metres,
-  freed: Metres,     // The hulls have left, and no new work has moved in yet.
+  freed: Metres,     // The hulls have left, and nothing has taken their place.
   promised: Metres,  // The hulls are still here.
   missing: Metres,
 }
@@ -24,7 +24,8 @@ table is_promised(standing: Standing) -> Bool {
 // `reused` is the freed space that new work has already moved into.
 pub fn balance(models: [ShownModel], needed: Metres, reused: Metres) -> Balance {
   // These don't call the tables above, so that one slip can't change both.
-  claim result.freed + reused
+  spec taken_back = models.sum(model => if model.standing is :struck_out { 0 } else { model.took })
+  claim result.freed + reused + taken_back
     == models.sum(model => if model.standing is :scrapped | :collected { model.length } else { 0 })
   claim result.promised
     == models.sum(model => if model.standing is :to_scrap | :to_collect { model.length } else { 0 })
@@ -32,7 +33,8 @@ pub fn balance(models: [ShownModel], needed: Metres, reused: Metres) -> Balance 
   claim result.missing >= 0 and result.freed + result.promised + result.missing >= needed
   claim result.missing == 0 or result.freed + result.promised + result.missing == needed
 
-  freed = total_length(models.filter(model => is_freed(model.standing))) - reused
+  taken = models.sum(model => if model.standing == :struck_out { 0 } else { model.took })
+  freed = total_length(models.filter(model => is_freed(model.standing))) - reused - taken
   promised = total_length(models.filter(model => is_promised(model.standing)))
   Balance { needed, freed, promised, missing: max(0, needed - freed - promised) }
 }

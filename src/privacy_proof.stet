@@ -41,6 +41,7 @@ pub type Query =
   | models
   | models_of(id: Text)
   | model(id: Text)
+  | last_collected(number: Text)
   | space
 
 pub fn other_queries_ignore_files(
@@ -61,6 +62,8 @@ pub fn other_queries_ignore_files(
     :models => ignores_files(edit db, user, other, it => models.list(user, it, now))
     :models_of(id) => ignores_files(edit db, user, other, it => models.owned_by(user, it, now, id))
     :model(id) => ignores_files(edit db, user, other, it => models.one(user, it, now, id))
+    :last_collected(number) =>
+      ignores_files(edit db, user, other, it => models.last_collected(user, it, number))
     :space => ignores_files(edit db, user, other, it => space.overview(user, it, now))
   }
 }

@@ -3,7 +3,7 @@ import calls { Seen }
 import fields
 import time { Date }
 import server/backend { User }
-import ../share/lengths { ModelLength }
+import ../share/lengths { Metres, ModelLength }
 import ../share/status { Standing, Status }
 import ./access
 import ./model { Model }
@@ -30,6 +30,7 @@ pub data ShownModel {
   idle_months: Int,
   status: Status,
   standing: Standing,
+  took: Metres = 0,  // The freed space that it took, if it came back.
 }
 
 pub ShownModel is fields.Fields
@@ -45,6 +46,7 @@ pub spec fn ShownModel.is_true_to(self, id: Str, saved: Model, today: Date) -> B
     and @last_tested == saved.details.last_tested
     and @status == saved.status
     and @standing == saved.status.standing(today)
+    and @took == (saved.took else 0)
 }
 
 // Whether `shown` has each of these rows once, and nothing else.
@@ -70,6 +72,7 @@ pub fn show(db: State, user: User, id: Str, saved: Model, today: Date) -> ShownM
     idle_months: details.last_tested.months_until(today),
     status: saved.status,
     standing: saved.status.standing(today),
+    took: saved.took else 0,
   }
 }
 

@@ -1,7 +1,7 @@
 // These tests break each rule on purpose. The mutations never do, so nothing else would notice if a
 // rule were weakened or removed.
 import ../share/job_titles { Role }
-import ../share/lengths { Metres, NeededLength }
+import ../share/lengths { Metres, NeededLength, TakenLength }
 import ../share/status { Exit, Status }
 import ./model { Details, ferry, march_1, says }
 
@@ -152,7 +152,8 @@ test "a scrapped model's number is never used again, and a collected one's only 
   var before = with_ferry(:gone(exit, march_1))
   before.models.insert("tug", Model { details: Details { ..ferry().details, number: "M-2" } })
   again = Model { details: Details { ..ferry().details, number: each("M-1", "m-1 ") } }
-  expect is_allowed(:chief, before, db => db.save_model(tx_of(:chief), "new", again))
+  entry = Model { ..again, took: if exit is :collected { 6.5 } else { none } }
+  expect is_allowed(:chief, before, db => db.save_model(tx_of(:chief), "new", entry))
     == (exit is not :scrapped)
   expect is_allowed(:chief, before, db => db.save_model(tx_of(:chief), "tug", again))
     == (exit is :struck_out)
@@ -260,4 +261,29 @@ fn who_may_move_both(length: NeededLength) -> List<Role> {
 test "two pieces of work can't share the same freed space" {
   expect who_may_move_both(3.25) == [:chief]
   expect who_may_move_both(3.26).is_empty()
+}
+
+// The ferry has been collected, and work has used this much of its 6.5 m.
+fn may_enter(number: Str, reused: Metres, took: TakenLength?) -> Bool {
+  var before = with_ferry(:gone(:collected, march_1))
+  before.needs.put("dredger", dredger(9, reused: reused))
+  entry = Model { details: Details { ..ferry().details, number, length: 4 }, took }
+  is_allowed(:chief, before, db => db.save_model(tx_of(:chief), "new", entry))
+}
+
+test "a returned hull takes its length or all that's free, and any other model takes nothing" {
+  took: TakenLength? = each(none, 0, 1.5, 4, 6.5)
+  expect may_enter("m-1", 0, took) == (took == 4)
+  expect may_enter("m-1", 5, took) == (took == 1.5)
+  expect may_enter("m-1", 6.5, took) == (took == 0)
+  expect may_enter("M-2", 0, took) == (took is none)
+}
+
+test "what a returned hull took stays as it is" {
+  var before = with_ferry(:gone(:collected, march_1))
+  before.models.insert("back", Model { ..ferry(), took: 2 })
+  took: TakenLength? = each(none, 1, 2, 3)
+  shortened = Model { details: Details { ..ferry().details, length: 1 }, took }
+  expect is_allowed(:chief, before, db => db.save_model(tx_of(:chief), "back", shortened))
+    == (took == 2)
 }

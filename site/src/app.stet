@@ -15,12 +15,16 @@ import ./reset_screens
 import ./shelves_screen
 import ./sign_in { SignInForm }
 import ./workshop_screen
+import ../../src/models
 import ../../src/workshop
 import ../../src/space
 
 // These can't be undone, so the page asks first.
 claim before Server.workshop.mark(_, _) { dialog.confirm returned true }
 claim before Server.space.move_in(_) { dialog.confirm returned true }
+
+// Only the chief can tell a hull that's back from a number that was typed by mistake.
+claim before Server.models.bring_back(_, _) { dialog.confirm returned true }
 
 // The browser draws every screen, so that dates are written day first.
 const config = site.Config { render: :in_browser }

@@ -63,6 +63,8 @@ fn consequence(model: ShownModel, mark: Mark) -> Text {
     :scrapped | :collected =>
       "{model.owner}: {wording.outlook(model)}. It frees {wording.metres(model.length)}."
     :tested => "It will count as idle from today."
+    :struck_out if model.took > 0 =>
+      "It's struck out of the book, and gives back the {wording.metres(model.took)} that it took."
     :struck_out => "It's struck out of the book, and frees no space."
   }
 }

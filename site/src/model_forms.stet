@@ -1,5 +1,7 @@
 // The chief's dialogs for entering a model and correcting one.
+import calls
 import editing { Draft }
+import locale
 import text_search
 import widgets/combobox
 import widgets/dialog { Dialog }
@@ -7,6 +9,7 @@ import widgets/toasts
 import ../../src/clients
 import ../../src/models { ModelForm, ModelPage }
 import ./form_parts { Field, SaveOrCancel }
+import ./wording { metres }
 
 pub view NewModel(on.close) {
   var draft = Draft<ModelForm>.blank()
@@ -16,9 +19,10 @@ pub view NewModel(on.close) {
       edits={edit @draft}
       key={1}
       on.submit={
-        _ = await Server.models.add(form)
-        toasts.show("The model is in the book.", kind: :success)
-        on.close()
+        if await enter(form) {
+          toasts.show("The model is in the book.", kind: :success)
+          on.close()
+        }
       }
     >
       <h2>"New model"</h2>
@@ -26,6 +30,32 @@ pub view NewModel(on.close) {
       <SaveOrCancel on.cancel={on.close()}/>
     </form>
   </Dialog>
+}
+
+// Returns whether the model was saved.
+fn enter(entered: ModelForm) -> Bool {
+  _ = await Server.models.add(entered) catch refusal {
+    if refusal.code != "was_collected" { fail refusal }
+    return await ask_and_bring_back(entered)
+  }
+
+  true
+}
+
+fn ask_and_bring_back(entered: ModelForm) -> Bool {
+  hull = await Server.models.last_collected(entered.number)
+  is_back = await dialog.confirm(
+    "Has {hull.number} come back?",
+    detail: "{hull.number} was collected on {locale.date(hull.day)}. If it's back, it takes up to {metres(entered.length)} of the freed space.",
+    accept: "Yes, it's back",
+    decline: "No",
+  )
+
+  if not is_back { return false }
+
+  // allow(unchecked-edit): No refresh changes `hull`, so it's what the question showed.
+  _ = await Server.models.bring_back(entered, calls.Seen.of(hull))
+  true
 }
 
 pub view ModelEditor(saved: ModelPage, on.close) {

@@ -2,6 +2,7 @@
 import locale
 import ../../share/status { Answer }
 import ../../src/history { Change, Event }
+import ./wording
 
 pub view ModelHistory(events: List<Event>) {
   <ol class="timeline">
@@ -20,6 +21,7 @@ pub view ModelHistory(events: List<Event>) {
 fn describe(change: Change) -> Text {
   match change {
     :entered => "Entered in the book."
+    :came_back(took) => "Came back, and took {wording.metres(took)} of the freed space."
     :corrected(differences) => "Changed {locale.list(differences)}."
     :answered(answer, false) => what_they_said(answer)
     :answered(answer, true) => "{what_they_said(answer)} That canceled the permission to scrap."
