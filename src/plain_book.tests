@@ -9,6 +9,7 @@ import ../share/status { Decision }
 import ./answers
 import ./call_list { Call }
 import ./history
+import ./importing { headings }
 import ./laboratory { Hull, Laboratory }
 import ./main { play }
 import ./model { date, march_1, says }
@@ -19,19 +20,29 @@ import ./space { NeedForm }
 import ./workshop { Mark }
 
 data PlainModel {
+  id: Text,
   hull: Hull,
   length: Metres,
   last_tested: Date,
   answer: Decision? = none,
   is_here: Bool = true,
   changes: Int = 1,
+  took: Metres = 0,
 }
 
 // The freed space is a running total here, where the server adds it up each time.
-data Book { models: List<PlainModel>, today: Date, waiting: List<Metres> = [], freed: Metres = 0 }
+data Book {
+  models: List<PlainModel>,  // The latest entry of each hull.
+  today: Date,
+  waiting: List<Metres> = [],
+  freed: Metres = 0,
+  scrapped: List<Hull> = [],
+  collected: List<Hull> = [],
+}
 
-fn Book.new() -> Book {
+fn Book.new(lab: Laboratory) -> Book {
   entered = Hull.all.map(hull => PlainModel {
+    id: lab.id(hull),
     hull,
     length: hull.length,
     last_tested: date(hull.last_tested),
@@ -55,10 +66,12 @@ fn Book.mark(edit self, hull: Hull, done: Mark) -> Bool {
   match (done, it.answer) {
     (:scrapped, some(:scrap)) | (:collected, some(:collect(_))) => @freed += it.length
     (:tested, some(:new_test(day))) if day <= @today => it.last_tested = @today
-    (:struck_out, none) => {}
+    (:struck_out, none) => @freed += it.took
     else => return false
   }
 
+  if done is :scrapped { @scrapped.push(hull) }
+  if done is :collected { @collected.push(hull) }
   it.is_here = done is :tested
   it.answer = none
   it.changes += 1
@@ -78,7 +91,7 @@ fn Book.to_ask(self) -> List<Hull> {
     it => it.is_here and (it.answer is none or (it.answer is some(:keep(until)) and until < @today))
   )
   var asked = List<Hull>(), missing = @balance().missing
-  for it in idle.sorted_by(it => (it.last_tested, -it.length.units)) {
+  for it in idle.sorted_by(it => (it.last_tested, -it.length.units, it.id[..])) {
     if missing > 0 { asked.push(it.hull) }
     missing -= it.length
   }
@@ -87,7 +100,8 @@ fn Book.to_ask(self) -> List<Hull> {
 }
 
 fn Book.to_chase(self) -> List<Hull> {
-  @models.filter(it => it.answer is some(:collect(by)) and by < @today).map(it => it.hull)
+  overdue = @models.filter(it => it.answer is some(:collect(by)) and by < @today)
+  overdue.sorted_by(it => it.id[..]).map(it => it.hull)
 }
 
 // The owner of the first model is called first, about all of theirs.
@@ -96,7 +110,7 @@ fn by_owner(hulls: [Hull]) -> List<Text> {
 }
 
 fn numbers(listed: [Call]) -> List<Text> {
-  listed.flat_map(call => call.models.map(shown => shown.number))
+  listed.flat_map(call => call.models.map(shown => shown.number.upper_ascii()))
 }
 
 fn expect_same(lab: Laboratory, book: Book) {
@@ -111,10 +125,8 @@ fn expect_same(lab: Laboratory, book: Book) {
 fn take_model_step(lab: Laboratory, edit book: Book, edit dice: random.Rng) {
   (hull, is_current) = (Hull.all[dice.below(4)], dice.below(5) > 0)
   was = copy book.models[Int(hull)]
-  seen = Seen.of(Stamp {
-    id: lab.id(hull),
-    revision: if is_current { was.changes } else { was.changes - 1 },
-  })
+  seen =
+    Seen.of(Stamp { id: was.id, revision: if is_current { was.changes } else { was.changes - 1 } })
 
   day = book.today.plus_days(dice.below(2)) else never
   (reply, is_allowed) = match dice.below(9) {
@@ -152,23 +164,50 @@ fn move_in_oldest(lab: Laboratory, edit book: Book) {
 
 fn lengthen(lab: Laboratory, edit book: Book, hull: Hull) {
   edit it = book.models[Int(hull)]
-  saved = lab.kees.send(Server.models.one(lab.id(hull))).form
+  saved = lab.kees.send(Server.models.one(it.id)).form
   change = Edit.of(saved, ModelForm { ..saved, length: it.length + 0.1 })
-  expect (lab.kees.post_call(Server.models.correct(lab.id(hull), change)).status() == 200)
-    == it.is_here
+  expect (lab.kees.post_call(Server.models.correct(it.id, change)).status() == 200) == it.is_here
   if it.is_here {
     it.length += 0.1
     it.changes += 1
   }
 }
 
+// Enters a hull's number once more, by a sheet or by the form, and says yes if asked.
+fn enter_again(lab: Laboratory, edit book: Book, hull: Hull, edit dice: random.Rng) {
+  was = copy book.models[Int(hull)]
+  (is_by_sheet, length) = (dice.below(4) == 0, Metres.units(100 + dice.below(900)))
+  number = if dice.below(2) == 0 { hull.number.lower_ascii() } else { Text(hull.number) }
+  entered = ModelForm { ..lab.kees.send(Server.models.one(was.id)).form, number, length }
+  is_return = book.collected.has(hull)
+  reply = if is_by_sheet {
+    owner = if hull.is_of_maas { "Maas Ferries" } else { "Fjord Tankers" }
+    row = "{number};{hull.name};{owner};{length};{entered.last_tested}"
+    lab.kees.post_call(Server.importing.paste("{headings}{row}"))
+  } else if is_return {
+    expect lab.kees.send(Server.models.add(entered)) fails _
+    collection = lab.kees.send(Server.models.last_collected(number))
+    lab.kees.post_call(Server.models.bring_back(entered, Seen.of(collection)))
+  } else {
+    lab.kees.post_call(Server.models.add(entered))
+  }
+
+  is_allowed = not (was.is_here or book.scrapped.has(hull) or (is_return and is_by_sheet))
+  expect (reply.status() == 200) == is_allowed and reply.status() < 500
+  if not is_allowed { return }
+  took: Metres = if is_return { min(length, book.freed) } else { 0 }
+  id = copy (lab.kees.send(Server.models.list()).last() else never).id
+  book.models[Int(hull)] = PlainModel { id, hull, length, last_tested: was.last_tested, took }
+  book.freed -= took
+}
+
 test "the server agrees with a plain book" (seed: u32) with scenarios {
   set_time_limit(3m)
   play(() => {
     lab = Laboratory()
-    var book = Book(), dice = random.new(seed)
-    for _ in 0..60 {
-      match dice.below(20) {
+    var book = Book(lab), dice = random.new(seed)
+    for _ in 0..72 {
+      match dice.below(24) {
         0..=2 => ask_for_space(lab, edit book, Metres.units(100 + dice.below(700)))
         3 | 4 => move_in_oldest(lab, edit book)
         5 => lengthen(lab, edit book, Hull.all[dice.below(4)])
@@ -178,6 +217,7 @@ test "the server agrees with a plain book" (seed: u32) with scenarios {
           start([])
           book.today = book.today.plus_days(1) else never
         }
+        7..=10 => enter_again(lab, edit book, Hull.all[dice.below(4)], edit dice)
         else => take_model_step(lab, edit book, edit dice)
       }
 
@@ -185,7 +225,7 @@ test "the server agrees with a plain book" (seed: u32) with scenarios {
     }
 
     for it in book.models {
-      expect lab.kees.send(Server.history.of_model(lab.id(it.hull))).size == it.changes
+      expect lab.kees.send(Server.history.of_model(it.id)).size == it.changes
     }
   })
 }
