@@ -1,6 +1,8 @@
 import test_tabs { css }
-import server/scenarios { anonymous }
+import server/scenarios { anonymous, kill, start, wait }
 import ./account { signed_in }
+import ./answers { answer_for, seen_now }
+import ./example { Example }
 import ./main { play }
 import ./people { invited }
 import ./team { manager }
@@ -53,5 +55,57 @@ test "the form says so if a client's manager never joined" with scenarios, test_
     tab = anouk.open_tab("/clients/{id}")
     tab.click("Edit client")
     expect tab.texts(css("option")) == ["Nobody yet", "Anouk", "Someone who never joined"]
+  })
+}
+
+const nordkapp = ClientDetails { name: "Nordkapp Tankers" }
+
+test "a client isn't renamed while their permission to scrap stands, even from an older form"
+    with scenarios, test_tabs {
+  play(() => {
+    book = Example()
+    (id, user) = (book.owner_of("M-7655"), each(book.kees, book.bo))
+    tab = user.open_tab("/clients/{id}")
+    tab.click("Edit client")
+    tab.type("Company", each("Somebody Else", "NORDKAPP Tankers"))
+    answer_for(book.ann, book.id("M-7655"), :scrap)
+    tab.click("Save")
+    expect user.send(Server.clients.one(id)).details == nordkapp
+    expect tab.is_visible(
+      "M-7655 has a permission to scrap under this name. An account manager has to withdraw the permission first."
+    )
+
+    tab.type("Company", "Nordkapp Tankers")
+    tab.type("Town and country", "Bergen")
+    tab.click("Save")
+    expect user.send(Server.clients.one(id)).details.place == "Bergen"
+    expect tab.count(css(".renames li")) == 0
+  })
+}
+
+test "a client's page shows everyone each rename, newest first, after a restart too"
+    with scenarios, test_tabs {
+  play(() => {
+    book = Example()
+    (id, tanker) = (book.owner_of("M-7655"), book.id("M-7655"))
+    answer_for(book.ann, tanker, :scrap)
+    book.ann.send(Server.answers.withdraw(seen_now(book.ann, tanker)))
+    shipping = ClientDetails { name: "Nordkapp Shipping" }
+    _ = book.kees.send(Server.clients.update(id, Edit.of(nordkapp, shipping)))
+    wait(2h)
+    _ = book.bo.send(Server.clients.update(id, Edit.of(shipping, nordkapp)))
+    kill()
+    start([])
+    for user in [copy book.kees, copy book.ann, signed_in("admin")] {
+      tab = user.open_tab("/clients/{id}")
+      expect tab.texts(css(".renames p")) == [
+        "Renamed from Nordkapp Shipping to Nordkapp Tankers.",
+        "Renamed from Nordkapp Tankers to Nordkapp Shipping.",
+      ]
+      expect tab.texts(css(".renames small"))
+        == ["Bo, 1 Mar 2027, 11:00", "Kees, 1 Mar 2027, 09:00"]
+    }
+
+    expect book.ann.open_tab("/clients/{book.owner_of("M-7412")}").count(css(".renames li")) == 0
   })
 }

@@ -30,6 +30,10 @@ pub fn Example.form(self, number: Str) -> ModelForm {
   @kees.send(Server.models.one(@id(number))).form
 }
 
+pub fn Example.owner_of(self, number: Str) -> Text {
+  @kees.send(Server.models.one(@id(number))).model.owner_id
+}
+
 pub fn Example.correct(self, number: Str, entered: ModelForm) {
   _ = @kees.send(Server.models.correct(@id(number), Edit.of(@form(number), entered)))
 }
