@@ -11,6 +11,8 @@ pub type ShortText = Text where it.char_count() <= 100, "Keep this to 100 charac
 // `manager_id` is the account manager who usually calls them.
 pub data Client { name: Name, place: ShortText = "", manager_id: Text? = none }
 
+pub data Rename { old_name: Name, new_name: Name, at: Moment, author_id: Text }
+
 pub data Contact { person: ShortText = "", phone: ShortText = "", email: Email? = none }
 
 pub type NoteText = Text

@@ -5,7 +5,8 @@ import server/members
 import server/private_rows { Private }
 import server/saved_state
 import server/store
-import ./client { CallNote, Client, Contact, Name }
+import ./client { CallNote, Client, Contact, Name, Rename }
+import ./client_rules
 import ./ledger
 import ./model { Model, Version }
 import ./model_rules
@@ -42,6 +43,7 @@ pub type State {
   // By user id. Show these to others, and not email addresses.
   pub names: store.Table<Text, Name> = store.Table(),
   pub clients: store.Table<Text, Client, store.InMemory, ClientIndexes> = store.Table(),
+  pub renames: store.Table<(Text, Int), Rename> = store.Table(),  // by client id, and then in turn
   pub models: store.Table<Text, Model, store.InMemory, ModelIndexes> = store.Table(),
   pub history: store.Table<(Text, Int), Version> = store.Table(),  // by model id and revision
   pub needs: store.Table<Text, Need> = store.Table(),
@@ -80,7 +82,7 @@ pub State is saved_state.Stored {
   // This runs after every change, and if a rule is broken, nothing is saved. Each `proved require`
   // shows that no mutation can break that rule.
   fn rules(before: State, after: State, edit tx: saved_state.Tx) {
-    State { names, clients, models, history, needs, contacts, notes } = after
+    State { names, clients, renames, models, history, needs, contacts, notes } = after
     role = roles.with_rank(tx.role)
 
     // A visitor's change, or a job's, has the rank 0, which is also an account manager's. This is a
@@ -100,6 +102,27 @@ pub State is saved_state.Stored {
     kept_clients =
       tx.keeps_rule("managers and the chief keep the clients, and erase none", clients_are_kept)
     proved require kept_clients
+
+    same_name = clients.all_changes(
+      before.clients,
+      (id, _, _) => client_rules.name_stays_with_its_permission(id, before, after),
+    )
+    kept_same_name = tx.keeps_rule("a name stays while its permission to scrap stands", same_name)
+    proved require kept_same_name
+
+    renaming = clients.all_changes(
+      before.clients,
+      (id, _, _) => client_rules.rename_is_recorded(id, before, after),
+    )
+    kept_renaming = tx.keeps_rule("each rename is recorded", renaming)
+    proved require kept_renaming
+
+    true_lines = renames.all_changes(before.renames, (key, was, now) => {
+      was is none and now is some(line) and client_rules.line_is_true(key, line, before, after, tx)
+    })
+
+    kept_true_lines = tx.keeps_rule("the record of renames is true, and only grows", true_lines)
+    proved require kept_true_lines
 
     scrapping = models.all_changes(
       before.models,

@@ -31,8 +31,8 @@ test "only an administrator sets someone else's name" {
 }
 
 test "account managers and the chief keep the list of clients, and nobody erases one" {
-  renamed = Client { name: "Maas Lines" }
-  expect who_may(sample_state(), db => db.clients.put("maas", renamed)) == [:manager, :chief]
+  moved = Client { name: "Maas Ferries", place: "Rotterdam" }
+  expect who_may(sample_state(), db => db.clients.put("maas", moved)) == [:manager, :chief]
   expect who_may(sample_state(), db => db.clients.remove("maas")).is_empty()
 }
 
@@ -219,6 +219,58 @@ test "a change can't skip a revision, or go back to one" {
 test "a model's owner is in the book" {
   expect who_may_save(:idle, Model { details: Details { ..ferry().details, owner_id: "nobody" } })
     .is_empty()
+}
+
+// ## Renames
+
+const to_maas_lines = Rename {
+  old_name: "Maas Ferries",
+  new_name: "Maas Lines",
+  at: Moment.epoch(),
+  author_id: "chief",
+}
+
+fn rename_maas(edit db: State, line: Rename = to_maas_lines, turn: Int = 0) {
+  db.clients.put("maas", Client { name: "Maas Lines" })
+  db.renames.put(("maas", turn), line)
+}
+
+test "a client keeps their name while one of their own models may be scrapped" {
+  (status, owner_id) = (each(Status.idle, booked, permitted, scrapped), each("maas", "fjord"))
+  var before = sample_state()
+  before.models.insert("ferry", Model { details: Details { ..ferry().details, owner_id }, status })
+  expect is_allowed(:chief, before, db => rename_maas(edit db))
+    == not (status == permitted and owner_id == "maas")
+}
+
+test "a rename can't share a change with the start or the end of a permission" {
+  (was, now) = each((permitted, Status.idle), (Status.idle, permitted), (booked, Status.idle))
+  expect is_allowed(:manager, with_ferry(was), db => {
+    db.save_model(tx_of(:manager), "ferry", ferry(now))
+    rename_maas(edit db, line: Rename { ..to_maas_lines, author_id: "manager" })
+  }) == (was == booked)
+}
+
+test "a rename has one true line, and a line has a rename behind it" {
+  expect who_may(sample_state(), db => rename_maas(edit db)) == [:chief]
+  expect who_may(sample_state(), db => db.clients.put("maas", Client { name: "Maas Lines" }))
+    .is_empty()
+  expect who_may(sample_state(), db => db.renames.put(("maas", 0), to_maas_lines)).is_empty()
+  expect who_may(sample_state(), db => rename_maas(edit db, turn: 1)).is_empty()
+  forged = each(
+    Rename { ..to_maas_lines, old_name: "Maas" },
+    Rename { ..to_maas_lines, new_name: "Maas" },
+    Rename { ..to_maas_lines, at: Moment.epoch() - 24h },
+  )
+  expect who_may(sample_state(), db => rename_maas(edit db, line: forged)).is_empty()
+}
+
+test "the line of a rename is never changed or removed" {
+  var before = sample_state()
+  rename_maas(edit before)
+  reworded = Rename { ..to_maas_lines, author_id: "manager" }
+  expect who_may(before, db => db.renames.put(("maas", 0), reworded)).is_empty()
+  expect who_may(before, db => db.renames.remove(("maas", 0))).is_empty()
 }
 
 // ## Space
