@@ -4,7 +4,7 @@ import calls
 import server/backend { User }
 import server/private_rows { Private }
 import ../share/job_titles { Role }
-import ./client { CallNote, Client, Contact }
+import ./client { CallNote, Client, Contact, Rename }
 import ./model { Model, Version }
 import ./need { Need }
 import ./roles
@@ -45,6 +45,11 @@ pub fn clients(db: State, _user: User) -> List<(Text, Client)> { db.clients.all(
 
 pub fn find_client(db: State, _user: User, id: Str) -> Client {
   db.clients.get(id) else fail calls.not_found("That client isn't in the book.")
+}
+
+// The newest comes first.
+pub fn renames(db: State, _user: User, client_id: Str) -> List<Rename> {
+  db.renames.all().under(client_id).reversed().values()
 }
 
 pub fn models(db: State, _user: User) -> List<(Text, Model)> { db.models.all().to_list() }

@@ -5,7 +5,7 @@ import unicode
 import server/backend { Tx, User }
 import ./access
 import ./account
-import ./client { Client, Name, ShortText }
+import ./client { Client, Name, Rename, ShortText }
 import ./roles
 import ./state { State }
 
@@ -23,7 +23,10 @@ fn ClientDetails.to_save(self) -> Client {
   Client { name: @name, place: @place, manager_id: @manager_id }
 }
 
-pub data ClientPage { details: ClientDetails, manager: Text }
+pub data ShownRename { old_name: Text, new_name: Text, at: Moment, author: Text }
+
+// The newest rename comes first.
+pub data ClientPage { details: ClientDetails, manager: Text, renames: List<ShownRename> }
 
 export query list(user: User, db: State) -> List<ListedClient> {
   access.clients(db, user).map(((id, saved)) => ListedClient {
@@ -36,7 +39,14 @@ export query list(user: User, db: State) -> List<ListedClient> {
 
 export query one(user: User, db: State, id: Text) -> ClientPage {
   saved = access.find_client(db, user, id)
-  ClientPage { details: ClientDetails(saved), manager: manager_name(db, saved) }
+  renames = access.renames(db, user, id).map(line => ShownRename {
+    old_name: line.old_name,
+    new_name: line.new_name,
+    at: line.at,
+    author: account.name_of(db, line.author_id),
+  })
+
+  ClientPage { details: ClientDetails(saved), manager: manager_name(db, saved), renames }
 }
 
 pub fn manager_name(db: State, saved: Client) -> Text {
@@ -64,8 +74,30 @@ export mutation update(
   details = change.over(ClientDetails(saved))
   check_name_is_free(db, id, details.name)
   if details.manager_id != saved.manager_id { check_is_manager(tx, details.manager_id) }
+  if details.name != saved.name {
+    check_no_permission_stands(db, user, id)
+    line = Rename {
+      old_name: saved.name,
+      new_name: details.name,
+      at: tx.now,
+      author_id: tx.user_id,
+    }
+
+    db.renames.insert((id, db.renames.count_under(id)), line)
+  }
+
   db.clients.put(id, details.to_save())
   details
+}
+
+// The permission would seem to have come from whoever has the new name.
+fn check_no_permission_stands(db: State, user: User, id: Str) {
+  owned = access.models_of(db, user, id)
+  (_, model) = owned.first_where(((_, it)) => it.status.decision() is some(:scrap)) else return
+  fail calls.invalid(
+    "{model.details.number} has a permission to scrap under this name. An account manager has to withdraw the permission first.",
+    field: "name",
+  )
 }
 
 fn check_name_is_free(db: State, id: Str, name: Str) {

@@ -44,7 +44,7 @@ pub view ClientEditor(id: Text, saved: ClientPage, on.close) {
   </Dialog>
 }
 
-view ClientFields(edit draft: Draft<ClientDetails>, saved: ClientPage? = none) {
+view ClientFields(edit draft: Draft<ClientDetails>, saved: read ClientPage? = none) {
   live loaded = Server.account.managers()
   live managers = @loaded else []
 

@@ -1,6 +1,7 @@
 // One client's page in the book.
+import locale
 import ../../src/account
-import ../../src/clients
+import ../../src/clients { ShownRename }
 import ../../src/contacts
 import ../../src/models
 import ./client_file { ClientFileSection }
@@ -33,7 +34,22 @@ view ClientScreen(id: Text) at "/clients/{id}" in Shell {
   if @file is some(file) {
     <ClientFileSection id={id} file={file} owned={@owned} sender={@me.name}/>
   }
+  if not @client.renames.is_empty() { <Renames renames={@client.renames}/> }
   if @is_editing {
     <ClientEditor id={id} saved={@client} on.close={@is_editing = false}/>
   }
+}
+
+view Renames(renames: List<ShownRename>) {
+  <section class="renames">
+    <h2>"Changes of name"</h2>
+    <ol class="timeline">
+      for i, line in renames key i {
+        <li class="row-text note">
+          <p>"Renamed from {line.old_name} to {line.new_name}."</p>
+          <small>"{line.author}, {locale.date_time(line.at)}"</small>
+        </li>
+      }
+    </ol>
+  </section>
 }
