@@ -5,12 +5,14 @@ import server/scenarios { becomes_true, kill, start, wait }
 import ../share/status { Decision, Standing }
 import ./account { signed_in }
 import ./answers { answer_for, seen_now }
+import ./example { Example }
 import ./laboratory { Laboratory }
 import ./main { play }
 import ./model { date, march_1, says }
 import ./models { ModelForm, add_ferry, ferry_of, shown }
 import ./space { NeedForm, add_need }
 import ./team { chief, manager }
+import ./people
 
 test "the chief carries out each kind of answer" with scenarios, test_tabs {
   (decision, queue, button, standing) = each(
@@ -117,6 +119,29 @@ test "nobody but the chief is offered scrapping, or can ask for it" with scenari
     expect tab.is_visible("M-1 Ferry") and not tab.is_visible("Mark M-1 scrapped")
     expect other.send(Server.workshop.mark(seen_now(other, id), :scrapped)) fails e
       and e.message == "Only the workshop chief can do that."
+  })
+}
+
+test "a manager who is made chief can't scrap on their own permission, though it was corrected"
+    with scenarios, test_tabs {
+  play(() => {
+    book = Example()
+    id = book.id("M-7655")
+    answer_for(book.ann, id, :scrap)
+    book.correct("M-7655", ModelForm { ..book.form("M-7655"), rack: "B" })
+    signed_in("admin").send(Server.people.set_role(book.ann_id, :chief))
+    tab = book.ann.open_tab("/workshop")
+    tab.click("Mark M-7655 scrapped")
+    tab.click("Yes, mark it")
+    expect shown(book.kees, id).standing == :to_scrap
+    expect tab.screen().contains(
+      "Don't scrap M-7655. You recorded its permission yourself, so an account manager has to record it again."
+    )
+
+    is_recorded_again = each(true, false)
+    if is_recorded_again { answer_for(book.bo, id, :scrap) }
+    scrapper = if is_recorded_again { book.ann } else { book.kees }
+    scrapper.send(Server.workshop.mark(seen_now(scrapper, id), :scrapped))
   })
 }
 
