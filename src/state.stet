@@ -11,6 +11,7 @@ import ./ledger
 import ./model { Model, Version }
 import ./model_rules
 import ./need { Need }
+import ./recorder
 import ./roles { rank }
 
 pub data ClientIndexes { name: store.Index<Text> }
@@ -130,6 +131,27 @@ pub State is saved_state.Stored {
     )
     kept_scrapping = tx.keeps_rule("only the chief scraps, and only with permission", scrapping)
     proved require kept_scrapping
+
+    two_accounts = models.all_changes(before.models, (id, _, now) => {
+      now?.status is not some(:gone(:scrapped, _)) or recorder.of_answer(before, id) != tx.user_id
+    })
+
+    kept_two_accounts = tx.keeps_rule("nobody scraps on their own permission", two_accounts)
+    proved require kept_two_accounts
+
+    // This pins down whom the rule above means. A proof starts from any rows, so it has to say that
+    // the history was up to date.
+    same_recorder = models.all_changes(before.models, (id, was, now) => {
+      if now?.status is not some(:answered(_)) { return true }
+      earlier = was else return false
+      before.history.get((id, earlier.revision))?.model != earlier
+        or recorder.of_answer(after, id)
+          == if role is :manager { some(tx.user_id) } else { recorder.of_answer(before, id) }
+    })
+
+    kept_same_recorder =
+      tx.keeps_rule("an answer's recorder is the manager who last saved it", same_recorder)
+    proved require kept_same_recorder
 
     collecting = models.all_changes(
       before.models,

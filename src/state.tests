@@ -98,6 +98,32 @@ test "only the chief scraps, and only with permission" {
   )
 }
 
+// Each step is by Ann or Bo, who records the same permission or else corrects the rack.
+test "the last account to record a permission is the one that can't scrap" (
+  steps: List<(Bool, Bool)>,
+) {
+  var before = sample_state(), last_to_record = "ann"
+  before.save_model(tx_of(:chief), "ferry", ferry())
+  for i, (is_ann, is_correction) in [(true, false)] + steps {
+    author: Text = if is_ann { "ann" } else { "bo" }
+    var saved = before.models.get("ferry") else never
+    saved.status = permitted
+    if is_correction { saved.details.rack = "{i}" } else { last_to_record = author }
+    before.save_model(saved_state.fake_tx(author, Moment.epoch()), "ferry", saved)
+  }
+
+  for chief in ["ann", "bo"] {
+    var after = copy before, tx = saved_state.fake_tx(chief, Moment.epoch(), rank(:chief))
+    after.save_model(tx, "ferry", Model {
+      ..before.models.get("ferry") else never,
+      status: scrapped,
+    })
+
+    saved_state.run_rules(before, after, edit tx)
+    expect (tx.broken_rule is none) == (chief != last_to_record)
+  }
+}
+
 test "only the chief marks a model collected, and only if that was promised" {
   collected = ferry(:gone(:collected, march_1))
   expect who_may_save(promised, collected) == [:chief]
