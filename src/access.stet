@@ -1,12 +1,13 @@
 // Who may see and do what. Queries and mutations get their rows from these functions, and don't
 // test the user themselves.
 import calls
-import server/backend { User }
+import server/backend { Tx, User }
 import server/private_rows { Private }
 import ../share/job_titles { Role }
 import ./client { CallNote, Client, Contact, Rename }
 import ./model { Model, Version }
 import ./need { Need }
+import ./recorder
 import ./roles
 import ./state { State }
 
@@ -76,6 +77,14 @@ pub fn need_to_change(db: State, user: User, id: Str) -> Need {
   saved = db.needs.get(id) else fail calls.not_found("That work has been removed.")
   if saved.reused is not none { fail calls.invalid("{saved.title} has already moved in.") }
   saved
+}
+
+// The chief may have been an account manager.
+pub fn check_permission_is_anothers(db: State, tx: Tx, id: Str, saved: Model) {
+  if recorder.of_answer(db, id) != tx.user_id { return }
+  fail calls.invalid(
+    "Don't scrap {saved.details.number}. You recorded its permission yourself, so an account manager has to record it again."
+  )
 }
 
 // ## What's for account managers

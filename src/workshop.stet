@@ -4,6 +4,7 @@ import server/backend { Tx, User }
 import ../share/status { Status }
 import ./access
 import ./calendar { today }
+import ./recorder
 import ./roles
 import ./shown_model { Stamp, check_is_current }
 import ./state { State }
@@ -13,12 +14,14 @@ pub type Mark = scrapped | collected | tested | struck_out
 export mutation mark(user: User, edit db: State, edit tx: Tx, seen: Seen<Stamp>, done: Mark) {
   spec id = seen.value.id
 
-  // Scrapping works just when the chief asks, the permission stands, and their screen is current.
+  // Scrapping works just when the chief asks, a permission stands that another account recorded,
+  // and their screen is current.
   claim if done is :scrapped {
     succeeds
       == (roles.with_rank(user.role) is :chief
         and (old db).models.row(id) is some(was)
         and was.status.decision() is some(:scrap)
+        and recorder.of_answer(old db, id) != tx.user_id
         and was.revision == seen.value.revision)
   }
 
@@ -54,6 +57,10 @@ export mutation mark(user: User, edit db: State, edit tx: Tx, seen: Seen<Stamp>,
     :collected => saved.collected(day)
     :tested => saved.tested(day)
     :struck_out => saved.struck_out(day)
+  }
+
+  if done is :scrapped {
+    access.check_permission_is_anothers(db, tx, seen.value.id, saved)
   }
 
   check_is_current(seen, saved)
