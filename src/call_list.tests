@@ -1,12 +1,16 @@
+import calls { Edit }
 import test_tabs { BrowserTab, css }
-import server/scenarios { wait }
+import server/scenarios { TestClient, wait }
 import ../share/status { Decision }
 import ./account { signed_in }
 import ./answers { answer_for }
+import ./clients { ClientDetails }
+import ./example { Example }
 import ./laboratory { Laboratory }
 import ./main { play }
 import ./model { march_1 }
 import ./space { add_need, figures }
+import ./people
 
 fn asked(tab: BrowserTab) -> Text { tab.texts(css(".to-ask .row-text a")).join(", ") }
 
@@ -77,5 +81,40 @@ test "the list says so if all the idle models are too few" with scenarios, test_
     _ = add_need(lab.kees, 25)
     expect lab.kees.open_tab("/")
       .is_visible("Even if every idle model goes, 3.90 m will still be missing.")
+  })
+}
+
+pub fn hand_over(user: TestClient, client_id: Str, manager_id: Text?) {
+  saved = user.send(Server.clients.one(client_id)).details
+  change = Edit.of(saved, ClientDetails { ..saved, manager_id })
+  _ = user.send(Server.clients.update(client_id, change))
+}
+
+// Each card's name, and the line under it.
+fn cards(tab: BrowserTab) -> Text { tab.texts(css(".call header :is(h3, small)")).join(", ") }
+
+test "a manager's own list has the clients of a colleague who has gone, until she's back"
+    with scenarios, test_tabs {
+  play(() => {
+    (book, admin) = (Example(), signed_in("admin"))
+    _ = add_need(book.kees, 17)
+    hand_over(book.kees, book.owner_of("M-7412"), book.ann_id)
+    (waddenlijn, nordkapp) =
+      ("Waddenlijn Veerdiensten", "Nordkapp Tankers, Needs an account manager")
+    tab = book.bo.open_tab("/")
+    tab.click("Only my clients")
+    expect cards(tab) == nordkapp
+    expect cards(book.ann.open_tab("/?only_mine=true")) == "{waddenlijn}, Ann's client, {nordkapp}"
+
+    is_disabled = each(true, false)
+    admin.send(Server.people.set_disabled(book.ann_id, is_disabled))
+    if not is_disabled { admin.send(Server.people.set_role(book.ann_id, :chief)) }
+    wait(10s)
+    expect cards(tab) == "{waddenlijn}, Needs an account manager, {nordkapp}"
+
+    admin.send(Server.people.set_disabled(book.ann_id, false))
+    admin.send(Server.people.set_role(book.ann_id, :manager))
+    wait(10s)
+    expect cards(tab) == nordkapp
   })
 }
