@@ -9,6 +9,7 @@ import ./example { Example }
 import ./laboratory { Laboratory }
 import ./main { play }
 import ./model { march_1 }
+import ./people { invited }
 import ./space { add_need, figures }
 import ./people
 
@@ -116,5 +117,58 @@ test "a manager's own list has the clients of a colleague who has gone, until sh
     admin.send(Server.people.set_role(book.ann_id, :manager))
     wait(10s)
     expect cards(tab) == nordkapp
+  })
+}
+
+// What has become of the person who was chosen as a client's manager.
+table Fate   | is_active: Bool {
+  at_work    | true
+  invited    | true
+  not_chosen | false
+  disabled   | false
+  made_chief | false
+  made_admin | false
+  withdrawn  | false
+}
+
+fn Fate.befall(self, lab: Laboratory) {
+  admin = signed_in("admin")
+  if self is :invited | :withdrawn {
+    admin.send(Server.people.invite("Bram", "bram@example.com", :manager))
+  } else {
+    _ = invited("Bram")
+  }
+
+  id = copy (admin.send(Server.people.list()).first_where(it => it.name == "Bram") else never).id
+  hand_over(lab.kees, lab.maas, id)
+  match self {
+    :at_work | :invited => {}
+    :not_chosen => hand_over(lab.kees, lab.maas, none)
+    :disabled => admin.send(Server.people.set_disabled(id, true))
+    :made_chief => admin.send(Server.people.set_role(id, :chief))
+    :made_admin => admin.send(Server.people.set_role(id, :admin))
+    :withdrawn => admin.send(Server.people.withdraw(id))
+  }
+}
+
+test "in each part of the list, a client is either an active manager's or everyone's"
+    with scenarios, test_tabs {
+  play(() => {
+    (lab, fate) = (Laboratory(), each(Fate.all))
+    _ = add_need(lab.kees, 5)
+    answer_for(lab.anouk, lab.id(:tug), :collect(march_1))
+    lab.anouk.send(Server.contacts.add_note(lab.maas, "Ring again.", march_1))
+    fate.befall(lab)
+    wait(15h)
+    (own, whole) = (lab.anouk.open_tab("/?only_mine=true"), lab.kees.open_tab("/"))
+    for part in ["to-call-back", "to-chase", "to-ask"] {
+      expect own.texts(css(".{part} h3")).join(", ")
+        == if fate.is_active { "" } else { "Maas Ferries" }
+      expect own.texts(css(".{part} header small")).join(", ")
+        == if fate.is_active { "" } else { "Needs an account manager" }
+    }
+
+    expect whole.texts(css(".to-ask header small"))
+      == [if fate.is_active { "Bram's client" } else { "Needs an account manager" }]
   })
 }
