@@ -36,7 +36,8 @@ export query me(user: User, db: State) -> Me {
 
 pub data Manager { key id: Text, name: Text }
 
-// The people whom a client can be given to.
+// The active account managers. A client can only be given to one of these, and is on every
+// manager's list while they have none.
 export query managers(_: User) -> List<Manager> {
   active = database.members().list().items.filter(member => roles.is_active_manager(member))
   active.map(member => Manager { id: member.id, name: name_of(database.state(), member.id) })

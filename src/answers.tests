@@ -3,11 +3,12 @@ import test_tabs { css }
 import server/scenarios { TestClient, wait }
 import ../share/status { Decision, Standing }
 import ./account { signed_in }
-import ./clients { ClientDetails }
+import ./call_list { hand_over }
 import ./laboratory { Laboratory }
 import ./main { play }
 import ./model { march_1, says }
 import ./models { add_ferry, ferry_of, shown }
+import ./people { invited }
 import ./space { add_need }
 import ./team { chief, manager }
 
@@ -110,11 +111,7 @@ fn Meanwhile.happen(self, lab: Laboratory) {
       lab.kees.send(Server.space.remove(Seen.of(lab.kees.send(Server.space.overview()).needs[0])))
     :older_model =>
       _ = lab.kees.send(Server.models.add(ferry_of(lab.maas, number: "M-5", tested: "2001-01-01")))
-    :client_handed_over => {
-      saved = lab.kees.send(Server.clients.one(lab.maas)).details
-      change = Edit.of(saved, ClientDetails { ..saved, manager_id: none })
-      _ = lab.kees.send(Server.clients.update(lab.maas, change))
-    }
+    :client_handed_over => hand_over(lab.kees, lab.maas, invited("Bram").1)
   }
 }
 
@@ -136,6 +133,24 @@ test "on any screen, an answer is saved as it was typed, whatever else changes m
     wait(20s)
     tab.click("Record it")
     expect shown(lab.anouk, id).status == :answered(says(:new_test(march_1)))
+  })
+}
+
+test "a form about an absent colleague's client stays open when the colleague comes back"
+    with scenarios, test_tabs {
+  play(() => {
+    (lab, admin, (_, bram_id)) = (Laboratory(), signed_in("admin"), invited("Bram"))
+    _ = add_need(lab.kees, 6)
+    hand_over(lab.kees, lab.maas, bram_id)
+    admin.send(Server.people.set_disabled(bram_id, true))
+    tab = lab.anouk.open_tab("/?only_mine=true")
+    tab.click("Record answer for M-4")
+    tab.type("Day of the test", "2027-03-01")
+    tab.type("Who told you?", "Mrs Visser")
+    admin.send(Server.people.set_disabled(bram_id, false))
+    wait(20s)
+    tab.click("Record it")
+    expect shown(lab.anouk, lab.id(:ferry)).standing == :booked
   })
 }
 

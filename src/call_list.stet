@@ -17,6 +17,7 @@ pub data Call {
   key client_id: Text,
   name: Text,
   place: Text,
+  manager_id: Text?,
   manager: Text,
   is_mine: Bool,
   models: List<ShownModel>,
@@ -107,6 +108,7 @@ fn call_about(db: State, user: User, files: Files, client_id: Str, models: [Show
     client_id,
     name: owner.name,
     place: owner.place,
+    manager_id: owner.manager_id,
     manager: clients.manager_name(db, owner),
     is_mine: access.looks_after(user, owner),
     models,

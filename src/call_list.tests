@@ -9,6 +9,7 @@ import ./example { Example }
 import ./laboratory { Laboratory }
 import ./main { play }
 import ./model { march_1 }
+import ./models { shown }
 import ./people { invited }
 import ./space { add_need, figures }
 import ./people
@@ -31,7 +32,9 @@ test "the list has just enough of the longest idle models, by owner" with scenar
     expect asked(tab) == "Maas Ferries, M-4 ferry, M-3 tug, Fjord Tankers, M-2 tanker"
     expect tab.texts(css(".call .badge")) == ["Would free 8.90 m", "Would free 9.20 m"]
     expect tab.is_visible("Ask 2 owners about 3 models to find 16.00 m.")
+    hand_over(lab.kees, shown(lab.kees, lab.id(:tanker)).owner_id, invited("Bram").1)
     tab.click("Only my clients")
+    wait(10s)
     expect asked(tab) == "Maas Ferries, M-4 ferry, M-3 tug"
   })
 }

@@ -1,5 +1,5 @@
 // The first screen: how much space is missing, and whom to call about it.
-import ../../src/account { Me }
+import ../../src/account { Manager, Me }
 import ../../src/call_list { Call, CallList }
 import ./answer_form
 import ./client_file { Note }
@@ -12,18 +12,21 @@ import ./wording { metres }
 view CallsScreen(edit only_mine: Bool = false) at "/" in Shell {
   live me = await Server.account.me()
   live newest = await Server.call_list.current()
-  var held: CallList? = none
-  live list = @held else @newest
+  live newest_managers = await Server.account.managers()
+  var held: (CallList, List<Manager>)? = none
+  live list = @held?.0 else @newest
+  live managers = @held?.1 else @newest_managers
   live shows_all = not (@only_mine and @me.may_contact_owners)
-  live to_ask = @list.to_ask.filter(call => @shows_all or call.is_mine)
-  live to_call_back = @list.to_call_back.filter(call => @shows_all or call.is_mine)
-  live to_chase = @list.to_chase.filter(call => @shows_all or call.is_mine)
+  live to_ask = @list.to_ask.filter(call => @shows_all or is_for_me(call, @managers))
+  live to_call_back = @list.to_call_back.filter(call => @shows_all or is_for_me(call, @managers))
+  live to_chase = @list.to_chase.filter(call => @shows_all or is_for_me(call, @managers))
 
-  // A change to any model can take another off the list, and its open form would go with it.
+  // A change to any model, or to a manager's account, can take a model off the list, and its open
+  // form would go with it.
   task hold_list {
     restart on answer_form.is_open
 
-    @held = if answer_form.is_open { @newest } else { none }
+    @held = if answer_form.is_open { (@newest, @newest_managers) } else { none }
   }
 
   <title>"Call list"</title>
@@ -44,28 +47,42 @@ view CallsScreen(edit only_mine: Bool = false) at "/" in Shell {
   if not @to_call_back.is_empty() {
     <section class="calls to-call-back">
       <h2>"Due to be called back"</h2>
-      for call in @to_call_back { <CallCard call={call} me={@me}/> }
+      for call in @to_call_back { <CallCard call={call} me={@me} managers={@managers}/> }
     </section>
   }
   if not @to_chase.is_empty() {
     <section class="calls to-chase">
       <h2>"Missed collections"</h2>
-      for call in @to_chase { <CallCard call={call} me={@me}/> }
+      for call in @to_chase { <CallCard call={call} me={@me} managers={@managers}/> }
     </section>
   }
   <section class="calls to-ask">
     <h2>"Owners to ask, longest idle first"</h2>
-    for call in @to_ask { <CallCard call={call} me={@me}/> }
+    for call in @to_ask { <CallCard call={call} me={@me} managers={@managers}/> }
     if @to_ask.is_empty() { <p class="empty">{why_empty(@list)}</p> }
   </section>
 }
 
-view CallCard(call: Call, me: Me) {
+fn needs_manager(call: Call, managers: [Manager]) -> Bool {
+  not managers.any(manager => manager.id == call.manager_id)
+}
+
+fn is_for_me(call: Call, managers: [Manager]) -> Bool {
+  call.is_mine or needs_manager(call, managers)
+}
+
+view CallCard(call: Call, me: Me, managers: List<Manager>) {
+  live manager: Text = if needs_manager(call, managers) {
+    "Needs an account manager"
+  } else {
+    wording.looked_after_by(call.manager)
+  }
+
   <article class="card call">
     <header>
       <div class="row-text">
         <h3><a href="/clients/{call.client_id}">{call.name}</a></h3>
-        <small>{wording.dotted([call.place, wording.looked_after_by(call.manager)])}</small>
+        <small>{wording.dotted([call.place, @manager])}</small>
       </div>
       if call.length > 0 {
         <span class="badge">"Would free {metres(call.length)}"</span>
