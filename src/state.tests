@@ -185,6 +185,14 @@ test "a scrapped model's number is never used again, and a collected one's only 
     == (exit is :struck_out)
 }
 
+test "a saved book's model that has a departed hull's number can be corrected, and takes nothing" {
+  var before = with_ferry(:gone(each(Exit.scrapped, Exit.collected), march_1))
+  before.models.insert("twin", ferry())
+  moved = Model { details: Details { ..ferry().details, number: "m-1", rack: "B" } }
+  expect is_allowed(:chief, before, db => db.save_model(tx_of(:chief), "twin", moved))
+  expect ledger.count_free_space(before) == 650
+}
+
 test "a change to a model is in its history, under the right name, for good" {
   expect who_may(with_ferry(:idle), db => db.models.put("ferry", ferry(booked))).is_empty()
   next = Model { ..ferry(booked), revision: 1 }
