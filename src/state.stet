@@ -23,7 +23,7 @@ pub ClientIndexes is store.Indexes<Text, Client> {
 pub data ModelIndexes {
   owner: store.Index<Text>,
   shelved_number: store.Index<Text>,
-  former_number: store.Index<Text>,
+  former_number: store.Index<Text>,  // Of the models that have left, in any way.
 }
 
 pub ModelIndexes is store.Indexes<Text, Model> {
