@@ -2,8 +2,8 @@
 
 ## Open questions
 Each line says what the app does today.
-- **Should a saved book's hulls that were entered twice be pointed out?** They aren't, and they took no space, since the book has to open with the same figures. The chief can strike one out, and if it really came back, enter it again as a return.
-- **Should a rename stop an answer form that's already open?** It doesn't, since no permission stands yet. The permission is then recorded under the new name, and the client's page shows the rename.
+- **Should a collection that meets its model's own day count as too late?** It does, if an earlier deadline has a shortage, since that's how the ticket defines it. Say that a model has to leave by 1 June, and 1 April is short too. The form takes a promise for 1 May without a warning, and the model is then to be collected sooner, by 1 April.
+- **Should the question on moving in name every deadline that would lose?** It names the first, as the ticket says. Work between that deadline and the mover's may lose too, and a change that only touches such work doesn't stop a yes.
 
 ## Rules that must always hold
 Who may see and do what:
@@ -31,7 +31,10 @@ About space:
 - A returned hull takes its space back: its entered length, or all that's really free if that's less. No other model takes any when it's entered.
 - Freed space is never below zero, and work uses no more of it than was really free.
 - Work that has moved in stays as it is.
-- The call list has the longest idle models, enough of them to free the space that's still missing, and stops there.
+- A promised collection never counts toward a deadline before its day.
+- The call list has the longest idle models, enough of them to cover what's still to find, and stops there.
+- If every promise is kept and every model to ask about leaves by its day, all work fits by its deadline, or else the list says how much would still be missing.
+- Work never takes space that earlier work was counting on without the chief's yes to that shortage.
 
 ## Other rules
 - Dates are those of the Netherlands, but the times of notes and history follow the reader's clock. Lengths are metres of shelf, to the centimetre.
@@ -44,12 +47,25 @@ About space:
 - Recording the same answer again counts as a change, and gets its own line of history. Whoever last recorded a permission is the one who can't scrap on it, and a correction doesn't change who that is.
 - A booked model stays off the list until the chief marks its test done, on or after its day, or a manager withdraws the booking.
 - Any account manager may act for any client, so that colleagues can cover for each other.
-- "Only my clients" also shows, in all three parts of the list, each client with no active manager: none was chosen, or that person is disabled, has another role or had their invitation withdrawn. Their card says that they need one. A manager whose invitation is still open counts as active.
+- "Only my clients" also shows, in all four parts of the list, each client with no active manager: none was chosen, or that person is disabled, has another role or had their invitation withdrawn. Their card says that they need one. A manager whose invitation is still open counts as active.
 - Any change to a client's name is a rename, even of its capitals. Their page shows everyone each rename, newest first, with both names, who did it and when.
+- A rename doesn't stop an answer form that's already open. A permission is then recorded under the new name.
 - No two clients share a name, and no two models on the shelves share a number, whatever the capitals.
 - The chief can strike out a model that was entered by mistake, if it has no answer. That frees no space, beyond giving back what a return took. A number that was only struck out may be used again.
 - Entering a collected model's number by the form is a return. The chief is told when it was last collected, and has to say yes. It's a new model, whose history begins with what it took. Corrections don't change that, and when it leaves again it frees its length like any other.
+- A hull that an older book entered twice isn't pointed out, and took no space. The chief can strike it out, and if it really came back, enter it again as a return.
 - An import refuses a scrapped or collected model's number, and so does changing a model's number to one, whatever the capitals. The refusal says how and when that model left, unless the number is on the shelves now.
 - The newest note on a client may set a day to call back. They're listed from that day until the next note.
 - An import enters all of its rows or none, and adds any owner who isn't a client yet. It refuses a sheet with no rows, or with a ditto mark (") in place of a value.
 - The call list stands still behind an open answer form. If that model itself changes, the first press saves nothing and says so.
+
+Deadlines:
+- Waiting work's **deadline** is its due date, or today if that has passed. So no overdue work is earlier than any other.
+- A deadline's **shortage** is all the work due by then, less the space that's there by then, and never below zero. That space is what's freed, every permission to scrap, and every collection that's promised for that day or sooner and hasn't been missed.
+- "Still to find" is the largest shortage. A collection is **too late** if it's promised for after the first deadline with a shortage. It's still part of Promised, which says how much is too late.
+- The bar leaves out what's too late, and keeps a visible gap while anything is still to find.
+- Work is Ready if freed space alone covers all the work due by its deadline. Otherwise it's Promised if its deadline has no shortage, and Short by that shortage if it has one.
+- A model to ask about has to leave by the first deadline whose shortage the models ahead of it don't cover. That goes by idle order over the whole list, whatever the cards or "Only my clients" show.
+- "Ask to collect sooner" has every collection that's too late, earliest promise first, with one card for each owner. Each has to leave by the first deadline with a shortage. They don't shorten the list of owners to ask.
+- In those two parts, the email gives each model's day and never names the work, and for a late collection it asks for an earlier one. The answer form there warns of a collection for after the model's day, as the list showed it, and still saves it.
+- If moving work in would give an earlier deadline a shortage, or a larger one, the question names the first such deadline, its work and its new shortage. If that warning has appeared or changed since the question was shown, a yes saves nothing and says so. If it has gone, the yes counts.
