@@ -182,6 +182,7 @@ fn do_each_job(name: Str, manager: TestClient, chief: TestClient) {
   chief.send(Server.workshop.mark(seen_now(chief, id), :tested))
   answer_for(manager, id, :collect(march_1))
   chief.send(Server.workshop.mark(seen_now(chief, id), :collected))
+  _ = chief.send(Server.models.is_return(entered))
   collection = Seen.of(chief.send(Server.models.last_collected(name)))
   mistake_id = chief.send(Server.models.bring_back(entered, collection))
   chief.send(Server.workshop.mark(seen_now(chief, mistake_id), :struck_out))

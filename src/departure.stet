@@ -23,6 +23,8 @@ fn latest(db: State, number: Str, exit: Exit) -> Departure? {
   copy try departures.max_by(it => (it.day, it.model_id[..]))
 }
 
+pub fn was_collected(db: State, number: Str) -> Bool { latest(db, number, :collected) is not none }
+
 pub fn last_collection(db: State, number: Str) -> Departure {
   latest(db, number, :collected) else fail calls.not_found("No such model has been collected.")
 }
@@ -35,7 +37,6 @@ pub fn check_not_scrapped(db: State, number: Str) {
 pub fn check_not_collected(db: State, number: Str) {
   hull = latest(db, number, :collected) else return
   fail hull.refusal("collected", "If it has come back, enter it with “Enter a model”.")
-    .with_code("was_collected")
 }
 
 fn Departure.refusal(self, how: Str, advice: Str) -> calls.CallError {

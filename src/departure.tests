@@ -51,6 +51,45 @@ test "a collected hull that comes back takes its space, once the chief has said 
   })
 }
 
+test "the page says that a return is in the book, and nothing about unsaved text"
+    with scenarios, test_tabs {
+  play(() => {
+    book = Example()
+    book.mark("M-7412", :collected)
+    tab = enter_night_ferry(book)
+    if each(false, true) {
+      tab.click("No")
+      tab.type("Model number", "M-7655")
+      tab.click("Save")
+      expect tab.is_visible("Another model on the shelves has that number.")
+      tab.type("Model number", "M-7412")
+      tab.click("Save")
+    }
+
+    tab.click("Yes, it's back")
+    expect tab.is_visible("The model is in the book.")
+    expect not tab.screen().contains("may not have been saved")
+    wait(20s)
+    expect tab.texts(css("#notices")).all(notice => notice.is_blank())
+  })
+}
+
+test "the chief isn't asked about a hull that's already back, or was scrapped since"
+    with scenarios, test_tabs {
+  play(() => {
+    book = Example()
+    book.mark("M-7412", :collected)
+    _ = bring_back(book, "M-7412")
+    is_scrapped = each(false, true)
+    if is_scrapped { book.mark("M-7412", :scrapped) }
+    screen = enter_night_ferry(book).screen()
+    expect screen.contains(
+      if is_scrapped { "was scrapped" } else { "Another model on the shelves" }
+    )
+    expect not screen.contains("come back?")
+  })
+}
+
 fn bring_back(book: Example, number: Str) -> Text {
   collection = Seen.of(book.kees.send(Server.models.last_collected(number)))
   book.kees.send(Server.models.bring_back(book.form(number), collection))

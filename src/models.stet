@@ -51,7 +51,7 @@ export query one(user: User, db: State, now: Now, id: Text) -> ModelPage {
   }
 }
 
-// This refuses a collected model's number, and the page then asks whether the hull is back.
+// This refuses a collected model's number, which is for `bring_back`.
 export mutation add(user: User, edit db: State, edit tx: Tx, entered: ModelForm) -> Text {
   access.permit(user, :run_workshop)
   enter(edit db, edit tx, entered)
@@ -64,6 +64,13 @@ pub fn enter(edit db: State, edit tx: Tx, entered: ModelForm) -> Text {
   departure.check_not_collected(db, entered.number)
   db.save_model(tx, id, new_model)
   id
+}
+
+// Whether to ask if the hull is back. An entry with a mistake in it goes to `add`, which says what.
+export query is_return(user: User, db: State, now: Now, entered: ModelForm) -> Bool {
+  access.permit(user, :run_workshop)
+  _ = checked_model(db, "", entered, today(now)) catch _ { return false }
+  departure.was_collected(db, entered.number)
 }
 
 export query last_collected(user: User, db: State, number: Text) -> Departure {
@@ -99,9 +106,14 @@ export mutation bring_back(
 fn checked_entry(db: State, edit tx: Tx, entered: ModelForm) -> (Text, Model) {
   id = tx.new_id()
   if db.models.has(id) { panic("a new id is already in use") }
-  new_model = Model(checked_details(db, id, entered), today(tx.now))
-  departure.check_not_scrapped(db, entered.number)
+  new_model = checked_model(db, id, entered, today(tx.now))
   (id, new_model)
+}
+
+fn checked_model(db: State, id: Str, entered: ModelForm, day: Date) -> Model {
+  new_model = Model(checked_details(db, id, entered), day)
+  departure.check_not_scrapped(db, entered.number)
+  new_model
 }
 
 export mutation correct(

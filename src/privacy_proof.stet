@@ -9,7 +9,7 @@ import ./client { CallNote, Contact }
 import ./clients
 import ./contacts
 import ./history
-import ./models
+import ./models { ModelForm }
 import ./roles
 import ./space
 import ./state { State }
@@ -41,6 +41,7 @@ pub type Query =
   | models
   | models_of(id: Text)
   | model(id: Text)
+  | is_return(ModelForm)
   | last_collected(number: Text)
   | space
 
@@ -62,6 +63,8 @@ pub fn other_queries_ignore_files(
     :models => ignores_files(edit db, user, other, it => models.list(user, it, now))
     :models_of(id) => ignores_files(edit db, user, other, it => models.owned_by(user, it, now, id))
     :model(id) => ignores_files(edit db, user, other, it => models.one(user, it, now, id))
+    :is_return(entered) =>
+      ignores_files(edit db, user, other, it => models.is_return(user, it, now, entered))
     :last_collected(number) =>
       ignores_files(edit db, user, other, it => models.last_collected(user, it, number))
     :space => ignores_files(edit db, user, other, it => space.overview(user, it, now))

@@ -32,13 +32,11 @@ pub view NewModel(on.close) {
   </Dialog>
 }
 
-// Returns whether the model was saved.
+// Returns whether the model was saved. It doesn't find a return by trying `add`, since the page
+// would remember that refusal, and say as the form closed that its text may not have been saved.
 fn enter(entered: ModelForm) -> Bool {
-  _ = await Server.models.add(entered) catch refusal {
-    if refusal.code != "was_collected" { fail refusal }
-    return await ask_and_bring_back(entered)
-  }
-
+  if await Server.models.is_return(entered) { return await ask_and_bring_back(entered) }
+  _ = await Server.models.add(entered)
   true
 }
 
