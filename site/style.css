@@ -26,7 +26,7 @@ dialog [role=combobox] { width: 100% }
 .is-booked { --tint: light-dark(#1763b0, #7db8f5) }
 .is-kept { --tint: light-dark(#7047a8, #c0a2ee) }
 .is-to_collect, .is-to_scrap { --tint: var(--promised) }
-.is-overdue { --tint: light-dark(#b8282c, #f78f8f) }
+.is-overdue, .too-late { --tint: light-dark(#b8282c, #f78f8f) }
 .is-collected, .is-scrapped { --tint: var(--freed) }
 
 .standing {
@@ -66,6 +66,7 @@ dialog [role=combobox] { width: 100% }
   --tint: var(--promised);
   --fill: repeating-linear-gradient(-45deg, #d98a1c 0 3px, #f8dfb4 3px 7px);
 }
+.gauge .too-late { font-weight: 600; color: var(--tint) }
 .gauge .missing { --fill: var(--border) }
 .gauge-bar { position: relative; display: flex; height: 1.25rem; background: var(--border) }
 .gauge-bar span { background: var(--fill); transition: width .4s }

@@ -52,7 +52,7 @@ export query current(user: User, db: State, now: Now) -> CallList {
 
 fn list_on(db: State, user: User, files: Files, day: Date) -> CallList {
   models = shown_model.all(db, user, day)
-  balance = space.balance_of(db, user, models)
+  balance = planning.balance(space.forecast_of(db, user, models, day))
   idle = planning.to_ask(models, balance.missing)
   CallList {
     balance,

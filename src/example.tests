@@ -1,11 +1,12 @@
 // The book in docs/example-models.csv, with Kees as chief, and Ann and Bo as account managers.
 import calls { Edit }
 import server/scenarios { TestClient }
+import ../share/lengths { NeededLength }
 import ./answers { answer_for, seen_now }
-import ./model { march_1 }
+import ./model { date, march_1 }
 import ./models { ModelForm }
 import ./people { invited }
-import ./space
+import ./space { NeedForm }
 import ./team { chief, manager }
 import ./workshop { Mark }
 import ./importing
@@ -47,6 +48,15 @@ pub fn Example.mark(self, number: Str, done: Mark) {
   }
 
   @kees.send(Server.workshop.mark(seen_now(@kees, id), done))
+}
+
+// A day in 2027 is written as "04-01".
+pub fn Example.need(self, title: Str, length: NeededLength, due: Str) {
+  @kees.send(Server.space.add(NeedForm { title, length, due: date("2027-{due}") }))
+}
+
+pub fn Example.promise(self, number: Str, by: Str) {
+  answer_for(@ann, @id(number), :collect(date("2027-{by}")))
 }
 
 pub fn Example.space(self) -> Text {

@@ -78,14 +78,70 @@ pub spec fn needed_by(work: Need) -> Int {
   if work.reused is none { work.length.units } else { 0 }
 }
 
-// Whether the four figures are the true ones.
+// Whether this is waiting work that has to fit by `day`. Overdue work has to fit today.
+pub spec fn is_due_by(work: Need, today: Date, day: Date) -> Bool {
+  work.reused is none and work.due <= day and today <= day
+}
+
+pub spec fn has_deadline(work: Need, today: Date, day: Date) -> Bool {
+  is_due_by(work, today, day) and (day == work.due or day == today)
+}
+
+pub spec fn is_deadline(db: State, today: Date, day: Date) -> Bool {
+  db.needs.entries().any(((_, work)) => has_deadline(work, today, day))
+}
+
+pub spec fn work_due(db: State, today: Date, day: Date) -> Int {
+  db.needs.entries().sum(((_, work)) => if is_due_by(work, today, day) { work.length.units } else { 0 })
+}
+
+// What a model's promise will have freed by `day`, if it's kept.
+pub spec fn promised_in_time(saved: Model, today: Date, day: Date) -> Int {
+  :answered(answer) = saved.status else return 0
+  match answer.decision {
+    :scrap => saved.details.length.units
+    :collect(by) if today <= by and by <= day => saved.details.length.units
+    else => 0
+  }
+}
+
+pub spec fn promises_kept(db: State, today: Date, day: Date) -> Int {
+  db.models.entries().sum(((_, saved)) => promised_in_time(saved, today, day))
+}
+
+pub spec fn shortage(db: State, today: Date, day: Date) -> Int {
+  max(0, work_due(db, today, day) - free_space(db) - promises_kept(db, today, day))
+}
+
+pub spec fn is_first_short_deadline(db: State, today: Date, day: Date) -> Bool {
+  is_deadline(db, today, day)
+    and shortage(db, today, day) > 0
+    and every sooner: Date {
+      if sooner < day and is_deadline(db, today, sooner) { shortage(db, today, sooner) == 0 }
+    }
+}
+
+// Whether the figures are the true ones.
 pub spec fn is_true_balance(shown: Balance, db: State, today: Date) -> Bool {
   needed = db.needs.entries().sum(((_, work)) => needed_by(work))
   promised = db.models.entries().sum(((_, saved)) => promised_by(saved, today))
   shown.needed.units == needed
     and shown.freed.units == free_space(db)
     and shown.promised.units == promised
-    and shown.missing.units == max(0, needed - free_space(db) - promised)
+    and (every day: Date {
+      if is_deadline(db, today, day) { shortage(db, today, day) <= shown.missing.units }
+    })
+    and if shown.missing == 0 {
+      shown.too_late == 0
+    } else {
+      (any day: Date {
+        is_deadline(db, today, day) and shortage(db, today, day) == shown.missing.units
+      })
+        and any day: Date {
+          is_first_short_deadline(db, today, day)
+            and shown.too_late.units == promised - promises_kept(db, today, day)
+        }
+    }
 }
 
 // Adding up the models as they're shown gives the same totals as adding up their rows.

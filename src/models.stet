@@ -97,7 +97,7 @@ export mutation bring_back(
     message: "{entered.number} has been collected again since you were asked. Check it, and try again.",
   )
 
-  freed = space.balance_of(db, user, shown_model.all(db, user, today(tx.now))).freed
+  freed = space.freed_of(db, user, shown_model.all(db, user, today(tx.now)))
   db.save_model(tx, id, Model { ..new_model, took: min(freed, entered.length) })
   id
 }

@@ -30,11 +30,13 @@ data PlainModel {
   took: Metres = 0,
 }
 
+data PlainWork { title: Text, length: Metres, due: Date }
+
 // The freed space is a running total here, where the server adds it up each time.
 data Book {
   models: List<PlainModel>,  // The latest entry of each hull.
   today: Date,
-  waiting: List<Metres> = [],
+  waiting: List<PlainWork> = [],
   freed: Metres = 0,
   scrapped: List<Hull> = [],
   collected: List<Hull> = [],
@@ -78,12 +80,44 @@ fn Book.mark(edit self, hull: Hull, done: Mark) -> Bool {
   true
 }
 
+fn Book.deadline(self, work: PlainWork) -> Date {
+  if work.due > @today { work.due } else { @today }
+}
+
+fn Book.deadlines(self) -> List<Date> { @waiting.map(work => @deadline(work)).sorted() }
+
+fn Book.due_by(self, day: Date) -> Metres {
+  @waiting.filter(work => @deadline(work) <= day).sum(work => work.length)
+}
+
+fn Book.shortage(self, day: Date) -> Metres {
+  gone = @models.filter(
+    it => it.answer is some(:scrap) or (it.answer is some(:collect(by)) and @today <= by <= day)
+  )
+  max(0, @due_by(day) - @freed - gone.sum(it => it.length))
+}
+
+// The first deadline whose shortage is more than `covered`.
+fn Book.first_beyond(self, covered: Metres) -> Date? {
+  @deadlines().first_where(day => @shortage(day) > covered)
+}
+
+fn Book.too_late(self) -> List<PlainModel> {
+  first = @first_beyond(0) else return []
+  @models.filter(it => it.answer is some(:collect(by)) and by > first)
+}
+
 fn Book.balance(self) -> Balance {
   promises = @models.filter(
     it => it.answer is some(:scrap) or (it.answer is some(:collect(by)) and @today <= by)
   )
-  (needed, promised) = (@waiting.sum(length => length), promises.sum(it => it.length))
-  Balance { needed, freed: @freed, promised, missing: max(0, needed - @freed - promised) }
+  Balance {
+    needed: @waiting.sum(work => work.length),
+    freed: @freed,
+    promised: promises.sum(it => it.length),
+    too_late: @too_late().sum(it => it.length),
+    missing: @deadlines().map(day => @shortage(day)).max() else 0,
+  }
 }
 
 fn Book.to_ask(self) -> List<Hull> {
@@ -129,9 +163,10 @@ fn take_model_step(lab: Laboratory, edit book: Book, edit dice: random.Rng) {
     Seen.of(Stamp { id: was.id, revision: if is_current { was.changes } else { was.changes - 1 } })
 
   day = book.today.plus_days(dice.below(2)) else never
+  by = book.today.plus_days(dice.below(5)) else never
   (reply, is_allowed) = match dice.below(9) {
     0..=3 => {
-      decision = [Decision.scrap, :new_test(day), :collect(day), :keep(day)][dice.below(4)]
+      decision = [Decision.scrap, :new_test(day), :collect(by), :keep(day)][dice.below(4)]
       (
         lab.anouk.post_call(Server.answers.record(seen, says(decision))),
         is_current and book.answer(hull, decision),
@@ -151,15 +186,19 @@ fn take_model_step(lab: Laboratory, edit book: Book, edit dice: random.Rng) {
   expect (reply.status() == 200) == is_allowed and reply.status() < 500
 }
 
-fn ask_for_space(lab: Laboratory, edit book: Book, length: Metres) {
-  lab.kees.send(Server.space.add(NeedForm { title: "Dredger", length, due: book.today }))
-  book.waiting.push(length)
+fn ask_for_space(lab: Laboratory, edit book: Book, edit dice: random.Rng) {
+  (title, length) = ("Work {dice.below(1000)}", Metres.units(100 + dice.below(700)))
+  due = book.today.plus_days(dice.below(5)) else never
+  lab.kees.send(Server.space.add(NeedForm { title, length, due }))
+  book.waiting.push(PlainWork { title, length, due })
+  book.waiting.sort_by(work => work.due)
 }
 
-fn move_in_oldest(lab: Laboratory, edit book: Book) {
+fn move_in_any(lab: Laboratory, edit book: Book, edit dice: random.Rng) {
   if book.waiting.is_empty() { return }
-  lab.kees.send(Server.space.move_in(Seen.of(lab.kees.send(Server.space.overview()).needs[0])))
-  book.freed = max(0, book.freed - book.waiting.remove(0))
+  at = dice.below(book.waiting.size)
+  lab.kees.send(Server.space.move_in(Seen.of(lab.kees.send(Server.space.overview()).needs[at])))
+  book.freed = max(0, book.freed - book.waiting.remove(at).length)
 }
 
 fn lengthen(lab: Laboratory, edit book: Book, hull: Hull) {
@@ -208,8 +247,8 @@ test "the server agrees with a plain book" (seed: u32) with scenarios {
     var book = Book(lab), dice = random.new(seed)
     for _ in 0..72 {
       match dice.below(24) {
-        0..=2 => ask_for_space(lab, edit book, Metres.units(100 + dice.below(700)))
-        3 | 4 => move_in_oldest(lab, edit book)
+        0..=2 => ask_for_space(lab, edit book, edit dice)
+        3 | 4 => move_in_any(lab, edit book, edit dice)
         5 => lengthen(lab, edit book, Hull.all[dice.below(4)])
         6 => {
           kill()

@@ -2,13 +2,16 @@
 import time { Date }
 import ../share/lengths { Metres }
 import ../share/status { Standing, Status }
+import ./forecast { Forecast }
+import ./running_total { Dated }
 import ./shown_model { ShownModel }
 
 pub data Balance {
   needed: Metres,
   freed: Metres,     // The hulls have left, and nothing has taken their place.
   promised: Metres,  // The hulls are still here.
-  missing: Metres,
+  too_late: Metres,  // This much of `promised` comes after the first deadline with a shortage.
+  missing: Metres,   // The largest shortage.
 }
 
 table is_freed(standing: Standing) -> Bool {
@@ -22,21 +25,32 @@ table is_promised(standing: Standing) -> Bool {
 }
 
 // `reused` is the freed space that new work has already moved into.
-pub fn balance(models: [ShownModel], needed: Metres, reused: Metres) -> Balance {
-  // These don't call the tables above, so that one slip can't change both.
+pub fn freed(models: [ShownModel], reused: Metres) -> Metres {
+  // This doesn't call the table above, so that one slip can't change both.
   spec taken_back = models.sum(model => if model.standing is :struck_out { 0 } else { model.took })
-  claim result.freed + reused + taken_back
+  claim result + reused + taken_back
     == models.sum(model => if model.standing is :scrapped | :collected { model.length } else { 0 })
-  claim result.promised
-    == models.sum(model => if model.standing is :to_scrap | :to_collect { model.length } else { 0 })
-  claim result.needed == needed
-  claim result.missing >= 0 and result.freed + result.promised + result.missing >= needed
-  claim result.missing == 0 or result.freed + result.promised + result.missing == needed
 
   taken = models.sum(model => if model.standing == :struck_out { 0 } else { model.took })
-  freed = total_length(models.filter(model => is_freed(model.standing))) - reused - taken
-  promised = total_length(models.filter(model => is_promised(model.standing)))
-  Balance { needed, freed, promised, missing: max(0, needed - freed - promised) }
+  total_length(models.filter(model => is_freed(model.standing))) - reused - taken
+}
+
+// The space that's promised, each from its day. A permission to scrap can be used at once.
+pub fn promises(models: [ShownModel], today: Date) -> List<Dated> {
+  models
+    .filter(model => is_promised(model.standing))
+    .map(model => Dated { day: model.collection_day() else today, length: model.length })
+}
+
+pub fn balance(ahead: Forecast) -> Balance {
+  promised = ahead.promises.whole()
+  Balance {
+    needed: ahead.work.whole(),
+    freed: ahead.freed,
+    promised,
+    too_late: ahead.first_short_deadline().map(day => promised - ahead.promises.by(day)) else 0,
+    missing: ahead.largest_shortage(),
+  }
 }
 
 // A hull that's still on a shelf never counts as freed, and one that has left never as promised.

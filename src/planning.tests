@@ -1,5 +1,6 @@
 import ../share/lengths { ModelLength }
-import ./model { date }
+import ./model { date, march_1 }
+import ./running_total { RunningTotal }
 import ./shown_model { Stamp }
 
 fn hull(number: Str, length: ModelLength, year: Int, standing: Standing = :idle) -> ShownModel {
@@ -37,10 +38,21 @@ const shelves: List<ShownModel> = others + [
 
 fn asked_for(missing: Metres) -> List<Text> { to_ask(shelves, missing).map(model => model.number) }
 
+fn balance_for(models: [ShownModel], needed: Metres, reused: Metres) -> Balance {
+  balance(Forecast {
+    freed: freed(models, reused),
+    work: RunningTotal([Dated { day: march_1, length: needed }]),
+    promises: RunningTotal(promises(models, march_1)),
+  })
+}
+
 test "freed and promised space are counted apart" {
-  expect balance(shelves, 10, 0) == Balance { needed: 10, freed: 0.3, promised: 1.2, missing: 8.5 }
-  expect balance(shelves, 1, 0.25) == Balance { needed: 1, freed: 0.05, promised: 1.2, missing: 0 }
-  expect balance([], 0, 0) == Balance { needed: 0, freed: 0, promised: 0, missing: 0 }
+  expect balance_for(shelves, 10, 0)
+    == Balance { needed: 10, freed: 0.3, promised: 1.2, too_late: 0, missing: 8.5 }
+  expect balance_for(shelves, 1, 0.25)
+    == Balance { needed: 1, freed: 0.05, promised: 1.2, too_late: 0, missing: 0 }
+  expect balance_for([], 0, 0)
+    == Balance { needed: 0, freed: 0, promised: 0, too_late: 0, missing: 0 }
 }
 
 test "the list stops at the model that frees enough, and a tie goes to the longer" {

@@ -35,6 +35,10 @@ pub data ShownModel {
 
 pub ShownModel is fields.Fields
 
+pub fn ShownModel.collection_day(self) -> Date? {
+  if @status.decision() is some(:collect(by)) { by } else { none }
+}
+
 // Whether this says what's saved about the model, in all that a decision or a total depends on.
 pub spec fn ShownModel.is_true_to(self, id: Str, saved: Model, today: Date) -> Bool {
   @id == id

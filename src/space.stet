@@ -2,13 +2,15 @@
 import calls { Edit, Seen }
 import time { Date }
 import server/backend { Now, Tx, User }
-import ../share/lengths { NeededLength }
+import ../share/lengths { Metres, NeededLength }
 import ./access
 import ./calendar { check_is_ahead, today }
 import ./client { Name }
+import ./forecast { Forecast, deadline }
 import ./ledger
 import ./need { Need }
 import ./planning { Balance }
+import ./running_total { Dated, RunningTotal }
 import ./shown_model { ShownModel }
 import ./state { State }
 
@@ -27,28 +29,43 @@ fn NeedForm.to_save(self) -> Need { Need { title: @title, length: @length, due: 
 export query overview(user: User, db: State, now: Now) -> Overview {
   claim if succeeds { ledger.is_true_balance(result.balance, db, today(now)) }
 
-  waiting = access.needs(db, user).filter(((_, saved)) => saved.reused is none)
+  day = today(now)
   Overview {
-    balance: balance_of(db, user, shown_model.all(db, user, today(now))),
-    needs: waiting.map(((id, saved)) => ShownNeed(id, saved)).sorted_by(shown => shown.form.due),
-    today: today(now),
+    balance: planning.balance(forecast_of(db, user, shown_model.all(db, user, day), day)),
+    needs: waiting(db, user)
+      .map(((id, saved)) => ShownNeed(id, saved))
+      .sorted_by(shown => shown.form.due),
+    today: day,
   }
 }
 
-pub fn balance_of(db: State, user: User, models: [ShownModel]) -> Balance {
+fn waiting(db: State, user: User) -> List<(Text, Need)> {
+  access.needs(db, user).filter(((_, saved)) => saved.reused is none)
+}
+
+pub fn freed_of(db: State, user: User, models: [ShownModel]) -> Metres {
   claim every day: Date {
     if shown_model.are_true_to(models, db.models.entries(), day) {
-      ledger.is_true_balance(result, db, day)
+      result.units == ledger.free_space(db)
     }
   } by {
     ledger.totals_agree(models, db.models.entries(), day)
   }
 
   needs = access.needs(db, user).map(((_, saved)) => saved)
-  needed = needs.filter(saved => saved.reused is none).sum(saved => saved.length)
   prove needs.sum(saved => saved.reused else 0).units
     == db.needs.entries().sum(((_, work)) => ledger.used_by(work))
-  planning.balance(models, needed, needs.sum(saved => saved.reused else 0))
+  planning.freed(models, needs.sum(saved => saved.reused else 0))
+}
+
+pub fn forecast_of(db: State, user: User, models: [ShownModel], day: Date) -> Forecast {
+  work = waiting(db, user)
+    .map(((_, saved)) => Dated { day: deadline(saved.due, day), length: saved.length })
+  Forecast {
+    freed: freed_of(db, user, models),
+    work: RunningTotal(work),
+    promises: RunningTotal(planning.promises(models, day)),
+  }
 }
 
 export mutation add(user: User, edit db: State, edit tx: Tx, entered: NeedForm) {
@@ -83,6 +100,6 @@ export mutation move_in(user: User, edit db: State, now: Now, seen: Seen<ShownNe
   id = seen.value.id
   saved = access.need_to_change(db, user, id)
   seen.check_unchanged(ShownNeed(id, saved))
-  freed = balance_of(db, user, shown_model.all(db, user, today(now))).freed
+  freed = freed_of(db, user, shown_model.all(db, user, today(now)))
   db.needs.put(id, Need { ..saved, reused: min(freed, saved.length) })
 }

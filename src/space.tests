@@ -17,7 +17,7 @@ pub fn add_need(kees: TestClient, length: NeededLength, title: Str = "Dredger") 
 // Needed, freed, promised and still to find.
 pub fn figures(tab: BrowserTab) -> Text { tab.texts(css(".figure")).join(", ") }
 
-fn bar(tab: BrowserTab) -> List<Text?> {
+pub fn bar(tab: BrowserTab) -> List<Text?> {
   [tab.attribute(css("span.freed"), "style"), tab.attribute(css("span.promised"), "style")]
 }
 

@@ -68,7 +68,7 @@ def check_moving_in():
     start = time.monotonic()
     call("space/move_in", seen=work)
     print(f"Moving in took {time.monotonic() - start:.3f} s.")
-    assert call("space/overview")["balance"] == dict(needed=0, freed=0, promised=0, missing=0)
+    assert call("space/overview")["balance"] == dict(needed=0, freed=0, promised=0, too_late=0, missing=0)
 
 
 with tempfile.TemporaryDirectory() as folder:

@@ -1,0 +1,34 @@
+// How much work is due by each day, and how much space will be there for it.
+import time { Date }
+import ../share/lengths { Metres }
+import ./running_total { RunningTotal }
+
+// `work` counts from its deadline, and `promises` from the day on which their space will be there.
+pub data Forecast { freed: Metres, work: RunningTotal, promises: RunningTotal }
+
+pub fn deadline(due: Date, today: Date) -> Date {
+  if due < today { today } else { due }
+}
+
+pub fn Forecast.shortage(self, day: Date) -> Metres {
+  max(0, @work.by(day) - @freed - @promises.by(day))
+}
+
+pub fn Forecast.largest_shortage(self) -> Metres {
+  claim every work in @work.items { @shortage(work.day) <= result }
+  claim result == 0 or any work in @work.items { @shortage(work.day) == result }
+
+  @work.items.map(work => @shortage(work.day)).max() else 0
+}
+
+pub fn Forecast.first_short_deadline(self) -> Date? {
+  claim every work in @work.items {
+    @shortage(work.day) == 0 or (result is some(first) and first <= work.day)
+  }
+
+  claim if result is some(first) {
+    @shortage(first) > 0 and any work in @work.items { work.day == first }
+  }
+
+  @work.items.first_where(work => @shortage(work.day) > 0)?.day
+}
