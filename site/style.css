@@ -25,9 +25,9 @@ dialog [role=combobox] { width: 100% }
 .is-idle, .is-struck_out { --tint: light-dark(#566573, #a3b1bd) }
 .is-booked { --tint: light-dark(#1763b0, #7db8f5) }
 .is-kept { --tint: light-dark(#7047a8, #c0a2ee) }
-.is-to_collect, .is-to_scrap { --tint: var(--promised) }
-.is-overdue, .too-late { --tint: light-dark(#b8282c, #f78f8f) }
-.is-collected, .is-scrapped { --tint: var(--freed) }
+.is-to_collect, .is-to_scrap, .is-promised { --tint: var(--promised) }
+.is-overdue, .is-short, .too-late { --tint: light-dark(#b8282c, #f78f8f) }
+.is-collected, .is-scrapped, .is-ready { --tint: var(--freed) }
 
 .standing {
   width: fit-content; padding: .15em .65em; border-radius: 1em;

@@ -107,8 +107,9 @@ type Meanwhile = other_promise | less_work | older_model | client_handed_over
 fn Meanwhile.happen(self, lab: Laboratory) {
   match self {
     :other_promise => answer_for(lab.anouk, lab.id(:yacht), :scrap)
-    :less_work =>
-      lab.kees.send(Server.space.remove(Seen.of(lab.kees.send(Server.space.overview()).needs[0])))
+    :less_work => lab.kees.send(
+      Server.space.remove(Seen.of(lab.kees.send(Server.space.overview()).needs[0].need))
+    )
     :older_model =>
       _ = lab.kees.send(Server.models.add(ferry_of(lab.maas, number: "M-5", tested: "2001-01-01")))
     :client_handed_over => hand_over(lab.kees, lab.maas, invited("Bram").1)

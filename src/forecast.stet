@@ -32,3 +32,12 @@ pub fn Forecast.first_short_deadline(self) -> Date? {
 
   @work.items.first_where(work => @shortage(work.day) > 0)?.day
 }
+
+pub type Readiness = ready | promised | short(Metres)
+
+// Of the work whose deadline is `day`.
+pub fn Forecast.readiness(self, day: Date) -> Readiness {
+  if @work.by(day) <= @freed { return :ready }
+  shortage = @shortage(day)
+  if shortage > 0 { :short(shortage) } else { :promised }
+}

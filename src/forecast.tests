@@ -8,6 +8,14 @@ import ./space { bar, figures }
 
 fn too_late(tab: BrowserTab) -> Text { tab.texts(css(".gauge .too-late")).join(", ") }
 
+// What the workshop shows for each piece of work, soonest first.
+fn workshop(book: Example) -> Text {
+  tab = book.kees.open_tab("/workshop")
+  shown = tab.texts(css(".needs .standing")).join(", ")
+  tab.close()
+  shown
+}
+
 test "a collection only counts for a deadline on or after its day" with scenarios, test_tabs {
   play(() => {
     book = Example()
@@ -18,6 +26,7 @@ test "a collection only counts for a deadline on or after its day" with scenario
     expect figures(list) == "17.00 m, 7.40 m, 9.80 m, 9.60 m"
     expect too_late(list) == "9.80 m of it is too late"
     expect bar(list) == ["width: 43.5%;", "width: 0%;"]
+    expect workshop(book) == "Short by 9.60 m"
 
     if each(true, false) {
       book.promise("M-7655", "04-01")
@@ -28,6 +37,7 @@ test "a collection only counts for a deadline on or after its day" with scenario
     wait(10s)
     expect figures(list) == "17.00 m, 7.40 m, 9.80 m, 0.00 m" and too_late(list) == ""
     expect bar(list) == ["width: 43%;", "width: 57%;"]
+    expect workshop(book) == "Promised"
   })
 }
 
@@ -49,6 +59,9 @@ test "the largest shortage is to be found, even if it isn't the last" with scena
     list = book.ann.open_tab("/")
     expect figures(list) == "15.00 m, 0.00 m, 11.30 m, 12.00 m"
     expect too_late(list) == "11.30 m of it is too late"
+    expect workshop(book) == "Short by 12.00 m, Short by 3.70 m"
+    book.need("Tug", 1, "04-01")
+    expect workshop(book) == "Short by 13.00 m, Short by 13.00 m, Short by 4.70 m"
   })
 }
 
@@ -66,10 +79,27 @@ test "overdue work is due today, so a late collection counts on its own day only
     wait(96h)
     on_the_day = book.ann.open_tab("/")
     expect figures(on_the_day) == "7.00 m, 0.00 m, 7.40 m, 0.00 m"
+    expect workshop(book) == "Promised"
     on_the_day.close()
 
     wait(24h)
     missed = book.ann.open_tab("/")
     expect figures(missed) == "7.00 m, 0.00 m, 0.00 m, 7.00 m" and too_late(missed) == ""
+  })
+}
+
+test "work is ready once freed space alone covers all that's due by then"
+    with scenarios, test_tabs {
+  play(() => {
+    book = Example()
+    book.mark("M-7655", :scrapped)
+    book.promise("M-7412", "06-01")
+    book.need("Ferry", 6, "09-01")
+    book.need("Dredger", 8, "04-01")
+    expect workshop(book) == "Ready, Promised"
+    book.need("Tug", 1.8, "04-01")
+    expect workshop(book) == "Ready, Ready, Promised"
+    book.need("Launch", 0.01, "04-01")
+    expect workshop(book) == "Short by 0.01 m, Short by 0.01 m, Short by 0.01 m, Promised"
   })
 }

@@ -4,6 +4,7 @@
 import time { Date }
 import unicode
 import ../share/status { Exit }
+import ./forecast { Readiness }
 import ./model { Model }
 import ./need { Need }
 import ./planning { Balance }
@@ -142,6 +143,16 @@ pub spec fn is_true_balance(shown: Balance, db: State, today: Date) -> Bool {
             and shown.too_late.units == promised - promises_kept(db, today, day)
         }
     }
+}
+
+pub spec fn is_true_readiness(shown: Readiness, due: Date, db: State, today: Date) -> Bool {
+  day = if due < today { today } else { due }
+  is_covered = work_due(db, today, day) <= free_space(db)
+  match shown {
+    :ready => is_covered
+    :promised => not is_covered and shortage(db, today, day) == 0
+    :short(length) => length > 0 and length.units == shortage(db, today, day)
+  }
 }
 
 // Adding up the models as they're shown gives the same totals as adding up their rows.

@@ -8,6 +8,7 @@ import ../share/lengths { Metres }
 import ../share/status { Decision }
 import ./answers
 import ./call_list { Call }
+import ./forecast { Readiness }
 import ./history
 import ./importing { headings }
 import ./laboratory { Hull, Laboratory }
@@ -97,6 +98,12 @@ fn Book.shortage(self, day: Date) -> Metres {
   max(0, @due_by(day) - @freed - gone.sum(it => it.length))
 }
 
+fn Book.readiness(self, work: PlainWork) -> Readiness {
+  day = @deadline(work)
+  if @freed >= @due_by(day) { return :ready }
+  if @shortage(day) == 0 { :promised } else { :short(@shortage(day)) }
+}
+
 // The first deadline whose shortage is more than `covered`.
 fn Book.first_beyond(self, covered: Metres) -> Date? {
   @deadlines().first_where(day => @shortage(day) > covered)
@@ -150,7 +157,9 @@ fn numbers(listed: [Call]) -> List<Text> {
 fn expect_same(lab: Laboratory, book: Book) {
   list = lab.anouk.send(Server.call_list.current())
   expect list.balance == book.balance()
-  expect lab.kees.send(Server.space.overview()).balance == book.balance()
+  overview = lab.kees.send(Server.space.overview())
+  expect overview.balance == book.balance()
+  expect overview.needs.map(it => it.readiness) == book.waiting.map(work => book.readiness(work))
   expect numbers(list.to_ask) == by_owner(book.to_ask())
   expect numbers(list.to_chase) == by_owner(book.to_chase())
 }
@@ -197,7 +206,9 @@ fn ask_for_space(lab: Laboratory, edit book: Book, edit dice: random.Rng) {
 fn move_in_any(lab: Laboratory, edit book: Book, edit dice: random.Rng) {
   if book.waiting.is_empty() { return }
   at = dice.below(book.waiting.size)
-  lab.kees.send(Server.space.move_in(Seen.of(lab.kees.send(Server.space.overview()).needs[at])))
+  lab.kees.send(
+    Server.space.move_in(Seen.of(lab.kees.send(Server.space.overview()).needs[at].need))
+  )
   book.freed = max(0, book.freed - book.waiting.remove(at).length)
 }
 

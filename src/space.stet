@@ -6,7 +6,7 @@ import ../share/lengths { Metres, NeededLength }
 import ./access
 import ./calendar { check_is_ahead, today }
 import ./client { Name }
-import ./forecast { Forecast, deadline }
+import ./forecast { Forecast, Readiness, deadline }
 import ./ledger
 import ./need { Need }
 import ./planning { Balance }
@@ -17,8 +17,11 @@ import ./state { State }
 pub data NeedForm { title: Name, length: NeededLength, due: Date }
 pub data ShownNeed { key id: Text, form: NeedForm }
 
+// Readiness is kept out of `need`, so that an owner's answer doesn't stop a decision on the work.
+pub data WaitingWork { need: ShownNeed, readiness: Readiness }
+
 // `needs` has the work that's still waiting, soonest first.
-pub data Overview { balance: Balance, needs: List<ShownNeed>, today: Date }
+pub data Overview { balance: Balance, needs: List<WaitingWork>, today: Date }
 
 fn ShownNeed.new(id: Str, saved: Need) -> ShownNeed {
   ShownNeed { id, form: NeedForm { title: saved.title, length: saved.length, due: saved.due } }
@@ -28,13 +31,22 @@ fn NeedForm.to_save(self) -> Need { Need { title: @title, length: @length, due: 
 
 export query overview(user: User, db: State, now: Now) -> Overview {
   claim if succeeds { ledger.is_true_balance(result.balance, db, today(now)) }
+  claim if succeeds {
+    every work in result.needs {
+      ledger.is_true_readiness(work.readiness, work.need.form.due, db, today(now))
+    }
+  }
 
   day = today(now)
+  ahead = forecast_of(db, user, shown_model.all(db, user, day), day)
+  needs = waiting(db, user).map(((id, saved)) => WaitingWork {
+    need: ShownNeed(id, saved),
+    readiness: ahead.readiness(deadline(saved.due, day)),
+  })
+
   Overview {
-    balance: planning.balance(forecast_of(db, user, shown_model.all(db, user, day), day)),
-    needs: waiting(db, user)
-      .map(((id, saved)) => ShownNeed(id, saved))
-      .sorted_by(shown => shown.form.due),
+    balance: planning.balance(ahead),
+    needs: needs.sorted_by(work => work.need.form.due),
     today: day,
   }
 }

@@ -11,7 +11,7 @@ import ./workshop
 
 pub fn add_need(kees: TestClient, length: NeededLength, title: Str = "Dredger") -> ShownNeed {
   kees.send(Server.space.add(NeedForm { title, length, due: march_1 }))
-  copy (kees.send(Server.space.overview()).needs.last() else never)
+  copy (kees.send(Server.space.overview()).needs.last() else never).need
 }
 
 // Needed, freed, promised and still to find.

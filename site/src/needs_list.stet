@@ -5,6 +5,7 @@ import locale
 import time { Date }
 import widgets/dialog { Dialog }
 import ../../share/lengths { Metres }
+import ../../src/forecast { Readiness }
 import ../../src/space { NeedForm, Overview, ShownNeed }
 import ./form_parts { Field, SaveOrCancel }
 import ./wording { metres }
@@ -12,11 +13,13 @@ import ./wording { metres }
 pub view NeedsList(overview: Overview, may_change: Bool) {
   if overview.needs.is_empty() { <p class="muted">"No new work is waiting for space."</p> }
   <ul class="needs">
-    for need in overview.needs {
+    for work in overview.needs key work.need.id {
+      need = work.need
       <li tabindex="-1">
         <div class="row-text">
           <strong>{need.form.title}</strong><DueDate due={need.form.due} today={overview.today}/>
         </div>
+        <ReadinessBadge readiness={work.readiness}/>
         <span class="number">{metres(need.form.length)}</span>
         if may_change {
           <NeedActions need={need} freed={overview.balance.freed}/>
@@ -31,6 +34,14 @@ view DueDate(due: Date, today: Date) {
     <small class="is-overdue"><b>"Was needed by {locale.date(due)}"</b></small>
   } else {
     <small>"Needed by {locale.date(due)}"</small>
+  }
+}
+
+view ReadinessBadge(readiness: Readiness) {
+  match readiness {
+    :ready => <span class="standing is-ready">"Ready"</span>
+    :promised => <span class="standing is-promised">"Promised"</span>
+    :short(length) => <span class="standing is-short">"Short by {metres(length)}"</span>
   }
 }
 

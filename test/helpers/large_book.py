@@ -66,7 +66,7 @@ def check_moving_in():
     """The rules count every model when work moves in."""
     [work] = call("space/overview")["needs"]
     start = time.monotonic()
-    call("space/move_in", seen=work)
+    call("space/move_in", seen=work["need"])
     print(f"Moving in took {time.monotonic() - start:.3f} s.")
     assert call("space/overview")["balance"] == dict(needed=0, freed=0, promised=0, too_late=0, missing=0)
 
