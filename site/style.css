@@ -50,6 +50,7 @@ dialog [role=combobox] { width: 100% }
 .row-text a { font-weight: 600; color: inherit; text-decoration: none }
 .row-text a:hover { text-decoration: underline }
 .row-text small { display: block; color: var(--muted-foreground) }
+.row-text .leave-by { font-weight: 600; color: var(--foreground) }
 .row-text .remark { font-style: italic }
 .row-text b { font-weight: 500; color: var(--tint) }
 .actions { display: flex; justify-content: end; min-width: 7.5rem; margin-inline-start: auto; --gap: .4rem }

@@ -36,10 +36,27 @@ pub data CallList {
 export query current(user: User, db: State, now: Now) -> CallList {
   claim if succeeds { ledger.is_true_balance(result.balance, db, today(now)) }
 
-  // The claims of `shown_model.all` and `planning.to_ask` say which models these are.
-  claim if succeeds and shown_model.all(db, user, today(now)) returns stored {
-    are_calls_about(result.to_ask, planning.to_ask(stored, result.balance.missing))
-      and are_calls_about(result.to_chase, stored.filter(model => model.standing is :overdue))
+  // The claims of the functions that are called here say which models these are, and their days.
+  claim if succeeds
+      and shown_model.all(db, user, today(now)) returns stored
+      and space.forecast_of(db, user, stored, today(now)) returns ahead {
+    are_calls_about(
+      result.to_ask,
+      planning.with_days(planning.to_ask(stored, result.balance.missing), ahead),
+    ) and are_calls_about(result.to_chase, stored.filter(model => model.standing is :overdue))
+  }
+
+  // If everyone does as they've promised or are asked, no work lacks more than the list says.
+  claim if succeeds {
+    every day: Date {
+      if ledger.is_deadline(db, today(now), day) {
+        ledger.work_due(db, today(now), day)
+          <= ledger.free_space(db)
+            + ledger.promises_kept(db, today(now), day)
+            + result.to_ask.sum(call => call.models.sum(model => planning.freed_by(model, day)))
+            + result.shortfall.units
+      }
+    }
   }
 
   // If the list frees too little, it says by how much.
@@ -52,8 +69,9 @@ export query current(user: User, db: State, now: Now) -> CallList {
 
 fn list_on(db: State, user: User, files: Files, day: Date) -> CallList {
   models = shown_model.all(db, user, day)
-  balance = planning.balance(space.forecast_of(db, user, models, day))
-  idle = planning.to_ask(models, balance.missing)
+  ahead = space.forecast_of(db, user, models, day)
+  balance = planning.balance(ahead)
+  idle = planning.with_days(planning.to_ask(models, balance.missing), ahead)
   CallList {
     balance,
     to_ask: by_owner(db, user, files, idle),

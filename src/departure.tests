@@ -5,6 +5,7 @@ import server/scenarios { kill, start, wait }
 import ../share/lengths { ModelLength }
 import ./answers { answer_for }
 import ./example { Example }
+import ./forecast { days, work_shown }
 import ./main { play }
 import ./space { add_need }
 import ./models { ModelForm }
@@ -55,7 +56,9 @@ test "the page says that a return is in the book, and nothing about unsaved text
     with scenarios, test_tabs {
   play(() => {
     book = Example()
+    book.need("Dredger", 7, "04-01")
     book.mark("M-7412", :collected)
+    expect work_shown(book) == "Ready"
     tab = enter_night_ferry(book)
     if each(false, true) {
       tab.click("No")
@@ -71,6 +74,8 @@ test "the page says that a return is in the book, and nothing about unsaved text
     expect not tab.screen().contains("may not have been saved")
     wait(20s)
     expect tab.texts(css("#notices")).all(notice => notice.is_blank())
+    expect work_shown(book) == "Short by 7.00 m"
+    expect days(book.ann.open_tab("/"), "to-ask").upper_ascii() == "M-7412 BY 1 APR"
   })
 }
 

@@ -21,14 +21,18 @@ pub fn Forecast.largest_shortage(self) -> Metres {
   @work.items.map(work => @shortage(work.day)).max() else 0
 }
 
-pub fn Forecast.first_short_deadline(self) -> Date? {
-  claim every work in @work.items {
-    @shortage(work.day) == 0 or (result is some(first) and first <= work.day)
-  }
+// Whether `found` is the first deadline whose shortage is more than `covered`, or none if none is.
+pub spec fn Forecast.is_first_beyond(self, found: Date?, covered: Int) -> Bool {
+  (every work in @work.items {
+    @shortage(work.day).units <= covered or (found is some(first) and first <= work.day)
+  })
+    and if found is some(first) {
+      @shortage(first).units > covered and any work in @work.items { work.day == first }
+    }
+}
 
-  claim if result is some(first) {
-    @shortage(first) > 0 and any work in @work.items { work.day == first }
-  }
+pub fn Forecast.first_short_deadline(self) -> Date? {
+  claim @is_first_beyond(result, 0)
 
   @work.items.first_where(work => @shortage(work.day) > 0)?.day
 }

@@ -1,6 +1,7 @@
 // Finding the space by the day that it's needed, as the people who use the page see it.
 import test_tabs { BrowserTab, css }
 import server/scenarios { wait }
+import ../share/lengths { NeededLength }
 import ./answers { answer_for }
 import ./example { Example }
 import ./main { play }
@@ -9,11 +10,30 @@ import ./space { bar, figures }
 fn too_late(tab: BrowserTab) -> Text { tab.texts(css(".gauge .too-late")).join(", ") }
 
 // What the workshop shows for each piece of work, soonest first.
-fn workshop(book: Example) -> Text {
+pub fn work_shown(book: Example) -> Text {
   tab = book.kees.open_tab("/workshop")
   shown = tab.texts(css(".needs .standing")).join(", ")
   tab.close()
   shown
+}
+
+// The models in a part of the call list, as in "M-7412 by 1 Apr".
+pub fn days(tab: BrowserTab, part: Str) -> Text {
+  (names, limits) = (tab.texts(css(".{part} .model-list a")), tab.texts(css(".{part} .leave-by")))
+  expect names.size == limits.size
+  lines: List<Text> = List.filled_by(names.size, i => {
+    "{names[i].cut(' ').0} {limits[i].replace("Has to leave ", "").replace(" 2027", "")}"
+  })
+
+  lines.join(", ")
+}
+
+fn three_jobs(dredger: NeededLength = 7) -> Example {
+  book = Example()
+  book.need("Tanker", 10, "09-01")
+  book.need("Dredger", dredger, "04-01")
+  book.need("Ferry", 15, "06-01")
+  book
 }
 
 test "a collection only counts for a deadline on or after its day" with scenarios, test_tabs {
@@ -26,7 +46,8 @@ test "a collection only counts for a deadline on or after its day" with scenario
     expect figures(list) == "17.00 m, 7.40 m, 9.80 m, 9.60 m"
     expect too_late(list) == "9.80 m of it is too late"
     expect bar(list) == ["width: 43.5%;", "width: 0%;"]
-    expect workshop(book) == "Short by 9.60 m"
+    expect work_shown(book) == "Short by 9.60 m"
+    expect days(list, "to-ask") == "M-7731 by 1 Apr, M-7902 by 1 Apr"
 
     if each(true, false) {
       book.promise("M-7655", "04-01")
@@ -37,7 +58,8 @@ test "a collection only counts for a deadline on or after its day" with scenario
     wait(10s)
     expect figures(list) == "17.00 m, 7.40 m, 9.80 m, 0.00 m" and too_late(list) == ""
     expect bar(list) == ["width: 43%;", "width: 57%;"]
-    expect workshop(book) == "Promised"
+    expect days(list, "to-ask") == ""
+    expect work_shown(book) == "Promised"
   })
 }
 
@@ -59,9 +81,10 @@ test "the largest shortage is to be found, even if it isn't the last" with scena
     list = book.ann.open_tab("/")
     expect figures(list) == "15.00 m, 0.00 m, 11.30 m, 12.00 m"
     expect too_late(list) == "11.30 m of it is too late"
-    expect workshop(book) == "Short by 12.00 m, Short by 3.70 m"
+    expect work_shown(book) == "Short by 12.00 m, Short by 3.70 m"
+    expect days(list, "to-ask") == "M-7412 by 1 Apr, M-7655 by 1 Apr"
     book.need("Tug", 1, "04-01")
-    expect workshop(book) == "Short by 13.00 m, Short by 13.00 m, Short by 4.70 m"
+    expect work_shown(book) == "Short by 13.00 m, Short by 13.00 m, Short by 4.70 m"
   })
 }
 
@@ -74,17 +97,21 @@ test "overdue work is due today, so a late collection counts on its own day only
     wait(240h)
     list = book.ann.open_tab("/")
     expect figures(list) == "7.00 m, 0.00 m, 7.40 m, 7.00 m"
+    expect days(list, "to-ask") == "M-7655 by 11 Mar"
     list.close()
 
     wait(96h)
     on_the_day = book.ann.open_tab("/")
     expect figures(on_the_day) == "7.00 m, 0.00 m, 7.40 m, 0.00 m"
-    expect workshop(book) == "Promised"
+    expect work_shown(book) == "Promised"
     on_the_day.close()
 
     wait(24h)
     missed = book.ann.open_tab("/")
     expect figures(missed) == "7.00 m, 0.00 m, 0.00 m, 7.00 m" and too_late(missed) == ""
+    expect days(missed, "to-ask") == "M-7655 by 16 Mar"
+    expect missed.texts(css(".model-list a")) == ["M-7412 Night ferry", "M-7655 Aframax tanker"]
+    expect missed.texts(css(".to-chase .model-list a")) == ["M-7412 Night ferry"]
   })
 }
 
@@ -96,10 +123,28 @@ test "work is ready once freed space alone covers all that's due by then"
     book.promise("M-7412", "06-01")
     book.need("Ferry", 6, "09-01")
     book.need("Dredger", 8, "04-01")
-    expect workshop(book) == "Ready, Promised"
+    expect work_shown(book) == "Ready, Promised"
     book.need("Tug", 1.8, "04-01")
-    expect workshop(book) == "Ready, Ready, Promised"
+    expect work_shown(book) == "Ready, Ready, Promised"
     book.need("Launch", 0.01, "04-01")
-    expect workshop(book) == "Short by 0.01 m, Short by 0.01 m, Short by 0.01 m, Promised"
+    expect work_shown(book) == "Short by 0.01 m, Short by 0.01 m, Short by 0.01 m, Promised"
+  })
+}
+
+test "a model has to leave by the first deadline that those ahead of it don't cover"
+    with scenarios, test_tabs {
+  play(() => {
+    dredger: NeededLength = each(7, 7.4, 7.41)
+    book = three_jobs(dredger: dredger)
+    list = book.ann.open_tab("/")
+    expect work_shown(book)
+      == "Short by {dredger} m, Short by {dredger + 15} m, Short by {dredger + 25} m"
+    expect figures(list) == "{dredger + 25} m, 0.00 m, 0.00 m, {dredger + 25} m"
+
+    // Nordkapp's one card brings M-7902 ahead of M-7731.
+    tanker = if dredger > 7.4 { "1 Apr" } else { "1 Jun" }
+    expect days(list, "to-ask")
+      == "M-7412 by 1 Apr, M-7655 by {tanker}, M-7902 by 1 Sept, M-7731 by 1 Jun"
+    expect list.count(css(".to-ask .call")) == 3
   })
 }

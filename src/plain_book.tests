@@ -127,31 +127,36 @@ fn Book.balance(self) -> Balance {
   }
 }
 
-fn Book.to_ask(self) -> List<Hull> {
+// A model on the call list, and the day by which it has to leave.
+data Listed { hull: Hull, day: Date? = none }
+
+fn Book.to_ask(self) -> List<Listed> {
   idle = @models.filter(
     it => it.is_here and (it.answer is none or (it.answer is some(:keep(until)) and until < @today))
   )
-  var asked = List<Hull>(), missing = @balance().missing
+  var asked = List<Listed>(), covered: Metres = 0
   for it in idle.sorted_by(it => (it.last_tested, -it.length.units, it.id[..])) {
-    if missing > 0 { asked.push(it.hull) }
-    missing -= it.length
+    if @first_beyond(covered) is some(day) { asked.push(Listed { hull: it.hull, day }) }
+    covered += it.length
   }
 
   asked
 }
 
-fn Book.to_chase(self) -> List<Hull> {
+fn Book.to_chase(self) -> List<Listed> {
   overdue = @models.filter(it => it.answer is some(:collect(by)) and by < @today)
-  overdue.sorted_by(it => it.id[..]).map(it => it.hull)
+  overdue.sorted_by(it => it.id[..]).map(it => Listed { hull: it.hull })
 }
 
 // The owner of the first model is called first, about all of theirs.
-fn by_owner(hulls: [Hull]) -> List<Text> {
-  hulls.sorted_by(it => it.is_of_maas != hulls[0].is_of_maas).map(it => Text(it.number))
+fn by_owner(listed: [Listed]) -> List<(Text, Date?)> {
+  listed
+    .sorted_by(it => it.hull.is_of_maas != listed[0].hull.is_of_maas)
+    .map(it => (Text(it.hull.number), it.day))
 }
 
-fn numbers(listed: [Call]) -> List<Text> {
-  listed.flat_map(call => call.models.map(shown => shown.number.upper_ascii()))
+fn numbers_and_days(listed: [Call]) -> List<(Text, Date?)> {
+  listed.flat_map(call => call.models.map(shown => (shown.number.upper_ascii(), shown.leave_by)))
 }
 
 fn expect_same(lab: Laboratory, book: Book) {
@@ -160,8 +165,8 @@ fn expect_same(lab: Laboratory, book: Book) {
   overview = lab.kees.send(Server.space.overview())
   expect overview.balance == book.balance()
   expect overview.needs.map(it => it.readiness) == book.waiting.map(work => book.readiness(work))
-  expect numbers(list.to_ask) == by_owner(book.to_ask())
-  expect numbers(list.to_chase) == by_owner(book.to_chase())
+  expect numbers_and_days(list.to_ask) == by_owner(book.to_ask())
+  expect numbers_and_days(list.to_chase) == by_owner(book.to_chase())
 }
 
 // One step in five is taken from a screen that has missed the model's last change.

@@ -129,3 +129,27 @@ pub fn to_ask(models: [ShownModel], missing: Metres) -> List<ShownModel> {
   queue.truncate(count_to_ask(queue, missing))
   queue
 }
+
+// Gives each model the first deadline whose shortage the models before it don't cover.
+pub fn with_days(listed: [ShownModel], ahead: Forecast) -> List<ShownModel> {
+  claim result.size == listed.size
+  claim every i in 0..result.size {
+    identical(result[i], ShownModel { ..listed[i], leave_by: result[i].leave_by })
+      and ahead.is_first_beyond(result[i].leave_by, listed[..i].sum(model => model.length.units))
+  }
+
+  work = ahead.work.items
+  var dated = List<ShownModel>(), covered: Metres = 0, next = 0
+  for model in listed {
+    while next < work.size and ahead.shortage(work[next].day) <= covered { next += 1 }
+    dated.push(ShownModel { ..model, leave_by: work.get(next)?.day })
+    covered += model.length
+  }
+
+  dated
+}
+
+// The centimetres that a model will have freed by `day`, if it leaves when it has to.
+pub spec fn freed_by(model: ShownModel, day: Date) -> Int {
+  if model.leave_by is some(limit) and limit <= day { model.length.units } else { 0 }
+}

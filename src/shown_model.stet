@@ -31,6 +31,7 @@ pub data ShownModel {
   status: Status,
   standing: Standing,
   took: Metres = 0,  // The freed space that it took, if it came back.
+  leave_by: Date? = none,  // Only the call list gives this, for a model to ask about or to hurry.
 }
 
 pub ShownModel is fields.Fields

@@ -1,4 +1,5 @@
 // A list of models, each with where it stands and what can be done next.
+import locale
 import ../../src/account { Me }
 import ../../src/shown_model { ShownModel }
 import ./model_actions { ModelActions }
@@ -25,6 +26,9 @@ view ModelRow(model: ShownModel, me: Me, shows_owner: Bool) {
         <b>{wording.outlook(model)}</b>
         " · {wording.dotted([@owner, wording.rack(model.rack)])}"
       </small>
+      if model.leave_by is some(day) {
+        <small class="leave-by">"Has to leave by {locale.date(day)}"</small>
+      }
       if model.status is :answered(answer) and not answer.remark.is_blank() {
         <small class="remark">{answer.remark}</small>
       }
