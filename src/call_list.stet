@@ -28,6 +28,7 @@ pub data Call {
 pub data CallList {
   balance: Balance,
   to_ask: List<Call>,
+  to_hurry: List<Call>,  // These owners have promised a collection that's too late.
   to_chase: List<Call>,  // These owners have missed a collection.
   to_call_back: List<Call>,
   shortfall: Metres,  // What would still be missing if everyone in `to_ask` agreed.
@@ -43,7 +44,9 @@ export query current(user: User, db: State, now: Now) -> CallList {
     are_calls_about(
       result.to_ask,
       planning.with_days(planning.to_ask(stored, result.balance.missing), ahead),
-    ) and are_calls_about(result.to_chase, stored.filter(model => model.standing is :overdue))
+    )
+      and are_calls_about(result.to_hurry, planning.to_hurry(stored, ahead.first_short_deadline()))
+      and are_calls_about(result.to_chase, stored.filter(model => model.standing is :overdue))
   }
 
   // If everyone does as they've promised or are asked, no work lacks more than the list says.
@@ -75,6 +78,7 @@ fn list_on(db: State, user: User, files: Files, day: Date) -> CallList {
   CallList {
     balance,
     to_ask: by_owner(db, user, files, idle),
+    to_hurry: by_owner(db, user, files, planning.to_hurry(models, ahead.first_short_deadline())),
     to_chase: by_owner(db, user, files, models.filter(model => model.standing is :overdue)),
     to_call_back: reminders(db, user, files, day),
     shortfall: max(0, balance.missing - total_length(idle)),

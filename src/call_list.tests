@@ -8,8 +8,8 @@ import ./clients { ClientDetails }
 import ./example { Example }
 import ./laboratory { Laboratory }
 import ./main { play }
-import ./model { march_1 }
-import ./models { shown }
+import ./model { date, march_1 }
+import ./models { ferry_of, shown }
 import ./people { invited }
 import ./space { add_need, figures }
 import ./people
@@ -160,11 +160,13 @@ test "in each part of the list, a client is either an active manager's or everyo
     (lab, fate) = (Laboratory(), each(Fate.all))
     _ = add_need(lab.kees, 5)
     answer_for(lab.anouk, lab.id(:tug), :collect(march_1))
+    barge = lab.kees.send(Server.models.add(ferry_of(lab.maas, number: "M-5")))
+    answer_for(lab.anouk, barge, :collect(date("2027-06-01")))
     lab.anouk.send(Server.contacts.add_note(lab.maas, "Ring again.", march_1))
     fate.befall(lab)
     wait(15h)
     (own, whole) = (lab.anouk.open_tab("/?only_mine=true"), lab.kees.open_tab("/"))
-    for part in ["to-call-back", "to-chase", "to-ask"] {
+    for part in ["to-call-back", "to-chase", "to-hurry", "to-ask"] {
       expect own.texts(css(".{part} h3")).join(", ")
         == if fate.is_active { "" } else { "Maas Ferries" }
       expect own.texts(css(".{part} header small")).join(", ")

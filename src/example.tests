@@ -7,18 +7,19 @@ import ./model { date, march_1 }
 import ./models { ModelForm }
 import ./people { invited }
 import ./space { NeedForm }
-import ./team { chief, manager }
+import ./team { chief }
 import ./workshop { Mark }
 import ./importing
 
 const example_sheet: Str = embed "../docs/example-models.csv"
 
-pub data Example { kees: TestClient, ann: TestClient, ann_id: Text, bo: TestClient }
+pub data Example { kees: TestClient, ann: TestClient, ann_id: Text, bo: TestClient, bo_id: Text }
 
 pub fn Example.new() -> Example {
   (kees, (ann, ann_id)) = (chief(), invited("Ann"))
   _ = kees.send(Server.importing.paste(example_sheet))
-  Example { kees, ann, ann_id, bo: manager("Bo") }
+  (bo, bo_id) = invited("Bo")
+  Example { kees, ann, ann_id, bo, bo_id }
 }
 
 // The model that was last entered under this number.

@@ -1,10 +1,16 @@
 // Finding the space by the day that it's needed, as the people who use the page see it.
+import calls { Edit }
+import email { Email }
 import test_tabs { BrowserTab, css }
 import server/scenarios { wait }
 import ../share/lengths { NeededLength }
 import ./answers { answer_for }
+import ./call_list { hand_over }
+import ./contacts { ContactForm }
 import ./example { Example }
 import ./main { play }
+import ./model { date }
+import ./models { shown }
 import ./space { bar, figures }
 
 fn too_late(tab: BrowserTab) -> Text { tab.texts(css(".gauge .too-late")).join(", ") }
@@ -48,6 +54,7 @@ test "a collection only counts for a deadline on or after its day" with scenario
     expect bar(list) == ["width: 43.5%;", "width: 0%;"]
     expect work_shown(book) == "Short by 9.60 m"
     expect days(list, "to-ask") == "M-7731 by 1 Apr, M-7902 by 1 Apr"
+    expect days(list, "to-hurry") == "M-7655 by 1 Apr"
 
     if each(true, false) {
       book.promise("M-7655", "04-01")
@@ -58,7 +65,7 @@ test "a collection only counts for a deadline on or after its day" with scenario
     wait(10s)
     expect figures(list) == "17.00 m, 7.40 m, 9.80 m, 0.00 m" and too_late(list) == ""
     expect bar(list) == ["width: 43%;", "width: 57%;"]
-    expect days(list, "to-ask") == ""
+    expect days(list, "to-ask") == "" and not list.is_visible("Ask to collect sooner")
     expect work_shown(book) == "Promised"
   })
 }
@@ -98,6 +105,7 @@ test "overdue work is due today, so a late collection counts on its own day only
     list = book.ann.open_tab("/")
     expect figures(list) == "7.00 m, 0.00 m, 7.40 m, 7.00 m"
     expect days(list, "to-ask") == "M-7655 by 11 Mar"
+      and days(list, "to-hurry") == "M-7412 by 11 Mar"
     list.close()
 
     wait(96h)
@@ -146,5 +154,73 @@ test "a model has to leave by the first deadline that those ahead of it don't co
     expect days(list, "to-ask")
       == "M-7412 by 1 Apr, M-7655 by {tanker}, M-7902 by 1 Sept, M-7731 by 1 Jun"
     expect list.count(css(".to-ask .call")) == 3
+  })
+}
+
+fn give_contact(book: Example, number: Str, address: Str) {
+  entered = ContactForm { person: "Mrs Visser", email: Email.read(address) }
+  _ = book.ann.send(Server.contacts.update(book.owner_of(number), Edit.of(ContactForm {}, entered)))
+}
+
+test "the days go by the whole list, and only managers see whom to ring to hurry"
+    with scenarios, test_tabs {
+  play(() => {
+    book = three_jobs()
+    for number in ["M-7412", "M-7655"] { hand_over(book.kees, book.owner_of(number), book.ann_id) }
+    hand_over(book.kees, book.owner_of("M-7731"), book.bo_id)
+    give_contact(book, "M-7412", "visser@example.com")
+    book.ann.send(Server.contacts.add_note(book.owner_of("M-7412"), "She's at sea.", none))
+    book.promise("M-7412", "05-01")
+    expect work_shown(book) == "Short by 7.00 m, Short by 14.60 m, Short by 24.60 m"
+
+    (anns, bos) = (book.ann.open_tab("/"), book.bo.open_tab("/?only_mine=true"))
+    expect days(anns, "to-ask") == "M-7655 by 1 Apr, M-7902 by 1 Sept, M-7731 by 1 Jun"
+    expect days(anns, "to-hurry") == "M-7412 by 1 Apr"
+    expect anns.is_visible("visser@example.com") and anns.is_visible("She's at sea.")
+    expect days(bos, "calls") == "M-7731 by 1 Jun"
+
+    chiefs = book.kees.open_tab("/")
+    expect chiefs.texts(css(".to-hurry h3")) == ["Waddenlijn Veerdiensten"]
+    expect not chiefs.screen().lower_ascii().contains("visser@")
+      and chiefs.count(css(".contact, .note")) == 0
+  })
+}
+
+test "late collections come earliest first, with one card for each owner"
+    with scenarios, test_tabs {
+  play(() => {
+    book = three_jobs(dredger: 17)
+    book.promise("M-7412", "08-01")
+    book.promise("M-7655", "07-01")
+    book.promise("M-7731", "04-01")
+    book.promise("M-8016", "05-01")
+    list = book.ann.open_tab("/")
+    expect list.texts(css(".to-hurry h3")) == ["Waddenlijn Veerdiensten", "Nordkapp Tankers"]
+    expect days(list, "to-hurry") == "M-8016 by 1 Apr, M-7412 by 1 Apr, M-7655 by 1 Apr"
+    expect list.texts(css(".to-hurry .model-list b")) == [
+      "To be collected by 1 May 2027",
+      "To be collected by 1 Aug 2027",
+      "To be collected by 1 Jul 2027",
+    ]
+    expect too_late(list) == "22.80 m of it is too late"
+  })
+}
+
+test "a form for a late collection stays open when it's no longer too late"
+    with scenarios, test_tabs {
+  play(() => {
+    book = Example()
+    book.need("Dredger", 7, "04-01")
+    book.promise("M-7412", "05-01")
+    list = book.bo.open_tab("/")
+    list.click("Record answer for M-7412")
+    list.click("They'll collect it")
+    list.type("Collected by", "2027-03-20")
+    answer_for(book.ann, book.id("M-7655"), :scrap)
+    wait(20s)
+    list.type("Who told you?", "Mrs Visser")
+    list.click("Record it")
+    expect shown(book.bo, book.id("M-7412")).collection_day() == date("2027-03-20")
+    expect list.count(css(".call")) == 0 and not list.screen().contains("may not have been saved")
   })
 }

@@ -143,6 +143,12 @@ fn Book.to_ask(self) -> List<Listed> {
   asked
 }
 
+fn Book.to_hurry(self) -> List<Listed> {
+  late = @too_late()
+    .sorted_by(it => (if it.answer is some(:collect(by)) { by } else { @today }, it.id[..]))
+  late.map(it => Listed { hull: it.hull, day: @first_beyond(0) })
+}
+
 fn Book.to_chase(self) -> List<Listed> {
   overdue = @models.filter(it => it.answer is some(:collect(by)) and by < @today)
   overdue.sorted_by(it => it.id[..]).map(it => Listed { hull: it.hull })
@@ -166,6 +172,7 @@ fn expect_same(lab: Laboratory, book: Book) {
   expect overview.balance == book.balance()
   expect overview.needs.map(it => it.readiness) == book.waiting.map(work => book.readiness(work))
   expect numbers_and_days(list.to_ask) == by_owner(book.to_ask())
+  expect numbers_and_days(list.to_hurry) == by_owner(book.to_hurry())
   expect numbers_and_days(list.to_chase) == by_owner(book.to_chase())
 }
 

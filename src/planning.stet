@@ -153,3 +153,31 @@ pub fn with_days(listed: [ShownModel], ahead: Forecast) -> List<ShownModel> {
 pub spec fn freed_by(model: ShownModel, day: Date) -> Int {
   if model.leave_by is some(limit) and limit <= day { model.length.units } else { 0 }
 }
+
+// The collections that are promised for after `limit`, which is the first deadline with a shortage.
+pub fn to_hurry(models: [ShownModel], limit: Date?) -> List<ShownModel> {
+  claim match limit {
+    none => result.is_empty()
+    some(day) => is_permutation(
+      result,
+      models
+        .filter(model => model.status.decision() is some(:collect(by)) and day < by)
+        .map(model => ShownModel { ..model, leave_by: day }),
+    )
+  }
+
+  // The earliest promise comes first.
+  claim every j in 0..result.size {
+    every i in 0..j {
+      result[i].status.decision() is some(:collect(first))
+        and result[j].status.decision() is some(:collect(second))
+        and first <= second
+    }
+  }
+
+  day = limit else return []
+  models
+    .filter(model => model.collection_day() is some(by) and by > day)
+    .map(model => ShownModel { ..model, leave_by: day })
+    .sorted_by(model => (model.collection_day() else day).day_number())
+}

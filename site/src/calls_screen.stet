@@ -19,6 +19,7 @@ view CallsScreen(edit only_mine: Bool = false) at "/" in Shell {
   live shows_all = not (@only_mine and @me.may_contact_owners)
   live to_ask = @list.to_ask.filter(call => @shows_all or is_for_me(call, @managers))
   live to_call_back = @list.to_call_back.filter(call => @shows_all or is_for_me(call, @managers))
+  live to_hurry = @list.to_hurry.filter(call => @shows_all or is_for_me(call, @managers))
   live to_chase = @list.to_chase.filter(call => @shows_all or is_for_me(call, @managers))
 
   // A change to any model, or to a manager's account, can take a model off the list, and its open
@@ -54,6 +55,12 @@ view CallsScreen(edit only_mine: Bool = false) at "/" in Shell {
     <section class="calls to-chase">
       <h2>"Missed collections"</h2>
       for call in @to_chase { <CallCard call={call} me={@me} managers={@managers}/> }
+    </section>
+  }
+  if not @to_hurry.is_empty() {
+    <section class="calls to-hurry">
+      <h2>"Ask to collect sooner"</h2>
+      for call in @to_hurry { <CallCard call={call} me={@me} managers={@managers}/> }
     </section>
   }
   <section class="calls to-ask">
