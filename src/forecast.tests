@@ -170,10 +170,16 @@ test "the days go by the whole list, and only managers see whom to ring to hurry
     hand_over(book.kees, book.owner_of("M-7731"), book.bo_id)
     give_contact(book, "M-7412", "visser@example.com")
     book.ann.send(Server.contacts.add_note(book.owner_of("M-7412"), "She's at sea.", none))
-    book.promise("M-7412", "05-01")
+    anns = book.ann.open_tab("/")
+    anns.click("Record answer for M-7412")
+    anns.click("They'll collect it")
+    anns.type("Collected by", "2027-05-01")
+    anns.type("Who told you?", "Mrs Visser")
+    expect anns.is_visible("That's too late. It has to leave by 1 Apr 2027.")
+    anns.click("Record it")
     expect work_shown(book) == "Short by 7.00 m, Short by 14.60 m, Short by 24.60 m"
 
-    (anns, bos) = (book.ann.open_tab("/"), book.bo.open_tab("/?only_mine=true"))
+    bos = book.bo.open_tab("/?only_mine=true")
     expect days(anns, "to-ask") == "M-7655 by 1 Apr, M-7902 by 1 Sept, M-7731 by 1 Jun"
     expect days(anns, "to-hurry") == "M-7412 by 1 Apr"
     expect anns.is_visible("visser@example.com") and anns.is_visible("She's at sea.")
@@ -222,5 +228,76 @@ test "a form for a late collection stays open when it's no longer too late"
     list.click("Record it")
     expect shown(book.bo, book.id("M-7412")).collection_day() == date("2027-03-20")
     expect list.count(css(".call")) == 0 and not list.screen().contains("may not have been saved")
+  })
+}
+
+fn letter(tab: BrowserTab, address: Str) -> Text {
+  link = tab.attribute(address, "href") else panic("there's no such link")
+  (link.cut_text("&body=").1 else panic("the link has no letter")).percent_decode() else never
+}
+
+test "an email gives each model's day, asks to collect sooner if need be, and names no work"
+    with scenarios, test_tabs {
+  play(() => {
+    book = three_jobs()
+    give_contact(book, "M-7655", "olsen@example.com")
+    give_contact(book, "M-7412", "visser@example.com")
+    list = book.ann.open_tab("/")
+    expect letter(list, "olsen@example.com") == """
+      Dear Mrs Visser,
+
+      We're still storing the following for you:
+      - M-7655 Aframax tanker, last tested on 2 Oct 2014. It has to leave by 1 Jun 2027.
+      - M-7902 LNG carrier, last tested on 16 Feb 2016. It has to leave by 1 Sept 2027.
+
+      Would you like to book a new test, arrange a collection, or give us permission to scrap?
+      We scrap nothing without your permission.
+
+      Kind regards,
+      Ann
+      """
+
+    book.promise("M-7412", "05-01")
+    wait(10s)
+    expect letter(list, "visser@example.com") == """
+      Dear Mrs Visser,
+
+      We're still storing the following for you:
+      - M-7412 Night ferry, to be collected by 1 May 2027. It has to leave by 1 Apr 2027.
+
+      We need the space sooner than was agreed. Could you arrange an earlier collection?
+      We scrap nothing without your permission.
+
+      Kind regards,
+      Ann
+      """
+  })
+}
+
+test "in both parts, the form only warns of a collection after the model's own day"
+    with scenarios, test_tabs {
+  (number, last_day, next_day) =
+    each(("M-7412", "2027-04-01", "2027-04-02"), ("M-7731", "2027-06-01", "2027-06-02"))
+  play(() => {
+    book = three_jobs()
+    book.promise("M-7412", "05-01")
+    list = book.ann.open_tab("/")
+    list.click("Record answer for {number}")
+    list.type("Day of the test", next_day)
+    expect list.count(css("dialog .warning")) == 0
+    list.click("They'll collect it")
+    expect list.count(css("dialog .warning")) == 1
+    list.type("Collected by", last_day)
+    expect list.count(css("dialog .warning")) == 0
+
+    // The form follows a colleague's change to the model, and still knows its day.
+    answer_for(book.bo, book.id(number), :keep(date("2027-03-05")))
+    wait(20s)
+    list.type("Collected by", next_day)
+    expect list.count(css("dialog .warning")) == 1
+
+    list.click("We may scrap it")
+    list.click("They'll collect it")
+    expect list.value("Collected by") == "" and list.count(css("dialog .warning")) == 0
   })
 }

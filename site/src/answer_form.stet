@@ -1,5 +1,6 @@
 // The dialog in which an account manager records what an owner has said about a model.
 import calls
+import locale
 import time { Date }
 import widgets/dialog { Dialog }
 import ../../share/status { Answer, Decision, Remark, Speaker }
@@ -27,7 +28,7 @@ fn decision_of(choice: Choice, day: Date?) -> Decision {
 // The form is drawn in its model's row, so a list that could drop that row has to wait for it.
 pub var is_open = false
 
-pub view AnswerForm(model: ShownModel, on.answer: Answer, on.close) {
+pub view AnswerForm(model: ShownModel, leave_by: Date?, on.answer: Answer, on.close) {
   var choice = Choice.new_test
 
   task stay_open {
@@ -64,7 +65,7 @@ pub view AnswerForm(model: ShownModel, on.answer: Answer, on.close) {
         <p class="alert warning">"This cancels the test that's booked."</p>
       }
       if @choice.date_label is some(label) {
-        <Field label={label} name="day" type="date" required/>
+        <DayField label={label} leave_by={if @choice is :collect { leave_by } else { none }}/>
       }
       <Field label="Who told you?" name="given_by" required/>
       <div>
@@ -79,4 +80,16 @@ pub view AnswerForm(model: ShownModel, on.answer: Answer, on.close) {
       <SaveOrCancel save="Record it" on.cancel={on.close()}/>
     </form>
   </Dialog>
+}
+
+// It warns of a day after `leave_by`, which can still be saved.
+view DayField(label: Str, leave_by: Date?) {
+  var typed: Date? = none
+
+  <Field label={label} name="day" type="date" required on.input={@typed = Date.parse(value)}/>
+  if @typed is some(day) and leave_by is some(limit) and day > limit {
+    <p class="alert warning" role="status">
+      "That's too late. It has to leave by {locale.date(limit)}."
+    </p>
+  }
 }

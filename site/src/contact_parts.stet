@@ -38,21 +38,37 @@ fn mail_link(address: Str, person: Str, models: [ShownModel], sender: Str) -> Hr
 
 fn letter(person: Str, models: [ShownModel], sender: Str) -> Text {
   greeting = if person.is_blank() { "Sir or Madam" } else { person }
-  lines: List<Text> = models.map(
-    model => "- {wording.model_name(model)}, last tested on {locale.date(model.last_tested)}"
-  )
+  lines = models.map(letter_line)
+  request = if models.all(model => model.standing is :to_collect) {
+    "We need the space sooner than was agreed. Could you arrange an earlier collection?"
+  } else {
+    "Would you like to book a new test, arrange a collection, or give us permission to scrap?"
+  }
+
   """
     Dear {greeting},
 
     We're still storing the following for you:
     {lines.join("\n")}
 
-    Would you like to book a new test, arrange a collection, or give us permission to scrap?
+    {request}
     We scrap nothing without your permission.
 
     Kind regards,
     {sender}
     """
+}
+
+// It doesn't say what the space is for, since that's another client's business.
+fn letter_line(model: ShownModel) -> Text {
+  about: Text = match model.status.decision() {
+    some(:collect(by)) if model.standing is :to_collect => "to be collected by {locale.date(by)}"
+    else => "last tested on {locale.date(model.last_tested)}"
+  }
+
+  line = "- {wording.model_name(model)}, {about}"
+  day = model.leave_by else return line
+  "{line}. It has to leave by {locale.date(day)}."
 }
 
 pub view ContactEditor(id: Text, contact: ContactForm, on.close) {

@@ -61,6 +61,7 @@ view ManagerActions(model: ShownModel) {
     <FollowModel id={model.id} on.news={@followed = value}/>
     <AnswerForm
       model={@current}
+      leave_by={model.leave_by}
       on.answer={
         await Server.answers.record(@decision.seen, value)
         toasts.show("The answer for {model.number} is recorded.", kind: :success)
