@@ -190,6 +190,7 @@ fn do_each_job(name: Str, manager: TestClient, chief: TestClient) {
 
   waiting = add_need(chief, 4)
   _ = chief.send(Server.space.update(waiting.id, Edit.of(waiting.form, waiting.form)))
+  _ = chief.send(Server.space.warning(waiting.id))
   chief.send(Server.space.move_in(Seen.of(waiting)))
   chief.send(Server.space.remove(Seen.of(add_need(chief, 5))))
 }

@@ -45,3 +45,12 @@ pub fn Forecast.readiness(self, day: Date) -> Readiness {
   shortage = @shortage(day)
   if shortage > 0 { :short(shortage) } else { :promised }
 }
+
+// The first deadline before `day` that would be short, or shorter, if `taken` were no longer free.
+// It comes with its new shortage.
+pub fn Forecast.first_to_lose(self, taken: Metres, day: Date) -> (Date, Metres)? {
+  after = Forecast { ..self, freed: @freed - taken }
+  work =
+    try @work.items.first_where(it => it.day < day and after.shortage(it.day) > @shortage(it.day))
+  (work.day, after.shortage(work.day))
+}

@@ -1,6 +1,7 @@
 // Finding the space by the day that it's needed, as the people who use the page see it.
-import calls { Edit }
+import calls { Edit, Seen }
 import email { Email }
+import tasks
 import test_tabs { BrowserTab, css }
 import server/scenarios { wait }
 import ../share/lengths { NeededLength }
@@ -11,7 +12,7 @@ import ./example { Example }
 import ./main { play }
 import ./model { date }
 import ./models { shown }
-import ./space { bar, figures }
+import ./space { ShownNeed, Warning, bar, figures }
 
 fn too_late(tab: BrowserTab) -> Text { tab.texts(css(".gauge .too-late")).join(", ") }
 
@@ -299,5 +300,140 @@ test "in both parts, the form only warns of a collection after the model's own d
     list.click("We may scrap it")
     list.click("They'll collect it")
     expect list.value("Collected by") == "" and list.count(css("dialog .warning")) == 0
+  })
+}
+
+// ## Moving in out of turn
+
+// Dredger is counting on 8 m of the 9.8 m that's freed.
+fn dredger_then_ferry() -> Example {
+  book = Example()
+  book.mark("M-7655", :scrapped)
+  book.need("Dredger", 8, "04-01")
+  book.need("Ferry", 6, "09-01")
+  book
+}
+
+fn question(tab: BrowserTab) -> Text { tab.texts(css("dialog p")).join(" ") }
+
+const ferry_takes = "It takes 6.00 m of the 9.80 m that's been freed."
+const dredger_loses = "Dredger would be 4.20 m short on 1 Apr 2027."
+
+test "the chief is told what moving in out of turn would cost, and may go on"
+    with scenarios, test_tabs {
+  play(() => {
+    book = dredger_then_ferry()
+    book.promise("M-7412", "06-01")
+    tab = book.kees.open_tab("/workshop")
+    tab.click("Move in Dredger")
+    expect question(tab) == "It takes 8.00 m of the 9.80 m that's been freed."
+    tab.click("Cancel")
+    tab.click("Move in Ferry")
+    expect question(tab) == "{ferry_takes} {dredger_loses}"
+    tab.click("Yes, it has")
+    expect figures(tab) == "8.00 m, 3.80 m, 7.40 m, 4.20 m"
+    tab.click("Call list")
+    expect days(tab, "to-ask") == "M-7731 by 1 Apr" and days(tab, "to-hurry") == "M-7412 by 1 Apr"
+  })
+}
+
+test "a yes saves nothing if a warning has appeared since the question" with scenarios, test_tabs {
+  play(() => {
+    book = dredger_then_ferry()
+    answer_for(book.ann, book.id("M-7731"), :scrap)
+    tab = book.kees.open_tab("/workshop")
+    tab.click("Move in Ferry")
+    expect question(tab) == ferry_takes
+    answer_for(book.ann, book.id("M-7731"), :new_test(date("2027-05-01")))
+    wait(each(0s, 20s))  // The page may have heard of it, or not.
+    tab.click("Yes, it has")
+    expect tab.screen().contains("Ferry isn't marked as moved in.")
+    expect figures(tab) == "14.00 m, 9.80 m, 0.00 m, 4.20 m"
+
+    tab.click("Move in Ferry")
+    expect question(tab) == "{ferry_takes} {dredger_loses}"
+    tab.click("Yes, it has")
+    expect figures(tab) == "8.00 m, 3.80 m, 0.00 m, 4.20 m"
+  })
+}
+
+fn work_called(book: Example, title: Str) -> Seen<ShownNeed> {
+  all = book.kees.send(Server.space.overview()).needs
+  Seen.of((all.first_where(it => it.need.form.title == title) else never).need)
+}
+
+fn warning_on(book: Example, title: Str) -> Warning? {
+  book.kees.send(Server.space.warning(work_called(book, title).value.id))
+}
+
+// What happens while the chief reads that Dredger would be short.
+table Meanwhile | stops_a_yes: Bool {
+  less_short    | true
+  more_short    | true
+  sooner_work   | true
+  no_more_short | false
+  late_promise  | false
+}
+
+test "a yes counts unless the warning has become another one" with scenarios, test_tabs {
+  play(() => {
+    (book, meanwhile) = (dredger_then_ferry(), each(Meanwhile.all))
+    tab = book.kees.open_tab("/workshop")
+    tab.click("Move in Ferry")
+    match meanwhile {
+      :less_short => book.promise("M-9304", "04-01")
+      :more_short => book.need("Tug", 1, "03-20")
+      :sooner_work => book.need("Tug", 4, "03-20")
+      :no_more_short => book.promise("M-7412", "04-01")
+      :late_promise => book.promise("M-7412", "04-02")
+    }
+
+    wait(20s)
+    tab.click("Yes, it has")
+    expect tab.screen().contains("Ferry isn't marked as moved in.") == meanwhile.stops_a_yes
+    expect book.space().starts_with(if meanwhile.stops_a_yes { "9.80 freed" } else { "3.80 freed" })
+  })
+}
+
+test "the warning is about the first deadline that loses, and all of its work"
+    with scenarios, test_tabs {
+  play(() => {
+    book = dredger_then_ferry()
+    book.need("Launch", 3.8, "03-10")
+    book.need("Tug", 1, "04-01")
+    book.need("Barge", 2, "05-01")
+    tab = book.kees.open_tab("/workshop")
+    tab.click("Move in Ferry")
+    expect question(tab) == "{ferry_takes} Dredger and Tug would be 9.00 m short on 1 Apr 2027."
+    expect warning_on(book, "Tug") is none
+  })
+}
+
+test "work that takes nothing, or is as overdue as the rest, brings no warning" with scenarios {
+  play(() => {
+    book = Example()
+    book.need("Dredger", 8, "03-01")
+    book.need("Ferry", 6, "03-02")
+    expect warning_on(book, "Ferry") is none
+    book.mark("M-7655", :scrapped)
+    expect warning_on(book, "Ferry")?.shortage == 4.2
+    wait(48h)
+    expect warning_on(book, "Ferry") is none
+  })
+}
+
+test "two moves at once can't take between them what earlier work was counting on" with scenarios {
+  play(() => {
+    book = Example()
+    book.mark("M-7655", :scrapped)
+    book.need("Dredger", 5, "04-01")
+    book.need("Ferry", 3, "09-01")
+    book.need("Tug", 3, "09-01")
+    moving = [work_called(book, "Ferry"), work_called(book, "Tug")]
+    simulate(only: [], () => {
+      statuses =
+        tasks.map_index(2, i => book.kees.post_call(Server.space.move_in(moving[i], none)).status())
+      expect statuses.sorted() == [200, 400] and book.space().starts_with("6.80 freed")
+    })
   })
 }

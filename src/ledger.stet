@@ -114,6 +114,11 @@ pub spec fn shortage(db: State, today: Date, day: Date) -> Int {
   max(0, work_due(db, today, day) - free_space(db) - promises_kept(db, today, day))
 }
 
+// Whether a change gave this deadline a shortage, or a larger one.
+pub spec fn has_lost(before: State, after: State, today: Date, day: Date) -> Bool {
+  is_deadline(before, today, day) and shortage(after, today, day) > shortage(before, today, day)
+}
+
 pub spec fn is_first_short_deadline(db: State, today: Date, day: Date) -> Bool {
   is_deadline(db, today, day)
     and shortage(db, today, day) > 0

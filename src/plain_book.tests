@@ -17,7 +17,7 @@ import ./model { date, march_1, says }
 import ./models { ModelForm }
 import ./planning { Balance }
 import ./shown_model { Stamp }
-import ./space { NeedForm }
+import ./space { NeedForm, Warning }
 import ./workshop { Mark }
 
 data PlainModel {
@@ -215,13 +215,30 @@ fn ask_for_space(lab: Laboratory, edit book: Book, edit dice: random.Rng) {
   book.waiting.sort_by(work => work.due)
 }
 
+// This compares the book with what it would be afterward.
+fn Book.warning(self, after: Book) -> Warning? {
+  day = try after.deadlines().first_where(it => after.shortage(it) > @shortage(it))
+  losing = after.waiting.filter(work => @deadline(work) == day)
+  Warning {
+    day,
+    titles: losing.map(work => copy work.title).sorted(),
+    shortage: after.shortage(day),
+  }
+}
+
 fn move_in_any(lab: Laboratory, edit book: Book, edit dice: random.Rng) {
   if book.waiting.is_empty() { return }
-  at = dice.below(book.waiting.size)
-  lab.kees.send(
-    Server.space.move_in(Seen.of(lab.kees.send(Server.space.overview()).needs[at].need))
-  )
+  (at, before) = (dice.below(book.waiting.size), copy book)
   book.freed = max(0, book.freed - book.waiting.remove(at).length)
+
+  seen = Seen.of(lab.kees.send(Server.space.overview()).needs[at].need)
+  warning = lab.kees.send(Server.space.warning(seen.value.id))
+  expect warning.map(it => Warning { ..it, titles: it.titles.sorted() }) == before.warning(book)
+  if warning is not none {
+    expect lab.kees.send(Server.space.move_in(seen, none)) fails _
+  }
+
+  lab.kees.send(Server.space.move_in(seen, warning))
 }
 
 fn lengthen(lab: Laboratory, edit book: Book, hull: Hull) {

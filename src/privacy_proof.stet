@@ -44,6 +44,7 @@ pub type Query =
   | is_return(ModelForm)
   | last_collected(number: Text)
   | space
+  | warning(id: Text)
 
 pub fn other_queries_ignore_files(
   edit db: State,
@@ -68,6 +69,7 @@ pub fn other_queries_ignore_files(
     :last_collected(number) =>
       ignores_files(edit db, user, other, it => models.last_collected(user, it, number))
     :space => ignores_files(edit db, user, other, it => space.overview(user, it, now))
+    :warning(id) => ignores_files(edit db, user, other, it => space.warning(user, it, now, id))
   }
 }
 

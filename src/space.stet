@@ -106,12 +106,55 @@ export mutation remove(user: User, edit db: State, seen: Seen<ShownNeed>) {
   db.needs.remove(id)
 }
 
+// What moving in out of turn would do: the first earlier deadline to lose by it, the titles of the
+// work that has that deadline, and its new shortage.
+pub data Warning { day: Date, titles: List<Text>, shortage: Metres }
+
+export query warning(user: User, db: State, now: Now, id: Text) -> Warning? {
+  day = today(now)
+  saved = access.need_to_change(db, user, id)
+  warning_for(db, user, saved, forecast_of(db, user, shown_model.all(db, user, day), day), day)
+}
+
+fn warning_for(db: State, user: User, moving: Need, ahead: Forecast, day: Date) -> Warning? {
+  taken = min(ahead.freed, moving.length)
+  (first, shortage) = try ahead.first_to_lose(taken, deadline(moving.due, day))
+  losing = waiting(db, user).filter(((_, saved)) => deadline(saved.due, day) == first)
+  Warning { day: first, titles: losing.map(((_, saved)) => Text(saved.title)), shortage }
+}
+
 // The work takes what it needs of the space that's really free, and none that's only promised. If
-// that's too little, the chief has found the rest somewhere else.
-export mutation move_in(user: User, edit db: State, now: Now, seen: Seen<ShownNeed>) {
-  id = seen.value.id
+// that's too little, the chief has found the rest somewhere else. `accepted` is the warning that
+// the chief said yes to.
+export mutation move_in(
+  user: User,
+  edit db: State,
+  now: Now,
+  seen: Seen<ShownNeed>,
+  accepted: Warning? = none,
+) {
+  // If any deadline is left shorter, the chief has said yes to the new shortage of the first that
+  // is.
+  claim if succeeds {
+    every day: Date {
+      if ledger.has_lost(old db, db, today(now), day) {
+        accepted is some(told)
+          and told.day <= day
+          and ledger.has_lost(old db, db, today(now), told.day)
+          and told.shortage.units == ledger.shortage(db, today(now), told.day)
+      }
+    }
+  }
+
+  (id, day) = (seen.value.id, today(now))
   saved = access.need_to_change(db, user, id)
   seen.check_unchanged(ShownNeed(id, saved))
-  freed = freed_of(db, user, shown_model.all(db, user, today(now)))
-  db.needs.put(id, Need { ..saved, reused: min(freed, saved.length) })
+  ahead = forecast_of(db, user, shown_model.all(db, user, day), day)
+  if warning_for(db, user, saved, ahead, day) is some(current) and accepted != current {
+    fail calls.invalid(
+      "{saved.title} isn't marked as moved in. What that would do to earlier work has changed since you were asked, so try again."
+    )
+  }
+
+  db.needs.put(id, Need { ..saved, reused: min(ahead.freed, saved.length) })
 }

@@ -131,6 +131,7 @@ test "only the chief changes the space that's needed" with scenarios {
       expect other.send(Server.space.add(waiting.form)) fails e and e.kind is :forbidden
       expect other.send(Server.space.update(waiting.id, change)) fails e and e.kind is :forbidden
       expect other.send(Server.space.remove(seen)) fails e and e.kind is :forbidden
+      expect other.send(Server.space.warning(waiting.id)) fails e and e.kind is :forbidden
       expect other.send(Server.space.move_in(seen)) fails e and e.kind is :forbidden
     }
   })

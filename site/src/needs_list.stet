@@ -6,7 +6,7 @@ import time { Date }
 import widgets/dialog { Dialog }
 import ../../share/lengths { Metres }
 import ../../src/forecast { Readiness }
-import ../../src/space { NeedForm, Overview, ShownNeed }
+import ../../src/space { NeedForm, Overview, ShownNeed, Warning }
 import ./form_parts { Field, SaveOrCancel }
 import ./wording { metres }
 
@@ -62,12 +62,16 @@ view NeedActions(need: ShownNeed, freed: Metres) {
   }
 
   fn move_in() {
+    // No refresh changes this, so it's what the question showed.
+    warning = await Server.space.warning(need.id)
+    takes = what_it_takes(need.form.length, freed)
     if await dialog.confirm(
       "Has {@title} moved in?",
-      detail: what_it_takes(need.form.length, freed),
+      detail: if warning is some(it) { "{takes} {who_loses(it)}" } else { takes },
       accept: "Yes, it has",
+      is_destructive: warning is not none,
     ) {
-      await Server.space.move_in(@decision.seen)
+      await Server.space.move_in(@decision.seen, warning)
     }
   }
 
@@ -91,6 +95,10 @@ fn what_it_takes(length: Metres, freed: Metres) -> Text {
   }
 
   "Only {metres(freed)} has been freed. Go on if you've found the other {metres(length - freed)} elsewhere."
+}
+
+fn who_loses(warning: Warning) -> Text {
+  "{warning.titles.join(" and ")} would be {metres(warning.shortage)} short on {locale.date(warning.day)}."
 }
 
 pub view NewNeed(on.close) {
