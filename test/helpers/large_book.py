@@ -1,5 +1,5 @@
-"""Imports 5,000 models into the built server, and compares its call list with a plain sort."""
-import datetime, json, os, pathlib, random, re, socket, subprocess, sys, tempfile, time
+"""Gives the built server 5,000 models and 200 deadlines, and compares its call list with a plain sort."""
+import datetime, itertools, json, os, pathlib, random, re, socket, subprocess, sys, tempfile, time
 import urllib.request
 
 with socket.socket() as probe:
@@ -48,27 +48,34 @@ def check_call_list():
         tested = datetime.date(1995, 1, 1) + datetime.timedelta(day)
         rows.append(f"{number},Ship,Owner {day % 400},{centimetres / 100:.2f},{tested}")
     assert call("importing/paste", text="\n".join(rows)) == 5000
-    call("space/add", entered={"title": "New hall", "length": 1000, "due": "2100-01-01"})
+    work = [(f"{2100 + i}-01-01", chance.randint(1, 20_000)) for i in range(200)]
+    for due, centimetres in chance.sample(work, len(work)):
+        call("space/add", entered={"title": f"Hall {due}", "length": centimetres / 100, "due": due})
 
-    expected, missing = set(), 100_000
+    expected, covered = {}, 0
+    shortages = list(zip([due for due, _ in work], itertools.accumulate(it for _, it in work)))
     for _, number, centimetres in sorted(models):
-        if missing > 0:
-            expected.add(number)
-        missing -= centimetres
+        if due := next((due for due, shortage in shortages if shortage > covered), None):
+            expected[number] = due
+        covered += centimetres
 
     start = time.monotonic()
     owners = call("call_list/current")["to_ask"]
     print(f"The call list took {time.monotonic() - start:.3f} s.")
-    assert {model["number"] for owner in owners for model in owner["models"]} == expected
+    assert {it["number"]: it["leave_by"] for owner in owners for it in owner["models"]} == expected
 
 
 def check_moving_in():
     """The rules count every model when work moves in."""
-    [work] = call("space/overview")["needs"]
+    before = call("space/overview")
+    work = before["needs"][-1]["need"]
     start = time.monotonic()
-    call("space/move_in", seen=work["need"])
+    assert call("space/warning", id=work["id"]) is None  # Nothing is free, so it takes nothing.
+    call("space/move_in", seen=work)
     print(f"Moving in took {time.monotonic() - start:.3f} s.")
-    assert call("space/overview")["balance"] == dict(needed=0, freed=0, promised=0, too_late=0, missing=0)
+    rest = round(before["balance"]["needed"] - work["form"]["length"], 2)
+    expected = dict(needed=rest, freed=0, promised=0, too_late=0, missing=rest)
+    assert call("space/overview")["balance"] == expected
 
 
 with tempfile.TemporaryDirectory() as folder:
