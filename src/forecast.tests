@@ -329,7 +329,7 @@ test "the chief is told what moving in out of turn would cost, and may go on"
     expect question(tab) == "It takes 8.00 m of the 9.80 m that's been freed."
     tab.click("Cancel")
     tab.click("Move in Ferry")
-    expect question(tab) == "{ferry_takes} {dredger_loses}"
+    expect question(tab) == "{dredger_loses} {ferry_takes}"
     tab.click("Yes, it has")
     expect figures(tab) == "8.00 m, 3.80 m, 7.40 m, 4.20 m"
     tab.click("Call list")
@@ -351,7 +351,7 @@ test "a yes saves nothing if a warning has appeared since the question" with sce
     expect figures(tab) == "14.00 m, 9.80 m, 0.00 m, 4.20 m"
 
     tab.click("Move in Ferry")
-    expect question(tab) == "{ferry_takes} {dredger_loses}"
+    expect question(tab) == "{dredger_loses} {ferry_takes}"
     tab.click("Yes, it has")
     expect figures(tab) == "8.00 m, 3.80 m, 0.00 m, 4.20 m"
   })
@@ -404,7 +404,7 @@ test "the warning is about the first deadline that loses, and all of its work"
     book.need("Barge", 2, "05-01")
     tab = book.kees.open_tab("/workshop")
     tab.click("Move in Ferry")
-    expect question(tab) == "{ferry_takes} Dredger and Tug would be 9.00 m short on 1 Apr 2027."
+    expect question(tab) == "Dredger and Tug would be 9.00 m short on 1 Apr 2027. {ferry_takes}"
     expect warning_on(book, "Tug") is none
   })
 }

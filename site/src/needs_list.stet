@@ -67,7 +67,7 @@ view NeedActions(need: ShownNeed, freed: Metres) {
     takes = what_it_takes(need.form.length, freed)
     if await dialog.confirm(
       "Has {@title} moved in?",
-      detail: if warning is some(it) { "{takes} {who_loses(it)}" } else { takes },
+      detail: if warning is some(it) { "{who_loses(it)} {takes}" } else { takes },
       accept: "Yes, it has",
       is_destructive: warning is not none,
     ) {
