@@ -6,6 +6,7 @@ import ./access
 import ./calendar { today }
 import ./clients
 import ./contacts { ClientFile }
+import ./forecast_proof
 import ./ledger
 import ./planning { Balance, total_length }
 import ./shown_model { ShownModel }
@@ -49,18 +50,7 @@ export query current(user: User, db: State, now: Now) -> CallList {
       and are_calls_about(result.to_chase, stored.filter(model => model.standing is :overdue))
   }
 
-  // If everyone does as they've promised or are asked, no work lacks more than the list says.
-  claim if succeeds {
-    every day: Date {
-      if ledger.is_deadline(db, today(now), day) {
-        ledger.work_due(db, today(now), day)
-          <= ledger.free_space(db)
-            + ledger.promises_kept(db, today(now), day)
-            + result.to_ask.sum(call => call.models.sum(model => planning.freed_by(model, day)))
-            + result.shortfall.units
-      }
-    }
-  }
+  claim if succeeds { would_all_fit(result, db, today(now)) }
 
   // If the list frees too little, it says by how much.
   claim if succeeds {
@@ -71,10 +61,20 @@ export query current(user: User, db: State, now: Now) -> CallList {
 }
 
 fn list_on(db: State, user: User, files: Files, day: Date) -> CallList {
+  claim if succeeds { ledger.is_true_balance(result.balance, db, day) }
+  claim if succeeds { would_all_fit(result, db, day) }
+
   models = shown_model.all(db, user, day)
   ahead = space.forecast_of(db, user, models, day)
-  balance = planning.balance(ahead)
+  balance = space.balance_of(db, ahead, day)
   idle = planning.with_days(planning.to_ask(models, balance.missing), ahead)
+  prove every work in ahead.work.items {
+    idle.sum(model => planning.freed_by(model, work.day))
+      >= min(ahead.lack(work.day), idle.sum(model => model.length.units))
+  } by {
+    forecast_proof.days_cover(idle, ahead, work)
+  }
+
   CallList {
     balance,
     to_ask: by_owner(db, user, files, idle),
@@ -83,6 +83,24 @@ fn list_on(db: State, user: User, files: Files, day: Date) -> CallList {
     to_call_back: reminders(db, user, files, day),
     shortfall: max(0, balance.missing - total_length(idle)),
   }
+}
+
+// Whether no work would lack more than the list says, if every promise were kept and every model to
+// ask about left by its day.
+spec fn would_all_fit(list: CallList, db: State, today: Date) -> Bool {
+  every day: Date {
+    if ledger.is_deadline(db, today, day) {
+      ledger.work_due(db, today, day)
+        <= ledger.free_space(db)
+          + ledger.promises_kept(db, today, day)
+          + freed_by_calls(list.to_ask, day)
+          + list.shortfall.units
+    }
+  }
+}
+
+spec fn freed_by_calls(calls: [Call], day: Date) -> Int {
+  calls.sum(call => call.models.sum(model => planning.freed_by(model, day)))
 }
 
 // Whether there's one call to each owner of a listed model, about just their listed models.
@@ -105,6 +123,12 @@ fn by_owner(db: State, user: User, files: Files, listed: [ShownModel]) -> List<C
     result.sum(call => call.length) == listed.sum(model => model.length)
   }
 
+  claim if succeeds {
+    every day: Date {
+      freed_by_calls(result, day) == listed.sum(model => planning.freed_by(model, day))
+    }
+  }
+
   groups = listed.group_by(model => model.owner_id)
   calls = groups.map((client_id, models) => call_about(db, user, files, client_id, models))
   spec entries = groups.entry_list()
@@ -115,6 +139,12 @@ fn by_owner(db: State, user: User, files: Files, listed: [ShownModel]) -> List<C
   }
 
   proof sum_by_groups(listed, model => model.owner_id, groups, model => model.length.units)
+  prove every day: Date {
+    freed_by_calls(calls, day) == listed.sum(model => planning.freed_by(model, day))
+  } by {
+    sum_by_groups(listed, model => model.owner_id, groups, model => planning.freed_by(model, day))
+  }
+
   calls
 }
 

@@ -9,6 +9,7 @@ import ./model { Model }
 import ./need { Need }
 import ./planning { Balance }
 import ./shown_model { ShownModel }
+import ./space { Warning }
 import ./state { State }
 
 // This is below zero for a returned hull that's on the shelves.
@@ -93,7 +94,8 @@ pub spec fn is_deadline(db: State, today: Date, day: Date) -> Bool {
 }
 
 pub spec fn work_due(db: State, today: Date, day: Date) -> Int {
-  db.needs.entries().sum(((_, work)) => if is_due_by(work, today, day) { work.length.units } else { 0 })
+  db.needs.entries()
+    .sum(((_, work)) => if is_due_by(work, today, day) { work.length.units } else { 0 })
 }
 
 // What a model's promise will have freed by `day`, if it's kept.
@@ -120,11 +122,9 @@ pub spec fn has_lost(before: State, after: State, today: Date, day: Date) -> Boo
 }
 
 pub spec fn is_first_short_deadline(db: State, today: Date, day: Date) -> Bool {
-  is_deadline(db, today, day)
-    and shortage(db, today, day) > 0
-    and every sooner: Date {
-      if sooner < day and is_deadline(db, today, sooner) { shortage(db, today, sooner) == 0 }
-    }
+  is_deadline(db, today, day) and shortage(db, today, day) > 0 and every sooner: Date {
+    if sooner < day and is_deadline(db, today, sooner) { shortage(db, today, sooner) == 0 }
+  }
 }
 
 // Whether the figures are the true ones.
@@ -137,16 +137,17 @@ pub spec fn is_true_balance(shown: Balance, db: State, today: Date) -> Bool {
     and (every day: Date {
       if is_deadline(db, today, day) { shortage(db, today, day) <= shown.missing.units }
     })
+    and (every day: Date {
+      if is_first_short_deadline(db, today, day) {
+        shown.too_late.units == promised - promises_kept(db, today, day)
+      }
+    })
     and if shown.missing == 0 {
       shown.too_late == 0
     } else {
-      (any day: Date {
+      any day: Date {
         is_deadline(db, today, day) and shortage(db, today, day) == shown.missing.units
-      })
-        and any day: Date {
-          is_first_short_deadline(db, today, day)
-            and shown.too_late.units == promised - promises_kept(db, today, day)
-        }
+      }
     }
 }
 
@@ -158,6 +159,29 @@ pub spec fn is_true_readiness(shown: Readiness, due: Date, db: State, today: Dat
     :promised => not is_covered and shortage(db, today, day) == 0
     :short(length) => length > 0 and length.units == shortage(db, today, day)
   }
+}
+
+// A deadline's shortage once later work has taken what it needs of the freed space.
+pub spec fn shortage_without(moving: Need, db: State, today: Date, day: Date) -> Int {
+  left = max(0, free_space(db) - moving.length.units)
+  max(0, work_due(db, today, day) - left - promises_kept(db, today, day))
+}
+
+pub spec fn would_lose(moving: Need, db: State, today: Date, day: Date) -> Bool {
+  is_deadline(db, today, day)
+    and day < moving.due
+    and shortage_without(moving, db, today, day) > shortage(db, today, day)
+}
+
+// Whether this gives the first deadline that would lose, and its new shortage, if there is one.
+pub spec fn is_true_warning(shown: Warning?, moving: Need, db: State, today: Date) -> Bool {
+  (every day: Date {
+    if would_lose(moving, db, today, day) { shown is some(told) and told.day <= day }
+  })
+    and if shown is some(told) {
+      would_lose(moving, db, today, told.day)
+        and told.shortage.units == shortage_without(moving, db, today, told.day)
+    }
 }
 
 // Adding up the models as they're shown gives the same totals as adding up their rows.

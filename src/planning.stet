@@ -3,7 +3,7 @@ import time { Date }
 import ../share/lengths { Metres }
 import ../share/status { Standing, Status }
 import ./forecast { Forecast }
-import ./running_total { Dated }
+import ./running_total { Dated, sum_by }
 import ./shown_model { ShownModel }
 
 pub data Balance {
@@ -37,12 +37,39 @@ pub fn freed(models: [ShownModel], reused: Metres) -> Metres {
 
 // The space that's promised, each from its day. A permission to scrap can be used at once.
 pub fn promises(models: [ShownModel], today: Date) -> List<Dated> {
+  claim result.sum(it => it.length)
+    == models.sum(model => if model.standing is :to_scrap | :to_collect { model.length } else { 0 })
+  claim every day: Date {
+    sum_by(result, day) == models.sum(model => promised_in_time(model, today, day))
+  }
+
   models
     .filter(model => is_promised(model.standing))
     .map(model => Dated { day: model.collection_day() else today, length: model.length })
 }
 
+pub spec fn promised_in_time(model: ShownModel, today: Date, day: Date) -> Int {
+  is_in_time = (model.collection_day() else today) <= day
+  if model.standing is :to_scrap | :to_collect and is_in_time { model.length.units } else { 0 }
+}
+
 pub fn balance(ahead: Forecast) -> Balance {
+  claim result.freed == ahead.freed
+  claim result.needed.units == ahead.work.items.sum(it => it.length.units)
+  claim result.promised.units == ahead.promises.items.sum(it => it.length.units)
+  claim every work in ahead.work.items { ahead.lack(work.day) <= result.missing.units }
+  claim if result.missing == 0 {
+    result.too_late == 0
+  } else {
+    any work in ahead.work.items { ahead.lack(work.day) == result.missing.units }
+  }
+
+  claim every day: Date {
+    if ahead.is_first_beyond(day, 0) {
+      result.too_late.units == result.promised.units - sum_by(ahead.promises.items, day)
+    }
+  }
+
   promised = ahead.promises.whole()
   Balance {
     needed: ahead.work.whole(),
@@ -135,14 +162,36 @@ pub fn with_days(listed: [ShownModel], ahead: Forecast) -> List<ShownModel> {
   claim result.size == listed.size
   claim every i in 0..result.size {
     identical(result[i], ShownModel { ..listed[i], leave_by: result[i].leave_by })
-      and ahead.is_first_beyond(result[i].leave_by, listed[..i].sum(model => model.length.units))
+  }
+
+  claim every i in 0..result.size {
+    ahead.is_first_beyond(result[i].leave_by, result[..i].sum(model => model.length.units))
   }
 
   work = ahead.work.items
   var dated = List<ShownModel>(), covered: Metres = 0, next = 0
-  for model in listed {
-    while next < work.size and ahead.shortage(work[next].day) <= covered { next += 1 }
-    dated.push(ShownModel { ..model, leave_by: work.get(next)?.day })
+  for at, model in listed {
+    invariant dated.size == at and covered.units == dated.sum(it => it.length.units)
+    invariant 0 <= next <= work.size
+    invariant every i in 0..next { ahead.lack(work[i].day) <= covered.units }
+    invariant every i in 0..at {
+      identical(dated[i], ShownModel { ..listed[i], leave_by: dated[i].leave_by })
+    }
+
+    invariant every i in 0..at {
+      ahead.is_first_beyond(dated[i].leave_by, dated[..i].sum(it => it.length.units))
+    }
+
+    while next < work.size and ahead.shortage(work[next].day) <= covered {
+      invariant 0 <= next <= work.size
+      invariant every i in 0..next { ahead.lack(work[i].day) <= covered.units }
+
+      next += 1
+    }
+
+    leave_by = work.get(next)?.day
+    prove ahead.is_first_beyond(leave_by, covered.units)
+    dated.push(ShownModel { ..model, leave_by })
     covered += model.length
   }
 

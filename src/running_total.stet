@@ -18,6 +18,7 @@ pub type RunningTotal { pub readonly items: List<Dated>, totals: List<Metres> }
 
 pub fn RunningTotal.new(unsorted: [Dated]) -> RunningTotal {
   claim is_permutation(result.items, unsorted)
+  claim every day: Date { sum_by(result.items, day) == sum_by(unsorted, day) }
 
   items = unsorted.sorted_by(item => item.day.day_number())
   var totals: List<Metres> = [0]
@@ -31,4 +32,8 @@ pub fn RunningTotal.by(self, day: Date) -> Metres {
   @totals[@items.partition_point(item => item.day <= day)]
 }
 
-pub fn RunningTotal.whole(self) -> Metres { @totals[@items.size] }
+pub fn RunningTotal.whole(self) -> Metres {
+  claim result.units == @items.sum(item => item.length.units)
+
+  @totals[@items.size]
+}

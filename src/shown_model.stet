@@ -30,7 +30,7 @@ pub data ShownModel {
   idle_months: Int,
   status: Status,
   standing: Standing,
-  took: Metres = 0,  // The freed space that it took, if it came back.
+  took: Metres = 0,        // The freed space that it took, if it came back.
   leave_by: Date? = none,  // Only the call list gives this, for a model to ask about or to hurry.
 }
 

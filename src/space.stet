@@ -7,10 +7,11 @@ import ./access
 import ./calendar { check_is_ahead, today }
 import ./client { Name }
 import ./forecast { Forecast, Readiness, deadline }
+import ./forecast_proof { are_true_promises, is_true_forecast, is_true_work }
 import ./ledger
 import ./need { Need }
 import ./planning { Balance }
-import ./running_total { Dated, RunningTotal }
+import ./running_total { Dated, RunningTotal, sum_by }
 import ./shown_model { ShownModel }
 import ./state { State }
 
@@ -45,7 +46,7 @@ export query overview(user: User, db: State, now: Now) -> Overview {
   })
 
   Overview {
-    balance: planning.balance(ahead),
+    balance: balance_of(db, ahead, day),
     needs: needs.sorted_by(work => work.need.form.due),
     today: day,
   }
@@ -71,13 +72,51 @@ pub fn freed_of(db: State, user: User, models: [ShownModel]) -> Metres {
 }
 
 pub fn forecast_of(db: State, user: User, models: [ShownModel], day: Date) -> Forecast {
-  work = waiting(db, user)
-    .map(((_, saved)) => Dated { day: deadline(saved.due, day), length: saved.length })
+  proved require shown_model.are_true_to(models, db.models.entries(), day)
+  claim is_true_forecast(result, db, day)
+
   Forecast {
     freed: freed_of(db, user, models),
-    work: RunningTotal(work),
-    promises: RunningTotal(planning.promises(models, day)),
+    work: work_of(db, user, day),
+    promises: promises_of(db, models, day),
   }
+}
+
+fn work_of(db: State, user: User, day: Date) -> RunningTotal {
+  claim is_true_work(result.items, db, day)
+
+  work = waiting(db, user)
+    .map(((_, saved)) => Dated { day: deadline(saved.due, day), length: saved.length })
+  prove is_true_work(work, db, day)
+  RunningTotal(work)
+}
+
+fn promises_of(db: State, models: [ShownModel], day: Date) -> RunningTotal {
+  proved require shown_model.are_true_to(models, db.models.entries(), day)
+  claim are_true_promises(result.items, db, day)
+
+  promises = planning.promises(models, day)
+  proof ledger.totals_agree(models, db.models.entries(), day)
+  prove every it: Date {
+    if day <= it { sum_by(promises, it) == ledger.promises_kept(db, day, it) }
+  } by {
+    forecast_proof.promises_agree(models, db.models.entries(), day, it)
+  }
+
+  RunningTotal(promises)
+}
+
+pub fn balance_of(db: State, ahead: Forecast, day: Date) -> Balance {
+  proved require is_true_forecast(ahead, db, day)
+  claim ledger.is_true_balance(result, db, day)
+
+  prove every it: Date {
+    if ledger.is_first_short_deadline(db, day, it) { ahead.is_first_beyond(it, 0) and day <= it }
+  } by {
+    forecast_proof.first_short_agrees(ahead, db, day, it)
+  }
+
+  planning.balance(ahead)
 }
 
 export mutation add(user: User, edit db: State, edit tx: Tx, entered: NeedForm) {
@@ -111,12 +150,19 @@ export mutation remove(user: User, edit db: State, seen: Seen<ShownNeed>) {
 pub data Warning { day: Date, titles: List<Text>, shortage: Metres }
 
 export query warning(user: User, db: State, now: Now, id: Text) -> Warning? {
+  claim if succeeds {
+    db.needs.row(id) is some(moving) and ledger.is_true_warning(result, moving, db, today(now))
+  }
+
   day = today(now)
   saved = access.need_to_change(db, user, id)
   warning_for(db, user, saved, forecast_of(db, user, shown_model.all(db, user, day), day), day)
 }
 
 fn warning_for(db: State, user: User, moving: Need, ahead: Forecast, day: Date) -> Warning? {
+  proved require is_true_forecast(ahead, db, day)
+  claim ledger.is_true_warning(result, moving, db, day)
+
   taken = min(ahead.freed, moving.length)
   (first, shortage) = try ahead.first_to_lose(taken, deadline(moving.due, day))
   losing = waiting(db, user).filter(((_, saved)) => deadline(saved.due, day) == first)
@@ -156,5 +202,15 @@ export mutation move_in(
     )
   }
 
-  db.needs.put(id, Need { ..saved, reused: min(ahead.freed, saved.length) })
+  spec moving = saved
+  taken = min(ahead.freed, saved.length)
+  db.needs.put(id, Need { ..saved, reused: taken })
+  prove every it: Date {
+    ledger.has_lost(old db, db, day, it) == ledger.would_lose(moving, old db, day, it)
+      and if ledger.has_lost(old db, db, day, it) {
+        ledger.shortage(db, day, it) == ledger.shortage_without(moving, old db, day, it)
+      }
+  } by {
+    forecast_proof.after_moving_in(old db, db, id, moving, taken, day, it)
+  }
 }

@@ -49,10 +49,10 @@ pub view SpaceGauge(balance: Balance) {
 view Figure(kind: Literal, label: Str, length: Metres, hint: Str, too_late: Metres = 0) {
   <div class={kind}>
     <dt>{label}</dt><dd class="figure">{metres(length)}</dd><dd class="muted">{hint}</dd>
-    if too_late > 0 { <dd class="too-late">"{metres(too_late)} of it is too late"</dd> }
+    if too_late > 0 {
+      <dd class="too-late">"{metres(too_late)} of it is too late"</dd>
+    }
   </div>
 }
 
-fn percent(part: Metres, whole: F64) -> F64 {
-  (1000.0 * F64(part.units) / whole).round() / 10.0
-}
+fn percent(part: Metres, whole: F64) -> F64 { (1000.0 * F64(part.units) / whole).round() / 10.0 }
