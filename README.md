@@ -1,6 +1,6 @@
 # Your Hull Is Still Here
 
-A towing tank's client book. The workshop chief enters the stored ship models and the shelf space that new work needs. The app lists the longest idle models that would free that much, and account managers ring their owners. A call ends in a new test, a promised collection, permission to scrap, or a while longer on the shelf. Promised space is shown apart from space that's really free. NOTES.md has the rules.
+A towing tank's client book. The workshop chief enters the stored ship models and the shelf space that new work needs, and by when. The app lists the longest idle models that would free that much, each with the day by which it has to leave, and the collections that would come too late. Account managers ring their owners. A call ends in a new test, a promised collection, permission to scrap, or a while longer on the shelf. Promised space is shown apart from space that's really free. NOTES.md has the rules.
 
 ## Starting it
 
@@ -27,17 +27,23 @@ For every mutation, including any that's added later (src/state.stet, src/model_
 - Each change to a model has one line of history, with its author and its time. Each new line has a change behind it, or a manager recording the same answer again. No line is ever changed.
 - Freed space is never below zero. Work that moves in takes its length, or all that's really free if that's less. It's never changed or removed afterward.
 
-For the mutations that people call today (src/booking_proof.stet, src/answers.stet and src/workshop.stet):
+For the mutations that people call today (src/booking_proof.stet, src/answers.stet, src/workshop.stet and src/space.stet):
 - Once a test is booked, no run of calls scraps the model or brings its permission back, whoever sends them and however old their screens are. It takes a new permission, from a screen that has seen the booking.
 - Scrapping works exactly when the chief asks, a permission stands that another account recorded, and their screen is current. A manager whose screen is current can book a test for a model that's still here, from today to the end of next year.
 - An answer or a mark is saved as it was given, on that model and no other. A mark leaves its length as it was.
 - A test can only be marked done on or after its day.
+- If moving work in gives any deadline a shortage, or a larger one, then the chief's yes came with the first such deadline and exactly its new shortage.
 
-For the queries (src/call_list.stet, src/space.stet, src/planning.stet and src/privacy_proof.stet):
-- The four figures are those of the saved rows. Freed is the length of the scrapped and collected models, less what work has moved into, and less what returned hulls took unless they were struck out. Promised is the length of those with a permission, or a collection that isn't overdue. No model counts as both.
-- The call list has only idle models, each once. None that's left off has been idle for longer than one that's on it, or for as long while being a longer hull.
-- It covers the missing space and stops as soon as it does, or else it has every idle model and says how much is still missing.
-- Each listed owner has one call, about just their listed models. The owners to chase are exactly those with an overdue collection.
+For the queries (src/call_list.stet, src/space.stet, src/planning.stet, src/forecast.stet and src/privacy_proof.stet):
+- Needed, Freed and Promised are those of the saved rows. Freed is the length of the scrapped and collected models, less what work has moved into, and less what returned hulls took unless they were struck out. Promised is the length of those with a permission, or a collection that isn't overdue. No model counts as both.
+- Each deadline's shortage is that of the saved rows, and no collection counts toward a deadline before its day. "Still to find" is the largest. What's said to be too late is what's promised for after the first deadline with a shortage.
+- Work is said to be ready, promised or short just when NOTES.md says, and with the right shortage.
+- The warning on moving in gives the first earlier deadline that would lose, and its new shortage. There's none if no deadline would.
+- The list of owners to ask has only idle models, each once. None that's left off has been idle for longer than one that's on it, or for as long while being a longer hull.
+- It covers what's still to find and stops as soon as it does, or else it has every idle model and says how much is still missing. Each model's day is the first deadline whose shortage those ahead of it don't cover.
+- If every promise is kept and every model to ask about leaves by its day, no work lacks more by its deadline than the list says is still missing.
+- The collections to hurry are exactly those that are too late, and each has to leave by the first deadline with a shortage.
+- In each of those two parts, a listed owner has one call, about just their listed models. The owners to chase are exactly those with an overdue collection.
 - Only an account manager can open a client's contact details or notes. For anyone else, no reply about the book, and no refusal, depends on them, or on whether there are any.
 
 On the page (site/src/app.stet), a model is only marked or entered as a return, and work only moved in, after a yes to a question.
@@ -54,10 +60,11 @@ Only someone who is signed in writes a client, a model or a client's file. That 
 
 ## What's only tested
 
-- The order of the owners on the call list, that each has the right name and contact details beside it, reminders, reading a pasted sheet, the limits on dates, signing in, and everything that the page shows.
+- The order of the owners on the call list, that each has the right name and contact details beside it, reminders, reading a pasted sheet, the limits on dates, signing in, and everything that the page shows. That includes the bar, the emails and the answer form's warning.
+- That the workshop lists all the waiting work, which work a warning names, and that the page sends back the warning that it showed.
 - Which clients "Only my clients" shows, and which are said to need an account manager.
 - What a refusal says, such as how and when a model left, and that the saved renames and returns are the ones that a page lists.
-- That valid requests are accepted, beyond the two above. src/plain_book.tests compares the server with a plain book over random working days.
+- That valid requests are accepted, beyond the two above, such as a move whose warning hasn't changed. src/plain_book.tests compares the server with a plain book over random working days.
 - What happens between people: two at once, a lost reply, a restart, and that someone who has left is shut out of every route.
 - That no mutation's reply hints at a client's file, and that no reply gives a colleague's email address to anyone but an administrator.
 
