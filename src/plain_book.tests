@@ -171,6 +171,11 @@ fn expect_same(lab: Laboratory, book: Book) {
   overview = lab.kees.send(Server.space.overview())
   expect overview.balance == book.balance()
   expect overview.needs.map(it => it.readiness) == book.waiting.map(work => book.readiness(work))
+  for at, work in overview.needs {
+    warning = lab.kees.send(Server.space.warning(work.need.id))
+    expect warning.map(it => Warning { ..it, titles: it.titles.sorted() }) == book.warning(at)
+  }
+
   expect numbers_and_days(list.to_ask) == by_owner(book.to_ask())
   expect numbers_and_days(list.to_hurry) == by_owner(book.to_hurry())
   expect numbers_and_days(list.to_chase) == by_owner(book.to_chase())
@@ -215,8 +220,12 @@ fn ask_for_space(lab: Laboratory, edit book: Book, edit dice: random.Rng) {
   book.waiting.sort_by(work => work.due)
 }
 
+fn Book.move_in(edit self, at: Int) { @freed = max(0, @freed - @waiting.remove(at).length) }
+
 // This compares the book with what it would be afterward.
-fn Book.warning(self, after: Book) -> Warning? {
+fn Book.warning(self, at: Int) -> Warning? {
+  var after = copy self
+  after.move_in(at)
   day = try after.deadlines().first_where(it => after.shortage(it) > @shortage(it))
   losing = after.waiting.filter(work => @deadline(work) == day)
   Warning {
@@ -228,17 +237,15 @@ fn Book.warning(self, after: Book) -> Warning? {
 
 fn move_in_any(lab: Laboratory, edit book: Book, edit dice: random.Rng) {
   if book.waiting.is_empty() { return }
-  (at, before) = (dice.below(book.waiting.size), copy book)
-  book.freed = max(0, book.freed - book.waiting.remove(at).length)
-
+  at = dice.below(book.waiting.size)
   seen = Seen.of(lab.kees.send(Server.space.overview()).needs[at].need)
   warning = lab.kees.send(Server.space.warning(seen.value.id))
-  expect warning.map(it => Warning { ..it, titles: it.titles.sorted() }) == before.warning(book)
-  if warning is not none {
+  if book.warning(at) is not none {
     expect lab.kees.send(Server.space.move_in(seen, none)) fails _
   }
 
   lab.kees.send(Server.space.move_in(seen, warning))
+  book.move_in(at)
 }
 
 fn lengthen(lab: Laboratory, edit book: Book, hull: Hull) {
