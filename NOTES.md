@@ -2,13 +2,14 @@
 
 ## Open questions
 Each line says what the app does today.
-- **Should a collection that meets its model's own day count as too late?** It does, if an earlier deadline has a shortage, since that's how the ticket defines it. Say that a model has to leave by 1 June, and 1 April is short too. The form takes a promise for 1 May without a warning, and the model is then to be collected sooner, by 1 April.
-- **Should the question on moving in name every deadline that would lose?** It names the first, as the ticket says. Work between that deadline and the mover's may lose too, and a change that only touches such work doesn't stop a yes.
+- **Should undoing a booking bring back the permission to scrap that it canceled?** It doesn't. The ticket gives a model the answer that it had before, but "Booking a test cancels that permission" must always hold. So Undo says why and saves nothing, and the manager can withdraw the booking or record the permission again.
+- **Should an undo bring back a permission to scrap if the client has been renamed meanwhile?** It doesn't, since the permission would stand under a name that it wasn't given under. Undo says why and saves nothing, unless the client has exactly their old name again.
 
 ## Rules that must always hold
 Who may see and do what:
 - Only invited people get in. They can all see the clients' names, the models, the owners' answers and the space.
 - Only an **account manager** records an owner's answer: a new test, a promised collection, permission to scrap, or a wish to keep the model. Only they withdraw one.
+- Only the account manager who recorded an answer can undo it, and only on that day.
 - Only account managers see or write clients' contact details and the notes of calls.
 - Only the **workshop chief** enters a model and its shelf length, or the space needed for new work.
 - Only the workshop chief marks a model scrapped or collected.
@@ -18,10 +19,11 @@ Who may see and do what:
 About models:
 - No model is scrapped without its owner's recorded permission.
 - Nobody scraps a model on a permission that their own account recorded.
-- Booking a test cancels that permission, even if the chief's screen is older.
+- Booking a test cancels that permission, even if the chief's screen is older. No undo brings it back.
 - No model is marked collected unless its owner promised to collect it.
 - An owner's answer can't be moved to another model or another client.
-- A client's name never changes while their permission to scrap stands, or without a record. That record is never changed or removed.
+- An undo changes one model, and takes back only the answer that the manager was asked about.
+- A client's name never changes while their permission to scrap stands, or without a record. That record is never changed or removed. No undo brings a permission back under another name.
 - A scrapped model's number is never used again. A collected model's is only used for its return.
 - A model is never erased, and one that has left never changes again.
 - Every change to a model is in its history, under the name of whoever made it, and nothing else is. History is never rewritten.
@@ -44,7 +46,7 @@ About space:
 - From the day after its date, a missed collection counts for nothing, and its owner is listed to be chased.
 - Work uses up freed space when the chief says that it has moved in. What's left over counts toward the next.
 - A model has one answer at a time, and a new one replaces the last. Canceling a test doesn't bring a permission back.
-- Recording the same answer again counts as a change, and gets its own line of history. Whoever last recorded a permission is the one who can't scrap on it, and a correction doesn't change who that is.
+- Recording the same answer again counts as a change, and gets its own line of history. Whoever last recorded a permission is the one who can't scrap on it, and a correction doesn't change who that is. One that an undo brings back has the recorder that it had before.
 - A booked model stays off the list until the chief marks its test done, on or after its day, or a manager withdraws the booking.
 - Any account manager may act for any client, so that colleagues can cover for each other.
 - "Only my clients" also shows, in all four parts of the list, each client with no active manager: none was chosen, or that person is disabled, has another role or had their invitation withdrawn. Their card says that they need one. A manager whose invitation is still open counts as active.
@@ -59,13 +61,21 @@ About space:
 - An import enters all of its rows or none, and adds any owner who isn't a client yet. It refuses a sheet with no rows, or with a ditto mark (") in place of a value.
 - The call list stands still behind an open answer form. If that model itself changes, the first press saves nothing and says so.
 
+Undoing an answer:
+- Its recorder has an Undo button on the model's page and the client's page, for the rest of that day, until anything else about the model changes. They have to be an account manager still.
+- Undo first asks, and says what the model would go back to. That's the answer that it had before, with the same day, giver and remark, or else idle. A day that has passed counts as passed.
+- The history keeps the mistaken answer, and gains a line that says who undid it and when.
+- An undo can't be undone, and nor can a withdrawal, or the answer that an undo brought back.
+- Where an undo can't be done, the page says why and saves nothing. That includes a yes that comes after midnight, or after a change to the model.
+
 Deadlines:
 - Waiting work's **deadline** is its due date, or today if that has passed. So no overdue work is earlier than any other.
 - A deadline's **shortage** is all the work due by then, less the space that's there by then, and never below zero. That space is what's freed, every permission to scrap, and every collection that's promised for that day or sooner and hasn't been missed.
-- "Still to find" is the largest shortage. A collection is **too late** if it's promised for after the first deadline with a shortage. It's still part of Promised, which says how much is too late.
+- "Still to find" is the largest shortage. A collection is **too late** if it's promised for after the first deadline with a shortage, even if it meets its model's own day. It's still part of Promised, which says how much is too late.
 - The bar leaves out what's too late, and keeps a visible gap while anything is still to find.
 - Work is Ready if freed space alone covers all the work due by its deadline. Otherwise it's Promised if its deadline has no shortage, and Short by that shortage if it has one.
 - A model to ask about has to leave by the first deadline whose shortage the models ahead of it don't cover. That goes by idle order over the whole list, whatever the cards or "Only my clients" show.
 - "Ask to collect sooner" has every collection that's too late, earliest promise first, with one card for each owner. Each has to leave by the first deadline with a shortage. They don't shorten the list of owners to ask.
 - In those two parts, the email gives each model's day and never names the work, and for a late collection it asks for an earlier one. The answer form there warns of a collection for after the model's day, as the list showed it, and still saves it.
-- If moving work in would give an earlier deadline a shortage, or a larger one, the question names the first such deadline, its work and its new shortage. If that warning has appeared or changed since the question was shown, a yes saves nothing and says so. If it has gone, the yes counts.
+- If the collection meets the model's day but is after the first deadline with a shortage, the form gives that deadline and says that collecting by then would help more. It still saves it. A model under "Missed collections" has no day to leave by, so its form says neither.
+- If moving work in would give an earlier deadline a shortage, or a larger one, the question names the first such deadline, its work and its new shortage. It names no later one, and a change that only touches a later one doesn't stop a yes. If that warning has appeared or changed since the question was shown, a yes saves nothing and says so. If it has gone, the yes counts.
