@@ -28,6 +28,7 @@ pub data Call {
 
 pub data CallList {
   balance: Balance,
+  first_short_deadline: Date?,
   to_ask: List<Call>,
   to_hurry: List<Call>,  // These owners have promised a collection that's too late.
   to_chase: List<Call>,  // These owners have missed a collection.
@@ -67,6 +68,7 @@ fn list_on(db: State, user: User, files: Files, day: Date) -> CallList {
   models = shown_model.all(db, user, day)
   ahead = space.forecast_of(db, user, models, day)
   balance = space.balance_of(db, ahead, day)
+  first_short_deadline = ahead.first_short_deadline()
   idle = planning.with_days(planning.to_ask(models, balance.missing), ahead)
   prove every work in ahead.work.items {
     idle.sum(model => planning.freed_by(model, work.day))
@@ -77,8 +79,9 @@ fn list_on(db: State, user: User, files: Files, day: Date) -> CallList {
 
   CallList {
     balance,
+    first_short_deadline,
     to_ask: by_owner(db, user, files, idle),
-    to_hurry: by_owner(db, user, files, planning.to_hurry(models, ahead.first_short_deadline())),
+    to_hurry: by_owner(db, user, files, planning.to_hurry(models, first_short_deadline)),
     to_chase: by_owner(db, user, files, models.filter(model => model.standing is :overdue)),
     to_call_back: reminders(db, user, files, day),
     shortfall: max(0, balance.missing - total_length(idle)),

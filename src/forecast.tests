@@ -303,6 +303,46 @@ test "in both parts, the form only warns of a collection after the model's own d
   })
 }
 
+fn advice_on(list: BrowserTab, day: Str) -> Text {
+  list.type("Collected by", "2027-{day}")
+  list.texts(css("dialog .alert")).join(" ")
+}
+
+test "the form says when a collection that meets its model's day would help more if it were sooner"
+    with scenarios, test_tabs {
+  play(() => {
+    book = three_jobs()
+
+    // The models ahead of M-7731 are Bo's, so Ann's own list doesn't show 1 April.
+    for number in ["M-7412", "M-7655"] { hand_over(book.kees, book.owner_of(number), book.bo_id) }
+    list = book.ann.open_tab(each("/", "/?only_mine=true"))
+    list.click("Record answer for M-7731")
+    list.type("Day of the test", "2027-04-02")
+    expect list.count(css("dialog .alert")) == 0
+
+    list.click("They'll collect it")
+    sooner = "Space is already short on 1 Apr 2027. Collecting by then would help more."
+    expect advice_on(list, "04-01") == ""
+    expect advice_on(list, "06-02") == "That's too late. It has to leave by 1 Jun 2027."
+    expect advice_on(list, "04-02") == sooner and advice_on(list, "06-01") == sooner
+    list.type("Who told you?", "Mrs Visser")
+    list.click("Record it")
+    expect days(list, "to-hurry") == "M-7731 by 1 Apr"
+  })
+}
+
+test "the form doesn't ask for a collection by a deadline that has no shortage"
+    with scenarios, test_tabs {
+  play(() => {
+    book = three_jobs()
+    answer_for(book.ann, book.id("M-7412"), :scrap)
+    list = book.ann.open_tab("/")
+    list.click("Record answer for M-7731")
+    list.click("They'll collect it")
+    expect advice_on(list, "04-02") == "" and advice_on(list, "06-01") == ""
+  })
+}
+
 // ## Moving in out of turn
 
 // Dredger is counting on 8 m of the 9.8 m that's freed.

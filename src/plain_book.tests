@@ -167,7 +167,7 @@ fn numbers_and_days(listed: [Call]) -> List<(Text, Date?)> {
 
 fn expect_same(lab: Laboratory, book: Book) {
   list = lab.anouk.send(Server.call_list.current())
-  expect list.balance == book.balance()
+  expect list.balance == book.balance() and list.first_short_deadline == book.first_beyond(0)
   overview = lab.kees.send(Server.space.overview())
   expect overview.balance == book.balance()
   expect overview.needs.map(it => it.readiness) == book.waiting.map(work => book.readiness(work))

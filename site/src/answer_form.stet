@@ -28,7 +28,15 @@ fn decision_of(choice: Choice, day: Date?) -> Decision {
 // The form is drawn in its model's row, so a list that could drop that row has to wait for it.
 pub var is_open = false
 
-pub view AnswerForm(model: ShownModel, leave_by: Date?, on.answer: Answer, on.close) {
+// The call list gives the model's own day as `leave_by`, and the first deadline with a shortage as
+// `best_by`.
+pub view AnswerForm(
+  model: ShownModel,
+  leave_by: Date?,
+  best_by: Date?,
+  on.answer: Answer,
+  on.close,
+) {
   var choice = Choice.new_test
 
   task stay_open {
@@ -65,7 +73,11 @@ pub view AnswerForm(model: ShownModel, leave_by: Date?, on.answer: Answer, on.cl
         <p class="alert warning">"This cancels the test that's booked."</p>
       }
       if @choice.date_label is some(label) {
-        <DayField label={label} leave_by={if @choice is :collect { leave_by } else { none }}/>
+        <DayField
+          label={label}
+          leave_by={if @choice is :collect { leave_by } else { none }}
+          best_by={best_by}
+        />
       }
       <Field label="Who told you?" name="given_by" required/>
       <div>
@@ -82,14 +94,21 @@ pub view AnswerForm(model: ShownModel, leave_by: Date?, on.answer: Answer, on.cl
   </Dialog>
 }
 
-// It warns of a day after `leave_by`, which can still be saved.
-view DayField(label: Str, leave_by: Date?) {
+// If there's a day to leave by, it says when a sooner one is needed or would help. Any can be
+// saved.
+view DayField(label: Str, leave_by: Date?, best_by: Date?) {
   var typed: Date? = none
 
   <Field label={label} name="day" type="date" required on.input={@typed = Date.parse(value)}/>
-  if @typed is some(day) and leave_by is some(limit) and day > limit {
-    <p class="alert warning" role="status">
-      "That's too late. It has to leave by {locale.date(limit)}."
-    </p>
+  if @typed is some(day) and leave_by is some(limit) {
+    if day > limit {
+      <p class="alert warning" role="status">
+        "That's too late. It has to leave by {locale.date(limit)}."
+      </p>
+    } else if best_by is some(sooner) and day > sooner {
+      <p class="alert" role="status">
+        "Space is already short on {locale.date(sooner)}. Collecting by then would help more."
+      </p>
+    }
   }
 }

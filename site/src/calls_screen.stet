@@ -1,4 +1,5 @@
 // The first screen: how much space is missing, and whom to call about it.
+import time { Date }
 import ../../src/account { Manager, Me }
 import ../../src/call_list { Call, CallList }
 import ./answer_form
@@ -65,7 +66,9 @@ view CallsScreen(edit only_mine: Bool = false) at "/" in Shell {
   }
   <section class="calls to-ask">
     <h2>"Owners to ask, longest idle first"</h2>
-    for call in @to_ask { <CallCard call={call} me={@me} managers={@managers}/> }
+    for call in @to_ask {
+      <CallCard call={call} me={@me} managers={@managers} best_by={@list.first_short_deadline}/>
+    }
     if @to_ask.is_empty() { <p class="empty">{why_empty(@list)}</p> }
   </section>
 }
@@ -78,7 +81,7 @@ fn is_for_me(call: Call, managers: [Manager]) -> Bool {
   call.is_mine or needs_manager(call, managers)
 }
 
-view CallCard(call: Call, me: Me, managers: List<Manager>) {
+view CallCard(call: Call, me: Me, managers: List<Manager>, best_by: Date? = none) {
   live manager: Text = if needs_manager(call, managers) {
     "Needs an account manager"
   } else {
@@ -103,7 +106,9 @@ view CallCard(call: Call, me: Me, managers: List<Manager>) {
       </ContactLinks>
       if file.notes.first() is some(note) { <Note note={note} is_newest={true}/> }
     }
-    if not call.models.is_empty() { <ModelList models={call.models} me={me}/> }
+    if not call.models.is_empty() {
+      <ModelList models={call.models} me={me} best_by={best_by}/>
+    }
   </article>
 }
 

@@ -1,5 +1,6 @@
 // The buttons for what someone may do next with a model.
 import calls
+import time { Date }
 import widgets/dialog
 import widgets/toasts
 import ../../src/account { Me }
@@ -9,15 +10,15 @@ import ../../src/shown_model { ShownModel }
 import ./answer_form { AnswerForm }
 import ./chief_actions { MarkButton, next_mark }
 
-pub view ModelActions(model: ShownModel, me: Me) {
+pub view ModelActions(model: ShownModel, me: Me, best_by: Date? = none) {
   if model.status is :gone(_, _) { return }
-  if me.may_contact_owners { <ManagerActions model={model}/> }
+  if me.may_contact_owners { <ManagerActions model={model} best_by={best_by}/> }
   if me.may_run_workshop and next_mark(model.standing) is some(mark) {
     <div class="actions"><MarkButton model={model} mark={mark}/></div>
   }
 }
 
-view ManagerActions(model: ShownModel) {
+view ManagerActions(model: ShownModel, best_by: Date?) {
   var is_answering = false
 
   // The call list stands still while the form is open, so the model is then followed by itself.
@@ -62,6 +63,7 @@ view ManagerActions(model: ShownModel) {
     <AnswerForm
       model={@current}
       leave_by={model.leave_by}
+      best_by={best_by}
       on.answer={
         await Server.answers.record(@decision.seen, value)
         toasts.show("The answer for {model.number} is recorded.", kind: :success)
