@@ -40,6 +40,8 @@ pub fn permit(user: User, job: Job) {
 
 pub fn looks_after(user: User, owner: Client) -> Bool { owner.manager_id == user.id }
 
+pub fn is_author(user: User, line: Version) -> Bool { line.author_id == user.id }
+
 // ## What everyone who is signed in may read
 
 pub fn clients(db: State, _user: User) -> List<(Text, Client)> { db.clients.all().to_list() }
@@ -66,6 +68,10 @@ pub fn find_model(db: State, _user: User, id: Str) -> Model {
 // The oldest comes first.
 pub fn versions(db: State, _user: User, model_id: Str) -> List<Version> {
   db.history.all().under(model_id).values()
+}
+
+pub fn version(db: State, _user: User, model_id: Str, revision: Int) -> Version? {
+  db.history.get((model_id, revision))
 }
 
 pub fn needs(db: State, _user: User) -> List<(Text, Need)> { db.needs.all().to_list() }

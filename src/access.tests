@@ -14,6 +14,7 @@ import ./model { march_1 }
 import ./models { ModelForm, add_client, ferry_of }
 import ./people { invited }
 import ./space { add_need }
+import ./undo
 import ./workshop
 import ./history
 
@@ -94,7 +95,7 @@ test "only account managers can tell what's in a client's file" with scenarios {
   })
 }
 
-// two_worlds can't make up arguments for these four, so each outsider sends them in the scene. All
+// two_worlds can't make up arguments for these five, so each outsider sends them in the scene. All
 // are about Maas Ferries, and each works for one role.
 fn send_hard_writes(lab: Laboratory, outsiders: [TestClient]) {
   (id, row) = (lab.id(:ferry), "M-9;Barge;Maas Ferries;2;2020-01-02")
@@ -105,12 +106,15 @@ fn send_hard_writes(lab: Laboratory, outsiders: [TestClient]) {
   lab.kees.send(Server.workshop.mark(seen_now(lab.kees, lab.id(:tug)), :collected))
   collection = Seen.of(lab.kees.send(Server.models.last_collected(tug.number)))
   for outsider in outsiders {
+    answer_for(lab.anouk, id, :collect(march_1))
     answer_for(lab.anouk, id, :scrap)
     role = some(outsider.send(Server.account.me()).role) catch _ { none }
+    undoing = outsider.post_call(Server.undo.apply(seen_now(lab.anouk, id)))
     withdrawing = outsider.post_call(Server.answers.withdraw(seen_now(lab.anouk, id)))
     correcting = outsider.post_call(Server.models.correct(id, change))
     pasting = outsider.post_call(Server.importing.paste("{headings}{row}"))
     returning = outsider.post_call(Server.models.bring_back(tug, collection))
+    expect (undoing.status() == 200) == (role == :manager)
     expect (withdrawing.status() == 200) == (role == :manager)
     expect (correcting.status() == 200) == (role == :chief)
     expect (pasting.status() == 200) == (role == :chief)
@@ -126,7 +130,7 @@ const for_everyone = """
   /_calls/history/of_model
   """
 
-const for_managers = "/_calls/clients/* /_calls/answers/* /_calls/contacts/*"
+const for_managers = "/_calls/clients/* /_calls/answers/* /_calls/contacts/* /_calls/undo/*"
 
 const for_chiefs =
   "/_calls/clients/* /_calls/models/* /_calls/space/* /_calls/workshop/* /_calls/importing/*"
@@ -178,6 +182,9 @@ fn do_each_job(name: Str, manager: TestClient, chief: TestClient) {
   _ = chief.send(Server.models.correct(id, Edit.of(entered, entered)))
   answer_for(manager, id, :scrap)
   manager.send(Server.answers.withdraw(seen_now(manager, id)))
+  answer_for(manager, id, :scrap)
+  _ = manager.send(Server.undo.preview(seen_now(manager, id)))
+  manager.send(Server.undo.apply(seen_now(manager, id)))
   answer_for(manager, id, :new_test(march_1))
   chief.send(Server.workshop.mark(seen_now(chief, id), :tested))
   answer_for(manager, id, :collect(march_1))

@@ -9,12 +9,14 @@ import ./importing
 import ./models { ModelForm }
 import ./shown_model { Stamp }
 import ./state { State }
+import ./undo
 import ./workshop { Mark }
 
 // Every mutation that saves a model, with its arguments. A claim in main.stet notices a new one.
 pub type Mutation =
   | record(Seen<Stamp>, Answer)
   | withdraw(Seen<Stamp>)
+  | undo(Seen<Stamp>)
   | mark(Seen<Stamp>, Mark)
   | add(ModelForm)
   | bring_back(ModelForm, Seen<Departure>)
@@ -81,6 +83,7 @@ fn send(edit db: State, user: User, edit tx: Tx, mutation: Mutation, booked_from
   match mutation {
     :record(seen, answer) => answers.record(user, edit db, edit tx, seen, answer)
     :withdraw(seen) => answers.withdraw(user, edit db, edit tx, seen)
+    :undo(seen) => undo.apply(user, edit db, edit tx, seen)
     :mark(seen, done) => workshop.mark(user, edit db, edit tx, seen, done)
     :add(entered) => _ = models.add(user, edit db, edit tx, entered)
     :bring_back(entered, seen) => _ = models.bring_back(user, edit db, edit tx, entered, seen)

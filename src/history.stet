@@ -1,7 +1,7 @@
 // What has happened to a model, and who did it.
 import server/backend { User }
 import ../share/lengths { Metres }
-import ../share/status { Answer, Exit }
+import ../share/status { Answer, Exit, Status }
 import ./access
 import ./account
 import ./model { Details, Model }
@@ -13,6 +13,7 @@ pub type Change =
   | corrected(differences: List<Text>)
   | answered(answer: Answer, cancels_permission: Bool)
   | withdrawn
+  | undone(back_to: Status)
   | tested
   | left(Exit)
 
@@ -29,6 +30,8 @@ export query of_model(user: User, db: State, id: Text) -> List<Event> {
       author: account.name_of(db, version.author_id),
       change: if i == 0 {
         arrival(version.model)
+      } else if version.is_undo {
+        :undone(version.model.status)
       } else {
         change_between(versions[i - 1].model, version.model)
       },

@@ -21,6 +21,7 @@ import ./people
 import ./privacy_proof
 import ./routes
 import ./state { database }
+import ./undo
 import ./workshop
 
 // Only access.unlock can look inside a client's contact details or the note of a call.
@@ -34,6 +35,7 @@ claim never uses state.State.save_model except [
   models.bring_back,
   models.correct,
   importing.paste,
+  undo.apply,
   workshop.mark,
 ]
 

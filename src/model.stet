@@ -30,8 +30,9 @@ pub data Model {
   took: TakenLength? = none,
 }
 
-// A line of a model's history: how it was saved, when, and by whom.
-pub data Version { model: Model, at: Moment, author_id: Text }
+// A line of a model's history: how it was saved, when, and by whom. An undo takes back the answer
+// on the line before it.
+pub data Version { model: Model, at: Moment, author_id: Text, is_undo: Bool = false }
 
 // An owner's answer is about this much of a model.
 pub fn Details.is_same_hull(self, other: Details) -> Bool {
@@ -69,6 +70,17 @@ pub fn Model.unanswered(self) -> Model {
   }
 
   Model { ..self, status: :idle }
+}
+
+// `earlier` is this model as it was before its answer was recorded. The day of the answer that
+// comes back may have passed.
+pub fn Model.undone(self, earlier: Model) -> Model {
+  if earlier.status is :gone(_, _) { panic("a model that has left takes no answer") }
+  if earlier.status.decision() is some(:scrap) {
+    fail calls.invalid("An undo can't bring back a permission to scrap.")
+  }
+
+  Model { ..self, status: earlier.status }
 }
 
 pub fn Model.scrapped(self, today: Date) -> Model {

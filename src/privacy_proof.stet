@@ -1,5 +1,6 @@
 // Proves that only account managers can learn anything from the clients' contact details and the
 // notes of calls. Nothing runs this code.
+import calls { Seen }
 import server/backend { Now, User }
 import server/private_rows { Private }
 import server/store
@@ -11,8 +12,10 @@ import ./contacts
 import ./history
 import ./models { ModelForm }
 import ./roles
+import ./shown_model { Stamp }
 import ./space
 import ./state { State }
+import ./undo
 
 pub data Files {
   contacts: store.Table<Text, Private<Contact>>,
@@ -45,6 +48,7 @@ pub type Query =
   | last_collected(number: Text)
   | space
   | warning(id: Text)
+  | undo(Seen<Stamp>)
 
 pub fn other_queries_ignore_files(
   edit db: State,
@@ -70,6 +74,7 @@ pub fn other_queries_ignore_files(
       ignores_files(edit db, user, other, it => models.last_collected(user, it, number))
     :space => ignores_files(edit db, user, other, it => space.overview(user, it, now))
     :warning(id) => ignores_files(edit db, user, other, it => space.warning(user, it, now, id))
+    :undo(seen) => ignores_files(edit db, user, other, it => undo.preview(user, it, now, seen))
   }
 }
 

@@ -57,9 +57,16 @@ pub type State {
 pub State is store.Tables
 
 // Every change to a model goes through here, which adds it to the model's history.
-pub fn State.save_model(edit self, tx: saved_state.Tx, id: Str, changed: Model) {
+pub fn State.save_model(
+  edit self,
+  tx: saved_state.Tx,
+  id: Str,
+  changed: Model,
+  is_undo: Bool = false,
+) {
   saved = Model { ..changed, revision: changed.revision + 1 }
-  @history.insert((id, saved.revision), Version { model: saved, at: tx.now, author_id: tx.user_id })
+  line = Version { model: saved, at: tx.now, author_id: tx.user_id, is_undo }
+  @history.insert((id, saved.revision), line)
   @models.put(id, saved)
 }
 

@@ -26,6 +26,9 @@ fn describe(change: Change) -> Text {
     :answered(answer, false) => what_they_said(answer)
     :answered(answer, true) => "{what_they_said(answer)} That canceled the permission to scrap."
     :withdrawn => "The owner's answer was withdrawn."
+    :undone(:answered(answer)) =>
+      "The last answer was undone, so this stands again: {what_they_said(answer)}"
+    :undone(_) => "The last answer was undone, so it's idle again."
     :tested => "Tested, and back on its shelf."
     :left(:scrapped) => "Scrapped."
     :left(:collected) => "Collected by its owner."

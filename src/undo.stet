@@ -1,0 +1,56 @@
+// Taking back an answer that was recorded by mistake.
+import calls { Seen }
+import time { Date }
+import server/backend { Now, Tx, User }
+import ./access
+import ./calendar { today }
+import ./model { Model, Version }
+import ./shown_model { ShownModel, Stamp }
+import ./state { State }
+
+// The model as an undo would leave it. This refuses whatever `apply` would.
+export query preview(user: User, db: State, now: Now, seen: Seen<Stamp>) -> ShownModel {
+  day = today(now)
+  shown_model.show(db, user, seen.value.id, undone(db, user, seen, day), day)
+}
+
+export mutation apply(user: User, edit db: State, edit tx: Tx, seen: Seen<Stamp>) {
+  restored = undone(db, user, seen, today(tx.now))
+  db.save_model(tx, seen.value.id, restored, is_undo: true)
+}
+
+fn undone(db: State, user: User, seen: Seen<Stamp>, day: Date) -> Model {
+  access.permit(user, :contact_owners)
+  id = seen.value.id
+  saved = access.find_model(db, user, id)
+  number = saved.details.number
+  seen.check_unchanged(
+    Stamp { id, revision: saved.revision },
+    message: "{number} has changed since you looked, so that answer can no longer be undone.",
+  )
+
+  (mistake, earlier) = last_answer(db, user, id, saved) else fail calls.invalid(
+    "The last change to {number} wasn't a new answer, so it can't be undone."
+  )
+  if not access.is_author(user, mistake) {
+    fail calls.forbidden("Only the account manager who recorded an answer can undo it.")
+  }
+
+  if today(mistake.at) != day {
+    fail calls.invalid(
+      "The answer for {number} wasn't recorded today, so it can no longer be undone."
+    )
+  }
+
+  saved.undone(earlier)
+}
+
+// If the model's last change was a new answer, its line of history and the model as it was before.
+fn last_answer(db: State, user: User, id: Str, saved: Model) -> (Version, Model)? {
+  if saved.status is not :answered(_) { return none }
+  line = try access.version(db, user, id, saved.revision)
+  earlier = (try access.version(db, user, id, saved.revision - 1)).model
+  is_correction = earlier.details != saved.details
+  if line.is_undo or is_correction { return none }
+  (line, earlier)
+}

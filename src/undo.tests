@@ -1,0 +1,140 @@
+import tasks
+import test_tabs { css }
+import server/scenarios { TestClient, wait }
+import ../share/status { Answer, Decision, Status }
+import ./account { signed_in }
+import ./answers { answer_for, seen_now }
+import ./example { Example }
+import ./main { play }
+import ./model { date, march_1, says }
+import ./models { ModelForm, shown }
+import ./history
+import ./people
+import ./workshop
+
+const keep_till_september = Decision.keep(date("2027-09-01"))
+const collect_by_march_20 = Decision.collect(date("2027-03-20"))
+const test_on_may_1 = Decision.new_test(date("2027-05-01"))
+
+const olsens_promise = Answer {
+  decision: collect_by_march_20,
+  given_by: "Mr Olsen",
+  remark: "Bring the crane",
+}
+
+pub fn undo_for(user: TestClient, id: Str) { user.send(Server.undo.apply(seen_now(user, id))) }
+
+// Why this person can neither ask about an undo nor do it. It checks that nothing is saved.
+fn refusal(book: Example, user: TestClient, id: Str) -> Text {
+  before = book.kees.send(Server.models.list())
+  seen = seen_now(user, id)
+  user.send(Server.undo.apply(seen)) catch refused {
+    expect user.send(Server.undo.preview(seen)) fails e and e.message == refused.message
+    expect book.kees.send(Server.models.list()) == before
+    return refused.message
+  }
+
+  panic("it was undone")
+}
+
+test "an undo brings back the answer before, on that model alone, and is in its history"
+    with scenarios, test_tabs {
+  play(() => {
+    book = Example()
+    (id, other) = (book.id("M-7655"), book.id("M-7902"))
+    book.bo.send(Server.answers.record(seen_now(book.bo, id), olsens_promise))
+    answer_for(book.ann, id, each(keep_till_september, collect_by_march_20, :scrap))
+    answer_for(book.ann, other, keep_till_september)
+    others = book.kees.send(Server.models.list()).filter(it => it.id != id)
+    undo_for(book.ann, id)
+    expect shown(book.kees, id).status == :answered(olsens_promise)
+    expect book.kees.send(Server.models.list()).filter(it => it.id != id) == others
+
+    tab = book.kees.open_tab("/models/{id}")
+    expect tab.texts(css(".timeline p"))[0]
+      == "The last answer was undone, so this stands again: Mr Olsen promised to collect it by 20 Mar 2027."
+    expect book.kees.send(Server.history.of_model(id)).map(it => copy it.author)
+      == ["Ann", "Ann", "Bo", "Kees"]
+  })
+}
+
+test "only the account manager who recorded an answer can undo it" with scenarios {
+  play(() => {
+    (book, admin) = (Example(), signed_in("admin"))
+    id = book.id("M-8016")
+    answer_for(book.ann, id, keep_till_september)
+    expect refusal(book, book.bo, id)
+      == "Only the account manager who recorded an answer can undo it."
+    admin.send(Server.people.set_role(book.ann_id, :chief))
+    for other in [book.kees, admin, book.ann] {
+      expect refusal(book, other, id) == "Only an account manager can do that."
+    }
+  })
+}
+
+// Midnight in the Netherlands is at 23:00 by the scene's clock, which starts just after 09:00.
+test "an answer can be undone until midnight in the Netherlands" with scenarios {
+  play(() => {
+    book = Example()
+    (early, late) = (book.id("M-8016"), book.id("M-7412"))
+    for id in [early, late] { answer_for(book.ann, id, keep_till_september) }
+    wait(13h + 55m)
+    undo_for(book.ann, early)
+    wait(10m)
+    expect refusal(book, book.ann, late)
+      == "The answer for M-7412 wasn't recorded today, so it can no longer be undone."
+  })
+}
+
+type LastChange = entry | undo | withdrawal | correction | test_done
+
+test "only a new answer can be undone, even by whoever made the last change" with scenarios {
+  play(() => {
+    (book, admin, last) = (Example(), signed_in("admin"), each(LastChange.all))
+    id = book.id("M-7412")
+    if last is not :entry {
+      answer_for(book.ann, id, keep_till_september)
+      answer_for(book.ann, id, :new_test(march_1))
+    }
+
+    match last {
+      :entry => {}
+      :undo => undo_for(book.ann, id)
+      :withdrawal => book.ann.send(Server.answers.withdraw(seen_now(book.ann, id)))
+      :correction => book.correct("M-7412", ModelForm { ..book.form("M-7412"), rack: "B" })
+      :test_done => book.mark("M-7412", :tested)
+    }
+
+    admin.send(Server.people.set_role(book.kees.send(Server.account.me()).id, :manager))
+    for user in [book.ann, book.kees] {
+      expect refusal(book, user, id)
+        == "The last change to M-7412 wasn't a new answer, so it can't be undone."
+    }
+  })
+}
+
+test "of an undo and any other change at the same moment, exactly one stands" with scenarios {
+  play(() => {
+    (book, rival) = (Example(), each(0..3))
+    id = book.id("M-7731")
+    answer_for(book.bo, id, keep_till_september)
+    answer_for(book.ann, id, :scrap)
+    seen = seen_now(book.ann, id)
+    undone = Status.answered(says(keep_till_september))
+    rivals = [Status.gone(:scrapped, march_1), :answered(olsens_promise), undone]
+    simulate(only: [], () => {
+      is_saved = tasks.map_index(2, i => {
+        reply = match (i, rival) {
+          (1, 0) => book.kees.post_call(Server.workshop.mark(seen, :scrapped))
+          (1, 1) => book.bo.post_call(Server.answers.record(seen, olsens_promise))
+          else => book.ann.post_call(Server.undo.apply(seen))
+        }
+
+        reply.status() == 200
+      })
+
+      expect is_saved[0] != is_saved[1] and shown(book.kees, id).stamp.revision == 4
+      expect shown(book.kees, id).status == if is_saved[0] { undone } else { rivals[rival] }
+    })
+  })
+}
