@@ -2,7 +2,7 @@
 
 ## Open questions
 Each line says what the app does today.
-- **Should undoing a booking bring back the permission to scrap that it canceled?** It doesn't. The ticket gives a model the answer that it had before, but "Booking a test cancels that permission" must always hold. So Undo says why and saves nothing, and the manager can withdraw the booking or record the permission again.
+- **Should undoing a booking bring back the permission to scrap that it canceled?** It doesn't. The ticket gives a model the answer that it had before, but "Booking a test cancels that permission" must always hold. So Undo says why and saves nothing, and the manager can withdraw the booking or ask the owner for a new permission.
 - **Should an undo bring back a permission to scrap if the client has been renamed meanwhile?** It doesn't, since the permission would stand under a name that it wasn't given under. Undo says why and saves nothing, unless the client has exactly their old name again.
 
 ## Rules that must always hold

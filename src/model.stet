@@ -76,8 +76,10 @@ pub fn Model.unanswered(self) -> Model {
 // comes back may have passed.
 pub fn Model.undone(self, earlier: Model) -> Model {
   if earlier.status is :gone(_, _) { panic("a model that has left takes no answer") }
-  if earlier.status.decision() is some(:scrap) {
-    fail calls.invalid("An undo can't bring back a permission to scrap.")
+  if earlier.status.decision() is some(:scrap) and @status.decision() is some(:new_test(_)) {
+    fail calls.invalid(
+      "Booking a test canceled the permission to scrap {@details.number}, and an undo can't bring that back. Withdraw the booking, or ask the owner for a new permission."
+    )
   }
 
   Model { ..self, status: earlier.status }

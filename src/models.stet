@@ -10,7 +10,6 @@ import ./client { Name, ShortText }
 import ./departure { Departure }
 import ./ledger
 import ./model { Details, Model, ModelNumber }
-import ./recorder
 import ./shown_model { ShownModel }
 import ./space
 import ./state { State }
@@ -135,7 +134,6 @@ export mutation correct(
 
   if details != saved.details {
     db.save_model(tx, id, saved.corrected(details, today(tx.now)))
-    proof recorder.survives_correction(old db, db, id, saved.revision, saved.revision + 1)
   }
 
   ModelForm(details)

@@ -151,13 +151,19 @@ pub State is saved_state.Stored {
     same_recorder = models.all_changes(before.models, (id, was, now) => {
       if now?.status is not some(:answered(_)) { return true }
       earlier = was else return false
-      before.history.get((id, earlier.revision))?.model != earlier
-        or recorder.of_answer(after, id)
-          == if role is :manager { some(tx.user_id) } else { recorder.of_answer(before, id) }
+      if before.history.get((id, earlier.revision))?.model != earlier { return true }
+      recorder.of_answer(after, id)
+        == if history.get((id, earlier.revision + 1))?.is_undo == true {
+          recorder.as_of(before, id, earlier.revision - 1)
+        } else if role is :manager {
+          some(tx.user_id)
+        } else {
+          recorder.of_answer(before, id)
+        }
     })
 
     kept_same_recorder =
-      tx.keeps_rule("an answer's recorder is the manager who last saved it", same_recorder)
+      tx.keeps_rule("an answer's recorder is the manager who last recorded it", same_recorder)
     proved require kept_same_recorder
 
     collecting = models.all_changes(

@@ -42,7 +42,19 @@ fn undone(db: State, user: User, seen: Seen<Stamp>, day: Date) -> Model {
     )
   }
 
-  saved.undone(earlier)
+  restored = saved.undone(earlier)
+  if restored.status.decision() is some(:scrap) { check_same_name(db, user, saved, mistake.at) }
+  restored
+}
+
+// The permission would seem to have come from whoever has the new name.
+fn check_same_name(db: State, user: User, saved: Model, since: Moment) {
+  owner_id = saved.details.owner_id
+  first = access.renames(db, user, owner_id).last_where(line => line.at >= since) else return
+  if first.old_name == access.find_client(db, user, owner_id).name { return }
+  fail calls.invalid(
+    "The permission to scrap {saved.details.number} was given under the name {first.old_name}, so an undo can't bring it back. Ask the owner for a new permission."
+  )
 }
 
 // If the model's last change was a new answer, its line of history and the model as it was before.

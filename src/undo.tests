@@ -1,9 +1,11 @@
+import calls { Edit }
 import tasks
 import test_tabs { css }
 import server/scenarios { TestClient, wait }
 import ../share/status { Answer, Decision, Status }
 import ./account { signed_in }
 import ./answers { answer_for, seen_now }
+import ./clients { ClientDetails }
 import ./example { Example }
 import ./main { play }
 import ./model { date, march_1, says }
@@ -136,5 +138,80 @@ test "of an undo and any other change at the same moment, exactly one stands" wi
       expect is_saved[0] != is_saved[1] and shown(book.kees, id).stamp.revision == 4
       expect shown(book.kees, id).status == if is_saved[0] { undone } else { rivals[rival] }
     })
+  })
+}
+
+// ## Going back to a permission to scrap
+
+fn scrap(user: TestClient, id: Str) {
+  user.send(Server.workshop.mark(seen_now(user, id), :scrapped))
+}
+
+test "an undo doesn't bring back a permission that a booking canceled" with scenarios {
+  play(() => {
+    book = Example()
+    id = book.id("M-7731")
+    answer_for(each(book.ann, book.bo), id, :scrap)
+    answer_for(book.ann, id, test_on_may_1)
+    expect refusal(book, book.ann, id)
+      == "Booking a test canceled the permission to scrap M-7731, and an undo can't bring that back. Withdraw the booking, or ask the owner for a new permission."
+
+    // Nor does a second mistake open a way round.
+    answer_for(book.ann, id, :scrap)
+    undo_for(book.ann, id)
+    expect shown(book.kees, id).standing == :booked
+    expect undo_for(book.ann, id) fails _
+    expect scrap(book.kees, id) fails _
+  })
+}
+
+test "a permission that comes back has its old recorder, who still can't scrap on it"
+    with scenarios {
+  play(() => {
+    (book, admin) = (Example(), signed_in("admin"))
+    id = book.id("M-7731")
+    answer_for(book.bo, id, :scrap)
+    for rack in ["C", "D"] {
+      book.correct("M-7731", ModelForm { ..book.form("M-7731"), rack })
+      for mistake in [keep_till_september, :scrap] {
+        answer_for(book.ann, id, mistake)
+        undo_for(book.ann, id)
+      }
+    }
+
+    for person in [book.ann_id, book.bo_id] { admin.send(Server.people.set_role(person, :chief)) }
+    expect scrap(book.bo, id) fails e and e.message.contains("You recorded its permission yourself")
+    scrap(each(book.ann, book.kees), id)
+    expect book.space() == "8.20 freed, 0.00 promised, 0.00 missing"
+  })
+}
+
+fn rename(book: Example, client_id: Str, name: Str) {
+  saved = book.kees.send(Server.clients.one(client_id)).details
+  _ = book.kees.send(Server.clients.update(client_id, Edit.of(saved, ClientDetails {
+    ..saved,
+    name,
+  })))
+}
+
+test "an undo brings back a permission only under the name that it stood under" with scenarios {
+  play(() => {
+    book = Example()
+    (tanker, carrier, owner_id) = (book.id("M-7655"), book.id("M-7902"), book.owner_of("M-7655"))
+    rename(book, owner_id, "Nordkapp Shipping")
+    wait(1s)
+    answer_for(book.bo, tanker, :scrap)
+    answer_for(book.bo, carrier, collect_by_march_20)
+    for id in [tanker, carrier] { answer_for(book.ann, id, keep_till_september) }
+    for name in ["Sydkapp", "Nordkapp Tankers"] {
+      rename(book, owner_id, name)
+      expect refusal(book, book.ann, tanker)
+        == "The permission to scrap M-7655 was given under the name Nordkapp Shipping, so an undo can't bring it back. Ask the owner for a new permission."
+    }
+
+    undo_for(book.ann, carrier)
+    rename(book, owner_id, "Nordkapp Shipping")
+    undo_for(book.ann, tanker)
+    expect [tanker, carrier].map(id => shown(book.kees, id).standing) == [:to_scrap, :to_collect]
   })
 }
