@@ -13,6 +13,7 @@ import ./model { Details, Model, ModelNumber }
 import ./shown_model { ShownModel }
 import ./space
 import ./state { State }
+import ./undo
 
 pub data ModelForm {
   number: ModelNumber,
@@ -36,7 +37,7 @@ export query list(user: User, db: State, now: Now) -> List<ShownModel> {
 export query owned_by(user: User, db: State, now: Now, id: Text) -> List<ShownModel> {
   day = today(now)
   owned = access.models_of(db, user, id)
-    .map(((model_id, saved)) => shown_model.show(db, user, model_id, saved, day))
+    .map(((model_id, saved)) => show_with_undo(db, user, model_id, saved, day))
   owned.sorted_by(shown => (shown.status is :gone(_, _), shown.last_tested))
 }
 
@@ -45,8 +46,15 @@ pub data ModelPage { model: ShownModel, form: ModelForm }
 export query one(user: User, db: State, now: Now, id: Text) -> ModelPage {
   saved = access.find_model(db, user, id)
   ModelPage {
-    model: shown_model.show(db, user, id, saved, today(now)),
+    model: show_with_undo(db, user, id, saved, today(now)),
     form: ModelForm(saved.details),
+  }
+}
+
+fn show_with_undo(db: State, user: User, id: Str, saved: Model, day: Date) -> ShownModel {
+  ShownModel {
+    ..shown_model.show(db, user, id, saved, day),
+    offers_undo: undo.is_offered(db, user, id, saved, day),
   }
 }
 

@@ -8,6 +8,14 @@ import ./model { Model, Version }
 import ./shown_model { ShownModel, Stamp }
 import ./state { State }
 
+// Whether to show the button. It's also there for a permission that can't come back, to say why.
+pub fn is_offered(db: State, user: User, id: Str, saved: Model, day: Date) -> Bool {
+  access.may(user, :contact_owners)
+    and last_answer(db, user, id, saved) is some((line, _))
+    and access.is_author(user, line)
+    and today(line.at) == day
+}
+
 // The model as an undo would leave it. This refuses whatever `apply` would.
 export query preview(user: User, db: State, now: Now, seen: Seen<Stamp>) -> ShownModel {
   day = today(now)

@@ -1,15 +1,17 @@
 import calls { Edit }
 import tasks
-import test_tabs { css }
-import server/scenarios { TestClient, wait }
+import test_tabs { BrowserTab, css }
+import server/scenarios { TestClient, kill, start, wait }
 import ../share/status { Answer, Decision, Status }
 import ./account { signed_in }
 import ./answers { answer_for, seen_now }
 import ./clients { ClientDetails }
 import ./example { Example }
+import ./forecast { days }
 import ./main { play }
 import ./model { date, march_1, says }
 import ./models { ModelForm, shown }
+import ./space { figures }
 import ./history
 import ./people
 import ./workshop
@@ -69,6 +71,7 @@ test "only the account manager who recorded an answer can undo it" with scenario
       == "Only the account manager who recorded an answer can undo it."
     admin.send(Server.people.set_role(book.ann_id, :chief))
     for other in [book.kees, admin, book.ann] {
+      expect not shown(other, id).offers_undo
       expect refusal(book, other, id) == "Only an account manager can do that."
     }
   })
@@ -109,6 +112,7 @@ test "only a new answer can be undone, even by whoever made the last change" wit
 
     admin.send(Server.people.set_role(book.kees.send(Server.account.me()).id, :manager))
     for user in [book.ann, book.kees] {
+      expect not shown(user, id).offers_undo
       expect refusal(book, user, id)
         == "The last change to M-7412 wasn't a new answer, so it can't be undone."
     }
@@ -213,5 +217,194 @@ test "an undo brings back a permission only under the name that it stood under" 
     rename(book, owner_id, "Nordkapp Shipping")
     undo_for(book.ann, tanker)
     expect [tanker, carrier].map(id => shown(book.kees, id).standing) == [:to_scrap, :to_collect]
+  })
+}
+
+// ## On the page
+
+fn question(tab: BrowserTab) -> Text { tab.texts(css("dialog p")).join(" ") }
+
+// The pages that have the button.
+fn pages_of(book: Example, number: Str) -> List<Text> {
+  ["/models/{book.id(number)}", "/clients/{book.owner_of(number)}"]
+}
+
+fn has_undo(user: TestClient, address: Str) -> Bool {
+  tab = user.open_tab(address)
+  is_there = tab.count(css("button", text: "Undo")) > 0
+  tab.close()
+  is_there
+}
+
+test "an undone mistake leaves an idle model idle, and back on the call list"
+    with scenarios, test_tabs {
+  (mistake, line) = each(
+    (keep_till_september, "Mrs Visser asked us to keep it until 1 Sept 2027."),
+    (test_on_may_1, "Mrs Visser booked a test for 1 May 2027."),
+  )
+  play(() => {
+    book = Example()
+    book.need("Dredger", 7, "04-01")
+    id = book.id("M-7412")
+    answer_for(book.ann, id, mistake)
+    tab = book.ann.open_tab("/")
+    expect days(tab, "to-ask") == "M-7655 by 1 Apr"
+    tab.visit("/models/{id}")
+    tab.click("Undo answer for M-7412")
+    expect question(tab) == "It will count as idle again."
+    tab.click("Undo it")
+    expect tab.is_visible("Idle") and not tab.is_visible("Undo answer for M-7412")
+    expect tab.texts(css(".timeline p"))
+      == ["The last answer was undone, so it's idle again.", Text(line), "Entered in the book."]
+    expect tab.texts(css(".timeline small")).map(it => Text(it.cut_last(',').0))
+      == ["Ann, 1 Mar 2027", "Ann, 1 Mar 2027", "Kees, 1 Mar 2027"]
+    tab.click("Call list")
+    expect days(tab, "to-ask") == "M-7412 by 1 Apr"
+  })
+}
+
+test "the question names the answer that would come back, and only a yes brings it back"
+    with scenarios, test_tabs {
+  play(() => {
+    book = Example()
+    book.need("Dredger", 17, "04-01")
+    id = book.id("M-7655")
+    book.bo.send(Server.answers.record(seen_now(book.bo, id), olsens_promise))
+    answer_for(book.ann, id, keep_till_september)
+    tab = book.ann.open_tab("/clients/{book.owner_of("M-7655")}")
+    tab.click("Undo answer for M-7655")
+    expect question(tab)
+      == "It will go back to this: Mr Olsen promised to collect it by 20 Mar 2027. Remark: Bring the crane"
+    tab.click("Cancel")
+    expect book.space() == "0.00 freed, 0.00 promised, 17.00 missing"
+    expect shown(book.kees, id).stamp.revision == 3
+
+    tab.click("Undo answer for M-7655")
+    tab.set_network(each(:ok, :lost_reply(1)))
+    tab.click("Undo it")
+    wait(10s)
+    expect tab.is_visible("To be collected by 20 Mar 2027") and tab.is_visible("Bring the crane")
+    expect not tab.screen().contains("no longer")
+    expect shown(book.kees, id).status == :answered(olsens_promise)
+    expect book.space() == "0.00 freed, 9.80 promised, 7.20 missing"
+    for user in [book.ann, book.bo] {
+      expect not pages_of(book, "M-7655").any(address => has_undo(user, address))
+      expect undo_for(user, id) fails _
+    }
+  })
+}
+
+test "a day that has passed counts as passed when its answer comes back" with scenarios, test_tabs {
+  play(() => {
+    book = Example()
+    (id, kept) = (book.id("M-7412"), book.id("M-8016"))
+    book.promise("M-7412", "03-05")
+    answer_for(book.ann, kept, :keep(date("2027-03-05")))
+    wait(168h)
+    book.promise("M-7412", "03-20")
+    answer_for(book.ann, kept, keep_till_september)
+    expect book.space() == "0.00 freed, 7.40 promised, 0.00 missing"
+
+    tab = book.ann.open_tab("/clients/{book.owner_of("M-7412")}")
+    tab.click("Undo answer for M-7412")
+    expect question(tab)
+      .ends_with("by 5 Mar 2027. That day has passed, so it's a missed collection.")
+    tab.click("Undo it")
+    tab.click("Undo answer for M-8016")
+    expect question(tab).ends_with("until 5 Mar 2027. That day has passed, so it counts as idle.")
+    tab.click("Undo it")
+    expect [id, kept].map(it => shown(book.kees, it).standing) == [:overdue, :idle]
+    tab.click("Call list")
+    expect tab.texts(css(".to-chase .model-list b"))
+      == ["To be collected by 5 Mar 2027, and overdue"]
+    expect figures(tab) == "0.00 m, 0.00 m, 0.00 m, 0.00 m"
+  })
+}
+
+test "the button is its recorder's alone, on two pages, through a restart and until midnight"
+    with scenarios, test_tabs {
+  play(() => {
+    book = Example()
+    (id, pages) = (book.id("M-8016"), pages_of(book, "M-8016"))
+    book.need("Dredger", 7, "04-01")
+    book.promise("M-7655", "05-01")
+    answer_for(book.ann, id, keep_till_september)
+    for other in [book.bo, book.kees, signed_in("admin")] {
+      expect not pages.any(address => has_undo(other, address))
+      expect undo_for(other, id) fails e and e.kind is :forbidden
+    }
+
+    kill()
+    start([])
+    expect pages.all(address => has_undo(book.ann, address))
+    expect not has_undo(book.ann, "/") and not has_undo(book.ann, "/workshop")
+
+    tab = book.ann.open_tab(each(pages))
+    tab.click("Undo answer for M-8016")
+    wait(15h)
+    tab.click("Undo it")
+    expect tab.is_visible(
+      "The answer for M-8016 wasn't recorded today, so it can no longer be undone."
+    )
+    expect shown(book.kees, id).standing == :kept
+    expect not pages.any(address => has_undo(book.ann, address))
+  })
+}
+
+type Meanwhile = bos_answer | anns_answer | new_rack | collected
+
+test "a yes saves nothing, and says why, if the model has changed since the question"
+    with scenarios, test_tabs {
+  set_time_limit(2m)
+  play(() => {
+    book = Example()
+    id = book.id("M-7412")
+    book.promise("M-7412", "03-20")
+    tab = book.ann.open_tab(each(pages_of(book, "M-7412")))
+    tab.click("Undo answer for M-7412")
+    match each(Meanwhile.all) {
+      :bos_answer => answer_for(book.bo, id, keep_till_september)
+      :anns_answer => answer_for(book.ann, id, keep_till_september)
+      :new_rack => book.correct("M-7412", ModelForm { ..book.form("M-7412"), rack: "B" })
+      :collected => book.kees.send(Server.workshop.mark(seen_now(book.kees, id), :collected))
+    }
+
+    changed = shown(book.kees, id)
+    wait(each(0s, 20s))  // The page may have heard of it, or not.
+    tab.click("Undo it")
+    expect tab.is_visible(
+      "M-7412 has changed since you looked, so that answer can no longer be undone."
+    )
+    expect shown(book.kees, id) == changed
+  })
+}
+
+test "the chief's older screen can't scrap on a permission that was undone"
+    with scenarios, test_tabs {
+  play(() => {
+    book = Example()
+    id = book.id("M-7731")
+    answer_for(book.ann, id, :scrap)
+    tab = book.kees.open_tab("/workshop")
+    tab.click("Mark M-7731 scrapped")
+    tab.set_network(:late_request(5s))
+    tab.click("Yes, mark it")
+    undo_for(book.ann, id)
+    wait(20s)
+    expect tab.is_visible("Don't scrap M-7731. There's no permission from its owner.")
+    expect book.space() == "0.00 freed, 0.00 promised, 0.00 missing"
+  })
+}
+
+test "the button says why a permission can't come back, and asks nothing"
+    with scenarios, test_tabs {
+  play(() => {
+    book = Example()
+    id = book.id("M-7731")
+    for decision in [Decision.scrap, test_on_may_1] { answer_for(book.ann, id, decision) }
+    tab = book.ann.open_tab("/models/{id}")
+    tab.click("Undo answer for M-7731")
+    expect tab.screen().contains("Booking a test canceled the permission to scrap M-7731")
+    expect not tab.is_visible("Undo it") and shown(book.kees, id).standing == :booked
   })
 }

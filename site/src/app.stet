@@ -18,10 +18,12 @@ import ./workshop_screen
 import ../../src/models
 import ../../src/workshop
 import ../../src/space
+import ../../src/undo
 
 // These can't be undone, so the page asks first.
 claim before Server.workshop.mark(_, _) { dialog.confirm returned true }
 claim before Server.space.move_in(_, _) { dialog.confirm returned true }
+claim before Server.undo.apply(_) { dialog.confirm returned true }
 
 // Only the chief can tell a hull that's back from a number that was typed by mistake.
 claim before Server.models.bring_back(_, _) { dialog.confirm returned true }

@@ -9,16 +9,25 @@ import ../../src/models
 import ../../src/shown_model { ShownModel }
 import ./answer_form { AnswerForm }
 import ./chief_actions { MarkButton, next_mark }
+import ./undo_question { UndoQuestion }
 
 pub view ModelActions(model: ShownModel, me: Me, best_by: Date? = none) {
+  // The question outlasts its button, so that a yes that comes too late is told why.
+  var undoing: ShownModel? = none
+
+  if @undoing is some(mistake) {
+    <UndoQuestion key={mistake.id} model={mistake} on.close={@undoing = none}/>
+  }
   if model.status is :gone(_, _) { return }
-  if me.may_contact_owners { <ManagerActions model={model} best_by={best_by}/> }
+  if me.may_contact_owners {
+    <ManagerActions model={model} best_by={best_by} on.undo={@undoing = model}/>
+  }
   if me.may_run_workshop and next_mark(model.standing) is some(mark) {
     <div class="actions"><MarkButton model={model} mark={mark}/></div>
   }
 }
 
-view ManagerActions(model: ShownModel, best_by: Date?) {
+view ManagerActions(model: ShownModel, best_by: Date?, on.undo) {
   var is_answering = false
 
   // The call list stands still while the form is open, so the model is then followed by itself.
@@ -32,6 +41,11 @@ view ManagerActions(model: ShownModel, best_by: Date?) {
   live decision = calls.deciding_on(@current.stamp)
 
   <div class="row actions">
+    if model.offers_undo {
+      <button class="small ghost" aria-label="Undo answer for {model.number}" on.click={on.undo()}>
+        "Undo"
+      </button>
+    }
     if model.status is :answered(_) {
       <button
         class="small ghost"

@@ -1,6 +1,5 @@
 // A model's history, in words.
 import locale
-import ../../share/status { Answer }
 import ../../src/history { Change, Event }
 import ./wording
 
@@ -23,24 +22,16 @@ fn describe(change: Change) -> Text {
     :entered => "Entered in the book."
     :came_back(took) => "Came back, and took {wording.metres(took)} of the freed space."
     :corrected(differences) => "Changed {locale.list(differences)}."
-    :answered(answer, false) => what_they_said(answer)
-    :answered(answer, true) => "{what_they_said(answer)} That canceled the permission to scrap."
+    :answered(answer, false) => wording.what_they_said(answer)
+    :answered(answer, true) =>
+      "{wording.what_they_said(answer)} That canceled the permission to scrap."
     :withdrawn => "The owner's answer was withdrawn."
     :undone(:answered(answer)) =>
-      "The last answer was undone, so this stands again: {what_they_said(answer)}"
+      "The last answer was undone, so this stands again: {wording.what_they_said(answer)}"
     :undone(_) => "The last answer was undone, so it's idle again."
     :tested => "Tested, and back on its shelf."
     :left(:scrapped) => "Scrapped."
     :left(:collected) => "Collected by its owner."
     :left(:struck_out) => "Struck out as a mistake."
-  }
-}
-
-fn what_they_said(answer: Answer) -> Text {
-  match answer.decision {
-    :new_test(day) => "{answer.given_by} booked a test for {locale.date(day)}."
-    :collect(limit) => "{answer.given_by} promised to collect it by {locale.date(limit)}."
-    :scrap => "{answer.given_by} gave permission to scrap it."
-    :keep(limit) => "{answer.given_by} asked us to keep it until {locale.date(limit)}."
   }
 }

@@ -38,6 +38,15 @@ pub fn promise(answer: Answer) -> Text {
   }
 }
 
+pub fn what_they_said(answer: Answer) -> Text {
+  match answer.decision {
+    :new_test(day) => "{answer.given_by} booked a test for {locale.date(day)}."
+    :collect(limit) => "{answer.given_by} promised to collect it by {locale.date(limit)}."
+    :scrap => "{answer.given_by} gave permission to scrap it."
+    :keep(limit) => "{answer.given_by} asked us to keep it until {locale.date(limit)}."
+  }
+}
+
 pub fn months(count: Int) -> Text {
   (years, rest) =
     ((count / 12).with_noun("year", "years"), (count % 12).with_noun("month", "months"))
