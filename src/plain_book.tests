@@ -14,11 +14,15 @@ import ./importing { headings }
 import ./laboratory { Hull, Laboratory }
 import ./main { play }
 import ./model { date, march_1, says }
-import ./models { ModelForm }
+import ./models { ModelForm, shown }
 import ./planning { Balance }
 import ./shown_model { Stamp }
 import ./space { NeedForm, Warning }
+import ./undo
 import ./workshop { Mark }
+
+// A model's last change, if that was a new answer.
+data Recorded { day: Date, replaced: Decision? }
 
 data PlainModel {
   id: Text,
@@ -26,6 +30,7 @@ data PlainModel {
   length: Metres,
   last_tested: Date,
   answer: Decision? = none,
+  recorded: Recorded? = none,
   is_here: Bool = true,
   changes: Int = 1,
   took: Metres = 0,
@@ -58,7 +63,18 @@ fn Book.new(lab: Laboratory) -> Book {
 fn Book.answer(edit self, hull: Hull, answer: Decision?) -> Bool {
   edit it = @models[Int(hull)]
   if not it.is_here or (answer is none and it.answer is none) { return false }
+  it.recorded = if answer is none { none } else { Recorded { day: @today, replaced: it.answer } }
   it.answer = answer
+  it.changes += 1
+  true
+}
+
+fn Book.undo(edit self, hull: Hull) -> Bool {
+  edit it = @models[Int(hull)]
+  Recorded { day, replaced } = it.recorded else return false
+  if day != @today or (replaced == :scrap and it.answer is some(:new_test(_))) { return false }
+  it.answer = replaced
+  it.recorded = none
   it.changes += 1
   true
 }
@@ -77,6 +93,7 @@ fn Book.mark(edit self, hull: Hull, done: Mark) -> Bool {
   if done is :collected { @collected.push(hull) }
   it.is_here = done is :tested
   it.answer = none
+  it.recorded = none
   it.changes += 1
   true
 }
@@ -176,6 +193,12 @@ fn expect_same(lab: Laboratory, book: Book) {
     expect warning.map(it => Warning { ..it, titles: it.titles.sorted() }) == book.warning(at)
   }
 
+  for it in book.models {
+    model = shown(lab.anouk, it.id)
+    expect model.status.decision() == it.answer
+      and model.offers_undo == (it.recorded?.day == book.today)
+  }
+
   expect numbers_and_days(list.to_ask) == by_owner(book.to_ask())
   expect numbers_and_days(list.to_hurry) == by_owner(book.to_hurry())
   expect numbers_and_days(list.to_chase) == by_owner(book.to_chase())
@@ -190,7 +213,7 @@ fn take_model_step(lab: Laboratory, edit book: Book, edit dice: random.Rng) {
 
   day = book.today.plus_days(dice.below(2)) else never
   by = book.today.plus_days(dice.below(5)) else never
-  (reply, is_allowed) = match dice.below(9) {
+  (reply, is_allowed) = match dice.below(11) {
     0..=3 => {
       decision = [Decision.scrap, :new_test(day), :collect(by), :keep(day)][dice.below(4)]
       (
@@ -202,6 +225,7 @@ fn take_model_step(lab: Laboratory, edit book: Book, edit dice: random.Rng) {
       lab.anouk.post_call(Server.answers.withdraw(seen)),
       is_current and book.answer(hull, none),
     )
+    5 | 6 => (lab.anouk.post_call(Server.undo.apply(seen)), is_current and book.undo(hull))
     else => {
       // Striking out is rare, or it would soon empty the shelves.
       done = if dice.below(12) == 0 { Mark.struck_out } else { Mark.all[dice.below(3)] }
@@ -255,6 +279,7 @@ fn lengthen(lab: Laboratory, edit book: Book, hull: Hull) {
   expect (lab.kees.post_call(Server.models.correct(it.id, change)).status() == 200) == it.is_here
   if it.is_here {
     it.length += 0.1
+    it.recorded = none
     it.changes += 1
   }
 }
@@ -292,7 +317,7 @@ test "the server agrees with a plain book" (seed: u32) with scenarios {
   play(() => {
     lab = Laboratory()
     var book = Book(lab), dice = random.new(seed)
-    for _ in 0..72 {
+    for _ in 0..84 {
       match dice.below(24) {
         0..=2 => ask_for_space(lab, edit book, edit dice)
         3 | 4 => move_in_any(lab, edit book, edit dice)

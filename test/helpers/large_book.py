@@ -31,12 +31,13 @@ def is_listening():
         return client.connect_ex(("127.0.0.1", PORT)) == 0
 
 
-def become_chief(log):
+def become(role, log):
+    email, read = f"{role}@example.com", len(log.read_text())
     call("account/sign_in", email="admin@example.com", password=PASSWORD)
-    call("people/invite", name="Kees", email="kees@example.com", role="chief")
-    link = wait_for(lambda: re.search(r"/reset#([\w.-]+)", log.read_text()))
+    call("people/invite", name=role, email=email, role=role)
+    link = wait_for(lambda: re.search(r"/reset#([\w.-]+)", log.read_text()[read:]))
     call("reset/set_password", code=link[1], password=PASSWORD)
-    call("account/sign_in", email="kees@example.com", password=PASSWORD)
+    call("account/sign_in", email=email, password=PASSWORD)
 
 
 def check_call_list():
@@ -78,6 +79,21 @@ def check_moving_in():
     assert call("space/overview")["balance"] == expected
 
 
+def check_undoing():
+    """The rules go back through every undo to find who recorded the permission."""
+    model = call("call_list/current")["to_ask"][0]["models"][0]
+    before = call("space/overview")["balance"]
+    for revision in [1, *range(2, 402, 2)]:
+        seen = {"id": model["id"], "revision": revision}
+        call("answers/record", seen=seen, answer={"decision": "scrap", "given_by": f"Mr {revision}"})
+        start = time.monotonic()
+        if revision > 1:
+            call("undo/apply", seen=seen | {"revision": revision + 1})
+    print(f"The last undo took {time.monotonic() - start:.3f} s.")
+    assert '"Mr 1"' in json.dumps(call("models/one", id=model["id"])["model"]["status"])
+    assert call("space/overview")["balance"]["promised"] == before["promised"] + model["length"]
+
+
 with tempfile.TemporaryDirectory() as folder:
     log = pathlib.Path(folder, "log")
     settings = dict(
@@ -89,9 +105,11 @@ with tempfile.TemporaryDirectory() as folder:
     )
     try:
         wait_for(is_listening)
-        become_chief(log)
+        become("chief", log)
         check_call_list()
         check_moving_in()
+        become("manager", log)
+        check_undoing()
     finally:
         server.terminate()
         server.wait()
