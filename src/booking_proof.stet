@@ -64,6 +64,11 @@ spec fn is_safe_since(db: State, booked_from: Stamp) -> Bool {
     and saved.revision > booked_from.revision
     and saved.status is not :gone(:scrapped, _)
     and saved.status.decision() is not some(:scrap)
+    and db.history.row((booked_from.id, saved.revision))?.model == saved
+    // An undo goes back to the line before, unless that's a permission and this is a booking.
+    and (saved.status.decision() is some(:new_test(_))
+      or db.history.row((booked_from.id, saved.revision - 1))?.model.status.decision()
+        is not some(:scrap))
 }
 
 fn is_new_permission(mutation: Mutation, booked_from: Stamp) -> Bool {

@@ -43,10 +43,11 @@ export query current(user: User, db: State, now: Now) -> CallList {
   claim if succeeds
       and shown_model.all(db, user, today(now)) returns stored
       and space.forecast_of(db, user, stored, today(now)) returns ahead {
-    are_calls_about(
-      result.to_ask,
-      planning.with_days(planning.to_ask(stored, result.balance.missing), ahead),
-    )
+    ahead.is_first_beyond(result.first_short_deadline, 0)
+      and are_calls_about(
+        result.to_ask,
+        planning.with_days(planning.to_ask(stored, result.balance.missing), ahead),
+      )
       and are_calls_about(result.to_hurry, planning.to_hurry(stored, ahead.first_short_deadline()))
       and are_calls_about(result.to_chase, stored.filter(model => model.standing is :overdue))
   }

@@ -2,7 +2,9 @@
 // and `now` for one that's being erased. These share no code with the steps in model.stet, so that
 // one slip can't change both.
 import unicode
+import server/saved_state { Tx }
 import ../share/job_titles { Role }
+import ./calendar { today }
 import ./ledger
 import ./model { Model }
 import ./state { State }
@@ -80,4 +82,23 @@ pub fn is_a_real_change(was: Model?, now: Model?, role: Role) -> Bool {
   was?.details != now?.details
     or was?.status != now?.status
     or (role is :manager and now?.status is some(:answered(_)))
+}
+
+// An undo takes back a new answer that its author recorded that day, and puts back what it
+// replaced.
+pub fn undo_is_permitted(id: Str, now: Model, before: State, tx: Tx, role: Role) -> Bool {
+  was = before.models.get(id) else return false
+  mistake = before.history.get((id, was.revision)) else return false
+  earlier = before.history.get((id, was.revision - 1))?.model else return false
+  role is :manager
+    and mistake.author_id == tx.user_id
+    and today(mistake.at) == today(tx.now)
+    and was.status is :answered(_)
+    and was.details == earlier.details
+    and not mistake.is_undo
+    and now.status == earlier.status
+}
+
+pub fn undo_leaves_permission_canceled(was: Model?, now: Model) -> Bool {
+  now.status.decision() is not some(:scrap) or was?.status.decision() is not some(:new_test(_))
 }

@@ -10,6 +10,7 @@ import ./client { Name, ShortText }
 import ./departure { Departure }
 import ./ledger
 import ./model { Details, Model, ModelNumber }
+import ./recorder
 import ./shown_model { ShownModel }
 import ./space
 import ./state { State }
@@ -142,6 +143,7 @@ export mutation correct(
 
   if details != saved.details {
     db.save_model(tx, id, saved.corrected(details, today(tx.now)))
+    proof recorder.survives(old db, db, id, saved.revision, saved.revision + 1)
   }
 
   ModelForm(details)

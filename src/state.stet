@@ -166,6 +166,27 @@ pub State is saved_state.Stored {
       tx.keeps_rule("an answer's recorder is the manager who last recorded it", same_recorder)
     proved require kept_same_recorder
 
+    undoing = all_undos(
+      before,
+      after,
+      (id, now) => model_rules.undo_is_permitted(id, now, before, tx, role),
+    )
+    kept_undoing = tx.keeps_rule("an answer is only undone by its recorder, on that day", undoing)
+    proved require kept_undoing
+
+    canceled = all_undos(
+      before,
+      after,
+      (id, now) => model_rules.undo_leaves_permission_canceled(before.models.get(id), now),
+    )
+    kept_canceled = tx.keeps_rule("no undo brings back what a booking canceled", canceled)
+    proved require kept_canceled
+
+    old_name =
+      all_undos(before, after, (id, now) => client_rules.undo_keeps_the_name(id, now, before))
+    kept_old_name = tx.keeps_rule("no undo brings a permission back under another name", old_name)
+    proved require kept_old_name
+
     collecting = models.all_changes(
       before.models,
       (_, was, now) => model_rules.collection_was_promised(was, now),
@@ -297,4 +318,12 @@ pub State is saved_state.Stored {
       ledger.free_space(before) < 0 or ledger.free_space(after) >= 0
     }
   }
+}
+
+// Whether `holds` is true of each model that this change saved as an undo.
+fn all_undos(before: State, after: State, holds: fn(Str, Model) -> Bool) -> Bool {
+  after.history.all_changes(before.history, (key, _, line) => {
+    version = line else return true
+    not version.is_undo or holds(key.0, version.model)
+  })
 }

@@ -255,6 +255,69 @@ test "a model's owner is in the book" {
     .is_empty()
 }
 
+// ## Undoing
+
+const kept = Status.answered(says(:keep(march_1)))
+
+// The ferry after each of these statuses was saved in turn, by the account "manager".
+fn ferry_after(statuses: [Status]) -> State {
+  var sample = sample_state()
+  for revision, status in statuses {
+    sample.save_model(tx_of(:manager), "ferry", Model { ..ferry(status), revision })
+  }
+
+  sample
+}
+
+fn may_undo(before: State, back_to: Status, take by: saved_state.Tx? = none) -> Bool {
+  var after = copy before, tx = by else tx_of(:manager)
+  restored = Model { ..before.models.get("ferry") else never, status: back_to }
+  after.save_model(tx, "ferry", restored, is_undo: true)
+  saved_state.run_rules(before, after, edit tx)
+  tx.broken_rule is none
+}
+
+test "an answer is only undone by the manager who recorded it, on that day" {
+  (user_id, role, later) = (each("manager", "bo"), each(Role.all), each(22h, 23h))
+  tx = saved_state.fake_tx(user_id, Moment.epoch() + later, rank(role))
+  expect may_undo(ferry_after([:idle, kept]), :idle, by: tx)
+    == (user_id == "manager" and role is :manager and later == 22h)
+}
+
+test "an undo puts back just what was there, unless a booking canceled that" {
+  answers = [permitted, booked, promised, kept]
+  (earlier, mistake) = (each(answers[..] + [Status.idle]), each(answers))
+  for back_to in answers[..] + [Status.idle] {
+    expect may_undo(ferry_after([:idle, earlier, mistake]), back_to)
+      == (back_to == earlier and not (earlier == permitted and mistake == booked))
+  }
+}
+
+test "a withdrawal, an undo or a correction can't be undone" {
+  expect not may_undo(ferry_after([:idle, kept, :idle]), kept)
+
+  var undone = ferry_after([:idle, promised, kept])
+  undone.save_model(
+    tx_of(:manager),
+    "ferry",
+    Model { ..ferry(promised), revision: 3 },
+    is_undo: true,
+  )
+  expect not may_undo(undone, kept)
+
+  var corrected = ferry_after([:idle, kept]), moved = Model { ..ferry(kept), revision: 2 }
+  moved.details.rack = "B"
+  corrected.save_model(tx_of(:manager), "ferry", moved)
+  expect not may_undo(corrected, kept)
+}
+
+test "after a rename, an undo brings back any answer but a permission" {
+  earlier = each(permitted, promised, Status.idle)
+  var before = ferry_after([:idle, earlier, kept])
+  rename_maas(edit before)
+  expect may_undo(before, earlier) == (earlier != permitted)
+}
+
 // ## Renames
 
 const to_maas_lines = Rename {

@@ -4,7 +4,10 @@ import time { Date }
 import server/backend { Now, Tx, User }
 import ./access
 import ./calendar { today }
+import ./former_name
 import ./model { Model, Version }
+import ./recorder
+import ./roles
 import ./shown_model { ShownModel, Stamp }
 import ./state { State }
 
@@ -18,13 +21,51 @@ pub fn is_offered(db: State, user: User, id: Str, saved: Model, day: Date) -> Bo
 
 // The model as an undo would leave it. This refuses whatever `apply` would.
 export query preview(user: User, db: State, now: Now, seen: Seen<Stamp>) -> ShownModel {
+  claim if succeeds {
+    db.history.row((seen.value.id, seen.value.revision - 1))?.model.status == result.status
+  }
+
   day = today(now)
   shown_model.show(db, user, seen.value.id, undone(db, user, seen, day), day)
 }
 
 export mutation apply(user: User, edit db: State, edit tx: Tx, seen: Seen<Stamp>) {
+  spec id = seen.value.id
+  spec revision = seen.value.revision
+
+  // It takes back the answer that was asked about, and changes nothing else.
+  claim if succeeds {
+    (old db).models.row(id) is some(was)
+      and was.revision == revision
+      and (old db).history.row((id, revision - 1)) is some(earlier)
+      and db.models.row(id) == Model {
+        ..was,
+        status: earlier.model.status,
+        revision: db.models.row(id)?.revision else 0,
+      }
+      and db.history.row((id, revision + 1))?.is_undo == true
+      and db.models.differs_only_at((old db).models, id)
+      and identical(db, State { ..old db, models: db.models, history: db.history })
+  }
+
+  // It works for whoever recorded that answer today, if it didn't replace a permission to scrap.
+  claim if roles.with_rank(user.role) is :manager
+      and (old db).models.row(id) is some(was)
+      and was.revision == revision
+      and was.status is :answered(_)
+      and (old db).history.row((id, revision)) is some(mistake)
+      and not mistake.is_undo
+      and mistake.author_id == user.id
+      and today(mistake.at) == today(tx.now)
+      and (old db).history.row((id, revision - 1)) is some(earlier)
+      and earlier.model.details == was.details
+      and earlier.model.status.decision() is not some(:scrap) {
+    succeeds
+  }
+
   restored = undone(db, user, seen, today(tx.now))
   db.save_model(tx, seen.value.id, restored, is_undo: true)
+  proof recorder.survives(old db, db, id, restored.revision - 1, restored.revision + 1)
 }
 
 fn undone(db: State, user: User, seen: Seen<Stamp>, day: Date) -> Model {
@@ -58,10 +99,11 @@ fn undone(db: State, user: User, seen: Seen<Stamp>, day: Date) -> Model {
 // The permission would seem to have come from whoever has the new name.
 fn check_same_name(db: State, user: User, saved: Model, since: Moment) {
   owner_id = saved.details.owner_id
-  first = access.renames(db, user, owner_id).last_where(line => line.at >= since) else return
-  if first.old_name == access.find_client(db, user, owner_id).name { return }
+  name = access.find_client(db, user, owner_id).name
+  old_name = former_name.at(db, owner_id, since) else panic("that client was just found")
+  if old_name == name { return }
   fail calls.invalid(
-    "The permission to scrap {saved.details.number} was given under the name {first.old_name}, so an undo can't bring it back. Ask the owner for a new permission."
+    "The permission to scrap {saved.details.number} was given under the name {old_name}, so an undo can't bring it back. Ask the owner for a new permission."
   )
 }
 

@@ -15,6 +15,7 @@ pub view UndoQuestion(model: ShownModel, on.close) {
 }
 
 fn confirm_and_undo(model: ShownModel) {
+  // allow(unchecked-edit): The model is a copy from the press, which no refresh changes.
   seen = Seen.of(model.stamp)
   {
     restored = await Server.undo.preview(seen)
