@@ -12,51 +12,81 @@ Sign in at http://127.0.0.1:8081, and under People invite a workshop chief and a
 
 ## What's proved
 
-For every mutation, including any that's added later (src/state.stet, src/model_rules.stet, src/client_rules.stet, src/recorder.stet, src/former_name.stet and src/ledger.stet):
-- A model is only marked scrapped by the chief, and only while its owner's permission stands.
-- It's never scrapped by the account that last recorded that permission, whatever has been corrected or undone since.
-- It's only marked collected by the chief, and only if that was promised.
-- Only account managers record or withdraw an owner's answer, or write contact details and notes. The chief can only end an answer by carrying it out.
-- An answer is only undone by the account manager who recorded it, on that day, while it's the model's last change. The model gets just the answer that it had before, or none. No undo, withdrawal or correction is undone.
-- No undo brings back a permission to scrap in place of the booking that canceled it, or once the client has another name.
-- Only the chief enters or corrects a model, or changes the space that's needed.
-- An administrator changes no client or model. No client is erased, and every model's owner is one.
+### Of every change, including any kind that's added later
+These are in src/state.stet, src/model_rules.stet, src/client_rules.stet, src/recorder.stet, src/former_name.stet and src/ledger.stet.
+
+Scrapping and collecting:
+- Only the chief marks a model scrapped, and only while a permission to scrap it stands.
+- The account that last recorded that permission can't scrap the model, whatever has been corrected or undone since.
+- Only the chief marks a model collected, and only if a collection was promised.
+
+Owners' answers:
+- Only account managers record or withdraw an answer. The chief can only end one by carrying it out.
 - A model's number, ship and client can't change while it keeps an answer.
-- A client's name doesn't change while one of their models has a permission to scrap. Each rename has one line, with both names, its author and its time. Each new line has a rename behind it, and none is changed or removed.
+- Only the account manager who recorded an answer can undo it, on that day, and before anything else about the model changes. The model gets back the answer that it had before, or none.
+- An undo, a withdrawal or a correction can't be undone.
+- No undo brings back a permission to scrap that a booking canceled, or one whose client has another name by now.
+
+Clients:
+- Only account managers write contact details and notes. An administrator changes no client or model.
+- No client is erased, and every model belongs to one.
+- A client can't be renamed while one of their models has a permission to scrap.
+- The record of renames has one line for each, with both names, who did it and when. It has no other lines, and none is changed or removed.
+
+Models:
+- Only the chief enters or corrects a model. No model is erased, or changed once it has left.
 - No model is entered under a scrapped model's number, or has its number changed to a scrapped or collected one's.
-- A model that's entered under a collected one's number takes its length from the freed space, or all that's really free if that's less. No other takes any, and what was taken never changes.
-- No model is erased, or changed once it has left.
-- Each change to a model has one line of history, with its author and its time. Each new line has a change behind it, or a manager recording the same answer again or undoing that. No line is ever changed.
-- Freed space is never below zero. Work that moves in takes its length, or all that's really free if that's less. It's never changed or removed afterward.
+- A model's history has one line for each change, with who made it and when. Recording the same answer again counts as a change, and so does undoing that. It has no other lines, and none is changed or removed.
 
-For the mutations that people call today (src/booking_proof.stet, src/answers.stet, src/undo.stet, src/workshop.stet and src/space.stet):
-- Once a test is booked, no run of calls, undos included, scraps the model or brings its permission back, whoever sends them and however old their screens are. It takes a new permission, from a screen that has seen the booking.
-- Scrapping works exactly when the chief asks, a permission stands that another account recorded, and their screen is current. A manager whose screen is current can book a test for a model that's still here, from today to the end of next year.
-- An answer or a mark is saved as it was given, on that model and no other. A mark leaves its length as it was.
-- An undo changes one model and the history, and nothing else in the book. It only works on the version of the model that it was sent, and gives the answer that the server's preview of that version gave. It does work for a manager who recorded that answer today, if it didn't replace a permission to scrap.
+Space:
+- Only the chief changes the space that's needed. Freed space is never below zero.
+- Work that moves in takes its length from the freed space, or all that's free if that's less. That work is never changed or removed afterward.
+- A hull that returns, under a collected model's number, takes freed space in the same way. What it took never changes, even if its length is corrected. No other model takes any.
+
+### Of the changes that people can make today
+These are in src/booking_proof.stet, src/answers.stet, src/undo.stet, src/workshop.stet and src/space.stet.
+- Once a test is booked, nothing scraps the model or brings its permission back, not even an undo or an old screen. It takes a new permission, from a screen that has seen the booking.
+- Scrapping works exactly when the chief asks from an up-to-date screen, and a permission stands that another account recorded.
+- A manager with an up-to-date screen can book a test for any model that's still here, for any day from today to the end of next year.
+- An answer is saved as it was given, on that model and no other. So is the chief's mark that a model is scrapped, collected, tested or struck out, and a mark leaves its length as it was.
 - A test can only be marked done on or after its day.
-- If moving work in gives any deadline a shortage, or a larger one, then the chief's yes came with the first such deadline and exactly its new shortage.
+- An undo changes one model and its history, and nothing else. It's refused if the model has changed since the version that the page sends. Otherwise it brings back the answer that the server gave for the page's question.
+- A manager can always undo an answer that they recorded today, if the model hasn't changed since and the answer didn't replace a permission to scrap.
+- Moving work in never gives a deadline a shortage, or a larger one, unless the chief's yes came with the first such deadline and its exact new shortage.
 
-For the queries (src/call_list.stet, src/space.stet, src/planning.stet, src/forecast.stet and src/privacy_proof.stet):
-- Needed, Freed and Promised are those of the saved rows. Freed is the length of the scrapped and collected models, less what work has moved into, and less what returned hulls took unless they were struck out. Promised is the length of those with a permission, or a collection that isn't overdue. No model counts as both.
-- Each deadline's shortage is that of the saved rows, and no collection counts toward a deadline before its day. "Still to find" is the largest. What's said to be too late is what's promised for after the first deadline with a shortage.
-- Work is said to be ready, promised or short just when NOTES.md says, and with the right shortage.
-- The warning on moving in gives the first earlier deadline that would lose, and its new shortage. There's none if no deadline would.
-- The list of owners to ask has only idle models, each once. None that's left off has been idle for longer than one that's on it, or for as long while being a longer hull.
-- It covers what's still to find and stops as soon as it does, or else it has every idle model and says how much is still missing. Each model's day is the first deadline whose shortage those ahead of it don't cover.
-- If every promise is kept and every model to ask about leaves by its day, no work lacks more by its deadline than the list says is still missing.
-- The deadline that the call list gives for the answer form is the first with a shortage.
-- The collections to hurry are exactly those that are too late, and each has to leave by the first deadline with a shortage.
-- In each of those two parts, a listed owner has one call, about just their listed models. The owners to chase are exactly those with an overdue collection.
-- Only an account manager can open a client's contact details or notes. For anyone else, no reply about the book, and no refusal, depends on them, or on whether there are any.
+### Of the figures and lists that the server sends
+These are in src/call_list.stet, src/space.stet, src/planning.stet, src/forecast.stet and src/privacy_proof.stet. NOTES.md says what a deadline and a shortage are.
 
-On the page (site/src/app.stet), a model is only marked or entered as a return, an answer only undone, and work only moved in, after a yes to a question.
+The figures:
+- Needed is the length of the waiting work.
+- Freed is the length of the scrapped and collected models, less what work and returned hulls have taken. A return that's struck out gives its share back.
+- Promised is the length of the models with a permission to scrap, or a collection that isn't overdue. No model counts as both freed and promised.
+- Each deadline's shortage is right, and no collection counts toward a deadline before its day. "Still to find" is the largest shortage.
+- The space that's called too late is what's promised for after the first deadline with a shortage. That's also the deadline that's sent for the answer form's advice.
+- Work is called Ready, Promised or Short just when NOTES.md says, and with the right shortage.
+- The warning on moving in gives the first earlier deadline that would lose space it needs, and its new shortage. There's no warning if none would.
+
+The call list:
+- "Owners to ask" has only idle models, each once. No model is left off that has been idle for longer than a listed one, or for as long while being a longer hull.
+- It stops as soon as it covers what's still to find. If it can't, it has every idle model, and says how much would still be missing.
+- Each of its models has to leave by the first deadline whose shortage the models ahead of it don't cover.
+- If every promise is kept and those models leave by their days, all work fits by its deadline, apart from what the list says would still be missing.
+- "Ask to collect sooner" has exactly the collections that are too late. Each has to leave by the first deadline with a shortage.
+- "Missed collections" has exactly those that are overdue.
+- In each of those three parts, an owner has one card, with just their models from that part.
+
+Privacy:
+- Only an account manager can read a client's contact details or notes. Nothing that anyone else looks up in the book depends on them, or on whether there are any. Nor does a refusal to show it.
+
+### Of the page
+It gets a yes to a question before it marks a model, enters a return, undoes an answer or moves work in (site/src/app.stet). That it's the right question, and still true at the yes, isn't proved.
 
 ### Where the proofs stop
-- They trust Stet's store and its sign-in, which says who is calling and in what role. They take today's date from src/calendar.stet, which is only tested, and leave it to Stet's `unicode.name_key` to say which numbers match. They say nothing of a call that panics, which saves nothing.
+- **They go by what's in the book.** It's only tested that a form or an import saves the right owner, length and date. So "its owner's permission" is one that a manager recorded for the client whom the book gives as the owner.
 - **The app can't know that two accounts are one person.** Someone with a manager's account and a chief's can record a permission with one and scrap with the other, and an administrator can invite themselves to both. The history shows the accounts.
+- They trust Stet's store and its sign-in, which says who is calling and in what role. They take today's date from src/calendar.stet, which is only tested, and leave it to Stet's `unicode.name_key` to say which numbers match. They say nothing of a call that panics, which saves nothing.
 - The rules are about changes that this build makes. Of rows that were saved before, a start only tests that owners exist and that freed space isn't below zero. Who recorded a permission is read from the model's history, so older permissions are covered too.
-- Whether a rename came after a mistaken answer goes by their saved times. So if the server's clock is set back between the two, an undo could miss the rename.
+- Whether a rename came after a mistaken answer goes by their saved times. So if the server's clock is set back between the two, an undo can bring a permission back under the new name.
 - The proofs on bookings and on privacy list the calls that they cover. The compiler objects to a new mutation that uses `State.save_model` until it's listed in src/main.stet, but a new query has to be added by hand. Until then only src/access.tests tries it for leaks. The two that list colleagues (`account.managers` and `people.list`) are only tested.
 
 ## What's checked on every change
@@ -66,11 +96,12 @@ Only someone who is signed in writes a client, a model or a client's file. That 
 ## What's only tested
 
 - The order of the owners on the call list, that each has the right name and contact details beside it, reminders, reading a pasted sheet, the limits on dates, signing in, and everything that the page shows. That includes the bar, the emails and the answer form's warning and advice.
-- That the workshop lists all the waiting work, which work a warning names, and that the page sends back the warning that it showed.
+- That a withdrawal leaves that model idle, and that each model is sent with the right ship and rack.
+- That the workshop lists all the waiting work with its own name, length and date, which work a warning names, and that the page sends back the warning that it showed.
 - Who is shown an Undo button, what its question says, and that a yes sends the version that was asked about.
 - Which clients "Only my clients" shows, and which are said to need an account manager.
-- What a refusal says, such as how and when a model left, and that the saved renames and returns are the ones that a page lists.
-- That valid requests are accepted, beyond the three above, such as a move whose warning hasn't changed, or an undo that brings back a permission. src/plain_book.tests compares the server with a plain book over random working days.
+- What a refusal says, such as how and when a model left, and that a page tells the saved history, renames and returns truly.
+- That valid requests are accepted, other than the scrapping, booking and undoing above. Two examples are a move whose warning hasn't changed, and an undo that brings back a permission. src/plain_book.tests compares the server with a plain book over random working days.
 - What happens between people: two at once, a lost reply, a restart, and that someone who has left is shut out of every route.
 - That no mutation's reply hints at a client's file, and that no reply gives a colleague's email address to anyone but an administrator.
 
