@@ -3,6 +3,7 @@ import calls { Edit }
 import server/scenarios { TestClient }
 import ../share/lengths { NeededLength }
 import ./answers { answer_for, seen_now }
+import ./clients { ClientDetails }
 import ./model { date, march_1 }
 import ./models { ModelForm }
 import ./people { invited }
@@ -38,6 +39,11 @@ pub fn Example.owner_of(self, number: Str) -> Text {
 
 pub fn Example.correct(self, number: Str, entered: ModelForm) {
   _ = @kees.send(Server.models.correct(@id(number), Edit.of(@form(number), entered)))
+}
+
+pub fn Example.rename(self, client_id: Str, name: Str) {
+  saved = @kees.send(Server.clients.one(client_id)).details
+  _ = @kees.send(Server.clients.update(client_id, Edit.of(saved, ClientDetails { ..saved, name })))
 }
 
 // Ann records the owner's answer first, if the mark needs one.

@@ -1,11 +1,9 @@
-import calls { Edit }
 import tasks
 import test_tabs { BrowserTab, css }
 import server/scenarios { TestClient, kill, start, wait }
 import ../share/status { Answer, Decision, Status }
 import ./account { signed_in }
 import ./answers { answer_for, seen_now }
-import ./clients { ClientDetails }
 import ./example { Example }
 import ./forecast { days }
 import ./main { play }
@@ -190,31 +188,23 @@ test "a permission that comes back has its old recorder, who still can't scrap o
   })
 }
 
-fn rename(book: Example, client_id: Str, name: Str) {
-  saved = book.kees.send(Server.clients.one(client_id)).details
-  _ = book.kees.send(Server.clients.update(client_id, Edit.of(saved, ClientDetails {
-    ..saved,
-    name,
-  })))
-}
-
 test "an undo brings back a permission only under the name that it stood under" with scenarios {
   play(() => {
     book = Example()
     (tanker, carrier, owner_id) = (book.id("M-7655"), book.id("M-7902"), book.owner_of("M-7655"))
-    rename(book, owner_id, "Nordkapp Shipping")
+    book.rename(owner_id, "Nordkapp Shipping")
     wait(1s)
     answer_for(book.bo, tanker, :scrap)
     answer_for(book.bo, carrier, collect_by_march_20)
     for id in [tanker, carrier] { answer_for(book.ann, id, keep_till_september) }
     for name in ["Sydkapp", "Nordkapp Tankers"] {
-      rename(book, owner_id, name)
+      book.rename(owner_id, name)
       expect refusal(book, book.ann, tanker)
         == "The permission to scrap M-7655 was given under the name Nordkapp Shipping, so an undo can't bring it back. Ask the owner for a new permission."
     }
 
     undo_for(book.ann, carrier)
-    rename(book, owner_id, "Nordkapp Shipping")
+    book.rename(owner_id, "Nordkapp Shipping")
     undo_for(book.ann, tanker)
     expect [tanker, carrier].map(id => shown(book.kees, id).standing) == [:to_scrap, :to_collect]
   })

@@ -1,0 +1,74 @@
+// A permission to scrap only ever stands under the name that its recorder was shown.
+import test_tabs { BrowserTab, css }
+import server/scenarios { wait }
+import ./example { Example }
+import ./main { play }
+import ./models { shown }
+
+const waddenlijn = "Waddenlijn Veerdiensten"
+
+type Screen = call_list | model_page | client_page
+
+// Ann opens the answer form for M-7412, and says who told her.
+fn open_form(book: Example, screen: Screen) -> BrowserTab {
+  book.need("Dredger", 7, "04-01")
+  tab = book.ann.open_tab(match screen {
+    :call_list => "/"
+    :model_page => "/models/{book.id("M-7412")}"
+    :client_page => "/clients/{book.owner_of("M-7412")}"
+  })
+
+  tab.click("Record answer for M-7412")
+  tab.type("Who told you?", "Mrs Visser")
+  tab
+}
+
+fn form_text(tab: BrowserTab) -> Text { tab.texts(css("dialog form")).join(" ") }
+
+test "after a rename, a permission takes a second press, once the form has given the new name"
+    with scenarios, test_tabs {
+  set_time_limit(2m)
+  play(() => {
+    book = Example()
+    tab = open_form(book, each(Screen.all))
+    tab.click("We may scrap it")
+    tab.type("Remark for the workshop", "Save the propeller.")
+    has_heard = each(true, false)
+    if not has_heard {
+      tab.set_network(:late_request(5s))
+      tab.click("Record it")
+    }
+
+    book.rename(book.owner_of("M-7412"), "Other BV")
+    wait(20s)
+    tab.set_network(:ok)
+    if has_heard { tab.click("Record it") }
+    expect book.space() == "0.00 freed, 0.00 promised, 7.00 missing"
+    expect form_text(tab).contains("The owner of M-7412 is now Other BV, and not {waddenlijn}.")
+    expect tab.is_visible("What did Other BV say?") and tab.is_checked("We may scrap it")
+    expect tab.value("Who told you?") == "Mrs Visser"
+    expect tab.value("Remark for the workshop") == "Save the propeller."
+
+    tab.click("Record it")
+    expect book.space() == "0.00 freed, 7.40 promised, 0.00 missing"
+  })
+}
+
+test "a rename stops no other answer" with scenarios, test_tabs {
+  set_time_limit(2m)
+  (choice, date_label, standing) = each(
+    ("They'll collect it", "Collected by", "to_collect"),
+    ("Book a new test", "Day of the test", "booked"),
+    ("Keep it for now", "Keep until", "kept"),
+  )
+  play(() => {
+    book = Example()
+    tab = open_form(book, each(Screen.all))
+    tab.click(choice)
+    tab.type(date_label, "2027-03-20")
+    book.rename(book.owner_of("M-7412"), "Other BV")
+    wait(20s)
+    tab.click("Record it")
+    expect shown(book.kees, book.id("M-7412")).standing.name == standing
+  })
+}
