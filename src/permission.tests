@@ -3,7 +3,7 @@ import test_tabs { BrowserTab, css }
 import server/scenarios { wait }
 import ./example { Example }
 import ./main { play }
-import ./models { shown }
+import ./models { ModelForm, shown }
 
 const waddenlijn = "Waddenlijn Veerdiensten"
 
@@ -70,5 +70,48 @@ test "a rename stops no other answer" with scenarios, test_tabs {
     wait(20s)
     tab.click("Record it")
     expect shown(book.kees, book.id("M-7412")).standing.name == standing
+  })
+}
+
+// What can happen while the form is open.
+type Meanwhile = nothing | renamed | respelled | renamed_back | other_owner | new_rack
+
+fn Meanwhile.happen(self, book: Example) {
+  (owner_id, saved) = (book.owner_of("M-7412"), book.form("M-7412"))
+  name = shown(book.kees, book.id("M-7412")).owner
+  match self {
+    :nothing => {}
+    :renamed => book.rename(owner_id, "New {name}")
+    :respelled => book.rename(owner_id, name.upper_ascii())
+    :renamed_back => book.rename(owner_id, name.replace("New ", ""))
+    :other_owner => book.correct("M-7412", ModelForm { ..saved, owner_id: book.owner_of("M-7655") })
+    :new_rack => book.correct("M-7412", ModelForm { ..saved, rack: "{saved.rack}1" })
+  }
+}
+
+// A heading that changes while she types tells her nothing, so only a refusal counts.
+test "a permission is only saved under the name that the form opened with, or last told her" (
+  screen: Screen,
+  rounds: [(Meanwhile, Meanwhile); 3],
+) with scenarios, test_tabs {
+  set_time_limit(3m)
+  play(() => {
+    book = Example()
+    (id, tab) = (book.id("M-7412"), open_form(book, screen))
+    tab.click("We may scrap it")
+    var told = shown(book.kees, id)
+    for (first, second) in rounds[..] + [(Meanwhile.nothing, Meanwhile.nothing)] {
+      first.happen(book)
+      second.happen(book)
+      wait(10s)
+      now = shown(book.kees, id)
+      tab.click("Record it")
+      is_saved = shown(book.kees, id).standing == :to_scrap
+      expect is_saved == (now.owner == told.owner and now.stamp == told.stamp)
+      if is_saved { return }
+      expect form_text(tab).contains("is now {now.owner},") == (now.owner != told.owner)
+      expect form_text(tab).contains("has changed") == (now.stamp != told.stamp)
+      told = now
+    }
   })
 }
