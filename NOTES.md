@@ -18,6 +18,7 @@ Who may see and do what:
 
 About models:
 - No model is scrapped without its owner's recorded permission.
+- A permission to scrap only ever stands under the name that its recorder was shown.
 - Nobody scraps a model on a permission that their own account recorded.
 - Booking a test cancels that permission, even if the chief's screen is older. No undo brings it back.
 - No model is marked collected unless its owner promised to collect it.
@@ -51,7 +52,7 @@ About space:
 - Any account manager may act for any client, so that colleagues can cover for each other.
 - "Only my clients" also shows, in all four parts of the list, each client with no active manager: none was chosen, or that person is disabled, has another role or had their invitation withdrawn. Their card says that they need one. A manager whose invitation is still open counts as active.
 - Any change to a client's name is a rename, even of its capitals. Their page shows everyone each rename, newest first, with both names, who did it and when.
-- A rename doesn't stop an answer form that's already open. A permission is then recorded under the new name.
+- An answer form keeps the owner's name that it opened with. If they have another by the press, a permission to scrap isn't saved. The form gives the new name, keeps what was typed, and a second press saves it under that name. A rename stops no other answer.
 - No two clients share a name, and no two models on the shelves share a number, whatever the capitals.
 - The chief can strike out a model that was entered by mistake, if it has no answer. That frees no space, beyond giving back what a return took. A number that was only struck out may be used again.
 - Entering a collected model's number by the form is a return. The chief is told when it was last collected, and has to say yes. It's a new model, whose history begins with what it took. Corrections don't change that, and when it leaves again it frees its length like any other.

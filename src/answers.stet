@@ -4,11 +4,20 @@ import server/backend { Tx, User }
 import ../share/status { Answer, Status }
 import ./access
 import ./calendar { today }
+import ./model { Model }
 import ./roles
 import ./shown_model { Stamp, check_is_current }
 import ./state { State }
 
-export mutation record(user: User, edit db: State, edit tx: Tx, seen: Seen<Stamp>, answer: Answer) {
+// `owner_name` is whose answer the form asked for.
+export mutation record(
+  user: User,
+  edit db: State,
+  edit tx: Tx,
+  seen: Seen<Stamp>,
+  owner_name: Text,
+  answer: Answer,
+) {
   spec id = seen.value.id
   spec is_up_to_date = (old db).models.row(id) is some(was)
     and was.status is not :gone(_, _)
@@ -29,11 +38,24 @@ export mutation record(user: User, edit db: State, edit tx: Tx, seen: Seen<Stamp
       and db.models.row(id)?.status == Status.answered(answer)
   }
 
+  // A permission is only saved under the name that its recorder was shown.
+  claim if succeeds and answer.decision is :scrap {
+    db.models.row(id) is some(now) and db.clients.row(now.details.owner_id)?.name == owner_name
+  }
+
   access.permit(user, :contact_owners)
   saved = access.find_model(db, user, seen.value.id)
   changed = saved.answered(answer, today(tx.now))
   check_is_current(seen, saved)
+  if answer.decision is :scrap { check_owner_name(db, user, saved, owner_name) }
   db.save_model(tx, seen.value.id, changed)
+}
+
+// A rename leaves the model's revision as it was.
+fn check_owner_name(db: State, user: User, saved: Model, shown: Str) {
+  name = access.find_client(db, user, saved.details.owner_id).name
+  if name == shown { return }
+  fail calls.invalid("The owner of {saved.details.number} is now {name}.").with_code("renamed")
 }
 
 export mutation withdraw(user: User, edit db: State, edit tx: Tx, seen: Seen<Stamp>) {

@@ -14,8 +14,13 @@ import ./team { chief, manager }
 
 pub fn seen_now(user: TestClient, id: Str) -> Seen<Stamp> { Seen.of(shown(user, id).stamp) }
 
+pub fn record_for(user: TestClient, id: Str, answer: Answer) {
+  model = shown(user, id)
+  user.send(Server.answers.record(Seen.of(model.stamp), model.owner, answer))
+}
+
 pub fn answer_for(user: TestClient, id: Str, decision: Decision) {
-  user.send(Server.answers.record(seen_now(user, id), says(decision)))
+  record_for(user, id, says(decision))
 }
 
 test "a manager records each kind of answer, and withdraws it" with scenarios, test_tabs {

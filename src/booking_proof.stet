@@ -14,7 +14,7 @@ import ./workshop { Mark }
 
 // Every mutation that saves a model, with its arguments. A claim in main.stet notices a new one.
 pub type Mutation =
-  | record(Seen<Stamp>, Answer)
+  | record(Seen<Stamp>, Text, Answer)
   | withdraw(Seen<Stamp>)
   | undo(Seen<Stamp>)
   | mark(Seen<Stamp>, Mark)
@@ -34,13 +34,14 @@ pub fn booked_model_is_never_scrapped(
   user: User,
   edit tx: Tx,
   seen: Seen<Stamp>,
+  owner_name: Text,
   booking: Answer,
   edit later: List<Request>,
 ) -> ProofOnly<Bool> fails nothing {
   claim result
 
   if booking.decision is not :new_test(_) { return proof_only(true) }
-  answers.record(user, edit db, edit tx, seen, booking) catch _ { return proof_only(true) }
+  answers.record(user, edit db, edit tx, seen, owner_name, booking) catch _ { return proof_only(true) }
   for edit request in later {
     invariant is_safe_since(db, seen.value)
 
@@ -72,7 +73,7 @@ spec fn is_safe_since(db: State, booked_from: Stamp) -> Bool {
 }
 
 fn is_new_permission(mutation: Mutation, booked_from: Stamp) -> Bool {
-  mutation is :record(seen, answer)
+  mutation is :record(seen, _, answer)
     and answer.decision is :scrap
     and seen.value.id == booked_from.id
     and seen.value.revision > booked_from.revision
@@ -86,7 +87,7 @@ fn send(edit db: State, user: User, edit tx: Tx, mutation: Mutation, booked_from
   }
 
   match mutation {
-    :record(seen, answer) => answers.record(user, edit db, edit tx, seen, answer)
+    :record(seen, name, answer) => answers.record(user, edit db, edit tx, seen, name, answer)
     :withdraw(seen) => answers.withdraw(user, edit db, edit tx, seen)
     :undo(seen) => undo.apply(user, edit db, edit tx, seen)
     :mark(seen, done) => workshop.mark(user, edit db, edit tx, seen, done)

@@ -105,6 +105,11 @@ test "a permission is only saved under the name that the form opened with, or la
       second.happen(book)
       wait(10s)
       now = shown(book.kees, id)
+      if screen is :client_page and now.owner_id != told.owner_id {
+        expect not tab.is_visible("Record it")  // The form leaves that page with its hull.
+        return
+      }
+
       tab.click("Record it")
       is_saved = shown(book.kees, id).standing == :to_scrap
       expect is_saved == (now.owner == told.owner and now.stamp == told.stamp)

@@ -217,7 +217,7 @@ fn take_model_step(lab: Laboratory, edit book: Book, edit dice: random.Rng) {
     0..=3 => {
       decision = [Decision.scrap, :new_test(day), :collect(by), :keep(day)][dice.below(4)]
       (
-        lab.anouk.post_call(Server.answers.record(seen, says(decision))),
+        lab.anouk.post_call(Server.answers.record(seen, hull.owner(), says(decision))),
         is_current and book.answer(hull, decision),
       )
     }
@@ -292,8 +292,7 @@ fn enter_again(lab: Laboratory, edit book: Book, hull: Hull, edit dice: random.R
   entered = ModelForm { ..lab.kees.send(Server.models.one(was.id)).form, number, length }
   is_return = book.collected.has(hull)
   reply = if is_by_sheet {
-    owner = if hull.is_of_maas { "Maas Ferries" } else { "Fjord Tankers" }
-    row = "{number};{hull.name};{owner};{length};{entered.last_tested}"
+    row = "{number};{hull.name};{hull.owner()};{length};{entered.last_tested}"
     lab.kees.post_call(Server.importing.paste("{headings}{row}"))
   } else if is_return {
     expect lab.kees.send(Server.models.add(entered)) fails _

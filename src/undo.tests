@@ -3,7 +3,7 @@ import test_tabs { BrowserTab, css }
 import server/scenarios { TestClient, kill, start, wait }
 import ../share/status { Answer, Decision, Status }
 import ./account { signed_in }
-import ./answers { answer_for, seen_now }
+import ./answers { answer_for, record_for, seen_now }
 import ./example { Example }
 import ./forecast { days }
 import ./main { play }
@@ -44,7 +44,7 @@ test "an undo brings back the answer before, on that model alone, and is in its 
   play(() => {
     book = Example()
     (id, other) = (book.id("M-7655"), book.id("M-7902"))
-    book.bo.send(Server.answers.record(seen_now(book.bo, id), olsens_promise))
+    record_for(book.bo, id, olsens_promise)
     answer_for(book.ann, id, each(keep_till_september, collect_by_march_20, :scrap))
     answer_for(book.ann, other, keep_till_september)
     others = book.kees.send(Server.models.list()).filter(it => it.id != id)
@@ -123,14 +123,14 @@ test "of an undo and any other change at the same moment, exactly one stands" wi
     id = book.id("M-7731")
     answer_for(book.bo, id, keep_till_september)
     answer_for(book.ann, id, :scrap)
-    seen = seen_now(book.ann, id)
+    (seen, owner) = (seen_now(book.ann, id), shown(book.ann, id).owner)
     undone = Status.answered(says(keep_till_september))
     rivals = [Status.gone(:scrapped, march_1), :answered(olsens_promise), undone]
     simulate(only: [], () => {
       is_saved = tasks.map_index(2, i => {
         reply = match (i, rival) {
           (1, 0) => book.kees.post_call(Server.workshop.mark(seen, :scrapped))
-          (1, 1) => book.bo.post_call(Server.answers.record(seen, olsens_promise))
+          (1, 1) => book.bo.post_call(Server.answers.record(seen, owner, olsens_promise))
           else => book.ann.post_call(Server.undo.apply(seen))
         }
 
@@ -259,7 +259,7 @@ test "the question names the answer that would come back, and only a yes brings 
     book = Example()
     book.need("Dredger", 17, "04-01")
     id = book.id("M-7655")
-    book.bo.send(Server.answers.record(seen_now(book.bo, id), olsens_promise))
+    record_for(book.bo, id, olsens_promise)
     answer_for(book.ann, id, keep_till_september)
     tab = book.ann.open_tab("/clients/{book.owner_of("M-7655")}")
     tab.click("Undo answer for M-7655")

@@ -79,7 +79,7 @@ test "of a booking and a scrapping at the same moment, exactly one stands" with 
         reply = if i == 0 {
           kees.post_call(Server.workshop.mark(seen, :scrapped))
         } else {
-          anouk.post_call(Server.answers.record(seen, says(:new_test(march_1))))
+          anouk.post_call(Server.answers.record(seen, "Maas Ferries", says(:new_test(march_1))))
         }
 
         reply.status() == 200

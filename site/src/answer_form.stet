@@ -32,6 +32,7 @@ pub var is_open = false
 // `best_by`.
 pub view AnswerForm(
   model: ShownModel,
+  owner_name: Str,
   leave_by: Date?,
   best_by: Date?,
   on.answer: Answer,
@@ -52,7 +53,7 @@ pub view AnswerForm(
   <Dialog aria-label="The owner's answer" on.close={on.close()}>
     // allow(unchecked-edit): The fields start blank, and the caller sends the version that was seen.
     <form key={model.id} on.submit={await send(form)}>
-      <hgroup><h2>{wording.model_name(model)}</h2><p>"What did {model.owner} say?"</p></hgroup>
+      <hgroup><h2>{wording.model_name(model)}</h2><p>"What did {owner_name} say?"</p></hgroup>
       <fieldset class="choices" aria-label="Their answer">
         for option in Choice.all {
           <label>

@@ -3,6 +3,7 @@ import calls
 import time { Date }
 import widgets/dialog
 import widgets/toasts
+import ../../share/status { Answer }
 import ../../src/account { Me }
 import ../../src/answers
 import ../../src/models
@@ -30,6 +31,9 @@ pub view ModelActions(model: ShownModel, me: Me, best_by: Date? = none) {
 view ManagerActions(model: ShownModel, best_by: Date?, on.undo) {
   var is_answering = false
 
+  // The name that the form asks about. It only changes with a refusal that says so.
+  var owner_name = ""
+
   // The call list stands still while the form is open, so the model is then followed by itself.
   var followed: ShownModel? = none
   live current = if @followed is some(it) and it.stamp.revision > model.stamp.revision {
@@ -39,6 +43,17 @@ view ManagerActions(model: ShownModel, best_by: Date?, on.undo) {
   }
 
   live decision = calls.deciding_on(@current.stamp)
+
+  fn record(answer: Answer) {
+    await Server.answers.record(@decision.seen, @owner_name, answer) catch refusal {
+      if refusal.code is not some("renamed" | "changed_elsewhere") { fail refusal }
+      name = (await Server.models.one(model.id)).model.owner
+      if name == @owner_name { fail refusal }
+      news = "The owner of {model.number} is now {name}, and not {@owner_name}. Nothing was saved. If this is their answer, record it again."
+      @owner_name = name
+      fail calls.invalid(if refusal.code == "renamed" { news } else { "{refusal.message} {news}" })
+    }
+  }
 
   <div class="row actions">
     if model.offers_undo {
@@ -67,7 +82,10 @@ view ManagerActions(model: ShownModel, best_by: Date?, on.undo) {
     <button
       class="small"
       aria-label="Record answer for {model.number}"
-      on.click={@is_answering = true}
+      on.click={
+        @owner_name = model.owner
+        @is_answering = true
+      }
     >
       "Record answer"
     </button>
@@ -76,10 +94,11 @@ view ManagerActions(model: ShownModel, best_by: Date?, on.undo) {
     <FollowModel id={model.id} on.news={@followed = value}/>
     <AnswerForm
       model={@current}
+      owner_name={@owner_name}
       leave_by={model.leave_by}
       best_by={best_by}
       on.answer={
-        await Server.answers.record(@decision.seen, value)
+        await record(value)
         toasts.show("The answer for {model.number} is recorded.", kind: :success)
         @is_answering = false
       }

@@ -85,7 +85,8 @@ def check_undoing():
     before = call("space/overview")["balance"]
     for revision in [1, *range(2, 402, 2)]:
         seen = {"id": model["id"], "revision": revision}
-        call("answers/record", seen=seen, answer={"decision": "scrap", "given_by": f"Mr {revision}"})
+        answer = {"decision": "scrap", "given_by": f"Mr {revision}"}
+        call("answers/record", seen=seen, owner_name=model["owner"], answer=answer)
         start = time.monotonic()
         if revision > 1:
             call("undo/apply", seen=seen | {"revision": revision + 1})
