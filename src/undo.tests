@@ -1,6 +1,6 @@
 import tasks
 import test_tabs { BrowserTab, css }
-import server/scenarios { TestClient, kill, start, wait }
+import server/scenarios { TestClient, kill, move_clock, start, wait }
 import ../share/status { Answer, Decision, Status }
 import ./account { signed_in }
 import ./answers { answer_for, record_for, seen_now }
@@ -207,6 +207,25 @@ test "an undo brings back a permission only under the name that it stood under" 
     book.rename(owner_id, "Nordkapp Shipping")
     undo_for(book.ann, tanker)
     expect [tanker, carrier].map(id => shown(book.kees, id).standing) == [:to_scrap, :to_collect]
+  })
+}
+
+test "an undo brings back no permission under a new name, though the clock was set back"
+    with scenarios {
+  play(() => {
+    book = Example()
+    (id, owner_id) = (book.id("M-7412"), book.owner_of("M-7412"))
+    answer_for(book.bo, id, :scrap)
+    answer_for(book.ann, id, keep_till_september)
+    move_clock(-1h)
+    book.rename(owner_id, "Other BV")
+    expect refusal(book, book.ann, id)
+      == "The permission to scrap M-7412 was given under the name Waddenlijn Veerdiensten, so an undo can't bring it back. Ask the owner for a new permission."
+    expect scrap(book.kees, id) fails _
+
+    book.rename(owner_id, "Waddenlijn Veerdiensten")
+    undo_for(book.ann, id)
+    expect shown(book.kees, id).standing == :to_scrap
   })
 }
 
