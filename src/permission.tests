@@ -1,11 +1,16 @@
 // A permission to scrap only ever stands under the name that its recorder was shown.
 import test_tabs { BrowserTab, css }
-import server/scenarios { wait }
+import server/scenarios { move_clock, wait }
+import ./answers { answer_for }
 import ./example { Example }
 import ./main { play }
+import ./model { march_1 }
 import ./models { ModelForm, shown }
+import ./undo { undo_for }
 
 const waddenlijn = "Waddenlijn Veerdiensten"
+
+// ## From the form
 
 type Screen = call_list | model_page | client_page
 
@@ -118,5 +123,47 @@ test "a permission is only saved under the name that the form opened with, or la
       expect form_text(tab).contains("has changed") == (now.stamp != told.stamp)
       told = now
     }
+  })
+}
+
+// ## From an undo
+
+table Alias | name: Str {
+  usual     | "Waddenlijn Veerdiensten"
+  capitals  | "WADDENLIJN Veerdiensten"
+  other     | "Other BV"
+}
+
+// Each leaves the clock on the same day.
+table Clockwork | shift: Duration {
+  set_back      | -1h
+  left_alone    | 0s
+  set_forward   | 1h
+}
+
+fn rename_in_turn(book: Example, renames: [(Clockwork, Alias)]) {
+  for (clock, alias) in renames {
+    move_clock(clock.shift)
+    book.rename(book.owner_of("M-7412"), alias.name)
+  }
+}
+
+test "whatever the clock does, an undo brings a permission back just under its own name" (
+  earlier: [(Clockwork, Alias); 2],
+  between: Clockwork,
+  later: [(Clockwork, Alias); 2],
+) with scenarios {
+  play(() => {
+    book = Example()
+    id = book.id("M-7412")
+    rename_in_turn(book, earlier)
+    given_under = shown(book.bo, id).owner
+    move_clock(between.shift)
+    answer_for(book.bo, id, :scrap)
+    answer_for(book.ann, id, :keep(march_1))
+    rename_in_turn(book, later)
+    is_same_name = shown(book.ann, id).owner == given_under
+    expect (undo_for(book.ann, id) fails _) == not is_same_name
+    expect (shown(book.kees, id).standing == :to_scrap) == is_same_name
   })
 }
