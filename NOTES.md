@@ -1,9 +1,7 @@
 # Notes
 
 ## Open questions
-Each line says what the app does today.
-- **Should undoing a booking bring back the permission to scrap that it canceled?** It doesn't. The ticket gives a model the answer that it had before, but "Booking a test cancels that permission" must always hold. So Undo says why and saves nothing, and the manager can withdraw the booking or ask the owner for a new permission.
-- **Should an undo bring back a permission to scrap if the client has been renamed meanwhile?** It doesn't, since the permission would stand under a name that it wasn't given under. Undo says why and saves nothing, unless the client has exactly their old name again.
+None.
 
 ## Rules that must always hold
 Who may see and do what:
@@ -24,7 +22,7 @@ About models:
 - No model is marked collected unless its owner promised to collect it.
 - An owner's answer can't be moved to another model or another client.
 - An undo changes one model, and takes back only the answer that the manager was asked about.
-- A client's name never changes while their permission to scrap stands, or without a record. That record is never changed or removed. No undo brings a permission back under another name.
+- A client's name never changes while their permission to scrap stands, or without a record. That record is never changed or removed. No undo brings a permission back under another name, whatever the clock says.
 - A scrapped model's number is never used again. A collected model's is only used for its return.
 - A model is never erased, and one that has left never changes again.
 - Every change to a model is in its history, under the name of whoever made it, and nothing else is. History is never rewritten.
@@ -66,6 +64,8 @@ Undoing an answer:
 - Its recorder has an Undo button on the model's page and the client's page, for the rest of that day, until anything else about the model changes. They have to be an account manager still.
 - Undo first asks, and says what the model would go back to. That's the answer that it had before, with the same day, giver and remark, or else idle. A day that has passed counts as passed.
 - The history keeps the mistaken answer, and gains a line that says who undid it and when.
+- Undoing a booking that canceled a permission to scrap is refused. The manager can withdraw the booking, or ask the owner for a new permission.
+- So is an undo that would bring a permission back after a rename, unless the client has exactly their old name again. If an older build saved the mistake, the book doesn't have that name, so it's refused if they've ever been renamed.
 - An undo can't be undone, and nor can a withdrawal, or the answer that an undo brought back.
 - Where an undo can't be done, the page says why and saves nothing. That includes a yes that comes after midnight, or after a change to the model.
 

@@ -13,7 +13,7 @@ Sign in at http://127.0.0.1:8081, and under People invite a workshop chief and a
 ## What's proved
 
 ### Of every change, including any kind that's added later
-These are in src/state.stet, src/model_rules.stet, src/client_rules.stet, src/recorder.stet, src/former_name.stet and src/ledger.stet.
+These are in src/state.stet, src/model_rules.stet, src/client_rules.stet, src/recorder.stet and src/ledger.stet.
 
 Scrapping and collecting:
 - Only the chief marks a model scrapped, and only while a permission to scrap it stands.
@@ -25,7 +25,7 @@ Owners' answers:
 - A model's number, ship and client can't change while it keeps an answer.
 - Only the account manager who recorded an answer can undo it, on that day, and before anything else about the model changes. The model gets back the answer that it had before, or none.
 - An undo, a withdrawal or a correction can't be undone.
-- No undo brings back a permission to scrap that a booking canceled, or one whose client has another name by now.
+- No undo brings back a permission to scrap that a booking canceled, or one whose client has another name by now. That goes by the name in the model's history, and not by the clock.
 
 Clients:
 - Only account managers write contact details and notes. An administrator changes no client or model.
@@ -36,7 +36,7 @@ Clients:
 Models:
 - Only the chief enters or corrects a model. No model is erased, or changed once it has left.
 - No model is entered under a scrapped model's number, or has its number changed to a scrapped or collected one's.
-- A model's history has one line for each change, with who made it and when. Recording the same answer again counts as a change, and so does undoing that. It has no other lines, and none is changed or removed.
+- A model's history has one line for each change, with who made it, when, and what the owner was called. Recording the same answer again counts as a change, and so does undoing that. It has no other lines, and none is changed or removed.
 
 Space:
 - Only the chief changes the space that's needed. Freed space is never below zero.
@@ -49,6 +49,7 @@ These are in src/booking_proof.stet, src/answers.stet, src/undo.stet, src/worksh
 - Scrapping works exactly when the chief asks from an up-to-date screen, and a permission stands that another account recorded.
 - A manager with an up-to-date screen can book a test for any model that's still here, for any day from today to the end of next year.
 - An answer is saved as it was given, on that model and no other. So is the chief's mark that a model is scrapped, collected, tested or struck out, and a mark leaves its length as it was.
+- A permission to scrap is only saved if the owner has exactly the name that the page sent with it.
 - A test can only be marked done on or after its day.
 - An undo changes one model and its history, and nothing else. It's refused if the model has changed since the version that the page sends. Otherwise it brings back the answer that the server gave for the page's question.
 - A manager can always undo an answer that they recorded today, if the model hasn't changed since and the answer didn't replace a permission to scrap.
@@ -86,7 +87,6 @@ It gets a yes to a question before it marks a model, enters a return, undoes an 
 - **The app can't know that two accounts are one person.** Someone with a manager's account and a chief's can record a permission with one and scrap with the other, and an administrator can invite themselves to both. The history shows the accounts.
 - They trust Stet's store and its sign-in, which says who is calling and in what role. They take today's date from src/calendar.stet, which is only tested, and leave it to Stet's `unicode.name_key` to say which numbers match. They say nothing of a call that panics, which saves nothing.
 - The rules are about changes that this build makes. Of rows that were saved before, a start only tests that owners exist and that freed space isn't below zero. Who recorded a permission is read from the model's history, so older permissions are covered too.
-- Whether a rename came after a mistaken answer goes by their saved times. So if the server's clock is set back between the two, an undo can bring a permission back under the new name.
 - The proofs on bookings and on privacy list the calls that they cover. The compiler objects to a new mutation that uses `State.save_model` until it's listed in src/main.stet, but a new query has to be added by hand. Until then only src/access.tests tries it for leaks. The two that list colleagues (`account.managers` and `people.list`) are only tested.
 
 ## What's checked on every change
@@ -98,6 +98,7 @@ Only someone who is signed in writes a client, a model or a client's file. That 
 - The order of the owners on the call list, that each has the right name and contact details beside it, reminders, reading a pasted sheet, the limits on dates, signing in, and everything that the page shows. That includes the bar, the emails and the answer form's warning and advice.
 - That a withdrawal leaves that model idle, and that each model is sent with the right ship and rack.
 - That the workshop lists all the waiting work with its own name, length and date, which work a warning names, and that the page sends back the warning that it showed.
+- That the answer form sends the name that it showed, and gives the new one when it has changed.
 - Who is shown an Undo button, what its question says, and that a yes sends the version that was asked about.
 - Which clients "Only my clients" shows, and which are said to need an account manager.
 - What a refusal says, such as how and when a model left, and that a page tells the saved history, renames and returns truly.

@@ -1,12 +1,18 @@
 // What State.rules asks of each change to a client's name, and to the record of those changes.
 import server/saved_state { Tx }
 import ./client { Rename }
-import ./former_name
-import ./model { Model }
+import ./model { Model, Version }
 import ./state { State }
 
 pub fn name_stays_with_its_permission(id: Str, before: State, after: State) -> Bool {
   not is_renamed(id, before, after) or not (has_permission(before, id) or has_permission(after, id))
+}
+
+// A change that renames the owner as well may give either name.
+pub fn has_owners_name(line: Version, before: State, after: State) -> Bool {
+  owner_id = line.model.details.owner_id
+  line.owner_name == after.clients.get(owner_id)?.name
+    or (line.owner_name is some(name) and before.clients.get(owner_id)?.name == name)
 }
 
 // A permission that an undo brings back has the name that it had when the mistake replaced it.
@@ -14,7 +20,10 @@ pub fn undo_keeps_the_name(id: Str, now: Model, before: State) -> Bool {
   if now.status.decision() is not some(:scrap) { return true }
   mistake = before.history.get((id, now.revision - 1)) else return false
   owner_id = now.details.owner_id
-  former_name.at(before, owner_id, mistake.at) == before.clients.get(owner_id)?.name
+  match mistake.owner_name {
+    some(name) => before.clients.get(owner_id)?.name == name
+    none => before.renames.count_under(owner_id) == 0
+  }
 }
 
 pub fn rename_is_recorded(id: Str, before: State, after: State) -> Bool {

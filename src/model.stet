@@ -31,8 +31,15 @@ pub data Model {
 }
 
 // A line of a model's history: how it was saved, when, and by whom. An undo takes back the answer
-// on the line before it.
-pub data Version { model: Model, at: Moment, author_id: Text, is_undo: Bool = false }
+// on the line before it. `owner_name` is what its owner was called then, which older books didn't
+// save.
+pub data Version {
+  model: Model,
+  at: Moment,
+  author_id: Text,
+  is_undo: Bool = false,
+  owner_name: Name? = none,
+}
 
 // An owner's answer is about this much of a model.
 pub fn Details.is_same_hull(self, other: Details) -> Bool {

@@ -65,7 +65,8 @@ pub fn State.save_model(
   is_undo: Bool = false,
 ) {
   saved = Model { ..changed, revision: changed.revision + 1 }
-  line = Version { model: saved, at: tx.now, author_id: tx.user_id, is_undo }
+  owner_name = @clients.get(saved.details.owner_id)?.name
+  line = Version { model: saved, at: tx.now, author_id: tx.user_id, is_undo, owner_name }
   @history.insert((id, saved.revision), line)
   @models.put(id, saved)
 }
@@ -244,6 +245,7 @@ pub State is saved_state.Stored {
         and before.models.get(key.0)?.revision != key.1
         and version.author_id == tx.user_id
         and version.at == tx.now
+        and client_rules.has_owners_name(version, before, after)
     })
 
     kept_backed = tx.keeps_rule("a line of history is its author's change, made then", backed)

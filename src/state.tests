@@ -213,7 +213,8 @@ test "a line of history needs a change behind it" {
   before.save_model(tx_of(:chief), "ferry", ferry())
   (id, revision) = each(("ferry", 0), ("ferry", 2), ("tug", 1))
   model = Model { ..ferry(each(Status.idle, permitted)), revision: each(1, revision) }
-  line = Version { model, at: Moment.epoch(), author_id: each("manager", "chief", "admin") }
+  author_id: Text = each("manager", "chief", "admin")
+  line = Version { model, at: Moment.epoch(), author_id, owner_name: "Maas Ferries" }
   expect who_may(before, db => db.history.put((id, revision), line)).is_empty()
 }
 
@@ -222,10 +223,13 @@ test "a real change brings no second line with it, and isn't backdated" {
     model: Model { ..ferry(booked), revision: 1 },
     at: Moment.epoch(),
     author_id: "manager",
+    owner_name: "Maas Ferries",
   }
 
   (revision, forged) = each(
     (1, Version { ..line, at: Moment.epoch() - 24h }),
+    (1, Version { ..line, owner_name: "Fjord Tankers" }),
+    (1, Version { ..line, owner_name: none }),
     (2, line),
     (2, Version { ..line, author_id: "chief" }),
   )
@@ -314,8 +318,16 @@ test "a withdrawal, an undo or a correction can't be undone" {
 test "after a rename, an undo brings back any answer but a permission" {
   earlier = each(permitted, promised, Status.idle)
   var before = ferry_after([:idle, earlier, kept])
-  rename_maas(edit before)
+  rename_maas(edit before, line: Rename { ..to_maas_lines, at: Moment.epoch() + each(-1h, 0s, 1h) })
   expect may_undo(before, earlier) == (earlier != permitted)
+}
+
+test "on an older book's line, a permission only comes back if its owner was never renamed" {
+  var before = ferry_after([:idle, permitted, kept])
+  _ = before.history.update(("ferry", 3), line => { line.owner_name = none })
+  expect may_undo(before, permitted)
+  rename_maas(edit before, line: Rename { ..to_maas_lines, at: Moment.epoch() + each(-1h, 1h) })
+  expect not may_undo(before, permitted)
 }
 
 // ## Renames

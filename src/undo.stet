@@ -4,7 +4,6 @@ import time { Date }
 import server/backend { Now, Tx, User }
 import ./access
 import ./calendar { today }
-import ./former_name
 import ./model { Model, Version }
 import ./recorder
 import ./roles
@@ -92,18 +91,23 @@ fn undone(db: State, user: User, seen: Seen<Stamp>, day: Date) -> Model {
   }
 
   restored = saved.undone(earlier)
-  if restored.status.decision() is some(:scrap) { check_same_name(db, user, saved, mistake.at) }
+  if restored.status.decision() is some(:scrap) { check_same_name(db, user, saved, mistake) }
   restored
 }
 
-// The permission would seem to have come from whoever has the new name.
-fn check_same_name(db: State, user: User, saved: Model, since: Moment) {
+// The permission would seem to have come from whoever has the new name. Saved times can't say which
+// came first, a rename or the mistake, since the clock may have been set back.
+fn check_same_name(db: State, user: User, saved: Model, mistake: Version) {
   owner_id = saved.details.owner_id
-  name = access.find_client(db, user, owner_id).name
-  old_name = former_name.at(db, owner_id, since) else panic("that client was just found")
-  if old_name == name { return }
+  given: Text = match mistake.owner_name {
+    some(name) if name == access.find_client(db, user, owner_id).name => return
+    some(name) => "was given under the name {name}"
+    none if access.renames(db, user, owner_id).is_empty() => return
+    none => "may have been given under another name"
+  }
+
   fail calls.invalid(
-    "The permission to scrap {saved.details.number} was given under the name {old_name}, so an undo can't bring it back. Ask the owner for a new permission."
+    "The permission to scrap {saved.details.number} {given}, so an undo can't bring it back. Ask the owner for a new permission."
   )
 }
 
