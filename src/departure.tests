@@ -95,9 +95,11 @@ test "the chief isn't asked about a hull that's already back, or was scrapped si
   })
 }
 
-fn bring_back(book: Example, number: Str) -> Text {
-  collection = Seen.of(book.kees.send(Server.models.last_collected(number)))
-  book.kees.send(Server.models.bring_back(book.form(number), collection))
+fn bring_back(book: Example, number: Str) -> Text { bring_back_as(book, book.form(number)) }
+
+pub fn bring_back_as(book: Example, entered: ModelForm) -> Text {
+  collection = Seen.of(book.kees.send(Server.models.last_collected(entered.number)))
+  book.kees.send(Server.models.bring_back(entered, collection))
 }
 
 test "a return takes only what's really free, and a correction doesn't change what it took"

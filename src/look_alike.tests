@@ -1,0 +1,78 @@
+// Names and numbers that only differ in how their spaces and dashes were typed.
+import test_tabs { css }
+import server/scenarios
+import ./departure { bring_back_as }
+import ./example { Example }
+import ./importing { headings }
+import ./main { play }
+import ./models { ModelForm, add_client }
+import ./clients
+
+const name_is_taken = "There's already a client with that name."
+
+// Imports a 4 m hull.
+fn import_one(book: Example, number: Str, owner: Str = "Nordkapp Tankers") {
+  _ = book.kees.send(Server.importing.paste("{headings}{number};Tug;{owner};4;1-3-2020"))
+}
+
+test "a doubled or no-break space makes no second client" with scenarios, test_tabs {
+  play(() => {
+    book = Example()
+    rows = [
+      "M-7001;Shuttle tanker;Nordkapp  Tankers;6;1-3-2010",
+      "M-7002;Product tanker;Nordkapp\u{a0}Tankers;5;1-3-2011",
+    ]
+    _ = book.kees.send(Server.importing.paste("{headings}{rows.join("\n")}"))
+    expect book.kees.send(Server.clients.list()).size == 8
+    book.need("Hall", 25, "04-01")
+    tab = book.ann.open_tab("/")
+    expect tab.is_visible("Ask 2 owners about 4 models to find 25.00 m.")
+    expect tab.texts(css(".call h3")) == ["Nordkapp Tankers", "Waddenlijn Veerdiensten"]
+    expect tab.texts(css(".call .badge")) == ["Would free 20.80 m", "Would free 7.40 m"]
+
+    expect add_client(book.kees, "Breskens  Offshore") fails e and e.message == name_is_taken
+    expect book.rename(book.owner_of("M-8348"), "Breskens  Offshore") fails e
+      and e.message == name_is_taken
+    _ = add_client(book.kees, "BreskensOffshore")
+  })
+}
+
+test "a used number doesn't get in again with other spaces or dashes" with scenarios {
+  play(() => {
+    book = Example()
+    for number in ["M 100", "M 200", "M 300"] { import_one(book, number) }
+    for number in ["M 100", "M-7412"] { book.mark(number, :scrapped) }
+    book.mark("M 200", :collected)
+    for (number, reason) in [
+      ("M\u{a0}100", "M 100 was scrapped"),
+      ("M  200", "M 200 was collected"),
+      ("M  300", "Another model on the shelves has that number."),
+      ("M\u{2011}7412", "M-7412 was scrapped"),
+      ("M\u{2013}7412", "M-7412 was scrapped"),
+      ("M-7412\u{200b}", "M-7412 was scrapped"),
+    ] {
+      expect import_one(book, number) fails e and e.message.starts_with("Line 2: {reason}")
+      expect book.correct("M-8920", ModelForm { ..book.form("M-8920"), number }) fails e
+        and e.message.starts_with(reason)
+    }
+
+    expect book.space() == "15.40 freed, 0.00 promised, 0.00 missing"
+    entered = ModelForm { ..book.form("M 200"), number: "M  200" }
+    expect book.kees.send(Server.models.is_return(entered))
+    _ = bring_back_as(book, entered)
+    expect book.space() == "11.40 freed, 0.00 promised, 0.00 missing"
+  })
+}
+
+test "the model form finds an owner whose name was saved with other spaces"
+    with scenarios, test_tabs {
+  play(() => {
+    book = Example()
+    _ = add_client(book.kees, "Maas  Lines")
+    tab = book.kees.open_tab("/models")
+    tab.click("Enter a model")
+    tab.click("Owner")
+    for key in ["M", "a", "a", "s", "space", "L"] { tab.press(key) }
+    expect tab.texts(css("[role=option]")) == ["Maas Lines"]
+  })
+}
