@@ -1,18 +1,21 @@
 // Names and numbers that only differ in how their spaces and dashes were typed.
+import calls { Edit }
 import test_tabs { css }
+import unicode
 import server/scenarios
 import ./departure { bring_back_as }
 import ./example { Example }
 import ./importing { headings }
 import ./main { play }
 import ./models { ModelForm, add_client }
+import ./workshop { Mark }
 import ./clients
 
 const name_is_taken = "There's already a client with that name."
 
 // Imports a 4 m hull.
 fn import_one(book: Example, number: Str, owner: Str = "Nordkapp Tankers") {
-  _ = book.kees.send(Server.importing.paste("{headings}{number};Tug;{owner};4;1-3-2020"))
+  _ = book.kees.send(Server.importing.paste("{headings}\"{number}\";Tug;\"{owner}\";4;1-3-2020"))
 }
 
 test "a doubled or no-break space makes no second client" with scenarios, test_tabs {
@@ -74,5 +77,79 @@ test "the model form finds an owner whose name was saved with other spaces"
     tab.click("Owner")
     for key in ["M", "a", "a", "s", "space", "L"] { tab.press(key) }
     expect tab.texts(css("[role=option]")) == ["Maas Lines"]
+  })
+}
+
+// Each character that Unicode gives this property.
+pub fn characters_with(property: Str) -> List<Text> {
+  var found = List<Text>()
+  for range in (unicode.property_ranges(property) else never).chunks(2) {
+    for code in range[0]..=range[1] { found.push("{Char(u32(code))}") }
+  }
+
+  found
+}
+
+// Other ways to type a text that has a space and a hyphen in it.
+fn look_alikes(text: Str) -> List<Text> {
+  var all = characters_with("Dash").map(dash => text.replace("-", dash))
+  for space in characters_with("White_Space") {
+    all.push(text.replace(" ", space))
+    all.push("{space}{text.replace(" ", "{space} {space}")}{space}")
+  }
+
+  for unseen in ["\u{200b}", "\u{ad}", "\u{2060}", "\u{feff}"] {
+    for at in 0..=text.size { all.push("{text[..at]}{unseen}{text[at..]}") }
+    all.push(
+      "{unseen} {text.lower_ascii().replace(" ", " {unseen}\u{a0}").replace("-", "\u{2014}")}"
+    )
+  }
+
+  all
+}
+
+test "however a client's name is typed, no route makes a second client of it" with scenarios {
+  set_time_limit(2m)
+  play(() => {
+    book = Example()
+    (id, other_id) = (add_client(book.kees, "De Rijn-Maas"), book.owner_of("M-8348"))
+    for i, name in look_alikes("De Rijn-Maas") {
+      expect add_client(book.kees, name) fails e and e.message == name_is_taken
+      expect book.rename(other_id, name) fails e and e.message == name_is_taken
+      import_one(book, "N-{i}", owner: name)
+    }
+
+    expect book.kees.send(Server.clients.list()).size == 9
+    expect book.kees.send(Server.models.owned_by(id)).size == look_alikes("De Rijn-Maas").size
+
+    // Their own name can be typed afresh, and these are other names.
+    book.rename(id, "De  Rijn\u{2013}Maas")
+    for name in ["DeRijn-Maas", "De Rijn Maas", "De-Rijn-Maas", "De Rijn - Maas", "De Rijn--Maas"] {
+      _ = add_client(book.kees, name)
+    }
+  })
+}
+
+test "however a used number is typed, no route gives it to another hull" with scenarios {
+  set_time_limit(2m)
+  (done, reason) = each(
+    (some(Mark.scrapped), "was scrapped"),
+    (some(Mark.collected), "was collected"),
+    (none, "Another model on the shelves"),
+  )
+  play(() => {
+    book = Example()
+    used = each("M 1-A", "M\u{a0}1\u{2011}A")
+    import_one(book, used)
+    if done is some(mark) { book.mark(used, mark) }
+    (id, saved) = (book.id("M-8920"), book.form("M-8920"))
+    for number in look_alikes("M 1-A") {
+      entered = ModelForm { ..saved, number }
+      expect import_one(book, number) fails e and e.message.contains(reason)
+      expect book.kees.send(Server.models.add(entered)) fails e and e.message.contains(reason)
+      expect book.kees.send(Server.models.correct(id, Edit.of(saved, entered))) fails e
+        and e.message.contains(reason)
+      expect book.kees.send(Server.models.is_return(entered)) == (done == :collected)
+    }
   })
 }

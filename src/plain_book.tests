@@ -172,14 +172,20 @@ fn Book.to_chase(self) -> List<Listed> {
 }
 
 // The owner of the first model is called first, about all of theirs.
-fn by_owner(listed: [Listed]) -> List<(Text, Date?)> {
-  listed
-    .sorted_by(it => it.hull.is_of_maas != listed[0].hull.is_of_maas)
-    .map(it => (Text(it.hull.number), it.day))
+fn by_owner(listed: [Listed]) -> List<Listed> {
+  listed.sorted_by(it => it.hull.is_of_maas != listed[0].hull.is_of_maas)
 }
 
-fn numbers_and_days(listed: [Call]) -> List<(Text, Date?)> {
-  listed.flat_map(call => call.models.map(shown => (shown.number.upper_ascii(), shown.leave_by)))
+fn spellings(hull: Hull) -> List<Text> {
+  number = hull.number
+  [Text(number), number.lower_ascii(), number.replace("-", "\u{2013}"), "{number}\u{200b}"]
+}
+
+fn hulls_and_days(listed: [Call]) -> List<Listed> {
+  listed.flat_map(call => call.models.map(shown => Listed {
+    hull: Hull.all.first_where(hull => spellings(hull).has(shown.number)) else never,
+    day: shown.leave_by,
+  }))
 }
 
 fn expect_same(lab: Laboratory, book: Book) {
@@ -199,9 +205,9 @@ fn expect_same(lab: Laboratory, book: Book) {
       and model.offers_undo == (it.recorded?.day == book.today)
   }
 
-  expect numbers_and_days(list.to_ask) == by_owner(book.to_ask())
-  expect numbers_and_days(list.to_hurry) == by_owner(book.to_hurry())
-  expect numbers_and_days(list.to_chase) == by_owner(book.to_chase())
+  expect hulls_and_days(list.to_ask) == by_owner(book.to_ask())
+  expect hulls_and_days(list.to_hurry) == by_owner(book.to_hurry())
+  expect hulls_and_days(list.to_chase) == by_owner(book.to_chase())
 }
 
 // One step in five is taken from a screen that has missed the model's last change.
@@ -288,7 +294,7 @@ fn lengthen(lab: Laboratory, edit book: Book, hull: Hull) {
 fn enter_again(lab: Laboratory, edit book: Book, hull: Hull, edit dice: random.Rng) {
   was = copy book.models[Int(hull)]
   (is_by_sheet, length) = (dice.below(4) == 0, Metres.units(100 + dice.below(900)))
-  number = if dice.below(2) == 0 { hull.number.lower_ascii() } else { Text(hull.number) }
+  number = spellings(hull)[dice.below(4)]
   entered = ModelForm { ..lab.kees.send(Server.models.one(was.id)).form, number, length }
   is_return = book.collected.has(hull)
   reply = if is_by_sheet {
