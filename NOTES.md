@@ -23,7 +23,7 @@ About models:
 - An owner's answer can't be moved to another model or another client.
 - An undo changes one model, and takes back only the answer that the manager was asked about.
 - A client's name never changes while their permission to scrap stands, or without a record. That record is never changed or removed. No undo brings a permission back under another name, whatever the clock says.
-- A scrapped model's number is never used again. A collected model's is only used for its return.
+- However its spaces and dashes are typed, a client's name makes no second client, and a scrapped model's number is never used again. A collected model's is only used for its return.
 - A model is never erased, and one that has left never changes again.
 - Every change to a model is in its history, under the name of whoever made it, and nothing else is. History is never rewritten.
 
@@ -51,11 +51,13 @@ About space:
 - "Only my clients" also shows, in all four parts of the list, each client with no active manager: none was chosen, or that person is disabled, has another role or had their invitation withdrawn. Their card says that they need one. A manager whose invitation is still open counts as active.
 - Any change to a client's name is a rename, even of its capitals. Their page shows everyone each rename, newest first, with both names, who did it and when.
 - An answer form keeps the owner's name that it opened with. If they have another by the press, a permission to scrap isn't saved. The form gives the new name, keeps what was typed, and a second press saves it under that name. A rename stops no other answer.
-- No two clients share a name, and no two models on the shelves share a number, whatever the capitals.
+- Two names, or two numbers, **match** whatever their capitals. Any run of spaces of any kind counts as one space, any dash as a hyphen, and a zero-width space or soft hyphen as nothing. Each is kept as it was typed.
+- No model is given a number that matches another on the shelves.
+- An older book may have **twins**: two clients, or two models on the shelves, that match. Both are kept and can be edited, but a name or number that's changed has to match no other. An import uses the older client.
 - The chief can strike out a model that was entered by mistake, if it has no answer. That frees no space, beyond giving back what a return took. A number that was only struck out may be used again.
 - Entering a collected model's number by the form is a return. The chief is told when it was last collected, and has to say yes. It's a new model, whose history begins with what it took. Corrections don't change that, and when it leaves again it frees its length like any other.
 - A hull that an older book entered twice isn't pointed out, and took no space. The chief can strike it out, and if it really came back, enter it again as a return.
-- An import refuses a scrapped or collected model's number, and so does changing a model's number to one, whatever the capitals. The refusal says how and when that model left, unless the number is on the shelves now.
+- An import refuses a scrapped or collected model's number, and so does changing a model's number to one. The refusal says how and when that model left, unless the number is on the shelves now.
 - The newest note on a client may set a day to call back. They're listed from that day until the next note.
 - An import enters all of its rows or none, and adds any owner who isn't a client yet. It refuses a sheet with no rows, or with a ditto mark (") in place of a value.
 - The call list stands still behind an open answer form. If that model itself changes, the first press saves nothing and says so.

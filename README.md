@@ -10,6 +10,17 @@ Sign in at http://127.0.0.1:8081, and under People invite a workshop chief and a
 
 `stet test` runs the tests, and `stet prove` the proofs. The tests and `--watch` need Node 22.15 or later, and `stet test --scripts` needs Python 3 too.
 
+## Names and numbers that look alike
+
+Clients' names and models' numbers match whatever their capitals, spaces and dashes, as NOTES.md says. These look-alikes still count as different:
+- other letters or digits, such as O and 0, l and 1, or a Latin M and a Cyrillic one;
+- a letter with an accent and without, and full-width or joined forms such as １ and Ĳ;
+- straight and curly apostrophes or quotation marks;
+- a space, a hyphen, two hyphens, an underscore and no gap at all, as in `M 100`, `M-100`, `M - 100` and `M100`;
+- text with any other unseen character in it, such as a zero-width joiner or a left-to-right mark.
+
+The search boxes above the tables are Stet's own. They go by words, and miss one that has a zero-width space in it.
+
 ## What's proved
 
 ### Of every change, including any kind that's added later
@@ -85,13 +96,13 @@ It gets a yes to a question before it marks a model, enters a return, undoes an 
 ### Where the proofs stop
 - **They go by what's in the book.** It's only tested that a form or an import saves the right owner, length and date. So "its owner's permission" is one that a manager recorded for the client whom the book gives as the owner.
 - **The app can't know that two accounts are one person.** Someone with a manager's account and a chief's can record a permission with one and scrap with the other, and an administrator can invite themselves to both. The history shows the accounts.
-- They trust Stet's store and its sign-in, which says who is calling and in what role. They take today's date from src/calendar.stet, which is only tested, and leave it to Stet's `unicode.name_key` to say which numbers match. They say nothing of a call that panics, which saves nothing.
+- They trust Stet's store and its sign-in, which says who is calling and in what role. They take today's date from src/calendar.stet, and which names and numbers match from share/spelling.stet. Both are only tested. They say nothing of a call that panics, which saves nothing.
 - The rules are about changes that this build makes. Of rows that were saved before, a start only tests that owners exist and that freed space isn't below zero. Who recorded a permission is read from the model's history, so older permissions are covered too.
 - The proofs on bookings and on privacy list the calls that they cover. The compiler objects to a new mutation that uses `State.save_model` until it's listed in src/main.stet, but a new query has to be added by hand. Until then only src/access.tests tries it for leaks. The two that list colleagues (`account.managers` and `people.list`) are only tested.
 
 ## What's checked on every change
 
-Only someone who is signed in writes a client, a model or a client's file. That matters because the rules see a visitor or a job as having a manager's rank. Only an administrator sets someone else's name. Clients' names are unique, and so are the numbers of the models on the shelves.
+Only someone who is signed in writes a client, a model or a client's file. That matters because the rules see a visitor or a job as having a manager's rank. Only an administrator sets someone else's name. No client is given a name that matches another's, and no model a number that matches one on the shelves.
 
 ## What's only tested
 

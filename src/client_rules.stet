@@ -1,8 +1,14 @@
 // What State.rules asks of each change to a client's name, and to the record of those changes.
 import server/saved_state { Tx }
-import ./client { Rename }
+import ../share/spelling
+import ./client { Client, Rename }
 import ./model { Model, Version }
 import ./state { State }
+
+pub fn name_is_their_own(was: Client?, now: Client?, after: State) -> Bool {
+  saved = now else return true
+  was?.name == saved.name or after.clients.count_by(it => it.name, spelling.key(saved.name)) <= 1
+}
 
 pub fn name_stays_with_its_permission(id: Str, before: State, after: State) -> Bool {
   not is_renamed(id, before, after) or not (has_permission(before, id) or has_permission(after, id))

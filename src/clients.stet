@@ -1,8 +1,8 @@
 // The list of clients.
 import calls { Edit }
 import fields
-import unicode
 import server/backend { Tx, User }
+import ../share/spelling
 import ./access
 import ./account
 import ./client { Client, Name, Rename, ShortText }
@@ -72,7 +72,7 @@ export mutation update(
   access.permit(user, :keep_clients)
   saved = access.find_client(db, user, id)
   details = change.over(ClientDetails(saved))
-  check_name_is_free(db, id, details.name)
+  if details.name != saved.name { check_name_is_free(db, id, details.name) }
   if details.manager_id != saved.manager_id { check_is_manager(tx, details.manager_id) }
   if details.name != saved.name {
     check_no_permission_stands(db, user, id)
@@ -101,8 +101,7 @@ fn check_no_permission_stands(db: State, user: User, id: Str) {
 }
 
 fn check_name_is_free(db: State, id: Str, name: Str) {
-  if db.clients.find(it => it.name, unicode.name_key(name)) is some((other_id, _))
-      and other_id != id {
+  if db.clients.all_with_key(it => it.name, spelling.key(name)).keys().any(other => other != id) {
     fail calls.invalid("There's already a client with that name.", field: "name")
   }
 }

@@ -1,10 +1,13 @@
 import test_tabs { css }
+import server/backend
+import server/saved_state
 import server/scenarios { anonymous, kill, start, wait }
 import ./account { signed_in }
 import ./answers { answer_for, seen_now }
 import ./example { Example }
 import ./main { play }
 import ./people { invited }
+import ./state { book_with_twins }
 import ./team { manager }
 
 test "a manager adds a client, and hands it to a colleague" with scenarios, test_tabs {
@@ -108,4 +111,17 @@ test "a client's page shows everyone each rename, newest first, after a restart 
 
     expect book.ann.open_tab("/clients/{book.owner_of("M-7412")}").count(css(".renames li")) == 0
   })
+}
+
+test "an older book's twin clients can each be edited, but take no other matching name" {
+  var db = book_with_twins(), tx = saved_state.fake_tx("ann", Moment.epoch())
+  (ann, id) = (backend.fake_user("ann"), each("1", "2", "3"))
+  saved = one(ann, db, id).details
+  renamed = ClientDetails { ..saved, name: "NORDKAPP Tankers" }
+  expect update(ann, edit db, edit tx, id, Edit.of(saved, renamed)) fails calls.CallError(e)
+    and e.message == "There's already a client with that name."
+
+  moved = ClientDetails { ..saved, place: "Bergen" }
+  _ = update(ann, edit db, edit tx, id, Edit.of(saved, moved))
+  expect one(ann, db, id).details == moved
 }

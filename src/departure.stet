@@ -1,7 +1,7 @@
 // How and when a hull left, which decides whether its number can be used again.
 import calls
 import time { Date }
-import unicode
+import ../share/spelling
 import ../share/status { Exit }
 import ./calendar
 import ./ledger
@@ -11,9 +11,9 @@ pub data Departure { model_id: Text, number: Text, day: Date }
 
 // The last model with this number to have left in this way.
 fn latest(db: State, number: Str, exit: Exit) -> Departure? {
-  claim (result is not none) == ledger.has_left(db, unicode.name_key(number), exit)
+  claim (result is not none) == ledger.has_left(db, spelling.key(number), exit)
 
-  former = db.models.all_with_key(it => it.former_number, unicode.name_key(number)).to_list()
+  former = db.models.all_with_key(it => it.former_number, spelling.key(number)).to_list()
   departures = former.filter_map(((model_id, saved)) => match saved.status {
     :gone(how, day) if how == exit =>
       some(Departure { model_id, number: saved.details.number, day })

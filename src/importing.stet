@@ -1,7 +1,7 @@
 // Enters many models at once, for a workshop that has kept them in a spreadsheet.
 import calls
-import unicode
 import server/backend { Tx, User }
+import ../share/spelling
 import ./access
 import ./client { Client, Name }
 import ./ledger
@@ -31,8 +31,10 @@ export mutation paste(user: User, edit db: State, edit tx: Tx, text: Text) -> In
   rows.size
 }
 
+// Of an older book's twins, this finds the older, since ids sort by age.
 fn find_or_add_client(edit db: State, edit tx: Tx, name: Name) -> Text {
-  if db.clients.find(it => it.name, unicode.name_key(name)) is some((id, _)) { return id }
+  matching = db.clients.all_with_key(it => it.name, spelling.key(name)).keys()
+  if matching.first() is some(id) { return id }
   new_id = tx.new_id()
   db.clients.insert(new_id, Client { name })
   new_id

@@ -1,8 +1,10 @@
 import test_tabs { css }
+import server/saved_state
 import server/scenarios
 import ./clients
 import ./main { play }
 import ./models { add_client }
+import ./state { book_with_twins }
 import ./team { chief, manager }
 
 pub const headings = "Number;Ship;Owner;Length;Last tested\n"
@@ -64,4 +66,10 @@ test "two ditto marks don't swallow the row between them" with scenarios {
       and e.message.starts_with("Line 3: A quotation mark isn't closed in its cell.")
     expect kees.send(Server.models.list()).is_empty()
   })
+}
+
+test "of an older book's twin clients, an import uses the older" {
+  var db = book_with_twins(), tx = saved_state.fake_tx("kees", Moment.epoch())
+  name = each("Nordkapp Tankers", "Nordkapp  Tankers", "Nordkapp\u{a0}Tankers")
+  expect find_or_add_client(edit db, edit tx, name) == "1" and db.clients.size() == 3
 }

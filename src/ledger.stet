@@ -2,7 +2,7 @@
 // by this, so it shares nothing with planning.stet or `Status.standing`. Lengths are in
 // centimetres.
 import time { Date }
-import unicode
+import ../share/spelling
 import ../share/status { Exit }
 import ./forecast { Readiness }
 import ./model { Model }
@@ -22,11 +22,11 @@ pub fn freed_by(saved: Model) -> Int {
   }
 }
 
-// Whether a model has left in this way, with a number that has this `unicode.name_key`.
+// Whether a model has left in this way, with a number that has this `spelling.key`.
 pub fn has_left(db: State, number: Str, exit: Exit) -> Bool {
   claim result == any id: Text {
     db.models.row(id) is some(saved)
-      and unicode.name_key(saved.details.number) == number
+      and spelling.key(saved.details.number) == number
       and saved.status is :gone(how, _)
       and how == exit
   }

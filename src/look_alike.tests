@@ -3,13 +3,13 @@ import calls { Edit }
 import test_tabs { css }
 import unicode
 import server/scenarios
+import ./clients
 import ./departure { bring_back_as }
 import ./example { Example }
 import ./importing { headings }
 import ./main { play }
 import ./models { ModelForm, add_client }
 import ./workshop { Mark }
-import ./clients
 
 const name_is_taken = "There's already a client with that name."
 

@@ -1,9 +1,9 @@
 // What State.rules asks of each change to a model. `was` is none for a model that's being entered,
 // and `now` for one that's being erased. These share no code with the steps in model.stet, so that
 // one slip can't change both.
-import unicode
 import server/saved_state { Tx }
 import ../share/job_titles { Role }
+import ../share/spelling
 import ./calendar { today }
 import ./ledger
 import ./model { Model }
@@ -53,17 +53,23 @@ pub fn the_past_stays(was: Model?, now: Model?) -> Bool {
 // A collected hull can come back, and is then entered anew. A scrapped one can't.
 pub fn number_may_be_used(was: Model?, now: Model?, before: State) -> Bool {
   saved = now else return true
-  number = unicode.name_key(saved.details.number)
-  if was is some(earlier) and unicode.name_key(earlier.details.number) == number { return true }
+  number = spelling.key(saved.details.number)
+  if was is some(earlier) and spelling.key(earlier.details.number) == number { return true }
   not ledger.has_left(before, number, :scrapped)
     and (was is none or not ledger.has_left(before, number, :collected))
+}
+
+pub fn number_is_its_own(was: Model?, now: Model?, after: State) -> Bool {
+  number = now?.details.number else return true
+  was?.details.number == number
+    or after.models.count_by(it => it.shelved_number, spelling.key(number)) <= 1
 }
 
 // It takes its length, or all that's really free if that's less, and nothing changes that later.
 pub fn only_a_return_takes_space(was: Model?, now: Model?, before: State) -> Bool {
   saved = now else return true
   if was is some(earlier) { return saved.took == earlier.took }
-  if ledger.has_left(before, unicode.name_key(saved.details.number), :collected) {
+  if ledger.has_left(before, spelling.key(saved.details.number), :collected) {
     saved.took is some(taken)
       and taken.units == min(saved.details.length.units, ledger.count_free_space(before))
   } else {

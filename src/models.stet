@@ -1,9 +1,9 @@
 // The register of models, which the workshop chief keeps.
 import calls { Edit, Seen }
 import time { Date }
-import unicode
 import server/backend { Now, Tx, User }
 import ../share/lengths { ModelLength }
+import ../share/spelling
 import ./access
 import ./calendar { today }
 import ./client { Name, ShortText }
@@ -136,7 +136,7 @@ export mutation correct(
   details = checked_details(db, id, change.over(ModelForm(saved.details)))
 
   // A hull that has come back shares its number with the model that was collected.
-  if unicode.name_key(details.number) != unicode.name_key(saved.details.number) {
+  if spelling.key(details.number) != spelling.key(saved.details.number) {
     departure.check_not_scrapped(db, details.number)
     departure.check_not_collected(db, details.number)
   }
@@ -156,8 +156,9 @@ fn checked_details(db: State, id: Str, entered: ModelForm) -> Details {
     fail calls.invalid("Choose the owner from the clients.", field: "owner_id")
   }
 
-  if db.models.find(it => it.shelved_number, unicode.name_key(number)) is some((other_id, _))
-      and other_id != id {
+  // An older book's twins may keep their numbers.
+  shelved = db.models.all_with_key(it => it.shelved_number, spelling.key(number)).keys()
+  if db.models.get(id)?.details.number != number and shelved.any(other => other != id) {
     fail calls.invalid("Another model on the shelves has that number.", field: "number")
   }
 

@@ -6,6 +6,7 @@ import ./example { Example }
 import ./importing { headings }
 import ./main { play }
 import ./model { date }
+import ./state { book_with_twins }
 import ./team { chief, manager }
 
 pub fn add_client(user: TestClient, name: Str) -> Text {
@@ -119,4 +120,12 @@ test "a number that was scrapped or collected isn't imported, or given to anothe
     expect book.kees.send(Server.importing.paste("{headings}{launch}")) == 1
     expect book.space() == "17.20 freed, 0.00 promised, 0.00 missing"
   })
+}
+
+test "an older book's twin models can each be corrected, but take no other matching number" {
+  (db, id) = (book_with_twins(), each("1", "2", "3"))
+  saved = ModelForm((db.models.get(id) else never).details)
+  expect checked_details(db, id, ModelForm { ..saved, rack: "B" }).rack == "B"
+  expect checked_details(db, id, ModelForm { ..saved, number: "m 300" }) fails e
+    and e.message == "Another model on the shelves has that number."
 }

@@ -1,10 +1,10 @@
 // What the server saves, and the rules that it follows. Rows are held in memory, and each change is
 // synced to a log on disk before the reply is sent.
-import unicode
 import server/members
 import server/private_rows { Private }
 import server/saved_state
 import server/store
+import ../share/spelling
 import ./client { CallNote, Client, Contact, Name, Rename }
 import ./client_rules
 import ./ledger
@@ -14,10 +14,12 @@ import ./need { Need }
 import ./recorder
 import ./roles { rank }
 
+// No index is unique, since an older book may have twins: two names or numbers with one key. The
+// rules keep out new ones.
 pub data ClientIndexes { name: store.Index<Text> }
 
 pub ClientIndexes is store.Indexes<Text, Client> {
-  fn add_keys(edit self, _id: Text, row: Client) { @name.add_unique(unicode.name_key(row.name)) }
+  fn add_keys(edit self, _id: Text, row: Client) { @name.add(spelling.key(row.name)) }
 }
 
 pub data ModelIndexes {
@@ -31,12 +33,8 @@ pub ModelIndexes is store.Indexes<Text, Model> {
     @owner.add(row.details.owner_id)
 
     // A model that was collected may come back, and is then entered again under its old number.
-    number = unicode.name_key(row.details.number)
-    if row.status is :gone(_, _) {
-      @former_number.add(number)
-    } else {
-      @shelved_number.add_unique(number)
-    }
+    number = spelling.key(row.details.number)
+    if row.status is :gone(_, _) { @former_number.add(number) } else { @shelved_number.add(number) }
   }
 }
 
@@ -111,6 +109,12 @@ pub State is saved_state.Stored {
     kept_clients =
       tx.keeps_rule("managers and the chief keep the clients, and erase none", clients_are_kept)
     proved require kept_clients
+
+    own_name = clients.all_changes(
+      before.clients,
+      (_, was, now) => client_rules.name_is_their_own(was, now, after),
+    )
+    tx.guard_rule("no client is given a name that matches another's", own_name)
 
     same_name = clients.all_changes(
       before.clients,
@@ -227,6 +231,12 @@ pub State is saved_state.Stored {
     kept_numbering =
       tx.keeps_rule("the number of a hull that has left isn't used for another", numbering)
     proved require kept_numbering
+
+    own_number = models.all_changes(
+      before.models,
+      (_, was, now) => model_rules.number_is_its_own(was, now, after),
+    )
+    tx.guard_rule("no model is given a number that's on the shelves", own_number)
 
     recording = models.all_changes(before.models, (id, _, now) => {
       saved = now else return true

@@ -36,6 +36,20 @@ test "account managers and the chief keep the list of clients, and nobody erases
   expect who_may(sample_state(), db => db.clients.remove("maas")).is_empty()
 }
 
+test "no client is given a name that matches another's, but an older book's twins stay usable" {
+  var before = sample_state()
+  before.clients.insert("twin", Client { name: "Maas  Ferries" })
+  for id in ["maas", "twin"] {
+    expect is_allowed(:chief, before, db => {
+      _ = db.clients.update(id, row => { row.manager_id = "ann" })
+    })
+  }
+
+  name = each("Maas Ferries", "Fjord\u{a0}Tankers", "FjordTankers")
+  expect is_allowed(:chief, before, db => db.clients.put("new", Client { name }))
+    == (name == "FjordTankers")
+}
+
 test "a visitor or a job doesn't pass for an account manager" {
   before = with_ferry(:idle)
   var after = copy before, tx = saved_state.fake_tx("", Moment.epoch())
@@ -177,7 +191,10 @@ test "a scrapped model's number is never used again, and a collected one's only 
   exit = each(Exit.all)
   var before = with_ferry(:gone(exit, march_1))
   before.models.insert("tug", Model { details: Details { ..ferry().details, number: "M-2" } })
-  again = Model { details: Details { ..ferry().details, number: each("M-1", "m-1 ") } }
+  again = Model {
+    details: Details { ..ferry().details, number: each("M-1", "m-1 ", "M\u{2011}1") },
+  }
+
   entry = Model { ..again, took: if exit is :collected { 6.5 } else { none } }
   expect is_allowed(:chief, before, db => db.save_model(tx_of(:chief), "new", entry))
     == (exit is not :scrapped)
@@ -191,6 +208,17 @@ test "a saved book's model that has a departed hull's number can be corrected, a
   moved = Model { details: Details { ..ferry().details, number: "m-1", rack: "B" } }
   expect is_allowed(:chief, before, db => db.save_model(tx_of(:chief), "twin", moved))
   expect ledger.count_free_space(before) == 650
+}
+
+test "no model is given a number that's on the shelves, but an older book's twins stay usable" {
+  var before = with_ferry(:idle)
+  twin = Details { ..ferry().details, number: "M\u{2013}1" }
+  before.models.insert("twin", Model { details: twin })
+  before.models.insert("tug", Model { details: Details { ..twin, number: "M-2" } })
+  (id, number) = (each("new", "tug", "twin"), each("M-1", "M\u{2013}1", "M\u{2011}1", "M-3"))
+  changed = Model { details: Details { ..twin, number, rack: "B" } }
+  expect is_allowed(:chief, before, db => db.save_model(tx_of(:chief), id, changed))
+    == (number == "M-3" or (id == "twin" and number == twin.number))
 }
 
 test "a change to a model is in its history, under the right name, for good" {
@@ -447,4 +475,19 @@ test "what a returned hull took stays as it is" {
   shortened = Model { details: Details { ..ferry().details, length: 1 }, took }
   expect is_allowed(:chief, before, db => db.save_model(tx_of(:chief), "back", shortened))
     == (took == 2)
+}
+
+// ## An older book
+
+// No route makes twins now, so tests of them call the code on these rows. Each client has a model
+// with the same id, and "1" is the oldest.
+pub fn book_with_twins() -> State {
+  var sample = State {}
+  for (id, gap) in [("1", "  "), ("2", " "), ("3", "\u{a0}")] {
+    sample.clients.insert(id, Client { name: "Nordkapp{gap}Tankers" })
+    details = Details { ..ferry().details, number: "M{gap}300", owner_id: id }
+    sample.save_model(tx_of(:chief), id, Model { details })
+  }
+
+  sample
 }

@@ -6,6 +6,7 @@ import text_search
 import widgets/combobox
 import widgets/dialog { Dialog }
 import widgets/toasts
+import ../../share/spelling
 import ../../src/clients
 import ../../src/models { ModelForm, ModelPage }
 import ./form_parts { Field, SaveOrCancel }
@@ -81,7 +82,7 @@ view ModelFields(edit draft: Draft<ModelForm>, owner: combobox.Option? = none) {
   live everyone = Server.clients.list()
   live owners = @everyone.map(
     all => all
-      .filter(client => text_search.contains(client.name, @search))
+      .filter(client => text_search.contains(spelling.plain(client.name), spelling.plain(@search)))
       .map(client => combobox.Option { value: client.id, label: client.name })
   )
 
