@@ -2,6 +2,7 @@ import test_tabs { css }
 import server/saved_state
 import server/scenarios
 import ./clients
+import ./example { Example }
 import ./main { play }
 import ./models { add_client }
 import ./state { book_with_twins }
@@ -65,6 +66,28 @@ test "two ditto marks don't swallow the row between them" with scenarios {
     expect kees.send(Server.importing.paste(pasted.replace(";", "\t"))) fails e
       and e.message.starts_with("Line 3: A quotation mark isn't closed in its cell.")
     expect kees.send(Server.models.list()).is_empty()
+  })
+}
+
+test "a saved file's ditto mark doesn't become a client" with scenarios, test_tabs {
+  play(() => {
+    book = Example()
+    rows = [
+      "Number,Ship,Owner,Length,Rack,Last tested",
+      "D-1,Ferry,Maas Lines,6.5,A,1-3-2019",
+      `D-2,Tug,"""",4,A,1-3-2010`,
+      "D-3,Barge,Fjord Tankers,9,B,1-3-2020",
+      `D-4,Yacht,"""",4,B,1-3-2011`,
+    ]
+    tab = book.kees.open_tab("/models")
+    tab.click("Import a list")
+    tab.type("Rows from a spreadsheet", rows.join("\n").replace(",", each(",", ";", "\t")))
+    tab.click("Import")
+    expect book.kees.send(Server.models.list()).size == 16
+    expect book.kees.send(Server.clients.list()).size == 8
+    expect tab.is_visible(
+      "Line 3: There's a ditto mark under “owner”. Write out what it stands for. Nothing was imported."
+    )
   })
 }
 
