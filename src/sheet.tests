@@ -1,5 +1,6 @@
 // Sheets with awkward cells, both as a spreadsheet copies them and as it saves them.
 import csv
+import ./look_alike { characters_with }
 import ./model { date }
 
 table Awkward | text: Str {
@@ -78,7 +79,8 @@ test "each copied line is read as a model of its own, or else the sheet is refus
 // So that the test above can't be passed by refusing every quotation mark or line break.
 test "a saved CSV file is read as it was written" {
   separator: csv.Separator = each(',', ';', '\t')
-  for sheet in sheets_with(each(Awkward.all).text, "Wood, foam; wax\nNo rudder") {
+  cell = each(Awkward.all.filter(it => it is not :ditto))
+  for sheet in sheets_with(cell.text, "Wood, foam; wax\nNo rudder") {
     expect_same(read_rows(saved(sheet, separator)), sheet)
   }
 }
@@ -105,4 +107,52 @@ test "a heading is found despite a no-break space" {
   var sheet = plain_sheet()
   sheet[0][each(0..6)].add("\u{a0}")
   expect_same(read_rows(copied(sheet)), sheet)
+}
+
+// ## Ditto marks
+
+// Number, Ship, Owner and Rack.
+const text_columns: List<Int> = [0, 1, 2, 4]
+
+// Each of Unicode's quotation marks, and the ticket's other marks, alone and in pairs.
+fn ditto_marks() -> List<Text> {
+  others = ", ， \u{2033} ′ \u{2036} \u{3003} ` ´ ʼ ʻ ʹ \u{02ba} \u{02ee} \u{02dd} ꞌ ՚ \u{275d} \u{275e} ❜ 🙷".words()
+    .list()
+    .map(it => Text(it))
+  (characters_with("Quotation_Mark") + others).flat_map(
+    mark => [copy mark, "{mark}{mark}", " {mark}\u{a0}'\u{200b} "].list()
+  )
+}
+
+test "a saved sheet is refused at its first ditto mark, of any shape and in any column of text" {
+  separator: csv.Separator = each(',', ';', '\t')
+  (line, column) = (each(1..=3), each(text_columns))
+  for mark in ditto_marks() {
+    var sheet = plain_sheet()
+    for later in line..=3 { sheet[later][column] = mark }
+    expect read_rows(saved(sheet, separator)) fails e
+      and e.message.starts_with("Line {line + 1}: There's a ditto mark under")
+  }
+}
+
+// A bare " upsets the reading of the lines after it, so the reason may differ.
+test "so is a copied sheet, whatever comes after the mark" {
+  (line, column, next) = (each(1..=2), each(text_columns), each(Awkward.all))
+  for mark in ["\"", " \"", "\" \"", "\"\"\"", "”", "„", "''", "\u{3003}", ",,"] {
+    for next_column in text_columns {
+      var sheet = plain_sheet()
+      sheet[line][column] = mark
+      sheet[3][next_column] = next.text
+      expect read_rows(copied(sheet)) fails e and e.message.starts_with("Line {line + 1}: ")
+    }
+  }
+}
+
+test "a cell with anything else in it isn't a ditto mark, and nor is an empty rack or a remark" {
+  separator: csv.Separator = each(',', ';', '\t')
+  var sheet = plain_sheet()
+  sheet[1][each(text_columns)] = each("-", "idem", "'t Zand", "12\u{2033}", "\"A\"")
+  sheet[2][4] = ""
+  sheet[3][6] = "\""
+  expect_same(read_rows(saved(sheet, separator)), sheet)
 }
