@@ -59,7 +59,8 @@ About space:
 - A hull that an older book entered twice isn't pointed out, and took no space. The chief can strike it out, and if it really came back, enter it again as a return.
 - An import refuses a scrapped or collected model's number, and so does changing a model's number to one. The refusal says how and when that model left, unless the number is on the shelves now.
 - The newest note on a client may set a day to call back. They're listed from that day until the next note.
-- An import enters all of its rows or none, and adds any owner who isn't a client yet. It refuses a sheet with no rows, or with a ditto mark (") in place of a value.
+- An import enters all of its rows or none, and adds any owner who isn't a client yet. It refuses a sheet with no rows.
+- A **ditto mark** is a cell under Number, Ship, Owner or Rack that holds only quotation marks or apostrophes of any shape, commas, ″ or 〃, spaces aside. A sheet is refused at the first line that has one.
 - The call list stands still behind an open answer form. If that model itself changes, the first press saves nothing and says so.
 
 Undoing an answer:

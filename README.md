@@ -21,6 +21,10 @@ Clients' names and models' numbers match whatever their capitals, spaces and das
 
 The search boxes above the tables are Stet's own. They go by words, and miss one that has a zero-width space in it.
 
+## Ditto marks
+
+An import refuses a sheet that has a ditto mark, such as `"`, `,,` or `〃`, in place of a number, ship, owner or rack. Words such as "idem" or "ditto" aren't recognized, so under Owner they'd become a client. Write those out first. A bare `""` is how CSV writes an empty cell, so under Rack it's read as no rack.
+
 ## What's proved
 
 ### Of every change, including any kind that's added later
@@ -106,7 +110,7 @@ Only someone who is signed in writes a client, a model or a client's file. That 
 
 ## What's only tested
 
-- The order of the owners on the call list, that each has the right name and contact details beside it, reminders, reading a pasted sheet, the limits on dates, signing in, and everything that the page shows. That includes the bar, the emails and the answer form's warning and advice.
+- The order of the owners on the call list, that each has the right name and contact details beside it, reminders, reading a pasted sheet and refusing its ditto marks, the limits on dates, signing in, and everything that the page shows. That includes the bar, the emails and the answer form's warning and advice.
 - That a withdrawal leaves that model idle, and that each model is sent with the right ship and rack.
 - That the workshop lists all the waiting work with its own name, length and date, which work a warning names, and that the page sends back the warning that it showed.
 - That the answer form sends the name that it showed, and gives the new one when it has changed.

@@ -4,6 +4,7 @@ import csv
 import time { Date }
 import unicode
 import ../share/lengths { Metres, ModelLength }
+import ../share/spelling
 import ./client { Name, ShortText }
 import ./model { ModelNumber }
 import ./models { ModelForm }
@@ -44,13 +45,19 @@ fn parse(text: Str) -> List<Row> {
     if not reader.names.has(column) { fail problem(1, "There's no column called “{column}”.") }
   }
 
-  while reader.next() {
+  while next_row(edit reader) {
     check_is_one_row(reader.row, separator, reader.line)
     if reader.row.any(cell => not cell.is_blank()) { rows.push(row_at(reader)) }
   }
 
   if rows.is_empty() { fail problem(1, "There are no rows under the headings.") }
   rows
+}
+
+// An open quotation mark may only be noticed some lines on, so this gives the line where its row
+// began.
+fn next_row(edit reader: csv.Reader) -> Bool {
+  reader.next() catch error { fail problem(reader.line, reason_for(error.kind)) }
 }
 
 // A spreadsheet copies a ditto mark as a bare ", which CSV takes for the start of a cell that runs
@@ -78,8 +85,37 @@ fn row_at(reader: csv.Reader) -> Row {
 
 fn read_cell<T: Owned>(reader: csv.Reader, column: Str, read_as: fn(Str) -> T?) -> T {
   text = unicode.trim(reader.get(column) else "")
+  if is_ditto(text) {
+    fail problem(
+      reader.line,
+      "There's a ditto mark under “{column}”. Write out what it stands for.",
+    )
+  }
+
   read_as(text)
     else fail problem(reader.line, "“{text.first_bytes(40)}” won't do under “{column}”.")
+}
+
+fn is_ditto(cell: Str) -> Bool {
+  marks = spelling.plain(cell).replace(" ", "")
+  not marks.is_empty() and marks.chars.all(is_ditto_mark)
+}
+
+table is_ditto_mark(char: Char) -> Bool {
+  // Unicode's quotation marks, and then those that it files under ornaments.
+  '"' or '\'' or '«' or '»' or '\u{2018}'..='\u{201f}' or '‹' or '›' or '\u{2e42}' => true
+  '\u{300c}'..='\u{300f}' or '\u{301d}'..='\u{301f}' or '\u{fe41}'..='\u{fe44}' => true
+  '\u{ff02}' or '\u{ff07}' or '\u{ff62}' or '\u{ff63}' => true
+  '\u{275b}'..='\u{2760}' or '\u{276e}' or '\u{276f}' or '\u{1f676}'..='\u{1f678}' => true
+
+  // Other scripts' apostrophes, and the accents and primes that are typed for one.
+  '\u{2b9}'..='\u{2bd}' or '\u{2ee}' or '\u{55a}' or '\u{5f3}' or '\u{5f4}' => true
+  '\u{7f4}' or '\u{7f5}' or '\u{a78b}' or '\u{a78c}' => true
+  '`' or '´' or '\u{2dd}' or '\u{2032}'..='\u{2037}' => true
+
+  // Commas, and the ditto mark itself.
+  ',' or '\u{ff0c}' or '\u{3003}' => true
+  _                               => false
 }
 
 fn read_length(text: Str) -> ModelLength? {

@@ -138,13 +138,24 @@ test "a saved sheet is refused at its first ditto mark, of any shape and in any 
 // A bare " upsets the reading of the lines after it, so the reason may differ.
 test "so is a copied sheet, whatever comes after the mark" {
   (line, column, next) = (each(1..=2), each(text_columns), each(Awkward.all))
-  for mark in ["\"", " \"", "\" \"", "\"\"\"", "”", "„", "''", "\u{3003}", ",,"] {
+  for mark in ["\"", " \"", "\"\"\"", "”", "„", "''", "\u{3003}", ",,"] {
     for next_column in text_columns {
       var sheet = plain_sheet()
       sheet[line][column] = mark
       sheet[3][next_column] = next.text
       expect read_rows(copied(sheet)) fails e and e.message.starts_with("Line {line + 1}: ")
     }
+  }
+}
+
+test "a bare pair of quotation marks is CSV for a blank cell, which only a rack may be" {
+  var sheet = plain_sheet()
+  column = each(text_columns)
+  sheet[1][column] = each("\"\"", "\" \"")
+  if column == 4 {
+    expect read_rows(copied(sheet))[0].entered.rack == ""
+  } else {
+    expect read_rows(copied(sheet)) fails e and e.message.starts_with("Line 2: “” won't do")
   }
 }
 
