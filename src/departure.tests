@@ -172,3 +172,69 @@ test "a return and new work at the same moment don't both get the freed space" w
     })
   })
 }
+
+// ## Correcting a returned hull's length
+
+fn dredger_comes_back(book: Example, length: ModelLength) {
+  _ = bring_back_as(book, ModelForm { ..book.form("M-7731"), length })
+}
+
+// Returns the correction's line of history.
+fn resize(book: Example, number: Str, length: ModelLength) -> Text {
+  book.correct(number, ModelForm { ..book.form(number), length })
+  tab = book.kees.open_tab("/models/{book.id(number)}")
+  copy tab.texts(css(".timeline p"))[0]
+}
+
+test "a returned hull that's made longer takes the difference" with scenarios, test_tabs {
+  play(() => {
+    book = Example()
+    book.need("Dredger", 7, "04-01")
+    book.mark("M-7731", :collected)
+    dredger_comes_back(book, 0.82)
+    expect book.space() == "7.38 freed, 0.00 promised, 0.00 missing"
+    line = resize(book, "M-7731", 8.2)
+    expect book.space() == "0.00 freed, 0.00 promised, 7.00 missing"
+    expect work_shown(book) == "Short by 7.00 m"
+    expect line == "Changed the length from 0.82 m to 8.20 m. That took 7.38 m of the freed space."
+    book.mark("M-7731", each(Mark.collected, Mark.struck_out))
+    expect book.space() == "8.20 freed, 0.00 promised, 0.00 missing"
+  })
+}
+
+test "one that's made shorter gives back what it holds beyond its length"
+    with scenarios, test_tabs {
+  play(() => {
+    book = Example()
+    book.mark("M-7655", :scrapped)
+    book.mark("M-7731", :collected)
+    dredger_comes_back(book, 28)
+    expect book.space() == "0.00 freed, 0.00 promised, 0.00 missing"
+    line = resize(book, "M-7731", 8.2)
+    expect book.space() == "9.80 freed, 0.00 promised, 0.00 missing"
+    expect line
+      == "Changed the length from 28.00 m to 8.20 m. That gave back 9.80 m of freed space."
+  })
+}
+
+test "a correction takes only what's really free, and no other kind moves any space"
+    with scenarios, test_tabs {
+  play(() => {
+    book = Example()
+    book.mark("M-7731", :collected)
+    book.kees.send(Server.space.move_in(Seen.of(add_need(book.kees, 5))))
+    answer_for(book.ann, book.id("M-7655"), :scrap)
+    dredger_comes_back(book, 0.82)
+    expect book.space() == "2.38 freed, 9.80 promised, 0.00 missing"
+    expect resize(book, "M-7731", 8.2).ends_with("That took 2.38 m of the freed space.")
+    expect book.space() == "0.00 freed, 9.80 promised, 0.00 missing"
+    expect resize(book, "M-7731", 8) == "Changed the length from 8.20 m to 8.00 m."
+    expect book.space() == "0.00 freed, 9.80 promised, 0.00 missing"
+    expect resize(book, "M-7731", 3).ends_with("That gave back 0.20 m of freed space.")
+    expect book.space() == "0.20 freed, 9.80 promised, 0.00 missing"
+
+    book.correct("M-7731", ModelForm { ..book.form("M-7731"), rack: "C" })
+    expect resize(book, "M-7412", 9) == "Changed the length from 7.40 m to 9.00 m."
+    expect book.space() == "0.20 freed, 9.80 promised, 0.00 missing"
+  })
+}
