@@ -102,7 +102,7 @@ pub fn bring_back_as(book: Example, entered: ModelForm) -> Text {
   book.kees.send(Server.models.bring_back(entered, collection))
 }
 
-test "a return takes only what's really free, and a correction doesn't change what it took"
+test "a return takes only what's really free, and holds it through a restart until it leaves"
     with scenarios, test_tabs {
   play(() => {
     book = Example()
@@ -119,10 +119,11 @@ test "a return takes only what's really free, and a correction doesn't change wh
     book.correct("M-7412", ModelForm { ..book.form("M-7412"), number: "m-7412", length })
     kill()
     start([])
-    expect book.space() == "0.00 freed, 9.80 promised, 0.00 missing"
+    given_back = if length == 1 { "1.40" } else { "0.00" }
+    expect book.space() == "{given_back} freed, 9.80 promised, 0.00 missing"
     done = each(Mark.struck_out, Mark.collected, Mark.scrapped)
     book.mark("m-7412", done)
-    freed = if done is :struck_out { "2.40" } else { "{length}" }
+    freed = if done is :struck_out or length == 1 { "2.40" } else { "7.40" }
     expect book.space() == "{freed} freed, 9.80 promised, 0.00 missing"
   })
 }

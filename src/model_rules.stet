@@ -65,16 +65,33 @@ pub fn number_is_its_own(was: Model?, now: Model?, after: State) -> Bool {
     or after.models.count_by(it => it.shelved_number, spelling.key(number)) <= 1
 }
 
-// It takes its length, or all that's really free if that's less, and nothing changes that later.
+// It takes its length, or all that's really free if that's less.
 pub fn only_a_return_takes_space(was: Model?, now: Model?, before: State) -> Bool {
   saved = now else return true
-  if was is some(earlier) { return saved.took == earlier.took }
+  if was is some(earlier) { return space_follows_length(earlier, saved, before) }
   if ledger.has_left(before, spelling.key(saved.details.number), :collected) {
     saved.took is some(taken)
       and taken.units == min(saved.details.length.units, ledger.count_free_space(before))
   } else {
     saved.took is none
   }
+}
+
+// A longer hull takes the difference too, as far as it's free. A shorter one gives back what's
+// beyond its length.
+fn space_follows_length(was: Model, now: Model, before: State) -> Bool {
+  (some(held), some(holds)) = (was.took, now.took) else return now.took == was.took
+  (old_length, length) = (was.details.length.units, now.details.length.units)
+  if length == old_length { return holds == held }
+  if length < old_length { return holds.units == min(held.units, length) }
+  holds.units == min(held.units + min(length - old_length, ledger.count_free_space(before)), length)
+}
+
+// A correction in an older book may have left one with more. That stays until its length changes.
+pub fn holds_no_more_than_its_length(was: Model?, now: Model?) -> Bool {
+  saved = now else return true
+  (saved.took else 0) <= saved.details.length
+    or (was?.took == saved.took and was?.details.length == saved.details.length)
 }
 
 // So a revision is never used twice, and a screen that shows one is out of date after any change.

@@ -33,6 +33,7 @@ data PlainModel {
   recorded: Recorded? = none,
   is_here: Bool = true,
   changes: Int = 1,
+  is_back: Bool = false,
   took: Metres = 0,
 }
 
@@ -278,16 +279,28 @@ fn move_in_any(lab: Laboratory, edit book: Book, edit dice: random.Rng) {
   book.move_in(at)
 }
 
-fn lengthen(lab: Laboratory, edit book: Book, hull: Hull) {
+fn resize(lab: Laboratory, edit book: Book, hull: Hull, edit dice: random.Rng) {
   edit it = book.models[Int(hull)]
+  length = Metres.units(100 + dice.below(900))
+  if length == it.length { return }
   saved = lab.kees.send(Server.models.one(it.id)).form
-  change = Edit.of(saved, ModelForm { ..saved, length: it.length + 0.1 })
+  change = Edit.of(saved, ModelForm { ..saved, length })
   expect (lab.kees.post_call(Server.models.correct(it.id, change)).status() == 200) == it.is_here
-  if it.is_here {
-    it.length += 0.1
-    it.recorded = none
-    it.changes += 1
+  if not it.is_here { return }
+  if it.is_back {
+    taken: Metres = if length > it.length {
+      min(length - it.length, book.freed)
+    } else {
+      -max(0, it.took - length)
+    }
+
+    it.took += taken
+    book.freed -= taken
   }
+
+  it.length = length
+  it.recorded = none
+  it.changes += 1
 }
 
 // Enters a hull's number once more, by a sheet or by the form, and says yes if asked.
@@ -313,8 +326,22 @@ fn enter_again(lab: Laboratory, edit book: Book, hull: Hull, edit dice: random.R
   if not is_allowed { return }
   took: Metres = if is_return { min(length, book.freed) } else { 0 }
   id = copy (lab.kees.send(Server.models.list()).last() else never).id
-  book.models[Int(hull)] = PlainModel { id, hull, length, last_tested: was.last_tested, took }
+  book.models[Int(hull)] = PlainModel {
+    id,
+    hull,
+    length,
+    last_tested: was.last_tested,
+    is_back: is_return,
+    took,
+  }
+
   book.freed -= took
+
+  // Otherwise few runs would correct a hull that has come back.
+  for _ in 0..dice.below(3) {
+    resize(lab, edit book, hull, edit dice)
+    expect_same(lab, book)
+  }
 }
 
 test "the server agrees with a plain book" (seed: u32) with scenarios {
@@ -326,7 +353,7 @@ test "the server agrees with a plain book" (seed: u32) with scenarios {
       match dice.below(24) {
         0..=2 => ask_for_space(lab, edit book, edit dice)
         3 | 4 => move_in_any(lab, edit book, edit dice)
-        5 => lengthen(lab, edit book, Hull.all[dice.below(4)])
+        5 => resize(lab, edit book, Hull.all[dice.below(4)], edit dice)
         6 => {
           kill()
           wait(24h)

@@ -301,6 +301,13 @@ pub State is saved_state.Stored {
     kept_entering = tx.keeps_rule("a returned hull takes its space back, and no other", entering)
     proved require kept_entering
 
+    holding = models.all_changes(
+      before.models,
+      (_, was, now) => model_rules.holds_no_more_than_its_length(was, now),
+    )
+    kept_holding = tx.keeps_rule("a returned hull holds no more space than its length", holding)
+    proved require kept_holding
+
     calling = contacts.all_changes(before.contacts, (_, _, _) => role is :manager)
       and notes.all_changes(before.notes, (_, _, _) => role is :manager)
     kept_calling = tx.keeps_rule("only account managers write contacts and notes", calling)

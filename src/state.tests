@@ -1,7 +1,7 @@
 // These tests break each rule on purpose. The mutations never do, so nothing else would notice if a
 // rule were weakened or removed.
 import ../share/job_titles { Role }
-import ../share/lengths { Metres, NeededLength, TakenLength }
+import ../share/lengths { Metres, ModelLength, NeededLength, TakenLength }
 import ../share/status { Exit, Status }
 import ./model { Details, ferry, march_1, says }
 
@@ -468,13 +468,27 @@ test "a returned hull takes its length or all that's free, and any other model t
   expect may_enter("M-2", 0, took) == (took is none)
 }
 
-test "what a returned hull took stays as it is" {
+// The ferry has left 6.5 m, and is back as a hull of 4 m that holds this much of it.
+fn may_correct(held: TakenLength?, length: ModelLength, took: TakenLength?) -> Bool {
   var before = with_ferry(:gone(:collected, march_1))
-  before.models.insert("back", Model { ..ferry(), took: 2 })
-  took: TakenLength? = each(none, 1, 2, 3)
-  shortened = Model { details: Details { ..ferry().details, length: 1 }, took }
-  expect is_allowed(:chief, before, db => db.save_model(tx_of(:chief), "back", shortened))
-    == (took == 2)
+  back = Details { ..ferry().details, length: 4 }
+  before.models.insert("back", Model { details: back, took: held })
+  corrected = Model { details: Details { ..back, length, rack: "B" }, took }
+  is_allowed(:chief, before, db => db.save_model(tx_of(:chief), "back", corrected))
+}
+
+test "what a returned hull holds changes with its length, and with nothing else" {
+  took: TakenLength? = each(none, 1, 2, 3, 5, 6, 6.5, 7)
+  expect may_correct(2, 4, took) == (took == 2)
+  expect may_correct(2, 5, took) == (took == 3)
+  expect may_correct(2, 9, took) == (took == 6.5)
+  expect may_correct(2, 3, took) == (took == 2)
+  expect may_correct(2, 1, took) == (took == 1)
+  expect may_correct(none, 5, took) == (took is none)
+
+  // An older book's correction has left this one with more than its length.
+  expect may_correct(6, 4, took) == (took == 6)
+  expect may_correct(6, 5, took) == (took == 5)
 }
 
 // ## An older book
