@@ -1,7 +1,8 @@
 # Notes
 
 ## Open questions
-None.
+Each line says what the app does today.
+- **Should a returned hull that an older book left holding more than its length give that back?** Corrections that are already saved stay as they are, so it keeps it, and Freed is too low by that much. The next correction of its length brings it down to its length, even if that makes it longer. Striking it out gives back all of it.
 
 ## Rules that must always hold
 Who may see and do what:
@@ -30,6 +31,7 @@ About models:
 About space:
 - Promised space is counted apart from space that's really free. No model counts as both.
 - A returned hull takes its space back: its entered length, or all that's really free if that's less. No other model takes any when it's entered.
+- A returned hull never holds more freed space than its own length, unless an older book left it so.
 - Freed space is never below zero, and work uses no more of it than was really free.
 - Work that has moved in stays as it is.
 - A promised collection never counts toward a deadline before its day.
@@ -54,8 +56,9 @@ About space:
 - Two names, or two numbers, **match** whatever their capitals. Any run of spaces of any kind counts as one space, any dash as a hyphen, and a zero-width space or soft hyphen as nothing. Each is kept as it was typed.
 - No model is given a number that matches another on the shelves.
 - An older book may have **twins**: two clients, or two models on the shelves, that match. Both are kept and can be edited, but a name or number that's changed has to match no other. An import uses the older client.
-- The chief can strike out a model that was entered by mistake, if it has no answer. That frees no space, beyond giving back what a return took. A number that was only struck out may be used again.
-- Entering a collected model's number by the form is a return. The chief is told when it was last collected, and has to say yes. It's a new model, whose history begins with what it took. Corrections don't change that, and when it leaves again it frees its length like any other.
+- The chief can strike out a model that was entered by mistake, if it has no answer. That frees no space, beyond giving back all that a returned hull holds. A number that was only struck out may be used again.
+- Entering a collected model's number by the form is a return. The chief is told when it was last collected, and has to say yes. It's a new model, whose history begins with what it took. When it leaves again it frees its length like any other.
+- A returned hull that's made longer takes the difference too, or all that's really free if that's less. One that's made shorter gives back what it holds beyond its new length. The correction's line of history says how much, if it's anything. No other correction changes Freed.
 - A hull that an older book entered twice isn't pointed out, and took no space. The chief can strike it out, and if it really came back, enter it again as a return.
 - An import refuses a scrapped or collected model's number, and so does changing a model's number to one. The refusal says how and when that model left, unless the number is on the shelves now.
 - The newest note on a client may set a day to call back. They're listed from that day until the next note.

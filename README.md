@@ -56,7 +56,9 @@ Models:
 Space:
 - Only the chief changes the space that's needed. Freed space is never below zero.
 - Work that moves in takes its length from the freed space, or all that's free if that's less. That work is never changed or removed afterward.
-- A hull that returns, under a collected model's number, takes freed space in the same way. What it took never changes, even if its length is corrected. No other model takes any.
+- A hull that returns, under a collected model's number, takes freed space in the same way. No other model takes any.
+- If a returned hull is made longer, it takes the difference in the same way. If it's made shorter, it gives back what's beyond its new length. No other correction changes what it holds.
+- No return or correction of its length leaves it holding more than its length. One that an older build left so stays so until its length is corrected.
 
 ### Of the changes that people can make today
 These are in src/booking_proof.stet, src/answers.stet, src/undo.stet, src/workshop.stet and src/space.stet.
@@ -116,7 +118,7 @@ Only someone who is signed in writes a client, a model or a client's file. That 
 - That the answer form sends the name that it showed, and gives the new one when it has changed.
 - Who is shown an Undo button, what its question says, and that a yes sends the version that was asked about.
 - Which clients "Only my clients" shows, and which are said to need an account manager.
-- What a refusal says, such as how and when a model left, and that a page tells the saved history, renames and returns truly.
+- What a refusal says, such as how and when a model left, and that a page tells the saved history, renames and returns truly, including what a correction took or gave back.
 - That valid requests are accepted, other than the scrapping, booking and undoing above. Two examples are a move whose warning hasn't changed, and an undo that brings back a permission. src/plain_book.tests compares the server with a plain book over random working days.
 - What happens between people: two at once, a lost reply, a restart, and that someone who has left is shut out of every route.
 - That no mutation's reply hints at a client's file, and that no reply gives a colleague's email address to anyone but an administrator.

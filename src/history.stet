@@ -10,7 +10,7 @@ import ./state { State }
 pub type Change =
   | entered
   | came_back(took: Metres)
-  | corrected(differences: List<Text>)
+  | corrected(differences: List<Text>, took: Metres)  // It's below zero if space was given back.
   | answered(answer: Answer, cancels_permission: Bool)
   | withdrawn
   | undone(back_to: Status)
@@ -47,7 +47,7 @@ fn arrival(first: Model) -> Change {
 
 fn change_between(was: Model, now: Model) -> Change {
   if was.status == now.status and was.details != now.details {
-    return :corrected(differences(was.details, now.details))
+    return :corrected(differences(was.details, now.details), (now.took else 0) - (was.took else 0))
   }
 
   match now.status {

@@ -21,7 +21,8 @@ pub data Details {
 }
 
 // `revision` counts the times that it has been saved, and `times_tested` its tests since it was
-// entered. A collected hull that comes back is a new model, and only those have `took`.
+// entered. A collected hull that comes back is a new model, and only those have `took`, which is
+// the freed space that they hold.
 pub data Model {
   details: Details,
   status: Status = :idle,

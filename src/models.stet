@@ -2,7 +2,7 @@
 import calls { Edit, Seen }
 import time { Date }
 import server/backend { Now, Tx, User }
-import ../share/lengths { ModelLength }
+import ../share/lengths { Metres, ModelLength, TakenLength }
 import ../share/spelling
 import ./access
 import ./calendar { today }
@@ -142,11 +142,25 @@ export mutation correct(
   }
 
   if details != saved.details {
-    db.save_model(tx, id, saved.corrected(details, today(tx.now)))
+    corrected = saved.corrected(details, today(tx.now))
+    took = space_held(db, user, saved, details.length, today(tx.now))
+    db.save_model(tx, id, Model { ..corrected, took })
     proof recorder.survives(old db, db, id, saved.revision, saved.revision + 1)
   }
 
   ModelForm(details)
+}
+
+// The freed space that a returned hull holds once its length is corrected.
+fn space_held(db: State, user: User, saved: Model, length: ModelLength, day: Date) -> TakenLength? {
+  var held: Metres = try saved.took
+  growth = length - saved.details.length
+  if growth == 0 { return held }
+  if growth > 0 {
+    held += min(growth, space.freed_of(db, user, shown_model.all(db, user, day)))
+  }
+
+  min(held, length)
 }
 
 fn checked_details(db: State, id: Str, entered: ModelForm) -> Details {

@@ -30,7 +30,7 @@ pub data ShownModel {
   idle_months: Int,
   status: Status,
   standing: Standing,
-  took: Metres = 0,  // The freed space that it took, if it came back.
+  took: Metres = 0,  // The freed space that it holds, if it came back.
   leave_by: Date? = none,  // Only the call list gives this, for a model to ask about or to hurry.
   offers_undo: Bool = false,  // Only the model's page and the client's page give this.
 }

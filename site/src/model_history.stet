@@ -1,5 +1,6 @@
 // A model's history, in words.
 import locale
+import ../../share/lengths { Metres }
 import ../../src/history { Change, Event }
 import ./wording
 
@@ -21,7 +22,7 @@ fn describe(change: Change) -> Text {
   match change {
     :entered => "Entered in the book."
     :came_back(took) => "Came back, and took {wording.metres(took)} of the freed space."
-    :corrected(differences) => "Changed {locale.list(differences)}."
+    :corrected(differences, took) => "Changed {locale.list(differences)}.{space_moved(took)}"
     :answered(answer, false) => wording.what_they_said(answer)
     :answered(answer, true) =>
       "{wording.what_they_said(answer)} That canceled the permission to scrap."
@@ -34,4 +35,10 @@ fn describe(change: Change) -> Text {
     :left(:collected) => "Collected by its owner."
     :left(:struck_out) => "Struck out as a mistake."
   }
+}
+
+fn space_moved(took: Metres) -> Text {
+  if took > 0 { return " That took {wording.metres(took)} of the freed space." }
+  if took < 0 { return " That gave back {wording.metres(-took)} of freed space." }
+  ""
 }
