@@ -1,6 +1,6 @@
 import calls { Edit }
 import test_tabs { BrowserTab, css }
-import server/scenarios { TestClient, wait }
+import server/scenarios { TestClient, day, wait }
 import ../share/status { Decision }
 import ./account { signed_in }
 import ./answers { answer_for }
@@ -10,7 +10,7 @@ import ./laboratory { Laboratory }
 import ./main { play }
 import ./model { date, march_1 }
 import ./models { ferry_of, shown }
-import ./people { invited }
+import ./people { id_of, invited }
 import ./space { add_need, figures }
 import ./people
 
@@ -120,6 +120,25 @@ test "a manager's own list has the clients of a colleague who has gone, until sh
     admin.send(Server.people.set_role(book.ann_id, :manager))
     wait(10s)
     expect cards(tab) == nordkapp
+  })
+}
+
+test "a client is on everyone's own list until their manager has joined" with scenarios, test_tabs {
+  play(() => {
+    (book, admin) = (Example(), signed_in("admin"))
+    book.need("Dredger", 7, "04-01")
+    admin.send(Server.people.invite("Bram", "bram@example.com", :manager))
+    hand_over(book.kees, book.owner_of("M-7412"), id_of(admin, "Bram"))
+    wait(day * each(0, 20))
+    tabs = ["Ann", "Bo"].map(name => signed_in(name).open_tab("/?only_mine=true"))
+    for tab in tabs {
+      expect cards(tab) == "Waddenlijn Veerdiensten, Bram hasn't joined yet"
+    }
+
+    (bram, _) = invited("Bram")
+    wait(10s)
+    expect cards(bram.open_tab("/?only_mine=true")) == "Waddenlijn Veerdiensten, Bram's client"
+    for tab in tabs { expect cards(tab) == "" }
   })
 }
 
