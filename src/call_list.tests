@@ -1,6 +1,6 @@
 import calls { Edit }
 import test_tabs { BrowserTab, css }
-import server/scenarios { TestClient, day, wait }
+import server/scenarios { TestClient, anonymous, day, wait }
 import ../share/status { Decision }
 import ./account { signed_in }
 import ./answers { answer_for }
@@ -143,37 +143,52 @@ test "a client is on everyone's own list until their manager has joined" with sc
 }
 
 // What has become of the person who was chosen as a client's manager.
-table Fate   | is_active: Bool {
-  at_work    | true
-  invited    | true
-  not_chosen | false
-  disabled   | false
-  made_chief | false
-  made_admin | false
-  withdrawn  | false
+table Fate         | card: Str {
+  at_work          | "Bram's client"
+  invited          | "Bram hasn't joined yet"
+  expired          | "Bram hasn't joined yet"
+  not_chosen       | "Needs an account manager"
+  disabled         | "Needs an account manager"
+  made_chief       | "Needs an account manager"
+  made_admin       | "Needs an account manager"
+  withdrawn        | "Needs an account manager"
+  invited_as_chief | "Needs an account manager"
 }
 
 fn Fate.befall(self, lab: Laboratory) {
   admin = signed_in("admin")
-  if self is :invited | :withdrawn {
+  if self is :invited | :expired | :withdrawn | :invited_as_chief {
     admin.send(Server.people.invite("Bram", "bram@example.com", :manager))
   } else {
     _ = invited("Bram")
   }
 
-  id = copy (admin.send(Server.people.list()).first_where(it => it.name == "Bram") else never).id
+  id = id_of(admin, "Bram")
   hand_over(lab.kees, lab.maas, id)
   match self {
     :at_work | :invited => {}
+    :expired => wait(day * 20)
     :not_chosen => hand_over(lab.kees, lab.maas, none)
     :disabled => admin.send(Server.people.set_disabled(id, true))
-    :made_chief => admin.send(Server.people.set_role(id, :chief))
+    :made_chief | :invited_as_chief => admin.send(Server.people.set_role(id, :chief))
     :made_admin => admin.send(Server.people.set_role(id, :admin))
     :withdrawn => admin.send(Server.people.withdraw(id))
   }
 }
 
-test "in each part of the list, a client is either an active manager's or everyone's"
+// Bram's own list, if he can sign in as an account manager.
+fn brams_list() -> BrowserTab? {
+  signing_in = Server.account.sign_in("bram@example.com", "a-password")
+  anonymous().send(signing_in) catch _ { return none }
+  bram = signed_in("Bram")
+  if bram.send(Server.account.me()).may_contact_owners {
+    bram.open_tab("/?only_mine=true")
+  } else {
+    none
+  }
+}
+
+test "in each part of the list, a client is either a working manager's or everyone's"
     with scenarios, test_tabs {
   play(() => {
     (lab, fate) = (Laboratory(), each(Fate.all))
@@ -184,15 +199,16 @@ test "in each part of the list, a client is either an active manager's or everyo
     lab.anouk.send(Server.contacts.add_note(lab.maas, "Ring again.", march_1))
     fate.befall(lab)
     wait(15h)
-    (own, whole) = (lab.anouk.open_tab("/?only_mine=true"), lab.kees.open_tab("/"))
+    (anouks, brams) = (signed_in("Anouk").open_tab("/?only_mine=true"), brams_list())
     for part in ["to-call-back", "to-chase", "to-hurry", "to-ask"] {
-      expect own.texts(css(".{part} h3")).join(", ")
-        == if fate.is_active { "" } else { "Maas Ferries" }
-      expect own.texts(css(".{part} header small")).join(", ")
-        == if fate.is_active { "" } else { "Needs an account manager" }
+      card = css(".{part} header :is(h3, small)")
+      expected: List<Text> = ["Maas Ferries", Text(fate.card)]
+
+      // Whatever has happened, someone who can ring them has them on their own list.
+      if brams is some(his) { expect his.texts(card) == expected }
+      expect anouks.texts(card) == if brams is none or fate is :not_chosen { expected } else { [] }
     }
 
-    expect whole.texts(css(".to-ask header small"))
-      == [if fate.is_active { "Bram's client" } else { "Needs an account manager" }]
+    expect signed_in("Kees").open_tab("/").texts(css(".to-ask header small")) == [fate.card]
   })
 }
