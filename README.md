@@ -117,7 +117,7 @@ Only someone who is signed in writes a client, a model or a client's file. That 
 - That the workshop lists all the waiting work with its own name, length and date, which work a warning names, and that the page sends back the warning that it showed.
 - That the answer form sends the name that it showed, and gives the new one when it has changed.
 - Who is shown an Undo button, what its question says, and that a yes sends the version that was asked about.
-- Which clients "Only my clients" shows, and which are said to need an account manager.
+- Which clients "Only my clients" shows, and which are said to need an account manager, or to have one who hasn't joined.
 - What a refusal says, such as how and when a model left, and that a page tells the saved history, renames and returns truly, including what a correction took or gave back.
 - That valid requests are accepted, other than the scrapping, booking and undoing above. Two examples are a move whose warning hasn't changed, and an undo that brings back a permission. src/plain_book.tests compares the server with a plain book over random working days.
 - What happens between people: two at once, a lost reply, a restart, and that someone who has left is shut out of every route.

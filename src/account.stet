@@ -34,13 +34,13 @@ export query me(user: User, db: State) -> Me {
   }
 }
 
-pub data Manager { key id: Text, name: Text }
+pub data Manager { key id: Text, name: Text, has_joined: Bool }
 
-// The active account managers. A client can only be given to one of these, and is on every
-// manager's list while they have none.
+// The active account managers, and those who are invited. A client can only be given to one of
+// these, and is on every manager's list until they have one who has joined.
 export query managers(_: User) -> List<Manager> {
   active = database.members().list().items.filter(member => roles.is_active_manager(member))
-  active.map(member => Manager { id: member.id, name: name_of(database.state(), member.id) })
+  active.map(member => Manager { id: member.id, name: name_of(database.state(), member.id), has_joined: not member.invited })
 }
 
 // The page calls this twice: the first call mails a code, and the second brings it. Without that, a

@@ -73,19 +73,19 @@ view CallsScreen(edit only_mine: Bool = false) at "/" in Shell {
   </section>
 }
 
-fn needs_manager(call: Call, managers: [Manager]) -> Bool {
-  not managers.any(manager => manager.id == call.manager_id)
+fn manager_of(call: Call, managers: [Manager]) -> Manager? {
+  copy try managers.first_where(manager => manager.id == call.manager_id)
 }
 
 fn is_for_me(call: Call, managers: [Manager]) -> Bool {
-  call.is_mine or needs_manager(call, managers)
+  call.is_mine or manager_of(call, managers)?.has_joined != true
 }
 
 view CallCard(call: Call, me: Me, managers: List<Manager>, best_by: Date? = none) {
-  live manager: Text = if needs_manager(call, managers) {
-    "Needs an account manager"
-  } else {
-    wording.looked_after_by(call.manager)
+  live manager: Text = match manager_of(call, managers) {
+    none => "Needs an account manager"
+    some(chosen) if not chosen.has_joined => "{call.manager} hasn't joined yet"
+    some(_) => wording.looked_after_by(call.manager)
   }
 
   <article class="card call">
