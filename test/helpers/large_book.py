@@ -95,6 +95,24 @@ def check_undoing():
     assert call("space/overview")["balance"]["promised"] == before["promised"] + model["length"]
 
 
+def check_correcting_a_return():
+    """A returned hull that's made longer counts every model, to find what's free."""
+    model = call("call_list/current")["to_ask"][0]["models"][0]
+    seen, by = {"id": model["id"], "revision": 1}, str(datetime.date.today() + datetime.timedelta(2))
+    answer = {"decision": {"collect": by}, "given_by": "Mr Smit"}
+    call("answers/record", seen=seen, owner_name=model["owner"], answer=answer)
+    call("account/sign_in", email="chief@example.com", password=PASSWORD)
+    call("workshop/mark", seen=seen | {"revision": 2}, done="collected")
+    form = call("models/one", id=model["id"])["form"]
+    mistyped = form | {"length": 0.5}
+    collection = call("models/last_collected", number=form["number"])
+    back = call("models/bring_back", entered=mistyped, seen=collection)
+    start = time.monotonic()
+    call("models/correct", id=back, change={"was": mistyped, "now": form})
+    print(f"Correcting a return took {time.monotonic() - start:.3f} s.")
+    assert call("space/overview")["balance"]["freed"] == 0
+
+
 with tempfile.TemporaryDirectory() as folder:
     log = pathlib.Path(folder, "log")
     settings = dict(
@@ -111,6 +129,7 @@ with tempfile.TemporaryDirectory() as folder:
         check_moving_in()
         become("manager", log)
         check_undoing()
+        check_correcting_a_return()
     finally:
         server.terminate()
         server.wait()
