@@ -1,4 +1,4 @@
-import calls { Seen }
+import calls { Edit, Seen }
 import tasks
 import test_tabs { BrowserTab, css }
 import server/scenarios { kill, start, wait }
@@ -237,5 +237,26 @@ test "a correction takes only what's really free, and no other kind moves any sp
     book.correct("M-7731", ModelForm { ..book.form("M-7731"), rack: "C" })
     expect resize(book, "M-7412", 9) == "Changed the length from 7.40 m to 9.00 m."
     expect book.space() == "0.20 freed, 9.80 promised, 0.00 missing"
+  })
+}
+
+test "a correction and new work at the same moment don't both get the freed space" with scenarios {
+  play(() => {
+    book = Example()
+    book.mark("M-7731", :collected)
+    dredger_comes_back(book, 0.82)
+    (id, saved, work) = (book.id("M-7731"), book.form("M-7731"), Seen.of(add_need(book.kees, 5)))
+    correcting = Server.models.correct(id, Edit.of(saved, ModelForm { ..saved, length: 8.2 }))
+    simulate(only: [], () => {
+      statuses = tasks.map_index(2, i => {
+        if i == 0 {
+          return book.kees.post_call(Server.space.move_in(work)).status()
+        }
+
+        book.kees.post_call(correcting).status()
+      })
+
+      expect statuses == [200, 200] and book.space() == "0.00 freed, 0.00 promised, 0.00 missing"
+    })
   })
 }

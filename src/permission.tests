@@ -1,10 +1,13 @@
 // A permission to scrap only ever stands under the name that its recorder was shown.
+import calls { Edit }
+import tasks
 import test_tabs { BrowserTab, css }
 import server/scenarios { move_clock, wait }
-import ./answers { answer_for }
+import ./answers { answer_for, seen_now }
+import ./clients { ClientDetails }
 import ./example { Example }
 import ./main { play }
-import ./model { march_1 }
+import ./model { march_1, says }
 import ./models { ModelForm, shown }
 import ./undo { undo_for }
 
@@ -56,6 +59,7 @@ test "after a rename, a permission takes a second press, once the form has given
 
     tab.click("Record it")
     expect book.space() == "0.00 freed, 7.40 promised, 0.00 missing"
+    expect not tab.screen().contains("may not have been saved")
   })
 }
 
@@ -123,6 +127,25 @@ test "a permission is only saved under the name that the form opened with, or la
       expect form_text(tab).contains("has changed") == (now.stamp != told.stamp)
       told = now
     }
+  })
+}
+
+test "of a permission and a rename at the same moment, exactly one is saved" with scenarios {
+  play(() => {
+    book = Example()
+    (id, owner_id) = (book.id("M-7412"), book.owner_of("M-7412"))
+    permitting = Server.answers.record(seen_now(book.ann, id), waddenlijn, says(:scrap))
+    change = Edit.of(ClientDetails { name: waddenlijn }, ClientDetails { name: "Other BV" })
+    simulate(only: [], () => {
+      is_saved = tasks.map_index(2, i => {
+        if i == 0 { return book.ann.post_call(permitting).status() == 200 }
+        book.kees.post_call(Server.clients.update(owner_id, change)).status() == 200
+      })
+
+      model = shown(book.kees, id)
+      expect is_saved[0] != is_saved[1] and (model.standing == :to_scrap) == is_saved[0]
+      expect (model.owner == waddenlijn) == is_saved[0]
+    })
   })
 }
 

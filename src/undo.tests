@@ -1,13 +1,15 @@
 import tasks
 import test_tabs { BrowserTab, css }
+import server/backend
 import server/scenarios { TestClient, kill, move_clock, start, wait }
 import ../share/status { Answer, Decision, Status }
 import ./account { signed_in }
 import ./answers { answer_for, record_for, seen_now }
+import ./client { Client, Rename }
 import ./example { Example }
 import ./forecast { days }
 import ./main { play }
-import ./model { date, march_1, says }
+import ./model { date, ferry, march_1, says }
 import ./models { ModelForm, shown }
 import ./space { figures }
 import ./history
@@ -227,6 +229,25 @@ test "an undo brings back no permission under a new name, though the clock was s
     undo_for(book.ann, id)
     expect shown(book.kees, id).standing == :to_scrap
   })
+}
+
+test "a mistake that an older build saved gives a permission back unless there was ever a rename" {
+  var db = State {}
+  db.clients.insert("maas", Client { name: "Maas Lines" })
+  (ann, now) = (backend.fake_user("ann"), Moment.epoch())
+  mistake = Version { model: ferry(), at: now, author_id: "ann" }
+  check_same_name(db, ann, ferry(), mistake)
+
+  line = Rename {
+    old_name: "Maas",
+    new_name: "Maas Lines",
+    at: now + each(-1h, 1h),
+    author_id: "bo",
+  }
+
+  db.renames.insert(("maas", 0), line)
+  expect check_same_name(db, ann, ferry(), mistake) fails e
+    and e.message.starts_with("The permission to scrap M-1 may have been given under another name")
 }
 
 // ## On the page
