@@ -51,9 +51,9 @@ About space:
 - A booked model stays off the list until the chief marks its test done, on or after its day, or a manager withdraws the booking.
 - Any account manager may act for any client, so that colleagues can cover for each other.
 - "Only my clients" also shows, in all four parts of the list, each client with no active manager: none was chosen, or that person is disabled, has another role or had their invitation withdrawn. Their card says that they need one.
-- It shows a client in the same way until their manager has accepted their invitation, and the card says that they haven't joined yet. A client can still be given to someone who's invited.
+- It shows a client in the same way until their manager has accepted their invitation, and the card says that the manager hasn't joined yet. A client can still be given to someone who's invited.
 - Any change to a client's name is a rename, even of its capitals. Their page shows everyone each rename, newest first, with both names, who did it and when.
-- An answer form keeps the owner's name that it opened with. If they have another by the press, a permission to scrap isn't saved. The form gives the new name, keeps what was typed, and a second press saves it under that name. A rename stops no other answer.
+- An answer form keeps the owner's name that it opened with. If the owner has another name by then, a press saves no permission to scrap. The form gives the new name, keeps what was typed, and a second press saves it under that name. A rename stops no other answer.
 - Two names, or two numbers, **match** whatever their capitals. Any run of spaces of any kind counts as one space, any dash as a hyphen, and a zero-width space or soft hyphen as nothing. Each is kept as it was typed.
 - No model is given a number that matches another on the shelves.
 - An older book may have **twins**: two clients, or two models on the shelves, that match. Both are kept and can be edited, but a name or number that's changed has to match no other. An import uses the older client.

@@ -58,7 +58,7 @@ Space:
 - Work that moves in takes its length from the freed space, or all that's free if that's less. That work is never changed or removed afterward.
 - A hull that returns, under a collected model's number, takes freed space in the same way. No other model takes any.
 - If a returned hull is made longer, it takes the difference in the same way. If it's made shorter, it gives back what's beyond its new length. No other correction changes what it holds.
-- No return or correction of its length leaves it holding more than its length. One that an older build left so stays so until its length is corrected.
+- A returned hull never holds more than its length once it's entered or its length is corrected. One that an older build left with more keeps that until then.
 
 ### Of the changes that people can make today
 These are in src/booking_proof.stet, src/answers.stet, src/undo.stet, src/workshop.stet and src/space.stet.
@@ -102,7 +102,7 @@ It gets a yes to a question before it marks a model, enters a return, undoes an 
 ### Where the proofs stop
 - **They go by what's in the book.** It's only tested that a form or an import saves the right owner, length and date. So "its owner's permission" is one that a manager recorded for the client whom the book gives as the owner.
 - **The app can't know that two accounts are one person.** Someone with a manager's account and a chief's can record a permission with one and scrap with the other, and an administrator can invite themselves to both. The history shows the accounts.
-- They trust Stet's store and its sign-in, which says who is calling and in what role. They take today's date from src/calendar.stet, and which names and numbers match from share/spelling.stet. Both are only tested. They say nothing of a call that panics, which saves nothing.
+- They trust Stet's store and its sign-in, which says who is calling and in what role. They take today's date from src/calendar.stet, and which names and numbers match from share/spelling.stet, both of which are only tested. They say nothing of a call that panics, which saves nothing.
 - The rules are about changes that this build makes. Of rows that were saved before, a start only tests that owners exist and that freed space isn't below zero. Who recorded a permission is read from the model's history, so older permissions are covered too.
 - The proofs on bookings and on privacy list the calls that they cover. The compiler objects to a new mutation that uses `State.save_model` until it's listed in src/main.stet, but a new query has to be added by hand. Until then only src/access.tests tries it for leaks. The two that list colleagues (`account.managers` and `people.list`) are only tested.
 

@@ -40,7 +40,11 @@ pub data Manager { key id: Text, name: Text, has_joined: Bool }
 // these, and is on every manager's list until they have one who has joined.
 export query managers(_: User) -> List<Manager> {
   active = database.members().list().items.filter(member => roles.is_active_manager(member))
-  active.map(member => Manager { id: member.id, name: name_of(database.state(), member.id), has_joined: not member.invited })
+  active.map(member => Manager {
+    id: member.id,
+    name: name_of(database.state(), member.id),
+    has_joined: not member.invited,
+  })
 }
 
 // The page calls this twice: the first call mails a code, and the second brings it. Without that, a

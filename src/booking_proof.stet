@@ -41,7 +41,10 @@ pub fn booked_model_is_never_scrapped(
   claim result
 
   if booking.decision is not :new_test(_) { return proof_only(true) }
-  answers.record(user, edit db, edit tx, seen, owner_name, booking) catch _ { return proof_only(true) }
+  answers.record(user, edit db, edit tx, seen, owner_name, booking) catch _ {
+    return proof_only(true)
+  }
+
   for edit request in later {
     invariant is_safe_since(db, seen.value)
 

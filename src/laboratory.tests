@@ -16,7 +16,9 @@ pub table Hull | number: Str | is_of_maas: Bool | length: ModelLength | rack: St
   ferry  | "M-4" | true  | 6.5 | "A" | "2012-03-01"
 }
 
-pub fn Hull.owner(self) -> Text { if @is_of_maas { "Maas Ferries" } else { "Fjord Tankers" } }
+pub fn Hull.owner(self) -> Text {
+  if @is_of_maas { "Maas Ferries" } else { "Fjord Tankers" }
+}
 
 // Maas Ferries is Anouk's client, and Fjord Tankers is nobody's.
 pub data Laboratory { kees: TestClient, anouk: TestClient, maas: Text, model_ids: List<Text> }

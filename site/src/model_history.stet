@@ -38,7 +38,13 @@ fn describe(change: Change) -> Text {
 }
 
 fn space_moved(took: Metres) -> Text {
-  if took > 0 { return " That took {wording.metres(took)} of the freed space." }
-  if took < 0 { return " That gave back {wording.metres(-took)} of freed space." }
+  if took > 0 {
+    return " That took {wording.metres(took)} of the freed space."
+  }
+
+  if took < 0 {
+    return " That gave back {wording.metres(-took)} of freed space."
+  }
+
   ""
 }
