@@ -28,7 +28,7 @@ An import refuses a sheet that has a ditto mark, such as `"`, `,,` or `〃`, in 
 ## What's proved
 
 ### Of every change, including any kind that's added later
-These are in src/state.stet, src/model_rules.stet, src/client_rules.stet, src/recorder.stet and src/ledger.stet.
+These are in src/rules/, src/state.stet, src/recorder.stet and src/ledger.stet.
 
 Scrapping and collecting:
 - Only the chief marks a model scrapped, and only while a permission to scrap it stands.

@@ -1,5 +1,5 @@
 // These tests break each rule on purpose. The mutations never do, so nothing else would notice if a
-// rule were weakened or removed.
+// rule were weakened or removed. Their headings follow the files in rules/.
 import ../share/job_titles { Role }
 import ../share/lengths { Metres, ModelLength, NeededLength, TakenLength }
 import ../share/status { Exit, Status }
@@ -25,61 +25,6 @@ fn who_may(before: State, make_edit: fn(edit State)) -> List<Role> {
   Role.all.filter(role => is_allowed(role, before, make_edit))
 }
 
-test "only an administrator sets someone else's name" {
-  expect who_may(sample_state(), db => db.names.put("someone", "Ann")) == [:admin]
-  expect who_may(sample_state(), db => db.names.put("chief", "Ann")) == [:chief, :admin]
-}
-
-test "account managers and the chief keep the list of clients, and nobody erases one" {
-  moved = Client { name: "Maas Ferries", place: "Rotterdam" }
-  expect who_may(sample_state(), db => db.clients.put("maas", moved)) == [:manager, :chief]
-  expect who_may(sample_state(), db => db.clients.remove("maas")).is_empty()
-}
-
-test "no client is given a name that matches another's, but an older book's twins stay usable" {
-  var before = sample_state()
-  before.clients.insert("twin", Client { name: "Maas  Ferries" })
-  for id in ["maas", "twin"] {
-    expect is_allowed(:chief, before, db => {
-      _ = db.clients.update(id, row => { row.manager_id = "ann" })
-    })
-  }
-
-  name = each("Maas Ferries", "Fjord\u{a0}Tankers", "FjordTankers")
-  expect is_allowed(:chief, before, db => db.clients.put("new", Client { name }))
-    == (name == "FjordTankers")
-}
-
-test "a visitor or a job doesn't pass for an account manager" {
-  before = with_ferry(:idle)
-  var after = copy before, tx = saved_state.fake_tx("", Moment.epoch())
-  note = CallNote { text: "Hello", at: Moment.epoch(), author_id: "", call_back: none }
-  match each(0..4) {
-    0 => after.save_model(tx, "ferry", ferry(permitted))
-    1 => after.clients.put("maas", Client { name: "Maas Lines" })
-    2 => after.contacts.put("maas", Private("maas", Contact {}))
-    else => after.notes.put(("maas", "1"), Private("maas", note))
-  }
-
-  saved_state.run_rules(before, after, edit tx)
-  expect tx.broken_rule?.text() == "only someone who is signed in writes in the book"
-}
-
-test "only the chief says what space is needed" {
-  dredger = Need { title: "Dredger", length: 9, due: march_1 }
-  expect who_may(sample_state(), db => db.needs.put("dredger", dredger)) == [:chief]
-}
-
-test "only account managers write contacts and notes" {
-  note = CallNote { text: "Hello", at: Moment.epoch(), author_id: "manager", call_back: none }
-  expect who_may(sample_state(), db => db.notes.put(("maas", "1"), Private("maas", note)))
-    == [:manager]
-  expect who_may(sample_state(), db => db.contacts.put("maas", Private("maas", Contact {})))
-    == [:manager]
-}
-
-// ## Models
-
 const permitted = Status.answered(says(:scrap))
 const booked = Status.answered(says(:new_test(march_1)))
 const promised = Status.answered(says(:collect(march_1)))
@@ -101,6 +46,161 @@ fn who_may_save(status: Status, changed: Model) -> List<Role> {
     role => is_allowed(role, with_ferry(status), db => db.save_model(tx_of(role), "ferry", changed))
   )
 }
+
+// ## Access
+
+test "a visitor or a job doesn't pass for an account manager" {
+  before = with_ferry(:idle)
+  var after = copy before, tx = saved_state.fake_tx("", Moment.epoch())
+  note = CallNote { text: "Hello", at: Moment.epoch(), author_id: "", call_back: none }
+  match each(0..4) {
+    0 => after.save_model(tx, "ferry", ferry(permitted))
+    1 => after.clients.put("maas", Client { name: "Maas Lines" })
+    2 => after.contacts.put("maas", Private("maas", Contact {}))
+    else => after.notes.put(("maas", "1"), Private("maas", note))
+  }
+
+  saved_state.run_rules(before, after, edit tx)
+  expect tx.broken_rule?.text() == "only someone who is signed in writes in the book"
+}
+
+test "only an administrator sets someone else's name" {
+  expect who_may(sample_state(), db => db.names.put("someone", "Ann")) == [:admin]
+  expect who_may(sample_state(), db => db.names.put("chief", "Ann")) == [:chief, :admin]
+}
+
+test "account managers and the chief keep the list of clients, and nobody erases one" {
+  moved = Client { name: "Maas Ferries", place: "Rotterdam" }
+  expect who_may(sample_state(), db => db.clients.put("maas", moved)) == [:manager, :chief]
+  expect who_may(sample_state(), db => db.clients.remove("maas")).is_empty()
+}
+
+test "only account managers write contacts and notes" {
+  note = CallNote { text: "Hello", at: Moment.epoch(), author_id: "manager", call_back: none }
+  expect who_may(sample_state(), db => db.notes.put(("maas", "1"), Private("maas", note)))
+    == [:manager]
+  expect who_may(sample_state(), db => db.contacts.put("maas", Private("maas", Contact {})))
+    == [:manager]
+}
+
+test "only the chief changes a model's length, or strikes it out" {
+  expect who_may_save(:idle, Model { details: Details { ..ferry().details, length: 7 } })
+    == [:chief]
+  expect who_may_save(:idle, ferry(:gone(:struck_out, march_1))) == [:chief]
+}
+
+test "a manager can't pass off a withdrawn booking as a test" {
+  expect who_may_save(booked, Model { ..ferry(), times_tested: 1 }) == [:chief]
+}
+
+test "only the chief says what space is needed" {
+  dredger = Need { title: "Dredger", length: 9, due: march_1 }
+  expect who_may(sample_state(), db => db.needs.put("dredger", dredger)) == [:chief]
+}
+
+// ## Names
+
+test "no client is given a name that matches another's, but an older book's twins stay usable" {
+  var before = sample_state()
+  before.clients.insert("twin", Client { name: "Maas  Ferries" })
+  for id in ["maas", "twin"] {
+    expect is_allowed(:chief, before, db => {
+      _ = db.clients.update(id, row => { row.manager_id = "ann" })
+    })
+  }
+
+  name = each("Maas Ferries", "Fjord\u{a0}Tankers", "FjordTankers")
+  expect is_allowed(:chief, before, db => db.clients.put("new", Client { name }))
+    == (name == "FjordTankers")
+}
+
+const to_maas_lines = Rename {
+  old_name: "Maas Ferries",
+  new_name: "Maas Lines",
+  at: Moment.epoch(),
+  author_id: "chief",
+}
+
+fn rename_maas(edit db: State, line: Rename = to_maas_lines, turn: Int = 0) {
+  db.clients.put("maas", Client { name: "Maas Lines" })
+  db.renames.put(("maas", turn), line)
+}
+
+test "a client keeps their name while one of their own models may be scrapped" {
+  (status, owner_id) = (each(Status.idle, booked, permitted, scrapped), each("maas", "fjord"))
+  var before = sample_state()
+  before.models.insert("ferry", Model { details: Details { ..ferry().details, owner_id }, status })
+  expect is_allowed(:chief, before, db => rename_maas(edit db))
+    == not (status == permitted and owner_id == "maas")
+}
+
+test "a rename can't share a change with the start or the end of a permission" {
+  (was, now) = each((permitted, Status.idle), (Status.idle, permitted), (booked, Status.idle))
+  expect is_allowed(:manager, with_ferry(was), db => {
+    db.save_model(tx_of(:manager), "ferry", ferry(now))
+    rename_maas(edit db, line: Rename { ..to_maas_lines, author_id: "manager" })
+  }) == (was == booked)
+}
+
+test "a rename has one true line, and a line has a rename behind it" {
+  expect who_may(sample_state(), db => rename_maas(edit db)) == [:chief]
+  expect who_may(sample_state(), db => db.clients.put("maas", Client { name: "Maas Lines" }))
+    .is_empty()
+  expect who_may(sample_state(), db => db.renames.put(("maas", 0), to_maas_lines)).is_empty()
+  expect who_may(sample_state(), db => rename_maas(edit db, turn: 1)).is_empty()
+  forged = each(
+    Rename { ..to_maas_lines, old_name: "Maas" },
+    Rename { ..to_maas_lines, new_name: "Maas" },
+    Rename { ..to_maas_lines, at: Moment.epoch() - 24h },
+  )
+  expect who_may(sample_state(), db => rename_maas(edit db, line: forged)).is_empty()
+}
+
+test "the line of a rename is never changed or removed" {
+  var before = sample_state()
+  rename_maas(edit before)
+  reworded = Rename { ..to_maas_lines, author_id: "manager" }
+  expect who_may(before, db => db.renames.put(("maas", 0), reworded)).is_empty()
+  expect who_may(before, db => db.renames.remove(("maas", 0))).is_empty()
+}
+
+// ## Numbers
+
+test "a scrapped model's number is never used again, and a collected one's only for a new entry" {
+  exit = each(Exit.all)
+  var before = with_ferry(:gone(exit, march_1))
+  before.models.insert("tug", Model { details: Details { ..ferry().details, number: "M-2" } })
+  again = Model {
+    details: Details { ..ferry().details, number: each("M-1", "m-1 ", "M\u{2011}1") },
+  }
+
+  entry = Model { ..again, took: if exit is :collected { 6.5 } else { none } }
+  expect is_allowed(:chief, before, db => db.save_model(tx_of(:chief), "new", entry))
+    == (exit is not :scrapped)
+  expect is_allowed(:chief, before, db => db.save_model(tx_of(:chief), "tug", again))
+    == (exit is :struck_out)
+}
+
+test "a saved book's model that has a departed hull's number can be corrected, and takes nothing" {
+  var before = with_ferry(:gone(each(Exit.scrapped, Exit.collected), march_1))
+  before.models.insert("twin", ferry())
+  moved = Model { details: Details { ..ferry().details, number: "m-1", rack: "B" } }
+  expect is_allowed(:chief, before, db => db.save_model(tx_of(:chief), "twin", moved))
+  expect ledger.count_free_space(before) == 650
+}
+
+test "no model is given a number that's on the shelves, but an older book's twins stay usable" {
+  var before = with_ferry(:idle)
+  twin = Details { ..ferry().details, number: "M\u{2013}1" }
+  before.models.insert("twin", Model { details: twin })
+  before.models.insert("tug", Model { details: Details { ..twin, number: "M-2" } })
+  (id, number) = (each("new", "tug", "twin"), each("M-1", "M\u{2013}1", "M\u{2011}1", "M-3"))
+  changed = Model { details: Details { ..twin, number, rack: "B" } }
+  expect is_allowed(:chief, before, db => db.save_model(tx_of(:chief), id, changed))
+    == (number == "M-3" or (id == "twin" and number == twin.number))
+}
+
+// ## Answers
 
 test "only the chief scraps, and only with permission" {
   expect who_may_save(permitted, ferry(scrapped)) == [:chief]
@@ -165,12 +265,6 @@ test "an answer that isn't carried out can only be changed by a manager" {
   expect allowed.has(:chief) == is_carried_out and not allowed.has(:admin)
 }
 
-test "only the chief changes a model's length, or strikes it out" {
-  expect who_may_save(:idle, Model { details: Details { ..ferry().details, length: 7 } })
-    == [:chief]
-  expect who_may_save(:idle, ferry(:gone(:struck_out, march_1))) == [:chief]
-}
-
 test "a permission can't be moved to another model or owner" {
   saved = ferry().details
   details = each(
@@ -180,111 +274,6 @@ test "a permission can't be moved to another model or owner" {
   )
   expect who_may_save(:idle, Model { details }) == [:chief]
   expect who_may_save(permitted, Model { details, status: each(permitted, scrapped) }).is_empty()
-}
-
-test "no model is erased, or changed once it has left" {
-  expect who_may(with_ferry(:idle), db => db.models.remove("ferry")).is_empty()
-  expect who_may_save(scrapped, ferry(each(Status.idle, booked))).is_empty()
-}
-
-test "a scrapped model's number is never used again, and a collected one's only for a new entry" {
-  exit = each(Exit.all)
-  var before = with_ferry(:gone(exit, march_1))
-  before.models.insert("tug", Model { details: Details { ..ferry().details, number: "M-2" } })
-  again = Model {
-    details: Details { ..ferry().details, number: each("M-1", "m-1 ", "M\u{2011}1") },
-  }
-
-  entry = Model { ..again, took: if exit is :collected { 6.5 } else { none } }
-  expect is_allowed(:chief, before, db => db.save_model(tx_of(:chief), "new", entry))
-    == (exit is not :scrapped)
-  expect is_allowed(:chief, before, db => db.save_model(tx_of(:chief), "tug", again))
-    == (exit is :struck_out)
-}
-
-test "a saved book's model that has a departed hull's number can be corrected, and takes nothing" {
-  var before = with_ferry(:gone(each(Exit.scrapped, Exit.collected), march_1))
-  before.models.insert("twin", ferry())
-  moved = Model { details: Details { ..ferry().details, number: "m-1", rack: "B" } }
-  expect is_allowed(:chief, before, db => db.save_model(tx_of(:chief), "twin", moved))
-  expect ledger.count_free_space(before) == 650
-}
-
-test "no model is given a number that's on the shelves, but an older book's twins stay usable" {
-  var before = with_ferry(:idle)
-  twin = Details { ..ferry().details, number: "M\u{2013}1" }
-  before.models.insert("twin", Model { details: twin })
-  before.models.insert("tug", Model { details: Details { ..twin, number: "M-2" } })
-  (id, number) = (each("new", "tug", "twin"), each("M-1", "M\u{2013}1", "M\u{2011}1", "M-3"))
-  changed = Model { details: Details { ..twin, number, rack: "B" } }
-  expect is_allowed(:chief, before, db => db.save_model(tx_of(:chief), id, changed))
-    == (number == "M-3" or (id == "twin" and number == twin.number))
-}
-
-test "a change to a model is in its history, under the right name, for good" {
-  expect who_may(with_ferry(:idle), db => db.models.put("ferry", ferry(booked))).is_empty()
-  next = Model { ..ferry(booked), revision: 1 }
-  expect who_may(with_ferry(:idle), db => db.models.put("ferry", next)).is_empty()
-  expect not is_allowed(
-    :manager,
-    with_ferry(:idle),
-    db => db.save_model(tx_of(:chief), "ferry", ferry(booked)),
-  )
-
-  var before = sample_state()
-  before.save_model(tx_of(:chief), "ferry", ferry())
-  expect who_may(before, db => db.history.remove(("ferry", 1))).is_empty()
-}
-
-test "a line of history needs a change behind it" {
-  var before = sample_state()
-  before.save_model(tx_of(:chief), "ferry", ferry())
-  (id, revision) = each(("ferry", 0), ("ferry", 2), ("tug", 1))
-  model = Model { ..ferry(each(Status.idle, permitted)), revision: each(1, revision) }
-  author_id: Text = each("manager", "chief", "admin")
-  line = Version { model, at: Moment.epoch(), author_id, owner_name: "Maas Ferries" }
-  expect who_may(before, db => db.history.put((id, revision), line)).is_empty()
-}
-
-test "a real change brings no second line with it, and isn't backdated" {
-  line = Version {
-    model: Model { ..ferry(booked), revision: 1 },
-    at: Moment.epoch(),
-    author_id: "manager",
-    owner_name: "Maas Ferries",
-  }
-
-  (revision, forged) = each(
-    (1, Version { ..line, at: Moment.epoch() - 24h }),
-    (1, Version { ..line, owner_name: "Fjord Tankers" }),
-    (1, Version { ..line, owner_name: none }),
-    (2, line),
-    (2, Version { ..line, author_id: "chief" }),
-  )
-  var saved = with_ferry(:idle)
-  expect is_allowed(:manager, saved, db => db.save_model(tx_of(:manager), "ferry", ferry(booked)))
-  expect not is_allowed(:manager, saved, db => {
-    db.save_model(tx_of(:manager), "ferry", ferry(booked))
-    db.history.put(("ferry", revision), forged)
-  })
-}
-
-test "a model isn't saved unchanged, unless a manager has heard the same answer again" {
-  expect who_may_save(:idle, ferry()).is_empty()
-  expect who_may_save(permitted, ferry(permitted)) == [:manager]
-}
-
-test "a manager can't pass off a withdrawn booking as a test" {
-  expect who_may_save(booked, Model { ..ferry(), times_tested: 1 }) == [:chief]
-}
-
-test "a change can't skip a revision, or go back to one" {
-  expect who_may_save(:idle, Model { ..ferry(booked), revision: each(-1, 1) }).is_empty()
-}
-
-test "a model's owner is in the book" {
-  expect who_may_save(:idle, Model { details: Details { ..ferry().details, owner_id: "nobody" } })
-    .is_empty()
 }
 
 // ## Undoing
@@ -358,56 +347,68 @@ test "on an older book's line, a permission only comes back if its owner was nev
   expect not may_undo(before, permitted)
 }
 
-// ## Renames
+// ## History
 
-const to_maas_lines = Rename {
-  old_name: "Maas Ferries",
-  new_name: "Maas Lines",
-  at: Moment.epoch(),
-  author_id: "chief",
+test "no model is erased, or changed once it has left" {
+  expect who_may(with_ferry(:idle), db => db.models.remove("ferry")).is_empty()
+  expect who_may_save(scrapped, ferry(each(Status.idle, booked))).is_empty()
 }
 
-fn rename_maas(edit db: State, line: Rename = to_maas_lines, turn: Int = 0) {
-  db.clients.put("maas", Client { name: "Maas Lines" })
-  db.renames.put(("maas", turn), line)
-}
-
-test "a client keeps their name while one of their own models may be scrapped" {
-  (status, owner_id) = (each(Status.idle, booked, permitted, scrapped), each("maas", "fjord"))
-  var before = sample_state()
-  before.models.insert("ferry", Model { details: Details { ..ferry().details, owner_id }, status })
-  expect is_allowed(:chief, before, db => rename_maas(edit db))
-    == not (status == permitted and owner_id == "maas")
-}
-
-test "a rename can't share a change with the start or the end of a permission" {
-  (was, now) = each((permitted, Status.idle), (Status.idle, permitted), (booked, Status.idle))
-  expect is_allowed(:manager, with_ferry(was), db => {
-    db.save_model(tx_of(:manager), "ferry", ferry(now))
-    rename_maas(edit db, line: Rename { ..to_maas_lines, author_id: "manager" })
-  }) == (was == booked)
-}
-
-test "a rename has one true line, and a line has a rename behind it" {
-  expect who_may(sample_state(), db => rename_maas(edit db)) == [:chief]
-  expect who_may(sample_state(), db => db.clients.put("maas", Client { name: "Maas Lines" }))
-    .is_empty()
-  expect who_may(sample_state(), db => db.renames.put(("maas", 0), to_maas_lines)).is_empty()
-  expect who_may(sample_state(), db => rename_maas(edit db, turn: 1)).is_empty()
-  forged = each(
-    Rename { ..to_maas_lines, old_name: "Maas" },
-    Rename { ..to_maas_lines, new_name: "Maas" },
-    Rename { ..to_maas_lines, at: Moment.epoch() - 24h },
+test "a change to a model is in its history, under the right name, for good" {
+  expect who_may(with_ferry(:idle), db => db.models.put("ferry", ferry(booked))).is_empty()
+  next = Model { ..ferry(booked), revision: 1 }
+  expect who_may(with_ferry(:idle), db => db.models.put("ferry", next)).is_empty()
+  expect not is_allowed(
+    :manager,
+    with_ferry(:idle),
+    db => db.save_model(tx_of(:chief), "ferry", ferry(booked)),
   )
-  expect who_may(sample_state(), db => rename_maas(edit db, line: forged)).is_empty()
+
+  var before = sample_state()
+  before.save_model(tx_of(:chief), "ferry", ferry())
+  expect who_may(before, db => db.history.remove(("ferry", 1))).is_empty()
 }
 
-test "the line of a rename is never changed or removed" {
+test "a line of history needs a change behind it" {
   var before = sample_state()
-  rename_maas(edit before)
-  reworded = Rename { ..to_maas_lines, author_id: "manager" }
-  expect who_may(before, db => db.renames.put(("maas", 0), reworded)).is_empty()
-  expect who_may(before, db => db.renames.remove(("maas", 0))).is_empty()
+  before.save_model(tx_of(:chief), "ferry", ferry())
+  (id, revision) = each(("ferry", 0), ("ferry", 2), ("tug", 1))
+  model = Model { ..ferry(each(Status.idle, permitted)), revision: each(1, revision) }
+  author_id: Text = each("manager", "chief", "admin")
+  line = Version { model, at: Moment.epoch(), author_id, owner_name: "Maas Ferries" }
+  expect who_may(before, db => db.history.put((id, revision), line)).is_empty()
+}
+
+test "a real change brings no second line with it, and isn't backdated" {
+  line = Version {
+    model: Model { ..ferry(booked), revision: 1 },
+    at: Moment.epoch(),
+    author_id: "manager",
+    owner_name: "Maas Ferries",
+  }
+
+  (revision, forged) = each(
+    (1, Version { ..line, at: Moment.epoch() - 24h }),
+    (1, Version { ..line, owner_name: "Fjord Tankers" }),
+    (1, Version { ..line, owner_name: none }),
+    (2, line),
+    (2, Version { ..line, author_id: "chief" }),
+  )
+  var saved = with_ferry(:idle)
+  expect is_allowed(:manager, saved, db => db.save_model(tx_of(:manager), "ferry", ferry(booked)))
+  expect not is_allowed(:manager, saved, db => {
+    db.save_model(tx_of(:manager), "ferry", ferry(booked))
+    db.history.put(("ferry", revision), forged)
+  })
+}
+
+test "a model isn't saved unchanged, unless a manager has heard the same answer again" {
+  expect who_may_save(:idle, ferry()).is_empty()
+  expect who_may_save(permitted, ferry(permitted)) == [:manager]
+}
+
+test "a change can't skip a revision, or go back to one" {
+  expect who_may_save(:idle, Model { ..ferry(booked), revision: each(-1, 1) }).is_empty()
 }
 
 // ## Space
@@ -489,6 +490,13 @@ test "what a returned hull holds changes with its length, and with nothing else"
   // An older book's correction has left this one with more than its length.
   expect may_correct(6, 4, took) == (took == 6)
   expect may_correct(6, 5, took) == (took == 5)
+}
+
+// ## Owners
+
+test "a model's owner is in the book" {
+  expect who_may_save(:idle, Model { details: Details { ..ferry().details, owner_id: "nobody" } })
+    .is_empty()
 }
 
 // ## An older book
