@@ -4,19 +4,21 @@ import server/access_test { Customer }
 import server/scenarios { TestClient, anonymous, wait }
 import server/two_worlds
 import ../share/job_titles { Role }
-import ./account { joined, signed_in }
-import ./answers { answer_for, seen_now }
+import ./account
+import ./answers
 import ./contacts { ContactForm }
-import ./importing { headings }
+import ./helpers/samples { ferry_of, headings, march_1 }
+import ./helpers/steps { add_client, answer_for, seen_now }
+import ./helpers/team { invited, signed_in }
+import ./history
+import ./importing
 import ./laboratory { Laboratory }
 import ./main { play }
-import ./model { march_1 }
-import ./models { ModelForm, add_client, ferry_of }
-import ./people { invited }
+import ./models { ModelForm }
+import ./people
 import ./space { add_need }
 import ./undo
 import ./workshop
-import ./history
 
 // This fails if someone can use what isn't for their role, or anything once they've left. It finds
 // each export by itself. The whole laboratory works in one book, so its rows are shared.
@@ -154,7 +156,7 @@ fn all_but(routes: Str) -> Text { "/_calls/* except {for_everyone} {routes}" }
 
 // This is called twice, on one server.
 fn set_up_users(name: Str) -> Customer {
-  (manager, signed_out, admin) = (joined(name), joined("old-{name}"), signed_in("admin"))
+  (manager, signed_out, admin) = (invited(name).0, invited("old-{name}").0, signed_in("admin"))
   expect signed_out.post("/_calls/sign_out", "").status() == 204
   (chief, _) = invited("chief-{name}", :chief)
 

@@ -1,27 +1,14 @@
-import calls { Edit }
 import test_tabs { css }
-import server/scenarios { TestClient, wait }
-import ../share/status { Decision, Standing }
-import ./account { signed_in }
-import ./call_list { hand_over }
+import server/scenarios { wait }
+import ../share/status { Standing }
+import ./helpers/samples { ferry_of, march_1, says }
+import ./helpers/steps { add_ferry, answer_for, hand_over, seen_now, shown }
+import ./helpers/team { chief, invited, manager, signed_in }
 import ./laboratory { Laboratory }
 import ./main { play }
-import ./model { march_1, says }
-import ./models { add_ferry, ferry_of, shown }
-import ./people { invited }
+import ./models
+import ./people
 import ./space { add_need }
-import ./team { chief, manager }
-
-pub fn seen_now(user: TestClient, id: Str) -> Seen<Stamp> { Seen.of(shown(user, id).stamp) }
-
-pub fn record_for(user: TestClient, id: Str, answer: Answer) {
-  model = shown(user, id)
-  user.send(Server.answers.record(Seen.of(model.stamp), model.owner, answer))
-}
-
-pub fn answer_for(user: TestClient, id: Str, decision: Decision) {
-  record_for(user, id, says(decision))
-}
 
 test "a manager records each kind of answer, and withdraws it" with scenarios, test_tabs {
   (choice, date_label, outlook) = each(

@@ -1,18 +1,18 @@
-import calls { Edit }
 import test_tabs { BrowserTab, css }
-import server/scenarios { TestClient, anonymous, day, wait }
+import server/scenarios { anonymous, day, wait }
 import ../share/status { Decision }
-import ./account { signed_in }
-import ./answers { answer_for }
-import ./clients { ClientDetails }
+import ./account
+import ./contacts
 import ./example { Example }
+import ./helpers/samples { date, ferry_of, march_1 }
+import ./helpers/screens { figures }
+import ./helpers/steps { answer_for, hand_over, shown }
+import ./helpers/team { id_of, invited, signed_in }
 import ./laboratory { Laboratory }
 import ./main { play }
-import ./model { date, march_1 }
-import ./models { ferry_of, shown }
-import ./people { id_of, invited }
-import ./space { add_need, figures }
+import ./models
 import ./people
+import ./space { add_need }
 
 fn asked(tab: BrowserTab) -> Text { tab.texts(css(".to-ask .row-text a")).join(", ") }
 
@@ -86,12 +86,6 @@ test "the list says so if all the idle models are too few" with scenarios, test_
     expect lab.kees.open_tab("/")
       .is_visible("Even if every idle model goes, 3.90 m will still be missing.")
   })
-}
-
-pub fn hand_over(user: TestClient, client_id: Str, manager_id: Text?) {
-  saved = user.send(Server.clients.one(client_id)).details
-  change = Edit.of(saved, ClientDetails { ..saved, manager_id })
-  _ = user.send(Server.clients.update(client_id, change))
 }
 
 // Each card's name, and the line under it.

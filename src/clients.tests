@@ -2,13 +2,13 @@ import test_tabs { css }
 import server/backend
 import server/saved_state
 import server/scenarios { anonymous, kill, start, wait }
-import ./account { signed_in }
-import ./answers { answer_for, seen_now }
+import ./answers
 import ./example { Example }
+import ./helpers/samples { book_with_twins }
+import ./helpers/steps { answer_for, seen_now }
+import ./helpers/team { invited, manager, signed_in }
 import ./main { play }
-import ./people { invited }
-import ./state { book_with_twins }
-import ./team { manager }
+import ./people
 
 test "a manager adds a client, and hands it to a colleague" with scenarios, test_tabs {
   play(() => {

@@ -1,6 +1,6 @@
 import test_tabs { css }
 import server/scenarios { wait }
-import ./account { signed_in }
+import ./helpers/team { signed_in }
 import ./laboratory { Laboratory }
 import ./main { play }
 import ./space { add_need }

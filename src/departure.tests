@@ -3,12 +3,12 @@ import tasks
 import test_tabs { BrowserTab, css }
 import server/scenarios { kill, start, wait }
 import ../share/lengths { ModelLength }
-import ./answers { answer_for }
 import ./example { Example }
-import ./forecast { days, work_shown }
+import ./helpers/screens { days, work_shown }
+import ./helpers/steps { answer_for }
 import ./main { play }
-import ./space { add_need }
 import ./models { ModelForm }
+import ./space { add_need }
 import ./workshop { Mark }
 
 // Fills in the form with the old details of M-7412, and presses Save.
@@ -58,7 +58,7 @@ test "the page says that a return is in the book, and nothing about unsaved text
     book = Example()
     book.need("Dredger", 7, "04-01")
     book.mark("M-7412", :collected)
-    expect work_shown(book) == "Ready"
+    expect work_shown(book.kees) == "Ready"
     tab = enter_night_ferry(book)
     if each(false, true) {
       tab.click("No")
@@ -74,7 +74,7 @@ test "the page says that a return is in the book, and nothing about unsaved text
     expect not tab.screen().contains("may not have been saved")
     wait(20s)
     expect tab.texts(css("#notices")).all(notice => notice.is_blank())
-    expect work_shown(book) == "Short by 7.00 m"
+    expect work_shown(book.kees) == "Short by 7.00 m"
     expect days(book.ann.open_tab("/"), "to-ask").upper_ascii() == "M-7412 BY 1 APR"
   })
 }
@@ -196,7 +196,7 @@ test "a returned hull that's made longer takes the difference" with scenarios, t
     expect book.space() == "7.38 freed, 0.00 promised, 0.00 missing"
     line = resize(book, "M-7731", 8.2)
     expect book.space() == "0.00 freed, 0.00 promised, 7.00 missing"
-    expect work_shown(book) == "Short by 7.00 m"
+    expect work_shown(book.kees) == "Short by 7.00 m"
     expect line == "Changed the length from 0.82 m to 8.20 m. That took 7.38 m of the freed space."
     book.mark("M-7731", each(Mark.collected, Mark.struck_out))
     expect book.space() == "8.20 freed, 0.00 promised, 0.00 missing"

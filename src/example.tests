@@ -2,15 +2,14 @@
 import calls { Edit }
 import server/scenarios { TestClient }
 import ../share/lengths { NeededLength }
-import ./answers { answer_for, seen_now }
 import ./clients { ClientDetails }
-import ./model { date, march_1 }
-import ./models { ModelForm }
-import ./people { invited }
-import ./space { NeedForm }
-import ./team { chief }
-import ./workshop { Mark }
+import ./helpers/samples { date, march_1 }
+import ./helpers/steps { answer_for, seen_now }
+import ./helpers/team { chief, invited }
 import ./importing
+import ./models { ModelForm }
+import ./space { NeedForm }
+import ./workshop { Mark }
 
 const example_sheet: Str = embed "../docs/example-models.csv"
 

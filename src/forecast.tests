@@ -5,35 +5,15 @@ import tasks
 import test_tabs { BrowserTab, css }
 import server/scenarios { wait }
 import ../share/lengths { NeededLength }
-import ./answers { answer_for }
-import ./call_list { hand_over }
 import ./contacts { ContactForm }
 import ./example { Example }
+import ./helpers/samples { date }
+import ./helpers/screens { bar, days, figures, question, work_shown }
+import ./helpers/steps { answer_for, hand_over, shown }
 import ./main { play }
-import ./model { date }
-import ./models { shown }
-import ./space { ShownNeed, Warning, bar, figures }
+import ./space { ShownNeed, Warning }
 
 fn too_late(tab: BrowserTab) -> Text { tab.texts(css(".gauge .too-late")).join(", ") }
-
-// What the workshop shows for each piece of work, soonest first.
-pub fn work_shown(book: Example) -> Text {
-  tab = book.kees.open_tab("/workshop")
-  shown = tab.texts(css(".needs .standing")).join(", ")
-  tab.close()
-  shown
-}
-
-// The models in a part of the call list, as in "M-7412 by 1 Apr".
-pub fn days(tab: BrowserTab, part: Str) -> Text {
-  (names, limits) = (tab.texts(css(".{part} .model-list a")), tab.texts(css(".{part} .leave-by")))
-  expect names.size == limits.size
-  lines: List<Text> = List.filled_by(names.size, i => {
-    "{names[i].cut(' ').0} {limits[i].replace("Has to leave ", "").replace(" 2027", "")}"
-  })
-
-  lines.join(", ")
-}
 
 fn three_jobs(dredger: NeededLength = 7) -> Example {
   book = Example()
@@ -53,7 +33,7 @@ test "a collection only counts for a deadline on or after its day" with scenario
     expect figures(list) == "17.00 m, 7.40 m, 9.80 m, 9.60 m"
     expect too_late(list) == "9.80 m of it is too late"
     expect bar(list) == ["width: 43.5%;", "width: 0%;"]
-    expect work_shown(book) == "Short by 9.60 m"
+    expect work_shown(book.kees) == "Short by 9.60 m"
     expect days(list, "to-ask") == "M-7731 by 1 Apr, M-7902 by 1 Apr"
     expect days(list, "to-hurry") == "M-7655 by 1 Apr"
 
@@ -67,7 +47,7 @@ test "a collection only counts for a deadline on or after its day" with scenario
     expect figures(list) == "17.00 m, 7.40 m, 9.80 m, 0.00 m" and too_late(list) == ""
     expect bar(list) == ["width: 43%;", "width: 57%;"]
     expect days(list, "to-ask") == "" and not list.is_visible("Ask to collect sooner")
-    expect work_shown(book) == "Promised"
+    expect work_shown(book.kees) == "Promised"
   })
 }
 
@@ -89,10 +69,10 @@ test "the largest shortage is to be found, even if it isn't the last" with scena
     list = book.ann.open_tab("/")
     expect figures(list) == "15.00 m, 0.00 m, 11.30 m, 12.00 m"
     expect too_late(list) == "11.30 m of it is too late"
-    expect work_shown(book) == "Short by 12.00 m, Short by 3.70 m"
+    expect work_shown(book.kees) == "Short by 12.00 m, Short by 3.70 m"
     expect days(list, "to-ask") == "M-7412 by 1 Apr, M-7655 by 1 Apr"
     book.need("Tug", 1, "04-01")
-    expect work_shown(book) == "Short by 13.00 m, Short by 13.00 m, Short by 4.70 m"
+    expect work_shown(book.kees) == "Short by 13.00 m, Short by 13.00 m, Short by 4.70 m"
   })
 }
 
@@ -112,7 +92,7 @@ test "overdue work is due today, so a late collection counts on its own day only
     wait(96h)
     on_the_day = book.ann.open_tab("/")
     expect figures(on_the_day) == "7.00 m, 0.00 m, 7.40 m, 0.00 m"
-    expect work_shown(book) == "Promised"
+    expect work_shown(book.kees) == "Promised"
     on_the_day.close()
 
     wait(24h)
@@ -132,11 +112,11 @@ test "work is ready once freed space alone covers all that's due by then"
     book.promise("M-7412", "06-01")
     book.need("Ferry", 6, "09-01")
     book.need("Dredger", 8, "04-01")
-    expect work_shown(book) == "Ready, Promised"
+    expect work_shown(book.kees) == "Ready, Promised"
     book.need("Tug", 1.8, "04-01")
-    expect work_shown(book) == "Ready, Ready, Promised"
+    expect work_shown(book.kees) == "Ready, Ready, Promised"
     book.need("Launch", 0.01, "04-01")
-    expect work_shown(book) == "Short by 0.01 m, Short by 0.01 m, Short by 0.01 m, Promised"
+    expect work_shown(book.kees) == "Short by 0.01 m, Short by 0.01 m, Short by 0.01 m, Promised"
   })
 }
 
@@ -146,7 +126,7 @@ test "a model has to leave by the first deadline that those ahead of it don't co
     dredger: NeededLength = each(7, 7.4, 7.41)
     book = three_jobs(dredger: dredger)
     list = book.ann.open_tab("/")
-    expect work_shown(book)
+    expect work_shown(book.kees)
       == "Short by {dredger} m, Short by {dredger + 15} m, Short by {dredger + 25} m"
     expect figures(list) == "{dredger + 25} m, 0.00 m, 0.00 m, {dredger + 25} m"
 
@@ -178,7 +158,7 @@ test "the days go by the whole list, and only managers see whom to ring to hurry
     anns.type("Who told you?", "Mrs Visser")
     expect anns.is_visible("That's too late. It has to leave by 1 Apr 2027.")
     anns.click("Record it")
-    expect work_shown(book) == "Short by 7.00 m, Short by 14.60 m, Short by 24.60 m"
+    expect work_shown(book.kees) == "Short by 7.00 m, Short by 14.60 m, Short by 24.60 m"
 
     bos = book.bo.open_tab("/?only_mine=true")
     expect days(anns, "to-ask") == "M-7655 by 1 Apr, M-7902 by 1 Sept, M-7731 by 1 Jun"
@@ -353,8 +333,6 @@ fn dredger_then_ferry() -> Example {
   book.need("Ferry", 6, "09-01")
   book
 }
-
-fn question(tab: BrowserTab) -> Text { tab.texts(css("dialog p")).join(" ") }
 
 const ferry_takes = "It takes 6.00 m of the 9.80 m that's been freed."
 const dredger_loses = "Dredger would be 4.20 m short on 1 Apr 2027."

@@ -1,11 +1,12 @@
 import calls { Edit }
 import test_tabs { css }
 import server/scenarios
-import ./answers { answer_for, seen_now }
+import ./answers
+import ./helpers/samples { march_1 }
+import ./helpers/steps { add_ferry, answer_for, seen_now }
+import ./helpers/team { chief, manager }
 import ./main { play }
-import ./model { march_1 }
-import ./models { ModelForm, add_ferry }
-import ./team { chief, manager }
+import ./models { ModelForm }
 import ./workshop
 
 test "a model's page tells its whole story, and who recorded each part" with scenarios, test_tabs {

@@ -3,12 +3,11 @@ import server/saved_state
 import server/scenarios
 import ./clients
 import ./example { Example }
+import ./helpers/samples { book_with_twins, headings }
+import ./helpers/steps { add_client }
+import ./helpers/team { chief, manager }
 import ./main { play }
-import ./models { add_client }
-import ./state { book_with_twins }
-import ./team { chief, manager }
-
-pub const headings = "Number;Ship;Owner;Length;Last tested\n"
+import ./models
 
 test "the chief pastes a Dutch sheet, and its owners are found or added" with scenarios, test_tabs {
   play(() => {

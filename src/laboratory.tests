@@ -2,10 +2,9 @@
 import server/scenarios { TestClient }
 import ../share/lengths { ModelLength }
 import ./clients { ClientDetails }
-import ./model { date }
+import ./helpers/samples { date }
+import ./helpers/team { chief, invited }
 import ./models { ModelForm }
-import ./people { invited }
-import ./team { chief }
 
 // They're entered in this order, which isn't that of their last tests.
 pub table Hull | number: Str | is_of_maas: Bool | length: ModelLength | rack: Str

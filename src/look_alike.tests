@@ -1,14 +1,15 @@
 // Names and numbers that only differ in how their spaces and dashes were typed.
 import calls { Edit }
 import test_tabs { css }
-import unicode
 import server/scenarios
 import ./clients
 import ./departure { bring_back_as }
 import ./example { Example }
-import ./importing { headings }
+import ./helpers/samples { characters_with, headings }
+import ./helpers/steps { add_client }
+import ./importing
 import ./main { play }
-import ./models { ModelForm, add_client }
+import ./models { ModelForm }
 import ./workshop { Mark }
 
 const name_is_taken = "There's already a client with that name."
@@ -78,16 +79,6 @@ test "the model form finds an owner whose name was saved with other spaces"
     for key in ["M", "a", "a", "s", "space", "L"] { tab.press(key) }
     expect tab.texts(css("[role=option]")) == ["Maas Lines"]
   })
-}
-
-// Each character that Unicode gives this property.
-pub fn characters_with(property: Str) -> List<Text> {
-  var found = List<Text>()
-  for range in (unicode.property_ranges(property) else never).chunks(2) {
-    for code in range[0]..=range[1] { found.push("{Char(u32(code))}") }
-  }
-
-  found
 }
 
 // Other ways to type a text that has a space and a hyphen in it.

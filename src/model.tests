@@ -1,21 +1,4 @@
-pub fn date(text: Str) -> Date { Date.parse(text) else panic("that isn't a date") }
-
-// Scenes start on this day too.
-pub const march_1 = date("2027-03-01")
-
-pub fn says(decision: Decision) -> Answer { Answer { decision, given_by: "Mrs Visser" } }
-
-pub fn ferry(status: Status = :idle) -> Model {
-  details = Details {
-    number: "M-1",
-    ship: "Ferry",
-    owner_id: "maas",
-    length: 6.5,
-    last_tested: date("2020-05-01"),
-  }
-
-  Model { details, status }
-}
+import ./helpers/samples { date, ferry, march_1, says }
 
 test "a booking takes the place of a permission, and the refusal to scrap says so" {
   permitted = ferry().answered(says(:scrap), march_1)

@@ -1,40 +1,11 @@
 import test_tabs { css }
-import server/scenarios { TestClient, kill, start, wait }
-import ./account { signed_in }
-import ./clients { ClientDetails }
+import server/scenarios { kill, start, wait }
 import ./example { Example }
-import ./importing { headings }
+import ./helpers/samples { book_with_twins, ferry_of, headings }
+import ./helpers/steps { add_client, add_ferry, shown }
+import ./helpers/team { chief, manager, signed_in }
+import ./importing
 import ./main { play }
-import ./model { date }
-import ./state { book_with_twins }
-import ./team { chief, manager }
-
-pub fn add_client(user: TestClient, name: Str) -> Text {
-  user.send(Server.clients.add(ClientDetails { name }))
-}
-
-pub fn ferry_of(
-  owner_id: Str,
-  number: Str = "M-1",
-  length: ModelLength = 6.5,
-  tested: Str = "2020-05-01",
-) -> ModelForm {
-  ModelForm {
-    number,
-    ship: "Ferry",
-    owner_id: Text(owner_id),
-    length,
-    rack: "A",
-    last_tested: date(tested),
-  }
-}
-
-// Enters M-1 for Maas Ferries, and returns its id.
-pub fn add_ferry(kees: TestClient) -> Text {
-  kees.send(Server.models.add(ferry_of(add_client(kees, "Maas Ferries"))))
-}
-
-pub fn shown(user: TestClient, id: Str) -> ShownModel { user.send(Server.models.one(id)).model }
 
 test "the chief enters a model once, despite a slip and a lost reply, and corrects it"
     with scenarios, test_tabs {

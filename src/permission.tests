@@ -3,13 +3,13 @@ import calls { Edit }
 import tasks
 import test_tabs { BrowserTab, css }
 import server/scenarios { move_clock, wait }
-import ./answers { answer_for, seen_now }
+import ./answers
 import ./clients { ClientDetails }
 import ./example { Example }
+import ./helpers/samples { march_1, says }
+import ./helpers/steps { answer_for, seen_now, shown, undo_for }
 import ./main { play }
-import ./model { march_1, says }
-import ./models { ModelForm, shown }
-import ./undo { undo_for }
+import ./models { ModelForm }
 
 const waddenlijn = "Waddenlijn Veerdiensten"
 

@@ -9,12 +9,13 @@ import ../share/status { Decision }
 import ./answers
 import ./call_list { Call }
 import ./forecast { Readiness }
+import ./helpers/samples { date, headings, march_1, says }
+import ./helpers/steps { shown }
 import ./history
-import ./importing { headings }
+import ./importing
 import ./laboratory { Hull, Laboratory }
 import ./main { play }
-import ./model { date, march_1, says }
-import ./models { ModelForm, shown }
+import ./models { ModelForm }
 import ./planning { Balance }
 import ./shown_model { Stamp }
 import ./space { NeedForm, Warning }

@@ -1,5 +1,5 @@
 import ../share/lengths { ModelLength }
-import ./model { date, march_1 }
+import ./helpers/samples { date, march_1 }
 import ./running_total { RunningTotal }
 import ./shown_model { Stamp }
 

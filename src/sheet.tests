@@ -1,7 +1,6 @@
 // Sheets with awkward cells, both as a spreadsheet copies them and as it saves them.
 import csv
-import ./look_alike { characters_with }
-import ./model { date }
+import ./helpers/samples { characters_with, date }
 
 table Awkward | text: Str {
   ditto       | "\""

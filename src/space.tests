@@ -1,24 +1,16 @@
 import tasks
-import test_tabs { BrowserTab, css }
+import test_tabs { css }
 import server/scenarios { TestClient, wait }
-import ./account { signed_in }
-import ./answers { answer_for, seen_now }
+import ./helpers/samples { date, march_1 }
+import ./helpers/screens { bar, figures }
+import ./helpers/steps { add_ferry, answer_for, seen_now }
+import ./helpers/team { chief, manager, signed_in }
 import ./main { play }
-import ./model { date, march_1 }
-import ./models { add_ferry }
-import ./team { chief, manager }
 import ./workshop
 
 pub fn add_need(kees: TestClient, length: NeededLength, title: Str = "Dredger") -> ShownNeed {
   kees.send(Server.space.add(NeedForm { title, length, due: march_1 }))
   copy (kees.send(Server.space.overview()).needs.last() else never).need
-}
-
-// Needed, freed, promised and still to find.
-pub fn figures(tab: BrowserTab) -> Text { tab.texts(css(".figure")).join(", ") }
-
-pub fn bar(tab: BrowserTab) -> List<Text?> {
-  [tab.attribute(css("span.freed"), "style"), tab.attribute(css("span.promised"), "style")]
 }
 
 test "space goes from missing to promised, and is only freed when the hull leaves"

@@ -3,7 +3,8 @@
 import ../share/job_titles { Role }
 import ../share/lengths { Metres, ModelLength, NeededLength, TakenLength }
 import ../share/status { Exit, Status }
-import ./model { Details, ferry, march_1, says }
+import ./helpers/samples { ferry, march_1, says }
+import ./model { Details }
 
 fn sample_state() -> State {
   var sample = State {}
@@ -497,19 +498,4 @@ test "what a returned hull holds changes with its length, and with nothing else"
 test "a model's owner is in the book" {
   expect who_may_save(:idle, Model { details: Details { ..ferry().details, owner_id: "nobody" } })
     .is_empty()
-}
-
-// ## An older book
-
-// No route makes twins now, so tests of them call the code on these rows. Each client has a model
-// with the same id, and "1" is the oldest.
-pub fn book_with_twins() -> State {
-  var sample = State {}
-  for (id, gap) in [("1", "  "), ("2", " "), ("3", "\u{a0}")] {
-    sample.clients.insert(id, Client { name: "Nordkapp{gap}Tankers" })
-    details = Details { ..ferry().details, number: "M{gap}300", owner_id: id }
-    sample.save_model(tx_of(:chief), id, Model { details })
-  }
-
-  sample
 }

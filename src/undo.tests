@@ -1,18 +1,19 @@
 import tasks
-import test_tabs { BrowserTab, css }
+import test_tabs { css }
 import server/backend
 import server/scenarios { TestClient, kill, move_clock, start, wait }
 import ../share/status { Answer, Decision, Status }
-import ./account { signed_in }
-import ./answers { answer_for, record_for, seen_now }
+import ./account
+import ./answers
 import ./client { Client, Rename }
 import ./example { Example }
-import ./forecast { days }
-import ./main { play }
-import ./model { date, ferry, march_1, says }
-import ./models { ModelForm, shown }
-import ./space { figures }
+import ./helpers/samples { date, ferry, march_1, says }
+import ./helpers/screens { days, figures, question }
+import ./helpers/steps { answer_for, record_for, seen_now, shown, undo_for }
+import ./helpers/team { signed_in }
 import ./history
+import ./main { play }
+import ./models { ModelForm }
 import ./people
 import ./workshop
 
@@ -25,8 +26,6 @@ const olsens_promise = Answer {
   given_by: "Mr Olsen",
   remark: "Bring the crane",
 }
-
-pub fn undo_for(user: TestClient, id: Str) { user.send(Server.undo.apply(seen_now(user, id))) }
 
 // Why this person can neither ask about an undo nor do it. It checks that nothing is saved.
 fn refusal(book: Example, user: TestClient, id: Str) -> Text {
@@ -251,8 +250,6 @@ test "a mistake that an older build saved gives a permission back unless there w
 }
 
 // ## On the page
-
-fn question(tab: BrowserTab) -> Text { tab.texts(css("dialog p")).join(" ") }
 
 // The pages that have the button.
 fn pages_of(book: Example, number: Str) -> List<Text> {

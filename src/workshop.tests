@@ -3,16 +3,16 @@ import tasks
 import test_tabs { css }
 import server/scenarios { becomes_true, kill, start, wait }
 import ../share/status { Decision, Standing }
-import ./account { signed_in }
-import ./answers { answer_for, seen_now }
+import ./answers
 import ./example { Example }
+import ./helpers/samples { date, ferry_of, march_1, says }
+import ./helpers/steps { add_ferry, answer_for, seen_now, shown }
+import ./helpers/team { chief, manager, signed_in }
 import ./laboratory { Laboratory }
 import ./main { play }
-import ./model { date, march_1, says }
-import ./models { ModelForm, add_ferry, ferry_of, shown }
-import ./space { NeedForm, add_need }
-import ./team { chief, manager }
+import ./models { ModelForm }
 import ./people
+import ./space { NeedForm, add_need }
 
 test "the chief carries out each kind of answer" with scenarios, test_tabs {
   (decision, queue, button, standing) = each(
