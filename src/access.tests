@@ -8,7 +8,10 @@ import ./account
 import ./answers
 import ./contacts { ContactForm }
 import ./helpers/samples { ferry_of, headings, march_1 }
-import ./helpers/steps { add_client, answer_for, seen_now }
+import ./helpers/steps {
+  add_client, add_need, answer_for, correct_model, enter_return, mark_as, move_work_in, seen_now,
+  undo_for, withdraw_for, work_called,
+}
 import ./helpers/team { invited, signed_in }
 import ./history
 import ./importing
@@ -16,7 +19,7 @@ import ./laboratory { Laboratory }
 import ./main { play }
 import ./models { ModelForm }
 import ./people
-import ./space { add_need }
+import ./space
 import ./undo
 import ./workshop
 
@@ -82,7 +85,7 @@ test "only account managers can tell what's in a client's file" with scenarios {
   set_time_limit(5m)
   two_worlds.run(play, worlds => {
     lab = Laboratory()
-    _ = add_need(lab.kees, 5)
+    add_need(lab.kees, "Dredger", 5)
     _ = worlds.secretly(
       owner: lab.anouk,
       outsiders: [copy lab.kees, signed_in("admin"), anonymous()],
@@ -105,7 +108,7 @@ fn send_hard_writes(lab: Laboratory, outsiders: [TestClient]) {
   change = Edit.of(saved, ModelForm { ..saved, rack: "C" })
   tug = lab.kees.send(Server.models.one(lab.id(:tug))).form
   answer_for(lab.anouk, lab.id(:tug), :collect(march_1))
-  lab.kees.send(Server.workshop.mark(seen_now(lab.kees, lab.id(:tug)), :collected))
+  mark_as(lab.kees, lab.id(:tug), :collected)
   collection = Seen.of(lab.kees.send(Server.models.last_collected(tug.number)))
   for outsider in outsiders {
     answer_for(lab.anouk, id, :collect(march_1))
@@ -181,25 +184,26 @@ fn do_each_job(name: Str, manager: TestClient, chief: TestClient) {
   owner_id = add_client(chief, name)
   entered = ferry_of(owner_id, number: name)
   id = chief.send(Server.models.add(entered))
-  _ = chief.send(Server.models.correct(id, Edit.of(entered, entered)))
+  correct_model(chief, id, _ => {})
   answer_for(manager, id, :scrap)
-  manager.send(Server.answers.withdraw(seen_now(manager, id)))
+  withdraw_for(manager, id)
   answer_for(manager, id, :scrap)
   _ = manager.send(Server.undo.preview(seen_now(manager, id)))
-  manager.send(Server.undo.apply(seen_now(manager, id)))
+  undo_for(manager, id)
   answer_for(manager, id, :new_test(march_1))
-  chief.send(Server.workshop.mark(seen_now(chief, id), :tested))
+  mark_as(chief, id, :tested)
   answer_for(manager, id, :collect(march_1))
-  chief.send(Server.workshop.mark(seen_now(chief, id), :collected))
+  mark_as(chief, id, :collected)
   _ = chief.send(Server.models.is_return(entered))
-  collection = Seen.of(chief.send(Server.models.last_collected(name)))
-  mistake_id = chief.send(Server.models.bring_back(entered, collection))
-  chief.send(Server.workshop.mark(seen_now(chief, mistake_id), :struck_out))
+  mistake_id = enter_return(chief, entered)
+  mark_as(chief, mistake_id, :struck_out)
   _ = chief.send(Server.importing.paste("{headings}{name}-2;Tug;{name};2;2020-01-02"))
 
-  waiting = add_need(chief, 4)
+  add_need(chief, "Dredger", 4)
+  waiting = work_called(chief, "Dredger")
   _ = chief.send(Server.space.update(waiting.id, Edit.of(waiting.form, waiting.form)))
   _ = chief.send(Server.space.warning(waiting.id))
-  chief.send(Server.space.move_in(Seen.of(waiting)))
-  chief.send(Server.space.remove(Seen.of(add_need(chief, 5))))
+  move_work_in(chief, "Dredger")
+  add_need(chief, "Tug", 5)
+  chief.send(Server.space.remove(Seen.of(work_called(chief, "Tug"))))
 }

@@ -2,13 +2,15 @@ import test_tabs { css }
 import server/scenarios { wait }
 import ../share/status { Standing }
 import ./helpers/samples { ferry_of, march_1, says }
-import ./helpers/steps { add_ferry, answer_for, hand_over, seen_now, shown }
+import ./helpers/steps {
+  add_ferry, add_need, answer_for, hand_over, shown, withdraw_for, work_called,
+}
 import ./helpers/team { chief, invited, manager, signed_in }
 import ./laboratory { Laboratory }
 import ./main { play }
 import ./models
 import ./people
-import ./space { add_need }
+import ./space
 
 test "a manager records each kind of answer, and withdraws it" with scenarios, test_tabs {
   (choice, date_label, outlook) = each(
@@ -72,8 +74,7 @@ test "neither the chief nor an administrator records or withdraws an answer" wit
     for other in [kees, signed_in("admin")] {
       expect answer_for(other, id, :scrap) fails e
         and e.message == "Only an account manager can do that."
-      expect other.send(Server.answers.withdraw(seen_now(other, id))) fails e
-        and e.kind is :forbidden
+      expect withdraw_for(other, id) fails e and e.kind is :forbidden
     }
   })
 }
@@ -81,7 +82,7 @@ test "neither the chief nor an administrator records or withdraws an answer" wit
 test "a colleague's answer about another model doesn't close the form" with scenarios, test_tabs {
   play(() => {
     lab = Laboratory()
-    _ = add_need(lab.kees, 9)
+    add_need(lab.kees, "Dredger", 9)
     tab = lab.anouk.open_tab("/")
     tab.click("Record answer for M-2")
     tab.type("Day of the test", "2027-04-09")
@@ -99,9 +100,7 @@ type Meanwhile = other_promise | less_work | older_model | client_handed_over
 fn Meanwhile.happen(self, lab: Laboratory) {
   match self {
     :other_promise => answer_for(lab.anouk, lab.id(:yacht), :scrap)
-    :less_work => lab.kees.send(
-      Server.space.remove(Seen.of(lab.kees.send(Server.space.overview()).needs[0].need))
-    )
+    :less_work => lab.kees.send(Server.space.remove(Seen.of(work_called(lab.kees, "Dredger"))))
     :older_model =>
       _ = lab.kees.send(Server.models.add(ferry_of(lab.maas, number: "M-5", tested: "2001-01-01")))
     :client_handed_over => hand_over(lab.kees, lab.maas, invited("Bram").1)
@@ -113,7 +112,7 @@ test "on any screen, an answer is saved as it was typed, whatever else changes m
   set_time_limit(2m)
   play(() => {
     lab = Laboratory()
-    _ = add_need(lab.kees, 16)
+    add_need(lab.kees, "Dredger", 16)
     id = lab.id(:tug)
     screens: List<Text> = ["/?only_mine=true", "/clients/{lab.maas}", "/models/{id}", "/workshop"]
     screen = screens[each(0..4)]
@@ -133,7 +132,7 @@ test "a form about an absent colleague's client stays open when the colleague co
     with scenarios, test_tabs {
   play(() => {
     (lab, admin, (_, bram_id)) = (Laboratory(), signed_in("admin"), invited("Bram"))
-    _ = add_need(lab.kees, 6)
+    add_need(lab.kees, "Dredger", 6)
     hand_over(lab.kees, lab.maas, bram_id)
     admin.send(Server.people.set_disabled(bram_id, true))
     tab = lab.anouk.open_tab("/?only_mine=true")
@@ -151,7 +150,7 @@ test "a form on the call list hears of a booking, and the list catches up once i
     with scenarios, test_tabs {
   play(() => {
     lab = Laboratory()
-    _ = add_need(lab.kees, 6)
+    add_need(lab.kees, "Dredger", 6)
     (id, tab) = (lab.id(:ferry), lab.anouk.open_tab("/"))
     tab.click("Record answer for M-4")
     tab.click("We may scrap it")
@@ -173,7 +172,7 @@ test "the call list doesn't stay still for a form that was left by going back"
     with scenarios, test_tabs {
   play(() => {
     lab = Laboratory()
-    _ = add_need(lab.kees, 6)
+    add_need(lab.kees, "Dredger", 6)
     tab = lab.anouk.open_tab("/")
     tab.click("Maas Ferries")
     tab.click("Record answer for M-4")

@@ -6,13 +6,12 @@ import ./contacts
 import ./example { Example }
 import ./helpers/samples { date, ferry_of, march_1 }
 import ./helpers/screens { figures }
-import ./helpers/steps { answer_for, hand_over, shown }
+import ./helpers/steps { add_need, answer_for, hand_over, shown }
 import ./helpers/team { id_of, invited, signed_in }
 import ./laboratory { Laboratory }
 import ./main { play }
 import ./models
 import ./people
-import ./space { add_need }
 
 fn asked(tab: BrowserTab) -> Text { tab.texts(css(".to-ask .row-text a")).join(", ") }
 
@@ -27,7 +26,7 @@ test "a new book says why there's nobody to call" with scenarios, test_tabs {
 test "the list has just enough of the longest idle models, by owner" with scenarios, test_tabs {
   play(() => {
     lab = Laboratory()
-    _ = add_need(lab.kees, 16)
+    add_need(lab.kees, "Dredger", 16)
     tab = lab.anouk.open_tab("/")
     expect asked(tab) == "Maas Ferries, M-4 ferry, M-3 tug, Fjord Tankers, M-2 tanker"
     expect tab.texts(css(".call .badge")) == ["Would free 8.90 m", "Would free 9.20 m"]
@@ -42,7 +41,7 @@ test "the list has just enough of the longest idle models, by owner" with scenar
 test "a promise shortens the list, but isn't called free" with scenarios, test_tabs {
   play(() => {
     lab = Laboratory()
-    _ = add_need(lab.kees, 9)
+    add_need(lab.kees, "Dredger", 9)
     answer_for(lab.anouk, lab.id(:yacht), :collect(march_1))
     tab = lab.anouk.open_tab("/")
     expect asked(tab) == "Maas Ferries, M-4 ferry"
@@ -58,7 +57,7 @@ test "a promise shortens the list, but isn't called free" with scenarios, test_t
 test "a model that's booked or kept gives its place to the next" with scenarios, test_tabs {
   play(() => {
     lab = Laboratory()
-    _ = add_need(lab.kees, 6)
+    add_need(lab.kees, "Dredger", 6)
     answer_for(lab.anouk, lab.id(:ferry), each(Decision.new_test(march_1), Decision.keep(march_1)))
     expect asked(lab.anouk.open_tab("/")) == "Fjord Tankers, M-2 tanker"
   })
@@ -68,7 +67,7 @@ test "after their dates, a kept model is listed again and a collection is chased
     with scenarios, test_tabs {
   play(() => {
     lab = Laboratory()
-    _ = add_need(lab.kees, 6)
+    add_need(lab.kees, "Dredger", 6)
     answer_for(lab.anouk, lab.id(:ferry), :keep(march_1))
     answer_for(lab.anouk, lab.id(:tanker), :collect(march_1))
     wait(15h)
@@ -82,7 +81,7 @@ test "after their dates, a kept model is listed again and a collection is chased
 test "the list says so if all the idle models are too few" with scenarios, test_tabs {
   play(() => {
     lab = Laboratory()
-    _ = add_need(lab.kees, 25)
+    add_need(lab.kees, "Dredger", 25)
     expect lab.kees.open_tab("/")
       .is_visible("Even if every idle model goes, 3.90 m will still be missing.")
   })
@@ -95,7 +94,7 @@ test "a manager's own list has the clients of a colleague who has gone, until sh
     with scenarios, test_tabs {
   play(() => {
     (book, admin) = (Example(), signed_in("admin"))
-    _ = add_need(book.kees, 17)
+    add_need(book.kees, "Dredger", 17)
     hand_over(book.kees, book.owner_of("M-7412"), book.ann_id)
     (waddenlijn, nordkapp) =
       ("Waddenlijn Veerdiensten", "Nordkapp Tankers, Needs an account manager")
@@ -120,7 +119,7 @@ test "a manager's own list has the clients of a colleague who has gone, until sh
 test "a client is on everyone's own list until their manager has joined" with scenarios, test_tabs {
   play(() => {
     (book, admin) = (Example(), signed_in("admin"))
-    book.need("Dredger", 7, "04-01")
+    add_need(book.kees, "Dredger", 7, due: "04-01")
     admin.send(Server.people.invite("Bram", "bram@example.com", :manager))
     hand_over(book.kees, book.owner_of("M-7412"), id_of(admin, "Bram"))
     wait(day * each(0, 20))
@@ -186,7 +185,7 @@ test "in each part of the list, a client is either a working manager's or everyo
     with scenarios, test_tabs {
   play(() => {
     (lab, fate) = (Laboratory(), each(Fate.all))
-    _ = add_need(lab.kees, 5)
+    add_need(lab.kees, "Dredger", 5)
     answer_for(lab.anouk, lab.id(:tug), :collect(march_1))
     barge = lab.kees.send(Server.models.add(ferry_of(lab.maas, number: "M-5")))
     answer_for(lab.anouk, barge, :collect(date("2027-06-01")))

@@ -2,10 +2,9 @@ import test_tabs { css }
 import server/backend
 import server/saved_state
 import server/scenarios { anonymous, kill, start, wait }
-import ./answers
 import ./example { Example }
 import ./helpers/samples { book_with_twins }
-import ./helpers/steps { answer_for, seen_now }
+import ./helpers/steps { answer_for, rename, withdraw_for }
 import ./helpers/team { invited, manager, signed_in }
 import ./main { play }
 import ./people
@@ -92,11 +91,10 @@ test "a client's page shows everyone each rename, newest first, after a restart 
     book = Example()
     (id, tanker) = (book.owner_of("M-7655"), book.id("M-7655"))
     answer_for(book.ann, tanker, :scrap)
-    book.ann.send(Server.answers.withdraw(seen_now(book.ann, tanker)))
-    shipping = ClientDetails { name: "Nordkapp Shipping" }
-    _ = book.kees.send(Server.clients.update(id, Edit.of(nordkapp, shipping)))
+    withdraw_for(book.ann, tanker)
+    rename(book.kees, id, "Nordkapp Shipping")
     wait(2h)
-    _ = book.bo.send(Server.clients.update(id, Edit.of(shipping, nordkapp)))
+    rename(book.bo, id, "Nordkapp Tankers")
     kill()
     start([])
     for user in [copy book.kees, copy book.ann, signed_in("admin")] {

@@ -1,15 +1,15 @@
 import test_tabs { css }
 import server/scenarios { wait }
+import ./helpers/steps { add_need }
 import ./helpers/team { signed_in }
 import ./laboratory { Laboratory }
 import ./main { play }
-import ./space { add_need }
 
 test "the call list has a client's number, and a letter about just their listed models"
     with scenarios, test_tabs {
   play(() => {
     lab = Laboratory()
-    _ = add_need(lab.kees, 5)
+    add_need(lab.kees, "Dredger", 5)
     tab = lab.anouk.open_tab("/clients/{lab.maas}")
     tab.click("Edit contact")
     tab.type("Person to ask for", "Mrs Visser")

@@ -1,14 +1,15 @@
 import calls { Edit, Seen }
-import tasks
 import test_tabs { BrowserTab, css }
 import server/scenarios { kill, start, wait }
 import ../share/lengths { ModelLength }
 import ./example { Example }
 import ./helpers/screens { days, work_shown }
-import ./helpers/steps { answer_for }
+import ./helpers/steps {
+  add_need, answer_for, correct_model, enter_return, move_work_in, race, work_called,
+}
 import ./main { play }
 import ./models { ModelForm }
-import ./space { add_need }
+import ./space
 import ./workshop { Mark }
 
 // Fills in the form with the old details of M-7412, and presses Save.
@@ -29,8 +30,8 @@ test "a collected hull that comes back takes its space, once the chief has said 
     with scenarios, test_tabs {
   play(() => {
     book = Example()
-    _ = add_need(book.kees, 17)
-    book.mark("M-7412", :collected)
+    add_need(book.kees, "Dredger", 17)
+    book.send_off("M-7412", :collected)
     tab = enter_night_ferry(book)
     expect book.kees.send(Server.models.list()).size == 16
     expect tab.screen().contains("M-7412 was collected on 1 Mar 2027.")
@@ -56,8 +57,8 @@ test "the page says that a return is in the book, and nothing about unsaved text
     with scenarios, test_tabs {
   play(() => {
     book = Example()
-    book.need("Dredger", 7, "04-01")
-    book.mark("M-7412", :collected)
+    add_need(book.kees, "Dredger", 7, due: "04-01")
+    book.send_off("M-7412", :collected)
     expect work_shown(book.kees) == "Ready"
     tab = enter_night_ferry(book)
     if each(false, true) {
@@ -83,10 +84,10 @@ test "the chief isn't asked about a hull that's already back, or was scrapped si
     with scenarios, test_tabs {
   play(() => {
     book = Example()
-    book.mark("M-7412", :collected)
-    _ = bring_back(book, "M-7412")
+    book.send_off("M-7412", :collected)
+    _ = enter_return(book.kees, book.form("M-7412"))
     is_scrapped = each(false, true)
-    if is_scrapped { book.mark("M-7412", :scrapped) }
+    if is_scrapped { book.send_off("M-7412", :scrapped) }
     screen = enter_night_ferry(book).screen()
     expect screen.contains(
       if is_scrapped { "was scrapped" } else { "Another model on the shelves" }
@@ -95,34 +96,32 @@ test "the chief isn't asked about a hull that's already back, or was scrapped si
   })
 }
 
-fn bring_back(book: Example, number: Str) -> Text { bring_back_as(book, book.form(number)) }
-
-pub fn bring_back_as(book: Example, entered: ModelForm) -> Text {
-  collection = Seen.of(book.kees.send(Server.models.last_collected(entered.number)))
-  book.kees.send(Server.models.bring_back(entered, collection))
-}
-
 test "a return takes only what's really free, and holds it through a restart until it leaves"
     with scenarios, test_tabs {
   play(() => {
     book = Example()
-    book.mark("M-7412", :collected)
-    book.kees.send(Server.space.move_in(Seen.of(add_need(book.kees, 5))))
+    book.send_off("M-7412", :collected)
+    add_need(book.kees, "Dredger", 5)
+    move_work_in(book.kees, "Dredger")
     answer_for(book.ann, book.id("M-7655"), :scrap)
     expect book.space() == "2.40 freed, 9.80 promised, 0.00 missing"
-    id = bring_back(book, "M-7412")
+    id = enter_return(book.kees, book.form("M-7412"))
     expect book.space() == "0.00 freed, 9.80 promised, 0.00 missing"
     expect book.ann.open_tab("/models/{id}").texts(css(".timeline p"))
       == ["Came back, and took 2.40 m of the freed space."]
 
     length: ModelLength = each(7.4, 1)
-    book.correct("M-7412", ModelForm { ..book.form("M-7412"), number: "m-7412", length })
+    correct_model(book.kees, id, it => {
+      it.number = "m-7412"
+      it.length = length
+    })
+
     kill()
     start([])
     given_back = if length == 1 { "1.40" } else { "0.00" }
     expect book.space() == "{given_back} freed, 9.80 promised, 0.00 missing"
     done = each(Mark.struck_out, Mark.collected, Mark.scrapped)
-    book.mark("m-7412", done)
+    book.send_off("m-7412", done)
     freed = if done is :struck_out or length == 1 { "2.40" } else { "7.40" }
     expect book.space() == "{freed} freed, 9.80 promised, 0.00 missing"
   })
@@ -132,20 +131,21 @@ test "a yes only counts for the last collection, and not once the hull is back o
     with scenarios {
   play(() => {
     book = Example()
-    book.mark("M-7412", :collected)
+    book.send_off("M-7412", :collected)
     first = Seen.of(book.kees.send(Server.models.last_collected("M-7412")))
     late_yes = Server.models.bring_back(book.form("M-7412"), first)
-    _ = bring_back(book, "M-7412")
+    _ = enter_return(book.kees, book.form("M-7412"))
     expect book.kees.send(late_yes) fails e
       and e.message.starts_with("Another model on the shelves")
     wait(24h)
-    book.mark("M-7412", :collected)
+    book.send_off("M-7412", :collected)
     expect book.kees.send(late_yes) fails e and e.message.contains("collected again")
     expect book.kees.send(Server.models.add(book.form("M-7412"))) fails e
       and e.message.starts_with("M-7412 was collected on 2 March 2027.")
-    _ = bring_back(book, "M-7412")
-    book.mark("M-7412", :scrapped)
-    expect bring_back(book, "M-7412") fails e and e.message.starts_with("M-7412 was scrapped")
+    _ = enter_return(book.kees, book.form("M-7412"))
+    book.send_off("M-7412", :scrapped)
+    expect enter_return(book.kees, book.form("M-7412")) fails e
+      and e.message.starts_with("M-7412 was scrapped")
     expect book.kees.send(
       Server.models.bring_back(ModelForm { ..book.form("M-7412"), number: "M-1" }, first)
     ) fails e and e.kind is :not_found
@@ -155,34 +155,26 @@ test "a yes only counts for the last collection, and not once the hull is back o
 test "a return and new work at the same moment don't both get the freed space" with scenarios {
   play(() => {
     book = Example()
-    book.mark("M-7412", :collected)
-    work = Seen.of(add_need(book.kees, 5))
+    book.send_off("M-7412", :collected)
+    add_need(book.kees, "Dredger", 5)
+    work = Seen.of(work_called(book.kees, "Dredger"))
     collection = Seen.of(book.kees.send(Server.models.last_collected("M-7412")))
     coming_back = Server.models.bring_back(book.form("M-7412"), collection)
-    simulate(only: [], () => {
-      statuses = tasks.map_index(3, i => {
-        if i == 0 {
-          return book.kees.post_call(Server.space.move_in(work)).status()
-        }
-
-        book.kees.post_call(coming_back).status()
-      })
-
-      expect statuses[0] == 200 and statuses.count(it => it == 200) == 2
-      expect book.space() == "0.00 freed, 0.00 promised, 0.00 missing"
-    })
+    statuses = race((book.kees, Server.space.move_in(work)), (book.kees, coming_back), copies: 2)
+    expect statuses[0] == 200 and statuses.count(it => it == 200) == 2
+    expect book.space() == "0.00 freed, 0.00 promised, 0.00 missing"
   })
 }
 
 // ## Correcting a returned hull's length
 
 fn dredger_comes_back(book: Example, length: ModelLength) {
-  _ = bring_back_as(book, ModelForm { ..book.form("M-7731"), length })
+  _ = enter_return(book.kees, ModelForm { ..book.form("M-7731"), length })
 }
 
 // Returns the correction's line of history.
 fn resize(book: Example, number: Str, length: ModelLength) -> Text {
-  book.correct(number, ModelForm { ..book.form(number), length })
+  correct_model(book.kees, book.id(number), it => { it.length = length })
   tab = book.kees.open_tab("/models/{book.id(number)}")
   copy tab.texts(css(".timeline p"))[0]
 }
@@ -190,15 +182,15 @@ fn resize(book: Example, number: Str, length: ModelLength) -> Text {
 test "a returned hull that's made longer takes the difference" with scenarios, test_tabs {
   play(() => {
     book = Example()
-    book.need("Dredger", 7, "04-01")
-    book.mark("M-7731", :collected)
+    add_need(book.kees, "Dredger", 7, due: "04-01")
+    book.send_off("M-7731", :collected)
     dredger_comes_back(book, 0.82)
     expect book.space() == "7.38 freed, 0.00 promised, 0.00 missing"
     line = resize(book, "M-7731", 8.2)
     expect book.space() == "0.00 freed, 0.00 promised, 7.00 missing"
     expect work_shown(book.kees) == "Short by 7.00 m"
     expect line == "Changed the length from 0.82 m to 8.20 m. That took 7.38 m of the freed space."
-    book.mark("M-7731", each(Mark.collected, Mark.struck_out))
+    book.send_off("M-7731", each(Mark.collected, Mark.struck_out))
     expect book.space() == "8.20 freed, 0.00 promised, 0.00 missing"
   })
 }
@@ -207,8 +199,8 @@ test "one that's made shorter gives back what it holds beyond its length"
     with scenarios, test_tabs {
   play(() => {
     book = Example()
-    book.mark("M-7655", :scrapped)
-    book.mark("M-7731", :collected)
+    book.send_off("M-7655", :scrapped)
+    book.send_off("M-7731", :collected)
     dredger_comes_back(book, 28)
     expect book.space() == "0.00 freed, 0.00 promised, 0.00 missing"
     line = resize(book, "M-7731", 8.2)
@@ -222,8 +214,9 @@ test "a correction takes only what's really free, and no other kind moves any sp
     with scenarios, test_tabs {
   play(() => {
     book = Example()
-    book.mark("M-7731", :collected)
-    book.kees.send(Server.space.move_in(Seen.of(add_need(book.kees, 5))))
+    book.send_off("M-7731", :collected)
+    add_need(book.kees, "Dredger", 5)
+    move_work_in(book.kees, "Dredger")
     answer_for(book.ann, book.id("M-7655"), :scrap)
     dredger_comes_back(book, 0.82)
     expect book.space() == "2.38 freed, 9.80 promised, 0.00 missing"
@@ -234,7 +227,7 @@ test "a correction takes only what's really free, and no other kind moves any sp
     expect resize(book, "M-7731", 3).ends_with("That gave back 0.20 m of freed space.")
     expect book.space() == "0.20 freed, 9.80 promised, 0.00 missing"
 
-    book.correct("M-7731", ModelForm { ..book.form("M-7731"), rack: "C" })
+    correct_model(book.kees, book.id("M-7731"), it => { it.rack = "C" })
     expect resize(book, "M-7412", 9) == "Changed the length from 7.40 m to 9.00 m."
     expect book.space() == "0.20 freed, 9.80 promised, 0.00 missing"
   })
@@ -243,20 +236,13 @@ test "a correction takes only what's really free, and no other kind moves any sp
 test "a correction and new work at the same moment don't both get the freed space" with scenarios {
   play(() => {
     book = Example()
-    book.mark("M-7731", :collected)
+    book.send_off("M-7731", :collected)
     dredger_comes_back(book, 0.82)
-    (id, saved, work) = (book.id("M-7731"), book.form("M-7731"), Seen.of(add_need(book.kees, 5)))
+    add_need(book.kees, "Dredger", 5)
+    work = Seen.of(work_called(book.kees, "Dredger"))
+    (id, saved) = (book.id("M-7731"), book.form("M-7731"))
     correcting = Server.models.correct(id, Edit.of(saved, ModelForm { ..saved, length: 8.2 }))
-    simulate(only: [], () => {
-      statuses = tasks.map_index(2, i => {
-        if i == 0 {
-          return book.kees.post_call(Server.space.move_in(work)).status()
-        }
-
-        book.kees.post_call(correcting).status()
-      })
-
-      expect statuses == [200, 200] and book.space() == "0.00 freed, 0.00 promised, 0.00 missing"
-    })
+    expect race((book.kees, Server.space.move_in(work)), (book.kees, correcting)) == [200, 200]
+    expect book.space() == "0.00 freed, 0.00 promised, 0.00 missing"
   })
 }

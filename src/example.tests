@@ -1,14 +1,11 @@
 // The book in docs/example-models.csv, with Kees as chief, and Ann and Bo as account managers.
-import calls { Edit }
 import server/scenarios { TestClient }
-import ../share/lengths { NeededLength }
-import ./clients { ClientDetails }
 import ./helpers/samples { date, march_1 }
-import ./helpers/steps { answer_for, seen_now }
+import ./helpers/steps { answer_for, mark_as }
 import ./helpers/team { chief, invited }
 import ./importing
 import ./models { ModelForm }
-import ./space { NeedForm }
+import ./space
 import ./workshop { Mark }
 
 const example_sheet: Str = embed "../docs/example-models.csv"
@@ -36,31 +33,18 @@ pub fn Example.owner_of(self, number: Str) -> Text {
   @kees.send(Server.models.one(@id(number))).model.owner_id
 }
 
-pub fn Example.correct(self, number: Str, entered: ModelForm) {
-  _ = @kees.send(Server.models.correct(@id(number), Edit.of(@form(number), entered)))
-}
-
-pub fn Example.rename(self, client_id: Str, name: Str) {
-  saved = @kees.send(Server.clients.one(client_id)).details
-  _ = @kees.send(Server.clients.update(client_id, Edit.of(saved, ClientDetails { ..saved, name })))
-}
-
-// Ann records the owner's answer first, if the mark needs one.
-pub fn Example.mark(self, number: Str, done: Mark) {
+// Has a model leave the shelves. Ann records the owner's answer first, if the mark needs one.
+pub fn Example.send_off(self, number: Str, done: Mark) {
   id = @id(number)
   if done is :scrapped { answer_for(@ann, id, :scrap) }
   if done is :collected {
     answer_for(@ann, id, :collect(march_1.plus_months(1) else never))
   }
 
-  @kees.send(Server.workshop.mark(seen_now(@kees, id), done))
+  mark_as(@kees, id, done)
 }
 
-// A day in 2027 is written as "04-01".
-pub fn Example.need(self, title: Str, length: NeededLength, due: Str) {
-  @kees.send(Server.space.add(NeedForm { title, length, due: date("2027-{due}") }))
-}
-
+// Ann records a collection. A day in 2027 is written as "04-01".
 pub fn Example.promise(self, number: Str, by: Str) {
   answer_for(@ann, @id(number), :collect(date("2027-{by}")))
 }

@@ -1,7 +1,6 @@
 // Finding the space by the day that it's needed, as the people who use the page see it.
 import calls { Edit, Seen }
 import email { Email }
-import tasks
 import test_tabs { BrowserTab, css }
 import server/scenarios { wait }
 import ../share/lengths { NeededLength }
@@ -9,25 +8,25 @@ import ./contacts { ContactForm }
 import ./example { Example }
 import ./helpers/samples { date }
 import ./helpers/screens { bar, days, figures, question, work_shown }
-import ./helpers/steps { answer_for, hand_over, shown }
+import ./helpers/steps { add_need, answer_for, hand_over, race, shown, work_called }
 import ./main { play }
-import ./space { ShownNeed, Warning }
+import ./space { Warning }
 
 fn too_late(tab: BrowserTab) -> Text { tab.texts(css(".gauge .too-late")).join(", ") }
 
 fn three_jobs(dredger: NeededLength = 7) -> Example {
   book = Example()
-  book.need("Tanker", 10, "09-01")
-  book.need("Dredger", dredger, "04-01")
-  book.need("Ferry", 15, "06-01")
+  add_need(book.kees, "Tanker", 10, due: "09-01")
+  add_need(book.kees, "Dredger", dredger, due: "04-01")
+  add_need(book.kees, "Ferry", 15, due: "06-01")
   book
 }
 
 test "a collection only counts for a deadline on or after its day" with scenarios, test_tabs {
   play(() => {
     book = Example()
-    book.need("Dredger", 17, "04-01")
-    book.mark("M-7412", :collected)
+    add_need(book.kees, "Dredger", 17, due: "04-01")
+    book.send_off("M-7412", :collected)
     book.promise("M-7655", each("12-01", "04-02"))
     list = book.ann.open_tab("/")
     expect figures(list) == "17.00 m, 7.40 m, 9.80 m, 9.60 m"
@@ -54,8 +53,8 @@ test "a collection only counts for a deadline on or after its day" with scenario
 test "the bar keeps a gap for the last centimetre" with scenarios, test_tabs {
   play(() => {
     book = Example()
-    book.need("Dredger", 7.41, "04-01")
-    book.mark("M-7412", :collected)
+    add_need(book.kees, "Dredger", 7.41, due: "04-01")
+    book.send_off("M-7412", :collected)
     expect bar(book.kees.open_tab("/")) == ["width: 97%;", "width: 0%;"]
   })
 }
@@ -63,15 +62,15 @@ test "the bar keeps a gap for the last centimetre" with scenarios, test_tabs {
 test "the largest shortage is to be found, even if it isn't the last" with scenarios, test_tabs {
   play(() => {
     book = Example()
-    book.need("Dredger", 12, "04-01")
-    book.need("Ferry", 3, "09-01")
+    add_need(book.kees, "Dredger", 12, due: "04-01")
+    add_need(book.kees, "Ferry", 3, due: "09-01")
     book.promise("M-7902", "06-01")
     list = book.ann.open_tab("/")
     expect figures(list) == "15.00 m, 0.00 m, 11.30 m, 12.00 m"
     expect too_late(list) == "11.30 m of it is too late"
     expect work_shown(book.kees) == "Short by 12.00 m, Short by 3.70 m"
     expect days(list, "to-ask") == "M-7412 by 1 Apr, M-7655 by 1 Apr"
-    book.need("Tug", 1, "04-01")
+    add_need(book.kees, "Tug", 1, due: "04-01")
     expect work_shown(book.kees) == "Short by 13.00 m, Short by 13.00 m, Short by 4.70 m"
   })
 }
@@ -80,7 +79,7 @@ test "overdue work is due today, so a late collection counts on its own day only
     with scenarios, test_tabs {
   play(() => {
     book = Example()
-    book.need("Dredger", 7, "03-10")
+    add_need(book.kees, "Dredger", 7, due: "03-10")
     book.promise("M-7412", "03-15")
     wait(240h)
     list = book.ann.open_tab("/")
@@ -108,14 +107,14 @@ test "work is ready once freed space alone covers all that's due by then"
     with scenarios, test_tabs {
   play(() => {
     book = Example()
-    book.mark("M-7655", :scrapped)
+    book.send_off("M-7655", :scrapped)
     book.promise("M-7412", "06-01")
-    book.need("Ferry", 6, "09-01")
-    book.need("Dredger", 8, "04-01")
+    add_need(book.kees, "Ferry", 6, due: "09-01")
+    add_need(book.kees, "Dredger", 8, due: "04-01")
     expect work_shown(book.kees) == "Ready, Promised"
-    book.need("Tug", 1.8, "04-01")
+    add_need(book.kees, "Tug", 1.8, due: "04-01")
     expect work_shown(book.kees) == "Ready, Ready, Promised"
-    book.need("Launch", 0.01, "04-01")
+    add_need(book.kees, "Launch", 0.01, due: "04-01")
     expect work_shown(book.kees) == "Short by 0.01 m, Short by 0.01 m, Short by 0.01 m, Promised"
   })
 }
@@ -197,7 +196,7 @@ test "a form for a late collection stays open when it's no longer too late"
     with scenarios, test_tabs {
   play(() => {
     book = Example()
-    book.need("Dredger", 7, "04-01")
+    add_need(book.kees, "Dredger", 7, due: "04-01")
     book.promise("M-7412", "05-01")
     list = book.bo.open_tab("/")
     list.click("Record answer for M-7412")
@@ -328,9 +327,9 @@ test "the form doesn't ask for a collection by a deadline that has no shortage"
 // Dredger is counting on 8 m of the 9.8 m that's freed.
 fn dredger_then_ferry() -> Example {
   book = Example()
-  book.mark("M-7655", :scrapped)
-  book.need("Dredger", 8, "04-01")
-  book.need("Ferry", 6, "09-01")
+  book.send_off("M-7655", :scrapped)
+  add_need(book.kees, "Dredger", 8, due: "04-01")
+  add_need(book.kees, "Ferry", 6, due: "09-01")
   book
 }
 
@@ -375,13 +374,8 @@ test "a yes saves nothing if a warning has appeared since the question" with sce
   })
 }
 
-fn work_called(book: Example, title: Str) -> Seen<ShownNeed> {
-  all = book.kees.send(Server.space.overview()).needs
-  Seen.of((all.first_where(it => it.need.form.title == title) else never).need)
-}
-
 fn warning_on(book: Example, title: Str) -> Warning? {
-  book.kees.send(Server.space.warning(work_called(book, title).value.id))
+  book.kees.send(Server.space.warning(work_called(book.kees, title).id))
 }
 
 // What happens while the chief reads that Dredger would be short.
@@ -400,8 +394,8 @@ test "a yes counts unless the warning has become another one" with scenarios, te
     tab.click("Move in Ferry")
     match meanwhile {
       :less_short => book.promise("M-9304", "04-01")
-      :more_short => book.need("Tug", 1, "03-20")
-      :sooner_work => book.need("Tug", 4, "03-20")
+      :more_short => add_need(book.kees, "Tug", 1, due: "03-20")
+      :sooner_work => add_need(book.kees, "Tug", 4, due: "03-20")
       :no_more_short => book.promise("M-7412", "04-01")
       :late_promise => book.promise("M-7412", "04-02")
     }
@@ -417,9 +411,9 @@ test "the warning is about the first deadline that loses, and all of its work"
     with scenarios, test_tabs {
   play(() => {
     book = dredger_then_ferry()
-    book.need("Launch", 3.8, "03-10")
-    book.need("Tug", 1, "04-01")
-    book.need("Barge", 2, "05-01")
+    add_need(book.kees, "Launch", 3.8, due: "03-10")
+    add_need(book.kees, "Tug", 1, due: "04-01")
+    add_need(book.kees, "Barge", 2, due: "05-01")
     tab = book.kees.open_tab("/workshop")
     tab.click("Move in Ferry")
     expect question(tab) == "Dredger and Tug would be 9.00 m short on 1 Apr 2027. {ferry_takes}"
@@ -430,10 +424,10 @@ test "the warning is about the first deadline that loses, and all of its work"
 test "work that takes nothing, or is as overdue as the rest, brings no warning" with scenarios {
   play(() => {
     book = Example()
-    book.need("Dredger", 8, "03-01")
-    book.need("Ferry", 6, "03-02")
+    add_need(book.kees, "Dredger", 8, due: "03-01")
+    add_need(book.kees, "Ferry", 6, due: "03-02")
     expect warning_on(book, "Ferry") is none
-    book.mark("M-7655", :scrapped)
+    book.send_off("M-7655", :scrapped)
     expect warning_on(book, "Ferry")?.shortage == 4.2
     wait(48h)
     expect warning_on(book, "Ferry") is none
@@ -443,15 +437,14 @@ test "work that takes nothing, or is as overdue as the rest, brings no warning" 
 test "two moves at once can't take between them what earlier work was counting on" with scenarios {
   play(() => {
     book = Example()
-    book.mark("M-7655", :scrapped)
-    book.need("Dredger", 5, "04-01")
-    book.need("Ferry", 3, "09-01")
-    book.need("Tug", 3, "09-01")
-    moving = [work_called(book, "Ferry"), work_called(book, "Tug")]
-    simulate(only: [], () => {
-      statuses =
-        tasks.map_index(2, i => book.kees.post_call(Server.space.move_in(moving[i], none)).status())
-      expect statuses.sorted() == [200, 400] and book.space().starts_with("6.80 freed")
-    })
+    book.send_off("M-7655", :scrapped)
+    add_need(book.kees, "Dredger", 5, due: "04-01")
+    add_need(book.kees, "Ferry", 3, due: "09-01")
+    add_need(book.kees, "Tug", 3, due: "09-01")
+    moving = ["Ferry", "Tug"].map(
+      title => Server.space.move_in(Seen.of(work_called(book.kees, title)), none)
+    )
+    expect race((book.kees, moving[0]), (book.kees, moving[1])).sorted() == [200, 400]
+    expect book.space().starts_with("6.80 freed")
   })
 }

@@ -1,27 +1,22 @@
-import calls { Edit }
 import test_tabs { css }
 import server/scenarios
-import ./answers
 import ./helpers/samples { march_1 }
-import ./helpers/steps { add_ferry, answer_for, seen_now }
+import ./helpers/steps { add_ferry, answer_for, correct_model, mark_as, withdraw_for }
 import ./helpers/team { chief, manager }
 import ./main { play }
-import ./models { ModelForm }
-import ./workshop
 
 test "a model's page tells its whole story, and who recorded each part" with scenarios, test_tabs {
   play(() => {
     (kees, anouk) = (chief(), manager())
     id = add_ferry(kees)
     answer_for(anouk, id, :scrap)
-    saved = kees.send(Server.models.one(id)).form
-    _ = kees.send(Server.models.correct(id, Edit.of(saved, ModelForm { ..saved, length: 7 })))
+    correct_model(kees, id, it => { it.length = 7 })
     answer_for(anouk, id, :new_test(march_1))
-    kees.send(Server.workshop.mark(seen_now(kees, id), :tested))
+    mark_as(kees, id, :tested)
     answer_for(anouk, id, :new_test(march_1))
-    anouk.send(Server.answers.withdraw(seen_now(anouk, id)))
+    withdraw_for(anouk, id)
     answer_for(anouk, id, :collect(march_1))
-    kees.send(Server.workshop.mark(seen_now(kees, id), :collected))
+    mark_as(kees, id, :collected)
 
     tab = kees.open_tab("/models/{id}")
     expect tab.texts(css(".timeline p")) == [

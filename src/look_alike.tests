@@ -1,12 +1,10 @@
 // Names and numbers that only differ in how their spaces and dashes were typed.
-import calls { Edit }
 import test_tabs { css }
 import server/scenarios
 import ./clients
-import ./departure { bring_back_as }
 import ./example { Example }
 import ./helpers/samples { characters_with, headings }
-import ./helpers/steps { add_client }
+import ./helpers/steps { add_client, add_need, correct_model, enter_return, rename }
 import ./importing
 import ./main { play }
 import ./models { ModelForm }
@@ -28,14 +26,14 @@ test "a doubled or no-break space makes no second client" with scenarios, test_t
     ]
     _ = book.kees.send(Server.importing.paste("{headings}{rows.join("\n")}"))
     expect book.kees.send(Server.clients.list()).size == 8
-    book.need("Hall", 25, "04-01")
+    add_need(book.kees, "Hall", 25, due: "04-01")
     tab = book.ann.open_tab("/")
     expect tab.is_visible("Ask 2 owners about 4 models to find 25.00 m.")
     expect tab.texts(css(".call h3")) == ["Nordkapp Tankers", "Waddenlijn Veerdiensten"]
     expect tab.texts(css(".call .badge")) == ["Would free 20.80 m", "Would free 7.40 m"]
 
     expect add_client(book.kees, "Breskens  Offshore") fails e and e.message == name_is_taken
-    expect book.rename(book.owner_of("M-8348"), "Breskens  Offshore") fails e
+    expect rename(book.kees, book.owner_of("M-8348"), "Breskens  Offshore") fails e
       and e.message == name_is_taken
     _ = add_client(book.kees, "BreskensOffshore")
   })
@@ -45,8 +43,8 @@ test "a used number doesn't get in again with other spaces or dashes" with scena
   play(() => {
     book = Example()
     for number in ["M 100", "M 200", "M 300"] { import_one(book, number) }
-    for number in ["M 100", "M-7412"] { book.mark(number, :scrapped) }
-    book.mark("M 200", :collected)
+    for number in ["M 100", "M-7412"] { book.send_off(number, :scrapped) }
+    book.send_off("M 200", :collected)
     for (number, reason) in [
       ("M\u{a0}100", "M 100 was scrapped"),
       ("M  200", "M 200 was collected"),
@@ -56,14 +54,14 @@ test "a used number doesn't get in again with other spaces or dashes" with scena
       ("M-7412\u{200b}", "M-7412 was scrapped"),
     ] {
       expect import_one(book, number) fails e and e.message.starts_with("Line 2: {reason}")
-      expect book.correct("M-8920", ModelForm { ..book.form("M-8920"), number }) fails e
+      expect correct_model(book.kees, book.id("M-8920"), it => { it.number = number }) fails e
         and e.message.starts_with(reason)
     }
 
     expect book.space() == "15.40 freed, 0.00 promised, 0.00 missing"
     entered = ModelForm { ..book.form("M 200"), number: "M  200" }
     expect book.kees.send(Server.models.is_return(entered))
-    _ = bring_back_as(book, entered)
+    _ = enter_return(book.kees, entered)
     expect book.space() == "11.40 freed, 0.00 promised, 0.00 missing"
   })
 }
@@ -106,7 +104,7 @@ test "however a client's name is typed, no route makes a second client of it" wi
     (id, other_id) = (add_client(book.kees, "De Rijn-Maas"), book.owner_of("M-8348"))
     for i, name in look_alikes("De Rijn-Maas") {
       expect add_client(book.kees, name) fails e and e.message == name_is_taken
-      expect book.rename(other_id, name) fails e and e.message == name_is_taken
+      expect rename(book.kees, other_id, name) fails e and e.message == name_is_taken
       import_one(book, "N-{i}", owner: name)
     }
 
@@ -114,7 +112,7 @@ test "however a client's name is typed, no route makes a second client of it" wi
     expect book.kees.send(Server.models.owned_by(id)).size == look_alikes("De Rijn-Maas").size
 
     // Their own name can be typed afresh, and these are other names.
-    book.rename(id, "De  Rijn\u{2013}Maas")
+    rename(book.kees, id, "De  Rijn\u{2013}Maas")
     for name in ["DeRijn-Maas", "De Rijn Maas", "De-Rijn-Maas", "De Rijn - Maas", "De Rijn--Maas"] {
       _ = add_client(book.kees, name)
     }
@@ -132,13 +130,13 @@ test "however a used number is typed, no route gives it to another hull" with sc
     book = Example()
     used = each("M 1-A", "M\u{a0}1\u{2011}A")
     import_one(book, used)
-    if done is some(mark) { book.mark(used, mark) }
+    if done is some(mark) { book.send_off(used, mark) }
     (id, saved) = (book.id("M-8920"), book.form("M-8920"))
     for number in look_alikes("M 1-A") {
       entered = ModelForm { ..saved, number }
       expect import_one(book, number) fails e and e.message.contains(reason)
       expect book.kees.send(Server.models.add(entered)) fails e and e.message.contains(reason)
-      expect book.kees.send(Server.models.correct(id, Edit.of(saved, entered))) fails e
+      expect correct_model(book.kees, id, it => { it.number = number }) fails e
         and e.message.contains(reason)
       expect book.kees.send(Server.models.is_return(entered)) == (done == :collected)
     }

@@ -2,7 +2,7 @@ import test_tabs { css }
 import server/scenarios { kill, start, wait }
 import ./example { Example }
 import ./helpers/samples { book_with_twins, ferry_of, headings }
-import ./helpers/steps { add_client, add_ferry, shown }
+import ./helpers/steps { add_client, add_ferry, correct_model, mark_as, shown }
 import ./helpers/team { chief, manager, signed_in }
 import ./importing
 import ./main { play }
@@ -41,12 +41,10 @@ test "only the chief enters or corrects a model" with scenarios {
   play(() => {
     id = add_ferry(chief())
     for other in [manager(), signed_in("admin")] {
-      saved = other.send(Server.models.one(id)).form
-      changed = ModelForm { ..saved, number: "M-2" }
-      expect other.send(Server.models.add(changed)) fails e
+      entered = ferry_of(shown(other, id).owner_id, number: "M-2")
+      expect other.send(Server.models.add(entered)) fails e
         and e.message == "Only the workshop chief can do that."
-      expect other.send(Server.models.correct(id, Edit.of(saved, changed))) fails e
-        and e.kind is :forbidden
+      expect correct_model(other, id, it => { it.number = "M-2" }) fails e and e.kind is :forbidden
     }
   })
 }
@@ -68,15 +66,16 @@ test "a number that was scrapped or collected isn't imported, or given to anothe
     with scenarios {
   play(() => {
     book = Example()
-    book.mark("M-7655", :scrapped)
-    book.mark("M-7412", :collected)
+    book.send_off("M-7655", :scrapped)
+    book.send_off("M-7412", :collected)
     for (number, how) in [("M-7655", "scrapped"), ("M-7412", "collected")] {
       reason = "{number} was {how} on 1 March 2027"
       rows = "M-1;Tug;Fjord;2;2020-01-02\n{number};Tug;Fjord;2;2020-01-02"
       expect book.kees.send(Server.importing.paste("{headings}{rows}")) fails e
         and e.message.starts_with("Line 3: {reason}")
-      renumbered = ModelForm { ..book.form("M-8920"), number: number.lower_ascii() }
-      expect book.correct("M-8920", renumbered) fails e and e.message.starts_with(reason)
+      expect correct_model(book.kees, book.id("M-8920"), it => {
+        it.number = number.lower_ascii()
+      }) fails e and e.message.starts_with(reason)
     }
 
     expect book.kees.send(Server.models.add(ModelForm {
@@ -86,7 +85,7 @@ test "a number that was scrapped or collected isn't imported, or given to anothe
 
     expect book.kees.send(Server.models.list()).size == 16
 
-    book.mark("M-9304", :struck_out)
+    mark_as(book.kees, book.id("M-9304"), :struck_out)
     launch = "M-9304;Pilot launch;Scheepswerf De Kaap;2.10;2024-09-23"
     expect book.kees.send(Server.importing.paste("{headings}{launch}")) == 1
     expect book.space() == "17.20 freed, 0.00 promised, 0.00 missing"

@@ -1,15 +1,15 @@
 // A permission to scrap only ever stands under the name that its recorder was shown.
 import calls { Edit }
-import tasks
 import test_tabs { BrowserTab, css }
 import server/scenarios { move_clock, wait }
 import ./answers
 import ./clients { ClientDetails }
 import ./example { Example }
 import ./helpers/samples { march_1, says }
-import ./helpers/steps { answer_for, seen_now, shown, undo_for }
+import ./helpers/steps {
+  add_need, answer_for, correct_model, race, rename, seen_now, shown, undo_for,
+}
 import ./main { play }
-import ./models { ModelForm }
 
 const waddenlijn = "Waddenlijn Veerdiensten"
 
@@ -19,7 +19,7 @@ type Screen = call_list | model_page | client_page
 
 // Ann opens the answer form for M-7412, and says who told her.
 fn open_form(book: Example, screen: Screen) -> BrowserTab {
-  book.need("Dredger", 7, "04-01")
+  add_need(book.kees, "Dredger", 7, due: "04-01")
   tab = book.ann.open_tab(match screen {
     :call_list => "/"
     :model_page => "/models/{book.id("M-7412")}"
@@ -47,7 +47,7 @@ test "after a rename, a permission takes a second press, once the form has given
       tab.click("Record it")
     }
 
-    book.rename(book.owner_of("M-7412"), "Other BV")
+    rename(book.kees, book.owner_of("M-7412"), "Other BV")
     wait(20s)
     tab.set_network(:ok)
     if has_heard { tab.click("Record it") }
@@ -75,7 +75,7 @@ test "a rename stops no other answer" with scenarios, test_tabs {
     tab = open_form(book, each(Screen.all))
     tab.click(choice)
     tab.type(date_label, "2027-03-20")
-    book.rename(book.owner_of("M-7412"), "Other BV")
+    rename(book.kees, book.owner_of("M-7412"), "Other BV")
     wait(20s)
     tab.click("Record it")
     expect shown(book.kees, book.id("M-7412")).standing.name == standing
@@ -86,15 +86,15 @@ test "a rename stops no other answer" with scenarios, test_tabs {
 type Meanwhile = nothing | renamed | respelled | renamed_back | other_owner | new_rack
 
 fn Meanwhile.happen(self, book: Example) {
-  (owner_id, saved) = (book.owner_of("M-7412"), book.form("M-7412"))
-  name = shown(book.kees, book.id("M-7412")).owner
+  (id, owner_id) = (book.id("M-7412"), book.owner_of("M-7412"))
+  name = shown(book.kees, id).owner
   match self {
     :nothing => {}
-    :renamed => book.rename(owner_id, "New {name}")
-    :respelled => book.rename(owner_id, name.upper_ascii())
-    :renamed_back => book.rename(owner_id, name.replace("New ", ""))
-    :other_owner => book.correct("M-7412", ModelForm { ..saved, owner_id: book.owner_of("M-7655") })
-    :new_rack => book.correct("M-7412", ModelForm { ..saved, rack: "{saved.rack}1" })
+    :renamed => rename(book.kees, owner_id, "New {name}")
+    :respelled => rename(book.kees, owner_id, name.upper_ascii())
+    :renamed_back => rename(book.kees, owner_id, name.replace("New ", ""))
+    :other_owner => correct_model(book.kees, id, it => { it.owner_id = book.owner_of("M-7655") })
+    :new_rack => correct_model(book.kees, id, it => { it.rack = "{it.rack}1" })
   }
 }
 
@@ -136,16 +136,11 @@ test "of a permission and a rename at the same moment, exactly one is saved" wit
     (id, owner_id) = (book.id("M-7412"), book.owner_of("M-7412"))
     permitting = Server.answers.record(seen_now(book.ann, id), waddenlijn, says(:scrap))
     change = Edit.of(ClientDetails { name: waddenlijn }, ClientDetails { name: "Other BV" })
-    simulate(only: [], () => {
-      is_saved = tasks.map_index(2, i => {
-        if i == 0 { return book.ann.post_call(permitting).status() == 200 }
-        book.kees.post_call(Server.clients.update(owner_id, change)).status() == 200
-      })
-
-      model = shown(book.kees, id)
-      expect is_saved[0] != is_saved[1] and (model.standing == :to_scrap) == is_saved[0]
-      expect (model.owner == waddenlijn) == is_saved[0]
-    })
+    renaming = Server.clients.update(owner_id, change)
+    is_saved = race((book.ann, permitting), (book.kees, renaming)).map(status => status == 200)
+    model = shown(book.kees, id)
+    expect is_saved[0] != is_saved[1] and (model.standing == :to_scrap) == is_saved[0]
+    expect (model.owner == waddenlijn) == is_saved[0]
   })
 }
 
@@ -167,7 +162,7 @@ table Clockwork | shift: Duration {
 fn rename_in_turn(book: Example, renames: [(Clockwork, Alias)]) {
   for (clock, alias) in renames {
     move_clock(clock.shift)
-    book.rename(book.owner_of("M-7412"), alias.name)
+    rename(book.kees, book.owner_of("M-7412"), alias.name)
   }
 }
 

@@ -1,17 +1,10 @@
-import tasks
 import test_tabs { css }
-import server/scenarios { TestClient, wait }
-import ./helpers/samples { date, march_1 }
+import server/scenarios { wait }
+import ./helpers/samples { date }
 import ./helpers/screens { bar, figures }
-import ./helpers/steps { add_ferry, answer_for, seen_now }
+import ./helpers/steps { add_ferry, add_need, answer_for, mark_as, move_work_in, race, work_called }
 import ./helpers/team { chief, manager, signed_in }
 import ./main { play }
-import ./workshop
-
-pub fn add_need(kees: TestClient, length: NeededLength, title: Str = "Dredger") -> ShownNeed {
-  kees.send(Server.space.add(NeedForm { title, length, due: march_1 }))
-  copy (kees.send(Server.space.overview()).needs.last() else never).need
-}
 
 test "space goes from missing to promised, and is only freed when the hull leaves"
     with scenarios, test_tabs {
@@ -45,9 +38,11 @@ test "work that moves in uses up freed space, and leaves the rest for the next"
     kees = chief()
     id = add_ferry(kees)
     answer_for(manager(), id, :scrap)
-    kees.send(Server.space.move_in(Seen.of(add_need(kees, 1))))  // Nothing is free yet.
-    kees.send(Server.workshop.mark(seen_now(kees, id), :scrapped))
-    _ = (add_need(kees, 4), add_need(kees, 5, title: "Tug"))
+    add_need(kees, "Dredger", 1)
+    move_work_in(kees, "Dredger")  // Nothing is free yet.
+    mark_as(kees, id, :scrapped)
+    add_need(kees, "Dredger", 4)
+    add_need(kees, "Tug", 5)
 
     tab = kees.open_tab("/workshop")
     tab.click("Move in Dredger")
@@ -62,32 +57,30 @@ test "work that moves in uses up freed space, and leaves the rest for the next"
 
 test "two chiefs who move work in at the same moment don't share the freed space" with scenarios {
   play(() => {
-    chiefs = [chief(), chief("Piet")]
-    id = add_ferry(chiefs[0])
+    (kees, piet) = (chief(), chief("Piet"))
+    id = add_ferry(kees)
     answer_for(manager(), id, :scrap)
-    chiefs[0].send(Server.workshop.mark(seen_now(chiefs[0], id), :scrapped))
-    (dredger, tug) = (add_need(chiefs[0], 4), add_need(chiefs[0], 5, title: "Tug"))
+    mark_as(kees, id, :scrapped)
+    add_need(kees, "Dredger", 4)
+    add_need(kees, "Tug", 5)
     is_same_work = each(true, false)
-    waiting = [copy dredger, if is_same_work { dredger } else { tug }]
-    simulate(only: [], () => {
-      statuses = tasks.map_index(
-        2,
-        i => chiefs[i].post_call(Server.space.move_in(Seen.of(waiting[i]))).status(),
-      )
-      shown = chiefs[0].send(Server.space.overview()).balance
-      if is_same_work {
-        expect statuses.sorted() == [200, 400] and shown.freed == 2.5 and shown.needed == 5
-      } else {
-        expect statuses == [200, 200] and shown.freed == 0 and shown.needed == 0
-      }
-    })
+    moving = ["Dredger", if is_same_work { "Dredger" } else { "Tug" }].map(
+      title => Server.space.move_in(Seen.of(work_called(kees, title)))
+    )
+    statuses = race((kees, moving[0]), (piet, moving[1]))
+    shown = kees.send(Server.space.overview()).balance
+    if is_same_work {
+      expect statuses.sorted() == [200, 400] and shown.freed == 2.5 and shown.needed == 5
+    } else {
+      expect statuses == [200, 200] and shown.freed == 0 and shown.needed == 0
+    }
   })
 }
 
 test "late work can still be edited, and removed" with scenarios, test_tabs {
   play(() => {
     kees = chief()
-    _ = add_need(kees, 4)
+    add_need(kees, "Dredger", 4)
     wait(24h)
     tab = kees.open_tab("/workshop")
     tab.click("Edit Dredger")
@@ -104,7 +97,8 @@ test "late work can still be edited, and removed" with scenarios, test_tabs {
 test "work can't move in twice, or be asked for in the past" with scenarios {
   play(() => {
     kees = chief()
-    seen = Seen.of(add_need(kees, 4))
+    add_need(kees, "Dredger", 4)
+    seen = Seen.of(work_called(kees, "Dredger"))
     kees.send(Server.space.move_in(seen))
     expect kees.send(Server.space.move_in(seen)) fails e
       and e.message == "Dredger has already moved in."
@@ -117,7 +111,9 @@ test "work can't move in twice, or be asked for in the past" with scenarios {
 
 test "only the chief changes the space that's needed" with scenarios {
   play(() => {
-    waiting = add_need(chief(), 4)
+    kees = chief()
+    add_need(kees, "Dredger", 4)
+    waiting = work_called(kees, "Dredger")
     (seen, change) = (Seen.of(waiting), Edit.of(waiting.form, waiting.form))
     for other in [manager(), signed_in("admin")] {
       expect other.send(Server.space.add(waiting.form)) fails e and e.kind is :forbidden

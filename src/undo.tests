@@ -1,4 +1,3 @@
-import tasks
 import test_tabs { css }
 import server/backend
 import server/scenarios { TestClient, kill, move_clock, start, wait }
@@ -9,11 +8,14 @@ import ./client { Client, Rename }
 import ./example { Example }
 import ./helpers/samples { date, ferry, march_1, says }
 import ./helpers/screens { days, figures, question }
-import ./helpers/steps { answer_for, record_for, seen_now, shown, undo_for }
+import ./helpers/steps {
+  add_need, answer_for, correct_model, mark_as, race, record_for, rename, seen_now, shown, undo_for,
+  withdraw_for,
+}
 import ./helpers/team { signed_in }
 import ./history
 import ./main { play }
-import ./models { ModelForm }
+import ./models
 import ./people
 import ./workshop
 
@@ -104,9 +106,9 @@ test "only a new answer can be undone, even by whoever made the last change" wit
     match last {
       :entry => {}
       :undo => undo_for(book.ann, id)
-      :withdrawal => book.ann.send(Server.answers.withdraw(seen_now(book.ann, id)))
-      :correction => book.correct("M-7412", ModelForm { ..book.form("M-7412"), rack: "B" })
-      :test_done => book.mark("M-7412", :tested)
+      :withdrawal => withdraw_for(book.ann, id)
+      :correction => correct_model(book.kees, id, it => { it.rack = "B" })
+      :test_done => mark_as(book.kees, id, :tested)
     }
 
     admin.send(Server.people.set_role(book.kees.send(Server.account.me()).id, :manager))
@@ -127,28 +129,19 @@ test "of an undo and any other change at the same moment, exactly one stands" wi
     (seen, owner) = (seen_now(book.ann, id), shown(book.ann, id).owner)
     undone = Status.answered(says(keep_till_september))
     rivals = [Status.gone(:scrapped, march_1), :answered(olsens_promise), undone]
-    simulate(only: [], () => {
-      is_saved = tasks.map_index(2, i => {
-        reply = match (i, rival) {
-          (1, 0) => book.kees.post_call(Server.workshop.mark(seen, :scrapped))
-          (1, 1) => book.bo.post_call(Server.answers.record(seen, owner, olsens_promise))
-          else => book.ann.post_call(Server.undo.apply(seen))
-        }
+    undoing = (copy book.ann, Server.undo.apply(seen))
+    is_saved = race(undoing, match rival {
+      0 => (copy book.kees, Server.workshop.mark(seen, :scrapped))
+      1 => (copy book.bo, Server.answers.record(seen, owner, olsens_promise))
+      else => undoing
+    }).map(status => status == 200)
 
-        reply.status() == 200
-      })
-
-      expect is_saved[0] != is_saved[1] and shown(book.kees, id).stamp.revision == 4
-      expect shown(book.kees, id).status == if is_saved[0] { undone } else { rivals[rival] }
-    })
+    expect is_saved[0] != is_saved[1] and shown(book.kees, id).stamp.revision == 4
+    expect shown(book.kees, id).status == if is_saved[0] { undone } else { rivals[rival] }
   })
 }
 
 // ## Going back to a permission to scrap
-
-fn scrap(user: TestClient, id: Str) {
-  user.send(Server.workshop.mark(seen_now(user, id), :scrapped))
-}
 
 test "an undo doesn't bring back a permission that a booking canceled" with scenarios {
   play(() => {
@@ -164,7 +157,7 @@ test "an undo doesn't bring back a permission that a booking canceled" with scen
     undo_for(book.ann, id)
     expect shown(book.kees, id).standing == :booked
     expect undo_for(book.ann, id) fails _
-    expect scrap(book.kees, id) fails _
+    expect mark_as(book.kees, id, :scrapped) fails _
   })
 }
 
@@ -175,7 +168,7 @@ test "a permission that comes back has its old recorder, who still can't scrap o
     id = book.id("M-7731")
     answer_for(book.bo, id, :scrap)
     for rack in ["C", "D"] {
-      book.correct("M-7731", ModelForm { ..book.form("M-7731"), rack })
+      correct_model(book.kees, id, it => { it.rack = rack })
       for mistake in [keep_till_september, :scrap] {
         answer_for(book.ann, id, mistake)
         undo_for(book.ann, id)
@@ -183,8 +176,9 @@ test "a permission that comes back has its old recorder, who still can't scrap o
     }
 
     for person in [book.ann_id, book.bo_id] { admin.send(Server.people.set_role(person, :chief)) }
-    expect scrap(book.bo, id) fails e and e.message.contains("You recorded its permission yourself")
-    scrap(each(book.ann, book.kees), id)
+    expect mark_as(book.bo, id, :scrapped) fails e
+      and e.message.contains("You recorded its permission yourself")
+    mark_as(each(book.ann, book.kees), id, :scrapped)
     expect book.space() == "8.20 freed, 0.00 promised, 0.00 missing"
   })
 }
@@ -193,19 +187,19 @@ test "an undo brings back a permission only under the name that it stood under" 
   play(() => {
     book = Example()
     (tanker, carrier, owner_id) = (book.id("M-7655"), book.id("M-7902"), book.owner_of("M-7655"))
-    book.rename(owner_id, "Nordkapp Shipping")
+    rename(book.kees, owner_id, "Nordkapp Shipping")
     wait(1s)
     answer_for(book.bo, tanker, :scrap)
     answer_for(book.bo, carrier, collect_by_march_20)
     for id in [tanker, carrier] { answer_for(book.ann, id, keep_till_september) }
     for name in ["Sydkapp", "Nordkapp Tankers"] {
-      book.rename(owner_id, name)
+      rename(book.kees, owner_id, name)
       expect refusal(book, book.ann, tanker)
         == "The permission to scrap M-7655 was given under the name Nordkapp Shipping, so an undo can't bring it back. Ask the owner for a new permission."
     }
 
     undo_for(book.ann, carrier)
-    book.rename(owner_id, "Nordkapp Shipping")
+    rename(book.kees, owner_id, "Nordkapp Shipping")
     undo_for(book.ann, tanker)
     expect [tanker, carrier].map(id => shown(book.kees, id).standing) == [:to_scrap, :to_collect]
   })
@@ -219,12 +213,12 @@ test "an undo brings back no permission under a new name, though the clock was s
     answer_for(book.bo, id, :scrap)
     answer_for(book.ann, id, keep_till_september)
     move_clock(-1h)
-    book.rename(owner_id, "Other BV")
+    rename(book.kees, owner_id, "Other BV")
     expect refusal(book, book.ann, id)
       == "The permission to scrap M-7412 was given under the name Waddenlijn Veerdiensten, so an undo can't bring it back. Ask the owner for a new permission."
-    expect scrap(book.kees, id) fails _
+    expect mark_as(book.kees, id, :scrapped) fails _
 
-    book.rename(owner_id, "Waddenlijn Veerdiensten")
+    rename(book.kees, owner_id, "Waddenlijn Veerdiensten")
     undo_for(book.ann, id)
     expect shown(book.kees, id).standing == :to_scrap
   })
@@ -271,7 +265,7 @@ test "an undone mistake leaves an idle model idle, and back on the call list"
   )
   play(() => {
     book = Example()
-    book.need("Dredger", 7, "04-01")
+    add_need(book.kees, "Dredger", 7, due: "04-01")
     id = book.id("M-7412")
     answer_for(book.ann, id, mistake)
     tab = book.ann.open_tab("/")
@@ -294,7 +288,7 @@ test "the question names the answer that would come back, and only a yes brings 
     with scenarios, test_tabs {
   play(() => {
     book = Example()
-    book.need("Dredger", 17, "04-01")
+    add_need(book.kees, "Dredger", 17, due: "04-01")
     id = book.id("M-7655")
     record_for(book.bo, id, olsens_promise)
     answer_for(book.ann, id, keep_till_september)
@@ -353,7 +347,7 @@ test "the button is its recorder's alone, on two pages, through a restart and un
   play(() => {
     book = Example()
     (id, pages) = (book.id("M-8016"), pages_of(book, "M-8016"))
-    book.need("Dredger", 7, "04-01")
+    add_need(book.kees, "Dredger", 7, due: "04-01")
     book.promise("M-7655", "05-01")
     answer_for(book.ann, id, keep_till_september)
     for other in [book.bo, book.kees, signed_in("admin")] {
@@ -392,8 +386,8 @@ test "a yes saves nothing, and says why, if the model has changed since the ques
     match each(Meanwhile.all) {
       :bos_answer => answer_for(book.bo, id, keep_till_september)
       :anns_answer => answer_for(book.ann, id, keep_till_september)
-      :new_rack => book.correct("M-7412", ModelForm { ..book.form("M-7412"), rack: "B" })
-      :collected => book.kees.send(Server.workshop.mark(seen_now(book.kees, id), :collected))
+      :new_rack => correct_model(book.kees, id, it => { it.rack = "B" })
+      :collected => mark_as(book.kees, id, :collected)
     }
 
     changed = shown(book.kees, id)

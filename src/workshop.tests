@@ -1,18 +1,17 @@
-import calls { Edit }
-import tasks
 import test_tabs { css }
 import server/scenarios { becomes_true, kill, start, wait }
 import ../share/status { Decision, Standing }
 import ./answers
 import ./example { Example }
 import ./helpers/samples { date, ferry_of, march_1, says }
-import ./helpers/steps { add_ferry, answer_for, seen_now, shown }
+import ./helpers/steps {
+  add_ferry, add_need, answer_for, correct_model, mark_as, race, seen_now, shown, withdraw_for,
+}
 import ./helpers/team { chief, manager, signed_in }
 import ./laboratory { Laboratory }
 import ./main { play }
-import ./models { ModelForm }
+import ./models
 import ./people
-import ./space { NeedForm, add_need }
 
 test "the chief carries out each kind of answer" with scenarios, test_tabs {
   (decision, queue, button, standing) = each(
@@ -74,21 +73,11 @@ test "of a booking and a scrapping at the same moment, exactly one stands" with 
     id = add_ferry(kees)
     answer_for(anouk, id, :scrap)
     seen = seen_now(kees, id)
-    simulate(only: [], () => {
-      is_saved = tasks.map_index(2, i => {
-        reply = if i == 0 {
-          kees.post_call(Server.workshop.mark(seen, :scrapped))
-        } else {
-          anouk.post_call(Server.answers.record(seen, "Maas Ferries", says(:new_test(march_1))))
-        }
-
-        reply.status() == 200
-      })
-
-      expect is_saved[0] != is_saved[1]
-      expect shown(kees, id).standing
-        == if is_saved[0] { Standing.scrapped } else { Standing.booked }
-    })
+    scrapping = Server.workshop.mark(seen, :scrapped)
+    booking = Server.answers.record(seen, "Maas Ferries", says(:new_test(march_1)))
+    is_saved = race((kees, scrapping), (anouk, booking)).map(status => status == 200)
+    expect is_saved[0] != is_saved[1]
+    expect shown(kees, id).standing == if is_saved[0] { Standing.scrapped } else { Standing.booked }
   })
 }
 
@@ -100,7 +89,7 @@ test "a permission doesn't come back when the booking is withdrawn, or after a r
     answer_for(anouk, id, :scrap)
     old_screen = seen_now(kees, id)
     answer_for(anouk, id, :new_test(march_1))
-    anouk.send(Server.answers.withdraw(seen_now(anouk, id)))
+    withdraw_for(anouk, id)
     kill()
     start([])
     for seen in [old_screen, seen_now(kees, id)] {
@@ -117,7 +106,7 @@ test "nobody but the chief is offered scrapping, or can ask for it" with scenari
     other = if each(true, false) { anouk } else { signed_in("admin") }
     tab = other.open_tab("/workshop")
     expect tab.is_visible("M-1 Ferry") and not tab.is_visible("Mark M-1 scrapped")
-    expect other.send(Server.workshop.mark(seen_now(other, id), :scrapped)) fails e
+    expect mark_as(other, id, :scrapped) fails e
       and e.message == "Only the workshop chief can do that."
   })
 }
@@ -128,7 +117,7 @@ test "a manager who is made chief can't scrap on their own permission, though it
     book = Example()
     id = book.id("M-7655")
     answer_for(book.ann, id, :scrap)
-    book.correct("M-7655", ModelForm { ..book.form("M-7655"), rack: "B" })
+    correct_model(book.kees, id, it => { it.rack = "B" })
     signed_in("admin").send(Server.people.set_role(book.ann_id, :chief))
     tab = book.ann.open_tab("/workshop")
     tab.click("Mark M-7655 scrapped")
@@ -141,7 +130,7 @@ test "a manager who is made chief can't scrap on their own permission, though it
     is_recorded_again = each(true, false)
     if is_recorded_again { answer_for(book.bo, id, :scrap) }
     scrapper = if is_recorded_again { book.ann } else { book.kees }
-    scrapper.send(Server.workshop.mark(seen_now(scrapper, id), :scrapped))
+    mark_as(scrapper, id, :scrapped)
   })
 }
 
@@ -150,11 +139,9 @@ test "the chief can't pass a permission to another hull by renumbering" with sce
     kees = chief()
     id = add_ferry(kees)
     answer_for(manager(), id, :scrap)
-    saved = kees.send(Server.models.one(id)).form
-    renumbering = Edit.of(saved, ModelForm { ..saved, number: "M-2" })
-    expect kees.send(Server.models.correct(id, renumbering)) fails e
+    expect correct_model(kees, id, it => { it.number = "M-2" }) fails e
       and e.message.contains("withdraw the answer first")
-    _ = kees.send(Server.models.correct(id, Edit.of(saved, ModelForm { ..saved, rack: "C" })))
+    correct_model(kees, id, it => { it.rack = "C" })
     expect shown(kees, id).standing == :to_scrap
   })
 }
@@ -174,10 +161,10 @@ test "a model that's struck out gives up its number" with scenarios, test_tabs {
 test "the shelves show each hull to scale, until it has really left" with scenarios, test_tabs {
   play(() => {
     lab = Laboratory()
-    _ = add_need(lab.kees, 13)
+    add_need(lab.kees, "Dredger", 13)
     answer_for(lab.anouk, lab.id(:tanker), :scrap)
     answer_for(lab.anouk, lab.id(:yacht), :scrap)
-    lab.kees.send(Server.workshop.mark(seen_now(lab.kees, lab.id(:yacht)), :scrapped))
+    mark_as(lab.kees, lab.id(:yacht), :scrapped)
 
     tab = lab.kees.open_tab("/shelves")
     expect tab.is_visible("3 hulls on 18.10 m of shelf")
@@ -201,7 +188,7 @@ test "the chief has to look again if the permission isn't the one that they saw"
     answer_for(anouk, id, :scrap)
     expect kees.send(Server.workshop.mark(old_screen, :scrapped)) fails e
       and e.code == "changed_elsewhere"
-    kees.send(Server.workshop.mark(seen_now(kees, id), :scrapped))
+    mark_as(kees, id, :scrapped)
   })
 }
 
@@ -211,8 +198,8 @@ test "the workshop's jobs are soonest first, and a client's models longest idle 
     lab = Laboratory()
     answer_for(lab.anouk, lab.id(:tanker), :collect(date("2027-06-01")))
     answer_for(lab.anouk, lab.id(:tug), :collect(date("2027-04-01")))
-    lab.kees.send(Server.space.add(NeedForm { title: "Barge", length: 2, due: date("2027-09-01") }))
-    _ = add_need(lab.kees, 9)
+    add_need(lab.kees, "Barge", 2, due: "09-01")
+    add_need(lab.kees, "Dredger", 9)
 
     tab = lab.kees.open_tab("/workshop")
     expect tab.texts(css(".queue-collections a")) == ["M-3 tug", "M-2 tanker"]
