@@ -7,6 +7,7 @@ import ../share/job_titles { Role }
 import ./account
 import ./answers
 import ./contacts { ContactForm }
+import ./helpers/books { Book, small_book }
 import ./helpers/samples { ferry_of, headings, march_1 }
 import ./helpers/steps {
   add_client, add_need, answer_for, correct_model, enter_return, mark_as, move_work_in, seen_now,
@@ -15,7 +16,6 @@ import ./helpers/steps {
 import ./helpers/team { invited, signed_in }
 import ./history
 import ./importing
-import ./laboratory { Laboratory }
 import ./main { play }
 import ./models { ModelForm }
 import ./people
@@ -33,21 +33,21 @@ test "each route is only for the roles that it's meant for" with scenarios {
 test "someone who has left can't use colleagues' ids, or hear more on an open page"
     with scenarios, test_tabs {
   play(() => {
-    (lab, (leaver, leaver_id)) =
-      (Laboratory(), invited("Bram", each(Role.manager, Role.chief, Role.admin)))
-    id = lab.id(:ferry)
-    answer_for(lab.anouk, id, :scrap)
+    (book, (leaver, leaver_id)) =
+      (small_book(), invited("Bram", each(Role.manager, Role.chief, Role.admin)))
+    id = book.id("M-4")
+    answer_for(book.ann, id, :scrap)
     (seen, tab) = (seen_now(leaver, id), leaver.open_tab("/models/{id}"))
     expect tab.screen().contains("gave permission")
 
     signed_in("admin").send(Server.people.set_disabled(leaver_id, true))
     expect leaver.send(Server.models.one(id)) fails e and e.kind is :signed_out
     expect leaver.send(Server.history.of_model(id)) fails e and e.kind is :signed_out
-    expect leaver.send(Server.contacts.file(lab.maas)) fails e and e.kind is :signed_out
+    expect leaver.send(Server.contacts.file(book.owner_of("M-4"))) fails e and e.kind is :signed_out
     expect leaver.send(Server.answers.withdraw(seen)) fails e and e.kind is :signed_out
     expect leaver.send(Server.workshop.mark(seen, :scrapped)) fails e and e.kind is :signed_out
 
-    answer_for(lab.anouk, id, :new_test(march_1))
+    answer_for(book.ann, id, :new_test(march_1))
     wait(90s)
     expect not tab.screen().contains("booked")
   })
@@ -55,11 +55,12 @@ test "someone who has left can't use colleagues' ids, or hear more on an open pa
 
 test "a new role counts at once, in a session that's already open" with scenarios {
   play(() => {
-    (lab, (bram, bram_id)) = (Laboratory(), invited("Bram"))
-    id = lab.id(:ferry)
-    expect bram.send(Server.contacts.file(lab.maas)) is not none
+    (book, (bram, bram_id)) = (small_book(), invited("Bram"))
+    maas = book.owner_of("M-4")
+    id = book.id("M-4")
+    expect bram.send(Server.contacts.file(maas)) is not none
     signed_in("admin").send(Server.people.set_role(bram_id, :chief))
-    expect bram.send(Server.contacts.file(lab.maas)) is none
+    expect bram.send(Server.contacts.file(maas)) is none
     expect answer_for(bram, id, :scrap) fails e and e.kind is :forbidden
   })
 }
@@ -69,53 +70,53 @@ test "a new role counts at once, in a session that's already open" with scenario
 test "only an administrator can tell what a colleague's email address is" with scenarios {
   set_time_limit(5m)
   two_worlds.run(play, worlds => {
-    (admin, lab) = (signed_in("admin"), Laboratory())
+    (admin, book) = (signed_in("admin"), small_book())
     _ = worlds.secretly_either(
       owner: admin,
-      outsiders: [copy lab.anouk, copy lab.kees, anonymous()],
-      () => admin.post_call(Server.people.invite("Ann", "ann@example.com", :manager)),
-      () => admin.post_call(Server.people.invite("Ann", "amy@example.com", :manager)),
+      outsiders: [copy book.ann, copy book.kees, anonymous()],
+      () => admin.post_call(Server.people.invite("Cas", "cas@example.com", :manager)),
+      () => admin.post_call(Server.people.invite("Cas", "cor@example.com", :manager)),
     )
 
-    send_hard_writes(lab, [copy lab.anouk, copy lab.kees, anonymous()])
+    send_hard_writes(book, [copy book.ann, copy book.kees, anonymous()])
   })
 }
 
 test "only account managers can tell what's in a client's file" with scenarios {
   set_time_limit(5m)
   two_worlds.run(play, worlds => {
-    lab = Laboratory()
-    add_need(lab.kees, "Dredger", 5)
+    book = small_book()
+    maas = book.owner_of("M-4")
+    add_need(book.kees, "Dredger", 5)
     _ = worlds.secretly(
-      owner: lab.anouk,
-      outsiders: [copy lab.kees, signed_in("admin"), anonymous()],
+      owner: book.ann,
+      outsiders: [copy book.kees, signed_in("admin"), anonymous()],
       () => {
         entered = ContactForm { person: "Mrs Visser" }
-        _ = lab.anouk.send(Server.contacts.update(lab.maas, Edit.of(ContactForm {}, entered)))
-        lab.anouk.post_call(Server.contacts.add_note(lab.maas, "They plan a new ship.", march_1))
+        _ = book.ann.send(Server.contacts.update(maas, Edit.of(ContactForm {}, entered)))
+        book.ann.post_call(Server.contacts.add_note(maas, "They plan a new ship.", march_1))
       },
     )
 
-    send_hard_writes(lab, [copy lab.kees, signed_in("admin"), anonymous()])
+    send_hard_writes(book, [copy book.kees, signed_in("admin"), anonymous()])
   })
 }
 
 // two_worlds can't make up arguments for these five, so each outsider sends them in the scene. All
 // are about Maas Ferries, and each works for one role.
-fn send_hard_writes(lab: Laboratory, outsiders: [TestClient]) {
-  (id, row) = (lab.id(:ferry), "M-9;Barge;Maas Ferries;2;2020-01-02")
-  saved = lab.kees.send(Server.models.one(id)).form
+fn send_hard_writes(book: Book, outsiders: [TestClient]) {
+  (id, row) = (book.id("M-4"), "M-9;Barge;Maas Ferries;2;2020-01-02")
+  saved = book.form("M-4")
   change = Edit.of(saved, ModelForm { ..saved, rack: "C" })
-  tug = lab.kees.send(Server.models.one(lab.id(:tug))).form
-  answer_for(lab.anouk, lab.id(:tug), :collect(march_1))
-  mark_as(lab.kees, lab.id(:tug), :collected)
-  collection = Seen.of(lab.kees.send(Server.models.last_collected(tug.number)))
+  tug = book.form("M-3")
+  book.send_off("M-3", :collected)
+  collection = Seen.of(book.kees.send(Server.models.last_collected(tug.number)))
   for outsider in outsiders {
-    answer_for(lab.anouk, id, :collect(march_1))
-    answer_for(lab.anouk, id, :scrap)
+    answer_for(book.ann, id, :collect(march_1))
+    answer_for(book.ann, id, :scrap)
     role = some(outsider.send(Server.account.me()).role) catch _ { none }
-    undoing = outsider.post_call(Server.undo.apply(seen_now(lab.anouk, id)))
-    withdrawing = outsider.post_call(Server.answers.withdraw(seen_now(lab.anouk, id)))
+    undoing = outsider.post_call(Server.undo.apply(seen_now(book.ann, id)))
+    withdrawing = outsider.post_call(Server.answers.withdraw(seen_now(book.ann, id)))
     correcting = outsider.post_call(Server.models.correct(id, change))
     pasting = outsider.post_call(Server.importing.paste("{headings}{row}"))
     returning = outsider.post_call(Server.models.bring_back(tug, collection))

@@ -1,12 +1,12 @@
 import test_tabs { css }
 import server/scenarios { wait }
 import ../share/status { Standing }
+import ./helpers/books { Book, small_book }
 import ./helpers/samples { ferry_of, march_1, says }
 import ./helpers/steps {
   add_ferry, add_need, answer_for, hand_over, shown, withdraw_for, work_called,
 }
-import ./helpers/team { chief, invited, manager, signed_in }
-import ./laboratory { Laboratory }
+import ./helpers/team { chief, manager, signed_in }
 import ./main { play }
 import ./models
 import ./people
@@ -81,29 +81,30 @@ test "neither the chief nor an administrator records or withdraws an answer" wit
 
 test "a colleague's answer about another model doesn't close the form" with scenarios, test_tabs {
   play(() => {
-    lab = Laboratory()
-    add_need(lab.kees, "Dredger", 9)
-    tab = lab.anouk.open_tab("/")
+    book = small_book()
+    add_need(book.kees, "Dredger", 9)
+    tab = book.ann.open_tab("/")
     tab.click("Record answer for M-2")
     tab.type("Day of the test", "2027-04-09")
-    answer_for(manager("Bram"), lab.id(:yacht), :scrap)  // So M-2 is no longer needed.
+    answer_for(book.bo, book.id("M-1"), :scrap)  // So M-2 is no longer needed.
     wait(20s)
     tab.type("Who told you?", "Mr Olsen")
     tab.click("Record it")
-    expect shown(lab.anouk, lab.id(:tanker)).standing == :booked
+    expect shown(book.ann, book.id("M-2")).standing == :booked
   })
 }
 
-// Each of these takes the tug off Anouk's call list, and leaves the tug itself as it was.
+// Each of these takes the tug off Ann's call list, and leaves the tug itself as it was.
 type Meanwhile = other_promise | less_work | older_model | client_handed_over
 
-fn Meanwhile.happen(self, lab: Laboratory) {
+fn Meanwhile.happen(self, book: Book) {
   match self {
-    :other_promise => answer_for(lab.anouk, lab.id(:yacht), :scrap)
-    :less_work => lab.kees.send(Server.space.remove(Seen.of(work_called(lab.kees, "Dredger"))))
-    :older_model =>
-      _ = lab.kees.send(Server.models.add(ferry_of(lab.maas, number: "M-5", tested: "2001-01-01")))
-    :client_handed_over => hand_over(lab.kees, lab.maas, invited("Bram").1)
+    :other_promise => answer_for(book.ann, book.id("M-1"), :scrap)
+    :less_work => book.kees.send(Server.space.remove(Seen.of(work_called(book.kees, "Dredger"))))
+    :older_model => _ = book.kees.send(
+      Server.models.add(ferry_of(book.owner_of("M-4"), number: "M-5", tested: "2001-01-01"))
+    )
+    :client_handed_over => hand_over(book.kees, book.owner_of("M-4"), book.bo_id)
   }
 }
 
@@ -111,59 +112,65 @@ test "on any screen, an answer is saved as it was typed, whatever else changes m
     with scenarios, test_tabs {
   set_time_limit(2m)
   play(() => {
-    lab = Laboratory()
-    add_need(lab.kees, "Dredger", 16)
-    id = lab.id(:tug)
-    screens: List<Text> = ["/?only_mine=true", "/clients/{lab.maas}", "/models/{id}", "/workshop"]
+    book = small_book()
+    add_need(book.kees, "Dredger", 16)
+    id = book.id("M-3")
+    screens: List<Text> = [
+      "/?only_mine=true",
+      "/clients/{book.owner_of("M-4")}",
+      "/models/{id}",
+      "/workshop",
+    ]
     screen = screens[each(0..4)]
-    if screen == "/workshop" { answer_for(lab.anouk, id, :collect(march_1)) }
-    tab = lab.anouk.open_tab(screen)
+    if screen == "/workshop" { answer_for(book.ann, id, :collect(march_1)) }
+    tab = book.ann.open_tab(screen)
     tab.click("Record answer for M-3")
     tab.type("Day of the test", "2027-03-01")
     tab.type("Who told you?", "Mrs Visser")
-    each(Meanwhile.all).happen(lab)
+    each(Meanwhile.all).happen(book)
     wait(20s)
     tab.click("Record it")
-    expect shown(lab.anouk, id).status == :answered(says(:new_test(march_1)))
+    expect shown(book.ann, id).status == :answered(says(:new_test(march_1)))
   })
 }
 
 test "a form about an absent colleague's client stays open when the colleague comes back"
     with scenarios, test_tabs {
   play(() => {
-    (lab, admin, (_, bram_id)) = (Laboratory(), signed_in("admin"), invited("Bram"))
-    add_need(lab.kees, "Dredger", 6)
-    hand_over(lab.kees, lab.maas, bram_id)
-    admin.send(Server.people.set_disabled(bram_id, true))
-    tab = lab.anouk.open_tab("/?only_mine=true")
+    (book, admin) = (small_book(), signed_in("admin"))
+    add_need(book.kees, "Dredger", 6)
+    hand_over(book.kees, book.owner_of("M-4"), book.bo_id)
+    admin.send(Server.people.set_disabled(book.bo_id, true))
+    tab = book.ann.open_tab("/?only_mine=true")
     tab.click("Record answer for M-4")
     tab.type("Day of the test", "2027-03-01")
     tab.type("Who told you?", "Mrs Visser")
-    admin.send(Server.people.set_disabled(bram_id, false))
+    admin.send(Server.people.set_disabled(book.bo_id, false))
     wait(20s)
     tab.click("Record it")
-    expect shown(lab.anouk, lab.id(:ferry)).standing == :booked
+    expect shown(book.ann, book.id("M-4")).standing == :booked
   })
 }
 
 test "a form on the call list hears of a booking, and the list catches up once it's closed"
     with scenarios, test_tabs {
   play(() => {
-    lab = Laboratory()
-    add_need(lab.kees, "Dredger", 6)
-    (id, tab) = (lab.id(:ferry), lab.anouk.open_tab("/"))
+    book = small_book()
+    add_need(book.kees, "Dredger", 6)
+    (id, tab) = (book.id("M-4"), book.ann.open_tab("/"))
     tab.click("Record answer for M-4")
     tab.click("We may scrap it")
     tab.type("Who told you?", "Mr Smit")
-    answer_for(manager("Bram"), id, :new_test(march_1))
+    answer_for(book.bo, id, :new_test(march_1))
     wait(20s)
     expect tab.is_visible("This cancels the test that's booked.")
     tab.click("Record it")
-    expect shown(lab.kees, id).standing == :booked
+    expect shown(book.kees, id).standing == :booked
 
     insists = each(true, false)
     tab.click(if insists { "Record it" } else { "Cancel" })
-    expect shown(lab.kees, id).standing == if insists { Standing.to_scrap } else { Standing.booked }
+    expect shown(book.kees, id).standing
+      == if insists { Standing.to_scrap } else { Standing.booked }
     expect tab.texts(css(".model-list a")).join(", ") == if insists { "" } else { "M-2 tanker" }
   })
 }
@@ -171,13 +178,13 @@ test "a form on the call list hears of a booking, and the list catches up once i
 test "the call list doesn't stay still for a form that was left by going back"
     with scenarios, test_tabs {
   play(() => {
-    lab = Laboratory()
-    add_need(lab.kees, "Dredger", 6)
-    tab = lab.anouk.open_tab("/")
+    book = small_book()
+    add_need(book.kees, "Dredger", 6)
+    tab = book.ann.open_tab("/")
     tab.click("Maas Ferries")
     tab.click("Record answer for M-4")
     tab.back()
-    answer_for(lab.anouk, lab.id(:ferry), :new_test(march_1))
+    answer_for(book.ann, book.id("M-4"), :new_test(march_1))
     wait(20s)
     expect tab.texts(css(".model-list a")) == ["M-2 tanker"]
   })

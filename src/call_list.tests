@@ -3,12 +3,11 @@ import server/scenarios { anonymous, day, wait }
 import ../share/status { Decision }
 import ./account
 import ./contacts
-import ./example { Example }
+import ./helpers/books { Book, example_book, small_book }
 import ./helpers/samples { date, ferry_of, march_1 }
 import ./helpers/screens { figures }
-import ./helpers/steps { add_need, answer_for, hand_over, shown }
+import ./helpers/steps { add_need, answer_for, hand_over }
 import ./helpers/team { id_of, invited, signed_in }
-import ./laboratory { Laboratory }
 import ./main { play }
 import ./models
 import ./people
@@ -25,13 +24,13 @@ test "a new book says why there's nobody to call" with scenarios, test_tabs {
 
 test "the list has just enough of the longest idle models, by owner" with scenarios, test_tabs {
   play(() => {
-    lab = Laboratory()
-    add_need(lab.kees, "Dredger", 16)
-    tab = lab.anouk.open_tab("/")
+    book = small_book()
+    add_need(book.kees, "Dredger", 16)
+    tab = book.ann.open_tab("/")
     expect asked(tab) == "Maas Ferries, M-4 ferry, M-3 tug, Fjord Tankers, M-2 tanker"
     expect tab.texts(css(".call .badge")) == ["Would free 8.90 m", "Would free 9.20 m"]
     expect tab.is_visible("Ask 2 owners about 3 models to find 16.00 m.")
-    hand_over(lab.kees, shown(lab.kees, lab.id(:tanker)).owner_id, invited("Bram").1)
+    hand_over(book.kees, book.owner_of("M-2"), book.bo_id)
     tab.click("Only my clients")
     wait(10s)
     expect asked(tab) == "Maas Ferries, M-4 ferry, M-3 tug"
@@ -40,10 +39,10 @@ test "the list has just enough of the longest idle models, by owner" with scenar
 
 test "a promise shortens the list, but isn't called free" with scenarios, test_tabs {
   play(() => {
-    lab = Laboratory()
-    add_need(lab.kees, "Dredger", 9)
-    answer_for(lab.anouk, lab.id(:yacht), :collect(march_1))
-    tab = lab.anouk.open_tab("/")
+    book = small_book()
+    add_need(book.kees, "Dredger", 9)
+    book.promise("M-1", "03-01")
+    tab = book.ann.open_tab("/")
     expect asked(tab) == "Maas Ferries, M-4 ferry"
     tab.click("Record answer for M-4")
     tab.click("We may scrap it")
@@ -56,22 +55,22 @@ test "a promise shortens the list, but isn't called free" with scenarios, test_t
 
 test "a model that's booked or kept gives its place to the next" with scenarios, test_tabs {
   play(() => {
-    lab = Laboratory()
-    add_need(lab.kees, "Dredger", 6)
-    answer_for(lab.anouk, lab.id(:ferry), each(Decision.new_test(march_1), Decision.keep(march_1)))
-    expect asked(lab.anouk.open_tab("/")) == "Fjord Tankers, M-2 tanker"
+    book = small_book()
+    add_need(book.kees, "Dredger", 6)
+    answer_for(book.ann, book.id("M-4"), each(Decision.new_test(march_1), Decision.keep(march_1)))
+    expect asked(book.ann.open_tab("/")) == "Fjord Tankers, M-2 tanker"
   })
 }
 
 test "after their dates, a kept model is listed again and a collection is chased"
     with scenarios, test_tabs {
   play(() => {
-    lab = Laboratory()
-    add_need(lab.kees, "Dredger", 6)
-    answer_for(lab.anouk, lab.id(:ferry), :keep(march_1))
-    answer_for(lab.anouk, lab.id(:tanker), :collect(march_1))
+    book = small_book()
+    add_need(book.kees, "Dredger", 6)
+    answer_for(book.ann, book.id("M-4"), :keep(march_1))
+    book.promise("M-2", "03-01")
     wait(15h)
-    tab = lab.anouk.open_tab("/")
+    tab = book.ann.open_tab("/")
     expect figures(tab) == "6.00 m, 0.00 m, 0.00 m, 6.00 m"
     expect asked(tab) == "Maas Ferries, M-4 ferry"
     expect tab.texts(css(".to-chase .row-text a")) == ["Fjord Tankers", "M-2 tanker"]
@@ -80,9 +79,9 @@ test "after their dates, a kept model is listed again and a collection is chased
 
 test "the list says so if all the idle models are too few" with scenarios, test_tabs {
   play(() => {
-    lab = Laboratory()
-    add_need(lab.kees, "Dredger", 25)
-    expect lab.kees.open_tab("/")
+    book = small_book()
+    add_need(book.kees, "Dredger", 25)
+    expect book.kees.open_tab("/")
       .is_visible("Even if every idle model goes, 3.90 m will still be missing.")
   })
 }
@@ -93,7 +92,7 @@ fn cards(tab: BrowserTab) -> Text { tab.texts(css(".call header :is(h3, small)")
 test "a manager's own list has the clients of a colleague who has gone, until she's back"
     with scenarios, test_tabs {
   play(() => {
-    (book, admin) = (Example(), signed_in("admin"))
+    (book, admin) = (example_book(), signed_in("admin"))
     add_need(book.kees, "Dredger", 17)
     hand_over(book.kees, book.owner_of("M-7412"), book.ann_id)
     (waddenlijn, nordkapp) =
@@ -118,7 +117,7 @@ test "a manager's own list has the clients of a colleague who has gone, until sh
 
 test "a client is on everyone's own list until their manager has joined" with scenarios, test_tabs {
   play(() => {
-    (book, admin) = (Example(), signed_in("admin"))
+    (book, admin) = (example_book(), signed_in("admin"))
     add_need(book.kees, "Dredger", 7, due: "04-01")
     admin.send(Server.people.invite("Bram", "bram@example.com", :manager))
     hand_over(book.kees, book.owner_of("M-7412"), id_of(admin, "Bram"))
@@ -148,7 +147,7 @@ table Fate         | card: Str {
   invited_as_chief | "Needs an account manager"
 }
 
-fn Fate.befall(self, lab: Laboratory) {
+fn Fate.befall(self, book: Book) {
   admin = signed_in("admin")
   if self is :invited | :expired | :withdrawn | :invited_as_chief {
     admin.send(Server.people.invite("Bram", "bram@example.com", :manager))
@@ -156,12 +155,12 @@ fn Fate.befall(self, lab: Laboratory) {
     _ = invited("Bram")
   }
 
-  id = id_of(admin, "Bram")
-  hand_over(lab.kees, lab.maas, id)
+  (maas, id) = (book.owner_of("M-4"), id_of(admin, "Bram"))
+  hand_over(book.kees, maas, id)
   match self {
     :at_work | :invited => {}
     :expired => wait(day * 20)
-    :not_chosen => hand_over(lab.kees, lab.maas, none)
+    :not_chosen => hand_over(book.kees, maas, none)
     :disabled => admin.send(Server.people.set_disabled(id, true))
     :made_chief | :invited_as_chief => admin.send(Server.people.set_role(id, :chief))
     :made_admin => admin.send(Server.people.set_role(id, :admin))
@@ -184,22 +183,23 @@ fn brams_list() -> BrowserTab? {
 test "in each part of the list, a client is either a working manager's or everyone's"
     with scenarios, test_tabs {
   play(() => {
-    (lab, fate) = (Laboratory(), each(Fate.all))
-    add_need(lab.kees, "Dredger", 5)
-    answer_for(lab.anouk, lab.id(:tug), :collect(march_1))
-    barge = lab.kees.send(Server.models.add(ferry_of(lab.maas, number: "M-5")))
-    answer_for(lab.anouk, barge, :collect(date("2027-06-01")))
-    lab.anouk.send(Server.contacts.add_note(lab.maas, "Ring again.", march_1))
-    fate.befall(lab)
+    (book, fate) = (small_book(), each(Fate.all))
+    maas = book.owner_of("M-4")
+    add_need(book.kees, "Dredger", 5)
+    book.promise("M-3", "03-01")
+    barge = book.kees.send(Server.models.add(ferry_of(maas, number: "M-5")))
+    answer_for(book.ann, barge, :collect(date("2027-06-01")))
+    book.ann.send(Server.contacts.add_note(maas, "Ring again.", march_1))
+    fate.befall(book)
     wait(15h)
-    (anouks, brams) = (signed_in("Anouk").open_tab("/?only_mine=true"), brams_list())
+    (anns, brams) = (signed_in("Ann").open_tab("/?only_mine=true"), brams_list())
     for part in ["to-call-back", "to-chase", "to-hurry", "to-ask"] {
       card = css(".{part} header :is(h3, small)")
       expected: List<Text> = ["Maas Ferries", Text(fate.card)]
 
       // Whatever has happened, someone who can ring them has them on their own list.
       if brams is some(his) { expect his.texts(card) == expected }
-      expect anouks.texts(card) == if brams is none or fate is :not_chosen { expected } else { [] }
+      expect anns.texts(card) == if brams is none or fate is :not_chosen { expected } else { [] }
     }
 
     expect signed_in("Kees").open_tab("/").texts(css(".to-ask header small")) == [fate.card]

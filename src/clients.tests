@@ -2,7 +2,7 @@ import test_tabs { css }
 import server/backend
 import server/saved_state
 import server/scenarios { anonymous, kill, start, wait }
-import ./example { Example }
+import ./helpers/books { example_book }
 import ./helpers/samples { book_with_twins }
 import ./helpers/steps { answer_for, rename, withdraw_for }
 import ./helpers/team { invited, manager, signed_in }
@@ -65,7 +65,7 @@ const nordkapp = ClientDetails { name: "Nordkapp Tankers" }
 test "a client isn't renamed while their permission to scrap stands, even from an older form"
     with scenarios, test_tabs {
   play(() => {
-    book = Example()
+    book = example_book()
     (id, user) = (book.owner_of("M-7655"), each(book.kees, book.bo))
     tab = user.open_tab("/clients/{id}")
     tab.click("Edit client")
@@ -88,7 +88,7 @@ test "a client isn't renamed while their permission to scrap stands, even from a
 test "a client's page shows everyone each rename, newest first, after a restart too"
     with scenarios, test_tabs {
   play(() => {
-    book = Example()
+    book = example_book()
     (id, tanker) = (book.owner_of("M-7655"), book.id("M-7655"))
     answer_for(book.ann, tanker, :scrap)
     withdraw_for(book.ann, tanker)

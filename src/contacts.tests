@@ -1,16 +1,16 @@
 import test_tabs { css }
 import server/scenarios { wait }
+import ./helpers/books { small_book }
 import ./helpers/steps { add_need }
 import ./helpers/team { signed_in }
-import ./laboratory { Laboratory }
 import ./main { play }
 
 test "the call list has a client's number, and a letter about just their listed models"
     with scenarios, test_tabs {
   play(() => {
-    lab = Laboratory()
-    add_need(lab.kees, "Dredger", 5)
-    tab = lab.anouk.open_tab("/clients/{lab.maas}")
+    book = small_book()
+    add_need(book.kees, "Dredger", 5)
+    tab = book.ann.open_tab("/clients/{book.owner_of("M-4")}")
     tab.click("Edit contact")
     tab.type("Person to ask for", "Mrs Visser")
     tab.type("Phone", "+31 10 555 0101")
@@ -28,8 +28,8 @@ test "the call list has a client's number, and a letter about just their listed 
 
 test "a reminder comes up on its day, and the next note ends it" with scenarios, test_tabs {
   play(() => {
-    lab = Laboratory()
-    (tab, list) = (lab.anouk.open_tab("/clients/{lab.maas}"), lab.anouk.open_tab("/"))
+    book = small_book()
+    (tab, list) = (book.ann.open_tab("/clients/{book.owner_of("M-4")}"), book.ann.open_tab("/"))
     tab.type("What was said?", "She's at sea.")
     tab.type("Call back on (optional)", "2027-02-28")
     tab.click("Add note")
@@ -42,9 +42,9 @@ test "a reminder comes up on its day, and the next note ends it" with scenarios,
     list.close()
 
     wait(24h)
-    next_day = lab.anouk.open_tab("/")
+    next_day = book.ann.open_tab("/")
     expect next_day.texts(css(".to-call-back .note p")) == ["She's at sea."]
-    expect lab.kees.open_tab("/").count(css(".to-call-back")) == 0
+    expect book.kees.open_tab("/").count(css(".to-call-back")) == 0
     next_day.click("Maas Ferries")
     next_day.type("What was said?", "She'll ask the board.")
     next_day.click("Add note")
@@ -56,12 +56,13 @@ test "a reminder comes up on its day, and the next note ends it" with scenarios,
 
 test "only account managers read or write a client's file" with scenarios {
   play(() => {
-    lab = Laboratory()
+    book = small_book()
+    maas = book.owner_of("M-4")
     change = Edit.of(ContactForm {}, ContactForm { person: "Mr Smit" })
-    for other in [copy lab.kees, signed_in("admin")] {
-      expect other.send(Server.contacts.file(lab.maas)) is none
-      expect other.send(Server.contacts.update(lab.maas, change)) fails e and e.kind is :forbidden
-      expect other.send(Server.contacts.add_note(lab.maas, "Hello", none)) fails e
+    for other in [copy book.kees, signed_in("admin")] {
+      expect other.send(Server.contacts.file(maas)) is none
+      expect other.send(Server.contacts.update(maas, change)) fails e and e.kind is :forbidden
+      expect other.send(Server.contacts.add_note(maas, "Hello", none)) fails e
         and e.kind is :forbidden
     }
   })

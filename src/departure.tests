@@ -2,7 +2,7 @@ import calls { Edit, Seen }
 import test_tabs { BrowserTab, css }
 import server/scenarios { kill, start, wait }
 import ../share/lengths { ModelLength }
-import ./example { Example }
+import ./helpers/books { Book, example_book }
 import ./helpers/screens { days, work_shown }
 import ./helpers/steps {
   add_need, answer_for, correct_model, enter_return, move_work_in, race, work_called,
@@ -13,7 +13,7 @@ import ./space
 import ./workshop { Mark }
 
 // Fills in the form with the old details of M-7412, and presses Save.
-fn enter_night_ferry(book: Example) -> BrowserTab {
+fn enter_night_ferry(book: Book) -> BrowserTab {
   tab = book.kees.open_tab("/models")
   tab.click("Enter a model")
   tab.type("Model number", "m-7412")
@@ -29,7 +29,7 @@ fn enter_night_ferry(book: Example) -> BrowserTab {
 test "a collected hull that comes back takes its space, once the chief has said yes"
     with scenarios, test_tabs {
   play(() => {
-    book = Example()
+    book = example_book()
     add_need(book.kees, "Dredger", 17)
     book.send_off("M-7412", :collected)
     tab = enter_night_ferry(book)
@@ -56,7 +56,7 @@ test "a collected hull that comes back takes its space, once the chief has said 
 test "the page says that a return is in the book, and nothing about unsaved text"
     with scenarios, test_tabs {
   play(() => {
-    book = Example()
+    book = example_book()
     add_need(book.kees, "Dredger", 7, due: "04-01")
     book.send_off("M-7412", :collected)
     expect work_shown(book.kees) == "Ready"
@@ -83,7 +83,7 @@ test "the page says that a return is in the book, and nothing about unsaved text
 test "the chief isn't asked about a hull that's already back, or was scrapped since"
     with scenarios, test_tabs {
   play(() => {
-    book = Example()
+    book = example_book()
     book.send_off("M-7412", :collected)
     _ = enter_return(book.kees, book.form("M-7412"))
     is_scrapped = each(false, true)
@@ -99,7 +99,7 @@ test "the chief isn't asked about a hull that's already back, or was scrapped si
 test "a return takes only what's really free, and holds it through a restart until it leaves"
     with scenarios, test_tabs {
   play(() => {
-    book = Example()
+    book = example_book()
     book.send_off("M-7412", :collected)
     add_need(book.kees, "Dredger", 5)
     move_work_in(book.kees, "Dredger")
@@ -130,7 +130,7 @@ test "a return takes only what's really free, and holds it through a restart unt
 test "a yes only counts for the last collection, and not once the hull is back or scrapped"
     with scenarios {
   play(() => {
-    book = Example()
+    book = example_book()
     book.send_off("M-7412", :collected)
     first = Seen.of(book.kees.send(Server.models.last_collected("M-7412")))
     late_yes = Server.models.bring_back(book.form("M-7412"), first)
@@ -154,7 +154,7 @@ test "a yes only counts for the last collection, and not once the hull is back o
 
 test "a return and new work at the same moment don't both get the freed space" with scenarios {
   play(() => {
-    book = Example()
+    book = example_book()
     book.send_off("M-7412", :collected)
     add_need(book.kees, "Dredger", 5)
     work = Seen.of(work_called(book.kees, "Dredger"))
@@ -168,12 +168,12 @@ test "a return and new work at the same moment don't both get the freed space" w
 
 // ## Correcting a returned hull's length
 
-fn dredger_comes_back(book: Example, length: ModelLength) {
+fn dredger_comes_back(book: Book, length: ModelLength) {
   _ = enter_return(book.kees, ModelForm { ..book.form("M-7731"), length })
 }
 
 // Returns the correction's line of history.
-fn resize(book: Example, number: Str, length: ModelLength) -> Text {
+fn resize(book: Book, number: Str, length: ModelLength) -> Text {
   correct_model(book.kees, book.id(number), it => { it.length = length })
   tab = book.kees.open_tab("/models/{book.id(number)}")
   copy tab.texts(css(".timeline p"))[0]
@@ -181,7 +181,7 @@ fn resize(book: Example, number: Str, length: ModelLength) -> Text {
 
 test "a returned hull that's made longer takes the difference" with scenarios, test_tabs {
   play(() => {
-    book = Example()
+    book = example_book()
     add_need(book.kees, "Dredger", 7, due: "04-01")
     book.send_off("M-7731", :collected)
     dredger_comes_back(book, 0.82)
@@ -198,7 +198,7 @@ test "a returned hull that's made longer takes the difference" with scenarios, t
 test "one that's made shorter gives back what it holds beyond its length"
     with scenarios, test_tabs {
   play(() => {
-    book = Example()
+    book = example_book()
     book.send_off("M-7655", :scrapped)
     book.send_off("M-7731", :collected)
     dredger_comes_back(book, 28)
@@ -213,7 +213,7 @@ test "one that's made shorter gives back what it holds beyond its length"
 test "a correction takes only what's really free, and no other kind moves any space"
     with scenarios, test_tabs {
   play(() => {
-    book = Example()
+    book = example_book()
     book.send_off("M-7731", :collected)
     add_need(book.kees, "Dredger", 5)
     move_work_in(book.kees, "Dredger")
@@ -235,7 +235,7 @@ test "a correction takes only what's really free, and no other kind moves any sp
 
 test "a correction and new work at the same moment don't both get the freed space" with scenarios {
   play(() => {
-    book = Example()
+    book = example_book()
     book.send_off("M-7731", :collected)
     dredger_comes_back(book, 0.82)
     add_need(book.kees, "Dredger", 5)

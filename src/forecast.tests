@@ -5,7 +5,7 @@ import test_tabs { BrowserTab, css }
 import server/scenarios { wait }
 import ../share/lengths { NeededLength }
 import ./contacts { ContactForm }
-import ./example { Example }
+import ./helpers/books { Book, example_book }
 import ./helpers/samples { date }
 import ./helpers/screens { bar, days, figures, question, work_shown }
 import ./helpers/steps { add_need, answer_for, hand_over, race, shown, work_called }
@@ -14,8 +14,8 @@ import ./space { Warning }
 
 fn too_late(tab: BrowserTab) -> Text { tab.texts(css(".gauge .too-late")).join(", ") }
 
-fn three_jobs(dredger: NeededLength = 7) -> Example {
-  book = Example()
+fn three_jobs(dredger: NeededLength = 7) -> Book {
+  book = example_book()
   add_need(book.kees, "Tanker", 10, due: "09-01")
   add_need(book.kees, "Dredger", dredger, due: "04-01")
   add_need(book.kees, "Ferry", 15, due: "06-01")
@@ -24,7 +24,7 @@ fn three_jobs(dredger: NeededLength = 7) -> Example {
 
 test "a collection only counts for a deadline on or after its day" with scenarios, test_tabs {
   play(() => {
-    book = Example()
+    book = example_book()
     add_need(book.kees, "Dredger", 17, due: "04-01")
     book.send_off("M-7412", :collected)
     book.promise("M-7655", each("12-01", "04-02"))
@@ -52,7 +52,7 @@ test "a collection only counts for a deadline on or after its day" with scenario
 
 test "the bar keeps a gap for the last centimetre" with scenarios, test_tabs {
   play(() => {
-    book = Example()
+    book = example_book()
     add_need(book.kees, "Dredger", 7.41, due: "04-01")
     book.send_off("M-7412", :collected)
     expect bar(book.kees.open_tab("/")) == ["width: 97%;", "width: 0%;"]
@@ -61,7 +61,7 @@ test "the bar keeps a gap for the last centimetre" with scenarios, test_tabs {
 
 test "the largest shortage is to be found, even if it isn't the last" with scenarios, test_tabs {
   play(() => {
-    book = Example()
+    book = example_book()
     add_need(book.kees, "Dredger", 12, due: "04-01")
     add_need(book.kees, "Ferry", 3, due: "09-01")
     book.promise("M-7902", "06-01")
@@ -78,7 +78,7 @@ test "the largest shortage is to be found, even if it isn't the last" with scena
 test "overdue work is due today, so a late collection counts on its own day only"
     with scenarios, test_tabs {
   play(() => {
-    book = Example()
+    book = example_book()
     add_need(book.kees, "Dredger", 7, due: "03-10")
     book.promise("M-7412", "03-15")
     wait(240h)
@@ -106,7 +106,7 @@ test "overdue work is due today, so a late collection counts on its own day only
 test "work is ready once freed space alone covers all that's due by then"
     with scenarios, test_tabs {
   play(() => {
-    book = Example()
+    book = example_book()
     book.send_off("M-7655", :scrapped)
     book.promise("M-7412", "06-01")
     add_need(book.kees, "Ferry", 6, due: "09-01")
@@ -137,7 +137,7 @@ test "a model has to leave by the first deadline that those ahead of it don't co
   })
 }
 
-fn give_contact(book: Example, number: Str, address: Str) {
+fn give_contact(book: Book, number: Str, address: Str) {
   entered = ContactForm { person: "Mrs Visser", email: Email.read(address) }
   _ = book.ann.send(Server.contacts.update(book.owner_of(number), Edit.of(ContactForm {}, entered)))
 }
@@ -195,7 +195,7 @@ test "late collections come earliest first, with one card for each owner"
 test "a form for a late collection stays open when it's no longer too late"
     with scenarios, test_tabs {
   play(() => {
-    book = Example()
+    book = example_book()
     add_need(book.kees, "Dredger", 7, due: "04-01")
     book.promise("M-7412", "05-01")
     list = book.bo.open_tab("/")
@@ -325,8 +325,8 @@ test "the form doesn't ask for a collection by a deadline that has no shortage"
 // ## Moving in out of turn
 
 // Dredger is counting on 8 m of the 9.8 m that's freed.
-fn dredger_then_ferry() -> Example {
-  book = Example()
+fn dredger_then_ferry() -> Book {
+  book = example_book()
   book.send_off("M-7655", :scrapped)
   add_need(book.kees, "Dredger", 8, due: "04-01")
   add_need(book.kees, "Ferry", 6, due: "09-01")
@@ -374,7 +374,7 @@ test "a yes saves nothing if a warning has appeared since the question" with sce
   })
 }
 
-fn warning_on(book: Example, title: Str) -> Warning? {
+fn warning_on(book: Book, title: Str) -> Warning? {
   book.kees.send(Server.space.warning(work_called(book.kees, title).id))
 }
 
@@ -423,7 +423,7 @@ test "the warning is about the first deadline that loses, and all of its work"
 
 test "work that takes nothing, or is as overdue as the rest, brings no warning" with scenarios {
   play(() => {
-    book = Example()
+    book = example_book()
     add_need(book.kees, "Dredger", 8, due: "03-01")
     add_need(book.kees, "Ferry", 6, due: "03-02")
     expect warning_on(book, "Ferry") is none
@@ -436,7 +436,7 @@ test "work that takes nothing, or is as overdue as the rest, brings no warning" 
 
 test "two moves at once can't take between them what earlier work was counting on" with scenarios {
   play(() => {
-    book = Example()
+    book = example_book()
     book.send_off("M-7655", :scrapped)
     add_need(book.kees, "Dredger", 5, due: "04-01")
     add_need(book.kees, "Ferry", 3, due: "09-01")

@@ -2,7 +2,7 @@ import test_tabs { css }
 import server/saved_state
 import server/scenarios
 import ./clients
-import ./example { Example }
+import ./helpers/books { example_book }
 import ./helpers/samples { book_with_twins, headings }
 import ./helpers/steps { add_client }
 import ./helpers/team { chief, manager }
@@ -70,7 +70,7 @@ test "two ditto marks don't swallow the row between them" with scenarios {
 
 test "a saved file's ditto mark doesn't become a client" with scenarios, test_tabs {
   play(() => {
-    book = Example()
+    book = example_book()
     rows = [
       "Number,Ship,Owner,Length,Rack,Last tested",
       "D-1,Ferry,Maas Lines,6.5,A,1-3-2019",

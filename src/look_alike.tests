@@ -2,7 +2,7 @@
 import test_tabs { css }
 import server/scenarios
 import ./clients
-import ./example { Example }
+import ./helpers/books { Book, example_book }
 import ./helpers/samples { characters_with, headings }
 import ./helpers/steps { add_client, add_need, correct_model, enter_return, rename }
 import ./importing
@@ -13,13 +13,13 @@ import ./workshop { Mark }
 const name_is_taken = "There's already a client with that name."
 
 // Imports a 4 m hull.
-fn import_one(book: Example, number: Str, owner: Str = "Nordkapp Tankers") {
+fn import_one(book: Book, number: Str, owner: Str = "Nordkapp Tankers") {
   _ = book.kees.send(Server.importing.paste("{headings}\"{number}\";Tug;\"{owner}\";4;1-3-2020"))
 }
 
 test "a doubled or no-break space makes no second client" with scenarios, test_tabs {
   play(() => {
-    book = Example()
+    book = example_book()
     rows = [
       "M-7001;Shuttle tanker;Nordkapp  Tankers;6;1-3-2010",
       "M-7002;Product tanker;Nordkapp\u{a0}Tankers;5;1-3-2011",
@@ -41,7 +41,7 @@ test "a doubled or no-break space makes no second client" with scenarios, test_t
 
 test "a used number doesn't get in again with other spaces or dashes" with scenarios {
   play(() => {
-    book = Example()
+    book = example_book()
     for number in ["M 100", "M 200", "M 300"] { import_one(book, number) }
     for number in ["M 100", "M-7412"] { book.send_off(number, :scrapped) }
     book.send_off("M 200", :collected)
@@ -69,7 +69,7 @@ test "a used number doesn't get in again with other spaces or dashes" with scena
 test "the model form finds an owner whose name was saved with other spaces"
     with scenarios, test_tabs {
   play(() => {
-    book = Example()
+    book = example_book()
     _ = add_client(book.kees, "Maas  Lines")
     tab = book.kees.open_tab("/models")
     tab.click("Enter a model")
@@ -100,7 +100,7 @@ fn look_alikes(text: Str) -> List<Text> {
 test "however a client's name is typed, no route makes a second client of it" with scenarios {
   set_time_limit(2m)
   play(() => {
-    book = Example()
+    book = example_book()
     (id, other_id) = (add_client(book.kees, "De Rijn-Maas"), book.owner_of("M-8348"))
     for i, name in look_alikes("De Rijn-Maas") {
       expect add_client(book.kees, name) fails e and e.message == name_is_taken
@@ -127,7 +127,7 @@ test "however a used number is typed, no route gives it to another hull" with sc
     (none, "Another model on the shelves"),
   )
   play(() => {
-    book = Example()
+    book = example_book()
     used = each("M 1-A", "M\u{a0}1\u{2011}A")
     import_one(book, used)
     if done is some(mark) { book.send_off(used, mark) }

@@ -1,6 +1,6 @@
 import test_tabs { css }
 import server/scenarios { kill, start, wait }
-import ./example { Example }
+import ./helpers/books { example_book }
 import ./helpers/samples { book_with_twins, ferry_of, headings }
 import ./helpers/steps { add_client, add_ferry, correct_model, mark_as, shown }
 import ./helpers/team { chief, manager, signed_in }
@@ -65,7 +65,7 @@ test "a model needs a number of its own and a known owner, after a restart too" 
 test "a number that was scrapped or collected isn't imported, or given to another model"
     with scenarios {
   play(() => {
-    book = Example()
+    book = example_book()
     book.send_off("M-7655", :scrapped)
     book.send_off("M-7412", :collected)
     for (number, how) in [("M-7655", "scrapped"), ("M-7412", "collected")] {

@@ -4,7 +4,7 @@ import test_tabs { BrowserTab, css }
 import server/scenarios { move_clock, wait }
 import ./answers
 import ./clients { ClientDetails }
-import ./example { Example }
+import ./helpers/books { Book, example_book }
 import ./helpers/samples { march_1, says }
 import ./helpers/steps {
   add_need, answer_for, correct_model, race, rename, seen_now, shown, undo_for,
@@ -18,7 +18,7 @@ const waddenlijn = "Waddenlijn Veerdiensten"
 type Screen = call_list | model_page | client_page
 
 // Ann opens the answer form for M-7412, and says who told her.
-fn open_form(book: Example, screen: Screen) -> BrowserTab {
+fn open_form(book: Book, screen: Screen) -> BrowserTab {
   add_need(book.kees, "Dredger", 7, due: "04-01")
   tab = book.ann.open_tab(match screen {
     :call_list => "/"
@@ -37,7 +37,7 @@ test "after a rename, a permission takes a second press, once the form has given
     with scenarios, test_tabs {
   set_time_limit(2m)
   play(() => {
-    book = Example()
+    book = example_book()
     tab = open_form(book, each(Screen.all))
     tab.click("We may scrap it")
     tab.type("Remark for the workshop", "Save the propeller.")
@@ -71,7 +71,7 @@ test "a rename stops no other answer" with scenarios, test_tabs {
     ("Keep it for now", "Keep until", "kept"),
   )
   play(() => {
-    book = Example()
+    book = example_book()
     tab = open_form(book, each(Screen.all))
     tab.click(choice)
     tab.type(date_label, "2027-03-20")
@@ -85,7 +85,7 @@ test "a rename stops no other answer" with scenarios, test_tabs {
 // What can happen while the form is open.
 type Meanwhile = nothing | renamed | respelled | renamed_back | other_owner | new_rack
 
-fn Meanwhile.happen(self, book: Example) {
+fn Meanwhile.happen(self, book: Book) {
   (id, owner_id) = (book.id("M-7412"), book.owner_of("M-7412"))
   name = shown(book.kees, id).owner
   match self {
@@ -105,7 +105,7 @@ test "a permission is only saved under the name that the form opened with, or la
 ) with scenarios, test_tabs {
   set_time_limit(3m)
   play(() => {
-    book = Example()
+    book = example_book()
     (id, tab) = (book.id("M-7412"), open_form(book, screen))
     tab.click("We may scrap it")
     var told = shown(book.kees, id)
@@ -132,7 +132,7 @@ test "a permission is only saved under the name that the form opened with, or la
 
 test "of a permission and a rename at the same moment, exactly one is saved" with scenarios {
   play(() => {
-    book = Example()
+    book = example_book()
     (id, owner_id) = (book.id("M-7412"), book.owner_of("M-7412"))
     permitting = Server.answers.record(seen_now(book.ann, id), waddenlijn, says(:scrap))
     change = Edit.of(ClientDetails { name: waddenlijn }, ClientDetails { name: "Other BV" })
@@ -159,7 +159,7 @@ table Clockwork | shift: Duration {
   set_forward   | 1h
 }
 
-fn rename_in_turn(book: Example, renames: [(Clockwork, Alias)]) {
+fn rename_in_turn(book: Book, renames: [(Clockwork, Alias)]) {
   for (clock, alias) in renames {
     move_clock(clock.shift)
     rename(book.kees, book.owner_of("M-7412"), alias.name)
@@ -172,7 +172,7 @@ test "whatever the clock does, an undo brings a permission back just under its o
   later: [(Clockwork, Alias); 2],
 ) with scenarios {
   play(() => {
-    book = Example()
+    book = example_book()
     id = book.id("M-7412")
     rename_in_turn(book, earlier)
     given_under = shown(book.bo, id).owner

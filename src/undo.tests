@@ -5,7 +5,7 @@ import ../share/status { Answer, Decision, Status }
 import ./account
 import ./answers
 import ./client { Client, Rename }
-import ./example { Example }
+import ./helpers/books { Book, example_book }
 import ./helpers/samples { date, ferry, march_1, says }
 import ./helpers/screens { days, figures, question }
 import ./helpers/steps {
@@ -30,7 +30,7 @@ const olsens_promise = Answer {
 }
 
 // Why this person can neither ask about an undo nor do it. It checks that nothing is saved.
-fn refusal(book: Example, user: TestClient, id: Str) -> Text {
+fn refusal(book: Book, user: TestClient, id: Str) -> Text {
   before = book.kees.send(Server.models.list())
   seen = seen_now(user, id)
   user.send(Server.undo.apply(seen)) catch refused {
@@ -45,7 +45,7 @@ fn refusal(book: Example, user: TestClient, id: Str) -> Text {
 test "an undo brings back the answer before, on that model alone, and is in its history"
     with scenarios, test_tabs {
   play(() => {
-    book = Example()
+    book = example_book()
     (id, other) = (book.id("M-7655"), book.id("M-7902"))
     record_for(book.bo, id, olsens_promise)
     answer_for(book.ann, id, each(keep_till_september, collect_by_march_20, :scrap))
@@ -65,7 +65,7 @@ test "an undo brings back the answer before, on that model alone, and is in its 
 
 test "only the account manager who recorded an answer can undo it" with scenarios {
   play(() => {
-    (book, admin) = (Example(), signed_in("admin"))
+    (book, admin) = (example_book(), signed_in("admin"))
     id = book.id("M-8016")
     answer_for(book.ann, id, keep_till_september)
     expect refusal(book, book.bo, id)
@@ -81,7 +81,7 @@ test "only the account manager who recorded an answer can undo it" with scenario
 // Midnight in the Netherlands is at 23:00 by the scene's clock, which starts just after 09:00.
 test "an answer can be undone until midnight in the Netherlands" with scenarios {
   play(() => {
-    book = Example()
+    book = example_book()
     (early, late) = (book.id("M-8016"), book.id("M-7412"))
     for id in [early, late] { answer_for(book.ann, id, keep_till_september) }
     wait(13h + 55m)
@@ -96,7 +96,7 @@ type LastChange = entry | undo | withdrawal | correction | test_done
 
 test "only a new answer can be undone, even by whoever made the last change" with scenarios {
   play(() => {
-    (book, admin, last) = (Example(), signed_in("admin"), each(LastChange.all))
+    (book, admin, last) = (example_book(), signed_in("admin"), each(LastChange.all))
     id = book.id("M-7412")
     if last is not :entry {
       answer_for(book.ann, id, keep_till_september)
@@ -122,7 +122,7 @@ test "only a new answer can be undone, even by whoever made the last change" wit
 
 test "of an undo and any other change at the same moment, exactly one stands" with scenarios {
   play(() => {
-    (book, rival) = (Example(), each(0..3))
+    (book, rival) = (example_book(), each(0..3))
     id = book.id("M-7731")
     answer_for(book.bo, id, keep_till_september)
     answer_for(book.ann, id, :scrap)
@@ -145,7 +145,7 @@ test "of an undo and any other change at the same moment, exactly one stands" wi
 
 test "an undo doesn't bring back a permission that a booking canceled" with scenarios {
   play(() => {
-    book = Example()
+    book = example_book()
     id = book.id("M-7731")
     answer_for(each(book.ann, book.bo), id, :scrap)
     answer_for(book.ann, id, test_on_may_1)
@@ -164,7 +164,7 @@ test "an undo doesn't bring back a permission that a booking canceled" with scen
 test "a permission that comes back has its old recorder, who still can't scrap on it"
     with scenarios {
   play(() => {
-    (book, admin) = (Example(), signed_in("admin"))
+    (book, admin) = (example_book(), signed_in("admin"))
     id = book.id("M-7731")
     answer_for(book.bo, id, :scrap)
     for rack in ["C", "D"] {
@@ -185,7 +185,7 @@ test "a permission that comes back has its old recorder, who still can't scrap o
 
 test "an undo brings back a permission only under the name that it stood under" with scenarios {
   play(() => {
-    book = Example()
+    book = example_book()
     (tanker, carrier, owner_id) = (book.id("M-7655"), book.id("M-7902"), book.owner_of("M-7655"))
     rename(book.kees, owner_id, "Nordkapp Shipping")
     wait(1s)
@@ -208,7 +208,7 @@ test "an undo brings back a permission only under the name that it stood under" 
 test "an undo brings back no permission under a new name, though the clock was set back"
     with scenarios {
   play(() => {
-    book = Example()
+    book = example_book()
     (id, owner_id) = (book.id("M-7412"), book.owner_of("M-7412"))
     answer_for(book.bo, id, :scrap)
     answer_for(book.ann, id, keep_till_september)
@@ -246,7 +246,7 @@ test "a mistake that an older build saved gives a permission back unless there w
 // ## On the page
 
 // The pages that have the button.
-fn pages_of(book: Example, number: Str) -> List<Text> {
+fn pages_of(book: Book, number: Str) -> List<Text> {
   ["/models/{book.id(number)}", "/clients/{book.owner_of(number)}"]
 }
 
@@ -264,7 +264,7 @@ test "an undone mistake leaves an idle model idle, and back on the call list"
     (test_on_may_1, "Mrs Visser booked a test for 1 May 2027."),
   )
   play(() => {
-    book = Example()
+    book = example_book()
     add_need(book.kees, "Dredger", 7, due: "04-01")
     id = book.id("M-7412")
     answer_for(book.ann, id, mistake)
@@ -287,7 +287,7 @@ test "an undone mistake leaves an idle model idle, and back on the call list"
 test "the question names the answer that would come back, and only a yes brings it back"
     with scenarios, test_tabs {
   play(() => {
-    book = Example()
+    book = example_book()
     add_need(book.kees, "Dredger", 17, due: "04-01")
     id = book.id("M-7655")
     record_for(book.bo, id, olsens_promise)
@@ -317,7 +317,7 @@ test "the question names the answer that would come back, and only a yes brings 
 
 test "a day that has passed counts as passed when its answer comes back" with scenarios, test_tabs {
   play(() => {
-    book = Example()
+    book = example_book()
     (id, kept) = (book.id("M-7412"), book.id("M-8016"))
     book.promise("M-7412", "03-05")
     answer_for(book.ann, kept, :keep(date("2027-03-05")))
@@ -345,7 +345,7 @@ test "a day that has passed counts as passed when its answer comes back" with sc
 test "the button is its recorder's alone, on two pages, through a restart and until midnight"
     with scenarios, test_tabs {
   play(() => {
-    book = Example()
+    book = example_book()
     (id, pages) = (book.id("M-8016"), pages_of(book, "M-8016"))
     add_need(book.kees, "Dredger", 7, due: "04-01")
     book.promise("M-7655", "05-01")
@@ -378,7 +378,7 @@ test "a yes saves nothing, and says why, if the model has changed since the ques
     with scenarios, test_tabs {
   set_time_limit(2m)
   play(() => {
-    book = Example()
+    book = example_book()
     id = book.id("M-7412")
     book.promise("M-7412", "03-20")
     tab = book.ann.open_tab(each(pages_of(book, "M-7412")))
@@ -403,7 +403,7 @@ test "a yes saves nothing, and says why, if the model has changed since the ques
 test "the chief's older screen can't scrap on a permission that was undone"
     with scenarios, test_tabs {
   play(() => {
-    book = Example()
+    book = example_book()
     id = book.id("M-7731")
     answer_for(book.ann, id, :scrap)
     tab = book.kees.open_tab("/workshop")
@@ -420,7 +420,7 @@ test "the chief's older screen can't scrap on a permission that was undone"
 test "the button says why a permission can't come back, and asks nothing"
     with scenarios, test_tabs {
   play(() => {
-    book = Example()
+    book = example_book()
     id = book.id("M-7731")
     for decision in [Decision.scrap, test_on_may_1] { answer_for(book.ann, id, decision) }
     tab = book.ann.open_tab("/models/{id}")

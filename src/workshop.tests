@@ -2,13 +2,12 @@ import test_tabs { css }
 import server/scenarios { becomes_true, kill, start, wait }
 import ../share/status { Decision, Standing }
 import ./answers
-import ./example { Example }
-import ./helpers/samples { date, ferry_of, march_1, says }
+import ./helpers/books { example_book, small_book }
+import ./helpers/samples { ferry_of, march_1, says }
 import ./helpers/steps {
   add_ferry, add_need, answer_for, correct_model, mark_as, race, seen_now, shown, withdraw_for,
 }
 import ./helpers/team { chief, manager, signed_in }
-import ./laboratory { Laboratory }
 import ./main { play }
 import ./models
 import ./people
@@ -114,7 +113,7 @@ test "nobody but the chief is offered scrapping, or can ask for it" with scenari
 test "a manager who is made chief can't scrap on their own permission, though it was corrected"
     with scenarios, test_tabs {
   play(() => {
-    book = Example()
+    book = example_book()
     id = book.id("M-7655")
     answer_for(book.ann, id, :scrap)
     correct_model(book.kees, id, it => { it.rack = "B" })
@@ -160,13 +159,12 @@ test "a model that's struck out gives up its number" with scenarios, test_tabs {
 
 test "the shelves show each hull to scale, until it has really left" with scenarios, test_tabs {
   play(() => {
-    lab = Laboratory()
-    add_need(lab.kees, "Dredger", 13)
-    answer_for(lab.anouk, lab.id(:tanker), :scrap)
-    answer_for(lab.anouk, lab.id(:yacht), :scrap)
-    mark_as(lab.kees, lab.id(:yacht), :scrapped)
+    book = small_book()
+    add_need(book.kees, "Dredger", 13)
+    answer_for(book.ann, book.id("M-2"), :scrap)
+    book.send_off("M-1", :scrapped)
 
-    tab = lab.kees.open_tab("/shelves")
+    tab = book.kees.open_tab("/shelves")
     expect tab.is_visible("3 hulls on 18.10 m of shelf")
     expect tab.texts(css(".rack h2")) == ["Rack A", "Rack B"]
     expect tab.texts(css(".rack h2 + small"))
@@ -195,16 +193,16 @@ test "the chief has to look again if the permission isn't the one that they saw"
 test "the workshop's jobs are soonest first, and a client's models longest idle first"
     with scenarios, test_tabs {
   play(() => {
-    lab = Laboratory()
-    answer_for(lab.anouk, lab.id(:tanker), :collect(date("2027-06-01")))
-    answer_for(lab.anouk, lab.id(:tug), :collect(date("2027-04-01")))
-    add_need(lab.kees, "Barge", 2, due: "09-01")
-    add_need(lab.kees, "Dredger", 9)
+    book = small_book()
+    book.promise("M-2", "06-01")
+    book.promise("M-3", "04-01")
+    add_need(book.kees, "Barge", 2, due: "09-01")
+    add_need(book.kees, "Dredger", 9)
 
-    tab = lab.kees.open_tab("/workshop")
+    tab = book.kees.open_tab("/workshop")
     expect tab.texts(css(".queue-collections a")) == ["M-3 tug", "M-2 tanker"]
     expect tab.texts(css(".needs strong")) == ["Dredger", "Barge"]
-    tab.visit("/clients/{lab.maas}")
+    tab.visit("/clients/{book.owner_of("M-4")}")
     expect tab.texts(css(".model-list a")) == ["M-4 ferry", "M-3 tug"]
     expect tab.texts(css(".model-list .number")) == ["6.50 m", "2.40 m"]
   })
