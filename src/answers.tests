@@ -1,8 +1,9 @@
-import test_tabs { css }
+import test_tabs { BrowserTab, css }
 import server/scenarios { wait }
 import ../share/status { Standing }
-import ./helpers/books { Book, small_book }
-import ./helpers/samples { ferry_of, march_1, says }
+import ./helpers/books { Book, book_with_three_jobs, example_book, small_book }
+import ./helpers/samples { date, ferry_of, march_1, says }
+import ./helpers/screens { days }
 import ./helpers/steps {
   add_ferry, add_need, answer_for, hand_over, shown, withdraw_for, work_called,
 }
@@ -78,6 +79,8 @@ test "neither the chief nor an administrator records or withdraws an answer" wit
     }
   })
 }
+
+// ## While the form is open
 
 test "a colleague's answer about another model doesn't close the form" with scenarios, test_tabs {
   play(() => {
@@ -187,5 +190,94 @@ test "the call list doesn't stay still for a form that was left by going back"
     answer_for(book.ann, book.id("M-4"), :new_test(march_1))
     wait(20s)
     expect tab.texts(css(".model-list a")) == ["M-2 tanker"]
+  })
+}
+
+// ## The form and the deadlines
+
+test "a form for a late collection stays open when it's no longer too late"
+    with scenarios, test_tabs {
+  play(() => {
+    book = example_book()
+    add_need(book.kees, "Dredger", 7, due: "04-01")
+    book.promise("M-7412", "05-01")
+    list = book.bo.open_tab("/")
+    list.click("Record answer for M-7412")
+    list.click("They'll collect it")
+    list.type("Collected by", "2027-03-20")
+    answer_for(book.ann, book.id("M-7655"), :scrap)
+    wait(20s)
+    list.type("Who told you?", "Mrs Visser")
+    list.click("Record it")
+    expect shown(book.bo, book.id("M-7412")).collection_day() == date("2027-03-20")
+    expect list.count(css(".call")) == 0 and not list.screen().contains("may not have been saved")
+  })
+}
+
+test "in both parts, the form only warns of a collection after the model's own day"
+    with scenarios, test_tabs {
+  (number, last_day, next_day) =
+    each(("M-7412", "2027-04-01", "2027-04-02"), ("M-7731", "2027-06-01", "2027-06-02"))
+  play(() => {
+    book = book_with_three_jobs()
+    book.promise("M-7412", "05-01")
+    list = book.ann.open_tab("/")
+    list.click("Record answer for {number}")
+    list.type("Day of the test", next_day)
+    expect list.count(css("dialog .warning")) == 0
+    list.click("They'll collect it")
+    expect list.count(css("dialog .warning")) == 1
+    list.type("Collected by", last_day)
+    expect list.count(css("dialog .warning")) == 0
+
+    // The form follows a colleague's change to the model, and still knows its day.
+    answer_for(book.bo, book.id(number), :keep(date("2027-03-05")))
+    wait(20s)
+    list.type("Collected by", next_day)
+    expect list.count(css("dialog .warning")) == 1
+
+    list.click("We may scrap it")
+    list.click("They'll collect it")
+    expect list.value("Collected by") == "" and list.count(css("dialog .warning")) == 0
+  })
+}
+
+fn advice_on(list: BrowserTab, day: Str) -> Text {
+  list.type("Collected by", "2027-{day}")
+  list.texts(css("dialog .alert")).join(" ")
+}
+
+test "the form says when a collection that meets its model's day would help more if it were sooner"
+    with scenarios, test_tabs {
+  play(() => {
+    book = book_with_three_jobs()
+
+    // The models ahead of M-7731 are Bo's, so Ann's own list doesn't show 1 April.
+    for number in ["M-7412", "M-7655"] { hand_over(book.kees, book.owner_of(number), book.bo_id) }
+    list = book.ann.open_tab(each("/", "/?only_mine=true"))
+    list.click("Record answer for M-7731")
+    list.type("Day of the test", "2027-04-02")
+    expect list.count(css("dialog .alert")) == 0
+
+    list.click("They'll collect it")
+    sooner = "Space is already short on 1 Apr 2027. Collecting by then would help more."
+    expect advice_on(list, "04-01") == ""
+    expect advice_on(list, "06-02") == "That's too late. It has to leave by 1 Jun 2027."
+    expect advice_on(list, "04-02") == sooner and advice_on(list, "06-01") == sooner
+    list.type("Who told you?", "Mrs Visser")
+    list.click("Record it")
+    expect days(list, "to-hurry") == "M-7731 by 1 Apr"
+  })
+}
+
+test "the form doesn't ask for a collection by a deadline that has no shortage"
+    with scenarios, test_tabs {
+  play(() => {
+    book = book_with_three_jobs()
+    answer_for(book.ann, book.id("M-7412"), :scrap)
+    list = book.ann.open_tab("/")
+    list.click("Record answer for M-7731")
+    list.click("They'll collect it")
+    expect advice_on(list, "04-02") == "" and advice_on(list, "06-01") == ""
   })
 }

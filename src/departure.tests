@@ -3,14 +3,48 @@ import test_tabs { BrowserTab, css }
 import server/scenarios { kill, start, wait }
 import ../share/lengths { ModelLength }
 import ./helpers/books { Book, example_book }
+import ./helpers/samples { headings }
 import ./helpers/screens { days, work_shown }
 import ./helpers/steps {
-  add_need, answer_for, correct_model, enter_return, move_work_in, race, work_called,
+  add_need, answer_for, correct_model, enter_return, mark_as, move_work_in, race, work_called,
 }
+import ./importing
 import ./main { play }
 import ./models { ModelForm }
 import ./space
 import ./workshop { Mark }
+
+test "a number that was scrapped or collected isn't imported, or given to another model"
+    with scenarios {
+  play(() => {
+    book = example_book()
+    book.send_off("M-7655", :scrapped)
+    book.send_off("M-7412", :collected)
+    for (number, how) in [("M-7655", "scrapped"), ("M-7412", "collected")] {
+      reason = "{number} was {how} on 1 March 2027"
+      rows = "M-1;Tug;Fjord;2;2020-01-02\n{number};Tug;Fjord;2;2020-01-02"
+      expect book.kees.send(Server.importing.paste("{headings}{rows}")) fails e
+        and e.message.starts_with("Line 3: {reason}")
+      expect correct_model(book.kees, book.id("M-8920"), it => {
+        it.number = number.lower_ascii()
+      }) fails e and e.message.starts_with(reason)
+    }
+
+    expect book.kees.send(Server.models.add(ModelForm {
+      ..book.form("M-7655"),
+      number: "m-7655",
+    })) fails e and e.message.starts_with("M-7655 was scrapped on 1 March 2027")
+
+    expect book.kees.send(Server.models.list()).size == 16
+
+    mark_as(book.kees, book.id("M-9304"), :struck_out)
+    launch = "M-9304;Pilot launch;Scheepswerf De Kaap;2.10;2024-09-23"
+    expect book.kees.send(Server.importing.paste("{headings}{launch}")) == 1
+    expect book.space() == "17.20 freed, 0.00 promised, 0.00 missing"
+  })
+}
+
+// ## Entering a return
 
 // Fills in the form with the old details of M-7412, and presses Save.
 fn enter_night_ferry(book: Book) -> BrowserTab {

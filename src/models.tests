@@ -1,10 +1,8 @@
 import test_tabs { css }
 import server/scenarios { kill, start, wait }
-import ./helpers/books { example_book }
-import ./helpers/samples { book_with_twins, ferry_of, headings }
-import ./helpers/steps { add_client, add_ferry, correct_model, mark_as, shown }
+import ./helpers/samples { book_with_twins, ferry_of }
+import ./helpers/steps { add_client, add_ferry, correct_model, shown }
 import ./helpers/team { chief, manager, signed_in }
-import ./importing
 import ./main { play }
 
 test "the chief enters a model once, despite a slip and a lost reply, and corrects it"
@@ -59,36 +57,6 @@ test "a model needs a number of its own and a known owner, after a restart too" 
       and e.message == "Another model on the shelves has that number."
     expect kees.send(Server.models.add(ferry_of("nobody", number: "M-2"))) fails e
       and e.message == "Choose the owner from the clients."
-  })
-}
-
-test "a number that was scrapped or collected isn't imported, or given to another model"
-    with scenarios {
-  play(() => {
-    book = example_book()
-    book.send_off("M-7655", :scrapped)
-    book.send_off("M-7412", :collected)
-    for (number, how) in [("M-7655", "scrapped"), ("M-7412", "collected")] {
-      reason = "{number} was {how} on 1 March 2027"
-      rows = "M-1;Tug;Fjord;2;2020-01-02\n{number};Tug;Fjord;2;2020-01-02"
-      expect book.kees.send(Server.importing.paste("{headings}{rows}")) fails e
-        and e.message.starts_with("Line 3: {reason}")
-      expect correct_model(book.kees, book.id("M-8920"), it => {
-        it.number = number.lower_ascii()
-      }) fails e and e.message.starts_with(reason)
-    }
-
-    expect book.kees.send(Server.models.add(ModelForm {
-      ..book.form("M-7655"),
-      number: "m-7655",
-    })) fails e and e.message.starts_with("M-7655 was scrapped on 1 March 2027")
-
-    expect book.kees.send(Server.models.list()).size == 16
-
-    mark_as(book.kees, book.id("M-9304"), :struck_out)
-    launch = "M-9304;Pilot launch;Scheepswerf De Kaap;2.10;2024-09-23"
-    expect book.kees.send(Server.importing.paste("{headings}{launch}")) == 1
-    expect book.space() == "17.20 freed, 0.00 promised, 0.00 missing"
   })
 }
 

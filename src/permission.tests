@@ -1,19 +1,16 @@
-// A permission to scrap only ever stands under the name that its recorder was shown.
+// A permission to scrap only ever stands under the name that its recorder was shown. These test the
+// answer form, and undo.tests has a permission that comes back after a rename.
 import calls { Edit }
 import test_tabs { BrowserTab, css }
-import server/scenarios { move_clock, wait }
+import server/scenarios { wait }
 import ./answers
 import ./clients { ClientDetails }
 import ./helpers/books { Book, example_book }
-import ./helpers/samples { march_1, says }
-import ./helpers/steps {
-  add_need, answer_for, correct_model, race, rename, seen_now, shown, undo_for,
-}
+import ./helpers/samples { says }
+import ./helpers/steps { add_need, correct_model, race, rename, seen_now, shown }
 import ./main { play }
 
 const waddenlijn = "Waddenlijn Veerdiensten"
-
-// ## From the form
 
 type Screen = call_list | model_page | client_page
 
@@ -141,47 +138,5 @@ test "of a permission and a rename at the same moment, exactly one is saved" wit
     model = shown(book.kees, id)
     expect is_saved[0] != is_saved[1] and (model.standing == :to_scrap) == is_saved[0]
     expect (model.owner == waddenlijn) == is_saved[0]
-  })
-}
-
-// ## From an undo
-
-table Alias | name: Str {
-  usual     | "Waddenlijn Veerdiensten"
-  capitals  | "WADDENLIJN Veerdiensten"
-  other     | "Other BV"
-}
-
-// Each leaves the clock on the same day.
-table Clockwork | shift: Duration {
-  set_back      | -1h
-  left_alone    | 0s
-  set_forward   | 1h
-}
-
-fn rename_in_turn(book: Book, renames: [(Clockwork, Alias)]) {
-  for (clock, alias) in renames {
-    move_clock(clock.shift)
-    rename(book.kees, book.owner_of("M-7412"), alias.name)
-  }
-}
-
-test "whatever the clock does, an undo brings a permission back just under its own name" (
-  earlier: [(Clockwork, Alias); 2],
-  between: Clockwork,
-  later: [(Clockwork, Alias); 2],
-) with scenarios {
-  play(() => {
-    book = example_book()
-    id = book.id("M-7412")
-    rename_in_turn(book, earlier)
-    given_under = shown(book.bo, id).owner
-    move_clock(between.shift)
-    answer_for(book.bo, id, :scrap)
-    answer_for(book.ann, id, :keep(march_1))
-    rename_in_turn(book, later)
-    is_same_name = shown(book.ann, id).owner == given_under
-    expect (undo_for(book.ann, id) fails _) == not is_same_name
-    expect (shown(book.kees, id).standing == :to_scrap) == is_same_name
   })
 }

@@ -183,6 +183,8 @@ test "a permission that comes back has its old recorder, who still can't scrap o
   })
 }
 
+// ## After a rename
+
 test "an undo brings back a permission only under the name that it stood under" with scenarios {
   play(() => {
     book = example_book()
@@ -221,6 +223,46 @@ test "an undo brings back no permission under a new name, though the clock was s
     rename(book.kees, owner_id, "Waddenlijn Veerdiensten")
     undo_for(book.ann, id)
     expect shown(book.kees, id).standing == :to_scrap
+  })
+}
+
+table Alias | name: Str {
+  usual     | "Waddenlijn Veerdiensten"
+  capitals  | "WADDENLIJN Veerdiensten"
+  other     | "Other BV"
+}
+
+// Each leaves the clock on the same day.
+table Clockwork | shift: Duration {
+  set_back      | -1h
+  left_alone    | 0s
+  set_forward   | 1h
+}
+
+fn rename_in_turn(book: Book, renames: [(Clockwork, Alias)]) {
+  for (clock, alias) in renames {
+    move_clock(clock.shift)
+    rename(book.kees, book.owner_of("M-7412"), alias.name)
+  }
+}
+
+test "whatever the clock does, an undo brings a permission back just under its own name" (
+  earlier: [(Clockwork, Alias); 2],
+  between: Clockwork,
+  later: [(Clockwork, Alias); 2],
+) with scenarios {
+  play(() => {
+    book = example_book()
+    id = book.id("M-7412")
+    rename_in_turn(book, earlier)
+    given_under = shown(book.bo, id).owner
+    move_clock(between.shift)
+    answer_for(book.bo, id, :scrap)
+    answer_for(book.ann, id, :keep(march_1))
+    rename_in_turn(book, later)
+    is_same_name = shown(book.ann, id).owner == given_under
+    expect (undo_for(book.ann, id) fails _) == not is_same_name
+    expect (shown(book.kees, id).standing == :to_scrap) == is_same_name
   })
 }
 

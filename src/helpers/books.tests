@@ -1,6 +1,6 @@
 // Books that already have people, clients and models in them.
 import server/scenarios { TestClient }
-import ../../share/lengths { ModelLength }
+import ../../share/lengths { ModelLength, NeededLength }
 import ../importing
 import ../models { ModelForm }
 import ../space
@@ -23,6 +23,15 @@ const example_sheet: Str = embed "../../docs/example-models.csv"
 pub fn example_book() -> Book {
   book = empty_book()
   _ = book.kees.send(Server.importing.paste(example_sheet))
+  book
+}
+
+// The example book, with work that's due on 1 April, 1 June and 1 September.
+pub fn book_with_three_jobs(dredger: NeededLength = 7) -> Book {
+  book = example_book()
+  add_need(book.kees, "Tanker", 10, due: "09-01")
+  add_need(book.kees, "Dredger", dredger, due: "04-01")
+  add_need(book.kees, "Ferry", 15, due: "06-01")
   book
 }
 

@@ -1,12 +1,14 @@
 // What people do in the book, as calls to the server. Each step is taken by the user that it's
 // given, from an up-to-date screen, and fails if the server refuses it.
 import calls { Edit, ExportCall, Seen }
+import email { Email }
 import tasks
 import server/scenarios { TestClient }
 import ../../share/lengths { NeededLength }
 import ../../share/status { Answer, Decision }
 import ../answers
 import ../clients { ClientDetails }
+import ../contacts { ContactForm }
 import ../models { ModelForm }
 import ../shown_model { ShownModel, Stamp }
 import ../space { NeedForm, ShownNeed }
@@ -33,6 +35,12 @@ pub fn rename(user: TestClient, client_id: Str, name: Str) {
 
 pub fn hand_over(user: TestClient, client_id: Str, manager_id: Text?) {
   edit_client(user, client_id, it => { it.manager_id = manager_id })
+}
+
+// For a client who has no contact details yet.
+pub fn give_contact(user: TestClient, client_id: Str, address: Str, person: Str = "Mrs Visser") {
+  entered = ContactForm { person, email: Email.read(address) }
+  _ = user.send(Server.contacts.update(client_id, Edit.of(ContactForm {}, entered)))
 }
 
 // ## Models
