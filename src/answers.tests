@@ -1,6 +1,7 @@
 import test_tabs { BrowserTab, css }
 import server/scenarios { wait }
 import ../share/status { Standing }
+import ./contacts
 import ./helpers/books { Book, book_with_three_jobs, example_book, small_book }
 import ./helpers/samples { date, ferry_of, march_1, says }
 import ./helpers/screens { days }
@@ -178,6 +179,31 @@ test "a form on the call list hears of a booking, and the list catches up once i
   })
 }
 
+test "a colleague's change stops one press in its row, even if the form was opened afterward"
+    with scenarios, test_tabs {
+  play(() => {
+    book = small_book()
+    id = book.id("M-4")
+    answer_for(book.ann, id, :keep(march_1))
+    tab = book.ann.open_tab("/models/{id}")
+    tab.click("Record answer for M-4")
+    is_open_meanwhile = each(true, false)
+    if not is_open_meanwhile { tab.click("Cancel") }
+    answer_for(book.bo, id, :new_test(march_1))
+    wait(20s)
+    if not is_open_meanwhile { tab.click("Record answer for M-4") }
+    tab.click("We may scrap it")
+    tab.type("Who told you?", "Mr Smit")
+    tab.click("Record it")
+    expect shown(book.kees, id).standing == :booked
+
+    tab.click("Cancel")
+    tab.click("Withdraw answer for M-4")
+    tab.click("Withdraw it")
+    expect shown(book.kees, id).standing == :idle
+  })
+}
+
 test "the call list doesn't stay still for a form that was left by going back"
     with scenarios, test_tabs {
   play(() => {
@@ -279,5 +305,40 @@ test "the form doesn't ask for a collection by a deadline that has no shortage"
     list.click("Record answer for M-7731")
     list.click("They'll collect it")
     expect advice_on(list, "04-02") == "" and advice_on(list, "06-01") == ""
+  })
+}
+
+test "the list's four parts come in order, and each one's form gives its own advice"
+    with scenarios, test_tabs {
+  play(() => {
+    book = book_with_three_jobs()
+    book.promise("M-8016", "03-01")
+    book.promise("M-7412", "05-01")
+    book.ann.send(
+      Server.contacts.add_note(book.owner_of("M-8348"), "Ring again.", date("2027-03-02"))
+    )
+    wait(24h)
+    tab = book.ann.open_tab("/")
+    expect tab.texts(css(".calls > h2")) == [
+      "Due to be called back",
+      "Missed collections",
+      "Ask to collect sooner",
+      "Owners to ask, longest idle first",
+    ]
+    for (number, advice) in [
+      ("M-8016", ""),
+      ("M-7412", "That's too late. It has to leave by 1 Apr 2027."),
+      ("M-7731", "Space is already short on 1 Apr 2027. Collecting by then would help more."),
+    ] {
+      tab.click("Record answer for {number}")
+      tab.click("They'll collect it")
+      expect advice_on(tab, "05-01") == advice
+      tab.click("Cancel")
+    }
+
+    tab.click("M-7731 Hopper dredger")
+    tab.click("Record answer for M-7731")
+    tab.click("They'll collect it")
+    expect advice_on(tab, "05-01") == "" and advice_on(tab, "12-01") == ""
   })
 }

@@ -5,7 +5,7 @@ import ./account
 import ./contacts
 import ./helpers/books { Book, example_book, small_book }
 import ./helpers/samples { date, ferry_of, march_1 }
-import ./helpers/screens { figures }
+import ./helpers/screens { days, figures, question }
 import ./helpers/steps { add_need, answer_for, hand_over }
 import ./helpers/team { id_of, invited, signed_in }
 import ./main { play }
@@ -19,6 +19,63 @@ test "a new book says why there's nobody to call" with scenarios, test_tabs {
     expect signed_in("admin")
       .open_tab("/")
       .is_visible("The workshop chief hasn't asked for any space.")
+  })
+}
+
+test "README.md's example goes from a need for space to a scrapped hull" with scenarios, test_tabs {
+  play(() => {
+    book = example_book()
+    add_need(book.kees, "Dredger", 30, due: "04-01")
+    list = book.ann.open_tab("/")
+    expect list.is_visible("Ask 3 owners about 4 models to find 30.00 m.")
+    list.click("Record answer for M-7412")
+    list.click("We may scrap it")
+    list.type("Who told you?", "Mrs Visser")
+    list.click("Record it")
+    list.click("Record answer for M-7655")
+    list.click("They'll collect it")
+    list.type("Collected by", "2027-03-20")
+    list.type("Who told you?", "Mr Olsen")
+    list.click("Record it")
+    expect figures(list) == "30.00 m, 0.00 m, 17.20 m, 12.80 m"
+
+    workshop = book.kees.open_tab("/workshop")
+    workshop.click("Mark M-7412 scrapped")
+    expect question(workshop)
+      == "Waddenlijn Veerdiensten: Mrs Visser gave permission to scrap. It frees 7.40 m. This can't be undone."
+    workshop.click("Yes, mark it")
+    expect figures(workshop) == "30.00 m, 7.40 m, 9.80 m, 12.80 m"
+    workshop.click("Call list")
+    expect days(workshop, "to-ask") == "M-7731 by 1 Apr, M-7902 by 1 Apr"
+  })
+}
+
+test "a manager's own list says whether it's empty for her, or for everyone"
+    with scenarios, test_tabs {
+  play(() => {
+    book = example_book()
+    add_need(book.kees, "Dredger", 7, due: "04-01")
+    hand_over(book.kees, book.owner_of("M-7412"), book.bo_id)
+    tab = book.ann.open_tab("/")
+    tab.click("Only my clients")
+    expect tab.is_visible("None of the owners on the list is your client.")
+    book.send_off("M-7412", :scrapped)
+    wait(10s)
+    expect tab.is_visible("Enough space has been freed.")
+  })
+}
+
+test "the list says so if no model is idle" with scenarios, test_tabs {
+  play(() => {
+    book = example_book()
+    add_need(book.kees, "Dredger", 7, due: "04-01")
+    for model in book.ann.send(Server.models.list()) {
+      answer_for(book.ann, model.id, :keep(date("2027-09-01")))
+    }
+
+    tab = book.ann.open_tab("/")
+    expect tab.is_visible("There are no idle models to ask about.")
+    expect tab.is_visible("Even if every idle model goes, 7.00 m will still be missing.")
   })
 }
 

@@ -2,9 +2,10 @@ import test_tabs { css }
 import server/backend
 import server/saved_state
 import server/scenarios { anonymous, kill, start, wait }
+import ./account
 import ./helpers/books { example_book }
 import ./helpers/samples { book_with_twins }
-import ./helpers/steps { answer_for, rename, withdraw_for }
+import ./helpers/steps { answer_for, edit_client, rename, withdraw_for }
 import ./helpers/team { invited, manager, signed_in }
 import ./main { play }
 import ./people
@@ -82,6 +83,26 @@ test "a client isn't renamed while their permission to scrap stands, even from a
     tab.click("Save")
     expect user.send(Server.clients.one(id)).details.place == "Bergen"
     expect tab.count(css(".renames li")) == 0
+  })
+}
+
+test "a change is refused for a taken name, then for its manager, and only then for a permission"
+    with scenarios {
+  play(() => {
+    book = example_book()
+    (id, kees_id) = (book.owner_of("M-7655"), book.kees.send(Server.account.me()).id)
+    answer_for(book.ann, book.id("M-7655"), :scrap)
+    for (name, manager_id, refusal) in [
+      ("Breskens Offshore", kees_id, "There's already a client with that name."),
+      ("Other BV", kees_id, "That person isn't an account manager."),
+      ("Other BV", book.bo_id, "M-7655 has a permission to scrap under this name."),
+    ] {
+      expect edit_client(book.kees, id, it => { it = ClientDetails { name, manager_id } }) fails e
+        and e.message.starts_with(refusal)
+    }
+
+    page = book.kees.send(Server.clients.one(id))
+    expect page.details == nordkapp and page.renames.is_empty()
   })
 }
 

@@ -1,7 +1,7 @@
 import test_tabs { BrowserTab, css }
 import server/scenarios { wait }
-import ./helpers/books { book_with_three_jobs, small_book }
-import ./helpers/steps { add_need, give_contact }
+import ./helpers/books { book_with_three_jobs, example_book, small_book }
+import ./helpers/steps { add_need, answer_for, give_contact }
 import ./helpers/team { signed_in }
 import ./main { play }
 
@@ -105,6 +105,31 @@ test "an email gives each model's day, asks to collect sooner if need be, and na
       - M-7412 Night ferry, to be collected by 1 May 2027. It has to leave by 1 Apr 2027.
 
       We need the space sooner than was agreed. Could you arrange an earlier collection?
+      We scrap nothing without your permission.
+
+      Kind regards,
+      Ann
+      """
+  })
+}
+
+test "an email from a client's page asks about their idle and overdue models, and gives no days"
+    with scenarios, test_tabs {
+  play(() => {
+    book = example_book()
+    id = book.owner_of("M-7412")
+    give_contact(book.ann, id, "office@example.com", person: "")
+    book.promise("M-7412", "03-01")
+    answer_for(book.ann, book.id("M-8016"), :scrap)
+    wait(24h)
+    expect letter(book.ann.open_tab("/clients/{id}"), "office@example.com") == """
+      Dear Sir or Madam,
+
+      We're still storing the following for you:
+      - M-7412 Night ferry, last tested on 18 Apr 2013
+      - M-9577 Electric water bus, last tested on 21 Apr 2026
+
+      Would you like to book a new test, arrange a collection, or give us permission to scrap?
       We scrap nothing without your permission.
 
       Kind regards,

@@ -47,15 +47,15 @@ test "a number that was scrapped or collected isn't imported, or given to anothe
 // ## Entering a return
 
 // Fills in the form with the old details of M-7412, and presses Save.
-fn enter_night_ferry(book: Book) -> BrowserTab {
+fn enter_night_ferry(book: Book, number: Str = "m-7412", tested: Str = "2013-04-18") -> BrowserTab {
   tab = book.kees.open_tab("/models")
   tab.click("Enter a model")
-  tab.type("Model number", "m-7412")
+  tab.type("Model number", number)
   tab.type("Rack", "A")
   tab.type("Ship", "Night ferry")
   tab.type("Owner", "Waddenlijn Veerdiensten")
   tab.type("Shelf length (m)", "7.40")
-  tab.type("Date of last test", "2013-04-18")
+  tab.type("Date of last test", tested)
   tab.click("Save")
   tab
 }
@@ -127,6 +127,22 @@ test "the chief isn't asked about a hull that's already back, or was scrapped si
       if is_scrapped { "was scrapped" } else { "Another model on the shelves" }
     )
     expect not screen.contains("come back?")
+  })
+}
+
+test "a last test in the future is refused after a shelved number, but before a departed one"
+    with scenarios, test_tabs {
+  (number, refusal) = each(
+    ("M-7412", "The last test can't be in the future."),
+    ("M-7655", "The last test can't be in the future."),
+    ("M-7731", "Another model on the shelves has that number."),
+  )
+  play(() => {
+    book = example_book()
+    book.send_off("M-7412", :collected)
+    book.send_off("M-7655", :scrapped)
+    tab = enter_night_ferry(book, number: number, tested: "2030-01-01")
+    expect tab.is_visible(refusal) and not tab.screen().contains("come back?")
   })
 }
 
