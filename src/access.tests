@@ -9,7 +9,10 @@ import ./answers
 import ./contacts { ContactForm }
 import ./helpers/books { Book, small_book }
 import ./helpers/samples { ferry_of, headings, march_1 }
-import ./helpers/steps { add_client, add_need, answer_for, correct_model, enter_return, mark_as, move_work_in, seen_now, undo_for, withdraw_for, work_called }
+import ./helpers/steps {
+  add_client, add_need, answer_for, correct_model, enter_return, mark_as, move_work_in, seen_now,
+  undo_for, withdraw_for, work_called,
+}
 import ./helpers/team { invited, signed_in }
 import ./history
 import ./importing

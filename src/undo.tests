@@ -8,7 +8,10 @@ import ./client { Client, Rename }
 import ./helpers/books { Book, example_book }
 import ./helpers/samples { date, ferry, march_1, says }
 import ./helpers/screens { days, figures, question }
-import ./helpers/steps { add_need, answer_for, correct_model, mark_as, race, record_for, rename, seen_now, shown, undo_for, withdraw_for }
+import ./helpers/steps {
+  add_need, answer_for, correct_model, mark_as, race, record_for, rename, seen_now, shown, undo_for,
+  withdraw_for,
+}
 import ./helpers/team { signed_in }
 import ./history
 import ./main { play }

@@ -4,7 +4,9 @@ import ../share/status { Decision, Standing }
 import ./answers
 import ./helpers/books { example_book, small_book }
 import ./helpers/samples { ferry_of, march_1, says }
-import ./helpers/steps { add_ferry, add_need, answer_for, correct_model, mark_as, race, seen_now, shown, withdraw_for }
+import ./helpers/steps {
+  add_ferry, add_need, answer_for, correct_model, mark_as, race, seen_now, shown, withdraw_for,
+}
 import ./helpers/team { chief, manager, signed_in }
 import ./main { play }
 import ./models

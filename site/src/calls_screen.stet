@@ -1,5 +1,4 @@
 // The first screen: how much space is missing, and whom to call about it.
-import time { Date }
 import ../../src/account { Manager, Me }
 import ../../src/call_list { Call, CallList }
 import ./answer_form
@@ -24,11 +23,12 @@ view CallsScreen(edit only_mine: Bool = false) at "/" in Shell {
   live to_chase = @list.to_chase.filter(call => @shows_all or is_for_me(call, @managers))
 
   // A change to any model, or to a manager's account, can take a model off the list, and its open
-  // form would go with it.
+  // form would go with it. The form's advice goes by the list as it's held.
   task hold_list {
     restart on answer_form.is_open
 
     @held = if answer_form.is_open { (@newest, @newest_managers) } else { none }
+    answer_form.set_first_short_deadline(@newest.first_short_deadline)
   }
 
   <title>"Call list"</title>
@@ -67,7 +67,7 @@ view CallsScreen(edit only_mine: Bool = false) at "/" in Shell {
   <section class="calls to-ask">
     <h2>"Owners to ask, longest idle first"</h2>
     for call in @to_ask {
-      <CallCard call={call} me={@me} managers={@managers} best_by={@list.first_short_deadline}/>
+      <CallCard call={call} me={@me} managers={@managers}/>
     }
     if @to_ask.is_empty() { <p class="empty">{why_empty(@list)}</p> }
   </section>
@@ -81,7 +81,7 @@ fn is_for_me(call: Call, managers: [Manager]) -> Bool {
   call.is_mine or manager_of(call, managers)?.has_joined != true
 }
 
-view CallCard(call: Call, me: Me, managers: List<Manager>, best_by: Date? = none) {
+view CallCard(call: Call, me: Me, managers: List<Manager>) {
   live manager: Text = match manager_of(call, managers) {
     none => "Needs an account manager"
     some(chosen) if not chosen.has_joined => "{call.manager} hasn't joined yet"
@@ -107,7 +107,7 @@ view CallCard(call: Call, me: Me, managers: List<Manager>, best_by: Date? = none
       if file.notes.first() is some(note) { <Note note={note} is_newest={true}/> }
     }
     if not call.models.is_empty() {
-      <ModelList models={call.models} me={me} best_by={best_by}/>
+      <ModelList models={call.models} me={me}/>
     }
   </article>
 }

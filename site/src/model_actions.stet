@@ -1,18 +1,13 @@
 // The buttons for what someone may do next with a model.
-import calls
-import time { Date }
 import widgets/dialog
-import widgets/toasts
-import ../../share/status { Answer }
 import ../../src/account { Me }
 import ../../src/answers
-import ../../src/models
 import ../../src/shown_model { ShownModel }
 import ./answer_form { AnswerForm }
 import ./chief_actions { MarkButton, next_mark }
 import ./undo_question { UndoQuestion }
 
-pub view ModelActions(model: ShownModel, me: Me, best_by: Date? = none) {
+pub view ModelActions(model: ShownModel, me: Me) {
   // The question outlasts its button, so that a yes that comes too late is told why.
   var undoing: ShownModel? = none
 
@@ -21,39 +16,16 @@ pub view ModelActions(model: ShownModel, me: Me, best_by: Date? = none) {
   }
   if model.status is :gone(_, _) { return }
   if me.may_contact_owners {
-    <ManagerActions model={model} best_by={best_by} on.undo={@undoing = model}/>
+    <ManagerActions model={model} on.undo={@undoing = model}/>
   }
   if me.may_run_workshop and next_mark(model.standing) is some(mark) {
     <div class="actions"><MarkButton model={model} mark={mark}/></div>
   }
 }
 
-view ManagerActions(model: ShownModel, best_by: Date?, on.undo) {
+view ManagerActions(model: ShownModel, on.undo) {
   var is_answering = false
-
-  // The name that the form asks about. It only changes with a refusal that says so.
-  var owner_name = ""
-
-  // The call list stands still while the form is open, so the model is then followed by itself.
-  var followed: ShownModel? = none
-  live current = if @followed is some(it) and it.stamp.revision > model.stamp.revision {
-    it
-  } else {
-    model
-  }
-
-  live decision = calls.deciding_on(@current.stamp)
-
-  fn record(answer: Answer) {
-    await Server.answers.record(@decision.seen, @owner_name, answer) catch refusal {
-      if refusal.code is not some("renamed" | "changed_elsewhere") { fail refusal }
-      name = (await Server.models.one(model.id)).model.owner
-      if name == @owner_name { fail refusal }
-      news = "The owner of {model.number} is now {name}, and not {@owner_name}. Nothing was saved. If this is their answer, record it again."
-      @owner_name = name
-      fail calls.invalid(if refusal.code == "renamed" { news } else { "{refusal.message} {news}" })
-    }
-  }
+  live decision = answer_form.deciding_on_model(model)
 
   <div class="row actions">
     if model.offers_undo {
@@ -82,37 +54,12 @@ view ManagerActions(model: ShownModel, best_by: Date?, on.undo) {
     <button
       class="small"
       aria-label="Record answer for {model.number}"
-      on.click={
-        @owner_name = model.owner
-        @is_answering = true
-      }
+      on.click={@is_answering = true}
     >
       "Record answer"
     </button>
   </div>
   if @is_answering {
-    <FollowModel id={model.id} on.news={@followed = value}/>
-    <AnswerForm
-      model={@current}
-      owner_name={@owner_name}
-      leave_by={model.leave_by}
-      best_by={best_by}
-      on.answer={
-        await record(value)
-        toasts.show("The answer for {model.number} is recorded.", kind: :success)
-        @is_answering = false
-      }
-      on.close={@is_answering = false}
-    />
-  }
-}
-
-view FollowModel(id: Text, on.news: ShownModel) {
-  live saved = Server.models.one(id)
-
-  task report {
-    restart on @saved
-
-    if @saved is some(saved) { on.news(saved.model) }
+    <AnswerForm key={model.id} model={model} decision={@decision} on.close={@is_answering = false}/>
   }
 }

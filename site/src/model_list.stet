@@ -1,28 +1,21 @@
 // A list of models, each with where it stands and what can be done next.
 import locale
-import time { Date }
 import ../../src/account { Me }
 import ../../src/shown_model { ShownModel }
 import ./model_actions { ModelActions }
 import ./model_parts { Hull }
 import ./wording
 
-pub view ModelList(
-  models: List<ShownModel>,
-  me: Me,
-  shows_owner: Bool = false,
-  empty: Str = "",
-  best_by: Date? = none,
-) {
+pub view ModelList(models: List<ShownModel>, me: Me, shows_owner: Bool = false, empty: Str = "") {
   if models.is_empty() { <p class="muted">{empty}</p> }
   <ul class="model-list">
     for model in models {
-      <ModelRow model={model} me={me} shows_owner={shows_owner} best_by={best_by}/>
+      <ModelRow model={model} me={me} shows_owner={shows_owner}/>
     }
   </ul>
 }
 
-view ModelRow(model: ShownModel, me: Me, shows_owner: Bool, best_by: Date?) {
+view ModelRow(model: ShownModel, me: Me, shows_owner: Bool) {
   live owner: Text = if shows_owner { model.owner } else { "" }
 
   <li tabindex="-1" class="is-{model.standing.name}">
@@ -41,6 +34,6 @@ view ModelRow(model: ShownModel, me: Me, shows_owner: Bool, best_by: Date?) {
       }
     </div>
     <span class="number">{wording.metres(model.length)}</span>
-    <ModelActions model={model} me={me} best_by={best_by}/>
+    <ModelActions model={model} me={me}/>
   </li>
 }
