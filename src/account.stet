@@ -36,11 +36,10 @@ export query me(user: User, db: State) -> Me {
 
 pub data Manager { key id: Text, name: Text, has_joined: Bool }
 
-// The active account managers, and those who are invited. A client can only be given to one of
-// these, and is on every manager's list until they have one who has joined.
+// The account managers whom a client can be given to.
 export query managers(_: User) -> List<Manager> {
-  active = database.members().list().items.filter(member => roles.is_active_manager(member))
-  active.map(member => Manager {
+  eligible = database.members().list().items.filter(member => roles.can_be_given_clients(member))
+  eligible.map(member => Manager {
     id: member.id,
     name: name_of(database.state(), member.id),
     has_joined: not member.invited,

@@ -20,7 +20,7 @@ pub data Call {
   place: Text,
   manager_id: Text?,
   manager: Text,
-  is_mine: Bool,
+  is_mine: Bool,  // The reader is that manager. The page's `keeper_of` says whose list it's on.
   models: List<ShownModel>,
   length: Metres,
   file: ClientFile?,  // It has only the newest note.

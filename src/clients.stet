@@ -108,6 +108,6 @@ fn check_name_is_free(db: State, id: Str, name: Str) {
 
 fn check_is_manager(tx: Tx, manager_id: Text?) {
   id = manager_id else return
-  if tx.members.get(id) is some(member) and roles.is_active_manager(member) { return }
+  if tx.members.get(id) is some(member) and roles.can_be_given_clients(member) { return }
   fail calls.invalid("That person isn't an account manager.", field: "manager_id")
 }

@@ -19,6 +19,7 @@ pub fn with_rank(saved: Int) -> Role {
   if saved >= rank(:admin) { :admin } else if saved >= rank(:chief) { :chief } else { :manager }
 }
 
-pub fn is_active_manager(member: Member) -> Bool {
+// That includes an account manager who is invited, and hasn't joined yet.
+pub fn can_be_given_clients(member: Member) -> Bool {
   with_rank(member.role) is :manager and not member.disabled
 }

@@ -9,25 +9,61 @@ import ./model_list { ModelList }
 import ./space_gauge { SpaceGauge }
 import ./wording { metres }
 
+// The parts of the list, in the order that they're shown.
+table Part     | class: Literal | title: Str {
+  to_call_back | "to-call-back" | "Due to be called back"
+  to_chase     | "to-chase"     | "Missed collections"
+  to_hurry     | "to-hurry"     | "Ask to collect sooner"
+  to_ask       | "to-ask"       | "Owners to ask, longest idle first"
+}
+
+fn Part.calls_in(self, list: CallList) -> [Call] {
+  match self {
+    :to_call_back => list.to_call_back
+    :to_chase => list.to_chase
+    :to_hurry => list.to_hurry
+    :to_ask => list.to_ask
+  }
+}
+
+// Who looks after a client. That decides what their card says, and whether "Only my clients" shows
+// them.
+table Keeper | is_on_my_list: Bool {
+  me         | true
+  colleague  | false
+  not_joined | true
+  nobody     | true
+}
+
+fn keeper_of(call: Call, managers: [Manager]) -> Keeper {
+  chosen = managers.first_where(manager => manager.id == call.manager_id) else return :nobody
+  if not chosen.has_joined { return :not_joined }
+  if call.is_mine { :me } else { :colleague }
+}
+
+// What the screen showed when an answer form opened.
+data Held { list: CallList, managers: List<Manager> }
+
 view CallsScreen(edit only_mine: Bool = false) at "/" in Shell {
   live me = await Server.account.me()
   live newest = await Server.call_list.current()
   live newest_managers = await Server.account.managers()
-  var held: (CallList, List<Manager>)? = none
-  live list = @held?.0 else @newest
-  live managers = @held?.1 else @newest_managers
+  var held: Held? = none
+  live list = @held?.list else @newest
+  live managers = @held?.managers else @newest_managers
   live shows_all = not (@only_mine and @me.may_contact_owners)
-  live to_ask = @list.to_ask.filter(call => @shows_all or is_for_me(call, @managers))
-  live to_call_back = @list.to_call_back.filter(call => @shows_all or is_for_me(call, @managers))
-  live to_hurry = @list.to_hurry.filter(call => @shows_all or is_for_me(call, @managers))
-  live to_chase = @list.to_chase.filter(call => @shows_all or is_for_me(call, @managers))
 
   // A change to any model, or to a manager's account, can take a model off the list, and its open
   // form would go with it. The form's advice goes by the list as it's held.
   task hold_list {
     restart on answer_form.is_open
 
-    @held = if answer_form.is_open { (@newest, @newest_managers) } else { none }
+    @held = if answer_form.is_open {
+      Held { list: @newest, managers: @newest_managers }
+    } else {
+      none
+    }
+
     answer_form.set_first_short_deadline(@newest.first_short_deadline)
   }
 
@@ -46,46 +82,31 @@ view CallsScreen(edit only_mine: Bool = false) at "/" in Shell {
       "Even if every idle model goes, {metres(@list.shortfall)} will still be missing."
     </p>
   }
-  if not @to_call_back.is_empty() {
-    <section class="calls to-call-back">
-      <h2>"Due to be called back"</h2>
-      for call in @to_call_back { <CallCard call={call} me={@me} managers={@managers}/> }
-    </section>
+  for part in Part.all {
+    <PartSection part={part} list={@list} me={@me} managers={@managers} shows_all={@shows_all}/>
   }
-  if not @to_chase.is_empty() {
-    <section class="calls to-chase">
-      <h2>"Missed collections"</h2>
-      for call in @to_chase { <CallCard call={call} me={@me} managers={@managers}/> }
-    </section>
-  }
-  if not @to_hurry.is_empty() {
-    <section class="calls to-hurry">
-      <h2>"Ask to collect sooner"</h2>
-      for call in @to_hurry { <CallCard call={call} me={@me} managers={@managers}/> }
-    </section>
-  }
-  <section class="calls to-ask">
-    <h2>"Owners to ask, longest idle first"</h2>
-    for call in @to_ask {
-      <CallCard call={call} me={@me} managers={@managers}/>
+}
+
+// Only the owners to ask have a section when there are none, which says why.
+view PartSection(part: Part, list: CallList, me: Me, managers: List<Manager>, shows_all: Bool) {
+  live shown =
+    part.calls_in(list).filter(call => shows_all or keeper_of(call, managers).is_on_my_list)
+
+  if @shown.is_empty() and part is not :to_ask { return }
+  <section class="calls {part.class}">
+    <h2>{part.title}</h2>
+    for call in @shown {
+      <CallCard call={call} me={me} keeper={keeper_of(call, managers)}/>
     }
-    if @to_ask.is_empty() { <p class="empty">{why_empty(@list)}</p> }
+    if @shown.is_empty() { <p class="empty">{why_empty(list)}</p> }
   </section>
 }
 
-fn manager_of(call: Call, managers: [Manager]) -> Manager? {
-  copy try managers.first_where(manager => manager.id == call.manager_id)
-}
-
-fn is_for_me(call: Call, managers: [Manager]) -> Bool {
-  call.is_mine or manager_of(call, managers)?.has_joined != true
-}
-
-view CallCard(call: Call, me: Me, managers: List<Manager>) {
-  live manager: Text = match manager_of(call, managers) {
-    none => "Needs an account manager"
-    some(chosen) if not chosen.has_joined => "{call.manager} hasn't joined yet"
-    some(_) => wording.looked_after_by(call.manager)
+view CallCard(call: Call, me: Me, keeper: Keeper) {
+  live manager: Text = match keeper {
+    :me | :colleague => wording.looked_after_by(call.manager)
+    :not_joined => "{call.manager} hasn't joined yet"
+    :nobody => "Needs an account manager"
   }
 
   <article class="card call">
