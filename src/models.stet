@@ -30,6 +30,18 @@ fn ModelForm.new(details: Details) -> ModelForm {
   ModelForm { number, ship, owner_id, length, rack, last_tested }
 }
 
+// This refuses an owner who isn't a client.
+fn ModelForm.to_details(self, db: State) -> Details {
+  ModelForm { number, ship, length, rack, last_tested, .. } = self
+  if @owner_id is some(owner_id) and db.clients.has(owner_id) {
+    return Details { number, ship, owner_id, length, rack, last_tested }
+  }
+
+  fail calls.invalid("Choose the owner from the clients.", field: "owner_id")
+}
+
+// ## Looking models up
+
 // This has the models that have left too.
 export query list(user: User, db: State, now: Now) -> List<ShownModel> {
   shown_model.all(db, user, today(now))
@@ -59,25 +71,27 @@ fn show_with_undo(db: State, user: User, id: Str, saved: Model, day: Date) -> Sh
   }
 }
 
+// ## Entering a model
+
 // This refuses a collected model's number, which is for `bring_back`.
 export mutation add(user: User, edit db: State, edit tx: Tx, entered: ModelForm) -> Text {
   access.permit(user, :run_workshop)
   enter(edit db, edit tx, entered)
 }
 
+// Enters a hull that isn't a return, from the form or from a sheet.
 pub fn enter(edit db: State, edit tx: Tx, entered: ModelForm) -> Text {
   claim ledger.free_space(db) == ledger.free_space(old db)
 
-  (id, new_model) = checked_entry(db, edit tx, entered)
+  entry = new_model(db, entered, today(tx.now))
   departure.check_not_collected(db, entered.number)
-  db.save_model(tx, id, new_model)
-  id
+  save_under_new_id(edit db, edit tx, entry)
 }
 
 // Whether to ask if the hull is back. An entry with a mistake in it goes to `add`, which says what.
 export query is_return(user: User, db: State, now: Now, entered: ModelForm) -> Bool {
   access.permit(user, :run_workshop)
-  _ = checked_model(db, "", entered, today(now)) catch _ { return false }
+  _ = new_model(db, entered, today(now)) catch _ { return false }
   departure.was_collected(db, entered.number)
 }
 
@@ -99,30 +113,41 @@ export mutation bring_back(
   }
 
   access.permit(user, :run_workshop)
-  (id, new_model) = checked_entry(db, edit tx, entered)
+  entry = new_model(db, entered, today(tx.now))
   seen.check_unchanged(
     departure.last_collection(db, entered.number),
     message: "{entered.number} has been collected again since you were asked. Check it, and try again.",
   )
 
-  freed = space.freed_of(db, user, shown_model.all(db, user, today(tx.now)))
-  db.save_model(tx, id, Model { ..new_model, took: min(freed, entered.length) })
+  took = min(space.freed_now(db, user, today(tx.now)), entered.length)
+  save_under_new_id(edit db, edit tx, Model { ..entry, took })
+}
+
+// This refuses all that would be wrong with an entry whether or not it's a return.
+fn new_model(db: State, entered: ModelForm, day: Date) -> Model {
+  details = entered.to_details(db)
+  check_not_shelved(db, details.number)
+  entry = Model(details, day)
+  departure.check_not_scrapped(db, details.number)
+  entry
+}
+
+fn save_under_new_id(edit db: State, edit tx: Tx, entry: Model) -> Text {
+  id = tx.new_id()
+  if db.models.has(id) { panic("a new id is already in use") }
+  db.save_model(tx, id, entry)
   id
 }
 
-// A model that's ready to be saved, and its id.
-fn checked_entry(db: State, edit tx: Tx, entered: ModelForm) -> (Text, Model) {
-  id = tx.new_id()
-  if db.models.has(id) { panic("a new id is already in use") }
-  new_model = checked_model(db, id, entered, today(tx.now))
-  (id, new_model)
+// `apart_from` is the id of a model that's being corrected.
+fn check_not_shelved(db: State, number: Str, apart_from: Str? = none) {
+  shelved = db.models.all_with_key(it => it.shelved_number, spelling.key(number)).keys()
+  if shelved.any(id => id != apart_from) {
+    fail calls.invalid("Another model on the shelves has that number.", field: "number")
+  }
 }
 
-fn checked_model(db: State, id: Str, entered: ModelForm, day: Date) -> Model {
-  new_model = Model(checked_details(db, id, entered), day)
-  departure.check_not_scrapped(db, entered.number)
-  new_model
-}
+// ## Correcting a model
 
 export mutation correct(
   user: User,
@@ -133,14 +158,8 @@ export mutation correct(
 ) -> ModelForm {
   access.permit(user, :run_workshop)
   saved = access.find_model(db, user, id)
-  details = checked_details(db, id, change.over(ModelForm(saved.details)))
-
-  // A hull that has come back shares its number with the model that was collected.
-  if spelling.key(details.number) != spelling.key(saved.details.number) {
-    departure.check_not_scrapped(db, details.number)
-    departure.check_not_collected(db, details.number)
-  }
-
+  details = change.over(ModelForm(saved.details)).to_details(db)
+  check_renumbering(db, id, saved.details.number, details.number)
   if details != saved.details {
     corrected = saved.corrected(details, today(tx.now))
     took = space_held(db, user, saved, details.length, today(tx.now))
@@ -151,30 +170,23 @@ export mutation correct(
   ModelForm(details)
 }
 
+fn check_renumbering(db: State, id: Str, old_number: Str, number: Str) {
+  // An older book's twins may keep their numbers.
+  if number == old_number { return }
+  check_not_shelved(db, number, apart_from: id)
+
+  // A hull that has come back shares its number with the model that was collected.
+  if spelling.key(number) == spelling.key(old_number) { return }
+  departure.check_not_scrapped(db, number)
+  departure.check_not_collected(db, number)
+}
+
 // The freed space that a returned hull holds once its length is corrected.
 fn space_held(db: State, user: User, saved: Model, length: ModelLength, day: Date) -> TakenLength? {
   var held: Metres = try saved.took
   growth = length - saved.details.length
   if growth == 0 { return held }
-  if growth > 0 {
-    held += min(growth, space.freed_of(db, user, shown_model.all(db, user, day)))
-  }
+  if growth > 0 { held += min(growth, space.freed_now(db, user, day)) }
 
   min(held, length)
-}
-
-fn checked_details(db: State, id: Str, entered: ModelForm) -> Details {
-  ModelForm { number, ship, length, rack, last_tested, .. } = entered
-  owner_id = entered.owner_id else ""
-  if not db.clients.has(owner_id) {
-    fail calls.invalid("Choose the owner from the clients.", field: "owner_id")
-  }
-
-  // An older book's twins may keep their numbers.
-  shelved = db.models.all_with_key(it => it.shelved_number, spelling.key(number)).keys()
-  if db.models.get(id)?.details.number != number and shelved.any(other => other != id) {
-    fail calls.invalid("Another model on the shelves has that number.", field: "number")
-  }
-
-  Details { number, ship, owner_id, length, rack, last_tested }
 }

@@ -63,7 +63,8 @@ test "a model needs a number of its own and a known owner, after a restart too" 
 test "an older book's twin models can each be corrected, but take no other matching number" {
   (db, id) = (book_with_twins(), each("1", "2", "3"))
   saved = ModelForm((db.models.get(id) else never).details)
-  expect checked_details(db, id, ModelForm { ..saved, rack: "B" }).rack == "B"
-  expect checked_details(db, id, ModelForm { ..saved, number: "m 300" }) fails e
+  expect ModelForm { ..saved, rack: "B" }.to_details(db).rack == "B"
+  expect check_renumbering(db, id, saved.number, saved.number) succeeds
+  expect check_renumbering(db, id, saved.number, "m 300") fails e
     and e.message == "Another model on the shelves has that number."
 }

@@ -39,7 +39,7 @@ export query overview(user: User, db: State, now: Now) -> Overview {
   }
 
   day = today(now)
-  ahead = forecast_of(db, user, shown_model.all(db, user, day), day)
+  ahead = forecast_now(db, user, day)
   needs = waiting(db, user).map(((id, saved)) => WaitingWork {
     need: ShownNeed(id, saved),
     readiness: ahead.readiness(deadline(saved.due, day)),
@@ -56,7 +56,14 @@ fn waiting(db: State, user: User) -> List<(Text, Need)> {
   access.needs(db, user).filter(((_, saved)) => saved.reused is none)
 }
 
-pub fn freed_of(db: State, user: User, models: [ShownModel]) -> Metres {
+// The space that's really free.
+pub fn freed_now(db: State, user: User, day: Date) -> Metres {
+  claim if succeeds { result.units == ledger.free_space(db) }
+
+  freed_of(db, user, shown_model.all(db, user, day))
+}
+
+fn freed_of(db: State, user: User, models: [ShownModel]) -> Metres {
   claim every day: Date {
     if shown_model.are_true_to(models, db.models.entries(), day) {
       result.units == ledger.free_space(db)
@@ -71,6 +78,13 @@ pub fn freed_of(db: State, user: User, models: [ShownModel]) -> Metres {
   planning.freed(models, needs.sum(saved => saved.reused else 0))
 }
 
+fn forecast_now(db: State, user: User, day: Date) -> Forecast {
+  claim if succeeds { is_true_forecast(result, db, day) }
+
+  forecast_of(db, user, shown_model.all(db, user, day), day)
+}
+
+// For a caller that already has all the models.
 pub fn forecast_of(db: State, user: User, models: [ShownModel], day: Date) -> Forecast {
   proved require shown_model.are_true_to(models, db.models.entries(), day)
   claim is_true_forecast(result, db, day)
@@ -156,7 +170,7 @@ export query warning(user: User, db: State, now: Now, id: Text) -> Warning? {
 
   day = today(now)
   saved = access.need_to_change(db, user, id)
-  warning_for(db, user, saved, forecast_of(db, user, shown_model.all(db, user, day), day), day)
+  warning_for(db, user, saved, forecast_now(db, user, day), day)
 }
 
 fn warning_for(db: State, user: User, moving: Need, ahead: Forecast, day: Date) -> Warning? {
@@ -195,7 +209,7 @@ export mutation move_in(
   (id, day) = (seen.value.id, today(now))
   saved = access.need_to_change(db, user, id)
   seen.check_unchanged(ShownNeed(id, saved))
-  ahead = forecast_of(db, user, shown_model.all(db, user, day), day)
+  ahead = forecast_now(db, user, day)
   if warning_for(db, user, saved, ahead, day) is some(current) and accepted != current {
     fail calls.invalid(
       "{saved.title} isn't marked as moved in. What that would do to earlier work has changed since you were asked, so try again."
