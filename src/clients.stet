@@ -72,22 +72,24 @@ export mutation update(
   access.permit(user, :keep_clients)
   saved = access.find_client(db, user, id)
   details = change.over(ClientDetails(saved))
-  if details.name != saved.name { check_name_is_free(db, id, details.name) }
-  if details.manager_id != saved.manager_id { check_is_manager(tx, details.manager_id) }
-  if details.name != saved.name {
-    check_no_permission_stands(db, user, id)
-    line = Rename {
-      old_name: saved.name,
-      new_name: details.name,
-      at: tx.now,
-      author_id: tx.user_id,
-    }
 
-    db.renames.insert((id, db.renames.count_under(id)), line)
+  // A taken name is refused first, then the manager, and then a permission. So the manager's check
+  // comes between the rename's two.
+  is_renamed = details.name != saved.name
+  if is_renamed { check_name_is_free(db, id, details.name) }
+  if details.manager_id != saved.manager_id { check_is_manager(tx, details.manager_id) }
+  if is_renamed {
+    check_no_permission_stands(db, user, id)
+    record_rename(edit db, tx, id, saved.name, details.name)
   }
 
   db.clients.put(id, details.to_save())
   details
+}
+
+fn record_rename(edit db: State, tx: Tx, id: Str, old_name: Name, new_name: Name) {
+  line = Rename { old_name, new_name, at: tx.now, author_id: tx.user_id }
+  db.renames.insert((id, db.renames.count_under(id)), line)
 }
 
 // The permission would seem to have come from whoever has the new name.

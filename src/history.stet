@@ -7,10 +7,12 @@ import ./account
 import ./model { Details, Model }
 import ./state { State }
 
+// `space_moved` is how much more of the freed space a returned hull holds than it did before. It's
+// below zero if some was given back.
 pub type Change =
   | entered
-  | came_back(took: Metres)
-  | corrected(differences: List<Text>, took: Metres)  // It's below zero if space was given back.
+  | came_back(space_moved: Metres)
+  | corrected(differences: List<Text>, space_moved: Metres)
   | answered(answer: Answer, cancels_permission: Bool)
   | withdrawn
   | undone(back_to: Status)
@@ -47,7 +49,8 @@ fn arrival(first: Model) -> Change {
 
 fn change_between(was: Model, now: Model) -> Change {
   if was.status == now.status and was.details != now.details {
-    return :corrected(differences(was.details, now.details), (now.took else 0) - (was.took else 0))
+    space_moved = (now.took else 0) - (was.took else 0)
+    return :corrected(differences(was.details, now.details), space_moved)
   }
 
   match now.status {

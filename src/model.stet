@@ -22,7 +22,7 @@ pub data Details {
 
 // `revision` counts the times that it has been saved, and `times_tested` its tests since it was
 // entered. A collected hull that comes back is a new model, and only those have `took`, which is
-// the freed space that they hold.
+// the freed space that they hold now.
 pub data Model {
   details: Details,
   status: Status = :idle,

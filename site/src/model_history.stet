@@ -21,8 +21,8 @@ pub view ModelHistory(events: List<Event>) {
 fn describe(change: Change) -> Text {
   match change {
     :entered => "Entered in the book."
-    :came_back(took) => "Came back, and took {wording.metres(took)} of the freed space."
-    :corrected(differences, took) => "Changed {locale.list(differences)}.{space_moved(took)}"
+    :came_back(moved) => "Came back, and took {wording.metres(moved)} of the freed space."
+    :corrected(differences, moved) => "Changed {locale.list(differences)}.{about_space(moved)}"
     :answered(answer, false) => wording.what_they_said(answer)
     :answered(answer, true) =>
       "{wording.what_they_said(answer)} That canceled the permission to scrap."
@@ -37,13 +37,13 @@ fn describe(change: Change) -> Text {
   }
 }
 
-fn space_moved(took: Metres) -> Text {
-  if took > 0 {
-    return " That took {wording.metres(took)} of the freed space."
+fn about_space(moved: Metres) -> Text {
+  if moved > 0 {
+    return " That took {wording.metres(moved)} of the freed space."
   }
 
-  if took < 0 {
-    return " That gave back {wording.metres(-took)} of freed space."
+  if moved < 0 {
+    return " That gave back {wording.metres(-moved)} of freed space."
   }
 
   ""
