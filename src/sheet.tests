@@ -113,7 +113,7 @@ test "a heading is found despite a no-break space" {
 // Number, Ship, Owner and Rack.
 const text_columns: List<Int> = [0, 1, 2, 4]
 
-// Each of Unicode's quotation marks, and the ticket's other marks, alone and in pairs.
+// Each of Unicode's quotation marks, and other marks that pass for one, alone and in pairs.
 fn ditto_marks() -> List<Text> {
   others = ", ， \u{2033} ′ \u{2036} \u{3003} ` ´ ʼ ʻ ʹ \u{02ba} \u{02ee} \u{02dd} ꞌ ՚ \u{275d} \u{275e} ❜ 🙷".words()
     .list()
