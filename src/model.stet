@@ -66,12 +66,18 @@ pub fn Model.corrected(self, details: Details, today: Date) -> Model {
 
 // The new answer takes the place of any earlier one.
 pub fn Model.answered(self, answer: Answer, today: Date) -> Model {
+  claim if succeeds { result.status == Status.answered(answer) }
+
   @check_is_here()
   check_date(answer.decision, today)
   Model { ..self, status: :answered(answer) }
 }
 
 pub fn Model.unanswered(self) -> Model {
+  // Any answer can be withdrawn, and that brings back no earlier one.
+  claim succeeds == (@status is :answered(_))
+  claim if succeeds { result.status is :idle }
+
   @check_is_here()
   if @status is :idle {
     fail calls.invalid("{@details.number} has no answer to withdraw.")
@@ -147,23 +153,6 @@ pub fn Model.struck_out(self, today: Date) -> Model {
   }
 
   Model { ..self, status: :gone(:struck_out, today) }
-}
-
-// Whatever an owner had allowed, a model can't be scrapped once a test is booked for it, nor after
-// that booking is withdrawn.
-pub fn booking_cancels_permission(model: Model, booking: Answer, today: Date, later: Date) -> Bool
-    fails nothing {
-  claim result
-
-  if booking.decision is not :new_test(_) { return true }
-  booked = model.answered(booking, today) catch _ { return true }
-  withdrawn = booked.unanswered() catch _ { return false }
-  not can_scrap(booked, later) and not can_scrap(withdrawn, later)
-}
-
-fn can_scrap(model: Model, today: Date) -> Bool {
-  _ = model.scrapped(today) catch _ { return false }
-  true
 }
 
 fn Model.check_is_here(self) {
