@@ -85,6 +85,6 @@ Deadlines:
 - Work is Ready if freed space alone covers all the work due by its deadline. Otherwise it's Promised if its deadline has no shortage, and Short by that shortage if it has one.
 - A model's day to leave by goes by idle order over the whole list, whatever the cards or "Only my clients" show.
 - "Ask to collect sooner" has the earliest promise first. Its models don't shorten the list of owners to ask.
-- In those two parts, the email gives each model's day and never names the work, and for a late collection it asks for an earlier one.
-- The answer form there warns of a collection for after the model's day, as the list showed it. If the collection meets that day but is still too late, the form gives the first deadline with a shortage, and says that collecting by then would help more. It saves either. A model under "Missed collections" has no day to leave by, so its form says neither.
+- There and under "Owners to ask", the email gives each model's day and never names the work, and for a late collection it asks for an earlier one.
+- In those two parts, the answer form warns of a collection for after the model's day, as the list showed it. If the collection meets that day but is still too late, the form gives the first deadline with a shortage, and says that collecting by then would help more. It saves either. A model under "Missed collections" has no day to leave by, so its form says neither.
 - The warning on moving work in names the first earlier deadline that would lose, its work and its new shortage. If that warning has appeared or changed since the question was shown, a yes saves nothing and says so. If it has gone, or a change only touches a later deadline, the yes counts.

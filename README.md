@@ -1,16 +1,44 @@
 # Your Hull Is Still Here
 
-A towing tank's client book. The workshop chief enters the stored ship models and the shelf space that new work needs, and by when. The app lists the longest idle models that would free that much, each with the day by which it has to leave, and the collections that would come too late. Account managers ring their owners. A call ends in a new test, a promised collection, permission to scrap, or a while longer on the shelf. An answer that was recorded by mistake can be undone that day. Promised space is shown apart from space that's really free. NOTES.md has the rules.
+This is the client book of a towing tank, a laboratory that tests scale models of ships and then stores them for their owners. When new work needs shelf space, the book says which owners to call, about which models, and by when each has to leave. It lists the models that have been idle for longest, and just enough of them.
 
-## Starting it
+A call ends in a new test, a promised collection, permission to scrap, or a while longer on the shelf. No model is scrapped without its owner's recorded permission, and space that's only promised is shown apart from space that's really free.
 
-    ADMIN_EMAIL=you@example.com ADMIN_PASSWORD=a-long-password stet run --watch
+Each person has one of three roles:
+- The **workshop chief** enters the models and the space that new work needs, and marks a model once it has been scrapped, collected or tested.
+- An **account manager** calls the owners and records their answers.
+- An **administrator** invites people and gives out roles. Any administrator can demote or disable another.
 
-Sign in at http://127.0.0.1:8081, and under People invite a workshop chief and an account manager. `stet run` prints the mail with their links. To try it with some hulls, sign in as the chief, paste docs/example-models.csv into Models → Import a list, and ask for 30 m under Workshop. Any administrator can demote or disable another.
+## An example, from an empty book to a scrapped hull
 
-`stet test` runs the tests, and `stet prove` the proofs. The tests and `--watch` need Node 22.15 or later, and `stet test --scripts` needs Python 3 too.
+The figures are the same on any day. Start the server in this folder, which keeps the book in data/:
 
-## Names and numbers that look alike
+    ADMIN_EMAIL=you@example.com ADMIN_PASSWORD=a-long-password stet run
+
+1. Open http://127.0.0.1:8080, and sign in with that address and password. Under People, invite Kees (kees@example.com) as workshop chief, and Ann (ann@example.com) as account manager.
+2. The server prints each invitation in the terminal, and sends no mail. Open the link in each, and choose a password.
+3. Sign in as Kees. Under Models, press "Import a list", paste all of docs/example-models.csv, and press Import. The page says "Imported 16 models."
+4. Under Workshop, press "Ask for space". Ask for 30 m for a project called Dredger, needed by a day about a month from now.
+5. Sign out, and sign in as Ann. The call list says "Ask 3 owners about 4 models to find 30.00 m."
+6. Press "Record answer" beside M-7412. Choose "We may scrap it", say that Mrs Visser told you, and press "Record it".
+7. Press "Record answer" beside M-7655. Choose "They'll collect it", with a day about two weeks from now, say that Mr Olsen told you, and press "Record it". Both hulls are still on their shelves, so their space is only promised.
+8. Sign out, and sign in as Kees. Under Workshop, press "Mark scrapped" beside M-7412. The page asks first, and says "Waddenlijn Veerdiensten: Mrs Visser gave permission to scrap. It frees 7.40 m. This can't be undone." Press "Yes, mark it".
+
+The call list and the workshop both show these figures:
+
+| After step | Needed | Freed | Promised | Still to find |
+|-|-:|-:|-:|-:|
+| 4 | 30.00 m | 0.00 m | 0.00 m | 30.00 m |
+| 7 | 30.00 m | 0.00 m | 17.20 m | 12.80 m |
+| 8 | 30.00 m | 7.40 m | 9.80 m | 12.80 m |
+
+The call list now asks about M-7731 and M-7902, which would free the rest. Once the dredger is on the shelves, Kees presses "Move in" under Workshop, and it takes its space from what has been freed.
+
+If Ann records an answer by mistake, she can undo it that day on the model's page. She can also withdraw it at any time, which leaves the model idle. NOTES.md has the rest of the rules.
+
+## Limits
+
+### Names and numbers that look alike
 
 Clients' names and models' numbers match whatever their capitals, spaces and dashes, as NOTES.md says. These look-alikes still count as different:
 - other letters or digits, such as O and 0, l and 1, or a Latin M and a Cyrillic one;
@@ -21,11 +49,13 @@ Clients' names and models' numbers match whatever their capitals, spaces and das
 
 The search boxes above the tables are Stet's own. They go by words, and miss one that has a zero-width space in it.
 
-## Ditto marks
+### Ditto marks
 
 An import refuses a sheet that has a ditto mark, such as `"`, `,,` or `〃`, in place of a number, ship, owner or rack. Words such as "idem" or "ditto" aren't recognized, so under Owner they'd become a client. Write those out first. A bare `""` is how CSV writes an empty cell, so under Rack it's read as no rack.
 
 ## What's proved
+
+Stet's prover shows that each statement here holds for every input, and not just for those that a test tries. The last part says where the proofs stop.
 
 ### Of every change, including any kind that's added later
 These are in src/rules/, src/state.stet, src/recorder.stet and src/ledger.stet.
@@ -61,7 +91,7 @@ Space:
 - A returned hull never holds more than its length once it's entered or its length is corrected. One that an older build left with more keeps that until then.
 
 ### Of the changes that people can make today
-These are in src/booking_proof.stet, src/answers.stet, src/undo.stet, src/workshop.stet and src/space.stet.
+These are in src/booking_proof.stet, src/model.stet, src/answers.stet, src/undo.stet, src/workshop.stet and src/space.stet.
 - Once a test is booked, nothing scraps the model or brings its permission back, not even an undo or an old screen. It takes a new permission, from a screen that has seen the booking.
 - Scrapping works exactly when the chief asks from an up-to-date screen, and a permission stands that another account recorded.
 - A manager with an up-to-date screen can book a test for any model that's still here, for any day from today to the end of next year.
@@ -108,24 +138,30 @@ It gets a yes to a question before it marks a model, enters a return, undoes an 
 
 ## What's checked on every change
 
-Only someone who is signed in writes a client, a model or a client's file. That matters because the rules see a visitor or a job as having a manager's rank. Only an administrator sets someone else's name. No client is given a name that matches another's, and no model a number that matches one on the shelves.
+These four rules aren't proved, but a change that would break one saves nothing. Only someone who is signed in writes a client, a model or a client's file. That matters because the rules see a visitor or a job as having a manager's rank. Only an administrator sets someone else's name. No client is given a name that matches another's, and no model a number that matches one on the shelves.
 
 ## What's only tested
 
-- The order of the owners on the call list, that each has the right name and contact details beside it, reminders, reading a pasted sheet and refusing its ditto marks, the limits on dates, signing in, and everything that the page shows. That includes the bar, the emails and the answer form's warning and advice.
-- That a withdrawal leaves that model idle, and that each model is sent with the right ship and rack.
-- That the workshop lists all the waiting work with its own name, length and date, which work a warning names, and that the page sends back the warning that it showed.
-- That the answer form sends the name that it showed, and gives the new one when it has changed.
-- Who is shown an Undo button, what its question says, and that a yes sends the version that was asked about.
-- Which clients "Only my clients" shows, and which are said to need an account manager, or to have one who hasn't joined.
-- What a refusal says, such as how and when a model left, and that a page tells the saved history, renames and returns truly, including what a correction took or gave back.
-- That valid requests are accepted, other than the scrapping, booking and undoing above. Two examples are a move whose warning hasn't changed, and an undo that brings back a permission. src/plain_book.tests compares the server with a plain book over random working days.
-- What happens between people: two at once, a lost reply, a restart, and that someone who has left is shut out of every route.
-- That no mutation's reply hints at a client's file, and that no reply gives a colleague's email address to anyone but an administrator.
+Tests try these on examples and on generated input, and nothing proves them.
+- The owners on the call list come in the right order, each with the right name and contact details, and reminders come up on their day.
+- A pasted sheet is read as it was written, and its ditto marks are refused.
+- Dates outside the limits are refused, and signing in works.
+- The page shows what the server sent. That includes the bar, the emails, and the answer form's warning and advice.
+- A withdrawal is saved on the model that it was asked for, and leaves it idle. Each model is sent with the right ship and rack.
+- The workshop lists all the waiting work with its own name, length and date. A warning names the right work, and the page sends back the warning that it showed.
+- The answer form sends the name that it showed, and gives the new one when it has changed.
+- The right person is shown an Undo button, its question is true, and a yes sends the version that was asked about.
+- "Only my clients" shows the right clients, and a card says if they need an account manager, or have one who hasn't joined.
+- A refusal gives the right reason, such as how and when a model left. A page tells the saved history, renames and returns truly, including what a correction took or gave back.
+- Valid requests are accepted. That's only proved of the scrapping, booking and undoing above, and not, for example, of a move whose warning hasn't changed, or an undo that brings back a permission. src/plain_book.tests compares the server with a plain book over random working days.
+- The book stays right when two people act at once, a reply is lost or the server restarts. Someone who has left is shut out of every route.
+- No mutation's reply hints at a client's file, and no reply gives a colleague's email address to anyone but an administrator.
 
 ## The code
 
-src/ is the server, site/ the page, and share/ what both use. Start at share/status.stet and src/model.stet.
+The server is in src/, the page is in site/, and share/ has what both use. Start at share/status.stet and src/model.stet, and read AGENTS.md before you change anything.
+
+`stet test` runs the tests, and `stet prove` runs the proofs. `stet run --watch` serves the page at http://127.0.0.1:8081, and follows your edits. The tests and `--watch` need Node 22.15 or later, and `stet test --scripts` needs Python 3 too.
 
 The page uses Stet's look, data table, dialogs, toasts, menus, tooltips, combobox and icons. The call list and the workshop's queues are plain lists and not data tables, since their order is the point. It leaves out tabs, since each screen has its own address; shortcuts, since there are few commands; and uploads, since cells pasted from a spreadsheet need no file.
 
@@ -136,3 +172,5 @@ For a hosting service, run `stet release --verify --target x86_64-linux-gnu` and
 - DATA is the folder that it saves in, which has to be on a disk that lasts. After the first start, set DATA_THERE=1, so that it won't start empty if that disk is missing. Back it up with `out/backup --from FOLDER --to NEW_FOLDER`, and never with cp.
 - ADMIN_EMAIL and ADMIN_PASSWORD add an admin. Use an address that's yours, since its mail can reset the password. If no admin can sign in, a new address adds another.
 - SMTP is the mail relay's HOST:PORT, and SMTP_LOGIN is user:password@HOST if it needs a login. MAIL_FROM is the sender's address, and SITE_URL is where a mail's links lead.
+
+Take a backup before you upgrade. An older build won't open a book that this one has changed, unless the two save the same types, which saved/ records. After an upgrade, have people reload their open tabs.

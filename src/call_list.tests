@@ -28,6 +28,7 @@ test "README.md's example goes from a need for space to a scrapped hull" with sc
     add_need(book.kees, "Dredger", 30, due: "04-01")
     list = book.ann.open_tab("/")
     expect list.is_visible("Ask 3 owners about 4 models to find 30.00 m.")
+    expect figures(list) == "30.00 m, 0.00 m, 0.00 m, 30.00 m"
     list.click("Record answer for M-7412")
     list.click("We may scrap it")
     list.type("Who told you?", "Mrs Visser")
